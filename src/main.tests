@@ -1,0 +1,28 @@
+// These tests run the real main on a simulated machine.
+import server/scenarios { CommandResult, run_command }
+
+const header = "page,x0,top,x1,bottom,text\n"
+
+fn with_tool(scene: fn()) {
+  scenarios.run(main, autostart: false, files: [("in", "{header}1,0,0,24,10,Fire\n")], scene)
+}
+
+fn refusal(message: Str) -> CommandResult {
+  CommandResult { exit_code: 2, stderr: "budget-table: {message}\n" }
+}
+
+test "the words come from a file or from standard input" with scenarios {
+  with_tool(() => {
+    expect run_command("in").stdout == "Fire\n"
+    expect run_command("-", input: "{header}1,0,0,36,10,Police\n").stdout == "Police\n"
+  })
+}
+
+test "input that can't be read is refused" with scenarios {
+  with_tool(() => {
+    expect run_command("x") == refusal("\"x\": no such file or folder")
+    expect run_command("-", input: [0xff]) == refusal("the words aren't in UTF-8")
+    expect run_command("-", input: "{header}1,9,0,1,10,Fire\n")
+      == refusal("can't read the words: x0 must be at most x1, and top at most bottom, on line 2")
+  })
+}

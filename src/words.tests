@@ -1,0 +1,18 @@
+const header = "page,x0,top,x1,bottom,text\n"
+
+test "a word keeps its text and its position" {
+  [word] = read("{header}2,10,20.5,40,30,\" 1,200 \"\n") else panic("there's one word")
+  expect word.text == " 1,200 " and word.page == 2
+  expect word.bounds == Bounds { left: 10.0, top: 20.5, right: 40.0, bottom: 30.0 }
+}
+
+test "columns are found by name, and the page may be left out" {
+  [word] = read("text,font,bottom,top,x1,x0\nFire,Times,4,3,2,1\n") else panic("there's one word")
+  expect word.text == "Fire" and word.page == 1
+  expect word.bounds == Bounds { left: 1.0, top: 3.0, right: 2.0, bottom: 4.0 }
+}
+
+test "a position that can't be on a page is refused, with its line" {
+  position = each("9,0,1,1", "0,9,1,1", "NaN,0,1,1", "0,0,inf,1", "0,0,1e300,1", ",0,1,1")
+  expect read("{header}1,0,0,1,1,a\n1,{position},b\n") fails csv.RecordError { line: 3, .. }
+}
