@@ -1,17 +1,21 @@
-// budget-table WORDS
+// budget-table WORDS [--out TABLE]
 //
-// Reads the words of a budget, and lists them.
+// Reads the words of a budget, and writes them as a table.
 import cli
+import glue
 import io
 import system
+import ./old_module
+import ./tables { Table }
 import ./words { Word }
 
 // Rebuilds a budget's table from its words and their positions.
 data Options {
   input: cli.FileOrDash,  // a CSV file with the columns page, x0, top, x1, bottom and text
+  out: cli.File?,         // write the table to this file, and not to standard output
 }
 
-Options is cli.Cli { input as "WORDS" }
+Options is cli.Cli { input as "WORDS", out as "-o --out TABLE" }
 
 type Failure { exit_code: u8, message: Text }
 
@@ -26,8 +30,35 @@ fn read_words(file: cli.FileOrDash) -> List<Word> {
   }
 }
 
+fn refuse_to_overwrite(options: Options) {
+  input = options.input.path() else return
+  out = options.out?.path() else return
+  is_same = io.is_same_file(input, out) catch e { fail Failure { exit_code: 2, message: "{e}" } }
+  if is_same {
+    fail Failure { exit_code: 2, message: "--out would overwrite the words" }
+  }
+}
+
+fn run_old_module(all_words: [Word]) -> Table {
+  old_module.old_table(all_words) catch e {
+    message: Text = match e {
+      old_module.MisplacedWords(_) => "the old module didn't put each word in exactly one cell"
+      glue.LibraryError(error) => "the old module failed: {error.message}"
+    }
+
+    fail Failure { exit_code: 1, message }
+  }
+}
+
+fn write_table(kept: Table, out: Path?) {
+  io.save_or_print(out, add => add(kept.to_csv())) catch e {
+    fail Failure { exit_code: 3, message: "can't write the table: {e}" }
+  }
+}
+
 fn run(options: Options) {
-  for word in read_words(options.input) { Console.print(word.text) }
+  refuse_to_overwrite(options)
+  write_table(run_old_module(read_words(options.input)), options.out?.path())
 }
 
 fn main() -> u8 {

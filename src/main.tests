@@ -1,5 +1,5 @@
 // These tests run the real main on a simulated machine.
-import server/scenarios { CommandResult, run_command }
+import server/scenarios { CommandResult, check_all_or_nothing, read_file, run_command }
 
 const header = "page,x0,top,x1,bottom,text\n"
 
@@ -25,4 +25,17 @@ test "input that can't be read is refused" with scenarios {
     expect run_command("-", input: "{header}1,9,0,1,10,Fire\n")
       == refusal("can't read the words: x0 must be at most x1, and top at most bottom, on line 2")
   })
+}
+
+test "--out saves the table, but never over the words" with scenarios {
+  with_tool(() => {
+    expect run_command("in --out table").stdout == ""
+    expect read_file("table") == "Fire\n"
+    expect run_command("in --out ./in") == refusal("--out would overwrite the words")
+    expect run_command("in --out nowhere/table").exit_code == 3
+  })
+}
+
+test "whatever fails, the saved table is whole or not there" with scenarios {
+  with_tool(() => check_all_or_nothing("in --out table"))
 }

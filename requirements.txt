@@ -1,0 +1,1 @@
+# files: legacy/gap_table.py

@@ -1,0 +1,36 @@
+// Lets a test draw a budget as text in a fixed-width font, and see a table as text.
+import csv
+import ./tables { Table }
+import ./words
+
+// Returns the program's input for a picture. A letter is 6 wide and 10 high, and lines are 14
+// apart. A line that's just "~" starts a new page.
+pub fn input_for(picture: Str) -> Text {
+  var writer = csv.Writer.for_programs(','), page = 1, top = 0
+  writer.write_row(["page", "x0", "top", "x1", "bottom", "text"])
+  for line in picture.lines() {
+    top += 14
+    if line == "~" {
+      page += 1
+      top = 0
+      continue
+    }
+
+    var left = 0
+    for word in line.split(' ') {
+      right = left + 6 * word.char_count()
+      if not word.is_empty() {
+        writer.write_row(["{page}", "{left}", "{top}", "{right}", "{top + 10}", word])
+      }
+
+      left = right + 6
+    }
+  }
+
+  writer.take_text()
+}
+
+pub fn words_in(picture: Str) -> List<words.Word> { words.read(input_for(picture)) }
+
+// Returns a line for each row, with a | between cells.
+pub fn drawn(result: Table) -> Text { result.texts().map(row => row.join("|")).join("\n") }

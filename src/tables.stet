@@ -1,0 +1,62 @@
+// A table of words. Its cells hold indexes and not text, so whatever arranges them can't alter a
+// word.
+import csv
+import ./words { Word }
+
+// The indexes of a cell's words, in reading order.
+pub type Cell = List<Int>
+
+// A row may stop short of the last column.
+pub type Row = List<Cell>
+
+pub type Table { pub readonly words: List<Word>, pub readonly rows: List<Row> }
+  claim has_each_word_once(placed_words(@rows), @words.size)
+
+fn placed_words(rows: [Row]) -> List<Int> { rows.flat_map(row => row.flat_map(cell => copy cell)) }
+
+spec fn has_each_word_once(placed: [Int], word_count: Int) -> Bool {
+  (every id in placed { 0 <= id < word_count })
+    and every id in 0..word_count { placed.count(each => each == id) == 1 }
+}
+
+// Returns none if the rows lose a word, repeat one or name one that doesn't exist.
+pub fn Table.checked(words: [Word], rows: [Row]) -> Table? {
+  claim (result is not none) == has_each_word_once(placed_words(rows), words.size)
+  claim if result is some(made) { identical(made.words, words) and made.rows == rows }
+
+  if not is_each_once(placed_words(rows), words.size) { return none }
+  Table { words, rows }
+}
+
+fn is_each_once(placed: [Int], word_count: Size) -> Bool {
+  claim result == has_each_word_once(placed, word_count)
+
+  var counts = List.filled(word_count, 0)
+  for at, id in placed {
+    invariant every word in 0..word_count {
+      counts[word] == placed[..at].count(each => each == word)
+    }
+
+    if not 0 <= id < word_count { return false }
+    counts[id] += 1
+  }
+
+  counts.all(count => count == 1)
+}
+
+pub fn column_count(rows: [Row]) -> Size { rows.map(row => row.size).max() else 0 }
+
+pub fn text_of(words: [Word], cell: [Int]) -> Text { cell.map(id => words[id].text).join(" ") }
+
+// Returns the text of every cell, with short rows filled out by blanks.
+pub fn Table.texts(self) -> List<List<Text>> {
+  width = column_count(@rows)
+  @rows.map(row => row.map(cell => text_of(@words, cell)) + List.filled(width - row.size, Text("")))
+}
+
+pub fn Table.to_csv(self) -> Text {
+  // The writer for people would put a ' before some words, which changes their text.
+  var writer = csv.Writer.for_programs(',', line_ending: :lf)
+  for row in @texts() { writer.write_row(row) }
+  writer.take_text()
+}
