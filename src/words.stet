@@ -1,12 +1,22 @@
 // The words of a budget and where they were printed.
 import csv
+import ./figures { Kind }
 
 // A rectangle on a page, in any unit. `top` and `bottom` are measured down the page.
 pub data Bounds { left: F64, top: F64, right: F64, bottom: F64 }
 
-pub type Word { pub readonly text: Text, pub readonly page: Int, pub readonly bounds: Bounds }
+pub type Word {
+  pub readonly text: Text,
+  pub readonly page: Int,
+  pub readonly bounds: Bounds,
+  pub readonly kind: Kind,
+}
+  // A word counts for what its text says, and nothing else.
+  claim @kind == figures.kind_of(@text)
 
-pub fn Word.new(take text: Text, page: Int, bounds: Bounds) -> Word { Word { text, page, bounds } }
+pub fn Word.new(text: Str, page: Int, bounds: Bounds) -> Word {
+  Word { text, page, bounds, kind: figures.kind_of(text) }
+}
 
 // The range keeps out infinities and NaN, and keeps sums of positions finite.
 type Position = F64 where -1e9 <= it <= 1e9, "must be a number between -1e9 and 1e9"

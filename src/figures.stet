@@ -1,0 +1,81 @@
+// Tells figures from text, and reads amounts of money. It never changes a word.
+import unicode
+
+pub type Kind =
+  | amount(cents: Int)  // 1,200  $35.50  (400)  -7
+  | other_figure        // 4.5%  01-210  a dash that stands for nothing
+  | currency_sign       // a $ that's printed apart from its amount
+  | leader              // the dots between a label and its figure
+  | text
+
+pub fn Kind.is_figure(self) -> Bool { self is :amount(_) | :other_figure }
+
+const currency_signs: List<Text> = ["$", "€", "£"]
+const placeholders: List<Text> = ["-", "--", "–", "—", "n/a", "N/A"]
+
+pub fn kind_of(word: Str) -> Kind {
+  text = word.trim()
+  if parse_cents(text) is some(cents) { return :amount(cents) }
+  if currency_signs.has(text) { return :currency_sign }
+  if placeholders.has(without_currency(text)) { return :other_figure }
+  if not text.is_empty() and text.chars.all(c => c is '.' | '…' | '·' | '_') { return :leader }
+
+  is_numeric = text.chars.any(c => c.is_digit()) and not text.chars.any(unicode.is_letter)
+  if is_numeric { :other_figure } else { :text }
+}
+
+// True of 12 and 2027, which could as well be part of a label or a heading as an amount.
+pub fn is_bare_number(word: Str) -> Bool { word.trim().parse_digits(10) is not none }
+
+pub fn is_year(word: Str) -> Bool {
+  word.trim().parse_digits(10) is some(number) and 1900 <= number < 2100
+}
+
+fn without_currency(text: Str) -> Str {
+  for sign in currency_signs {
+    if text.strip_prefix(sign) is some(rest) { return rest }
+  }
+
+  text
+}
+
+// Returns what's left of a negative amount without its minus sign or parentheses.
+fn without_negation(text: Str) -> Str? {
+  text.strip_prefix("(")?.strip_suffix(")")
+    else text.strip_prefix("-")
+    else text.strip_prefix("−")
+    else text.strip_suffix("-")
+}
+
+// An amount may have footnote stars after it, and its currency sign on either side of its minus.
+fn parse_cents(text: Str) -> Int? {
+  var signed = without_currency(text)
+  while signed.strip_suffix("*") is some(rest) { signed = rest }
+  if without_negation(signed) is some(rest) { return -(try parse_unsigned(without_currency(rest))) }
+  parse_unsigned(signed.trim_prefix("+"))
+}
+
+fn parse_unsigned(text: Str) -> Int? {
+  (whole, fraction) = text.cut('.')
+  decimals = fraction else "0"
+  if text.is_empty() or not 1 <= decimals.size <= 2 { return none }
+
+  groups = whole.split(',').list()
+  is_grouped = 1 <= groups[0].size <= 3 and groups[1..].all(group => group.size == 3)
+  if groups.size > 1 and not is_grouped { return none }
+
+  Int.of(try "{groups.join("")}{decimals.pad_end(2, '0')}".parse_digits(10))
+}
+
+// Prints an amount as 1,200 or -35.50.
+pub fn format_cents(cents: i128) -> Text {
+  digits = "{cents}".trim_prefix("-").pad_start(3, '0')
+  whole = digits[..digits.size - 2]
+  var text: Text = if cents < 0 { "-" } else { "" }
+  for at, digit in whole.bytes {
+    if at > 0 and (whole.size - at) % 3 == 0 { text.push(',') }
+    text.push_char(Char(digit))
+  }
+
+  if digits.ends_with("00") { text } else { "{text}.{digits[whole.size..]}" }
+}
