@@ -34,3 +34,17 @@ pub fn words_in(picture: Str) -> List<words.Word> { words.read(input_for(picture
 
 // Returns a line for each row, with a | between cells.
 pub fn drawn(result: Table) -> Text { result.texts().map(row => row.join("|")).join("\n") }
+
+// The opposite of `drawn`, for tests in which positions don't matter. "~" starts a new page.
+pub fn table_of(drawing: Str) -> Table {
+  var rows = List<tables.Row>(), count = 0
+  for line in drawing.lines().filter(line => line != "~") {
+    rows.push(line.split('|').map(cell => {
+      ids = List.filled_by(cell.words().count(), at => count + at)
+      count += ids.size
+      ids
+    }))
+  }
+
+  Table.checked(words_in(drawing.replace("|", " ")), rows) else panic("each word is there once")
+}

@@ -10,12 +10,13 @@ pub type Word {
   pub readonly page: Int,
   pub readonly bounds: Bounds,
   pub readonly kind: Kind,
+  pub readonly is_mark: Bool,  // whether it marks its row as one of subtotals
 }
   // A word counts for what its text says, and nothing else.
   claim @kind == figures.kind_of(@text)
 
-pub fn Word.new(text: Str, page: Int, bounds: Bounds) -> Word {
-  Word { text, page, bounds, kind: figures.kind_of(text) }
+pub fn Word.new(text: Str, page: Int, bounds: Bounds, is_mark: Bool = false) -> Word {
+  Word { text, page, bounds, kind: figures.kind_of(text), is_mark }
 }
 
 // The range keeps out infinities and NaN, and keeps sums of positions finite.
@@ -29,19 +30,27 @@ data InputRow {
   x1: Position,
   bottom: Position,
   text: Text,
+  subtotal: Bool?,
 } where x0 <= x1 and top <= bottom, "x0 must be at most x1, and top at most bottom"
 
 InputRow is csv.Csv
 
-// Reads a CSV file that has a row for each word, in any order.
+const printed_marks: List<Text> = [
+  "total", "totals", "subtotal", "subtotals", "sub-total", "sub-totals",
+]
+
+fn is_printed_mark(text: Str) -> Bool {
+  printed_marks.has(text.trim().trim_suffix(":").lower_ascii())
+}
+
+// Reads a CSV file that has a row for each word, in any order. If it marks no word in the column
+// "subtotal", the words that say "Total" are the marks.
 pub fn read(input: Str) -> List<Word> {
-  rows = csv.decode<InputRow>(input, ',', csv.RecordOptions { allow_missing: ["page"] })
+  rows = csv.decode<InputRow>(input, ',', csv.RecordOptions { allow_missing: ["page", "subtotal"] })
+  has_own_marks = rows.any(row => row.subtotal == true)
   rows.map(row => {
-    Word(row.text, row.page, Bounds {
-      left: row.x0,
-      top: row.top,
-      right: row.x1,
-      bottom: row.bottom,
-    })
+    bounds = Bounds { left: row.x0, top: row.top, right: row.x1, bottom: row.bottom }
+    is_mark = if has_own_marks { row.subtotal == true } else { is_printed_mark(row.text) }
+    Word(row.text, row.page, bounds, is_mark)
   })
 }

@@ -16,3 +16,9 @@ test "a position that can't be on a page is refused, with its line" {
   position = each("9,0,1,1", "0,9,1,1", "NaN,0,1,1", "0,0,inf,1", "0,0,1e300,1", ",0,1,1")
   expect read("{header}1,0,0,1,1,a\n1,{position},b\n") fails csv.RecordError { line: 3, .. }
 }
+
+test "the input's own marks replace the printed ones" {
+  rows = "x0,top,x1,bottom,text,subtotal\n0,0,1,1,TOTAL:,\n0,0,1,1,Sum,"
+  expect read(rows).map(word => word.is_mark) == [true, false]
+  expect read("{rows}{each("true", "TRUE", "1", "yes")}").map(word => word.is_mark) == [false, true]
+}

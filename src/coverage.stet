@@ -1,0 +1,120 @@
+// Works out which rows each marked subtotal covers.
+//
+// A budget doesn't say. So a subtotal takes all the open rows back to the start of some section,
+// and then stands for them in later totals. It can't skip a row, or start partway through a
+// section.
+import ./figures
+import ./tables { Row }
+import ./words { Word }
+
+// A marked row, the columns in which it has subtotals, and the rows that it covers.
+pub data Coverage { row: Int, columns: List<Int>, parts: List<Int> }
+  where is_rising_below(parts, row)
+
+pub fn is_rising_below(parts: [Int], row: Int) -> Bool {
+  (every at in 1..parts.size { parts[at - 1] < parts[at] }) and parts.all(part => part < row)
+}
+
+// Returns the word that gives a cell its amount. Signs and leaders aside, it has to be alone there.
+pub fn amount_word(words: [Word], cell: [Int]) -> Int? {
+  var found: Int? = none
+  for id in cell {
+    match words[id].kind {
+      :currency_sign | :leader => {}
+      :amount(_) if found is none => found = id
+      :amount(_) | :other_figure | :text => return none
+    }
+  }
+
+  found
+}
+
+// Returns a cell's amount in cents.
+pub fn amount_at(words: [Word], rows: [Row], row: Int, column: Int) -> Int? {
+  cell = try (try rows.get(row)).get(column)
+  :amount(cents) = words[try amount_word(words, cell)].kind else return none
+  cents
+}
+
+// A row that no subtotal has covered yet.
+type OpenRow { row: Int, is_subtotal: Bool, starts_section: Bool }
+
+pub fn find(words: [Word], rows: [Row]) -> List<Coverage> {
+  var found = List<Coverage>(), open = List<OpenRow>(), starts_section = true
+  for row, has_figures in rows_with_figures(words, rows) {
+    if not has_figures {
+      starts_section = true
+      continue
+    }
+
+    columns = marked_columns(words, rows[row])
+    is_subtotal = not columns.is_empty()
+    if is_subtotal {
+      covered = open.split_off(first_covered(words, rows, open, row, columns))
+      found.push(Coverage { row, columns, parts: covered.map(each => each.row) })
+    }
+
+    open.push(OpenRow { row, is_subtotal, starts_section: starts_section or is_subtotal })
+    starts_section = is_subtotal
+  }
+
+  found
+}
+
+// Says for each row whether it has figures to add. Headings, page numbers and the years that head a
+// page's columns don't.
+pub fn rows_with_figures(words: [Word], rows: [Row]) -> List<Bool> {
+  var last_page: Int? = none  // the page of the last row that had figures
+  rows.map(row => {
+    filled = row.filter(cell => not cell.is_empty())
+    if filled.size < 2 { return false }
+
+    page = words[filled[0][0]].page
+    amounts = filled.filter_map(cell => amount_word(words, cell))
+    if page != last_page and amounts.all(id => figures.is_year(words[id].text)) { return false }
+
+    last_page = page
+    not amounts.is_empty() or filled[1..].any(cell => cell.all(id => words[id].kind is not :text))
+  })
+}
+
+// Returns the columns that hold an amount, from the row's mark on. That leaves out an account
+// number before the label, and a row that only says "total" in a note after its figures.
+fn marked_columns(words: [Word], row: Row) -> List<Int> {
+  var columns = List<Int>()
+  first = row.find_where(cell => cell.any(id => words[id].is_mark)) else return columns
+  for column in first..row.size {
+    if amount_word(words, row[column]) is not none { columns.push(column) }
+  }
+
+  columns
+}
+
+// Returns where in `open` the subtotal starts: at the section that makes the most columns add up.
+// Failing that, it's the nearest miss, so that a misprint is reported against the likeliest rows.
+fn first_covered(words: [Word], rows: [Row], open: [OpenRow], row: Int, columns: [Int]) -> Size {
+  follows_item = open.last() is some(last) and not last.is_subtotal
+  var shortfalls = columns.map(column => i128(amount_at(words, rows, row, column) else 0))
+  var best = open.size, best_misfit: (Int, Bool, i128)? = none, takes_subtotal = false
+
+  for at, candidate in reverse open {
+    for index, column in columns {
+      shortfalls[index] -= (amount_at(words, rows, candidate.row, column) else 0)
+    }
+
+    takes_subtotal = takes_subtotal or candidate.is_subtotal
+    if not candidate.starts_section { continue }
+
+    // A section's own total that's wrong mustn't take earlier subtotals away from the grand total.
+    wrong_count: Int = shortfalls.count(shortfall => shortfall != 0)
+    misfit =
+      (wrong_count, follows_item and takes_subtotal, shortfalls.sum(each => max(each, -each)))
+    if wrong_count == 0 { return at }
+    if best_misfit is some(least) and least <= misfit { continue }
+
+    best = at
+    best_misfit = misfit
+  }
+
+  best
+}

@@ -1,0 +1,57 @@
+// Checks the marked subtotals of a table against the figures above them. The old table and the new
+// one are both judged here, by their cells alone.
+import ./coverage { Coverage, amount_at }
+import ./tables { Row }
+import ./words { Word }
+
+// One amount in a marked row.
+pub data Subtotal {
+  row: Int,
+  column: Int,
+  printed: Int,      // in cents
+  parts: List<Int>,  // the rows that it covers
+  sum: i128,         // of their amounts in this column
+}
+
+pub fn Subtotal.adds_up(self) -> Bool {
+  claim result == (@parts.size > 0 and @sum == @printed)
+
+  not @parts.is_empty() and @sum == @printed
+}
+
+// Both sides of the comparison are what the table's cells say, and no row is counted twice.
+spec fn is_as_printed(words: [Word], rows: [Row], subtotal: Subtotal) -> Bool {
+  amount_at(words, rows, subtotal.row, subtotal.column) == subtotal.printed
+    and subtotal.sum
+      == subtotal.parts.sum(part => amount_at(words, rows, part, subtotal.column) else 0)
+    and coverage.is_rising_below(subtotal.parts, subtotal.row)
+}
+
+// Returns every marked subtotal, from the top down.
+pub fn check(words: [Word], rows: [Row]) -> List<Subtotal> {
+  claim every subtotal in result { is_as_printed(words, rows, subtotal) }
+
+  var subtotals = List<Subtotal>()
+  for covered in coverage.find(words, rows) {
+    for column in covered.columns {
+      printed = amount_at(words, rows, covered.row, column) else panic("the column has an amount")
+      sum = add_column(words, rows, covered.parts, column)
+      subtotals.push(Subtotal { row: covered.row, column, printed, parts: covered.parts, sum })
+    }
+  }
+
+  subtotals
+}
+
+// A cell that holds no amount adds nothing.
+fn add_column(words: [Word], rows: [Row], parts: [Int], column: Int) -> i128 {
+  claim result == parts.sum(part => amount_at(words, rows, part, column) else 0)
+
+  var sum: i128 = 0
+  for part in parts { sum += (amount_at(words, rows, part, column) else 0) }
+  sum
+}
+
+pub fn count_satisfied(words: [Word], rows: [Row]) -> Size {
+  check(words, rows).count(subtotal => subtotal.adds_up())
+}

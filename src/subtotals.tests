@@ -1,0 +1,59 @@
+import ./figures
+import ./pictures { table_of }
+
+// Returns each subtotal of a table as "ok", or else as what its rows add up to.
+fn verdicts(drawing: Str) -> Text {
+  made = table_of(drawing)
+  check(made.words, made.rows)
+    .map(subtotal => if subtotal.adds_up() { "ok" } else { figures.format_cents(subtotal.sum) })
+    .join(" ")
+}
+
+test "each amount in a marked row is checked, to the cent" {
+  expect verdicts("Pay|$ 1,000|5.25\nRefund|(200)|\nCars|-|1\nTotal|800|6.26") == "ok 6.25"
+}
+
+test "totals nest, and may take in rows that have no subtotal" {
+  expect verdicts("""
+    Pay|1
+    Cars|2
+    Police total|3
+    Pay|10
+    Subtotal|10
+    Reserve|100
+    Total General|113
+    Pipes|1,000
+    Total Water|1,000
+    GRAND TOTAL:|1,113
+    """)
+    == "ok ok ok ok ok"
+}
+
+test "a subtotal may start at a heading, but not partway through a section" {
+  expect verdicts("Moderator|5\nFIRE\nPay|1\nHose|2\nTotal|3") == "ok"
+  expect verdicts("Moderator|5\nPay|1\nHose|2\nTotal|3") == "8"
+  expect verdicts("Moderator|5\nUnused|-\nPay|1\nHose|2\nTotal|3") == "8"
+}
+
+test "all of a row's subtotals cover the same rows" {
+  expect verdicts("Pay|1|1\nFIRE\nHose|2|2\nTotal|2|3") == "ok 2"
+}
+
+test "a misprinted item spoils only its own subtotal" {
+  expect verdicts("Pay|5\nTotal|5\nHose|1\nTotal|7\nGrand total|12") == "ok 1 ok"
+}
+
+test "years over the columns and page numbers aren't added" {
+  expect verdicts("Account|2027\nPay|1\n|7\n~\nAccount|2027\nHose|2\nCars|2000\nTotal|2003") == "ok"
+}
+
+test "a total of nothing doesn't add up" { expect verdicts("Total|0") == "0" }
+
+test "an account number isn't a subtotal, and a note isn't a mark" {
+  expect verdicts("51|Pay|1|a total of two\n52|Hose|2\n50|Total|3") == "ok"
+}
+
+test "the largest amounts don't overflow" {
+  most = "92,233,720,368,547,758"
+  expect verdicts("a|{most}\nb|{most}\nTotal|-{most}") == "184,467,440,737,095,516"
+}
