@@ -3,9 +3,8 @@
 // A budget doesn't say. So a subtotal takes all the open rows back to the start of some section,
 // and then stands for them in later totals. It can't skip a row, or start partway through a
 // section.
-import ./figures
 import ./tables { Row }
-import ./words { Word }
+import ./words { Word, has_thousands_commas }
 
 // A marked row, the columns in which it has subtotals, and the rows that it covers.
 pub data Coverage { row: Int, columns: List<Int>, parts: List<Int> }
@@ -61,9 +60,10 @@ pub fn find(words: [Word], rows: [Row]) -> List<Coverage> {
   found
 }
 
-// Says for each row whether it has figures to add. Headings, page numbers and the years that head a
-// page's columns don't.
+// Says for each row whether it has figures to add. Headings, page numbers and the years that head
+// columns don't.
 pub fn rows_with_figures(words: [Word], rows: [Row]) -> List<Bool> {
+  has_commas = has_thousands_commas(words)
   var last_page: Int? = none  // the page of the last row that had figures
   rows.map(row => {
     filled = row.filter(cell => not cell.is_empty())
@@ -71,7 +71,8 @@ pub fn rows_with_figures(words: [Word], rows: [Row]) -> List<Bool> {
 
     page = words[filled[0][0]].page
     amounts = filled.filter_map(cell => amount_word(words, cell))
-    if page != last_page and amounts.all(id => figures.is_year(words[id].text)) { return false }
+    is_years = amounts.all(id => words[id].is_heading_year(has_commas, page != last_page))
+    if is_years and not amounts.is_empty() { return false }
 
     last_page = page
     not amounts.is_empty() or filled[1..].any(cell => cell.all(id => words[id].kind is not :text))

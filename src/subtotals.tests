@@ -47,6 +47,10 @@ test "years over the columns and page numbers aren't added" {
   expect verdicts("Account|2027\nPay|1\n|7\n~\nAccount|2027\nHose|2\nCars|2000\nTotal|2003") == "ok"
 }
 
+test "nor are years that head each department, in a budget that prints commas" {
+  expect verdicts("Pay|1,000\nTotal|1,000\nFIRE|2027\nHose|2\nTotal|2\nTotal|1,002") == "ok ok ok"
+}
+
 test "a total of nothing doesn't add up" { expect verdicts("Total|0") == "0" }
 
 test "an account number isn't a subtotal, and a note isn't a mark" {
