@@ -6,6 +6,7 @@ import glue
 import io
 import system
 import ./old_module
+import ./report
 import ./tables { Table }
 import ./words { Word }
 
@@ -58,7 +59,9 @@ fn write_table(kept: Table, out: Path?) {
 
 fn run(options: Options) {
   refuse_to_overwrite(options)
-  write_table(run_old_module(read_words(options.input)), options.out?.path())
+  kept = run_old_module(read_words(options.input))
+  write_table(kept, options.out?.path())
+  for line in report.mismatches(kept) { io.print_error(line) }
 }
 
 fn main() -> u8 {

@@ -1,5 +1,6 @@
 // These tests run the real main on a simulated machine.
 import server/scenarios { CommandResult, check_all_or_nothing, read_file, run_command }
+import ./pictures { input_for }
 
 const header = "page,x0,top,x1,bottom,text\n"
 
@@ -38,4 +39,12 @@ test "--out saves the table, but never over the words" with scenarios {
 
 test "whatever fails, the saved table is whole or not there" with scenarios {
   with_tool(() => check_all_or_nothing("in --out table"))
+}
+
+test "a subtotal that doesn't add up is written as printed, and reported" with scenarios {
+  with_tool(() => {
+    result = run_command("-", input: input_for("Pay     1\nHose    2\nTotal   4"))
+    expect result.exit_code == 0 and result.stdout == "Pay,1\nHose,2\nTotal,4\n"
+    expect result.stderr.ends_with("column 2: printed 4, but rows 1 to 2 add up to 3.\n")
+  })
 }
