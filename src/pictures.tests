@@ -1,5 +1,7 @@
 // Lets a test draw a budget as text in a fixed-width font, and see a table as text.
 import csv
+import ./lines { Document }
+import ./old_module
 import ./tables { Table }
 import ./words
 
@@ -48,3 +50,5 @@ pub fn table_of(drawing: Str) -> Table {
 
   Table.checked(words_in(drawing.replace("|", " ")), rows) else panic("each word is there once")
 }
+
+pub fn document_in(picture: Str) -> Document { Document(old_module.old_table(words_in(picture))) }

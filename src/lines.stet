@@ -1,0 +1,123 @@
+// The printed lines that the search works on. The old module joins words into lines well enough, so
+// they're taken from its rows. Its cells are ignored.
+import ./figures
+import ./geometry { Extent, median }
+import ./tables { Table }
+import ./words { Word, has_thousands_commas }
+
+// Gaps of up to this many letter heights are ordinary spaces. A fixed-width font's space is 0.6.
+const widest_space = 0.7
+
+pub type TokenKind =
+  | text
+  | amount       // It's plainly money, as 1,200 is.
+  | bare_number  // It could be an amount, or belong to a label or a heading, as 12 could.
+  | other_figure
+
+// A word, with any $ that's printed before it and any leader dots after it.
+pub data Token { words: List<Int>, extent: Extent, kind: TokenKind, follows_space: Bool }
+
+pub data Line {
+  page: Int,
+  middle: F64,
+  tokens: List<Token>,
+  has_figures: Bool,  // false for headings, and for lines that are only a label or part of one
+}
+
+pub data Document {
+  words: List<Word>,
+  lines: List<Line>,
+  letter_height: F64,  // Every distance is judged against this, so the input's unit doesn't matter.
+}
+
+pub fn Document.new(old_table: Table) -> Document {
+  words = old_table.words
+  letter_height = median(words.map(word => word.bounds.bottom - word.bounds.top)) else 0.0
+  has_commas = has_thousands_commas(words)
+  var lines = List<Line>(), last_page_with_figures: Int? = none
+  for row in old_table.rows {
+    ids = row.flat_map(cell => copy cell)
+    page = words[ids.first() else continue].page
+    middle = ids.sum(id => words[id].bounds.top + words[id].bounds.bottom) / F64(2 * ids.size)
+    tokens = tokenize(words, ids, letter_height)
+
+    is_above_figures = page != last_page_with_figures
+    has_figures = any_figure(tokens, token => {
+      words[token.words[0]].is_heading_year(has_commas, is_above_figures)
+    })
+
+    if has_figures { last_page_with_figures = page }
+    lines.push(Line { page, middle, tokens, has_figures })
+  }
+
+  Document { words, lines, letter_height }
+}
+
+fn token_kind(word: Word) -> TokenKind {
+  match word.kind {
+    :amount(_) => if figures.is_bare_number(word.text) { :bare_number } else { :amount }
+    :other_figure => :other_figure
+    :currency_sign | :leader | :text => :text
+  }
+}
+
+fn tokenize(words: [Word], ids: [Int], letter_height: F64) -> List<Token> {
+  var tokens = List<Token>(), follows_sign = false
+  for id in ids {
+    word = words[id]
+    extent = Extent { left: word.bounds.left, right: word.bounds.right }
+    is_signed = follows_sign and word.kind.is_figure()
+    follows_sign = word.kind is :currency_sign
+
+    var follows_space = false
+    if edit tokens.last() is some(last) {
+      // A leader adds nothing to its token's extent, so that the gap that it fills is still seen.
+      if is_signed or word.kind is :leader {
+        last.words.push(id)
+        if is_signed {
+          last.extent = last.extent.joined(extent)
+          last.kind = if word.kind is :amount(_) { :amount } else { :other_figure }
+        }
+
+        continue
+      }
+
+      height = max(letter_height, word.bounds.bottom - word.bounds.top)
+      follows_space = extent.left - last.extent.right <= widest_space * height
+    }
+
+    tokens.push(Token { words: [id], extent, kind: token_kind(word), follows_space })
+  }
+
+  tokens
+}
+
+// An account number before the label, a number within it and a lone page number aren't figures.
+fn any_figure(tokens: [Token], is_year: fn(Token) -> Bool) -> Bool {
+  label_start = tokens.find_where(token => token.kind is :text) else 0
+  tokens[label_start..].any(token => match token.kind {
+    :text => false
+    :amount => true
+    :other_figure => not token.follows_space
+    :bare_number => not token.follows_space and tokens.size > 1 and not is_year(token)
+  })
+}
+
+// A figure, or a run of text with only spaces in it.
+pub data Phrase { extent: Extent, is_figure: Bool }
+
+pub fn Line.phrases(self) -> List<Phrase> {
+  var phrases = List<Phrase>()
+  for token in @tokens {
+    is_figure = token.kind is not :text
+    if edit phrases.last() is some(last)
+        and token.follows_space
+        and not (is_figure or last.is_figure) {
+      last.extent = last.extent.joined(token.extent)
+    } else {
+      phrases.push(Phrase { extent: token.extent, is_figure })
+    }
+  }
+
+  phrases
+}
