@@ -14,3 +14,27 @@ pub fn median(take values: List<F64>) -> F64? {
   values.sort_by(value => value)
   values.get(values.size / 2)
 }
+
+pub type Edge = left | middle | right
+
+pub fn Extent.at(self, edge: Edge) -> F64 {
+  match edge {
+    :left => @left
+    :middle => @middle()
+    :right => @right
+  }
+}
+
+// The line down the page that a column's contents are set against.
+pub data Guide { edge: Edge, at: F64 }
+
+pub fn Guide.distance(self, extent: Extent) -> F64 { (extent.at(@edge) - @at).abs() }
+
+// Returns the guide that the most extents follow. A tie goes to the right for figures, and to the
+// left for text.
+pub fn usual_guide(extents: [Extent], are_figures: Bool, tolerance: F64) -> Guide? {
+  edges: [Edge; 3] = if are_figures { [:right, :left, :middle] } else { [:left, :right, :middle] }
+  guides =
+    edges.filter_map(edge => Guide { edge, at: try median(extents.map(each => each.at(edge))) })
+  guides.min_by(guide => extents.count(extent => guide.distance(extent) > tolerance))
+}
