@@ -1,0 +1,42 @@
+import ./pictures { document_in }
+
+// Reads the first line of a picture, with dividers after 15 and 24 letters.
+fn first_row(line: Str) -> Text {
+  document = document_in("""
+    {line}
+    Pay               1,000    2,000
+    Hose                 10       20
+    Cars                300      400
+    """)
+  var row = tables.Row()
+  read_line(document.lines[0], Columns(document, [90.0, 144.0])).add_to(document.lines[0], edit row)
+  row.map(cell => tables.text_of(document.words, cell)).join("|")
+}
+
+test "a blank cell stays blank" {
+  expect first_row("Fuel                          50") == "Fuel||50"
+}
+
+test "a long label is parted from its figure, and may run past a divider" {
+  expect first_row("Street lights and 1,500       50") == "Street lights and|1,500|50"
+  expect first_row("Street lights and so 15       50") == "Street lights and so|15|50"
+  expect first_row("Street lights and lamps       50") == "Street lights and lamps||50"
+}
+
+test "a number in a label stays there unless it lines up with the figures" {
+  expect first_row("Repairs, Article 12           50") == "Repairs, Article 12||50"
+}
+
+test "a heading that spans columns stays whole, in the first of them" {
+  expect first_row("                  Fiscal Year 27") == "|Fiscal Year 27"
+  expect first_row("                     FY 2027") == "|FY 2027"
+  expect first_row("DEPARTMENT OF THE PARKS") == "DEPARTMENT OF THE PARKS"
+}
+
+test "column headings are parted even if there's only a space between them" {
+  expect first_row("Account          Actual Proposed") == "Account|Actual|Proposed"
+}
+
+test "figures with only a space between them are parted" {
+  expect first_row("Debt            100,000 (200,000)") == "Debt|100,000|(200,000)"
+}
