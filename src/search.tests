@@ -1,0 +1,86 @@
+import ./old_module
+import ./pictures { drawn, words_in }
+import ./words { Bounds, Word }
+
+fn rebuilt(picture: Str) -> Text { drawn(new_table(old_module.old_table(words_in(picture)))) }
+
+test "long labels, blank cells and a spanning heading" {
+  expect rebuilt("""
+                         Fiscal Year 2027
+    Account           Requested   Approved
+    Pay                  10,000      9,000
+    Street lights and lamps            500
+    Snow and ice work  $  2,000
+    Total              $ 12,000      9,500
+    """)
+    == """
+      |Fiscal Year 2027|
+      Account|Requested|Approved
+      Pay|10,000|9,000
+      Street lights and lamps||500
+      Snow and ice work|$ 2,000|
+      Total|$ 12,000|9,500
+      """
+}
+
+test "a column is found even if no wide gap shows it" {
+  expect rebuilt("Pay 1,000 2,000\nGas 3,000 4,000") == "Pay|1,000|2,000\nGas|3,000|4,000"
+}
+
+test "leader dots stay with their label" {
+  expect rebuilt("Pay ........ 1,000\nHose .......... 20")
+    == "Pay ........|1,000\nHose ..........|20"
+}
+
+test "gutters that only happen to run through labels aren't dividers" {
+  expect rebuilt("Article 12 roads    100\nArticle 13 parks    200")
+    == "Article 12 roads|100\nArticle 13 parks|200"
+  expect rebuilt("Pay             1\nGas             2\n       Total    3")
+    == "Pay|1\nGas|2\nTotal|3"
+}
+
+test "account numbers and notes have their own columns" {
+  expect rebuilt("5110  Pay    100  Up by $5,000\n5120  Hose    20\n      Total  120")
+    == "5110|Pay|100|Up by $5,000\n5120|Hose|20|\n|Total|120|"
+}
+
+test "subtotals that are set out to the right join the column that they add up" {
+  expect rebuilt("Pay      1\nGas      2\nTotal         3\nHose     4\nTotal         4")
+    == "Pay|1\nGas|2\nTotal|3\nHose|4\nTotal|4"
+}
+
+test "a figure isn't moved to another column to make a total work" {
+  expect rebuilt("Pay     1    1\nGas     2\nTotal   1    3") == "Pay|1|1\nGas|2|\nTotal|1|3"
+}
+
+test "no words make no table" { expect rebuilt("") == "" }
+
+table Sample | text: Str {
+  label      | "Pay"
+  lower_case | "and"
+  mark       | "Total"
+  amount     | "1,000"
+  number     | "2"
+  year       | "2027"
+  dash       | "-"
+  sign       | "$"
+  leader     | "..."
+  blank      | ""
+}
+
+data Scattered { sample: Sample, page: Bool, left: u8, top: u8, width: u8, height: u8 }
+
+test "however words are scattered or piled up, each is written once" (scattered: List<Scattered>) {
+  all_words = scattered.map(each => {
+    (left, top) = (F64(each.left), F64(each.top % 64))
+    right = left + F64(each.width % 32)
+    bounds = Bounds { left, top, right, bottom: top + F64(each.height % 16) }
+    Word(each.sample.text, if each.page { 1 } else { 2 }, bounds, is_mark: each.sample is :mark)
+  })
+
+  written = new_table(old_module.old_table(all_words)).texts().flat_map(row => copy row).join(" ")
+  for sample in Sample.all.filter(sample => sample is not :blank) {
+    expect written.words().list().count(word => word == sample.text)
+      == scattered.count(each => each.sample == sample)
+  }
+}
