@@ -1,9 +1,9 @@
 // The printed lines that the search works on. The old module joins words into lines well enough, so
 // they're taken from its rows. Its cells are ignored.
 import ./figures
-import ./geometry { Extent, median }
+import ./geometry { Extent }
 import ./tables { Table }
-import ./words { Word, has_thousands_commas }
+import ./words { Word, has_thousands_commas, letter_height }
 
 // Gaps of up to this many letter heights are ordinary spaces. A fixed-width font's space is 0.6.
 const widest_space = 0.7
@@ -24,22 +24,18 @@ pub data Line {
   has_figures: Bool,  // false for headings, and for lines that are only a label or part of one
 }
 
-pub data Document {
-  words: List<Word>,
-  lines: List<Line>,
-  letter_height: F64,  // Every distance is judged against this, so the input's unit doesn't matter.
-}
+pub data Document { words: List<Word>, lines: List<Line>, letter_height: F64 }
 
 pub fn Document.new(old_table: Table) -> Document {
   words = old_table.words
-  letter_height = median(words.map(word => word.bounds.bottom - word.bounds.top)) else 0.0
+  height = letter_height(words)
   has_commas = has_thousands_commas(words)
   var lines = List<Line>(), last_page_with_figures: Int? = none
   for row in old_table.rows {
     ids = row.flat_map(cell => copy cell)
     page = words[ids.first() else continue].page
     middle = ids.sum(id => words[id].bounds.top + words[id].bounds.bottom) / F64(2 * ids.size)
-    tokens = tokenize(words, ids, letter_height)
+    tokens = tokenize(words, ids, height)
 
     is_above_figures = page != last_page_with_figures
     has_figures = any_figure(tokens, token => {
@@ -50,7 +46,7 @@ pub fn Document.new(old_table: Table) -> Document {
     lines.push(Line { page, middle, tokens, has_figures })
   }
 
-  Document { words, lines, letter_height }
+  Document { words, lines, letter_height: height }
 }
 
 fn token_kind(word: Word) -> TokenKind {
@@ -61,7 +57,7 @@ fn token_kind(word: Word) -> TokenKind {
   }
 }
 
-fn tokenize(words: [Word], ids: [Int], letter_height: F64) -> List<Token> {
+fn tokenize(words: [Word], ids: [Int], usual_height: F64) -> List<Token> {
   var tokens = List<Token>(), follows_sign = false
   for id in ids {
     word = words[id]
@@ -82,7 +78,7 @@ fn tokenize(words: [Word], ids: [Int], letter_height: F64) -> List<Token> {
         continue
       }
 
-      height = max(letter_height, word.bounds.bottom - word.bounds.top)
+      height = max(usual_height, word.bounds.bottom - word.bounds.top)
       follows_space = extent.left - last.extent.right <= widest_space * height
     }
 

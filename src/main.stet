@@ -1,14 +1,28 @@
 // budget-table WORDS [--out TABLE]
 //
-// Reads the words of a budget, and writes them as a table.
+// Reads the words of a budget, and writes them as a table. Compares it with the old module's table
+// on standard error.
 import cli
 import glue
 import io
 import system
+import ./comparison { Comparison }
 import ./old_module
 import ./report
+import ./search
 import ./tables { Table }
 import ./words { Word }
+
+// What's written holds the words that were read, and satisfies at least as many subtotals as the
+// old table.
+claim before write_table(kept, _) {
+  (any read_words(_) returned all_words { identical(kept.words, all_words) })
+    and any run_old_module(_) returned old_table {
+      comparison.satisfied(kept) >= comparison.satisfied(old_table)
+    }
+}
+
+claim never uses io.save_or_print except [write_table]
 
 // Rebuilds a budget's table from its words and their positions.
 data Options {
@@ -59,9 +73,10 @@ fn write_table(kept: Table, out: Path?) {
 
 fn run(options: Options) {
   refuse_to_overwrite(options)
-  kept = run_old_module(read_words(options.input))
-  write_table(kept, options.out?.path())
-  for line in report.mismatches(kept) { io.print_error(line) }
+  old_table = run_old_module(read_words(options.input))
+  compared = Comparison { new_table: search.new_table(old_table), old_table }
+  write_table(compared.kept(), options.out?.path())
+  io.print_error(report.describe(compared))
 }
 
 fn main() -> u8 {

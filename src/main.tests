@@ -48,3 +48,35 @@ test "a subtotal that doesn't add up is written as printed, and reported" with s
     expect result.stderr.ends_with("column 2: printed 4, but rows 1 to 2 add up to 3.\n")
   })
 }
+
+test "the new table is written, and compared with the old" with scenarios {
+  with_tool(() => {
+    input = input_for("Pay     10   20\nGas     10   20\nHose          5\nTotal   20   45")
+    expect run_command("-", input: input) == CommandResult {
+      stdout: "Pay,10,20\nGas,10,20\nHose,,5\nTotal,20,45\n",
+      stderr: """
+                               Old table  New table
+        Rows                           4          4
+        Columns                        3          3
+        Cells that line up      10 of 11   11 of 11
+        Subtotals found                2          2
+        Subtotals that add up          0          2
+
+        Kept the new table.
+
+        """,
+    }
+  })
+}
+
+test "the old table is kept if more of its subtotals add up" with scenarios {
+  with_tool(() => {
+    // The total is set so far out that its figures are under the wrong columns.
+    input = input_for("Pay     10   20\nGas     10   20\nHose    10   20\nTotal        30   60")
+    result = run_command("-", input: input)
+    expect result.stdout == "Pay,10,20\nGas,10,20\nHose,10,20\nTotal,30,60\n"
+    expect result.stderr.ends_with(
+      "Kept the old table, because fewer subtotals add up in the new one.\n"
+    )
+  })
+}

@@ -1,4 +1,7 @@
-// Tells the user what to check by hand.
+// Compares the two tables for the user, and says what to check by hand.
+import unicode
+import ./alignment
+import ./comparison { Comparison }
 import ./figures { format_cents }
 import ./subtotals { Subtotal }
 import ./tables { Table }
@@ -24,8 +27,49 @@ fn describe_mismatch(kept: Table, subtotal: Subtotal) -> Text {
 }
 
 // Returns a line for each subtotal that doesn't add up.
-pub fn mismatches(kept: Table) -> List<Text> {
+fn mismatches(kept: Table) -> List<Text> {
   subtotals.check(kept.words, kept.rows)
     .filter(subtotal => not subtotal.adds_up())
     .map(subtotal => describe_mismatch(kept, subtotal))
+}
+
+const measures: List<Text> = [
+  "",
+  "Rows",
+  "Columns",
+  "Cells that line up",
+  "Subtotals found",
+  "Subtotals that add up",
+]
+
+// Returns a table's value for each of `measures`.
+fn measure(heading: Str, measured: Table) -> List<Text> {
+  lined_up = alignment.measure(measured)
+  [
+    heading,
+    "{measured.rows.size}",
+    "{tables.column_count(measured.rows)}",
+    "{lined_up.aligned} of {lined_up.cells}",
+    "{subtotals.check(measured.words, measured.rows).size}",
+    "{comparison.satisfied(measured)}",
+  ]
+}
+
+table verdict(winner: comparison.Version) -> Str {
+  :new_version => "Kept the new table."
+  :old_version => "Kept the old table, because fewer subtotals add up in the new one."
+}
+
+pub fn describe(compared: Comparison) -> Text {
+  old_values = measure("Old table", compared.old_table)
+  new_values = measure("New table", compared.new_table)
+  rows = List.filled_by(measures.size, at => {
+    row: List<Text> = [measures[at], old_values[at], new_values[at]]
+    row
+  })
+
+  var text = unicode.format_table(rows, [:left, :right, :right])
+  text.add("\n{verdict(compared.winner())}")
+  for line in mismatches(compared.kept()) { text.add("\n{line}") }
+  text
 }
