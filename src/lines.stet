@@ -1,7 +1,7 @@
 // The printed lines that the search works on. The old module joins words into lines well enough, so
 // they're taken from its rows. Its cells are ignored.
 import ./figures
-import ./geometry { Extent }
+import ./geometry { Extent, median }
 import ./tables { Table }
 import ./words { Word, has_thousands_commas, letter_height }
 
@@ -24,7 +24,7 @@ pub data Line {
   has_figures: Bool,  // false for headings, and for lines that are only a label or part of one
 }
 
-pub data Document { words: List<Word>, lines: List<Line>, letter_height: F64 }
+pub data Document { words: List<Word>, lines: List<Line>, letter_height: F64, row_spacing: F64 }
 
 pub fn Document.new(old_table: Table) -> Document {
   words = old_table.words
@@ -46,7 +46,22 @@ pub fn Document.new(old_table: Table) -> Document {
     lines.push(Line { page, middle, tokens, has_figures })
   }
 
-  Document { words, lines, letter_height: height }
+  Document { words, row_spacing: row_spacing(lines), lines, letter_height: height }
+}
+
+// Returns the usual distance between rows. Two lines of figures are sure to be two rows, so the
+// other lines only count if those are never next to each other.
+fn row_spacing(lines: [Line]) -> F64 {
+  var between_figures = List<F64>(), between_any = List<F64>()
+  for at in 1..lines.size {
+    upper = lines[at - 1]
+    lower = lines[at]
+    if upper.page != lower.page { continue }
+    between_any.push(lower.middle - upper.middle)
+    if upper.has_figures and lower.has_figures { between_figures.push(lower.middle - upper.middle) }
+  }
+
+  median(between_figures) else median(between_any) else 0.0
 }
 
 fn token_kind(word: Word) -> TokenKind {

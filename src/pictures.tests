@@ -2,16 +2,18 @@
 import csv
 import ./lines { Document }
 import ./old_module
+import ./search
 import ./tables { Table }
 import ./words
 
 // Returns the program's input for a picture. A letter is 6 wide and 10 high, and lines are 14
-// apart. A line that's just "~" starts a new page.
+// apart. A line that's just "~" starts a new page, and one that ends in "^" is set closer to the
+// last.
 pub fn input_for(picture: Str) -> Text {
   var writer = csv.Writer.for_programs(','), page = 1, top = 0
   writer.write_row(["page", "x0", "top", "x1", "bottom", "text"])
   for line in picture.lines() {
-    top += 14
+    top += if line.ends_with("^") { 11 } else { 14 }
     if line == "~" {
       page += 1
       top = 0
@@ -19,7 +21,7 @@ pub fn input_for(picture: Str) -> Text {
     }
 
     var left = 0
-    for word in line.split(' ') {
+    for word in line.trim_suffix("^").split(' ') {
       right = left + 6 * word.char_count()
       if not word.is_empty() {
         writer.write_row(["{page}", "{left}", "{top}", "{right}", "{top + 10}", word])
@@ -52,3 +54,7 @@ pub fn table_of(drawing: Str) -> Table {
 }
 
 pub fn document_in(picture: Str) -> Document { Document(old_module.old_table(words_in(picture))) }
+
+pub fn rebuilt(picture: Str) -> Text {
+  drawn(search.new_table(old_module.old_table(words_in(picture))))
+}

@@ -6,26 +6,31 @@ import ./gutters
 import ./lines { Document }
 import ./subtotals
 import ./tables { Row, Table }
+import ./wraps
 
 // These are on the same scale as the costs in cells.stet. One wide gap is enough to pay for a
 // column, but one amount in a sentence isn't.
 const column_cost = 7
 const subtotal_reward = 8
 
-// There's a reading for each of the document's lines.
-type Layout { columns: Columns, readings: List<Reading> }
+// For each of the document's lines there's a reading, and whether it continues the row above.
+type Layout { columns: Columns, readings: List<Reading>, joins: List<Bool> }
 
 fn Layout.new(document: Document, dividers: [F64]) -> Layout {
   columns = Columns(document, dividers)
-  Layout { readings: document.lines.map(line => cells.read_line(line, columns)), columns }
+  readings = document.lines.map(line => cells.read_line(line, columns))
+  joins = wraps.choose(wraps.find_clues(document, columns, readings))
+  Layout { columns, readings, joins }
 }
 
 fn Layout.rows(self, document: Document) -> List<Row> {
-  List.filled_by(@readings.size, at => {
-    var row = Row()
-    @readings[at].add_to(document.lines[at], edit row)
-    row
-  })
+  var rows = List<Row>()
+  for at, reading in @readings {
+    if not @joins[at] { rows.push([]) }
+    reading.add_to(document.lines[at], edit rows[rows.size - 1])
+  }
+
+  rows
 }
 
 fn Layout.cost(self, document: Document) -> Int {

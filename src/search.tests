@@ -1,8 +1,6 @@
 import ./old_module
-import ./pictures { drawn, words_in }
+import ./pictures { rebuilt }
 import ./words { Bounds, Word }
-
-fn rebuilt(picture: Str) -> Text { drawn(new_table(old_module.old_table(words_in(picture)))) }
 
 test "long labels, blank cells and a spanning heading" {
   expect rebuilt("""

@@ -1,0 +1,162 @@
+// Decides which lines are the rest of a wrapped row.
+import unicode
+import ./cells { Cell, Reading }
+import ./columns { Columns }
+import ./figures
+import ./lines { Document, Line }
+
+// These are shares of the usual distance between rows.
+const tight_spacing = 0.9
+const loose_spacing = 1.15
+
+// A line that ends with one of these goes on.
+const joining_words: List<Text> = ["and", "&", "of", "for", "the", "to", "or", "in", "on", "at"]
+
+pub type Role =
+  | figures   // A row has at most one such line.
+  | label     // only text, in columns of text
+  | headings  // anything else, such as the names of the columns
+
+// `evidence` is above 0 if the line seems to continue the one above it, and none if it can't.
+pub data Clue { role: Role, evidence: Int? }
+
+// A line and the cells that it's cut into.
+type CutLine { line: read Line, cells: [Cell], role: Role }
+
+pub fn find_clues(document: Document, columns: Columns, readings: [Reading]) -> List<Clue> {
+  cut_lines = List.filled_by(readings.size, at => {
+    role = role_of(document, columns, document.lines[at], readings[at].cells)
+    CutLine { line: document.lines[at], cells: readings[at].cells, role }
+  })
+
+  List.filled_by(cut_lines.size, at => {
+    evidence = if at == 0 {
+      none
+    } else {
+      weigh(document, columns, cut_lines[at - 1], cut_lines[at])
+    }
+
+    Clue { role: cut_lines[at].role, evidence }
+  })
+}
+
+// Says for each line whether it continues the one above. Where the evidence would put two lines of
+// figures in one row, the weakest link between them breaks.
+pub fn choose(clues: [Clue]) -> List<Bool> {
+  var joins = clues.map(clue => clue.evidence is some(evidence) and evidence > 0)
+  var last_figures: Int? = none  // in the row so far
+  for at, clue in clues {
+    if not joins[at] { last_figures = none }
+    if clue.role is not :figures { continue }
+    if last_figures is some(earlier) {
+      weakest = clues[earlier + 1..at + 1].find_min_by(link => link.evidence else 0)
+      joins[earlier + 1 + (weakest else panic("the two lines differ"))] = false
+    }
+
+    last_figures = at
+  }
+
+  joins
+}
+
+fn role_of(document: Document, columns: Columns, line: Line, cells: [Cell]) -> Role {
+  has_amount = cells.any(cell => {
+    cell.column > 0 and cell.is_figure and not figures.is_year(first_word(document, line, cell))
+  })
+
+  if line.has_figures or has_amount { return :figures }
+
+  // The first cell may be an account number.
+  texts = if cells[0].is_figure { cells[1..] } else { cells }
+  is_label = not texts.is_empty() and texts.all(cell => columns.holds_text(cell.column))
+  if is_label { :label } else { :headings }
+}
+
+fn weigh(document: Document, columns: Columns, upper: CutLine, lower: CutLine) -> Int? {
+  step = lower.line.middle - upper.line.middle
+  if upper.line.page != lower.line.page or step > loose_spacing * document.row_spacing {
+    return none
+  }
+
+  if upper.cells.any(cell => cell.spans) or lower.cells.any(cell => cell.spans) { return none }
+
+  is_tight = step < tight_spacing * document.row_spacing
+  stacked = upper.cells.filter_map(above => {
+    (above, try lower.cells.first_where(below => below.column == above.column))
+  })
+
+  match (upper.role, lower.role) {
+    (:headings, :headings) => weigh_headings(stacked, is_tight)
+    (:headings, _) | (_, :headings) | (:figures, :figures) => none
+    else => {
+      if stacked.any(((above, below)) => above.is_figure or below.is_figure) { return none }
+
+      // Figures that are set between a label's lines have no text above or below them.
+      (above, below) = stacked.first()
+        else return if is_tight or upper.role is :label { 2 } else { -2 }
+      spacing = if is_tight { 4 } else { 0 }
+      spacing
+        + weigh_wording(document, upper.line, above, lower.line, below)
+        + weigh_shape(document, columns, above, lower.line, below)
+    }
+  }
+}
+
+// Column headings wrap straight down. Two lines that both have a label are two rows.
+fn weigh_headings(stacked: [(Cell, Cell)], is_tight: Bool) -> Int? {
+  is_wrapped = not stacked.is_empty() and stacked.all(((above, below)) => {
+    overlaps = above.extent.left < below.extent.right and below.extent.left < above.extent.right
+    overlaps and not (above.is_figure and below.is_figure) and (above.column > 0 or is_tight)
+  })
+
+  if is_wrapped { 1 } else { none }
+}
+
+fn first_word(document: Document, line: Line, cell: Cell) -> Str {
+  document.words[line.tokens[cell.start].words[0]].text
+}
+
+fn last_word(document: Document, line: Line, cell: Cell) -> Str {
+  document.words[line.tokens[cell.end - 1].words[0]].text
+}
+
+fn is_capitals(document: Document, line: Line, cell: Cell) -> Bool {
+  line.tokens[cell.start..cell.end].all(token => {
+    not document.words[token.words[0]].text.chars.any(unicode.is_lower)
+  })
+}
+
+fn weigh_wording(document: Document, upper: Line, above: Cell, lower: Line, below: Cell) -> Int {
+  ending = last_word(document, upper, above)
+  opening = first_word(document, lower, below)
+  var evidence = 0
+  if joining_words.has(ending.lower_ascii()) or ending.chars.last() is some(',' | '-' | '/') {
+    evidence += 4
+  }
+
+  if opening.chars.first() is some(c) and (unicode.is_lower(c) or c is '(' | '&') { evidence += 4 }
+
+  // These are the signs of a section's heading, or of its total.
+  if ending.ends_with(":") { evidence -= 6 }
+  if is_capitals(document, upper, above) != is_capitals(document, lower, below) { evidence -= 3 }
+  if document.words[lower.tokens[below.start].words[0]].is_mark { evidence -= 4 }
+  evidence
+}
+
+fn weigh_shape(document: Document, columns: Columns, above: Cell, lower: Line, below: Cell) -> Int {
+  half_letter = document.letter_height / 2.0
+
+  // A line wraps because its next word wouldn't fit.
+  needed = above.extent.right + half_letter + lower.tokens[below.start].extent.width()
+  is_full = columns.dividers.get(above.column) is some(divider) and needed > divider
+  var evidence = if is_full { 1 } else { -2 }
+
+  // The rest of a label may hang further in than labels usually start, but never further out.
+  indent = below.extent.left - above.extent.left
+  if columns.shapes[above.column]?.guide is some(guide) and guide.edge is :left {
+    if indent < -half_letter { evidence -= 6 }
+    if indent > half_letter and below.extent.left > guide.at + half_letter { evidence += 2 }
+  }
+
+  evidence
+}
