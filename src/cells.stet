@@ -4,7 +4,7 @@
 // may run into the next one, and still stay in one cell.
 import ./columns { Columns }
 import ./geometry { Extent }
-import ./lines { Line, Token }
+import ./lines { Line, Token, is_doubtful }
 import ./tables
 
 // What each oddity costs. These are on the same scale as the costs in search.stet.
@@ -14,6 +14,9 @@ const stray_cost = 4      // a cell that doesn't line up with its column
 const span_cost = 3       // a cell that crosses a divider
 const split_cost = 2      // a cut between two words of text, at an ordinary space
 const displaced_cost = 1  // a cell that can't have the column that suits it best
+
+// A reading is fair if a doubtful number makes it cost no more than this over the best.
+const doubt_allowance = 5
 
 // The tokens `start..end` of a line. `spans` is true of a heading that's set over several columns.
 pub data Cell { start: Int, end: Int, column: Int, extent: Extent, is_figure: Bool, spans: Bool }
@@ -27,10 +30,22 @@ type Run { start: Int, end: Int, extent: Extent, cost: Int }
 // The cheapest way to read a line as far as this cell. It goes on from the step at `previous`.
 type Step { cell: Cell, cost: Int, previous: Int? }
 
-pub fn read_line(line: Line, columns: Columns) -> Reading {
+pub fn read_line(line: Line, columns: Columns) -> Reading { read_leaning(line, columns, 0) }
+
+// Returns the other fair ways to read a line that has a doubtful number.
+pub fn other_readings(line: Line, columns: Columns, chosen: Reading) -> List<Reading> {
+  if not any at in 1..line.tokens.size { is_doubtful(line.tokens, at) } { return [] }
+  leanings: List<Int> = [doubt_allowance, -doubt_allowance]
+  leanings
+    .map(leaning => read_leaning(line, columns, leaning))
+    .filter(other => other.cells != chosen.cells)
+}
+
+// `leaning` is added for each cut before a doubtful number, but isn't part of the reading's cost.
+fn read_leaning(line: Line, columns: Columns, leaning: Int) -> Reading {
   tokens = line.tokens
   homes = home_columns(tokens, columns)
-  var steps = List<Step>(), runs: List<Run> = [Run.starting(tokens, 0)]
+  var steps = List<Step>(), runs: List<Run> = [Run.starting(tokens, 0, 0)]
 
   for end in 1..=tokens.size {
     is_last = end == tokens.size
@@ -46,7 +61,9 @@ pub fn read_line(line: Line, columns: Columns) -> Reading {
     // every line has a reading.
     if changes_column and not tokens[end].follows_space { runs.clear() }
     for edit run in runs { run.extend(tokens) }
-    if cheapest_before(steps, end, homes[end]) is not none { runs.push(Run.starting(tokens, end)) }
+    if cheapest_before(steps, end, homes[end]) is not none {
+      runs.push(Run.starting(tokens, end, if is_doubtful(tokens, end) { leaning } else { 0 }))
+    }
   }
 
   var cells = List<Cell>()
@@ -57,7 +74,8 @@ pub fn read_line(line: Line, columns: Columns) -> Reading {
     at = steps[step].previous
   }
 
-  Reading { cells: cells.reversed(), cost }
+  leaned = leaning * cells.count(cell => is_doubtful(tokens, cell.start))
+  Reading { cells: cells.reversed(), cost: cost - leaned }
 }
 
 // Returns the column that each token's middle is in. Where words overlap, it still never goes back.
@@ -73,8 +91,8 @@ fn is_space_in_text(tokens: [Token], at: Int) -> Bool {
   tokens[at].follows_space and tokens[at].kind is :text and tokens[at - 1].kind is :text
 }
 
-fn Run.starting(tokens: [Token], start: Int) -> Run {
-  Run { start, end: start + 1, extent: tokens[start].extent, cost: 0 }
+fn Run.starting(tokens: [Token], start: Int, cost: Int) -> Run {
+  Run { start, end: start + 1, extent: tokens[start].extent, cost }
 }
 
 fn Run.extend(edit self, tokens: [Token]) {

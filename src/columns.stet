@@ -8,8 +8,11 @@ const slack = 0.3
 const overhang = 0.7
 const indent = 3.0
 
+// The letter heights that are usually left clear before a column.
+const padding = 2.0
+
 // How some cells lie.
-pub data Shape { holds_text: Bool, guide: Guide, middle: F64, letter_height: F64 }
+pub data Shape { holds_text: Bool, guide: Guide, leftmost: F64, middle: F64, letter_height: F64 }
 
 pub fn Shape.of(phrases: [Phrase], letter_height: F64) -> Shape? {
   extents = phrases.map(phrase => phrase.extent)
@@ -17,6 +20,7 @@ pub fn Shape.of(phrases: [Phrase], letter_height: F64) -> Shape? {
   Shape {
     holds_text,
     guide: try usual_guide(extents, not holds_text, slack * letter_height),
+    leftmost: try extents.map(extent => extent.left).min_by(left => left),
     middle: try median(extents.map(extent => extent.middle())),
     letter_height,
   }
@@ -48,6 +52,7 @@ pub fn Columns.new(document: Document, dividers: [F64]) -> Columns {
   for line in document.lines {
     if not line.has_figures { continue }
     for phrase in line.phrases() {
+      if phrase.is_doubtful { continue }  // It's judged by the shape, so it has no say in it.
       contents[column_at(dividers, phrase.extent.middle())].push(phrase)
     }
   }
@@ -60,5 +65,13 @@ fn column_at(dividers: [F64], position: F64) -> Size {
 }
 
 pub fn Columns.at(self, position: F64) -> Size { column_at(@dividers, position) }
+
+// Returns how far right a line of text could run in this column before it had to wrap. That's not
+// known of the last column.
+pub fn Columns.wrap_limit(self, column: Int) -> F64? {
+  divider = try @dividers.get(column)
+  next = @shapes[column + 1] else return divider
+  max(divider, next.leftmost - padding * next.letter_height)
+}
 
 pub fn Columns.holds_text(self, column: Int) -> Bool { @shapes[column]?.holds_text == true }

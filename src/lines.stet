@@ -114,19 +114,28 @@ fn any_figure(tokens: [Token], is_year: fn(Token) -> Bool) -> Bool {
   })
 }
 
+// True of the 12 in "Article 12", which may end a label or be a figure that the label runs up to.
+pub fn is_doubtful(tokens: [Token], at: Int) -> Bool {
+  tokens[at].kind is :bare_number and tokens[at].follows_space and tokens[at - 1].kind is :text
+}
+
 // A figure, or a run of text with only spaces in it.
-pub data Phrase { extent: Extent, is_figure: Bool }
+pub data Phrase { extent: Extent, is_figure: Bool, is_doubtful: Bool = false }
 
 pub fn Line.phrases(self) -> List<Phrase> {
   var phrases = List<Phrase>()
-  for token in @tokens {
+  for at, token in @tokens {
     is_figure = token.kind is not :text
     if edit phrases.last() is some(last)
         and token.follows_space
         and not (is_figure or last.is_figure) {
       last.extent = last.extent.joined(token.extent)
     } else {
-      phrases.push(Phrase { extent: token.extent, is_figure })
+      phrases.push(Phrase {
+        extent: token.extent,
+        is_figure,
+        is_doubtful: is_doubtful(@tokens, at),
+      })
     }
   }
 

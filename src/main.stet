@@ -74,9 +74,10 @@ fn write_table(kept: Table, out: Path?) {
 fn run(options: Options) {
   refuse_to_overwrite(options)
   old_table = run_old_module(read_words(options.input))
-  compared = Comparison { new_table: search.new_table(old_table), old_table }
+  search.Found { new_table, settled_rows } = search.rebuild(old_table)
+  compared = Comparison { old_table, new_table }
   write_table(compared.kept(), options.out?.path())
-  io.print_error(report.describe(compared))
+  io.print_error(report.describe(compared, settled_rows))
 }
 
 fn main() -> u8 {

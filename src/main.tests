@@ -80,3 +80,15 @@ test "the old table is kept if more of its subtotals add up" with scenarios {
     )
   })
 }
+
+test "a row that a subtotal settled is reported" with scenarios {
+  with_tool(() => {
+    input = input_for(
+      "Pay          10   1\nFire station 12   1\nGas          10   1\nTotal        20   3"
+    )
+    result = run_command("-", input: input)
+    expect result.stdout == "Pay,10,1\nFire station 12,,1\nGas,10,1\nTotal,20,3\n"
+    expect result.stderr.lines().last()
+      == `Row 2 (page 1, "Fire station 12"): read this way because a subtotal then adds up.`
+  })
+}

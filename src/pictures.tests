@@ -56,5 +56,5 @@ pub fn table_of(drawing: Str) -> Table {
 pub fn document_in(picture: Str) -> Document { Document(old_module.old_table(words_in(picture))) }
 
 pub fn rebuilt(picture: Str) -> Text {
-  drawn(search.new_table(old_module.old_table(words_in(picture))))
+  drawn(search.rebuild(old_module.old_table(words_in(picture))).new_table)
 }

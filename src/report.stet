@@ -60,7 +60,8 @@ table verdict(winner: comparison.Version) -> Str {
   :old_version => "Kept the old table, because fewer subtotals add up in the new one."
 }
 
-pub fn describe(compared: Comparison) -> Text {
+// `settled_rows` are the new table's rows whose reading a subtotal decided.
+pub fn describe(compared: Comparison, settled_rows: [Int]) -> Text {
   old_values = measure("Old table", compared.old_table)
   new_values = measure("New table", compared.new_table)
   rows = List.filled_by(measures.size, at => {
@@ -70,6 +71,14 @@ pub fn describe(compared: Comparison) -> Text {
 
   var text = unicode.format_table(rows, [:left, :right, :right])
   text.add("\n{verdict(compared.winner())}")
+  if compared.winner() is :new_version {
+    for row in settled_rows {
+      text.add(
+        "\n{describe_row(compared.new_table, row)}: read this way because a subtotal then adds up."
+      )
+    }
+  }
+
   for line in mismatches(compared.kept()) { text.add("\n{line}") }
   text
 }

@@ -1,44 +1,9 @@
-// Finds the new table. A layout pays for whatever is odd about it, and earns for each subtotal that
-// adds up. The search makes one change at a time, for as long as one lowers the total.
-import ./cells { Reading }
-import ./columns { Columns }
+// Finds the new table: first its dividers, and then any doubtful lines that a subtotal settles.
+import ./doubts
 import ./gutters
+import ./layout { Layout }
 import ./lines { Document }
-import ./subtotals
-import ./tables { Row, Table }
-import ./wraps
-
-// These are on the same scale as the costs in cells.stet. One wide gap is enough to pay for a
-// column, but one amount in a sentence isn't.
-const column_cost = 7
-const subtotal_reward = 8
-
-// For each of the document's lines there's a reading, and whether it continues the row above.
-type Layout { columns: Columns, readings: List<Reading>, joins: List<Bool> }
-
-fn Layout.new(document: Document, dividers: [F64]) -> Layout {
-  columns = Columns(document, dividers)
-  readings = document.lines.map(line => cells.read_line(line, columns))
-  joins = wraps.choose(wraps.find_clues(document, columns, readings))
-  Layout { columns, readings, joins }
-}
-
-fn Layout.rows(self, document: Document) -> List<Row> {
-  var rows = List<Row>()
-  for at, reading in @readings {
-    if not @joins[at] { rows.push([]) }
-    reading.add_to(document.lines[at], edit rows[rows.size - 1])
-  }
-
-  rows
-}
-
-fn Layout.cost(self, document: Document) -> Int {
-  satisfied = subtotals.count_satisfied(document.words, @rows(document))
-  @readings.sum(reading => reading.cost)
-    + column_cost * @columns.dividers.size
-    - subtotal_reward * satisfied
-}
+import ./tables { Table }
 
 // Starts with a divider in every gutter, and tries taking each one out or putting it back.
 fn choose_dividers(document: Document) -> Layout {
@@ -48,10 +13,10 @@ fn choose_dividers(document: Document) -> Layout {
   while tries_left > 0 {
     changed = candidates[next]
     dividers = candidates.filter(each => best.columns.dividers.has(each) != (each == changed))
-    layout = Layout(document, dividers)
-    cost = layout.cost(document)
+    tried = Layout(document, dividers)
+    cost = tried.cost(document)
     if cost < best_cost {
-      best = layout
+      best = tried
       best_cost = cost
       tries_left = candidates.size
     }
@@ -63,10 +28,16 @@ fn choose_dividers(document: Document) -> Layout {
   best
 }
 
-pub fn new_table(old_table: Table) -> Table {
-  claim identical(result.words, old_table.words)
+// `settled_rows` are the rows that would have been read another way but for a subtotal.
+pub data Found { new_table: Table, settled_rows: List<Int> }
+
+pub fn rebuild(old_table: Table) -> Found {
+  claim identical(result.new_table.words, old_table.words)
 
   document = Document(old_table)
-  rows = choose_dividers(document).rows(document)
-  Table.checked(old_table.words, rows) else panic("the search puts each word in exactly one cell")
+  first_guess = choose_dividers(document)
+  settled = doubts.settle(document, first_guess)
+  new_table = Table.checked(old_table.words, settled.rows(document))
+    else panic("the search puts each word in exactly one cell")
+  Found { new_table, settled_rows: doubts.changed_rows(first_guess, settled) }
 }

@@ -76,7 +76,8 @@ test "however words are scattered or piled up, each is written once" (scattered:
     Word(each.sample.text, if each.page { 1 } else { 2 }, bounds, is_mark: each.sample is :mark)
   })
 
-  written = new_table(old_module.old_table(all_words)).texts().flat_map(row => copy row).join(" ")
+  written =
+    rebuild(old_module.old_table(all_words)).new_table.texts().flat_map(row => copy row).join(" ")
   for sample in Sample.all.filter(sample => sample is not :blank) {
     expect written.words().list().count(word => word == sample.text)
       == scattered.count(each => each.sample == sample)

@@ -148,7 +148,7 @@ fn weigh_shape(document: Document, columns: Columns, above: Cell, lower: Line, b
 
   // A line wraps because its next word wouldn't fit.
   needed = above.extent.right + half_letter + lower.tokens[below.start].extent.width()
-  is_full = columns.dividers.get(above.column) is some(divider) and needed > divider
+  is_full = columns.wrap_limit(above.column) is some(limit) and needed > limit
   var evidence = if is_full { 1 } else { -2 }
 
   // The rest of a label may hang further in than labels usually start, but never further out.

@@ -1,0 +1,178 @@
+// Lets the printed subtotals settle what positions leave in doubt: whether a number ends a label or
+// is a figure, and whether a line wraps. Nothing else may change to make a total work.
+//
+// A section is the lines after one mark, down to the next. Each trial makes a change in every
+// section at once and judges each by its own subtotals, so a long budget needs no more trials than
+// a short one.
+import ./cells { Reading }
+import ./layout { Layout, subtotal_reward }
+import ./lines { Document }
+import ./subtotals
+import ./wraps
+
+// A wrap with no more evidence than this may be a heading after all.
+const weak_evidence = 3
+
+type Change =
+  | reread(line: Int, reading: Reading)
+  | wrap(first: Int, last: Int)  // Each of these lines continues the one above it.
+  | unwrap(line: Int)
+
+// `price` is how much less likely the change is than what it replaces.
+type Proposal { mark: Int, change: Change, price: Int }
+
+// How many of a row's subtotals add up, and how many there are.
+type Tally { satisfied: Int = 0, found: Int = 0 }
+
+pub fn settle(document: Document, first_guess: Layout) -> Layout {
+  var best = first_guess, changes = List<Change>(), tallies = tally_by_line(document, best)
+
+  // A grand total may only add up once the subtotals above it are settled, so this goes round until
+  // nothing changes. Each change that's kept satisfies more subtotals, so it ends.
+  loop {
+    var has_improved = false
+    for trial in plan_trials(document, best, tallies) {
+      tried = tally_by_line(
+        document,
+        changed(document, first_guess, (copy changes) + trial.map(each => copy each.change)),
+      )
+      paying = trial.filter(each => {
+        subtotal_reward * (tried[each.mark].satisfied - tallies[each.mark].satisfied)
+          > max(each.price, 0)
+      })
+
+      if paying.is_empty() { continue }
+      next_changes = changes + paying.map(each => copy each.change)
+      next = changed(document, first_guess, next_changes)
+      if next.satisfied(document) <= best.satisfied(document) { continue }
+
+      tallies = tally_by_line(document, next)
+      best = next
+      changes = next_changes
+      has_improved = true
+    }
+
+    if not has_improved { return best }
+  }
+}
+
+// Returns the tally of the row that each line is in.
+fn tally_by_line(document: Document, judged: Layout) -> List<Tally> {
+  rows = judged.rows(document)
+  var by_row = List.filled(rows.size, Tally {})
+  for subtotal in subtotals.check(document.words, rows) {
+    by_row[subtotal.row].found += 1
+    if subtotal.adds_up() { by_row[subtotal.row].satisfied += 1 }
+  }
+
+  judged.row_numbers().map(row => by_row[row])
+}
+
+// The first trial has the cheapest proposal of each section that doesn't add up, and so on.
+fn plan_trials(document: Document, current: Layout, tallies: [Tally]) -> List<List<Proposal>> {
+  var trials = List<List<Proposal>>(), start = 0
+  for mark, line in document.lines {
+    if not line.tokens.any(token => token.words.any(id => document.words[id].is_mark)) { continue }
+
+    tally = tallies[mark]
+    if tally.found == 0 or tally.satisfied < tally.found {
+      proposals = rereadings(document, current, start, mark)
+        + wrappings(current, mark)
+        + unwrappings(current, start, mark)
+      trials.grow_to(proposals.size, [])
+      for at, proposal in proposals.sorted_by(each => each.price) { trials[at].push(proposal) }
+    }
+
+    start = mark + 1
+  }
+
+  trials
+}
+
+fn rereadings(document: Document, current: Layout, start: Int, mark: Int) -> List<Proposal> {
+  var proposals = List<Proposal>()
+  for line in start..=mark {
+    chosen = current.readings[line]
+    for reading in cells.other_readings(document.lines[line], current.columns, chosen) {
+      proposals.push(Proposal {
+        mark,
+        price: reading.cost - chosen.cost,
+        change: :reread(line, reading),
+      })
+    }
+  }
+
+  proposals
+}
+
+// A mark that has no figures on its own line may belong with the next ones below it, or above it.
+fn wrappings(current: Layout, mark: Int) -> List<Proposal> {
+  clues = current.clues
+  var proposals = List<Proposal>()
+  if clues[mark].role is not :label { return proposals }
+
+  var links = List<(Int, Int)>()
+  if clues[mark..].find_where(clue => clue.role is not :label) is some(offset) {
+    links.push((mark + 1, mark + offset))
+  }
+
+  if clues[..mark].find_last_where(clue => clue.role is not :label) is some(above) {
+    links.push((above + 1, mark))
+  }
+
+  for (first, last) in links {
+    evidence = clues[first..last + 1].filter_map(clue => clue.evidence)
+    if evidence.size < last + 1 - first { continue }
+    price = evidence.sum(each => max(-each, 0))
+    proposals.push(Proposal { mark, change: :wrap(first, last), price })
+  }
+
+  proposals
+}
+
+// A heading that was joined to the row below it no longer starts a section.
+fn unwrappings(current: Layout, start: Int, mark: Int) -> List<Proposal> {
+  var proposals = List<Proposal>()
+  for line in start..=mark {
+    if current.joins[line]
+        and current.clues[line].evidence is some(price)
+        and price <= weak_evidence {
+      proposals.push(Proposal { mark, change: :unwrap(line), price })
+    }
+  }
+
+  proposals
+}
+
+fn changed(document: Document, first_guess: Layout, changes: [Change]) -> Layout {
+  var readings = copy first_guess.readings
+  for change in changes {
+    if change is :reread(line, reading) { readings[line] = reading }
+  }
+
+  clues = wraps.find_clues(document, first_guess.columns, readings)
+  var urged = copy clues
+  for change in changes {
+    match change {
+      :reread(_, _) => {}
+      :unwrap(line) => urged[line].evidence = none
+      :wrap(first, last) => for line in first..=last {
+        if clues[line].evidence is not none { urged[line].evidence = Int.max_value() }
+      }
+    }
+  }
+
+  Layout { columns: first_guess.columns, readings, clues, joins: wraps.choose(urged) }
+}
+
+// Returns the rows of `settled` that have a line which `first_guess` reads or joins differently.
+pub fn changed_rows(first_guess: Layout, settled: Layout) -> List<Int> {
+  var rows = List<Int>()
+  for line, row in settled.row_numbers() {
+    is_reread = settled.readings[line].cells != first_guess.readings[line].cells
+    if is_reread or settled.joins[line] != first_guess.joins[line] { rows.push(row) }
+  }
+
+  rows.dedup()
+  rows
+}

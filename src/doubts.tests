@@ -1,0 +1,54 @@
+import ./pictures { rebuilt }
+
+fn row_above_total(line: Str, total: Int) -> Text {
+  rebuilt("Pay           100   1\nGas           100   1\n{line}   1\nTotal         {total}   3")
+    .lines()[2]
+}
+
+test "a number that lines up is a figure, unless the subtotal only adds up without it" {
+  expect row_above_total("Fire stations  12", 212) == "Fire stations|12|1"
+  expect row_above_total("Police station 12", 212) == "Police station|12|1"
+  expect row_above_total("Police station 12", 200) == "Police station 12||1"
+}
+
+test "a number that doesn't line up is in the label, unless the subtotal needs it" {
+  expect row_above_total("Water station 12 ", 200) == "Water station 12||1"
+  expect row_above_total("Water station 12 ", 212) == "Water station|12|1"
+}
+
+test "a subtotal that's wrong either way changes nothing" {
+  expect row_above_total("Police station 12", 999) == "Police station|12|1"
+  expect row_above_total("Water station 12 ", 999) == "Water station 12||1"
+}
+
+test "a figure that isn't in doubt is never hidden in a label to make a total work" {
+  expect row_above_total("Fire stations  12", 200) == "Fire stations|12|1"
+  expect row_above_total("Water station $12", 200) == "Water station|$12|1"
+}
+
+test "a subtotal's label joins the figures that add up, and then so does the grand total's" {
+  expect rebuilt("""
+    Pay                         1
+    Gas                         2
+    Total Fire
+    Department                  3
+    Hose                        4
+    Parks                       4
+    Total
+    Total All
+    Funds                       7
+    """)
+    == "Pay|1\nGas|2\nTotal Fire Department|3\nHose|4\nParks Total|4\nTotal All Funds|7"
+}
+
+test "a heading that says Total stays a heading" {
+  expect rebuilt(
+    "Pay                     1\nGas                     2\nTotal Pay\nWages                   5"
+  ) == "Pay|1\nGas|2\nTotal Pay|\nWages|5"
+}
+
+test "a long heading is parted from the row below if the subtotal starts there" {
+  lines = "Clerk                   5\nFire And Ambulance\nWages                   1\nHose                    2"
+  expect rebuilt("{lines}\nTotal                   8").lines()[1] == "Fire And Ambulance Wages|1"
+  expect rebuilt("{lines}\nTotal                   3").lines()[1] == "Fire And Ambulance|"
+}
