@@ -3,6 +3,7 @@ import ./doubts
 import ./gutters
 import ./layout { Layout }
 import ./lines { Document }
+import ./margins
 import ./tables { Table }
 
 // Starts with a divider in every gutter, and tries taking each one out or putting it back.
@@ -34,7 +35,9 @@ pub data Found { new_table: Table, settled_rows: List<Int> }
 pub fn rebuild(old_table: Table) -> Found {
   claim identical(result.new_table.words, old_table.words)
 
-  document = Document(old_table)
+  var document = Document(old_table)
+  margins.even_out(edit document)
+
   first_guess = choose_dividers(document)
   settled = doubts.settle(document, first_guess)
   new_table = Table.checked(old_table.words, settled.rows(document))

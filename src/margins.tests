@@ -1,0 +1,17 @@
+import ./pictures { rebuilt }
+
+fn last_rows(second_page: Str) -> Text {
+  rebuilt("Pay       10    20\nGas       10    20\nOil       10    20\n~\n{second_page}")
+    .lines()[3..]
+    .join("\n")
+}
+
+test "a page with a wider margin has the same columns" {
+  margin = " ".repeat(each(0, 3, 6, 30))
+  expect last_rows("{margin}Hose       5\n{margin}Cars       1     2") == "Hose|5|\nCars|1|2"
+}
+
+test "a column that's blank for a whole page stays blank" {
+  expect last_rows("Hose             5\nCars             2") == "Hose||5\nCars||2"
+  expect last_rows("  Hose           5\n  Cars           2") == "Hose||5\nCars||2"
+}
