@@ -35,25 +35,28 @@ pub fn amount_at(words: [Word], rows: [Row], row: Int, column: Int) -> Int? {
   cents
 }
 
-// A row that no subtotal has covered yet.
-type OpenRow { row: Int, is_subtotal: Bool, starts_section: Bool }
+// A row that no subtotal has covered yet. It has an amount for every column, which is 0 for a
+// blank.
+type OpenRow { row: Int, amounts: List<Int>, is_subtotal: Bool, starts_section: Bool }
 
 pub fn find(words: [Word], rows: [Row]) -> List<Coverage> {
   var found = List<Coverage>(), open = List<OpenRow>(), starts_section = true
+  width = tables.column_count(rows)
   for row, has_figures in rows_with_figures(words, rows) {
     if not has_figures {
       starts_section = true
       continue
     }
 
+    amounts = List.filled_by(width, column => amount_at(words, rows, row, column) else 0)
     columns = marked_columns(words, rows[row])
     is_subtotal = not columns.is_empty()
     if is_subtotal {
-      covered = open.split_off(first_covered(words, rows, open, row, columns))
+      covered = open.split_off(first_covered(open, amounts, columns))
       found.push(Coverage { row, columns, parts: covered.map(each => each.row) })
     }
 
-    open.push(OpenRow { row, is_subtotal, starts_section: starts_section or is_subtotal })
+    open.push(OpenRow { row, amounts, is_subtotal, starts_section: starts_section or is_subtotal })
     starts_section = is_subtotal
   }
 
@@ -93,15 +96,13 @@ fn marked_columns(words: [Word], row: Row) -> List<Int> {
 
 // Returns where in `open` the subtotal starts: at the section that makes the most columns add up.
 // Failing that, it's the nearest miss, so that a misprint is reported against the likeliest rows.
-fn first_covered(words: [Word], rows: [Row], open: [OpenRow], row: Int, columns: [Int]) -> Size {
+fn first_covered(open: [OpenRow], printed: [Int], columns: [Int]) -> Size {
   follows_item = open.last() is some(last) and not last.is_subtotal
-  var shortfalls = columns.map(column => i128(amount_at(words, rows, row, column) else 0))
+  var shortfalls = columns.map(column => i128(printed[column]))
   var best = open.size, best_misfit: (Int, Bool, i128)? = none, takes_subtotal = false
 
   for at, candidate in reverse open {
-    for index, column in columns {
-      shortfalls[index] -= (amount_at(words, rows, candidate.row, column) else 0)
-    }
+    for index, column in columns { shortfalls[index] -= candidate.amounts[column] }
 
     takes_subtotal = takes_subtotal or candidate.is_subtotal
     if not candidate.starts_section { continue }
