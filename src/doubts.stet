@@ -1,7 +1,7 @@
 // Lets the printed subtotals settle what positions leave in doubt: whether a number ends a label or
 // is a figure, and whether a line wraps. Nothing else may change to make a total work.
 //
-// A section is the lines after one mark, down to the next. Each trial makes a change in every
+// A section is the lines after one subtotal, down to the next. Each trial makes a change in every
 // section at once and judges each by its own subtotals, so a long budget needs no more trials than
 // a short one.
 import ./cells { Reading }
@@ -74,16 +74,16 @@ fn plan_trials(document: Document, current: Layout, tallies: [Tally]) -> List<Li
   for mark, line in document.lines {
     if not line.tokens.any(token => token.words.any(id => document.words[id].is_mark)) { continue }
 
+    // A mark that has no subtotal may only be a word in a note, so it doesn't end the section.
     tally = tallies[mark]
-    if tally.found == 0 or tally.satisfied < tally.found {
-      proposals = rereadings(document, current, start, mark)
-        + wrappings(current, mark)
-        + unwrappings(current, start, mark)
-      trials.grow_to(proposals.size, [])
-      for at, proposal in proposals.sorted_by(each => each.price) { trials[at].push(proposal) }
+    var proposals = if tally.satisfied == 0 { wrappings(current, mark) } else { [] }
+    if tally.satisfied < tally.found {
+      proposals += rereadings(document, current, start, mark) + unwrappings(current, start, mark)
     }
 
-    start = mark + 1
+    if tally.found > 0 { start = mark + 1 }
+    trials.grow_to(proposals.size, [])
+    for at, proposal in proposals.sorted_by(each => each.price) { trials[at].push(proposal) }
   }
 
   trials
