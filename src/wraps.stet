@@ -95,7 +95,11 @@ fn weigh(document: Document, columns: Columns, upper: CutLine, lower: CutLine) -
       (above, below) = stacked.first()
         else return if is_tight or upper.role is :label { 2 } else { -2 }
       spacing = if is_tight { 4 } else { 0 }
+
+      // A line that starts further left, as with an account number, is likelier to start a row.
+      new_start = if lower.cells[0].column < upper.cells[0].column { -2 } else { 0 }
       spacing
+        + new_start
         + weigh_wording(document, upper.line, above, lower.line, below)
         + weigh_shape(document, columns, above, lower.line, below)
     }

@@ -55,3 +55,9 @@ test "rows that have words in place of figures stay apart" {
   expect rebuilt("Pay    100\nGas    100\nOil    TBD\nHose   TBD")
     == "Pay|100\nGas|100\nOil|TBD\nHose|TBD"
 }
+
+test "a long heading doesn't join a row that starts with its account number" {
+  expect rebuilt(
+    "5110  Pay           10\n      Town Clerk\n5120  Wages         20\n5130  Gas           30"
+  ) == "5110|Pay|10\n|Town Clerk|\n5120|Wages|20\n5130|Gas|30"
+}
