@@ -6,7 +6,11 @@ pub type Version = old_version | new_version
 
 pub data Comparison { old_table: Table, new_table: Table }
 
-pub fn satisfied(judged: Table) -> Size { subtotals.count_satisfied(judged.words, judged.rows) }
+pub fn satisfied(judged: Table) -> Size {
+  claim result == subtotals.check(judged.words, judged.rows).count(subtotal => subtotal.adds_up())
+
+  subtotals.count_satisfied(judged.words, judged.rows)
+}
 
 pub fn Comparison.winner(self) -> Version {
   claim (result is :old_version) == (satisfied(@new_table) < satisfied(@old_table))

@@ -12,7 +12,14 @@ pub type Row = List<Cell>
 pub type Table { pub readonly words: List<Word>, pub readonly rows: List<Row> }
   claim has_each_word_once(placed_words(@rows), @words.size)
 
-fn placed_words(rows: [Row]) -> List<Int> { rows.flat_map(row => row.flat_map(cell => copy cell)) }
+fn placed_words(rows: [Row]) -> List<Int> {
+  claim every id: Int {
+    result.count(each => each == id)
+      == rows.sum(row => row.sum(cell => cell.count(each => each == id)))
+  }
+
+  rows.flat_map(row => row.flat_map(cell => copy cell))
+}
 
 spec fn has_each_word_once(placed: [Int], word_count: Int) -> Bool {
   (every id in placed { 0 <= id < word_count })
@@ -50,6 +57,13 @@ pub fn text_of(words: [Word], cell: [Int]) -> Text { cell.map(id => words[id].te
 
 // Returns the text of every cell, with short rows filled out by blanks.
 pub fn Table.texts(self) -> List<List<Text>> {
+  claim result.size == @rows.size
+  claim every at, row in @rows {
+    result[at].size >= row.size and every column, text in result[at] {
+      text == if column < row.size { row[column].map(id => @words[id].text).join(" ") } else { "" }
+    }
+  }
+
   width = column_count(@rows)
   @rows.map(row => row.map(cell => text_of(@words, cell)) + List.filled(width - row.size, Text("")))
 }

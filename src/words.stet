@@ -17,6 +17,8 @@ pub type Word {
   claim @kind == figures.kind_of(@text)
 
 pub fn Word.new(text: Str, page: Int, bounds: Bounds, is_mark: Bool = false) -> Word {
+  claim result.text == text
+
   Word { text, page, bounds, kind: figures.kind_of(text), is_mark }
 }
 
