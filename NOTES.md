@@ -11,3 +11,17 @@
 3. A subtotal is said to add up only if it equals, to the cent, the figures above it that it covers.
 4. If the new table satisfies fewer of the marked subtotals, the old table is kept.
 5. The table that's written is the one that the comparison names.
+
+## Other rules
+- If as many subtotals add up in both tables, the new one is kept.
+- Amounts are written the American way, with at most two decimals: 1,200.50, $35, (400) or -7. Percentages, dashes and numbers too long for 64 bits of cents are kept, but never added or checked.
+- A subtotal covers the rows above it, back to a heading or an earlier subtotal, and then stands for them in later totals. All of a row's subtotals cover the same rows. Of the possible starts, it takes the one at which most of them add up, or else the nearest miss.
+- A subtotal with no rows above it doesn't add up, even if it's 0.
+- The printed marks are Total, Subtotal and Sub-total, in any case, plural or not, and with or without a colon. A mark only applies to amounts in or after its own cell.
+- A row with just one filled cell, such as a page number, isn't added. Nor is a row whose amounts are all years from 1900 to 2099, if the budget prints commas in its thousands or the row is above its page's first figures.
+- A spanning heading goes in the first column that it reaches into. Titles, page numbers and each page's repeated headings stay as rows, since no word may be dropped.
+- A `$` that's printed apart stays with the figure after it, and leader dots stay with the word before them.
+- A row never wraps on to another page.
+- Subtotals help to choose the dividers. Beyond that, they only settle whether a line wraps, and whether a bare number one space after a label is part of it. The report names each row that they settled.
+- "Cells that line up" counts the cells in rows of figures that follow their column's usual edge on that page. It doesn't affect which table is kept.
+- `--out` may not name the input.

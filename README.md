@@ -1,2 +1,44 @@
 # budget-table
 Rebuilds the rows and columns of a town budget from its words and their positions on the page.
+
+The old Python module, legacy/gap_table.py, joins words into lines and starts a column at every wide gap. That goes wrong on long labels and blank cells. This command keeps its lines, and searches for the dividers, wrapped rows and spanning headings that line up best and make the most printed subtotals add up. It compares the two tables, and writes the new one unless fewer of its subtotals add up.
+
+## Running it
+Build it with `stet build`, which needs Python 3.11 or later and a C compiler. That makes tmp/main, and the folder tmp/main.foreign that has to stay beside it.
+
+    tmp/main examples/millbrook.csv --out tmp/table.csv
+
+That file has the words of [a made-up page](examples/millbrook.txt) with one misprint. The table is written as CSV, to standard output if there's no `--out`. The comparison goes to standard error:
+
+                           Old table  New table
+    Rows                          15         14
+    Columns                        4          4
+    Cells that line up      25 of 31   33 of 33
+    Subtotals found                7          9
+    Subtotals that add up          2          8
+
+    Kept the new table.
+    Row 13 (page 1, "Total Highway"), column 4: printed 152,000, but rows 10 to 12 add up to 125,000.
+
+It exits with 0 if it wrote a table, even one whose subtotals don't add up. It exits with 1 if the Python module failed, 2 for bad input or options, and 3 if the table couldn't be written.
+
+Words are never escaped, so a spreadsheet may run one that starts with `=`. If you don't trust the budget, import the columns as text.
+
+## The input
+A UTF-8 CSV file, or `-` for standard input, with a row for each word in any order. Other columns are ignored. Give it one table at a time: the pages may have different margins, but need the same columns.
+
+| Column | Holds |
+|-|-|
+| `text` | The word. |
+| `x0`, `x1` | Its left and right edges, in any unit. |
+| `top`, `bottom` | Its top and bottom, measured down the page, as pdfplumber gives them. |
+| `page` | Its page's number. Leave the column out if there's one page. |
+| `subtotal` | Optional. `true` marks the word's row, so that each amount from there to the right is a subtotal. If no word is marked, the words "Total" and "Subtotal" are the marks. |
+
+## What's proved, and what isn't
+- **Every word is in exactly one cell.** This is checked on every run, for Python's table and for the search's. It's proved that the check is exact, and that no table can be made without passing it.
+- **No word or figure is altered.** It's proved that the table that's handed to the CSV writer has the words that were read, and that a cell's text is its words' text with spaces between. Reading and writing the CSV are only tested.
+- **The old table is kept exactly when fewer subtotals add up in the new one.** That's proved, and so is that the table that's written never has fewer that add up than the old.
+- **A subtotal only counts as adding up if it equals the sum of the rows that it covers,** to the cent. That's proved. That those rows are above it, and none is counted twice, is checked on every run. Finding the marks, choosing the rows and reading text as an amount are only tested.
+
+The search, the count of cells that line up and the report's wording are only tested. The search is a heuristic, so it can be wrong where no subtotal shows it. Its tests use made-up budgets of up to 500 pages, which take about two seconds. It hasn't been tried on a real town's.

@@ -2,8 +2,28 @@
 set -eu
 # Tests the output and exit codes of the built program, $PROGRAM. It runs in an empty folder.
 
+# The README's example.
+"$PROGRAM" "$(dirname "$0")/../examples/millbrook.csv" --out table.csv 2> err
+diff - table.csv <<'END'
+TOWN OF MILLBROOK OPERATING BUDGET,,,
+,,Fiscal Year 2027,
+Account,2026 Actual,Requested,Approved
+POLICE,,,
+Salaries,"$ 412,300","$ 431,000","$ 428,500"
+Cruiser replacement,,"58,000","54,000"
+Training and certification,"12,450","14,000",
+Total Police,"424,750","503,000","482,500"
+HIGHWAY,,,
+Snow and ice removal on town roads,"96,200","110,000","105,000"
+Paving under warrant article 12,,"40,000","40,000"
+State reimbursement,"(18,000)","(20,000)","(20,000)"
+Total Highway,"78,200","130,000","152,000"
+Total Operating Budget,"$ 502,950","$ 633,000","$ 634,500"
+END
+grep -qF 'column 4: printed 152,000, but rows 10 to 12 add up to 125,000.' err
+
 printf 'page,x0,top,x1,bottom,text\n1,0,0,24,10,Fire\n' > words.csv
-test "$("$PROGRAM" words.csv)" = Fire
+test "$("$PROGRAM" - < words.csv)" = Fire
 
 code=0
 "$PROGRAM" missing.csv 2> err || code=$?
