@@ -38,7 +38,7 @@ A UTF-8 CSV file, or `-` for standard input, with a row for each word in any ord
 ## What's proved, and what isn't
 - **Every word is in exactly one cell.** This is checked on every run, for Python's table and for the search's. It's proved that the check is exact, and that no table can be made without passing it.
 - **No word or figure is altered.** It's proved that the table that's handed to the CSV writer has the words that were read, and that a cell's text is its words' text with spaces between. Reading and writing the CSV are only tested.
-- **The old table is kept exactly when fewer subtotals add up in the new one.** That's proved, and so is that the table that's written never has fewer that add up than the old.
+- **The table that's written never has fewer subtotals that add up than the old one.** That's proved, and so is that the comparison picks the old table only when the new one has fewer. That the command then writes and names its pick is only tested.
 - **A subtotal only counts as adding up if it equals the sum of the rows that it covers,** to the cent. That's proved. That those rows are above it, and none is counted twice, is checked on every run. Finding the marks, choosing the rows and reading text as an amount are only tested.
 
 The search, the count of cells that line up and the report's wording are only tested. The search is a heuristic, so it can be wrong where no subtotal shows it. Its tests use made-up budgets of up to 500 pages, which take about two seconds. It hasn't been tried on a real town's.
