@@ -92,3 +92,103 @@ test "a row that a subtotal settled is reported" with scenarios {
       == `Row 2 (page 1, "Fire station 12"): read this way because a subtotal then adds up.`
   })
 }
+
+test "a running footer's page number isn't added, and doesn't join rows" with scenarios {
+  with_tool(() => {
+    input = input_for("""
+      Account             Actual     Budget
+      Police
+        Salaries         400,000    410,000
+        Expenses          50,000     52,000
+
+      Town of Ashby                       7
+      ~
+      Account             Actual     Budget
+        Fuel              10,000     12,000
+      Total Police       460,000    474,000
+
+
+
+      Town of Ashby                       8
+      """)
+    result = run_command("-", input: input)
+    expect result.exit_code == 0
+    expect result.stdout == """
+      Account,Actual,Budget
+      Police,,
+      Salaries,"400,000","410,000"
+      Expenses,"50,000","52,000"
+      Town of Ashby,,7
+      Account,Actual,Budget
+      Fuel,"10,000","12,000"
+      Total Police,"460,000","474,000"
+      Town of Ashby,,8
+
+      """
+    expect result.stderr.contains("Subtotals that add up          2          2")
+  })
+}
+
+test "a running header's page number doesn't hide a misprint" with scenarios {
+  with_tool(() => {
+    input = input_for("""
+      Town of Ashby                      41
+
+      Account             Actual     Budget
+      Police
+        Salaries         400,000    410,000
+        Expenses          50,000     52,000
+      ~
+      Town of Ashby                      42
+
+      Account             Actual     Budget
+        Fuel              10,000     12,000
+      Total Police       460,000    474,042
+      """)
+    result = run_command("-", input: input)
+    expect result.exit_code == 0
+    expect result.stdout == """
+      Town of Ashby,,41
+      Account,Actual,Budget
+      Police,,
+      Salaries,"400,000","410,000"
+      Expenses,"50,000","52,000"
+      Town of Ashby,,42
+      Account,Actual,Budget
+      Fuel,"10,000","12,000"
+      Total Police,"460,000","474,042"
+
+      """
+    expect result.stderr.contains("printed 474,042, but rows 4 to 8 add up to 474,000.")
+  })
+}
+
+test "a small amount at the foot of a page is added" with scenarios {
+  with_tool(() => {
+    input = input_for("""
+      Account             Actual     Budget
+      Police
+        Salaries         400,000    410,000
+        Expenses          50,000     52,000
+        Postage                           1
+      ~
+      Account             Actual     Budget
+        Fuel              10,000     12,000
+      Total Police       460,000    474,001
+      """)
+    result = run_command("-", input: input)
+    expect result.exit_code == 0
+    expect result.stdout == """
+      Account,Actual,Budget
+      Police,,
+      Salaries,"400,000","410,000"
+      Expenses,"50,000","52,000"
+      Postage,,1
+      Account,Actual,Budget
+      Fuel,"10,000","12,000"
+      Total Police,"460,000","474,001"
+
+      """
+    expect result.stderr.contains("Subtotals that add up          0          2")
+  })
+}
