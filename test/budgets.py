@@ -9,8 +9,8 @@ sys.dont_write_bytecode = True
 from typeset import Budget
 
 
-def check(seed, departments, misprints):
-    budget = Budget(seed, departments, misprints)
+def check(seed, departments, misprints, has_footers=False):
+    budget = Budget(seed, departments, misprints, has_footers)
     budget.random.shuffle(budget.words)
     budget.save("words.csv")
     result = subprocess.run([os.environ["PROGRAM"], "words.csv"], capture_output=True, text=True, check=True)
@@ -26,3 +26,6 @@ def check(seed, departments, misprints):
 for seed in range(40):
     check(seed, departments=1 + seed % 20, misprints=seed % 2)
 check(40, departments=2500, misprints=100)
+for seed in range(41, 61):
+    check(seed, departments=seed - 30, misprints=seed % 2, has_footers=True)
+check(61, departments=2500, misprints=100, has_footers=True)

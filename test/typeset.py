@@ -38,13 +38,14 @@ def money(amount):
 class Budget:
     """`words` is the program's input, and `rows` is the table that it should find."""
 
-    def __init__(self, seed, departments, misprints=0):
-        self.random = random.Random(seed)
+    def __init__(self, seed, departments, misprints=0, has_footers=False):
+        self.random, self.has_footers = random.Random(seed), has_footers
         self.words, self.rows, self.page = [], [], 0
         self.start_page()
         misprinted = self.random.sample(range(departments), misprints)
         totals = [self.department(has_misprint=number in misprinted) for number in range(departments)]
         self.row("Total General Fund", [money(sum(column)) for column in zip(*totals)], indent=0)
+        self.end_page()
 
     def put(self, text, left):
         for word in text.split():
@@ -65,8 +66,16 @@ class Budget:
         self.top += 15
         self.row("Account", ["Budget", "Actual", "Requested", "Approved"], indent=0)
 
+    def end_page(self):
+        if self.has_footers:
+            self.top, cells = 760, ["", "", "", str(self.page + 6)]
+            self.put("Town of Ashby", 0)
+            self.put_figures(cells)
+            self.rows.append(["Town of Ashby", *cells])
+
     def row(self, label, cells, indent=10):
         if self.top > 700:
+            self.end_page()
             self.start_page()
         lines = wrap(label)
         line_with_figures = self.random.choice([0, len(lines) - 1])
