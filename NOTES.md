@@ -11,6 +11,7 @@
 3. A subtotal is said to add up only if it equals, to the cent, the figures above it that it covers.
 4. If the new table satisfies fewer of the marked subtotals, the old table is kept.
 5. The table that's written is the one that the comparison names.
+6. A running page number never changes whether a subtotal adds up. README.md says which lines are running headers and footers.
 
 ## Other rules
 - If as many subtotals add up in both tables, the new one is kept.
@@ -18,6 +19,8 @@
 - A subtotal covers the rows above it, back to a heading or an earlier subtotal, and then stands for them in later totals. All of a row's subtotals cover the same rows. Of the possible starts, it takes the one at which most of them add up, or else the nearest miss.
 - A subtotal with no rows above it doesn't add up, even if it's 0.
 - The printed marks are Total, Subtotal and Sub-total, in any case, plural or not, and with or without a colon. A mark only applies to amounts in or after its own cell.
+- A running line's whole number is plain digits, and it's in step if it goes up by as much as the input's `page` does, even where pages are skipped. A `$` that's printed apart before a number makes it an amount with a currency sign, so its line isn't a running one.
+- A running line has no say in the columns or the usual spacing, doesn't start a section, and isn't counted in "Cells that line up". If it's between the lines of a wrapped row, it's written after that row.
 - A row with just one filled cell, such as a page number, isn't added. Nor is a row whose amounts are all years from 1900 to 2099, if the budget prints commas in its thousands or the row is above its page's first figures.
 - A spanning heading goes in the first column that it reaches into. Titles, page numbers and each page's repeated headings stay as rows, since no word may be dropped.
 - A `$` that's printed apart stays with the figure after it, and leader dots stay with the word before them.

@@ -35,10 +35,24 @@ A UTF-8 CSV file, or `-` for standard input, with a row for each word in any ord
 | `page` | Its page's number. Leave the column out if there's one page. |
 | `subtotal` | Optional. `true` marks the word's row, so that each amount from there to the right is a subtotal. If no word is marked, the words "Total" and "Subtotal" are the marks. |
 
+## Running headers and footers
+One of a page's top two or bottom two lines is a running header or footer if:
+- the page before or after it in the input has a line among its two at the same end, with the same words in any order, but for one whole number;
+- that number goes up in step with the page; and
+- none of its words is an amount with a thousands comma, decimals or a currency sign.
+
+Such a line stays as a row with all its words. Nothing in it is added, or checked as a subtotal, in either table, and the rows around it are read as they would be without it.
+
+The rule has limits:
+- It misses the footer of a single page, one that's three lines from the edge, and one whose other words change from page to page, as a department's name might. Its page number may then be added.
+- It takes real rows for running lines if they happen to fit, as `Postage  1` and `Postage  2` do at the feet of two pages in a row. They're then not added, and a total that fits isn't checked.
+- The old module still sees these lines when it measures the usual height of a word. If they're in another size and hold a large share of the words, that can change its lines and its cells.
+
 ## What's proved, and what isn't
 - **Every word is in exactly one cell.** This is checked on every run, for Python's table and for the search's. It's proved that the check is exact, and that no table can be made without passing it.
 - **No word or figure is altered.** It's proved that the table that's handed to the CSV writer has the words that were read, and that a cell's text is its words' text with spaces between. Reading and writing the CSV are only tested.
 - **The table that's written never has fewer subtotals that add up than the old one.** That's proved, and so is that the comparison picks the old table only when the new one has fewer. That the command then writes and names its pick is only tested.
 - **A subtotal only counts as adding up if it equals the sum of the rows that it covers,** to the cent. That's proved. That those rows are above it, and none is counted twice, is checked on every run. Finding the marks, choosing the rows and reading text as an amount are only tested.
+- **Nothing in a row that's taken for a running header or footer is added, or checked as a subtotal.** That's proved. Finding those rows in each table, and reading the others as they would be without them, are only tested.
 
 The search, the count of cells that line up and the report's wording are only tested. The search is a heuristic, so it can be wrong where no subtotal shows it. Its tests use made-up budgets of up to 500 pages, which take about two seconds. It hasn't been tried on a real town's.

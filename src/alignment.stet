@@ -4,7 +4,7 @@ import ./coverage
 import ./geometry { Extent }
 import ./lines { Phrase }
 import ./tables { Table }
-import ./words { Word, letter_height }
+import ./words { Word }
 
 pub data Alignment { aligned: Int, cells: Int }
 
@@ -13,7 +13,7 @@ pub data Alignment { aligned: Int, cells: Int }
 pub fn measure(measured: Table) -> Alignment {
   words = measured.words
   var by_column = Map<(Int, Int), List<Phrase>>()
-  for row, has_figures in coverage.rows_with_figures(words, measured.rows) {
+  for row, has_figures in coverage.rows_with_figures(words, measured.rows, measured.running_rows) {
     if not has_figures { continue }
     for column, cell in measured.rows[row] {
       phrase = as_phrase(words, cell) else continue
@@ -21,7 +21,7 @@ pub fn measure(measured: Table) -> Alignment {
     }
   }
 
-  height = letter_height(words)
+  height = measured.letter_height()
   var result = Alignment { aligned: 0, cells: 0 }
   for _, phrases in by_column {
     shape = Shape.of(phrases, height) else panic("a column is only listed if it has a cell")

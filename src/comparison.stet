@@ -7,9 +7,10 @@ pub type Version = old_version | new_version
 pub data Comparison { old_table: Table, new_table: Table }
 
 pub fn satisfied(judged: Table) -> Size {
-  claim result == subtotals.check(judged.words, judged.rows).count(subtotal => subtotal.adds_up())
+  claim result == subtotals.check(judged.words, judged.rows, judged.running_rows)
+    .count(subtotal => subtotal.adds_up())
 
-  subtotals.count_satisfied(judged.words, judged.rows)
+  subtotals.count_satisfied(judged.words, judged.rows, judged.running_rows)
 }
 
 pub fn Comparison.winner(self) -> Version {

@@ -39,10 +39,16 @@ pub fn amount_at(words: [Word], rows: [Row], row: Int, column: Int) -> Int? {
 // blank.
 type OpenRow { row: Int, amounts: List<Int>, is_subtotal: Bool, starts_section: Bool }
 
-pub fn find(words: [Word], rows: [Row]) -> List<Coverage> {
+// A running row is passed over, so it doesn't even start a section.
+pub fn find(words: [Word], rows: [Row], running_rows: Set<Int>) -> List<Coverage> {
+  claim every covered in result {
+    not running_rows.has(covered.row) and covered.parts.all(part => not running_rows.has(part))
+  }
+
   var found = List<Coverage>(), open = List<OpenRow>(), starts_section = true
   width = tables.column_count(rows)
-  for row, has_figures in rows_with_figures(words, rows) {
+  for row, has_figures in rows_with_figures(words, rows, running_rows) {
+    if running_rows.has(row) { continue }
     if not has_figures {
       starts_section = true
       continue
@@ -65,12 +71,12 @@ pub fn find(words: [Word], rows: [Row]) -> List<Coverage> {
 
 // Says for each row whether it has figures to add. Headings, page numbers and the years that head
 // columns don't.
-pub fn rows_with_figures(words: [Word], rows: [Row]) -> List<Bool> {
+pub fn rows_with_figures(words: [Word], rows: [Row], running_rows: Set<Int>) -> List<Bool> {
   has_commas = has_thousands_commas(words)
   var last_page: Int? = none  // the page of the last row that had figures
-  rows.map(row => {
-    filled = row.filter(cell => not cell.is_empty())
-    if filled.size < 2 { return false }
+  List.filled_by(rows.size, row => {
+    filled = rows[row].filter(cell => not cell.is_empty())
+    if filled.size < 2 or running_rows.has(row) { return false }
 
     page = words[filled[0][0]].page
     amounts = filled.filter_map(cell => amount_word(words, cell))

@@ -60,7 +60,7 @@ pub fn settle(document: Document, first_guess: Layout) -> Layout {
 fn tally_by_line(document: Document, judged: Layout) -> List<Tally> {
   rows = judged.rows(document)
   var by_row = List.filled(rows.size, Tally {})
-  for subtotal in subtotals.check(document.words, rows) {
+  for subtotal in subtotals.check(document.words, rows, running_rows: Set()) {
     by_row[subtotal.row].found += 1
     if subtotal.adds_up() { by_row[subtotal.row].satisfied += 1 }
   }

@@ -27,6 +27,11 @@ pub fn kind_of(word: Str) -> Kind {
 // True of 12 and 2027, which could as well be part of a label or a heading as an amount.
 pub fn is_bare_number(word: Str) -> Bool { word.trim().parse_digits(10) is not none }
 
+// True of an amount that has a thousands comma, decimals or a currency sign.
+pub fn is_printed_as_money(amount: Str) -> Bool {
+  amount.has(',') or amount.has('.') or currency_signs.any(sign => amount.contains(sign))
+}
+
 pub fn is_year(word: Str) -> Bool {
   word.trim().parse_digits(10) is some(number) and 1900 <= number < 2100
 }

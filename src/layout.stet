@@ -43,7 +43,7 @@ pub fn Layout.row_numbers(self) -> List<Int> {
 }
 
 pub fn Layout.satisfied(self, document: Document) -> Size {
-  subtotals.count_satisfied(document.words, @rows(document))
+  subtotals.count_satisfied(document.words, @rows(document), running_rows: Set())
 }
 
 pub fn Layout.cost(self, document: Document) -> Int {

@@ -3,7 +3,7 @@
 import ./figures
 import ./geometry { Extent, median }
 import ./tables { Table }
-import ./words { Word, has_thousands_commas, letter_height }
+import ./words { Word, has_thousands_commas }
 
 // Gaps of up to this many letter heights are ordinary spaces. A fixed-width font's space is 0.6.
 const widest_space = 0.7
@@ -24,14 +24,25 @@ pub data Line {
   has_figures: Bool,  // false for headings, and for lines that are only a label or part of one
 }
 
-pub data Document { words: List<Word>, lines: List<Line>, letter_height: F64, row_spacing: F64 }
+// A running header or footer, and how many of the other lines come before it.
+pub data RunningLine { line: Line, lines_before: Int }
+
+// The running lines are kept out of `lines`, so that they have no say in how the rest are read.
+pub data Document {
+  words: List<Word>,
+  lines: List<Line>,
+  running_lines: List<RunningLine>,
+  letter_height: F64,
+  row_spacing: F64,
+}
 
 pub fn Document.new(old_table: Table) -> Document {
   words = old_table.words
-  height = letter_height(words)
+  height = old_table.letter_height()
   has_commas = has_thousands_commas(words)
-  var lines = List<Line>(), last_page_with_figures: Int? = none
-  for row in old_table.rows {
+  var lines = List<Line>(), running_lines = List<RunningLine>()
+  var last_page_with_figures: Int? = none
+  for at, row in old_table.rows {
     ids = row.flat_map(cell => copy cell)
     page = words[ids.first() else continue].page
     middle = ids.sum(id => words[id].bounds.top + words[id].bounds.bottom) / F64(2 * ids.size)
@@ -42,11 +53,17 @@ pub fn Document.new(old_table: Table) -> Document {
       words[token.words[0]].is_heading_year(has_commas, is_above_figures)
     })
 
+    line = Line { page, middle, tokens, has_figures }
+    if old_table.running_rows.has(at) {
+      running_lines.push(RunningLine { line, lines_before: lines.size })
+      continue
+    }
+
     if has_figures { last_page_with_figures = page }
-    lines.push(Line { page, middle, tokens, has_figures })
+    lines.push(line)
   }
 
-  Document { words, row_spacing: row_spacing(lines), lines, letter_height: height }
+  Document { words, row_spacing: row_spacing(lines), lines, running_lines, letter_height: height }
 }
 
 // Returns the usual distance between rows. Two lines of figures are sure to be two rows, so the

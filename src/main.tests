@@ -93,6 +93,16 @@ test "a row that a subtotal settled is reported" with scenarios {
   })
 }
 
+test "a settled row's number counts the running lines above it" with scenarios {
+  with_tool(() => {
+    input = input_for(
+      "Ashby  7\nPay          10   1\n~\nAshby  8\nFire station 12   1\nGas          10   1\nTotal        20   3"
+    )
+    expect run_command("-", input: input).stderr.lines().last()
+      == `Row 4 (page 2, "Fire station 12"): read this way because a subtotal then adds up.`
+  })
+}
+
 test "a running footer's page number isn't added, and doesn't join rows" with scenarios {
   with_tool(() => {
     input = input_for("""

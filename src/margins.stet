@@ -7,21 +7,24 @@ const slack = 0.3
 
 // A position that `count` of a page's labels start at, or that as many of its figures end at.
 type Edge { at: F64, count: Int }
-type Outline { starts: List<Edge>, ends: List<Edge> }
+type Outline { page: Int, starts: List<Edge>, ends: List<Edge> }
 
 pub fn even_out(edit document: Document) {
   tolerance = slack * document.letter_height
   outlines = document.lines.chunks_by(line => line.page).map(page => outline_of(page, tolerance))
   fullest = outlines.max_by(outline => outline.ends.sum(edge => edge.count)) else return
-  shifts = outlines.map(outline => best_shift(outline, fullest, tolerance))
+  shifts = Map.of(outlines, outline => (outline.page, best_shift(outline, fullest, tolerance)))
 
-  var page = 0
-  for at in 0..document.lines.size {
-    if at > 0 and document.lines[at].page != document.lines[at - 1].page { page += 1 }
-    for edit token in document.lines[at].tokens {
-      token.extent.left += shifts[page]
-      token.extent.right += shifts[page]
-    }
+  for edit line in document.lines { slide(edit line, shifts) }
+  for edit running in document.running_lines { slide(edit running.line, shifts) }
+}
+
+// A page that has only running lines has no shift.
+fn slide(edit line: Line, shifts: Map<Int, F64>) {
+  shift = shifts.get(line.page) else return
+  for edit token in line.tokens {
+    token.extent.left += shift
+    token.extent.right += shift
   }
 }
 
@@ -35,7 +38,7 @@ fn outline_of(page: [Line], tolerance: F64) -> Outline {
     }
   }
 
-  Outline { starts: group(starts, tolerance), ends: group(ends, tolerance) }
+  Outline { page: page[0].page, starts: group(starts, tolerance), ends: group(ends, tolerance) }
 }
 
 fn group(positions: [F64], tolerance: F64) -> List<Edge> {

@@ -11,6 +11,11 @@ test "a page with a wider margin has the same columns" {
   expect last_rows("{margin}Hose       5\n{margin}Cars       1     2") == "Hose|5|\nCars|1|2"
 }
 
+test "a running line slides with its page" {
+  expect rebuilt("Pay     10    20\nAshby    7\n~\n      Gas     10    20\n      Ashby    8")
+    == "Pay|10|20\nAshby|7|\nGas|10|20\nAshby|8|"
+}
+
 test "a column that's blank for a whole page stays blank" {
   expect last_rows("Hose             5\nCars             2") == "Hose||5\nCars||2"
   expect last_rows("  Hose           5\n  Cars           2") == "Hose||5\nCars||2"

@@ -1,5 +1,6 @@
 // Calls the old Python module, legacy/gap_table.py, through the glue in old_module.py.
 import glue
+import ./running
 import ./tables { Table }
 import ./words { Bounds, Word }
 
@@ -19,5 +20,7 @@ pub fn old_table(words: [Word]) -> Table {
   claim if succeeds { identical(result.words, words) }
 
   rows = OldModule.extract_table(words.map(word => Place { page: word.page, bounds: word.bounds }))
-  Table.checked(words, rows) else fail MisplacedWords {}
+  var made = Table.checked(words, rows) else fail MisplacedWords {}
+  made.running_rows = running.find(made)
+  made
 }

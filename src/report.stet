@@ -28,7 +28,7 @@ fn describe_mismatch(kept: Table, subtotal: Subtotal) -> Text {
 
 // Returns a line for each subtotal that doesn't add up.
 fn mismatches(kept: Table) -> List<Text> {
-  subtotals.check(kept.words, kept.rows)
+  subtotals.check(kept.words, kept.rows, kept.running_rows)
     .filter(subtotal => not subtotal.adds_up())
     .map(subtotal => describe_mismatch(kept, subtotal))
 }
@@ -50,7 +50,7 @@ fn measure(heading: Str, measured: Table) -> List<Text> {
     "{measured.rows.size}",
     "{tables.column_count(measured.rows)}",
     "{lined_up.aligned} of {lined_up.cells}",
-    "{subtotals.check(measured.words, measured.rows).size}",
+    "{subtotals.check(measured.words, measured.rows, measured.running_rows).size}",
     "{comparison.satisfied(measured)}",
   ]
 }

@@ -3,7 +3,63 @@ import ./old_module
 import ./pictures { words_in }
 import ./search
 import ./subtotals
-import ./tables { Table }
+
+// Returns the text of a picture's running lines.
+fn running_in(picture: Str) -> Text { running_among(words_in(picture)) }
+
+fn running_among(all_words: [Word]) -> Text {
+  made = old_module.old_table(all_words)
+  rows = drawn_rows(made)
+  made.running_rows.keys().sorted().map(row => words_of(rows[row])).join(", ")
+}
+
+test "a running line is among the two at the same end of neighboring pages" {
+  expect running_in("a\nAshby 7\nb\nc\n~\nAshby 8\nd\ne") == "Ashby 7, Ashby 8"
+  expect running_in("a\nb\nAshby 7\nc\n~\nd\ne\nAshby 8") == "Ashby 7, Ashby 8"
+  expect running_in("a\nb\nAshby 7\nc\nd\n~\na\nb\nAshby 8\nc\nd") == ""
+  expect running_in("a\nb\nAshby 7\n~\nAshby 8\nc\nd") == ""
+  expect running_in("Ashby 7\n~\na\n~\nAshby 9") == ""
+  expect running_in("Ashby 7") == ""
+}
+
+test "it has the same words in any order, but for one whole number" {
+  expect running_in("Town of Ashby 9\n~\n10 Ashby Town of") == "Town of Ashby 9, 10 Ashby Town of"
+  expect running_in("Page 8 of 9\n~\nPage 9 of 9") == "Page 8 of 9, Page 9 of 9"
+  expect running_in("Ashby 7\n~\n{each("Ashby 7", "Derby 8", "Ashby Ashby 8", "Ashby 8 8", "8")}")
+    == ""
+  expect running_in("Pay 1 5\n~\nPay 2 6") == ""
+  expect running_in("Pay 1 1\n~\nPay 2 2") == ""
+  expect running_in("Pay (2)\n~\nPay (1)") == ""
+}
+
+fn numbered_words(first_page: Int, second_page: Int, second_number: Int) -> List<Word> {
+  bounds = words.Bounds { left: 0.0, top: 0.0, right: 6.0, bottom: 10.0 }
+  [Word("7", first_page, bounds), Word("{second_number}", second_page, bounds)]
+}
+
+test "its number goes up in step with the page, even if the input skips pages" {
+  expect running_among(numbered_words(3, 5, 9)) == "7, 9"
+  expect running_among(numbered_words(3, 5, each(5, 8, 10))) == ""
+  expect running_among(numbered_words(Int.min_value(), Int.max_value(), 6)) == ""
+}
+
+test "it has no amount that's printed as money" {
+  money = each("1,000", "5.25", "$5", "(€5)", "$ 5")
+  expect running_in("Pay {money} 7\n~\nPay {money} 8") == ""
+  other = each("2027", "4.5%", "Ashby,", "No.", "$ thousands")
+  expect running_in("{other} 7\n~\n{other} 8") == "{other} 7, {other} 8"
+}
+
+test "a running line that's set in another size doesn't change the letter height" {
+  small = words.Bounds { left: 0.0, top: 90.0, right: 6.0, bottom: 94.0 }
+  all_words = words_in("Pay") + [Word("7", 1, small), Word("8", 2, small)]
+  expect old_module.old_table(all_words).letter_height() == 10.0
+}
+
+test "a running line that's inside a wrapped row comes after it" {
+  expect pictures.rebuilt("Pay     10\n\nGas     10\n\nSnow and\n7\nice     20\n~\n8")
+    == "Pay|10\nGas|10\nSnow and ice|20\n7|\n8|"
+}
 
 // No two of these differ by just a page's step, so none of them is ever a running line.
 table BodyLine | text: Str {
@@ -73,7 +129,8 @@ fn drawn_rows(made: Table) -> List<Text> {
 fn words_of(row: Str) -> Text { row.replace("|", " ").words().list().join(" ") }
 
 fn sums(made: Table) -> List<(Int, i128, Bool)> {
-  subtotals.check(made.words, made.rows).map(each => (each.printed, each.sum, each.adds_up()))
+  subtotals.check(made.words, made.rows, made.running_rows)
+    .map(each => (each.printed, each.sum, each.adds_up()))
 }
 
 fn expect_read_alike(book: Book, numbered: Table, plain: Table) {

@@ -1,10 +1,11 @@
 // Finds the new table: first its dividers, and then any doubtful lines that a subtotal settles.
+import ./cells
 import ./doubts
 import ./gutters
 import ./layout { Layout }
 import ./lines { Document }
 import ./margins
-import ./tables { Table }
+import ./tables { Row, Table }
 
 // Starts with a divider in every gutter, and tries taking each one out or putting it back.
 fn choose_dividers(document: Document) -> Layout {
@@ -29,6 +30,30 @@ fn choose_dividers(document: Document) -> Layout {
   best
 }
 
+// Returns the rows of a layout with the running lines put back among them, and where those are.
+fn with_running_lines(document: Document, chosen: Layout) -> (List<Row>, Set<Int>) {
+  row_numbers = chosen.row_numbers()
+  running_rows = Set.of(List.filled_by(document.running_lines.size, at => {
+    lines_before = document.running_lines[at].lines_before
+    at + if lines_before == 0 { 0 } else { row_numbers[lines_before - 1] + 1 }
+  }))
+
+  other_rows = chosen.rows(document)
+  var rows = List<Row>(), running_count = 0
+  for at in 0..other_rows.size + running_rows.size {
+    if running_rows.has(at) {
+      line = document.running_lines[running_count].line
+      rows.push([])
+      cells.read_line(line, chosen.columns).add_to(line, edit rows[at])
+      running_count += 1
+    } else {
+      rows.push(other_rows[at - running_count])
+    }
+  }
+
+  (rows, running_rows)
+}
+
 // `settled_rows` are the rows that would have been read another way but for a subtotal.
 pub data Found { new_table: Table, settled_rows: List<Int> }
 
@@ -40,7 +65,15 @@ pub fn rebuild(old_table: Table) -> Found {
 
   first_guess = choose_dividers(document)
   settled = doubts.settle(document, first_guess)
-  new_table = Table.checked(old_table.words, settled.rows(document))
-    else panic("the search puts each word in exactly one cell")
-  Found { new_table, settled_rows: doubts.changed_rows(first_guess, settled) }
+  (rows, running_rows) = with_running_lines(document, settled)
+  var new_table =
+    Table.checked(old_table.words, rows) else panic("the search puts each word in exactly one cell")
+  new_table.running_rows = running_rows
+
+  // The layout numbers its rows without the running ones.
+  places = List.filled_by(rows.size, row => row).filter(row => not running_rows.has(row))
+  Found {
+    new_table,
+    settled_rows: doubts.changed_rows(first_guess, settled).map(row => places[row]),
+  }
 }

@@ -1,5 +1,5 @@
 // Checks the marked subtotals of a table against the figures above them. The old table and the new
-// one are both judged here, by their cells alone.
+// one are both judged here, by their cells and by which rows are running lines.
 import ./coverage { Coverage, amount_at }
 import ./tables { Row }
 import ./words { Word }
@@ -28,12 +28,21 @@ spec fn is_as_printed(words: [Word], rows: [Row], subtotal: Subtotal) -> Bool {
 }
 
 // Returns every marked subtotal, from the top down.
-pub fn check(words: [Word], rows: [Row]) -> List<Subtotal> {
+pub fn check(words: [Word], rows: [Row], running_rows: Set<Int>) -> List<Subtotal> {
   claim every subtotal in result { is_as_printed(words, rows, subtotal) }
 
+  // Nothing in a running header or footer is checked as a subtotal, or added to one.
+  claim every subtotal in result {
+    not running_rows.has(subtotal.row) and subtotal.parts.all(part => not running_rows.has(part))
+  }
+
   var subtotals = List<Subtotal>()
-  for covered in coverage.find(words, rows) {
+  for covered in coverage.find(words, rows, running_rows) {
+    invariant every subtotal in subtotals { is_as_printed(words, rows, subtotal) }
+
     for column in covered.columns {
+      invariant every subtotal in subtotals { is_as_printed(words, rows, subtotal) }
+
       printed = amount_at(words, rows, covered.row, column) else panic("the column has an amount")
       sum = add_column(words, rows, covered.parts, column)
       subtotals.push(Subtotal { row: covered.row, column, printed, parts: covered.parts, sum })
@@ -52,6 +61,6 @@ fn add_column(words: [Word], rows: [Row], parts: [Int], column: Int) -> i128 {
   sum
 }
 
-pub fn count_satisfied(words: [Word], rows: [Row]) -> Size {
-  check(words, rows).count(subtotal => subtotal.adds_up())
+pub fn count_satisfied(words: [Word], rows: [Row], running_rows: Set<Int>) -> Size {
+  check(words, rows, running_rows).count(subtotal => subtotal.adds_up())
 }

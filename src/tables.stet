@@ -1,6 +1,7 @@
 // A table of words. Its cells hold indexes and not text, so whatever arranges them can't alter a
 // word.
 import csv
+import ./geometry { median }
 import ./words { Word }
 
 // The indexes of a cell's words, in reading order.
@@ -9,7 +10,11 @@ pub type Cell = List<Int>
 // A row may stop short of the last column.
 pub type Row = List<Cell>
 
-pub type Table { pub readonly words: List<Word>, pub readonly rows: List<Row> }
+pub type Table {
+  pub readonly words: List<Word>,
+  pub readonly rows: List<Row>,
+  pub running_rows: Set<Int> = Set(),  // the running headers and footers
+}
   claim has_each_word_once(placed_words(@rows), @words.size)
 
 fn placed_words(rows: [Row]) -> List<Int> {
@@ -49,6 +54,22 @@ fn is_each_once(placed: [Int], word_count: Size) -> Bool {
   }
 
   counts.all(count => count == 1)
+}
+
+// Every distance is judged against this, so the input's unit doesn't matter. Running lines have no
+// say in it, since they're often set in another size.
+pub fn Table.letter_height(self) -> F64 {
+  var heights = List<F64>()
+  for at, row in @rows {
+    if @running_rows.has(at) { continue }
+    for cell in row {
+      for id in cell {
+        heights.push(@words[id].bounds.bottom - @words[id].bounds.top)
+      }
+    }
+  }
+
+  median(heights) else 0.0
 }
 
 pub fn column_count(rows: [Row]) -> Size { rows.map(row => row.size).max() else 0 }

@@ -1,7 +1,6 @@
 // The words of a budget and where they were printed.
 import csv
 import ./figures { Kind }
-import ./geometry { median }
 
 // A rectangle on a page, in any unit. `top` and `bottom` are measured down the page.
 pub data Bounds { left: F64, top: F64, right: F64, bottom: F64 }
@@ -20,11 +19,6 @@ pub fn Word.new(text: Str, page: Int, bounds: Bounds, is_mark: Bool = false) -> 
   claim result.text == text
 
   Word { text, page, bounds, kind: figures.kind_of(text), is_mark }
-}
-
-// Every distance is judged against this, so the input's unit doesn't matter.
-pub fn letter_height(words: [Word]) -> F64 {
-  median(words.map(word => word.bounds.bottom - word.bounds.top)) else 0.0
 }
 
 pub fn has_thousands_commas(words: [Word]) -> Bool {
