@@ -202,3 +202,97 @@ test "a small amount at the foot of a page is added" with scenarios {
     expect result.stderr.contains("Subtotals that add up          0          2")
   })
 }
+
+test "a heading isn't joined to the total above it" with scenarios {
+  with_tool(() => {
+    input = input_for("""
+      Revenue                       2026        2027
+      Property taxes           1,000,000   1,100,000
+      State aid                  200,000     210,000
+      Total Revenue            1,200,000   1,310,000
+      Expenditures
+      Schools                    700,000     750,000
+      Town                       450,000     500,000
+      Total Expenditures       1,150,000   1,250,000
+      """)
+    result = run_command("-", input: input)
+    expect result.exit_code == 0
+    expect result.stdout == """
+      Revenue,2026,2027
+      Property taxes,"1,000,000","1,100,000"
+      State aid,"200,000","210,000"
+      Total Revenue,"1,200,000","1,310,000"
+      Expenditures,,
+      Schools,"700,000","750,000"
+      Town,"450,000","500,000"
+      Total Expenditures,"1,150,000","1,250,000"
+
+      """
+    expect result.stderr.contains("Subtotals that add up          4          4")
+  })
+}
+
+test "nor is a short heading, below a total that fills its column" with scenarios {
+  with_tool(() => {
+    input = input_for("""
+      Account             Actual     Budget
+      Police
+        Salaries         400,000    410,000
+        Expenses          50,000     52,000
+      Total Police       450,000    462,000
+      Fire
+        Salaries         300,000    310,000
+        Expenses          40,000     42,000
+      Total Fire         340,000    352,000
+      Total Safety       790,000    814,000
+      """)
+    result = run_command("-", input: input)
+    expect result.exit_code == 0
+    expect result.stdout == """
+      Account,Actual,Budget
+      Police,,
+      Salaries,"400,000","410,000"
+      Expenses,"50,000","52,000"
+      Total Police,"450,000","462,000"
+      Fire,,
+      Salaries,"300,000","310,000"
+      Expenses,"40,000","42,000"
+      Total Fire,"340,000","352,000"
+      Total Safety,"790,000","814,000"
+
+      """
+    expect result.stderr.contains("Subtotals that add up          6          6")
+  })
+}
+
+test "a total whose wording runs on still wraps" with scenarios {
+  with_tool(() => {
+    input = input_for("""
+      Account               Actual     Budget
+      Parks
+        Salaries            80,000     82,000
+        Expenses            15,000     16,000
+      Total Parks and       95,000     98,000
+      Recreation
+      Library
+        Salaries            60,000     61,000
+        Books                9,000      9,500
+      Total Library         69,000     70,500
+      """)
+    result = run_command("-", input: input)
+    expect result.exit_code == 0
+    expect result.stdout == """
+      Account,Actual,Budget
+      Parks,,
+      Salaries,"80,000","82,000"
+      Expenses,"15,000","16,000"
+      Total Parks and Recreation,"95,000","98,000"
+      Library,,
+      Salaries,"60,000","61,000"
+      Books,"9,000","9,500"
+      Total Library,"69,000","70,500"
+
+      """
+    expect result.stderr.contains("Subtotals that add up          4          4")
+  })
+}
