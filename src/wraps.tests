@@ -61,3 +61,53 @@ test "a long heading doesn't join a row that starts with its account number" {
     "5110  Pay           10\n      Town Clerk\n5120  Wages         20\n5130  Gas           30"
   ) == "5110|Pay|10\n|Town Clerk|\n5120|Wages|20\n5130|Gas|30"
 }
+
+// The ways to print a total. Its figures go at the #, and `label` is how it should be read.
+table PrintedTotal | lines: Str                                | label: Str {
+  short            | "Total#"                                  | "Total"
+  long             | "Total Public Works#"                     | "Total Public Works"
+  mark_last        | "Public Works Subtotal#"                  | "Public Works Subtotal"
+  figures_first    | "Total Parks and#\nRecreation Programs"   | "Total Parks and Recreation Programs"
+  figures_last     | "Total Parks and\nRecreation Programs#"   | "Total Parks and Recreation Programs"
+  hanging          | "Total Public Works#\n  Department Costs" | "Total Public Works Department Costs"
+  set_close        | "Total Public#\nWorks Department^"        | "Total Public Works Department"
+  mark_below       | "Parks and#\nRecreation Total^"           | "Parks and Recreation Total"
+  joined_by_sums   | "Total\nHighway Department#"              | "Total Highway Department"
+}
+
+table Heading | text: Str {
+  short       | "Fire"
+  long        | "Expenditures"
+  capitals    | "EDUCATION"
+  colon       | "Expenditures:"
+  marked      | "Total Appropriations"
+}
+
+data Section { total: PrintedTotal, heading: Heading, is_total_indented: Bool }
+type Sections = List<Section> where 1 <= it.size <= 4
+type LabelWidth = Int where 25 <= it <= 40
+
+data Budget { sections: Sections, width: LabelWidth, has_account_numbers: Bool }
+
+fn Budget.line(self, pattern: Str, figures: Str = "") -> Text {
+  label = pattern.strip_suffix("#")
+    else return if @has_account_numbers { "      {pattern}" } else { "{pattern}" }
+  "{if @has_account_numbers { "5110  " } else { "" }}{label.pad_end(@width)}{figures}"
+}
+
+test "a heading that's set like any row is never part of the total above it" (budget: Budget) {
+  var picture = List<Text>()
+  for section in budget.sections {
+    for item in ["Pay#", "Gas#", "Oil#"] { picture.push(budget.line(item, "100   1,000")) }
+    indent = if section.is_total_indented { "  " } else { "" }
+    for line in section.total.lines.lines() {
+      picture.push(budget.line("{indent}{line}", "300   3,000"))
+    }
+
+    picture.push(budget.line(section.heading.text))
+  }
+
+  totals = rebuilt(picture.join("\n")).lines().filter(row => row.ends_with("|3,000"))
+  expect totals.map(row => Text(row.trim_prefix("5110|")))
+    == budget.sections.map(section => "{section.total.label}|300|3,000")
+}
