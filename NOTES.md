@@ -12,6 +12,7 @@
 4. If the new table satisfies fewer of the marked subtotals, the old table is kept.
 5. The table that's written is the one that the comparison names.
 6. A running page number never changes whether a subtotal adds up. README.md says which lines are running headers and footers.
+7. A heading at the usual spacing, set no further right than the total above it, isn't joined to that total unless the wording runs on.
 
 ## Other rules
 - If as many subtotals add up in both tables, the new one is kept.
@@ -24,6 +25,7 @@
 - A row with just one filled cell, such as a page number, isn't added. Nor is a row whose amounts are all years from 1900 to 2099, if the budget prints commas in its thousands or the row is above its page's first figures.
 - A spanning heading goes in the first column that it reaches into. Titles, page numbers and each page's repeated headings stay as rows, since no word may be dropped.
 - A `$` that's printed apart stays with the figure after it, and leader dots stay with the word before them.
+- For the line below a total, the total's label is the text in its mark's column, or the row's first text if the input marks a figure. It starts where its first line does, after any account number. A row that only says "total" in a note after its figures isn't a total.
 - A row never wraps on to another page.
 - Subtotals help to choose the dividers. Beyond that, they only settle whether a line wraps, and whether a bare number one space after a label is part of it. The report names each row that they settled.
 - "Cells that line up" counts the cells in rows of figures that follow their column's usual edge on that page. It doesn't affect which table is kept.

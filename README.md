@@ -48,6 +48,17 @@ The rule has limits:
 - It takes real rows for running lines if they happen to fit, as `Postage  1` and `Postage  2` do at the feet of two pages in a row. They're then not added, and a total that fits isn't checked.
 - The old module still sees these lines when it measures the usual height of a word. If they're in another size and hold a large share of the words, that can change its lines and its cells.
 
+## Headings below totals
+A line without figures, below a marked row that already has its figures, starts a new row. It may continue that row only if:
+- it's set closer than rows usually are, at under nine tenths of their distance; or
+- it starts further right than the total's label, by more than half a letter's height; or
+- the wording plainly runs on: the label ends with a joining word (and, &, of, for, the, to, or, in, on, at), a comma, a hyphen or a slash, or the line starts with a small letter, `(` or `&`.
+
+It's then weighed like any other wrapped line. Positions can't settle every such line, and no warning is given:
+- A total's label that does wrap with none of these signs, as `Total Public Works` above `Department` might, is split into two rows.
+- A heading that's indented, centered or set close below a total may still be joined to it.
+- A heading that's long enough to look wrapped may still be joined to the row below it.
+
 ## What's proved, and what isn't
 - **Every word is in exactly one cell.** This is checked on every run, for Python's table and for the search's. It's proved that the check is exact, and that no table can be made without passing it.
 - **No word or figure is altered.** It's proved that the table that's handed to the CSV writer has the words that were read, and that a cell's text is its words' text with spaces between. Reading and writing the CSV are only tested.
@@ -55,4 +66,4 @@ The rule has limits:
 - **A subtotal only counts as adding up if it equals the sum of the rows that it covers,** to the cent. That's proved. That those rows are above it, and none is counted twice, is checked on every run. Finding the marks, choosing the rows and reading text as an amount are only tested.
 - **Nothing in a row that's taken for a running header or footer is added, or checked as a subtotal.** That's proved. Finding those rows in each table, and reading the others as they would be without them, are only tested.
 
-The search, the count of cells that line up and the report's wording are only tested. The search is a heuristic, so it can be wrong where no subtotal shows it. Its tests use made-up budgets of up to 500 pages, which take about two seconds. It hasn't been tried on a real town's.
+The search, with its rule for headings below totals, the count of cells that line up and the report's wording are only tested. The search is a heuristic, so it can be wrong where no subtotal shows it. Its tests use made-up budgets of up to 500 pages, which take about two seconds. It hasn't been tried on a real town's.

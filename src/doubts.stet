@@ -72,7 +72,7 @@ fn tally_by_line(document: Document, judged: Layout) -> List<Tally> {
 fn plan_trials(document: Document, current: Layout, tallies: [Tally]) -> List<List<Proposal>> {
   var trials = List<List<Proposal>>(), start = 0
   for mark, line in document.lines {
-    if not line.tokens.any(token => token.words.any(id => document.words[id].is_mark)) { continue }
+    if not line.tokens.any(token => token.has_mark(document.words)) { continue }
 
     // A mark that has no subtotal may only be a word in a note, so it doesn't end the section.
     tally = tallies[mark]
@@ -162,7 +162,12 @@ fn changed(document: Document, first_guess: Layout, changes: [Change]) -> Layout
     }
   }
 
-  Layout { columns: first_guess.columns, readings, clues, joins: wraps.choose(urged) }
+  Layout {
+    columns: first_guess.columns,
+    readings,
+    clues,
+    joins: wraps.choose(document, readings, urged),
+  }
 }
 
 // Returns the rows of `settled` that have a line which `first_guess` reads or joins differently.

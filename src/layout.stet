@@ -20,7 +20,7 @@ pub fn Layout.new(document: Document, dividers: [F64]) -> Layout {
   columns = Columns(document, dividers)
   readings = document.lines.map(line => cells.read_line(line, columns))
   clues = wraps.find_clues(document, columns, readings)
-  Layout { joins: wraps.choose(clues), columns, readings, clues }
+  Layout { joins: wraps.choose(document, readings, clues), columns, readings, clues }
 }
 
 pub fn Layout.rows(self, document: Document) -> List<Row> {

@@ -17,6 +17,8 @@ pub type TokenKind =
 // A word, with any $ that's printed before it and any leader dots after it.
 pub data Token { words: List<Int>, extent: Extent, kind: TokenKind, follows_space: Bool }
 
+pub fn Token.has_mark(self, words: [Word]) -> Bool { @words.any(id => words[id].is_mark) }
+
 pub data Line {
   page: Int,
   middle: F64,

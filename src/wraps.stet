@@ -3,7 +3,7 @@ import unicode
 import ./cells { Cell, Reading }
 import ./columns { Columns }
 import ./figures
-import ./lines { Document, Line }
+import ./lines { Document, Line, Token }
 
 // These are shares of the usual distance between rows.
 const tight_spacing = 0.9
@@ -41,22 +41,89 @@ pub fn find_clues(document: Document, columns: Columns, readings: [Reading]) -> 
 }
 
 // Says for each line whether it continues the one above. Where the evidence would put two lines of
-// figures in one row, the weakest link between them breaks.
-pub fn choose(clues: [Clue]) -> List<Bool> {
+// figures in one row, the weakest link between them breaks. So does a link from a total to a
+// heading.
+pub fn choose(document: Document, readings: [Reading], clues: [Clue]) -> List<Bool> {
   var joins = clues.map(clue => clue.evidence is some(evidence) and evidence > 0)
-  var last_figures: Int? = none  // in the row so far
+  var row_start = 0, last_figures: Int? = none  // in the row so far
   for at, clue in clues {
-    if not joins[at] { last_figures = none }
+    // This looks at the whole row, since a total's mark and figures may be on any of its lines.
+    if joins[at] and clue.role is :label and last_figures is not none {
+      row = List.filled_by(at - row_start, offset => {
+        line = row_start + offset
+        CutLine { line: document.lines[line], cells: readings[line].cells, role: clues[line].role }
+      })
+
+      if total_mark(document, row) is some(mark) {
+        joins[at] = may_continue_total(document, row, mark, document.lines[at])
+      }
+    }
+
+    if not joins[at] {
+      row_start = at
+      last_figures = none
+    }
+
     if clue.role is not :figures { continue }
     if last_figures is some(earlier) {
       weakest = clues[earlier + 1..at + 1].find_min_by(link => link.evidence else 0)
-      joins[earlier + 1 + (weakest else panic("the two lines differ"))] = false
+      row_start = earlier + 1 + (weakest else panic("the two lines differ"))
+      joins[row_start] = false
     }
 
     last_figures = at
   }
 
   joins
+}
+
+// Returns the cell that marks a row of figures as a total. A note after the figures doesn't.
+fn total_mark(document: Document, row: [CutLine]) -> Cell? {
+  marks = row.filter_map(cut => {
+    cut.cells.first_where(cell => {
+      cut.line.tokens[cell.start..cell.end].any(token => token.has_mark(document.words))
+    })
+  })
+
+  mark = try marks.min_by(cell => cell.column)
+  figures_line = try row.first_where(cut => cut.role is :figures)
+  last_figure = figures_line.cells.last_where(cell => cell.is_figure)
+  if last_figure is some(figure) and figure.column < mark.column { none } else { mark }
+}
+
+// What comes below a total is usually the next heading, so a full line isn't enough to join them.
+fn may_continue_total(document: Document, total: [CutLine], mark: Cell, lower: Line) -> Bool {
+  opening = lower.tokens[0]
+  if is_set_tight(document, total[total.size - 1].line, lower) { return true }
+  if starts_midway(document.words[opening.words[0]].text) { return true }
+
+  // The label starts after any account number that shares its cell.
+  label = total_label(total, mark)
+  start = label.first_where(token => token.kind is :text) else return false
+  opening.extent.left - start.extent.left > document.letter_height / 2.0
+    or ends_midway(document.words[label[label.size - 1].words[0]].text)
+}
+
+// The label is in the mark's column. If the input marks a figure, it's the row's first text.
+fn total_label(total: [CutLine], mark: Cell) -> List<Token> {
+  first_text = total.flat_map(cut => copy cut.cells).first_where(cell => not cell.is_figure)
+  column = if mark.is_figure { first_text?.column } else { mark.column }
+  total.flat_map(cut => {
+    cell = cut.cells.first_where(each => each.column == column) else return List<Token>()
+    copy cut.line.tokens[cell.start..cell.end]
+  })
+}
+
+fn is_set_tight(document: Document, upper: Line, lower: Line) -> Bool {
+  lower.middle - upper.middle < tight_spacing * document.row_spacing
+}
+
+fn ends_midway(ending: Str) -> Bool {
+  joining_words.has(ending.lower_ascii()) or ending.chars.last() is some(',' | '-' | '/')
+}
+
+fn starts_midway(opening: Str) -> Bool {
+  opening.chars.first() is some(c) and (unicode.is_lower(c) or c is '(' | '&')
 }
 
 fn role_of(document: Document, columns: Columns, line: Line, cells: [Cell]) -> Role {
@@ -80,7 +147,7 @@ fn weigh(document: Document, columns: Columns, upper: CutLine, lower: CutLine) -
 
   if upper.cells.any(cell => cell.spans) or lower.cells.any(cell => cell.spans) { return none }
 
-  is_tight = step < tight_spacing * document.row_spacing
+  is_tight = is_set_tight(document, upper.line, lower.line)
   stacked = upper.cells.filter_map(above => {
     (above, try lower.cells.first_where(below => below.column == above.column))
   })
@@ -134,11 +201,8 @@ fn weigh_wording(document: Document, upper: Line, above: Cell, lower: Line, belo
   ending = last_word(document, upper, above)
   opening = first_word(document, lower, below)
   var evidence = 0
-  if joining_words.has(ending.lower_ascii()) or ending.chars.last() is some(',' | '-' | '/') {
-    evidence += 4
-  }
-
-  if opening.chars.first() is some(c) and (unicode.is_lower(c) or c is '(' | '&') { evidence += 4 }
+  if ends_midway(ending) { evidence += 4 }
+  if starts_midway(opening) { evidence += 4 }
 
   // These are the signs of a section's heading, or of its total.
   if ending.ends_with(":") { evidence -= 6 }

@@ -1,4 +1,7 @@
-import ./pictures { rebuilt }
+import ./old_module
+import ./pictures { drawn, rebuilt, words_in }
+import ./search
+import ./words { Word }
 
 // Rebuilds some lines below three plain rows, and returns just their rows.
 fn rows_for(lines: Str) -> Text {
@@ -62,6 +65,55 @@ test "a long heading doesn't join a row that starts with its account number" {
   ) == "5110|Pay|10\n|Town Clerk|\n5120|Wages|20\n5130|Gas|30"
 }
 
+test "a total goes on if the next line is set closer or further right" {
+  total = "Total Public Works         30"
+  expect rows_for("{total}\n{each("Department^", " Department")}")
+    == "Total Public Works Department|30"
+  expect rows_for("{total}\nDepartment") == "Total Public Works|30\nDepartment|"
+}
+
+test "a total goes on if its label ends midway" {
+  label = "Total Parks{each(" and", " OF", ",", "-", "/")}"
+  expect rows_for("{label.pad_end(27)}30\nPools") == "{label} Pools|30"
+}
+
+test "a total goes on if the next line starts midway" {
+  rest = each("and pools", "(Net)", "& Pools")
+  expect rows_for("Total Parks                30\n{rest}") == "Total Parks {rest}|30"
+}
+
+test "a line is further right than a total if it's right of the label's first line" {
+  expect rows_for("Public Works and\n  Parks Total Wage         30\n  Expenditures")
+    == "Public Works and Parks Total Wage Expenditures|30"
+}
+
+test "a wrapped item may start just below a total" {
+  expect rows_for(
+    "Total Public Works         30\nWinter Highway Plowing\nContract                   20"
+  ) == "Total Public Works|30\nWinter Highway Plowing Contract|20"
+}
+
+test "a total of dashes doesn't take the next heading" {
+  expect rows_for("Total Public Works          -\nExpenditures")
+    == "Total Public Works|-\nExpenditures|"
+}
+
+test "a row that isn't a total still wraps when its line is full" {
+  note = each("", "   in total")
+  expect rows_for("Winter Road Works          30{note}\nDepartment")
+    .starts_with("Winter Road Works Department|30")
+}
+
+test "a total that the input marks doesn't take the next heading, whichever word is marked" {
+  all_words = words_in("Pay            10\nGas            20\nAll Revenue    30\nExpenditures")
+  marked = each("All", "Revenue", "30")
+  old_table = old_module.old_table(
+    all_words.map(word => Word(word.text, word.page, word.bounds, is_mark: word.text == marked))
+  )
+  expect drawn(search.rebuild(old_table).new_table)
+    == "Pay|10\nGas|20\nAll Revenue|30\nExpenditures|"
+}
+
 // The ways to print a total. Its figures go at the #, and `label` is how it should be read.
 table PrintedTotal | lines: Str                                | label: Str {
   short            | "Total#"                                  | "Total"
@@ -69,7 +121,7 @@ table PrintedTotal | lines: Str                                | label: Str {
   mark_last        | "Public Works Subtotal#"                  | "Public Works Subtotal"
   figures_first    | "Total Parks and#\nRecreation Programs"   | "Total Parks and Recreation Programs"
   figures_last     | "Total Parks and\nRecreation Programs#"   | "Total Parks and Recreation Programs"
-  hanging          | "Total Public Works#\n  Department Costs" | "Total Public Works Department Costs"
+  hanging          | "Total Public Works#\n  and Utility Fund" | "Total Public Works and Utility Fund"
   set_close        | "Total Public#\nWorks Department^"        | "Total Public Works Department"
   mark_below       | "Parks and#\nRecreation Total^"           | "Parks and Recreation Total"
   joined_by_sums   | "Total\nHighway Department#"              | "Total Highway Department"
