@@ -38,6 +38,7 @@ pub fn check(words: [Word], rows: [Row], running_rows: Set<Int>) -> List<Subtota
 
   var subtotals = List<Subtotal>()
   for covered in coverage.find(words, rows, running_rows) {
+    // Each subtotal is right as it's added. Without these steps, the proof needs a long search.
     invariant every subtotal in subtotals { is_as_printed(words, rows, subtotal) }
 
     for column in covered.columns {
