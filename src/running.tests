@@ -56,6 +56,28 @@ test "a running line that's set in another size doesn't change the letter height
   expect old_module.old_table(all_words).letter_height() == 10.0
 }
 
+// Returns a picture's words, with those on the lines that `plain` lacks set in another size.
+fn resized(picture: Str, plain: Str, height: F64) -> List<Word> {
+  others = words_in(plain)
+  words_in(picture).map(word => {
+    if others.any(other => other.page == word.page and other.bounds == word.bounds) { return word }
+    top = (word.bounds.top + word.bounds.bottom - height) / 2.0
+    Word(
+      word.text,
+      word.page,
+      words.Bounds { ..word.bounds, top, bottom: top + height },
+      word.is_mark,
+    )
+  })
+}
+
+test "a long footer in small type doesn't change the old table's subtotals" {
+  footer = "Budget of the Town of Ashby"
+  plain = "Pay            10\n~\nTotal Fire     10"
+  all_words = resized("Pay            10\n{footer} 7\n~\nTotal Fire     10\n{footer} 8", plain, 4.0)
+  expect sums(old_module.old_table(all_words)) == [(1000, 1000, true)]
+}
+
 test "a running line that's inside a wrapped row comes after it" {
   expect pictures.rebuilt("Pay     10\n\nGas     10\n\nSnow and\n7\nice     20\n~\n8")
     == "Pay|10\nGas|10\nSnow and ice|20\n7|\n8|"
