@@ -113,9 +113,16 @@ table RunningLine | odd_pages: Str                                    | even_pag
 data Page { lines: List<BodyLine>, has_wide_margin: Bool }
 type Pages = List<Page> where 2 <= it.size <= 4
 
+table TypeSize | height: F64 {
+  usual        | 10.0
+  small        | 4.0
+  large        | 20.0
+}
+
 data Book {
   pages: Pages,
   running: RunningLine,
+  size: TypeSize,
   is_header: Bool,
   is_outermost: Bool,
   first_number: u8,
@@ -165,8 +172,10 @@ fn expect_read_alike(book: Book, numbered: Table, plain: Table) {
 }
 
 test "page numbers get their own rows, and change nothing else in either table" (book: Book) {
-  numbered = old_module.old_table(words_in(book.picture(is_numbered: true)))
-  plain = old_module.old_table(words_in(book.picture(is_numbered: false)))
+  picture = book.picture(is_numbered: false)
+  numbered =
+    old_module.old_table(resized(book.picture(is_numbered: true), picture, book.size.height))
+  plain = old_module.old_table(words_in(picture))
   expect_read_alike(book, numbered, plain)
   expect_read_alike(book, search.rebuild(numbered).new_table, search.rebuild(plain).new_table)
 }
