@@ -41,12 +41,11 @@ One of a page's top two or bottom two lines is a running header or footer if:
 - that number goes up in step with the page; and
 - none of its words is an amount with a thousands comma, decimals or a currency sign.
 
-Such a line stays as a row with all its words. Nothing in it is added, or checked as a subtotal, in either table, and the rows around it are read as they would be without it.
+Such a line stays as a row with all its words. Nothing in it is added, or checked as a subtotal, in either table, and the rows around it are read as they would be without it. For that, the old module is run a second time on the other lines alone.
 
 The rule has limits:
 - It misses the footer of a single page, one that's three lines from the edge, and one whose other words change from page to page, as a department's name might. Its page number may then be added.
 - It takes real rows for running lines if they happen to fit, as `Postage  1` and `Postage  2` do at the feet of two pages in a row. They're then not added, and a total that fits isn't checked.
-- The old module still sees these lines when it measures the usual height of a word. If they're in another size and hold a large share of the words, that can change its lines and its cells.
 
 ## Headings below totals
 A line without figures, below a marked row that already has its figures, starts a new row. It may continue that row only if:

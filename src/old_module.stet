@@ -1,7 +1,7 @@
 // Calls the old Python module, legacy/gap_table.py, through the glue in old_module.py.
 import glue
 import ./running
-import ./tables { Table }
+import ./tables { Row, Table }
 import ./words { Bounds, Word }
 
 // Python is told where each word is, but not what it says, so it can't change any text.
@@ -19,8 +19,42 @@ pub data MisplacedWords {}
 pub fn old_table(words: [Word]) -> Table {
   claim if succeeds { identical(result.words, words) }
 
-  rows = OldModule.extract_table(words.map(word => Place { page: word.page, bounds: word.bounds }))
+  first_answer = Table.checked(words, extract(words, List.filled_by(words.size, id => id)))
+    else fail MisplacedWords {}
+  running_rows = running.find(first_answer)
+  if running_rows.is_empty() { return first_answer }
+
+  // The module measures gaps by the words' usual height, so it's asked again without these lines.
+  running_lines = running_rows.map(row => copy first_answer.rows[row])
+  running_ids = Set.of(running_lines.flat_map(row => row.flat_map(cell => copy cell)))
+  other_ids = List.filled_by(words.size, id => id).filter(id => not running_ids.has(id))
+  var rows = extract(words, other_ids) + running_lines
+  rows.retain(row => row.any(cell => not cell.is_empty()))
+  rows.sort_by(row => position(words, row))
+
   var made = Table.checked(words, rows) else fail MisplacedWords {}
-  made.running_rows = running.find(made)
+  for at, row in rows {
+    if row.any(cell => cell.any(id => running_ids.has(id))) { made.running_rows.add(at) }
+  }
+
   made
+}
+
+// Returns the rows that the module makes of just the words that `ids` names.
+fn extract(words: [Word], ids: [Int]) -> List<Row> {
+  places = ids.map(id => Place { page: words[id].page, bounds: words[id].bounds })
+  var rows = OldModule.extract_table(places)
+  for edit row in rows {
+    for edit cell in row {
+      for edit id in cell { id = ids.get(id) else fail MisplacedWords {} }
+    }
+  }
+
+  rows
+}
+
+// Returns a row's page, and how far down it the row is.
+fn position(words: [Word], row: Row) -> (Int, F64) {
+  word = words[row.flat_map(cell => copy cell)[0]]
+  (word.page, (word.bounds.top + word.bounds.bottom) / 2.0)
 }

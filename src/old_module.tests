@@ -13,6 +13,12 @@ test "the old module fails on long labels and blank cells" {
 }
 
 test "an answer from Python that misplaces a word is refused" {
-  OldModule.extract_table.answer_next([[[0], [0]]])
+  OldModule.extract_table.answer_next([[[0], [each(0, -1, 2)]]])
   expect old_table(words_in("Fire  30")) fails MisplacedWords {}
+}
+
+test "so is its second answer, for the words outside the running lines" {
+  OldModule.extract_table.answer_next([[[0]], [[1]], [[2]]])
+  OldModule.extract_table.answer_next([[[0], [each(0, 1)]]])
+  expect old_table(words_in("Fire\n7\n~\n8")) fails MisplacedWords {}
 }
