@@ -9,7 +9,7 @@ import ./tables
 
 // What each oddity costs. These are on the same scale as the costs in search.stet.
 const gap_cost = 10       // a wide gap inside a cell, or two amounts side by side
-const buried_cost = 6     // an amount that shares its cell
+const buried_cost = 6     // an amount that shares its cell, unless it's in a note's own column
 const stray_cost = 4      // a cell that doesn't line up with its column
 const span_cost = 3       // a cell that crosses a divider
 const split_cost = 2      // a cut between two words of text, at an ordinary space
@@ -45,6 +45,7 @@ pub fn other_readings(line: Line, columns: Columns, chosen: Reading) -> List<Rea
 fn read_leaning(line: Line, columns: Columns, leaning: Int) -> Reading {
   tokens = line.tokens
   homes = home_columns(tokens, columns)
+  note_start = line.note_start()
   var steps = List<Step>(), runs: List<Run> = [Run.starting(tokens, 0, 0)]
 
   for end in 1..=tokens.size {
@@ -60,7 +61,10 @@ fn read_leaning(line: Line, columns: Columns, leaning: Int) -> Reading {
     // A wide gap at a divider always ends a cell. Cutting at just those gaps is always possible, so
     // every line has a reading.
     if changes_column and not tokens[end].follows_space { runs.clear() }
-    for edit run in runs { run.extend(tokens) }
+    for edit run in runs {
+      run.extend(tokens, is_note: run.start == note_start and homes[end] == homes[run.start])
+    }
+
     if cheapest_before(steps, end, homes[end]) is not none {
       runs.push(Run.starting(tokens, end, if is_doubtful(tokens, end) { leaning } else { 0 }))
     }
@@ -95,7 +99,7 @@ fn Run.starting(tokens: [Token], start: Int, cost: Int) -> Run {
   Run { start, end: start + 1, extent: tokens[start].extent, cost }
 }
 
-fn Run.extend(edit self, tokens: [Token]) {
+fn Run.extend(edit self, tokens: [Token], is_note: Bool) {
   last = tokens[@end - 1]
   next = tokens[@end]
   if not next.follows_space
@@ -103,7 +107,7 @@ fn Run.extend(edit self, tokens: [Token]) {
     @cost += gap_cost
   }
 
-  if next.kind is :amount { @cost += buried_cost }
+  if next.kind is :amount and not is_note { @cost += buried_cost }
   if last.kind is :amount and @end - @start == 1 { @cost += buried_cost }
   @extent = @extent.joined(next.extent)
   @end += 1

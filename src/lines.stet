@@ -138,6 +138,15 @@ pub fn is_doubtful(tokens: [Token], at: Int) -> Bool {
   tokens[at].kind is :bare_number and tokens[at].follows_space and tokens[at - 1].kind is :text
 }
 
+// Returns the first token of the note that ends a line. That's text which a wide gap sets apart
+// from the label's figures, and it may have figures of its own.
+pub fn Line.note_start(self) -> Int? {
+  start = try @tokens.find_last_where(token => not token.follows_space)
+  label_start = try @tokens[..start].find_where(token => token.kind is :text)
+  follows_figure = @tokens[label_start..start].any(token => token.kind is not :text)
+  if follows_figure and @tokens[start].kind is :text { start } else { none }
+}
+
 // A figure, or a run of text with only spaces in it.
 pub data Phrase { extent: Extent, is_figure: Bool, is_doubtful: Bool = false }
 

@@ -42,6 +42,20 @@ test "account numbers and notes have their own columns" {
     == "5110|Pay|100|Up by $5,000\n5120|Hose|20|\n|Total|120|"
 }
 
+test "amounts in notes aren't a column, even if they happen to line up" {
+  expect rebuilt("Pay    100  Up by $5,000\nHose    20  Up by $2,000\nGas     30  New contract")
+    == "Pay|100|Up by $5,000\nHose|20|Up by $2,000\nGas|30|New contract"
+}
+
+test "text between two columns of figures doesn't take in the figure that it runs up to" {
+  expect rebuilt("""
+    Pay    100  General     1,000
+    Hose    20  Water       2,000
+    Gas     30  Sewer Funds 3,000
+    """)
+    == "Pay|100|General|1,000\nHose|20|Water|2,000\nGas|30|Sewer Funds|3,000"
+}
+
 test "subtotals that are set out to the right join the column that they add up" {
   expect rebuilt("Pay      1\nGas      2\nTotal         3\nHose     4\nTotal         4")
     == "Pay|1\nGas|2\nTotal|3\nHose|4\nTotal|4"

@@ -1,31 +1,60 @@
 #!/usr/bin/env python3
 """Runs the built program on made-up budgets, from one page to hundreds, and expects their true tables."""
 import csv
+import dataclasses
+import itertools
 import os
+import re
 import subprocess
 import sys
+from decimal import Decimal
 
 sys.dont_write_bytecode = True
-from typeset import Budget
+from typeset import Budget, Style
 
 
-def check(seed, departments, misprints, has_footers=False):
-    budget = Budget(seed, departments, misprints, has_footers)
+def expect_table(budget, output, case):
+    rows = list(csv.reader(output.splitlines()))
+    for number, (found, expected) in enumerate(zip(rows, budget.rows), 1):
+        assert found == expected, f"{case}, row {number}: expected {expected}, but got {found}"
+    assert len(rows) == len(budget.rows), f"{case}: expected {len(budget.rows)} rows, but got {len(rows)}"
+
+
+def expect_report(budget, report, case):
+    assert "Kept the new table." in report, f"{case}: {report}"
+    counts = [int(count) for count in re.findall(r"^Subtotals .* (\d+)$", report, re.MULTILINE)]
+    assert counts == [budget.subtotals, budget.subtotals - len(budget.misprints)], f"{case}: {report}"
+
+    def amount(text):
+        return Decimal(text.replace(",", "")) * (100 if budget.style.cents else 1)
+
+    lines = re.findall(r"^Row (\d+) .*, column (\d+): printed (\S+), but .* (\S+)\.$", report, re.MULTILINE)
+    reported = [(int(row), int(column), amount(printed), amount(true)) for row, column, printed, true in lines]
+    assert reported == budget.misprints, f"{case}: expected {budget.misprints}, but got {reported}"
+    assert report.count(": printed ") == len(budget.misprints), f"{case}: {report}"
+
+
+def check(seed, departments, misprints, style=Style()):
+    budget = Budget(seed, departments, misprints, style)
     budget.random.shuffle(budget.words)
     budget.save("words.csv")
     result = subprocess.run([os.environ["PROGRAM"], "words.csv"], capture_output=True, text=True, check=True)
 
-    rows = list(csv.reader(result.stdout.splitlines()))
-    for number, (found, expected) in enumerate(zip(rows, budget.rows), 1):
-        assert found == expected, f"seed {seed}, row {number}: expected {expected}, but got {found}"
-    assert len(rows) == len(budget.rows), f"seed {seed}: expected {len(budget.rows)} rows, but got {len(rows)}"
-    assert "Kept the new table." in result.stderr, f"seed {seed}: {result.stderr}"
-    assert result.stderr.count(": printed ") == misprints, f"seed {seed}: {result.stderr}"
+    case = f"seed {seed}, {style}"
+    expect_table(budget, result.stdout, case)
+    expect_report(budget, result.stderr, case)
 
 
 for seed in range(40):
     check(seed, departments=1 + seed % 20, misprints=seed % 2)
 check(40, departments=2500, misprints=100)
 for seed in range(41, 61):
-    check(seed, departments=seed - 30, misprints=seed % 2, has_footers=True)
-check(61, departments=2500, misprints=100, has_footers=True)
+    check(seed, departments=seed - 30, misprints=seed % 2, style=Style(footers=True))
+check(61, departments=2500, misprints=100, style=Style(footers=True))
+
+# Each habit of a house style alone, each pair of them, and then all at once.
+habits = [field.name for field in dataclasses.fields(Style)]
+for number, pair in enumerate(itertools.combinations_with_replacement(habits, 2)):
+    for seed in range(100 + 2 * number, 102 + 2 * number):
+        check(seed, departments=2 + seed % 11, misprints=seed % 2, style=Style(**dict.fromkeys(pair, True)))
+check(200, departments=500, misprints=20, style=Style(**dict.fromkeys(habits, True)))

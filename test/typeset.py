@@ -1,10 +1,12 @@
 """Makes up a town budget and typesets it in a proportional font, so that its true table is known."""
 import csv
 import random
+from dataclasses import dataclass
+from itertools import zip_longest
 
 SIZE = 10
 LABEL_WIDTH = 170
-COLUMN_WIDTH = 66
+NOTE_WIDTH = 130
 DEPARTMENTS = ["Police", "Fire", "Public Works", "Library", "Town Clerk", "Parks and Recreation", "Council on Aging"]
 LABELS = [
     "Salaries", "Overtime", "Fuel", "Supplies", "Training", "Part-time wages", "Engine 2 lease",
@@ -12,9 +14,11 @@ LABELS = [
     "Contracted services for snow and ice removal on town roads",
     "Replacement of radios, pagers and other communications equipment",
 ]
+NOTES = ["New contract", "Up by $5,000", "See Article 12", "Two vehicles in total", "Moved from line 5240",
+         "Includes 2.5% raise", "Paid from free cash and the stabilization fund"]
 # Helvetica's widths, in thousandths of its size. Digits and most small letters are 556.
 WIDTHS = {"ijl": 222, " ,.:ftI": 278, "r-()": 333, "cksvxyz": 500, "FLT": 611, "ABEKPSVY": 667, "wCDHNRU": 722,
-          "GO": 778, "mM": 833, "W": 944}
+          "GO": 778, "mM": 833, "%": 889, "W": 944}
 WIDTH_OF = {letter: width for letters, width in WIDTHS.items() for letter in letters}
 
 
@@ -22,30 +26,57 @@ def width(text):
     return sum(WIDTH_OF.get(letter, 556) for letter in text) * SIZE / 1000
 
 
-def wrap(label):
+def wrap(label, limit):
     lines = [""]
     for word in label.split():
-        if width(f"{lines[-1]} {word}") > LABEL_WIDTH:
+        if width(f"{lines[-1]} {word}") > limit:
             lines.append("")
         lines[-1] = f"{lines[-1]} {word}".strip()
     return lines
 
 
-def money(amount):
-    return "" if amount is None else f"({-amount:,})" if amount < 0 else f"{amount:,}"
+def added(rows):
+    return [sum(amount or 0 for amount in column) for column in zip(*rows)]
+
+
+@dataclass(frozen=True)
+class Style:
+    """A town's house style. Any of these go together."""
+    account_codes: bool = False
+    percentages: bool = False
+    cents: bool = False
+    notes: bool = False
+    leader_dots: bool = False
+    signs_apart: bool = False  # A total and a section's first row have a $ at the left of each column.
+    nested_totals: bool = False
+    even_spacing: bool = False  # The lines of a wrapped label are as far apart as rows are.
+    footers: bool = False
 
 
 class Budget:
-    """`words` is the program's input, and `rows` is the table that it should find."""
+    """`words` is the program's input, and `rows` is the table that it should find.
 
-    def __init__(self, seed, departments, misprints=0, has_footers=False):
-        self.random, self.has_footers = random.Random(seed), has_footers
-        self.words, self.rows, self.page = [], [], 0
+    `subtotals` counts the amounts in the rows of totals. `misprints` has the row, the column, the printed amount and
+    the true one for each that's wrong.
+    """
+
+    def __init__(self, seed, departments, misprints=0, style=Style()):
+        self.random, self.style = random.Random(seed), style
+        self.words, self.rows, self.page, self.subtotals, self.misprints = [], [], 0, 0, []
+        self.column_width = 66 + 16 * style.cents + 12 * style.signs_apart
+        self.code_prefix = self.random.choice(["", "01-210-"]) if style.account_codes else ""
+        self.leader = self.random.choice([".", ". "]) if style.leader_dots else ""
         self.start_page()
         misprinted = self.random.sample(range(departments), misprints)
         totals = [self.department(has_misprint=number in misprinted) for number in range(departments)]
-        self.row("Total General Fund", [money(sum(column)) for column in zip(*totals)], indent=0)
+        self.total("Total General Fund", added(totals))
         self.end_page()
+
+    def money(self, amount):
+        if amount is None:
+            return ""
+        digits = f"{abs(amount) // 100:,}.{abs(amount) % 100:02}" if self.style.cents else f"{abs(amount):,}"
+        return f"({digits})" if amount < 0 else digits
 
     def put(self, text, left):
         for word in text.split():
@@ -53,57 +84,108 @@ class Budget:
             self.words.append([self.page, *(f"{at:.1f}" for at in (x0, top, x0 + width(word), top + SIZE)), word])
             left += width(f"{word} ")
 
+    def right_edge(self, column):
+        return LABEL_WIDTH + column * self.column_width - 14
+
     def put_figures(self, cells):
         for column, text in enumerate(cells, 1):
-            self.put(text, LABEL_WIDTH + column * COLUMN_WIDTH - 14 - width(text.removesuffix(")")))
+            if text.startswith("$ "):
+                self.put("$", self.right_edge(column - 1) + 14)
+            figure = text.removeprefix("$ ")
+            self.put(figure, self.right_edge(column) - width(figure.removesuffix(")")))
+
+    def add_row(self, label, cells, code="", note=""):
+        cells = cells + [""] * (4 + self.style.percentages - len(cells))
+        self.rows.append([code] * self.style.account_codes + [label, *cells] + [note] * self.style.notes)
 
     def start_page(self):
         self.page += 1
         self.margin, self.top = (90 if self.page % 2 else 54), 60
         for heading, column in ("Fiscal Year 2026", 1), ("Fiscal Year 2027", 3):
-            self.put(heading, LABEL_WIDTH + column * COLUMN_WIDTH - width(heading) / 2)
-        self.rows.append(["", "Fiscal Year 2026", "", "Fiscal Year 2027", ""])
+            self.put(heading, LABEL_WIDTH + column * self.column_width - width(heading) / 2)
+        self.add_row("", ["Fiscal Year 2026", "", "Fiscal Year 2027"])
         self.top += 15
-        self.row("Account", ["Budget", "Actual", "Requested", "Approved"], indent=0)
+        headings = ["Budget", "Actual", "Requested", "Approved"] + ["Change"] * self.style.percentages
+        self.row("Account", headings, indent=0, code="Code", note="Notes")
 
     def end_page(self):
-        if self.has_footers:
+        if self.style.footers:
             self.top, cells = 760, ["", "", "", str(self.page + 6)]
             self.put("Town of Ashby", 0)
             self.put_figures(cells)
-            self.rows.append(["Town of Ashby", *cells])
+            self.add_row("Town of Ashby", cells)
 
-    def row(self, label, cells, indent=10):
+    def row(self, label, cells, indent=10, code="", note="", has_leader=False):
         if self.top > 700:
             self.end_page()
             self.start_page()
-        lines = wrap(label)
+        lines = wrap(label, LABEL_WIDTH)
         line_with_figures = self.random.choice([0, len(lines) - 1])
-        for number, line in enumerate(lines):
+        if has_leader:
+            line_with_figures = len(lines) - 1
+            room = LABEL_WIDTH - indent - width(f"{lines[-1]} ")
+            lines[-1] = f"{lines[-1]} {self.leader * int(room / width(self.leader))}".strip()
+        if self.style.account_codes:
+            self.put(code, -width(f"{self.code_prefix}0000") - 16)
+
+        note_lines = [""] * line_with_figures + wrap(note, NOTE_WIDTH) if self.style.notes else []
+        for number, (line, note_line) in enumerate(zip_longest(lines, note_lines, fillvalue="")):
             self.put(line, indent)
             if number == line_with_figures:
                 self.put_figures(cells)
-            self.top += 12
-        self.top += 3
-        self.rows.append([label, *cells])
+            self.put(note_line, self.right_edge(4 + self.style.percentages) + 18)
+            self.top += 15 if self.style.even_spacing else 12
+        self.top += 0 if self.style.even_spacing else 3
+        self.add_row(" ".join(lines), cells, code, note)
+
+    def figures(self, amounts, has_signs):
+        cells = [self.money(amount) for amount in amounts]
+        if has_signs and self.style.signs_apart:
+            cells = [cell and f"$ {cell}" for cell in cells]
+        if self.style.percentages:
+            cells.append(f"{amounts[3] / amounts[0] - 1:.1%}" if amounts[0] and amounts[3] else "n/a")
+        return cells
 
     def amount(self):
         if self.random.random() < 0.2:
             return None
         return self.random.randrange(1, 10 ** self.random.randint(3, 5)) * (-1 if self.random.random() < 0.05 else 1)
 
+    def code(self):
+        return f"{self.code_prefix}{self.random.randrange(1000, 6000)}" if self.style.account_codes else ""
+
+    def item(self, label, is_first):
+        amounts = [self.amount() for _ in range(3)] + [self.random.randrange(100, 90_000)]
+        self.random.shuffle(amounts)
+        if self.style.cents:
+            amounts = [amount and amount * 100 + self.random.randrange(100) for amount in amounts]
+        has_note = self.style.notes and self.random.random() < 0.4
+        self.row(label, self.figures(amounts, has_signs=is_first), code=self.code(),
+                 note=self.random.choice(NOTES) if has_note else "", has_leader=self.style.leader_dots)
+        return amounts
+
+    def total(self, label, amounts, has_misprint=False, indent=0):
+        """Returns the amounts as printed, since later totals carry a misprint forward."""
+        printed = [*amounts[:3], amounts[3] + 100 * has_misprint]
+        self.row(label, self.figures(printed, has_signs=True), indent, has_leader=self.style.leader_dots)
+        self.subtotals += 4
+        if has_misprint:
+            self.misprints.append((len(self.rows), 5 + self.style.account_codes, printed[3], amounts[3]))
+        return printed
+
+    def items(self):
+        labels = self.random.sample(LABELS, self.random.randint(2, 8))
+        return added([self.item(label, is_first=label == labels[0]) for label in labels])
+
+    def group(self, name):
+        self.row(name, [], indent=5)
+        return self.total(f"Subtotal {name}", self.items(), indent=5)
+
     def department(self, has_misprint):
         name = self.random.choice(DEPARTMENTS)
-        self.row(name, [""] * 4, indent=0)
-        totals = [0] * 4
-        for label in self.random.sample(LABELS, self.random.randint(2, 8)):
-            amounts = [self.amount() for _ in range(3)] + [self.random.randrange(100, 90_000)]
-            self.random.shuffle(amounts)
-            totals = [total + (amount or 0) for total, amount in zip(totals, amounts)]
-            self.row(label, [money(amount) for amount in amounts])
-        totals[3] += 100 * has_misprint
-        self.row(f"Total {name}", [money(total) for total in totals], indent=0)
-        return totals
+        self.row(name, [], indent=0, code=self.code())
+        amounts = added([self.group("Personnel"), self.group("Expenses")]) if self.style.nested_totals else self.items()
+        return self.total(f"Total {name}", amounts, has_misprint)
 
     def save(self, path):
         with open(path, "w", newline="") as file:
