@@ -70,22 +70,27 @@ pub fn find(words: [Word], rows: [Row], running_rows: Set<Int>) -> List<Coverage
 }
 
 // Says for each row whether it has figures to add. Headings, page numbers and the years that head
-// columns don't.
+// columns don't, unless the input marks the figure itself.
 pub fn rows_with_figures(words: [Word], rows: [Row], running_rows: Set<Int>) -> List<Bool> {
   has_commas = has_thousands_commas(words)
   var last_page: Int? = none  // the page of the last row that had figures
   List.filled_by(rows.size, row => {
     filled = rows[row].filter(cell => not cell.is_empty())
-    if filled.size < 2 or running_rows.has(row) { return false }
+    is_marked = filled.any(cell => is_marked_figure(words, cell))
+    if running_rows.has(row) or (filled.size < 2 and not is_marked) { return false }
 
     page = words[filled[0][0]].page
     amounts = filled.filter_map(cell => amount_word(words, cell))
     is_years = amounts.all(id => words[id].is_heading_year(has_commas, page != last_page))
-    if is_years and not amounts.is_empty() { return false }
+    if is_years and not amounts.is_empty() and not is_marked { return false }
 
     last_page = page
     not amounts.is_empty() or filled[1..].any(cell => cell.all(id => words[id].kind is not :text))
   })
+}
+
+fn is_marked_figure(words: [Word], cell: [Int]) -> Bool {
+  cell.any(id => words[id].is_mark) and amount_word(words, cell) is not none
 }
 
 // Returns the columns that hold an amount, from the row's mark on. That leaves out an account

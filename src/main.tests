@@ -49,6 +49,22 @@ test "a subtotal that doesn't add up is written as printed, and reported" with s
   })
 }
 
+test "a marked figure is checked, even if it has no label or could be a year" with scenarios {
+  with_tool(() => {
+    label = each("", "2,0,0,18,10,All,\n")
+    input = """
+      page,x0,top,x1,bottom,text,subtotal
+      1,0,0,18,10,Pay,
+      1,60,0,84,10,1000,
+      1,0,14,18,24,Gas,
+      1,60,14,84,24,1100,
+      {label}2,60,0,84,10,2000,true
+      """
+    expect run_command("-", input: input).stderr
+      .ends_with("column 2: printed 2,000, but rows 1 to 2 add up to 2,100.\n")
+  })
+}
+
 test "the new table is written, and compared with the old" with scenarios {
   with_tool(() => {
     input = input_for("Pay     10   20\nGas     10   20\nHose          5\nTotal   20   45")
