@@ -3,6 +3,7 @@
 // A budget doesn't say. So a subtotal takes all the open rows back to the start of some section,
 // and then stands for them in later totals. It can't skip a row, or start partway through a
 // section.
+import ./figures
 import ./tables { Row }
 import ./words { Word, has_thousands_commas }
 
@@ -57,12 +58,13 @@ pub fn find(words: [Word], rows: [Row], running_rows: Set<Int>) -> List<Coverage
     amounts = List.filled_by(width, column => amount_at(words, rows, row, column) else 0)
     columns = marked_columns(words, rows[row])
     is_subtotal = not columns.is_empty()
+    starts_section = starts_section or is_subtotal or is_numbered_heading(words, rows[row])
     if is_subtotal {
       covered = open.split_off(first_covered(open, amounts, columns))
       found.push(Coverage { row, columns, parts: covered.map(each => each.row) })
     }
 
-    open.push(OpenRow { row, amounts, is_subtotal, starts_section: starts_section or is_subtotal })
+    open.push(OpenRow { row, amounts, is_subtotal, starts_section })
     starts_section = is_subtotal
   }
 
@@ -91,6 +93,14 @@ pub fn rows_with_figures(words: [Word], rows: [Row], running_rows: Set<Int>) -> 
 
 fn is_marked_figure(words: [Word], cell: [Int]) -> Bool {
   cell.any(id => words[id].is_mark) and amount_word(words, cell) is not none
+}
+
+// True of "210  Police". It's still added, in case the number is a figure before its label.
+fn is_numbered_heading(words: [Word], row: Row) -> Bool {
+  first = row.find_where(cell => not cell.is_empty()) else return false
+  [number] = row[first] else return false
+  figures.is_bare_number(words[number].text)
+    and row[first + 1..].all(cell => cell.is_empty() or cell.any(id => words[id].kind is :text))
 }
 
 // Returns the columns that hold an amount, from the row's mark on. That leaves out an account

@@ -35,6 +35,12 @@ test "a subtotal may start at a heading, but not partway through a section" {
   expect verdicts("Moderator|5\nUnused|-\nPay|1\nHose|2\nTotal|3") == "8"
 }
 
+test "a heading may have an account number" {
+  heading = each("210|POLICE", "01-210|POLICE", "|210|Public safety|")
+  expect verdicts("114|Clerk|5\n{heading}\n51|Pay|1\n52|Hose|2\n|Total|3") == "ok"
+  expect verdicts("114|Clerk|5\n50|Unused|-\n51|Pay|1\n52|Hose|2\n|Total|3") == "8"
+}
+
 test "all of a row's subtotals cover the same rows" {
   expect verdicts("Pay|1|1\nFIRE\nHose|2|2\nTotal|2|3") == "ok 2"
 }
