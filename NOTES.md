@@ -17,7 +17,7 @@
 ## Other rules
 - If as many subtotals add up in both tables, the new one is kept.
 - Amounts are written the American way, with at most two decimals: 1,200.50, $35, (400) or -7. Percentages, dashes and numbers too long for 64 bits of cents are kept, but never added or checked.
-- A subtotal covers the rows above it, back to a heading or an earlier subtotal, and then stands for them in later totals. All of a row's subtotals cover the same rows. Of the possible starts, it takes the one at which most of them add up, or else the nearest miss.
+- A subtotal covers the rows above it, back to a heading or an earlier subtotal, and then stands for them in later totals. All of a row's subtotals cover the same rows. Of the possible starts, it takes the one at which most of them add up. Among those, a subtotal that follows an item prefers to leave earlier subtotals alone, and then it takes the nearest miss, and then the fewest rows.
 - A row whose only figure is a bare number before its label, as in `210  Police`, counts as a heading.
 - A subtotal with no rows above it doesn't add up, even if it's 0.
 - The printed marks are Total, Subtotal and Sub-total, in any case, plural or not, and with or without a colon. A mark only applies to amounts in or after its own cell.
