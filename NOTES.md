@@ -16,7 +16,7 @@
 
 ## Other rules
 - If as many subtotals add up in both tables, the new one is kept.
-- Amounts are written the American way, with at most two decimals: 1,200.50, $35, (400) or -7. Percentages, dashes and numbers too long for 64 bits of cents are kept, but never added or checked.
+- Amounts are written the American way, with at most two decimals: 1,200.50, $35, (400), -7 or 7-. One may have a single $, € or £ before it, and footnote stars after it. Percentages, dashes and numbers too long for 64 bits of cents are kept, but never added or checked.
 - A subtotal covers the rows above it, back to a heading or an earlier subtotal, and then stands for them in later totals. All of a row's subtotals cover the same rows. Of the possible starts, it takes the one at which most of them add up. Among those, a subtotal that follows an item prefers to leave earlier subtotals alone, and then it takes the nearest miss, and then the fewest rows.
 - A row whose only figure is a bare number before its label, as in `210  Police`, counts as a heading.
 - A subtotal with no rows above it doesn't add up, even if it's 0.

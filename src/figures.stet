@@ -55,9 +55,11 @@ fn without_negation(text: Str) -> Str? {
 // An amount may have footnote stars after it, and its currency sign on either side of its minus.
 fn parse_cents(text: Str) -> Int? {
   var signed = without_currency(text)
+  has_currency = signed.size < text.size
   while signed.strip_suffix("*") is some(rest) { signed = rest }
-  if without_negation(signed) is some(rest) { return -(try parse_unsigned(without_currency(rest))) }
-  parse_unsigned(signed.trim_prefix("+"))
+  negated = without_negation(signed) else return parse_unsigned(signed.trim_prefix("+"))
+  magnitude = try parse_unsigned(if has_currency { negated } else { without_currency(negated) })
+  -magnitude
 }
 
 fn parse_unsigned(text: Str) -> Int? {
