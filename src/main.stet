@@ -22,7 +22,28 @@ claim before write_table(kept, _) {
     }
 }
 
+// It's the old module's table if that satisfies more subtotals, and otherwise it's the search's.
+claim before write_table(kept, _) {
+  any search.rebuild(old_table) returned found {
+    is_worse = comparison.satisfied(found.new_table) < comparison.satisfied(old_table)
+    old_module.old_table returned old_table
+      and identical(kept, if is_worse { old_table } else { found.new_table })
+  }
+}
+
+// The report is on those same two tables, and is only printed once the table has been written.
+claim before report.describe(compared, settled_rows) {
+  any search.rebuild(old_table) returned found {
+    identical(compared.old_table, old_table)
+      and identical(compared.new_table, found.new_table)
+      and settled_rows == found.settled_rows
+  }
+}
+
+claim before io.print_error(text) { write_table returned _ and report.describe returned text }
+
 claim never uses io.save_or_print except [write_table]
+claim never uses files except [files.read, write_table]
 
 // Rebuilds a budget's table from its words and their positions.
 data Options {
@@ -32,7 +53,7 @@ data Options {
 
 Options is cli.Cli { input as "WORDS", out as "-o --out TABLE" }
 
-type Failure { exit_code: u8, message: Text }
+type Failure { exit_code: u8, message: Text } where exit_code > 0
 
 fn read_words(file: cli.FileOrDash) -> List<Word> {
   bytes = io.reader_or_stdin(file.path()).read_all() catch e {
@@ -66,12 +87,18 @@ fn run_old_module(all_words: [Word]) -> Table {
 }
 
 fn write_table(kept: Table, out: Path?) {
+  claim if succeeds { io.save_or_print(out) returned _ }
+  claim before Table.to_csv(written) { identical(written, kept) }
+
   io.save_or_print(out, add => add(kept.to_csv())) catch e {
     fail Failure { exit_code: 3, message: "can't write the table: {e}" }
   }
 }
 
 fn run(options: Options) {
+  claim if succeeds { write_table returned _ and io.print_error called }
+  claim never uses Stdout except [write_table]
+
   refuse_to_overwrite(options)
   old_table = run_old_module(read_words(options.input))
   search.Found { new_table, settled_rows } = search.rebuild(old_table)
@@ -81,6 +108,9 @@ fn run(options: Options) {
 }
 
 fn main() -> u8 {
+  claim search.rebuild.calls.size <= 1 and write_table.calls.size <= 1
+  claim if run called { (result == 0) == (run returned _) }
+
   options = cli.read<Options>("budget-table") catch e { return cli.report(e) }
   run(options) catch failure {
     return io.report(failure.exit_code, "budget-table: {system.unquoted_line(failure.message)}")

@@ -60,8 +60,7 @@ table verdict(winner: comparison.Version) -> Str {
   :old_version => "Kept the old table, because fewer subtotals add up in the new one."
 }
 
-// `settled_rows` are the new table's rows whose reading a subtotal decided.
-pub fn describe(compared: Comparison, settled_rows: [Int]) -> Text {
+fn side_by_side(compared: Comparison) -> Text {
   old_values = measure("Old table", compared.old_table)
   new_values = measure("New table", compared.new_table)
   rows = List.filled_by(measures.size, at => {
@@ -69,16 +68,32 @@ pub fn describe(compared: Comparison, settled_rows: [Int]) -> Text {
     row
   })
 
-  var text = unicode.format_table(rows, [:left, :right, :right])
-  text.add("\n{verdict(compared.winner())}")
+  unicode.format_table(rows, [:left, :right, :right])
+}
+
+// Returns the lines that come below the measures.
+fn findings(compared: Comparison, settled_rows: [Int]) -> List<Text> {
+  claim result.size > 0
+    and result[0]
+      == if compared.winner() is :old_version {
+        "Kept the old table, because fewer subtotals add up in the new one."
+      } else {
+        "Kept the new table."
+      }
+
+  var lines: List<Text> = [verdict(compared.winner())]
   if compared.winner() is :new_version {
-    for row in settled_rows {
-      text.add(
-        "\n{describe_row(compared.new_table, row)}: read this way because a subtotal then adds up."
-      )
-    }
+    lines += settled_rows.map(row => {
+      "{describe_row(compared.new_table, row)}: read this way because a subtotal then adds up."
+    })
   }
 
-  for line in mismatches(compared.kept()) { text.add("\n{line}") }
-  text
+  lines + mismatches(compared.kept())
+}
+
+// `settled_rows` are the new table's rows whose reading a subtotal decided.
+pub fn describe(compared: Comparison, settled_rows: [Int]) -> Text {
+  claim result == side_by_side(compared) + "\n" + findings(compared, settled_rows).join("\n")
+
+  "{side_by_side(compared)}\n{findings(compared, settled_rows).join("\n")}"
 }
