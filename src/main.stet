@@ -56,6 +56,12 @@ Options is cli.Cli { input as "WORDS", out as "-o --out TABLE" }
 type Failure { exit_code: u8, message: Text } where exit_code > 0
 
 fn read_words(file: cli.FileOrDash) -> List<Word> {
+  claim if succeeds {
+    any io.Reader.read_all returned contents {
+      any words.read(source) returned found { source == contents and identical(result, found) }
+    }
+  }
+
   bytes = io.reader_or_stdin(file.path()).read_all() catch e {
     fail Failure { exit_code: 2, message: "{e}" }
   }

@@ -90,8 +90,21 @@ pub fn Table.texts(self) -> List<List<Text>> {
 }
 
 pub fn Table.to_csv(self) -> Text {
+  claim result == csv_lines(@texts())
+
   // The writer for people would put a ' before some words, which changes their text.
   var writer = csv.Writer.for_programs(',', line_ending: :lf)
-  for row in @texts() { writer.write_row(row) }
+  texts = @texts()
+  for at, row in texts {
+    invariant writer.pending_text() == csv_lines(texts[..at])
+
+    writer.write_row(row)
+  }
+
   writer.take_text()
+}
+
+// The csv library proves that such a line reads back as the same cells.
+spec fn csv_lines(rows: [List<Text>]) -> [u8] {
+  rows.flat_map(row => csv.format_row(row, row.size, ',') + ['\n'])
 }

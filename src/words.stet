@@ -58,6 +58,14 @@ fn is_printed_mark(text: Str) -> Bool {
 // Reads a CSV file that has a row for each word, in any order. If it marks no word in the column
 // "subtotal", the words that say "Total" are the marks.
 pub fn read(input: Str) -> List<Word> {
+  claim if succeeds {
+    any csv.decode<InputRow>(source) returned decoded {
+      source == input
+        and result.size == decoded.size
+        and every at, row in decoded { is_word_of(result[at], row, decoded) }
+    }
+  }
+
   rows = csv.decode<InputRow>(input, ',', csv.RecordOptions { allow_missing: ["page", "subtotal"] })
   has_own_marks = rows.any(row => row.subtotal == true)
   rows.map(row => {
@@ -65,4 +73,18 @@ pub fn read(input: Str) -> List<Word> {
     is_mark = if has_own_marks { row.subtotal == true } else { is_printed_mark(row.text) }
     Word(row.text, row.page, bounds, is_mark)
   })
+}
+
+spec fn is_word_of(word: Word, row: InputRow, all_rows: [InputRow]) -> Bool {
+  is_marked = row.subtotal == true
+    or (all_rows.all(other => other.subtotal != true) and is_printed_mark(row.text))
+  word.text == row.text
+    and word.page == row.page
+    and identical(word.bounds, Bounds {
+      left: row.x0,
+      top: row.top,
+      right: row.x1,
+      bottom: row.bottom,
+    })
+    and word.is_mark == is_marked
 }

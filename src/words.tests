@@ -22,3 +22,9 @@ test "the input's own marks replace the printed ones" {
   expect read(rows).map(word => word.is_mark) == [true, false]
   expect read("{rows}{each("true", "TRUE", "1", "yes")}").map(word => word.is_mark) == [false, true]
 }
+
+test "the printed marks are Total and Subtotal, and no word that only looks like them" {
+  stem = each("Total", "TOTAL", "Subtotal", "SubTotal", "sub-total")
+  expect is_printed_mark("{stem}{each("", "s", ":", "S:", ": ")}")
+  expect not is_printed_mark(each("Totally", "Sub", "Sum", "Tota", "Teetotal", ":", ""))
+}
