@@ -48,9 +48,9 @@ pub fn find(words: [Word], rows: [Row], running_rows: Set<Int>) -> List<Coverage
 
   var found = List<Coverage>(), open = List<OpenRow>(), starts_section = true
   width = tables.column_count(rows)
-  for row, has_figures in rows_with_figures(words, rows, running_rows) {
+  for row, is_counted in rows_with_figures(words, rows, running_rows) {
     if running_rows.has(row) { continue }
-    if not has_figures {
+    if not is_counted {
       starts_section = true
       continue
     }
@@ -71,24 +71,33 @@ pub fn find(words: [Word], rows: [Row], running_rows: Set<Int>) -> List<Coverage
   found
 }
 
-// Says for each row whether it has figures to add. Headings, page numbers and the years that head
-// columns don't, unless the input marks the figure itself.
+// Says for each row whether it has figures to add.
 pub fn rows_with_figures(words: [Word], rows: [Row], running_rows: Set<Int>) -> List<Bool> {
   has_commas = has_thousands_commas(words)
-  var last_page: Int? = none  // the page of the last row that had figures
-  List.filled_by(rows.size, row => {
-    filled = rows[row].filter(cell => not cell.is_empty())
-    is_marked = filled.any(cell => is_marked_figure(words, cell))
-    if running_rows.has(row) or (filled.size < 2 and not is_marked) { return false }
+  var found = List<Bool>(), last_page: Int? = none  // the page of the last row that had figures
+  for at, row in rows {
+    page = row.first_where(cell => not cell.is_empty()).map(cell => words[cell[0]].page)
+    is_counted = not running_rows.has(at) and has_figures(words, row, has_commas, page != last_page)
+    if is_counted { last_page = page }
+    found.push(is_counted)
+  }
 
-    page = words[filled[0][0]].page
-    amounts = filled.filter_map(cell => amount_word(words, cell))
-    is_years = amounts.all(id => words[id].is_heading_year(has_commas, page != last_page))
-    if is_years and not amounts.is_empty() and not is_marked { return false }
+  found
+}
 
-    last_page = page
-    not amounts.is_empty() or filled[1..].any(cell => cell.all(id => words[id].kind is not :text))
-  })
+// Headings, page numbers and the years that head columns have none, unless the input marks the
+// figure itself.
+fn has_figures(words: [Word], row: Row, has_commas: Bool, is_above_figures: Bool) -> Bool {
+  if row.any(cell => is_marked_figure(words, cell)) { return true }
+  if row.count(cell => not cell.is_empty()) < 2 { return false }
+
+  amounts = row.filter_map(cell => amount_word(words, cell))
+  if amounts.is_empty() {
+    filled = row.filter(cell => not cell.is_empty())
+    return filled[1..].any(cell => cell.all(id => words[id].kind is not :text))
+  }
+
+  not amounts.all(id => words[id].is_heading_year(has_commas, is_above_figures))
 }
 
 fn is_marked_figure(words: [Word], cell: [Int]) -> Bool {

@@ -53,6 +53,10 @@ test "years over the columns and page numbers aren't added" {
   expect verdicts("Account|2027\nPay|1\n|7\n~\nAccount|2027\nHose|2\nCars|2000\nTotal|2003") == "ok"
 }
 
+test "nor are years below a line of column headings" {
+  expect verdicts("Account|Budget\nName|2027\nPay|1\nHose|2\nTotal|3") == "ok"
+}
+
 test "nor are years that head each department, in a budget that prints commas" {
   expect verdicts("Pay|1,000\nTotal|1,000\nFIRE|2027\nHose|2\nTotal|2\nTotal|1,002") == "ok ok ok"
 }
