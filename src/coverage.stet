@@ -15,8 +15,16 @@ pub fn is_rising_below(parts: [Int], row: Int) -> Bool {
   (every at in 1..parts.size { parts[at - 1] < parts[at] }) and parts.all(part => part < row)
 }
 
-// Returns the word that gives a cell its amount. Signs and leaders aside, it has to be alone there.
+// The word that gives a cell its amount. Signs and leaders aside, it has to be alone there.
+pub spec fn lone_amount(words: [Word], cell: [Int]) -> Int? {
+  [only] =
+    cell.filter(id => words.get(id)?.kind is not some(:currency_sign | :leader)) else return none
+  if words.get(only)?.kind is some(:amount(_)) { only } else { none }
+}
+
 pub fn amount_word(words: [Word], cell: [Int]) -> Int? {
+  claim result == lone_amount(words, cell)
+
   var found: Int? = none
   for id in cell {
     match words[id].kind {
@@ -31,9 +39,51 @@ pub fn amount_word(words: [Word], cell: [Int]) -> Int? {
 
 // Returns a cell's amount in cents.
 pub fn amount_at(words: [Word], rows: [Row], row: Int, column: Int) -> Int? {
+  claim if 0 <= row < rows.size and 0 <= column < rows[row].size {
+    match lone_amount(words, rows[row][column]) {
+      some(id) => words[id].kind is :amount(cents) and result == cents
+      none => result is none
+    }
+  } else {
+    result is none
+  }
+
   cell = try (try rows.get(row)).get(column)
   :amount(cents) = words[try amount_word(words, cell)].kind else return none
   cents
+}
+
+// True of a cell that holds an amount, and is in or after a cell with a mark.
+pub spec fn is_marked_amount(words: [Word], row: Row, column: Int) -> Bool {
+  0 <= column < row.size
+    and lone_amount(words, row[column]) is not none
+    and any first in 0..=column { has_mark(words, row[first]) }
+}
+
+pub spec fn are_marked_columns(words: [Word], row: Row, columns: [Int]) -> Bool {
+  (every column in columns { is_marked_amount(words, row, column) })
+    and (every column in 0..row.size {
+      if is_marked_amount(words, row, column) { columns.has(column) }
+    })
+    and every at in 1..columns.size { columns[at - 1] < columns[at] }
+}
+
+spec fn has_mark(words: [Word], cell: [Int]) -> Bool {
+  any id in cell { 0 <= id < words.size and words[id].is_mark }
+}
+
+// The only marked amounts that may be passed over are those of a heading, as in "Total Tax  2027".
+pub spec fn needs_checking(words: [Word], row: Row, column: Int) -> Bool {
+  is_marked_amount(words, row, column) and not could_be_years(words, row)
+}
+
+// True if every amount in a row is a year that isn't itself marked.
+spec fn could_be_years(words: [Word], row: Row) -> Bool {
+  every cell in row {
+    if lone_amount(words, cell) is some(id) {
+      figures.is_year(words[id].text) and not has_mark(words, cell)
+    }
+  }
 }
 
 // A row that no subtotal has covered yet. It has an amount for every column, which is 0 for a
@@ -45,6 +95,21 @@ pub fn find(words: [Word], rows: [Row], running_rows: Set<Int>) -> List<Coverage
   claim every covered in result {
     not running_rows.has(covered.row) and covered.parts.all(part => not running_rows.has(part))
   }
+
+  // Each marked amount is found, and found once.
+  claim every covered in result {
+    0 <= covered.row < rows.size and are_marked_columns(words, rows[covered.row], covered.columns)
+  }
+
+  claim every at, row in rows {
+    every column in 0..row.size {
+      if needs_checking(words, row, column) and not running_rows.has(at) {
+        any covered in result { covered.row == at }
+      }
+    }
+  }
+
+  claim every at in 1..result.size { result[at - 1].row < result[at].row }
 
   var found = List<Coverage>(), open = List<OpenRow>(), starts_section = true
   width = tables.column_count(rows)
@@ -73,6 +138,13 @@ pub fn find(words: [Word], rows: [Row], running_rows: Set<Int>) -> List<Coverage
 
 // Says for each row whether it has figures to add.
 pub fn rows_with_figures(words: [Word], rows: [Row], running_rows: Set<Int>) -> List<Bool> {
+  claim result.size == rows.size
+  claim every at, row in rows {
+    if not (result[at] or running_rows.has(at)) {
+      every column in 0..row.size { not needs_checking(words, row, column) }
+    }
+  }
+
   has_commas = has_thousands_commas(words)
   var found = List<Bool>(), last_page: Int? = none  // the page of the last row that had figures
   for at, row in rows {
@@ -88,6 +160,10 @@ pub fn rows_with_figures(words: [Word], rows: [Row], running_rows: Set<Int>) -> 
 // Headings, page numbers and the years that head columns have none, unless the input marks the
 // figure itself.
 fn has_figures(words: [Word], row: Row, has_commas: Bool, is_above_figures: Bool) -> Bool {
+  claim every column in 0..row.size {
+    if needs_checking(words, row, column) { result }
+  }
+
   if row.any(cell => is_marked_figure(words, cell)) { return true }
   if row.count(cell => not cell.is_empty()) < 2 { return false }
 
@@ -115,6 +191,8 @@ fn is_numbered_heading(words: [Word], row: Row) -> Bool {
 // Returns the columns that hold an amount, from the row's mark on. That leaves out an account
 // number before the label, and a row that only says "total" in a note after its figures.
 fn marked_columns(words: [Word], row: Row) -> List<Int> {
+  claim are_marked_columns(words, row, result)
+
   var columns = List<Int>()
   first = row.find_where(cell => cell.any(id => words[id].is_mark)) else return columns
   for column in first..row.size {

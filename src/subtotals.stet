@@ -27,6 +27,10 @@ spec fn is_as_printed(words: [Word], rows: [Row], subtotal: Subtotal) -> Bool {
     and coverage.is_rising_below(subtotal.parts, subtotal.row)
 }
 
+spec fn comes_before(first: Subtotal, second: Subtotal) -> Bool {
+  first.row < second.row or (first.row == second.row and first.column < second.column)
+}
+
 // Returns every marked subtotal, from the top down.
 pub fn check(words: [Word], rows: [Row], running_rows: Set<Int>) -> List<Subtotal> {
   claim every subtotal in result { is_as_printed(words, rows, subtotal) }
@@ -36,21 +40,63 @@ pub fn check(words: [Word], rows: [Row], running_rows: Set<Int>) -> List<Subtota
     not running_rows.has(subtotal.row) and subtotal.parts.all(part => not running_rows.has(part))
   }
 
-  var subtotals = List<Subtotal>()
-  for covered in coverage.find(words, rows, running_rows) {
-    // Each subtotal is right as it's added. Without these steps, the proof needs a long search.
-    invariant every subtotal in subtotals { is_as_printed(words, rows, subtotal) }
-
-    for column in covered.columns {
-      invariant every subtotal in subtotals { is_as_printed(words, rows, subtotal) }
-
-      printed = amount_at(words, rows, covered.row, column) else panic("the column has an amount")
-      sum = add_column(words, rows, covered.parts, column)
-      subtotals.push(Subtotal { row: covered.row, column, printed, parts: covered.parts, sum })
+  // Each marked amount is checked, just once, and nothing else is.
+  claim every at, row in rows {
+    every column in 0..row.size {
+      if coverage.needs_checking(words, row, column) and not running_rows.has(at) {
+        is_checked(result, at, column)
+      }
     }
   }
 
+  claim every at in 1..result.size { comes_before(result[at - 1], result[at]) }
+  claim every subtotal in result {
+    coverage.is_marked_amount(words, rows[subtotal.row], subtotal.column)
+  }
+
+  found = coverage.find(words, rows, running_rows)
+  var subtotals = List<Subtotal>()
+  for done, covered in found {
+    // Each subtotal is right as it's added. Without these steps, the proof needs a long search.
+    invariant every subtotal in subtotals { is_as_printed(words, rows, subtotal) }
+    invariant every subtotal in subtotals {
+      coverage.is_marked_amount(words, rows[subtotal.row], subtotal.column)
+    }
+
+    invariant every subtotal in subtotals { done > 0 and subtotal.row <= found[done - 1].row }
+    invariant every at in 1..subtotals.size { comes_before(subtotals[at - 1], subtotals[at]) }
+    invariant every at in 0..done {
+      every column in found[at].columns { is_checked(subtotals, found[at].row, column) }
+    }
+
+    subtotals += check_row(words, rows, covered)
+  }
+
   subtotals
+}
+
+spec fn is_checked(subtotals: [Subtotal], row: Int, column: Int) -> Bool {
+  any subtotal in subtotals { subtotal.row == row and subtotal.column == column }
+}
+
+fn check_row(words: [Word], rows: [Row], covered: Coverage) -> List<Subtotal> {
+  claim result.size == covered.columns.size
+  claim every at, subtotal in result {
+    subtotal.row == covered.row
+      and subtotal.column == covered.columns[at]
+      and subtotal.parts == covered.parts
+      and is_as_printed(words, rows, subtotal)
+  }
+
+  claim every column in covered.columns { is_checked(result, covered.row, column) }
+
+  covered.columns.map(column => Subtotal {
+    row: covered.row,
+    column,
+    printed: amount_at(words, rows, covered.row, column) else panic("the column has an amount"),
+    parts: covered.parts,
+    sum: add_column(words, rows, covered.parts, column),
+  })
 }
 
 // A cell that holds no amount adds nothing.
