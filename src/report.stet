@@ -28,6 +28,12 @@ fn describe_mismatch(kept: Table, subtotal: Subtotal) -> Text {
 
 // Returns a line for each subtotal that doesn't add up.
 fn mismatches(kept: Table) -> List<Text> {
+  claim result.size
+    == subtotals.check(kept.words, kept.rows, kept.running_rows).size - comparison.satisfied(kept)
+  claim every subtotal in subtotals.check(kept.words, kept.rows, kept.running_rows) {
+    subtotal.adds_up() or result.has(describe_mismatch(kept, subtotal))
+  }
+
   subtotals.check(kept.words, kept.rows, kept.running_rows)
     .filter(subtotal => not subtotal.adds_up())
     .map(subtotal => describe_mismatch(kept, subtotal))
@@ -80,6 +86,13 @@ fn findings(compared: Comparison, settled_rows: [Int]) -> List<Text> {
       } else {
         "Kept the new table."
       }
+
+  // They end with the mismatches of the table that's kept. Only settled rows come between.
+  claim if compared.winner() is :old_version {
+    result[1..] == mismatches(compared.old_table)
+  } else {
+    result[1 + settled_rows.size..] == mismatches(compared.new_table)
+  }
 
   var lines: List<Text> = [verdict(compared.winner())]
   if compared.winner() is :new_version {
