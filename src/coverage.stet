@@ -86,6 +86,26 @@ spec fn could_be_years(words: [Word], row: Row) -> Bool {
   }
 }
 
+spec fn are_apart(first: Coverage, second: Coverage) -> Bool {
+  if first.row == second.row {
+    first.parts == second.parts
+  } else {
+    every part in first.parts { not second.parts.has(part) }
+  }
+}
+
+spec fn is_covered(row: Int, found: [Coverage], last_total: Int) -> Bool {
+  any covered in found { covered.row <= last_total and covered.parts.has(row) }
+}
+
+spec fn skips_nothing(covered: Coverage, found: [Coverage], counted: [Bool]) -> Bool {
+  every row, is_counted in counted {
+    if is_counted and covered.parts.size > 0 and covered.parts[0] <= row < covered.row {
+      is_covered(row, found, covered.row)
+    }
+  }
+}
+
 // A row that no subtotal has covered yet. It has an amount for every column, which is 0 for a
 // blank.
 type OpenRow { row: Int, amounts: List<Int>, is_subtotal: Bool, starts_section: Bool }
@@ -111,9 +131,40 @@ pub fn find(words: [Word], rows: [Row], running_rows: Set<Int>) -> List<Coverage
 
   claim every at in 1..result.size { result[at - 1].row < result[at].row }
 
+  // No row is covered twice, and no total skips a row that's still to be covered.
+  claim every covered in result {
+    skips_nothing(covered, result, rows_with_figures(words, rows, running_rows))
+  }
+
+  claim every first in result {
+    every second in result { are_apart(first, second) }
+  }
+
   var found = List<Coverage>(), open = List<OpenRow>(), starts_section = true
   width = tables.column_count(rows)
-  for row, is_counted in rows_with_figures(words, rows, running_rows) {
+  counted = rows_with_figures(words, rows, running_rows)
+  for row, is_counted in counted {
+    invariant every above in 0..row {
+      if counted[above] {
+        open.any(each => each.row == above) or is_covered(above, found, row)
+      }
+    }
+
+    invariant every covered in found { skips_nothing(covered, found, counted) }
+    invariant every at, each in open {
+      each.row < row and every later in at + 1..open.size { each.row < open[later].row }
+    }
+
+    invariant every earlier in found {
+      earlier.row < row and every part in earlier.parts {
+        part < row and every each in open { each.row != part }
+      }
+    }
+
+    invariant every first in found {
+      every second in found { are_apart(first, second) }
+    }
+
     if running_rows.has(row) { continue }
     if not is_counted {
       starts_section = true
@@ -139,6 +190,10 @@ pub fn find(words: [Word], rows: [Row], running_rows: Set<Int>) -> List<Coverage
 // Says for each row whether it has figures to add.
 pub fn rows_with_figures(words: [Word], rows: [Row], running_rows: Set<Int>) -> List<Bool> {
   claim result.size == rows.size
+  claim every at in 0..rows.size {
+    if running_rows.has(at) { not result[at] }
+  }
+
   claim every at, row in rows {
     if not (result[at] or running_rows.has(at)) {
       every column in 0..row.size { not needs_checking(words, row, column) }

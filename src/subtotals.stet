@@ -54,6 +54,17 @@ pub fn check(words: [Word], rows: [Row], running_rows: Set<Int>) -> List<Subtota
     coverage.is_marked_amount(words, rows[subtotal.row], subtotal.column)
   }
 
+  // A row's subtotals all cover the same rows, and no row counts toward two totals.
+  claim every first in result {
+    every second in result {
+      if first.row == second.row {
+        first.parts == second.parts
+      } else {
+        every part in first.parts { not second.parts.has(part) }
+      }
+    }
+  }
+
   found = coverage.find(words, rows, running_rows)
   var subtotals = List<Subtotal>()
   for done, covered in found {
@@ -61,6 +72,10 @@ pub fn check(words: [Word], rows: [Row], running_rows: Set<Int>) -> List<Subtota
     invariant every subtotal in subtotals { is_as_printed(words, rows, subtotal) }
     invariant every subtotal in subtotals {
       coverage.is_marked_amount(words, rows[subtotal.row], subtotal.column)
+    }
+
+    invariant every subtotal in subtotals {
+      any each in found { each.row == subtotal.row and each.parts == subtotal.parts }
     }
 
     invariant every subtotal in subtotals { done > 0 and subtotal.row <= found[done - 1].row }
