@@ -19,6 +19,13 @@ pub data MisplacedWords {}
 pub fn old_table(words: [Word]) -> Table {
   claim if succeeds { identical(result.words, words) }
 
+  // Its running words are those of the running lines in the module's first answer.
+  claim if succeeds {
+    any running.find(lines) returned found {
+      identical(lines.words, words) and are_words_of(result.running_words, lines.rows, found)
+    }
+  }
+
   first_answer = Table.checked(words, extract(words, List.filled_by(words.size, id => id)))
     else fail MisplacedWords {}
   running_rows = running.find(first_answer)
@@ -26,18 +33,32 @@ pub fn old_table(words: [Word]) -> Table {
 
   // The module measures gaps by the words' usual height, so it's asked again without these lines.
   running_lines = running_rows.map(row => copy first_answer.rows[row])
-  running_ids = Set.of(running_lines.flat_map(row => row.flat_map(cell => copy cell)))
+  running_ids = words_of(first_answer.rows, running_rows)
   other_ids = List.filled_by(words.size, id => id).filter(id => not running_ids.has(id))
   var rows = extract(words, other_ids) + running_lines
   rows.retain(row => row.any(cell => not cell.is_empty()))
   rows.sort_by(row => position(words, row))
 
-  var made = Table.checked(words, rows) else fail MisplacedWords {}
+  made = Table.checked(words, rows) else fail MisplacedWords {}
+  made.with_running_words(running_ids) else panic("the running lines have rows of their own")
+}
+
+spec fn are_words_of(ids: Set<Int>, rows: [Row], chosen: Set<Int>) -> Bool {
+  every id: Int {
+    ids.has(id) == any at, row in rows { chosen.has(at) and row.any(cell => cell.has(id)) }
+  }
+}
+
+fn words_of(rows: [Row], chosen: Set<Int>) -> Set<Int> {
+  claim are_words_of(result, rows, chosen)
+
+  var ids = Set<Int>()
   for at, row in rows {
-    if row.any(cell => cell.any(id => running_ids.has(id))) { made.running_rows.add(at) }
+    if not chosen.has(at) { continue }
+    for cell in row { ids.extend(cell) }
   }
 
-  made
+  ids
 }
 
 // Returns the rows that the module makes of just the words that `ids` names.

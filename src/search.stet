@@ -30,8 +30,8 @@ fn choose_dividers(document: Document) -> Layout {
   best
 }
 
-// Returns the rows of a layout with the running lines put back among them, and where those are.
-fn with_running_lines(document: Document, chosen: Layout) -> (List<Row>, Set<Int>) {
+// Returns the rows of a layout with the running lines put back among them.
+fn with_running_lines(document: Document, chosen: Layout) -> List<Row> {
   row_numbers = chosen.row_numbers()
   running_rows = Set.of(List.filled_by(document.running_lines.size, at => {
     lines_before = document.running_lines[at].lines_before
@@ -51,7 +51,7 @@ fn with_running_lines(document: Document, chosen: Layout) -> (List<Row>, Set<Int
     }
   }
 
-  (rows, running_rows)
+  rows
 }
 
 // `settled_rows` are the rows that would have been read another way but for a subtotal.
@@ -59,19 +59,21 @@ pub data Found { new_table: Table, settled_rows: List<Int> }
 
 pub fn rebuild(old_table: Table) -> Found {
   claim identical(result.new_table.words, old_table.words)
+  claim identical(result.new_table.running_words, old_table.running_words)
 
   var document = Document(old_table)
   margins.even_out(edit document)
 
   first_guess = choose_dividers(document)
   settled = doubts.settle(document, first_guess)
-  (rows, running_rows) = with_running_lines(document, settled)
-  var new_table =
+  rows = with_running_lines(document, settled)
+  checked =
     Table.checked(old_table.words, rows) else panic("the search puts each word in exactly one cell")
-  new_table.running_rows = running_rows
+  new_table = checked.with_running_words(old_table.running_words)
+    else panic("the running lines have rows of their own")
 
   // The layout numbers its rows without the running ones.
-  places = List.filled_by(rows.size, row => row).filter(row => not running_rows.has(row))
+  places = List.filled_by(rows.size, row => row).filter(row => not new_table.running_rows.has(row))
   Found {
     new_table,
     settled_rows: doubts.changed_rows(first_guess, settled).map(row => places[row]),

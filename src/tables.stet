@@ -13,9 +13,17 @@ pub type Row = List<Cell>
 pub type Table {
   pub readonly words: List<Word>,
   pub readonly rows: List<Row>,
-  pub running_rows: Set<Int> = Set(),  // the running headers and footers
+  pub readonly running_words: Set<Int> = Set(),  // those of the running headers and footers
+  pub readonly running_rows: Set<Int> = Set(),
 }
   claim has_each_word_once(placed_words(@rows), @words.size)
+
+  // The rows that are left out of the sums hold all the running words, and no others.
+  claim every at, row in @rows {
+    every cell in row {
+      every id in cell { @running_rows.has(at) == @running_words.has(id) }
+    }
+  }
 
 fn placed_words(rows: [Row]) -> List<Int> {
   claim every id: Int {
@@ -35,6 +43,9 @@ spec fn has_each_word_once(placed: [Int], word_count: Int) -> Bool {
 pub fn Table.checked(words: [Word], rows: [Row]) -> Table? {
   claim (result is not none) == has_each_word_once(placed_words(rows), words.size)
   claim if result is some(made) { identical(made.words, words) and made.rows == rows }
+  claim if result is some(made) {
+    made.running_words.is_empty() and made.running_rows.is_empty()
+  }
 
   if not is_each_once(placed_words(rows), words.size) { return none }
   Table { words, rows }
@@ -54,6 +65,29 @@ fn is_each_once(placed: [Int], word_count: Size) -> Bool {
   }
 
   counts.all(count => count == 1)
+}
+
+// Returns none if a row has both running words and others.
+pub fn Table.with_running_words(take self, running_words: Set<Int>) -> Table? {
+  claim (result is none) == @rows.any(row => is_mixed(row, running_words))
+  claim if result is some(made) {
+    identical(made.words, @words)
+      and made.rows == @rows
+      and identical(made.running_words, running_words)
+  }
+
+  var running_rows = Set<Int>()
+  for at, row in @rows {
+    if not row.any(cell => cell.any(id => running_words.has(id))) { continue }
+    if not row.all(cell => cell.all(id => running_words.has(id))) { return none }
+    running_rows.add(at)
+  }
+
+  Table { ..self, running_words, running_rows }
+}
+
+spec fn is_mixed(row: Row, ids: Set<Int>) -> Bool {
+  row.any(cell => cell.any(id => ids.has(id))) and row.any(cell => cell.any(id => not ids.has(id)))
 }
 
 // Every distance is judged against this, so the input's unit doesn't matter. Running lines have no
