@@ -7,60 +7,214 @@ import ./words { Word }
 const depth = 2
 
 // A printed line, and the row that it's in.
-type PageLine { row: Int, page: Int, ids: List<Int> }
+type PageLine { row: Int, page: Int, words: List<Word> }
+
+// This is README.md's rule, for the lines of each page in the input.
+spec fn is_running(row: Int, pages: [List<PageLine>]) -> Bool {
+  any at in 1..pages.size { is_paired(row, pages[at - 1], pages[at]) }
+}
+
+spec fn is_paired(row: Int, page: [PageLine], next_page: [PageLine]) -> Bool {
+  any at, earlier in page {
+    any next_at, later in next_page {
+      are_at_top = at < 2 and next_at < 2
+      are_at_bottom = at >= page.size - 2 and next_at >= next_page.size - 2
+      (row == earlier.row or row == later.row)
+        and (are_at_top or are_at_bottom)
+        and are_alike(earlier, later)
+    }
+  }
+}
+
+spec fn are_alike(earlier: PageLine, later: PageLine) -> Bool {
+  not (holds_money(earlier.words) or holds_money(later.words)) and any first: Text {
+    any second: Text { is_renumbered(earlier, later, first, second) }
+  }
+}
+
+// True if `later` has the words of `earlier` in any order, but with the number `second` for
+// `first`.
+spec fn is_renumbered(earlier: PageLine, later: PageLine, first: Str, second: Str) -> Bool {
+  first.parse_digits(10) is some(from)
+    and second.parse_digits(10) is some(to)
+    and to - from == later.page - earlier.page
+    and first != second
+    and every text: Text {
+      surplus(earlier.words, later.words, text) == Int(text == first) - Int(text == second)
+    }
+}
+
+// How many more times a text is in `line` than in `other`.
+spec fn surplus(line: [Word], other: [Word], text: Str) -> Int {
+  line.count(word => word.text.trim() == text) - other.count(word => word.text.trim() == text)
+}
+
+spec fn holds_money(line: [Word]) -> Bool {
+  any at, word in line {
+    word.kind is :amount(_)
+      and (word.text.has(',')
+        or word.text.has('.')
+        or word.text.contains("$")
+        or word.text.contains("€")
+        or word.text.contains("£")
+        or (at > 0 and line[at - 1].kind is :currency_sign))
+  }
+}
 
 // Returns the rows that are running lines. The table has a row for each line, in reading order.
 pub fn find(old_table: Table) -> Set<Int> {
-  words = old_table.words
-  var lines = List<PageLine>()
-  for row, cells in old_table.rows {
-    ids = cells.flat_map(cell => copy cell)
-    lines.push(PageLine { row, page: words[ids.first() else continue].page, ids })
+  claim every row: Int {
+    result.has(row) == is_running(row, lines_of(old_table).chunks_by(line => line.page))
   }
 
+  lines = lines_of(old_table)
   var found = Set<Int>()
-  pages = lines.chunks_by(line => line.page).list()
+  pages = lines.chunks_by(line => line.page)
   for at in 1..pages.size {
-    add_pairs(edit found, words, pages[at - 1].first_items(depth), pages[at].first_items(depth))
-    add_pairs(edit found, words, pages[at - 1].last_items(depth), pages[at].last_items(depth))
+    invariant every row: Int {
+      found.has(row) == any done in 1..at { is_paired(row, pages[done - 1], pages[done]) }
+    }
+
+    found.add_all(paired_rows(pages[at - 1], pages[at]))
   }
 
   found
 }
 
-// The lines are from the same end of one page and of the next.
-fn add_pairs(edit found: Set<Int>, words: [Word], earlier_end: [PageLine], later_end: [PageLine]) {
-  for earlier in earlier_end {
-    for later in later_end {
-      if has_money(words, earlier) or has_money(words, later) { continue }
-      if is_in_step(words, earlier, later) { found.extend([earlier.row, later.row]) }
+// Returns each row that has words.
+fn lines_of(old_table: Table) -> List<PageLine> {
+  claim result.map(line => line.row)
+    == range_list(0, old_table.rows.size).filter(row => row_words(old_table, row).size > 0)
+  claim every line in result {
+    identical(line.words, row_words(old_table, line.row)) and line.page == line.words[0].page
+  }
+
+  var lines = List<PageLine>()
+  for row in 0..old_table.rows.size {
+    invariant lines.map(line => line.row)
+      == range_list(0, row).filter(each => row_words(old_table, each).size > 0)
+    invariant every line in lines {
+      0 <= line.row < row
+        and line.words.size > 0
+        and identical(line.words, row_words(old_table, line.row))
+        and line.page == line.words[0].page
     }
+
+    words = row_words(old_table, row)
+    lines.push(PageLine { row, page: (words.first() else continue).page, words })
+  }
+
+  lines
+}
+
+fn row_words(old_table: Table, row: Int) -> List<Word> {
+  claim identical(result, old_table.rows[row].flat_map(cell => cell).map(id => old_table.words[id]))
+
+  old_table.rows[row].flat_map(cell => copy cell).map(id => copy old_table.words[id])
+}
+
+fn paired_rows(page: [PageLine], next_page: [PageLine]) -> Set<Int> {
+  claim every row: Int { result.has(row) == is_paired(row, page, next_page) }
+
+  at_top = alike_rows(page.first_items(depth), next_page.first_items(depth))
+  at_top.union(alike_rows(page.last_items(depth), next_page.last_items(depth)))
+}
+
+// The lines are from the same end of one page and of the next.
+fn alike_rows(earlier_end: [PageLine], later_end: [PageLine]) -> Set<Int> {
+  claim every row: Int {
+    result.has(row) == any earlier in earlier_end { is_alike_row(row, earlier, later_end) }
+  }
+
+  var found = Set<Int>()
+  for at, earlier in earlier_end {
+    invariant every row: Int {
+      found.has(row) == any done in 0..at { is_alike_row(row, earlier_end[done], later_end) }
+    }
+
+    for next_at, later in later_end {
+      invariant every row: Int {
+        found.has(row)
+          == (is_alike_row(row, earlier, later_end[..next_at])
+            or any done in 0..at { is_alike_row(row, earlier_end[done], later_end) })
+      }
+
+      if is_pair(earlier, later) { found.extend([earlier.row, later.row]) }
+    }
+  }
+
+  found
+}
+
+spec fn is_alike_row(row: Int, earlier: PageLine, later_end: [PageLine]) -> Bool {
+  any later in later_end {
+    (row == earlier.row or row == later.row) and are_alike(earlier, later)
   }
 }
 
 // True if the lines have the same words but for one whole number, which goes up as the page does.
-fn is_in_step(words: [Word], earlier: PageLine, later: PageLine) -> Bool {
-  first = extra_number(words, earlier, later) else return false
-  second = extra_number(words, later, earlier) else return false
-  i128(second) - i128(first) == i128(later.page) - i128(earlier.page)
+fn is_pair(earlier: PageLine, later: PageLine) -> Bool {
+  claim result == are_alike(earlier, later)
+
+  if has_money(earlier.words) or has_money(later.words) { return false }
+  prove every first: Text {
+    every second: Text {
+      if is_renumbered(earlier, later, first, second) {
+        is_only_extra(earlier.words, later.words, first)
+          and is_only_extra(later.words, earlier.words, second)
+      }
+    }
+  }
+
+  first = extra_word(earlier.words, later.words) else return false
+  second = extra_word(later.words, earlier.words) else return false
+  from = first.parse_digits(10) else return false
+  to = second.parse_digits(10) else return false
+  prove if to - from == later.page - earlier.page { is_renumbered(earlier, later, first, second) }
+  i128(to) - i128(from) == i128(later.page) - i128(earlier.page)
 }
 
-// Returns the only word that `line` has and `other` lacks, if that's a whole number.
-fn extra_number(words: [Word], line: PageLine, other: PageLine) -> Int? {
-  var surplus = Map<Text, Int>()
-  for id in line.ids { surplus.increment(words[id].text.trim()) }
-  for id in other.ids { surplus.get_or_insert(words[id].text.trim(), 0) -= 1 }
+spec fn is_only_extra(line: [Word], other: [Word], extra: Str) -> Bool {
+  surplus(line, other, extra) == 1
+    and every text: Text { text == extra or surplus(line, other, text) <= 0 }
+}
 
-  surplus.retain((_, count) => count > 0)
-  [extra] = surplus.entry_list() else return none
-  if extra.value == 1 { extra.key.parse_digits(10) } else { none }
+// Returns the only word that `line` has and `other` lacks.
+fn extra_word(line: [Word], other: [Word]) -> Text? {
+  claim if result is some(extra) { is_only_extra(line, other, extra) }
+  claim every text: Text {
+    if is_only_extra(line, other, text) { result == text }
+  }
+
+  var counts = Map<Text, Int>()
+  for at, word in line {
+    invariant every text: Text {
+      (counts.get(text) else 0) == line[..at].count(each => each.text.trim() == text)
+    }
+
+    counts.increment(word.text.trim())
+  }
+
+  for at, word in other {
+    invariant every text: Text {
+      (counts.get(text) else 0) == surplus(line, other[..at], text)
+    }
+
+    counts.get_or_insert(word.text.trim(), 0) -= 1
+  }
+
+  counts.retain((_, count) => count > 0)
+  [extra] = counts.entry_list() else return none
+  if extra.value == 1 { extra.key } else { none }
 }
 
 // A currency sign that's printed apart belongs to the amount after it.
-fn has_money(words: [Word], line: PageLine) -> Bool {
-  any at, id in line.ids {
-    words[id].kind is :amount(_)
-      and (figures.is_printed_as_money(words[id].text)
-        or (at > 0 and words[line.ids[at - 1]].kind is :currency_sign))
+fn has_money(line: [Word]) -> Bool {
+  claim result == holds_money(line)
+
+  any at, word in line {
+    word.kind is :amount(_)
+      and (figures.is_printed_as_money(word.text)
+        or (at > 0 and line[at - 1].kind is :currency_sign))
   }
 }
