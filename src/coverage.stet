@@ -144,13 +144,22 @@ pub fn find(words: [Word], rows: [Row], running_rows: Set<Int>) -> List<Coverage
   width = tables.column_count(rows)
   counted = rows_with_figures(words, rows, running_rows)
   for row, is_counted in counted {
+    // Every marked row so far has been found. Without this step, the proof needs a long search.
+    invariant every above in 0..row {
+      every column in 0..rows[above].size {
+        if counted[above] and is_marked_amount(words, rows[above], column) {
+          any covered in found { covered.row == above }
+        }
+      }
+    }
+
+    // A row of figures is open until a total covers it, and is never both.
     invariant every above in 0..row {
       if counted[above] {
         open.any(each => each.row == above) or is_covered(above, found, row)
       }
     }
 
-    invariant every covered in found { skips_nothing(covered, found, counted) }
     invariant every at, each in open {
       each.row < row and every later in at + 1..open.size { each.row < open[later].row }
     }

@@ -91,15 +91,6 @@ fn lines_of(old_table: Table) -> List<PageLine> {
 
   var lines = List<PageLine>()
   for row in 0..old_table.rows.size {
-    invariant lines.map(line => line.row)
-      == range_list(0, row).filter(each => row_words(old_table, each).size > 0)
-    invariant every line in lines {
-      0 <= line.row < row
-        and line.words.size > 0
-        and identical(line.words, row_words(old_table, line.row))
-        and line.page == line.words[0].page
-    }
-
     words = row_words(old_table, row)
     lines.push(PageLine { row, page: (words.first() else continue).page, words })
   }
@@ -128,10 +119,6 @@ fn alike_rows(earlier_end: [PageLine], later_end: [PageLine]) -> Set<Int> {
 
   var found = Set<Int>()
   for at, earlier in earlier_end {
-    invariant every row: Int {
-      found.has(row) == any done in 0..at { is_alike_row(row, earlier_end[done], later_end) }
-    }
-
     for next_at, later in later_end {
       invariant every row: Int {
         found.has(row)
@@ -157,20 +144,10 @@ fn is_pair(earlier: PageLine, later: PageLine) -> Bool {
   claim result == are_alike(earlier, later)
 
   if has_money(earlier.words) or has_money(later.words) { return false }
-  prove every first: Text {
-    every second: Text {
-      if is_renumbered(earlier, later, first, second) {
-        is_only_extra(earlier.words, later.words, first)
-          and is_only_extra(later.words, earlier.words, second)
-      }
-    }
-  }
-
   first = extra_word(earlier.words, later.words) else return false
   second = extra_word(later.words, earlier.words) else return false
   from = first.parse_digits(10) else return false
   to = second.parse_digits(10) else return false
-  prove if to - from == later.page - earlier.page { is_renumbered(earlier, later, first, second) }
   i128(to) - i128(from) == i128(later.page) - i128(earlier.page)
 }
 

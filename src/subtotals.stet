@@ -70,16 +70,12 @@ pub fn check(words: [Word], rows: [Row], running_rows: Set<Int>) -> List<Subtota
   for done, covered in found {
     // Each subtotal is right as it's added. Without these steps, the proof needs a long search.
     invariant every subtotal in subtotals { is_as_printed(words, rows, subtotal) }
-    invariant every subtotal in subtotals {
-      coverage.is_marked_amount(words, rows[subtotal.row], subtotal.column)
-    }
 
     invariant every subtotal in subtotals {
       any each in found { each.row == subtotal.row and each.parts == subtotal.parts }
     }
 
     invariant every subtotal in subtotals { done > 0 and subtotal.row <= found[done - 1].row }
-    invariant every at in 1..subtotals.size { comes_before(subtotals[at - 1], subtotals[at]) }
     invariant every at in 0..done {
       every column in found[at].columns { is_checked(subtotals, found[at].row, column) }
     }
