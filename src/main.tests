@@ -1,5 +1,6 @@
 // These tests run the real main on a simulated machine.
-import server/scenarios { CommandResult, check_all_or_nothing, read_file, run_command }
+import server/scenarios { CommandResult, check_all_or_nothing, read_file, run_command, write_file }
+import ./old_module { OldModule }
 import ./pictures { input_for }
 
 const header = "page,x0,top,x1,bottom,text\n"
@@ -34,6 +35,22 @@ test "--out saves the table, but never over the words" with scenarios {
     expect read_file("table") == "Fire\n"
     expect run_command("in --out ./in") == refusal("--out would overwrite the words")
     expect run_command("in --out nowhere/table").exit_code == 3
+  })
+}
+
+test "if the old module fails or loses a word, the saved table is left as it was" with scenarios {
+  with_tool(() => {
+    write_file("table", "Police\n")
+    OldModule.extract_table.answer_next([])
+    expect run_command("in --out table") == CommandResult {
+      exit_code: 1,
+      stderr: "budget-table: the old module didn't put each word in exactly one cell\n",
+    }
+
+    OldModule.extract_table.answer_next(glue.LibraryError { message: "no lines" })
+    expect run_command("in --out table")
+      == CommandResult { exit_code: 1, stderr: "budget-table: the old module failed: no lines\n" }
+    expect read_file("table") == "Police\n"
   })
 }
 
@@ -94,6 +111,14 @@ test "the old table is kept if more of its subtotals add up" with scenarios {
     expect result.stderr.ends_with(
       "Kept the old table, because fewer subtotals add up in the new one.\n"
     )
+  })
+}
+
+test "the new table is kept if as many of its subtotals add up" with scenarios {
+  with_tool(() => {
+    result = run_command("-", input: input_for("Pay     10   20\nTotal   10   20\nHose          5"))
+    expect result.stdout == "Pay,10,20\nTotal,10,20\nHose,,5\n"
+    expect result.stderr.ends_with("2          2\n\nKept the new table.\n")
   })
 }
 

@@ -65,6 +65,13 @@ pub fn check(words: [Word], rows: [Row], running_rows: Set<Int>) -> List<Subtota
     }
   }
 
+  // They're the rows that `coverage.find` chose, and it claims that none is skipped.
+  claim every subtotal in result {
+    any covered in coverage.find(words, rows, running_rows) {
+      covered.row == subtotal.row and covered.parts == subtotal.parts
+    }
+  }
+
   found = coverage.find(words, rows, running_rows)
   var subtotals = List<Subtotal>()
   for done, covered in found {

@@ -34,8 +34,9 @@ def expect_report(budget, report, case):
     assert report.count(": printed ") == len(budget.misprints), f"{case}: {report}"
 
 
-def check(seed, departments, misprints, style=Style()):
+def check(seed, departments, misprints, style=Style(), units_per_point=1):
     budget = Budget(seed, departments, misprints, style)
+    budget.rescale(units_per_point)
     budget.random.shuffle(budget.words)
     budget.save("words.csv")
     result = subprocess.run([os.environ["PROGRAM"], "words.csv"], capture_output=True, text=True, check=True)
@@ -58,3 +59,7 @@ for number, pair in enumerate(itertools.combinations_with_replacement(habits, 2)
     for seed in range(100 + 2 * number, 102 + 2 * number):
         check(seed, departments=2 + seed % 11, misprints=seed % 2, style=Style(**dict.fromkeys(pair, True)))
 check(200, departments=500, misprints=20, style=Style(**dict.fromkeys(habits, True)))
+
+# Positions may be in any unit: here a page's height, inches, and a scanner's dots.
+for seed, units_per_point in enumerate([1 / 792, 1 / 72, 600 / 72], 201):
+    check(seed, departments=12, misprints=1, style=Style(**dict.fromkeys(habits, True)), units_per_point=units_per_point)

@@ -187,6 +187,10 @@ class Budget:
         amounts = added([self.group("Personnel"), self.group("Expenses")]) if self.style.nested_totals else self.items()
         return self.total(f"Total {name}", amounts, has_misprint)
 
+    def rescale(self, factor):
+        for word in self.words:
+            word[1:5] = [float(position) * factor for position in word[1:5]]
+
     def save(self, path):
         with open(path, "w", newline="") as file:
             csv.writer(file, lineterminator="\n").writerows([["page", "x0", "top", "x1", "bottom", "text"], *self.words])
