@@ -33,6 +33,8 @@ pub fn is_printed_as_money(amount: Str) -> Bool {
 }
 
 pub fn is_year(word: Str) -> Bool {
+  claim result == (word.trim().parse_digits(10) is some(1900..=2099))
+
   word.trim().parse_digits(10) is some(number) and 1900 <= number < 2100
 }
 

@@ -180,6 +180,19 @@ test "a running footer's page number isn't added, and doesn't join rows" with sc
   })
 }
 
+test "a running line that says Total isn't counted or reported as a subtotal" with scenarios {
+  with_tool(() => {
+    input =
+      input_for("Pay            10\nTotal Budget    7\n~\nTotal          10\nTotal Budget    8")
+    expect run_command("-", input: input).stderr.lines()[4..] == [
+      "Subtotals found                1          1",
+      "Subtotals that add up          1          1",
+      "",
+      "Kept the new table.",
+    ]
+  })
+}
+
 test "a running header's page number doesn't hide a misprint" with scenarios {
   with_tool(() => {
     input = input_for("""

@@ -23,6 +23,7 @@ test "long labels, blank cells and a spanning heading" {
 
 test "a column is found even if no wide gap shows it" {
   expect rebuilt("Pay 1,000 2,000\nGas 3,000 4,000") == "Pay|1,000|2,000\nGas|3,000|4,000"
+  expect rebuilt("5110  Pay 1,000\n5120  Gas 2,000") == "5110|Pay|1,000\n5120|Gas|2,000"
 }
 
 test "leader dots stay with their label" {
@@ -52,8 +53,9 @@ test "text between two columns of figures doesn't take in the figure that it run
     Pay    100  General     1,000
     Hose    20  Water       2,000
     Gas     30  Sewer Funds 3,000
+    Oil     40  Cemetery Fund 4,000
     """)
-    == "Pay|100|General|1,000\nHose|20|Water|2,000\nGas|30|Sewer Funds|3,000"
+    == "Pay|100|General|1,000\nHose|20|Water|2,000\nGas|30|Sewer Funds|3,000\nOil|40|Cemetery Fund|4,000"
 }
 
 test "subtotals that are set out to the right join the column that they add up" {

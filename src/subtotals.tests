@@ -41,6 +41,10 @@ test "a heading may have an account number" {
   expect verdicts("114|Clerk|5\n50|Unused|-\n51|Pay|1\n52|Hose|2\n|Total|3") == "8"
 }
 
+test "an amount before its label doesn't make a heading" {
+  expect verdicts("|Clerk|5\n1,000|Unused\n|Pay|1\n|Total|1") == "6"
+}
+
 test "all of a row's subtotals cover the same rows" {
   expect verdicts("Pay|1|1\nFIRE\nHose|2|2\nTotal|2|3") == "ok 2"
 }

@@ -1,7 +1,7 @@
 import ./old_module
 import ./pictures { drawn, rebuilt, words_in }
 import ./search
-import ./words { Word }
+import ./words { Bounds, Word }
 
 // Rebuilds some lines below three plain rows, and returns just their rows.
 fn rows_for(lines: Str) -> Text {
@@ -72,8 +72,34 @@ test "a total goes on if the next line is set closer or further right" {
   expect rows_for("{total}\nDepartment") == "Total Public Works|30\nDepartment|"
 }
 
+// Says whether "Department" joins the total above it once it's moved. Rows are 14 apart.
+fn joins_when_moved(right: F64, up: F64) -> Bool {
+  picture = "Pay                        10\nTotal Public Works         10\nDepartment"
+  all_words = words_in(picture).map(word => {
+    (dx, dy) = if word.text == "Department" { (right, up) } else { (0.0, 0.0) }
+    was = word.bounds
+    bounds = Bounds {
+      left: was.left + dx,
+      top: was.top - dy,
+      right: was.right + dx,
+      bottom: was.bottom - dy,
+    }
+
+    Word(word.text, word.page, bounds, word.is_mark)
+  })
+
+  search.rebuild(old_module.old_table(all_words)).new_table.rows.size == 2
+}
+
+test "closer is under nine tenths of the distance, and further right is over half a letter's height" {
+  expect joins_when_moved(right: 0.0, up: 1.5) and joins_when_moved(right: 5.1, up: 0.0)
+  expect not joins_when_moved(right: 4.9, up: 1.3)
+}
+
 test "a total goes on if its label ends midway" {
-  label = "Total Parks{each(" and", " OF", ",", "-", "/")}"
+  ending =
+    each(" and", " &", " OF", " for", " the", " to", " or", " in", " on", " at", ",", "-", "/")
+  label = "Total Parks{ending}"
   expect rows_for("{label.pad_end(27)}30\nPools") == "{label} Pools|30"
 }
 
