@@ -4,6 +4,7 @@
 - **The old Python module wasn't supplied.** legacy/gap_table.py is written from SPEC.md's one sentence about it. If the real one turns up, put it there and adapt the glue, src/old_module.py.
 - **What marks a subtotal?** SPEC.md doesn't say. Volunteers can mark words in the input. If they mark none, the printed words "Total" and "Subtotal" are the marks.
 - **Is a subtotal a row or a figure?** Here each amount in a marked row is one subtotal. Counting rows would let one misprint hide that the row's other columns are right.
+- **Is a bare 2000 an amount or a year?** In a budget without commas, a row of just such numbers above its page's first figures is taken for column headings. If it's really an item, its total is reported as wrong. If it's really a total, it goes unchecked with no warning, unless the input marks the figure.
 
 ## Rules that must always hold
 1. Every word lands in exactly one cell, with its text unchanged.
