@@ -24,6 +24,7 @@ test "long labels, blank cells and a spanning heading" {
 test "a column is found even if no wide gap shows it" {
   expect rebuilt("Pay 1,000 2,000\nGas 3,000 4,000") == "Pay|1,000|2,000\nGas|3,000|4,000"
   expect rebuilt("5110  Pay 1,000\n5120  Gas 2,000") == "5110|Pay|1,000\n5120|Gas|2,000"
+  expect rebuilt("Fire  Pay 1,000\nPark  Gas 2,000") == "Fire|Pay|1,000\nPark|Gas|2,000"
 }
 
 test "leader dots stay with their label" {
