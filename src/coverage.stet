@@ -144,7 +144,12 @@ pub fn find(words: [Word], rows: [Row], running_rows: Set<Int>) -> List<Coverage
   width = tables.column_count(rows)
   counted = rows_with_figures(words, rows, running_rows)
   for row, is_counted in counted {
-    // Every marked row so far has been found. Without this step, the proof needs a long search.
+    // No running row has been taken. Without this step and the next, the proof needs a long search.
+    invariant open.all(each => not running_rows.has(each.row)) and every covered in found {
+      not running_rows.has(covered.row) and covered.parts.all(part => not running_rows.has(part))
+    }
+
+    // Every marked row so far has been found.
     invariant every above in 0..row {
       every column in 0..rows[above].size {
         if counted[above] and is_marked_amount(words, rows[above], column) {

@@ -115,7 +115,7 @@ fn run(options: Options) {
 
 fn main() -> u8 {
   claim search.rebuild.calls.size <= 1 and write_table.calls.size <= 1
-  claim if run called { (result == 0) == (run returned _) }
+  claim if cli.read<Options> returned _ { (result == 0) == (run returned _) }
 
   options = cli.read<Options>("budget-table") catch e { return cli.report(e) }
   run(options) catch failure {

@@ -28,8 +28,8 @@ fn describe_mismatch(kept: Table, subtotal: Subtotal) -> Text {
 
 // Returns a line for each subtotal that doesn't add up.
 fn mismatches(kept: Table) -> List<Text> {
-  claim result.size
-    == subtotals.check(kept.words, kept.rows, kept.running_rows).size - comparison.satisfied(kept)
+  claim result.size == subtotals.check(kept.words, kept.rows, kept.running_rows)
+    .count(subtotal => not subtotal.adds_up())
   claim every subtotal in subtotals.check(kept.words, kept.rows, kept.running_rows) {
     subtotal.adds_up() or result.has(describe_mismatch(kept, subtotal))
   }
