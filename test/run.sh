@@ -29,3 +29,10 @@ code=0
 "$PROGRAM" missing.csv 2> err || code=$?
 test "$code" = 2
 grep -q 'no such file or folder' err
+
+# The words aren't overwritten when they come through standard input.
+cp words.csv original.csv
+code=0
+"$PROGRAM" - --out words.csv < words.csv 2> err || code=$?
+cmp words.csv original.csv
+test "$code" = 2
