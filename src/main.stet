@@ -105,6 +105,11 @@ fn run(options: Options) {
   claim if succeeds { write_table returned _ and io.print_error called }
   claim never uses Stdout except [write_table]
 
+  // The table only goes where the options say, once it's known that the words aren't there.
+  claim before write_table(_, out) {
+    identical(out, options.out?.path()) and refuse_to_overwrite(options) returned _
+  }
+
   refuse_to_overwrite(options)
   old_table = run_old_module(read_words(options.input))
   search.Found { new_table, settled_rows } = search.rebuild(old_table)

@@ -30,9 +30,19 @@ code=0
 test "$code" = 2
 grep -q 'no such file or folder' err
 
-# The words aren't overwritten when they come through standard input.
+# However the input and the output are named, the words are never overwritten, and another file is.
 cp words.csv original.csv
-code=0
-"$PROGRAM" - --out words.csv < words.csv 2> err || code=$?
-cmp words.csv original.csv
-test "$code" = 2
+ln -s words.csv soft.csv
+ln words.csv hard.csv
+for input in words.csv soft.csv hard.csv /dev/stdin -; do
+  for out in words.csv "$PWD/words.csv" soft.csv hard.csv; do
+    code=0
+    "$PROGRAM" "$input" --out "$out" < words.csv 2> err || code=$?
+    cmp "$out" original.csv
+    test "$code" = 2
+  done
+
+  cp original.csv table.csv
+  "$PROGRAM" "$input" --out table.csv < words.csv 2> err
+  test "$(cat table.csv)" = Fire
+done
