@@ -72,10 +72,19 @@ fn read_words(file: cli.FileOrDash) -> List<Word> {
   }
 }
 
+// Standard input may be redirected from the file.
+fn is_read_from(input: cli.FileOrDash, file: Path) -> Bool {
+  if input.path() is some(path) { return io.is_same_file(path, file) }
+  :ok(redirected) = system.Stdin.stat_file() else return false
+  io.stat(file) is some(found) and found.is_same_file(redirected)
+}
+
 fn refuse_to_overwrite(options: Options) {
-  input = options.input.path() else return
   out = options.out?.path() else return
-  is_same = io.is_same_file(input, out) catch e { fail Failure { exit_code: 2, message: "{e}" } }
+  is_same = is_read_from(options.input, out) catch e {
+    fail Failure { exit_code: 2, message: "{e}" }
+  }
+
   if is_same {
     fail Failure { exit_code: 2, message: "--out would overwrite the words" }
   }
