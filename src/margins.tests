@@ -20,3 +20,13 @@ test "a column that's blank for a whole page stays blank" {
   expect last_rows("Hose             5\nCars             2") == "Hose||5\nCars||2"
   expect last_rows("  Hose           5\n  Cars           2") == "Hose||5\nCars||2"
 }
+
+test "a page slides even if its labels are indented unlike the fullest page's" {
+  expect rebuilt("""
+      Pay       10    20    30
+      Gas       10          30
+    ~
+            Total       20    20    60
+    """)
+    == "Pay|10|20|30\nGas|10||30\nTotal|20|20|60"
+}
