@@ -30,3 +30,36 @@ test "a page slides even if its labels are indented unlike the fullest page's" {
     """)
     == "Pay|10|20|30\nGas|10||30\nTotal|20|20|60"
 }
+
+// What a page may hold. Each has something in all three columns of figures, so there's only one way
+// to match it with another.
+table PageContents | picture: Str {
+  items            | "|  Pay          1,000      200   30,000\n|  Gas             10                 30"
+  deeper_items     | "|    Hose         400    5,000        6"
+  section          | "|Fire\n|  Pay             10       20       30\n|Total             10       20       30"
+  total            | "|Total          7,000    8,000    9,000"
+  headings         | "|Account       Actual   Budget    Voted"
+  headed_total     | "|Account       Actual   Budget    Voted\n|Total                   8,000"
+}
+
+type Margin = Int where 0 <= it <= 20
+data Page { contents: PageContents, margin: Margin }
+type Pages = List<Page> where 1 <= it.size <= 4
+
+// If there are account numbers, only the items have them. They go at the |.
+fn Page.picture(self, has_codes: Bool) -> Text {
+  lines = @contents.picture.lines().map(line => {
+    code = if not has_codes { "" } else if line.starts_with("| ") { "5110  " } else { "      " }
+    "{" ".repeat(@margin)}{line.replace("|", code)}"
+  })
+
+  lines.join("\n")
+}
+
+test "the pages' margins make no difference to the table" (others: Pages, first: Margin) {
+  has_codes = each(false, true)
+  pages = [Page { contents: :items, margin: first }] + others
+  even_pages = pages.map(page => Page { ..page, margin: 0 })
+  expect rebuilt(pages.map(page => page.picture(has_codes)).join("\n~\n"))
+    == rebuilt(even_pages.map(page => page.picture(has_codes)).join("\n~\n"))
+}
