@@ -178,8 +178,7 @@ fn cut_cost(line: Line, columns: Columns, run: Run, column: Int, is_aligned: Boo
 
     // The end of a long label or a title may happen to line up with figures. Only the words of a
     // line of column headings belong over them.
-    is_headings = not line.has_figures and tokens[1..].any(token => not token.follows_space)
-    if not is_headings and not columns.holds_text(column) { cost += stray_cost }
+    if not line.is_headings() and not columns.holds_text(column) { cost += stray_cost }
   }
 
   cost

@@ -26,6 +26,11 @@ pub data Line {
   has_figures: Bool,  // false for headings, and for lines that are only a label or part of one
 }
 
+// True of a line of column headings, which has a wide gap and no figures.
+pub fn Line.is_headings(self) -> Bool {
+  not @has_figures and @tokens[1..].any(token => not token.follows_space)
+}
+
 // A running header or footer, and how many of the other lines come before it.
 pub data RunningLine { line: Line, lines_before: Int }
 

@@ -5,7 +5,11 @@ import ./lines { Document, Line }
 // Edges that are within this many letter heights of each other are the same edge.
 const slack = 0.3
 
-// A position that `count` of a page's labels start at, or that as many of its figures end at.
+// A page's labels may be indented by this many letter heights more or less than another's.
+const indent = 3.0
+
+// A position that `count` of a page's labels start at, or that as many of its figures and column
+// headings end at.
 type Edge { at: F64, count: Int }
 type Outline { page: Int, starts: List<Edge>, ends: List<Edge> }
 
@@ -13,7 +17,9 @@ pub fn even_out(edit document: Document) {
   tolerance = slack * document.letter_height
   outlines = document.lines.chunks_by(line => line.page).map(page => outline_of(page, tolerance))
   fullest = outlines.max_by(outline => outline.ends.sum(edge => edge.count)) else return
-  shifts = Map.of(outlines, outline => (outline.page, best_shift(outline, fullest, tolerance)))
+  shifts = Map.of(outlines, outline => {
+    (outline.page, best_shift(outline, fullest, document.letter_height))
+  })
 
   for edit line in document.lines { slide(edit line, shifts) }
   for edit running in document.running_lines { slide(edit running.line, shifts) }
@@ -31,10 +37,16 @@ fn slide(edit line: Line, shifts: Map<Int, F64>) {
 fn outline_of(page: [Line], tolerance: F64) -> Outline {
   var starts = List<F64>(), ends = List<F64>()
   for line in page {
-    if not line.has_figures { continue }
-    starts.push(line.tokens[0].extent.left)
-    for token in line.tokens {
-      if token.kind is :amount | :bare_number { ends.push(token.extent.right) }
+    if not (line.has_figures or line.is_headings()) { continue }
+
+    // An account number may come before an item's label, but not before a total's.
+    label = line.tokens.first_where(token => token.kind is :text) else line.tokens[0]
+    starts.push(label.extent.left)
+    if line.has_figures {
+      amounts = line.tokens.filter(token => token.kind is :amount | :bare_number)
+      ends.extend(amounts.map(amount => amount.extent.right))
+    } else {
+      ends.extend(line.phrases()[1..].map(heading => heading.extent.right))
     }
   }
 
@@ -54,33 +66,36 @@ fn group(positions: [F64], tolerance: F64) -> List<Edge> {
   edges
 }
 
-// Each pair of edges votes for the shift that would bring them together. A page only moves if that
-// matches both its labels and its figures, or a blank column could pull the next one into its
-// place.
-fn best_shift(page: Outline, model: Outline, tolerance: F64) -> F64 {
+// Returns the shift that matches the most figures, and then the most labels. A page only moves if
+// that matches its labels too, but for an indent, or a blank column could pull the next one into
+// its place.
+fn best_shift(page: Outline, model: Outline, letter_height: F64) -> F64 {
+  tolerance = slack * letter_height
   var shifts: List<F64> = [0.0]
-  for edge in page.starts {
-    shifts.extend(model.starts.map(target => target.at - edge.at))
-  }
+  shifts += (
+    shifts_between(page.starts, model.starts) + shifts_between(page.ends, model.ends)
+  ).filter(shift => {
+    matched(page.starts, model.starts, shift, indent * letter_height) > 0
+      and matched(page.ends, model.ends, shift, tolerance) > 0
+  })
 
   best = shifts.min_by(shift => {
-    end_votes = votes(page.ends, model.ends, shift, tolerance)
-    start_votes = votes(page.starts, model.starts, shift, tolerance)
-    (if end_votes == 0 { 0 } else { -(end_votes + start_votes) }, shift.abs())
+    figures = matched(page.ends, model.ends, shift, tolerance)
+    (-figures, -matched(page.starts, model.starts, shift, tolerance), shift.abs())
   })
 
   best else panic("there's always the shift of 0")
 }
 
-fn votes(edges: [Edge], targets: [Edge], shift: F64, tolerance: F64) -> Int {
+fn shifts_between(edges: [Edge], targets: [Edge]) -> List<F64> {
+  edges.flat_map(edge => targets.map(target => target.at - edge.at))
+}
+
+// Counts the labels or figures that a shift would bring to one of the targets.
+fn matched(edges: [Edge], targets: [Edge], shift: F64, tolerance: F64) -> Int {
   edges.sum(edge => {
     first = targets.partition_point(target => target.at < edge.at + shift - tolerance)
-    var count = 0
-    for target in targets[first..] {
-      if target.at > edge.at + shift + tolerance { break }
-      count += target.count
-    }
-
-    min(count, edge.count)
+    is_near = targets.get(first) is some(target) and target.at <= edge.at + shift + tolerance
+    if is_near { edge.count } else { 0 }
   })
 }

@@ -63,3 +63,14 @@ test "the pages' margins make no difference to the table" (others: Pages, first:
   expect rebuilt(pages.map(page => page.picture(has_codes)).join("\n~\n"))
     == rebuilt(even_pages.map(page => page.picture(has_codes)).join("\n~\n"))
 }
+
+test "a margin that's wider by just one column isn't taken for a blank column" {
+  expect rebuilt("""
+              Pay   1,000      200   30,000
+              Gas      10                30
+    ~
+    Fund  Actual   Budget    Voted
+    Total           8,000
+    """)
+    == "Pay|1,000|200|30,000\nGas|10||30\nFund|Actual|Budget|Voted\nTotal||8,000|"
+}
