@@ -40,3 +40,16 @@ test "column headings are parted even if there's only a space between them" {
 test "figures with only a space between them are parted" {
   expect first_row("Debt            100,000 (200,000)") == "Debt|100,000|(200,000)"
 }
+
+test "a figure stays in its column, even after the $ of a blank cell" {
+  expect first_row("Fuel           $              50") == "Fuel||$ 50"
+}
+
+test "a minus, a parenthesis or a percent sign that's printed apart stays with its figure" {
+  expect pictures.rebuilt("""
+    Pay        $  1,000      2,000    50.0 %
+    Refund    -$    400   (    300)   25.0 %
+    Total      $    600      1,700    75.0 %
+    """)
+    == "Pay|$ 1,000|2,000|50.0 %\nRefund|-$ 400|( 300)|25.0 %\nTotal|$ 600|1,700|75.0 %"
+}
