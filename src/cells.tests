@@ -53,3 +53,27 @@ test "a minus, a parenthesis or a percent sign that's printed apart stays with i
     """)
     == "Pay|$ 1,000|2,000|50.0 %\nRefund|-$ 400|( 300)|25.0 %\nTotal|$ 600|1,700|75.0 %"
 }
+
+// The ways to print a cell. Its digits always end at the tenth letter.
+table PrintedCell | text: Str {
+  blank           | "           "
+  plain           | "     1,200 "
+  sign_apart      | " $   1,200 "
+  sign_only       | " $         "
+  minus_apart     | "-$   1,200 "
+  opening_apart   | " (   1,200)"
+  both_apart      | " (     200 )"
+  sign_inside     | "($   1,200)"
+  sign_outside    | "$ (  1,200)"
+  percent_apart   | "      12.5 %"
+}
+
+// A $ is left out of the comparison, since it goes with the next figure if its own cell has none.
+fn without_dollars(cell: Str) -> Text { cell.replace("$", " ").words().list().join(" ") }
+
+test "each column gets what's printed in it, signs and all" (printed: [PrintedCell; 3]) {
+  plain = "Pay          1,000         2,000         3,000\n".repeat(4)
+  line = "Fuel    {printed.map(cell => cell.text.pad_end(14)).join("")}"
+  found = pictures.rebuilt("{plain}{line}").lines()[4].split('|').map(without_dollars)
+  expect found == ["Fuel"] + printed.map(cell => without_dollars(cell.text))
+}
