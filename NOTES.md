@@ -27,7 +27,7 @@
 - A row with just one filled cell, such as a page number, isn't added. Nor is a row whose amounts are all years from 1900 to 2099, if the budget prints commas in its thousands or the row is above its page's first figures. Neither is checked as a subtotal, unless the input marks one of its figures.
 - Each page is slid sideways to match the fullest one, by its figures and column headings. Its labels have to end up within three letter heights of that page's.
 - A spanning heading goes in the first column that it reaches into. Titles, page numbers and each page's repeated headings stay as rows, since no word may be dropped.
-- A `$` that's printed apart stays with the figure after it, and leader dots stay with the word before them.
+- A `$`, `-$` or `(` that's printed apart stays with the figure after it, in that figure's column. A `)` or `%` one space after a figure stays with it, and leader dots stay with the word before them. With any such sign but a plain `$`, the figure isn't added or checked.
 - An amount in a note after a row's figures stays in the note, unless it's in a column that the search has other reasons for.
 - For the line below a total, the total's label is the text in its mark's column, or the row's first text if the input marks a figure. It starts where its first line does, after any account number. A row that only says "total" in a note after its figures isn't a total.
 - A row never wraps on to another page.

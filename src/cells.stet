@@ -86,7 +86,7 @@ fn read_leaning(line: Line, columns: Columns, leaning: Int) -> Reading {
 fn home_columns(tokens: [Token], columns: Columns) -> List<Int> {
   var home = 0
   tokens.map(token => {
-    home = max(home, columns.at(token.extent.middle()))
+    home = max(home, columns.at(token.middle()))
     home
   })
 }

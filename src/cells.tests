@@ -64,6 +64,7 @@ table PrintedCell | text: Str {
   opening_apart   | " (   1,200)"
   both_apart      | " (     200 )"
   sign_inside     | "($   1,200)"
+  all_apart       | "( $  1,200)"
   sign_outside    | "$ (  1,200)"
   percent_apart   | "      12.5 %"
 }
@@ -76,4 +77,10 @@ test "each column gets what's printed in it, signs and all" (printed: [PrintedCe
   line = "Fuel    {printed.map(cell => cell.text.pad_end(14)).join("")}"
   found = pictures.rebuilt("{plain}{line}").lines()[4].split('|').map(without_dollars)
   expect found == ["Fuel"] + printed.map(cell => without_dollars(cell.text))
+}
+
+test "a heading that starts with % isn't joined to the year before it" {
+  expect pictures.rebuilt("Fund   2027 % Change\nPay   1,000     2.5%\nGas   2,000     5.0%")
+      .lines()[0]
+    == "Fund|2027|% Change"
 }

@@ -24,6 +24,16 @@ pub fn kind_of(word: Str) -> Kind {
   if is_numeric { :other_figure } else { :text }
 }
 
+// True of a sign that may be printed apart before its figure, such as $, -$ or (.
+pub fn is_opening_sign(word: Str) -> Bool {
+  text = word.trim()
+  currency = text.trim_prefix("-").trim_prefix("−").trim_prefix("(").trim_suffix("(")
+  text == "(" or currency_signs.has(currency)
+}
+
+// True of one that may be printed apart after it.
+pub fn is_closing_sign(word: Str) -> Bool { word.trim() == ")" or word.trim() == "%" }
+
 // True of 12 and 2027, which could as well be part of a label or a heading as an amount.
 pub fn is_bare_number(word: Str) -> Bool { word.trim().parse_digits(10) is not none }
 

@@ -14,8 +14,18 @@ pub type TokenKind =
   | bare_number  // It could be an amount, or belong to a label or a heading, as 12 could.
   | other_figure
 
-// A word, with any $ that's printed before it and any leader dots after it.
-pub data Token { words: List<Int>, extent: Extent, kind: TokenKind, follows_space: Bool }
+// A word, with any signs that are printed apart from it and any leader dots after it. `lead` is how
+// far its signs reach to its left.
+pub data Token {
+  words: List<Int>,
+  extent: Extent,
+  kind: TokenKind,
+  follows_space: Bool,
+  lead: F64 = 0.0,
+}
+
+// This leaves out the signs before a figure, since a blank cell's $ may be columns away.
+pub fn Token.middle(self) -> F64 { @extent.middle() + @lead / 2.0 }
 
 pub fn Token.has_mark(self, words: [Word]) -> Bool { @words.any(id => words[id].is_mark) }
 
@@ -97,34 +107,58 @@ fn token_kind(word: Word) -> TokenKind {
 }
 
 fn tokenize(words: [Word], ids: [Int], usual_height: F64) -> List<Token> {
-  var tokens = List<Token>(), follows_sign = false
+  var tokens = List<Token>()
   for id in ids {
     word = words[id]
     extent = Extent { left: word.bounds.left, right: word.bounds.right }
-    is_signed = follows_sign and word.kind.is_figure()
-    follows_sign = word.kind is :currency_sign
 
     var follows_space = false
     if edit tokens.last() is some(last) {
       // A leader adds nothing to its token's extent, so that the gap that it fills is still seen.
-      if is_signed or word.kind is :leader {
+      if word.kind is :leader {
         last.words.push(id)
-        if is_signed {
-          last.extent = last.extent.joined(extent)
-          last.kind = if word.kind is :amount(_) { :amount } else { :other_figure }
-        }
-
         continue
       }
 
       height = max(usual_height, word.bounds.bottom - word.bounds.top)
       follows_space = extent.left - last.extent.right <= widest_space * height
+      previous = words[last.words[last.words.size - 1]]
+      is_opened = opens(previous, word)
+      if is_opened or (follows_space and closes(previous, word)) {
+        last.words.push(id)
+        last.extent = last.extent.joined(extent)
+        last.kind = signed_kind(words, last.words)
+        if is_opened { last.lead = extent.left - last.extent.left }
+        continue
+      }
     }
 
     tokens.push(Token { words: [id], extent, kind: token_kind(word), follows_space })
   }
 
   tokens
+}
+
+// A sign goes with the figure after it, however far off that is. A $ and a ( may come together.
+fn opens(sign: Word, next: Word) -> Bool {
+  has_parenthesis = sign.text.trim() == "(" or next.text.trim() == "("
+  figures.is_opening_sign(sign.text)
+    and (next.kind.is_figure() or (has_parenthesis and figures.is_opening_sign(next.text)))
+}
+
+// Only a currency sign leaves an amount as one that can be added.
+fn signed_kind(words: [Word], ids: [Int]) -> TokenKind {
+  match ids.map(id => words[id].kind) {
+    [:currency_sign, :amount(_)] => :amount
+    kinds => if kinds.any(kind => kind.is_figure()) { :other_figure } else { :text }
+  }
+}
+
+// The % in "2027 % Change" starts a heading of its own.
+fn closes(figure: Word, sign: Word) -> Bool {
+  figure.kind.is_figure()
+    and figures.is_closing_sign(sign.text)
+    and not figures.is_year(figure.text)
 }
 
 // An account number before the label, a number within it and a lone page number aren't figures.
