@@ -33,4 +33,5 @@
 - A row never wraps on to another page.
 - Subtotals help to choose the dividers. Beyond that, they only settle whether a line wraps, and whether a bare number one space after a label is part of it. The report names each row that they settled.
 - "Cells that line up" counts the cells in rows of figures that follow their column's usual edge on that page. It doesn't affect which table is kept.
+- In the report, a label's line breaks and other control characters are shown as �. The table keeps them.
 - `--out` may not name the input, even where standard input is redirected from it.

@@ -1,4 +1,5 @@
 // Compares the two tables for the user, and says what to check by hand.
+import printf
 import unicode
 import ./alignment
 import ./comparison { Comparison }
@@ -10,7 +11,8 @@ import ./tables { Table }
 fn describe_row(kept: Table, row: Int) -> Text {
   filled = kept.rows[row].filter(cell => not cell.is_empty())
   label = filled.first_where(cell => cell.any(id => kept.words[id].kind is :text)) else filled[0]
-  "Row {row + 1} (page {kept.words[label[0]].page}, \"{tables.text_of(kept.words, label)}\")"
+  shown = printf.replace_control_chars(tables.text_of(kept.words, label))
+  "Row {row + 1} (page {kept.words[label[0]].page}, \"{shown}\")"
 }
 
 fn describe_mismatch(kept: Table, subtotal: Subtotal) -> Text {
