@@ -75,3 +75,7 @@ test "the largest amounts don't overflow" {
   most = "92,233,720,368,547,758"
   expect verdicts("a|{most}\nb|{most}\nTotal|-{most}") == "184,467,440,737,095,516"
 }
+
+test "a total is checked even if its leader dots touch it" {
+  expect verdicts("Pay.......|1\nHose......|2\nTotal.....|4") == "3"
+}
