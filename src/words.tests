@@ -28,3 +28,22 @@ test "the printed marks are Total and Subtotal, and no word that only looks like
   expect is_printed_mark("{stem}{each("", "s", ":", "S:", ": ")}")
   expect not is_printed_mark(each("Totally", "Sub", "Sum", "Tota", "Teetotal", ":", ""))
 }
+
+table Trailer | text: Str {
+  dot         | "."
+  ellipsis    | "…"
+  raised_dot  | "·"
+  underline   | "_"
+  colon       | ":"
+  star        | "*"
+  space       | " "
+  hard_space  | "\u{a0}"
+}
+
+test "leaders, stars and spaces after a word don't change whether it's a mark" (
+  after: List<Trailer>,
+) {
+  ending = after.map(trailer => trailer.text).join("")
+  expect is_printed_mark("{each("Total", "SUB-TOTALS")}{ending}")
+  expect not is_printed_mark("{each("Totally", "Pay", "")}{ending}")
+}
