@@ -18,11 +18,13 @@ pub fn kind_of(word: Str) -> Kind {
   if parse_cents(text) is some(cents) { return :amount(cents) }
   if currency_signs.has(text) { return :currency_sign }
   if placeholders.has(without_currency(text)) { return :other_figure }
-  if not text.is_empty() and text.chars.all(c => c is '.' | '…' | '·' | '_') { return :leader }
+  if not text.is_empty() and text.chars.all(is_leader) { return :leader }
 
   is_numeric = text.chars.any(c => c.is_digit()) and not text.chars.any(unicode.is_letter)
   if is_numeric { :other_figure } else { :text }
 }
+
+pub fn is_leader(c: Char) -> Bool { c is '.' | '…' | '·' | '_' }
 
 // True of a sign that may be printed apart before its figure, such as $, -$ or (.
 pub fn is_opening_sign(word: Str) -> Bool {

@@ -52,7 +52,12 @@ const printed_marks: List<Text> = [
 ]
 
 fn is_printed_mark(text: Str) -> Bool {
-  printed_marks.has(text.trim().trim_suffix(":").lower_ascii())
+  var stem = text.trim()
+  while stem.chars.last() is some(c) and (c is ':' | '*' or c.is_space() or figures.is_leader(c)) {
+    stem = stem[..stem.size - c.utf8_size()]
+  }
+
+  printed_marks.has(stem.lower_ascii())
 }
 
 // Reads a CSV file that has a row for each word, in any order. If it marks no word in the column
