@@ -79,3 +79,16 @@ test "the largest amounts don't overflow" {
 test "a total is checked even if its leader dots touch it" {
   expect verdicts("Pay.......|1\nHose......|2\nTotal.....|4") == "3"
 }
+
+test "years aren't added when they head a department that has an account number" {
+  expect verdicts("210|POLICE|2026|2027\n51|Pay|1,000|2,000\n|Total|1,000|2,000") == "ok ok"
+}
+
+test "a heading with fiscal years starts a section" {
+  expect verdicts("Clerk|500|500\nPOLICE|2025-26|2026-27\nPay|1,000|2,000\nTotal|1,000|2,000")
+    == "ok ok"
+}
+
+test "a comma in a note doesn't turn a budget's amounts into years" {
+  expect verdicts("Pay|1000|Up by $5,000\nOil|2000\nTotal|3000\nGas|500\nTotal|2000") == "ok 500"
+}
