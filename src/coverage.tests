@@ -6,10 +6,19 @@ import ./subtotals
 // A row's amounts in thousands, with none for a blank. They're small, so that sums often tie.
 type Amounts = List<Int?>
 
+table YearHeading | drawing: Str {
+  plain           | "|Account|2026|2027"
+  numbered        | "210|Police|2026|2027"
+  coded           | "01-210|Police||2027"
+  fiscal          | "|Police|2025-26|2026/27|2027–2028"
+  numbered_fiscal | "210|Police|1999-00|2026-2027"
+  mixed           | "|Police|2026|2026-27|Change"
+}
+
 type Entry =
   | heading
   | numbered_heading
-  | years
+  | years(YearHeading)
   | page_number
   | running_line
   | dashes
@@ -30,7 +39,7 @@ fn Entry.drawing(self) -> Text {
   match self {
     :heading => "|Police"
     :numbered_heading => "210|Police"
-    :years => "|Account|2026|2027"
+    :years(heading) => heading.drawing
     :page_number => "||7"
     :running_line => "|Total Budget|7"
     :dashes => "51|Unused|-|-"
@@ -41,7 +50,7 @@ fn Entry.drawing(self) -> Text {
 
 // Returns what the program checks. The last row makes it a budget that prints commas.
 fn checked(entries: [Entry]) -> List<subtotals.Subtotal> {
-  made = table_of("{entries.map(entry => "{entry.drawing()}\n").join("")}Fees over $1,000")
+  made = table_of("{entries.map(entry => "{entry.drawing()}\n").join("")}Fees|$1,000")
   running_rows = rows_up_to(entries.size).filter(row => entries[row] is :running_line)
   subtotals.check(made.words, made.rows, Set.of(running_rows))
 }
@@ -51,7 +60,7 @@ fn rows_up_to(end: Size) -> List<Int> { List.filled_by(end, row => row) }
 fn may_start_at(entries: [Entry], row: Int) -> Bool {
   above = entries[..row].last_where(entry => entry is not :running_line) else return true
   entries[row] is :total(_) | :numbered_heading
-    or above is :heading | :years | :page_number | :total(_)
+    or above is :heading | :years(_) | :page_number | :total(_)
 }
 
 fn subtotals_over(entries: [Entry], row: Int, parts: [Int]) -> List<subtotals.Subtotal> {
@@ -97,11 +106,15 @@ fn draw_amounts(edit rng: random.Rng) -> Amounts {
   })
 }
 
+fn draw_years(edit rng: random.Rng) -> Entry {
+  :years(YearHeading.all[rng.below(YearHeading.all.size)])
+}
+
 fn draw_entry(edit rng: random.Rng) -> Entry {
   match rng.below(14) {
     0 => :heading
     1 => :numbered_heading
-    2 => :years
+    2 => draw_years(edit rng)
     3 => :page_number
     4 => :running_line
     5 => :dashes
@@ -118,6 +131,20 @@ test "each subtotal covers the rows that a plain model says" (seed: u64) {
   }
 }
 
+fn checked_in(drawing: Str) -> List<subtotals.Subtotal> {
+  made = table_of(drawing)
+  subtotals.check(made.words, made.rows, running_rows: Set())
+}
+
+test "no amount in a title or a note changes a subtotal, with commas or without" (seed: u64) {
+  var rng = random.new(seed)
+  comma = each(",", "")
+  lines = List.filled_by(12, _ => draw_entry(edit rng).drawing().replace(",", comma))
+  noted = lines.map(line => if line.starts_with("52|") { "{line}|Up by $5,000" } else { "{line}" })
+  expect checked_in("Levy of $1,200,000\n{noted.join("\n")}\n$5,000")
+    == checked_in("Levy\n{lines.join("\n")}")
+}
+
 // Adds a section, which may hold others, and returns the row of its total. `truth` gets the rows
 // that each total really covers. Each item is a different power of two, so no sum is a coincidence.
 fn add_section(
@@ -126,7 +153,7 @@ fn add_section(
   edit truth: List<List<Int>>,
   depth: Int,
 ) -> Int {
-  entries.push(if rng.chance(0.5) { :heading } else { :years })
+  entries.push(if rng.chance(0.5) { :heading } else { draw_years(edit rng) })
   var parts = List<Int>()
   for _ in 0..rng.between(1, 3) {
     if rng.chance(0.2) { entries.push(:running_line) }
