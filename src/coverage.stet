@@ -4,8 +4,8 @@
 // and then stands for them in later totals. It can't skip a row, or start partway through a
 // section.
 import ./figures
-import ./tables { Row }
-import ./words { Word, has_thousands_commas }
+import ./tables { Cell, Row }
+import ./words { Word }
 
 // A marked row, the columns in which it has subtotals, and the rows that it covers.
 pub data Coverage { row: Int, columns: List<Int>, parts: List<Int> }
@@ -214,7 +214,7 @@ pub fn rows_with_figures(words: [Word], rows: [Row], running_rows: Set<Int>) -> 
     }
   }
 
-  has_commas = has_thousands_commas(words)
+  has_commas = tables.has_thousands_commas(words, rows)
   var found = List<Bool>(), last_page: Int? = none  // the page of the last row that had figures
   for at, row in rows {
     page = row.first_where(cell => not cell.is_empty()).map(cell => words[cell[0]].page)
@@ -239,10 +239,24 @@ fn has_figures(words: [Word], row: Row, has_commas: Bool, is_above_figures: Bool
   amounts = row.filter_map(cell => amount_word(words, cell))
   if amounts.is_empty() {
     filled = row.filter(cell => not cell.is_empty())
-    return filled[1..].any(cell => cell.all(id => words[id].kind is not :text))
+    return filled[1..].any(cell => {
+      cell.all(id => words[id].kind is not :text and not figures.is_fiscal_year(words[id].text))
+    })
   }
 
-  not amounts.all(id => words[id].is_heading_year(has_commas, is_above_figures))
+  not (amounts.all(id => words[id].is_heading_year(has_commas, is_above_figures))
+    or is_numbered_years(words, row, has_commas))
+}
+
+// True of "210  Police  2026  2027". In a budget without commas, that could as well be an item.
+fn is_numbered_years(words: [Word], row: Row, has_commas: Bool) -> Bool {
+  rest = after_account_number(words, row) else return false
+  years = rest.filter(cell => not is_wording(words, cell))
+  not years.is_empty()
+    and years.all(
+      cell => cell.all(id => words[id].is_heading_year(has_commas, is_above_figures: false))
+    )
+    and not row.any(cell => cell.any(id => words[id].is_mark))
 }
 
 fn is_marked_figure(words: [Word], cell: [Int]) -> Bool {
@@ -251,10 +265,18 @@ fn is_marked_figure(words: [Word], cell: [Int]) -> Bool {
 
 // True of "210  Police". It's still added, in case the number is a figure before its label.
 fn is_numbered_heading(words: [Word], row: Row) -> Bool {
-  first = row.find_where(cell => not cell.is_empty()) else return false
-  [number] = row[first] else return false
-  figures.is_bare_number(words[number].text)
-    and row[first + 1..].all(cell => cell.is_empty() or cell.any(id => words[id].kind is :text))
+  after_account_number(words, row) is some(rest) and rest.all(cell => is_wording(words, cell))
+}
+
+// Returns the other cells of a row that starts with a bare number.
+fn after_account_number(words: [Word], row: Row) -> [Cell]? {
+  first = try row.find_where(cell => not cell.is_empty())
+  [number] = row[first] else return none
+  if figures.is_bare_number(words[number].text) { row[first + 1..] } else { none }
+}
+
+fn is_wording(words: [Word], cell: [Int]) -> Bool {
+  cell.is_empty() or cell.any(id => words[id].kind is :text)
 }
 
 // Returns the columns that hold an amount, from the row's mark on. That leaves out an account

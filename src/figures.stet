@@ -50,6 +50,15 @@ pub fn is_year(word: Str) -> Bool {
   word.trim().parse_digits(10) is some(number) and 1900 <= number < 2100
 }
 
+// True of 2026-27, 2026/27 and 2026–2027.
+pub fn is_fiscal_year(word: Str) -> Bool {
+  text = word.trim()
+  first = text.first_bytes(4)
+  if text.size == first.size or not is_year(first) { return false }
+  next = "{(first.parse_digits(10) else return false) + 1}"
+  ["-", "–", "/"].any(dash => text == "{first}{dash}{next}" or text == "{first}{dash}{next[2..]}")
+}
+
 fn without_currency(text: Str) -> Str {
   for sign in currency_signs {
     if text.strip_prefix(sign) is some(rest) { return rest }

@@ -115,3 +115,8 @@ test "an amount has cents only if it needs them" {
   expect [0, 5, -120_000, 123_456_789].map(cents => format_cents(cents))
     == ["0", "0.05", "-1,200", "1,234,567.89"]
 }
+
+test "a fiscal year is a year and the next" {
+  expect is_fiscal_year(each("2026-27", "2026/27", "2026–2027", "1999-00"))
+  expect not is_fiscal_year(each("2026", "2026-28", "2026-7", "2026-27-1", "5110-11", "202–27", ""))
+}

@@ -3,7 +3,7 @@
 import ./figures
 import ./geometry { Extent, median }
 import ./tables { Table }
-import ./words { Word, has_thousands_commas }
+import ./words { Word }
 
 // Gaps of up to this many letter heights are ordinary spaces. A fixed-width font's space is 0.6.
 const widest_space = 0.7
@@ -56,7 +56,7 @@ pub data Document {
 pub fn Document.new(old_table: Table) -> Document {
   words = old_table.words
   height = old_table.letter_height()
-  has_commas = has_thousands_commas(words)
+  has_commas = tables.has_thousands_commas(words, old_table.rows)
   var lines = List<Line>(), running_lines = List<RunningLine>()
   var last_page_with_figures: Int? = none
   for at, row in old_table.rows {
@@ -167,7 +167,7 @@ fn any_figure(tokens: [Token], is_year: fn(Token) -> Bool) -> Bool {
   tokens[label_start..].any(token => match token.kind {
     :text => false
     :amount => true
-    :other_figure => not token.follows_space
+    :other_figure => not token.follows_space and not is_year(token)
     :bare_number => not token.follows_space and tokens.size > 1 and not is_year(token)
   })
 }

@@ -108,6 +108,16 @@ pub fn Table.letter_height(self) -> F64 {
 
 pub fn column_count(rows: [Row]) -> Size { rows.map(row => row.size).max() else 0 }
 
+// Only a row's figures count, since a title or a note may print its amounts in another way.
+pub fn has_thousands_commas(words: [Word], rows: [Row]) -> Bool {
+  rows.any(
+    row => row.count(cell => not cell.is_empty()) > 1 and row.any(cell => {
+      cell.all(id => words[id].kind is not :text)
+        and cell.any(id => words[id].kind is :amount(_) and words[id].text.has(','))
+    })
+  )
+}
+
 pub fn text_of(words: [Word], cell: [Int]) -> Text { cell.map(id => words[id].text).join(" ") }
 
 // Returns the text of every cell, with short rows filled out by blanks.

@@ -21,14 +21,10 @@ pub fn Word.new(text: Str, page: Int, bounds: Bounds, is_mark: Bool = false) -> 
   Word { text, page, bounds, kind: figures.kind_of(text), is_mark }
 }
 
-pub fn has_thousands_commas(words: [Word]) -> Bool {
-  words.any(word => word.kind is :amount(_) and word.text.has(','))
-}
-
 // A budget that prints commas would print the amount as 2,027. In one that doesn't, 2027 is only
 // taken for a year above the page's first figures.
 pub fn Word.is_heading_year(self, has_commas: Bool, is_above_figures: Bool) -> Bool {
-  (has_commas or is_above_figures) and figures.is_year(@text)
+  figures.is_fiscal_year(@text) or ((has_commas or is_above_figures) and figures.is_year(@text))
 }
 
 // The range keeps out infinities and NaN, and keeps sums of positions finite.

@@ -128,7 +128,10 @@ fn starts_midway(opening: Str) -> Bool {
 
 fn role_of(document: Document, columns: Columns, line: Line, cells: [Cell]) -> Role {
   has_amount = cells.any(cell => {
-    cell.column > 0 and cell.is_figure and not figures.is_year(first_word(document, line, cell))
+    word = first_word(document, line, cell)
+    cell.column > 0
+      and cell.is_figure
+      and not (figures.is_year(word) or figures.is_fiscal_year(word))
   })
 
   if line.has_figures or has_amount { return :figures }

@@ -189,3 +189,9 @@ test "a heading that's set like any row is never part of the total above it" (bu
   expect totals.map(row => Text(row.trim_prefix("5110|")))
     == budget.sections.map(section => "{section.total.label}|300|3,000")
 }
+
+test "column headings with fiscal years wrap like any others" {
+  expect rebuilt(
+    "         2025-26   2026-27\nAccount   Actual    Budget\nPay        1,000     2,000"
+  ) == "Account|2025-26 Actual|2026-27 Budget\nPay|1,000|2,000"
+}
