@@ -63,3 +63,14 @@ test "a note that says total doesn't cut its section short" {
       .lines()[1]
     == "Police station 12||1|in total"
 }
+
+test "a misprinted total doesn't give its label to an item that happens to equal the one above" {
+  expect rebuilt("""
+    Clerk stipend             1,000
+    Moderator                 1,000
+    Total Police
+    Department                2,500
+    """)
+      .lines()[1]
+    == "Moderator|1,000"
+}
