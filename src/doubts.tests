@@ -74,3 +74,30 @@ test "a misprinted total doesn't give its label to an item that happens to equal
       .lines()[1]
     == "Moderator|1,000"
 }
+
+// Lines that say Total, and have none of the figures above them. Any of their own go at the #.
+table TotalBelow | lines: Str {
+  wrapped        | "Total Police\nDepartment#"
+  figures_alone  | "Total Police\n#"
+  mark_alone     | "Total\n#"
+  heading        | "Total Compensation\nWages#"
+  last_line      | "Total Appropriations"
+}
+
+// They're small, so that an item often equals the sum of those above it.
+type Hundreds = Int where 1 <= it <= 3
+type Items = List<Hundreds> where 2 <= it.size <= 4
+
+test "a short item keeps its row, whatever it happens to add up to" (
+  items: Items,
+  printed: Hundreds,
+) {
+  above = items.map(amount => "{"Pay".pad_end(30)}{amount}00")
+  below = each(TotalBelow.all).lines.lines().map(line => {
+    label = line.strip_suffix("#") else return Text(line)
+    "{label.pad_end(30)}{printed}00"
+  })
+
+  expect rebuilt((above + below).join("\n"))
+    .starts_with(items.map(amount => "Pay|{amount}00\n").join(""))
+}
