@@ -10,7 +10,7 @@ import ./lines { Document }
 import ./subtotals
 import ./wraps
 
-// A wrap with no more evidence than this may be a heading after all.
+// A subtotal may overrule this much evidence on whether a line starts a row.
 const weak_evidence = 3
 
 type Change =
@@ -76,7 +76,7 @@ fn plan_trials(document: Document, current: Layout, tallies: [Tally]) -> List<Li
 
     // A mark that has no subtotal may only be a word in a note, so it doesn't end the section.
     tally = tallies[mark]
-    var proposals = if tally.satisfied == 0 { wrappings(current, mark) } else { [] }
+    var proposals = if tally.satisfied == 0 { wrappings(document, current, mark) } else { [] }
     if tally.satisfied < tally.found {
       proposals += rereadings(document, current, start, mark) + unwrappings(current, start, mark)
     }
@@ -106,7 +106,7 @@ fn rereadings(document: Document, current: Layout, start: Int, mark: Int) -> Lis
 }
 
 // A mark that has no figures on its own line may belong with the next ones below it, or above it.
-fn wrappings(current: Layout, mark: Int) -> List<Proposal> {
+fn wrappings(document: Document, current: Layout, mark: Int) -> List<Proposal> {
   clues = current.clues
   var proposals = List<Proposal>()
   if clues[mark].role is not :label { return proposals }
@@ -124,10 +124,21 @@ fn wrappings(current: Layout, mark: Int) -> List<Proposal> {
     evidence = clues[first..last + 1].filter_map(clue => clue.evidence)
     if evidence.size < last + 1 - first { continue }
     price = evidence.sum(each => max(-each, 0))
+
+    // An item may happen to equal those above it, so that isn't enough to give it a total's label.
+    if last == mark and price > weak_evidence and starts_total(document, mark) { continue }
     proposals.push(Proposal { mark, change: :wrap(first, last), price })
   }
 
   proposals
+}
+
+// True of a line that starts with its mark and goes on, with more words or with figures below it.
+fn starts_total(document: Document, mark: Int) -> Bool {
+  tokens = document.lines[mark].tokens
+  has_figures_below = document.lines.get(mark + 1) is some(below)
+    and below.tokens.all(token => token.kind is not :text)
+  tokens[0].has_mark(document.words) and (tokens.size > 1 or has_figures_below)
 }
 
 // A heading that was joined to the row below it no longer starts a section.

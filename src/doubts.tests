@@ -101,3 +101,9 @@ test "a short item keeps its row, whatever it happens to add up to" (
   expect rebuilt((above + below).join("\n"))
     .starts_with(items.map(amount => "Pay|{amount}00\n").join(""))
 }
+
+test "a total's label may still start on a full line above its mark" {
+  expect rebuilt(
+    "Pay                 1\nGas                 2\nPublic Works Fund   3\nTotal Expenses"
+  ) == "Pay|1\nGas|2\nPublic Works Fund Total Expenses|3"
+}
