@@ -63,3 +63,9 @@ check(200, departments=500, misprints=20, style=Style(**dict.fromkeys(habits, Tr
 # Positions may be in any unit: here a page's height, inches, and a scanner's dots.
 for seed, units_per_point in enumerate([1 / 792, 1 / 72, 600 / 72], 201):
     check(seed, departments=12, misprints=1, style=Style(**dict.fromkeys(habits, True)), units_per_point=units_per_point)
+
+# These are short, so a divider between a $ and its figure would suit them nearly as well as the true one.
+signs_apart = Style(cents=True, leader_dots=True, signs_apart=True)
+check(1263, departments=1, misprints=1, style=signs_apart)
+check(2463, departments=1, misprints=1,
+      style=dataclasses.replace(signs_apart, account_codes=True, percentages=True, footers=True))
