@@ -11,7 +11,7 @@ import ./tables
 const gap_cost = 10       // a wide gap inside a cell, or two amounts side by side
 const buried_cost = 6     // an amount that shares its cell, unless it's in a note's own column
 const stray_cost = 4      // a cell that doesn't line up with its column
-const span_cost = 3       // a cell that crosses a divider
+const span_cost = 3       // text that crosses a divider, or a figure with its $ across one
 const split_cost = 2      // a cut between two words of text, at an ordinary space
 const displaced_cost = 1  // a cell that can't have the column that suits it best
 
@@ -135,6 +135,7 @@ fn cheapest_before(steps: [Step], end: Int, column: Int) -> Int? {
 fn add_steps(edit steps: List<Step>, line: Line, columns: Columns, run: Run, home: Int) {
   is_figure = run.end - run.start == 1 and line.tokens[run.start].kind is not :text
   first = columns.at(run.extent.left)
+  leaves_sign = line.tokens[run.start].lead > 0.0 and first != home
   fits_home = fits(line, columns, run, home)
   best = if fits_home or (is_figure and line.has_figures) { home } else { first }
 
@@ -145,7 +146,7 @@ fn add_steps(edit steps: List<Step>, line: Line, columns: Columns, run: Run, hom
     is_aligned = column == home and fits_home
     crosses = first != columns.at(run.extent.right)
     var cost = run.cost + cut_cost(line, columns, run, column, is_aligned)
-    if crosses and not is_figure { cost += span_cost }
+    if (crosses and not is_figure) or leaves_sign { cost += span_cost }
     if column != best { cost += displaced_cost }
     if previous is some(step) { cost += steps[step].cost }
 

@@ -7,10 +7,36 @@ import ./lines { Document }
 import ./margins
 import ./tables { Row, Table }
 
-// Starts with a divider in every gutter, and tries taking each one out or putting it back.
+// Starts with a divider in every gutter, and changes them until no change lowers the cost.
 fn choose_dividers(document: Document) -> Layout {
   candidates = gutters.find(document.lines)
-  var best = Layout(document, candidates)
+  var dividers = copy candidates
+  loop {
+    best = toggle_dividers(document, candidates, Layout(document, dividers))
+    cost = best.cost(document)
+    dividers = double_changes(candidates, best.columns.dividers)
+        .first_where(tried => Layout(document, tried).cost(document) < cost)
+      else return best
+  }
+}
+
+// Returns the dividers with one moved to another gutter between its neighbors.
+fn double_changes(candidates: [F64], dividers: [F64]) -> List<List<F64>> {
+  var changes = List<List<F64>>()
+  for at, divider in dividers {
+    left = dividers.get(at - 1) else -F64.infinity()
+    right = dividers.get(at + 1) else F64.infinity()
+    for moved in candidates.filter(each => left < each < right and each != divider) {
+      changes.push(dividers.map(each => if each == divider { moved } else { each }))
+    }
+  }
+
+  changes
+}
+
+// Tries taking each divider out or putting it back.
+fn toggle_dividers(document: Document, candidates: [F64], take start: Layout) -> Layout {
+  var best = start
   var best_cost = best.cost(document), tries_left = candidates.size, next = 0
   while tries_left > 0 {
     changed = candidates[next]
