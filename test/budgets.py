@@ -69,3 +69,8 @@ signs_apart = Style(cents=True, leader_dots=True, signs_apart=True)
 check(1263, departments=1, misprints=1, style=signs_apart)
 check(2463, departments=1, misprints=1,
       style=dataclasses.replace(signs_apart, account_codes=True, percentages=True, footers=True))
+
+# In these, two stray dividers in the notes each make the other worth keeping.
+check(4051, departments=7, misprints=1, style=Style(percentages=True, cents=True, notes=True, even_spacing=True))
+check(4855, departments=2, misprints=1,
+      style=Style(notes=True, leader_dots=True, signs_apart=True, nested_totals=True, even_spacing=True))
