@@ -100,3 +100,21 @@ test "however words are scattered or piled up, each is written once" (scattered:
       == scattered.count(each => each.sample == sample)
   }
 }
+
+table Note | text: Str {
+  blank    | ""
+  short    | "New contract"
+  amount   | "Up by $5,000"
+  article  | "See Article 12"
+  line     | "Moved from line 5240"
+  percent  | "Includes 2.5% raise"
+  long     | "Two vehicles in total"
+}
+
+type Notes = List<Note> where 1 <= it.size <= 14
+
+test "however the notes' words line up, each note is one cell" (notes: Notes) {
+  rows = rebuilt(notes.map(note => "Pay    1,000    2,000    {note.text}").join("\n"))
+  expect rows.lines().map(row => Text(row.trim_suffix("|")))
+    == notes.map(note => Text("Pay|1,000|2,000|{note.text}".trim_suffix("|")))
+}
