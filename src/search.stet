@@ -20,12 +20,17 @@ fn choose_dividers(document: Document) -> Layout {
   }
 }
 
-// Returns the dividers with one moved to another gutter between its neighbors.
+// Returns the dividers with one moved to another gutter between its neighbors, or with two
+// neighbors taken out. Either half of such a change may cost more by itself.
 fn double_changes(candidates: [F64], dividers: [F64]) -> List<List<F64>> {
   var changes = List<List<F64>>()
   for at, divider in dividers {
     left = dividers.get(at - 1) else -F64.infinity()
     right = dividers.get(at + 1) else F64.infinity()
+    if at > 0 {
+      changes.push(dividers.filter(each => each != left and each != divider))
+    }
+
     for moved in candidates.filter(each => left < each < right and each != divider) {
       changes.push(dividers.map(each => if each == divider { moved } else { each }))
     }
