@@ -244,7 +244,7 @@ fn has_figures(words: [Word], row: Row, has_commas: Bool, is_above_figures: Bool
     })
   }
 
-  not (amounts.all(id => words[id].is_heading_year(has_commas, is_above_figures))
+  not (amounts.all(id => words[id].is_bare_year(has_commas, is_above_figures))
     or is_numbered_years(words, row, has_commas))
 }
 

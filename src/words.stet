@@ -23,8 +23,12 @@ pub fn Word.new(text: Str, page: Int, bounds: Bounds, is_mark: Bool = false) -> 
 
 // A budget that prints commas would print the amount as 2,027. In one that doesn't, 2027 is only
 // taken for a year above the page's first figures.
+pub fn Word.is_bare_year(self, has_commas: Bool, is_above_figures: Bool) -> Bool {
+  (has_commas or is_above_figures) and figures.is_year(@text)
+}
+
 pub fn Word.is_heading_year(self, has_commas: Bool, is_above_figures: Bool) -> Bool {
-  figures.is_fiscal_year(@text) or ((has_commas or is_above_figures) and figures.is_year(@text))
+  @is_bare_year(has_commas, is_above_figures) or figures.is_fiscal_year(@text)
 }
 
 // The range keeps out infinities and NaN, and keeps sums of positions finite.
