@@ -74,3 +74,16 @@ test "a margin that's wider by just one column isn't taken for a blank column" {
     """)
     == "Pay|1,000|200|30,000\nGas|10||30\nFund|Actual|Budget|Voted\nTotal||8,000|"
 }
+
+test "a deeply indented label doesn't pull its page's figures into the column before" {
+  expect rebuilt("""
+    Taxes           10,000
+    Fees            20,000
+    Grants          30,000
+    ~
+    Police                    40,000
+          Fuel                50,000
+    """)
+      .lines()[3..]
+    == ["Police||40,000", "Fuel||50,000"]
+}
