@@ -26,7 +26,7 @@
 - A running line has no say in the columns or the usual spacing, doesn't start a section, and isn't counted in "Cells that line up". If it's between the lines of a wrapped row, it's written after that row.
 - A row with just one filled cell, such as a page number, isn't added. Nor is a row whose amounts are all years from 1900 to 2099, if the budget prints commas in its thousands or the row is above its page's first figures. Neither is checked as a subtotal, unless the input marks one of its figures.
 - Only the rows' figures show whether a budget prints commas, and not its titles or notes. If it does, an unmarked row of years may have an account number too, as in `210  Police  2026  2027`. A fiscal year such as 2026-27 is always part of a heading.
-- Each page is slid sideways to match the fullest one, by its figures and column headings. Its labels have to end up within three letter heights of that page's.
+- Each page is slid sideways to match the fullest one, by its figures and column headings. One of its labels has to line up with that page's too, or else its leftmost label has to end up within three letter heights of that page's.
 - A spanning heading goes in the first column that it reaches into. Titles, page numbers and each page's repeated headings stay as rows, since no word may be dropped.
 - A `$`, `-$` or `(` that's printed apart stays with the figure after it, in that figure's column. A `)` or `%` one space after a figure stays with it, and leader dots stay with the word before them. With any such sign but a plain `$`, the figure isn't added or checked.
 - An amount in a note after a row's figures stays in the note, unless it's in a column that the search has other reasons for.

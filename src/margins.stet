@@ -5,7 +5,7 @@ import ./lines { Document, Line }
 // Edges that are within this many letter heights of each other are the same edge.
 const slack = 0.3
 
-// A page's labels may be indented by this many letter heights more or less than another's.
+// A page's leftmost label may be indented by this many letter heights more or less than another's.
 const indent = 3.0
 
 // A position that `count` of a page's labels start at, or that as many of its figures and column
@@ -71,13 +71,15 @@ fn group(positions: [F64], tolerance: F64) -> List<Edge> {
 // its place.
 fn best_shift(page: Outline, model: Outline, letter_height: F64) -> F64 {
   tolerance = slack * letter_height
-  var shifts: List<F64> = [0.0]
-  shifts += (
-    shifts_between(page.starts, model.starts) + shifts_between(page.ends, model.ends)
-  ).filter(shift => {
-    matched(page.starts, model.starts, shift, indent * letter_height) > 0
-      and matched(page.ends, model.ends, shift, tolerance) > 0
+  by_labels = shifts_between(page.starts, model.starts)
+  by_figures = shifts_between(page.ends, model.ends).filter(shift => {
+    (page.starts[0].at + shift - model.starts[0].at).abs() <= indent * letter_height
   })
+
+  var shifts: List<F64> = [0.0]
+  for shift in by_labels + by_figures {
+    if matched(page.ends, model.ends, shift, tolerance) > 0 { shifts.push(shift) }
+  }
 
   best = shifts.min_by(shift => {
     figures = matched(page.ends, model.ends, shift, tolerance)
