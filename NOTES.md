@@ -4,7 +4,11 @@
 - **The old Python module wasn't supplied.** legacy/gap_table.py is written from SPEC.md's one sentence about it. If the real one turns up, put it there and adapt the glue, src/old_module.py.
 - **What marks a subtotal?** SPEC.md doesn't say. Volunteers can mark words in the input. If they mark none, the printed words "Total" and "Subtotal" are the marks.
 - **Is a subtotal a row or a figure?** Here each amount in a marked row is one subtotal. Counting rows would let one misprint hide that the row's other columns are right.
-- **Is a bare 2000 an amount or a year?** In a budget without commas, a row of just such numbers above its page's first figures is taken for column headings. If it's really an item, its total is reported as wrong. If it's really a total, it goes unchecked with no warning, unless the input marks the figure.
+- **Is a bare 2000 an amount or a year?** In a budget without commas, a row of just such numbers above its page's first figures is taken for column headings. If it's really an item, its total is reported as wrong. If it's really a total, it goes unchecked with no warning, unless the input marks the figure. The same goes for a bare 2000 anywhere in a budget that prints only some of its thousands with commas. And with no commas at all, `210  Police  2026  2027` is taken for an item.
+- **Should the report list the figures that it couldn't read?** A misread `2,O00` or `4.000`, or a negative printed as `–400` or `-$  400`, is written as printed, but counts for nothing. In an item, that makes a right total look wrong. In a total, it goes unchecked with no warning. The alternative is a line in the report for each, and reading more of the negative forms.
+- **Is "total" inside a label a mark?** Here it is, so `Share of the total levy` is checked as a subtotal, and it and the total below it are reported as wrong. The input's own marks avoid that. The alternative is to take only a label's first or last word.
+- **May a subtotal merge two columns?** It does where that makes it add up and few figures are moved, since some budgets set their totals out to the right. So in a short table, a column's only figure can move next door, and the report doesn't say so. The alternative is never to merge columns that have headings of their own.
+- **Should a `page` column under another name be refused?** `Page` or `page_number` is ignored like any other column, so the pages are laid over each other with no warning. The alternative is to require `page`, or to refuse words that overlap.
 
 ## Rules that must always hold
 1. Every word lands in exactly one cell, with its text unchanged.

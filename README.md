@@ -61,12 +61,15 @@ It's then weighed like any other wrapped line. Positions can't settle every such
 ## What's proved, and what isn't
 - **Every word is in exactly one cell.** This is checked on every run, for Python's table and for the search's. It's proved that the check is exact, and that no table can be made without passing it.
 - **No word or figure is altered.** It's proved that each record of the input becomes one word with the same text and position, that the table that's written has those words, that a cell's text is its words' text with spaces between, and that the CSV text is those cells, quoted as they need. Parsing the input's CSV, and handing the output's text to the file, are only tested.
-- **The old table is written if more of its subtotals add up, and otherwise the new one is.** That's proved of the whole command. So is that the report's "Kept…" line names that table, and that, `--help` aside, a run only exits with 0 once it has written the table and printed the report.
-- **Each marked amount is checked, just once, and nothing else is.** That's proved, with two exceptions: running lines, and a row whose amounts are all unmarked years from 1900 to 2099, as in `Total Tax  2027`. NOTES.md says when such a row is passed over, and that's only tested. It's proved that the input's marks replace the printed ones. Which printed words are marks is only tested.
+- **The old table is written if more of its subtotals add up, and otherwise the new one is.** That's proved of the whole command. So is that the report's "Kept…" line names that table, and that, `--help` aside, a run only exits with 0 once it has written the table and sent the report to standard error. If that can't take the report, it's lost, and the run still exits with 0.
+- **The table only goes where `--out` says, or to standard output.** That's proved, and so is that the check against overwriting the input comes first. The check itself is only tested, and can't see through a pipe.
+- **Each marked amount is checked, just once, and nothing else is.** That's proved, with two exceptions: running lines, and a row whose amounts are all unmarked years from 1900 to 2099, as in `Total Tax  2027`. NOTES.md says when such a row is passed over, and that's only tested. It's proved that the input's marks replace the printed ones. Which printed words are marks is only tested. A figure that can't be read as an amount, such as `2,O00`, `–400` or `( 400)`, isn't checked or added, and no warning is given.
 - **A subtotal only counts as adding up if it equals the sum of the rows that it covers,** to the cent. That's proved. So is that a row's subtotals all cover the same rows, that no row counts toward two totals, and that a total skips no row of figures but those that an earlier total stands for. That the rows are above it is checked on every run. Which rows have figures, where a total starts, and reading text as an amount are only tested, each against a plain model.
 - **Each subtotal in the written table that doesn't add up gets a line in the report,** and no other subtotal does. That's proved. The line's words and numbers are only tested.
 - **The running headers and footers are just the lines that the rule above names, and both tables leave out the same words.** That's proved, given the lines that the old module finds and which words are amounts. So is that nothing in their rows is added, or checked as a subtotal. That they share no row with other words is checked on every run. That the other rows are read as they would be without them is only tested.
 
 The search, with its rule for headings below totals, and the report's table of counts are only tested. The tests use made-up budgets of up to 500 pages, which take about two seconds. They have account codes, percentages, cents, notes, leader dots, `$` printed apart, nested totals, even spacing and footers: alone, in pairs and all together.
 
-The search is a heuristic, so it can be wrong where no subtotal shows it. Outside the tests, about one made-up budget in 1,000 had a long heading joined to the row below, or a note's figures in a column of their own. It hasn't been tried on a real town's.
+The search is a heuristic, so it can be wrong where no subtotal shows it. Outside the tests, one made-up budget in 12,000 had a long heading joined to the row below. A page with blank columns and no column headings may be misplaced, if its margin differs by just a column's width. It hasn't been tried on a real town's budget.
+
+Two kinds of input are slow. One total that covers 500 pages and doesn't add up takes about 15 seconds. A single line with hundreds of numbers takes 10 seconds or more, and that grows quickly.
