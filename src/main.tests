@@ -350,3 +350,22 @@ test "a total whose wording runs on still wraps" with scenarios {
     expect result.stderr.contains("Subtotals that add up          4          4")
   })
 }
+
+test "a page column under another name is refused" with scenarios {
+  with_tool(() => {
+    input = """
+      page_number,x0,top,x1,bottom,text
+      1,0,0,24,10,Item
+      1,126,0,162,10,Budget
+      1,0,14,48,24,Salaries
+      1,126,14,162,24,"41,000"
+      2,0,0,48,10,Expenses
+      2,132,0,162,10,"5,200"
+      2,0,14,30,24,Total
+      2,126,14,162,24,"46,200"
+      """
+    expect run_command(each("-", "- --out table"), input: input)
+      == refusal("can't read the words: rename the column \"page_number\" to \"page\"")
+    expect read_file("table") is none
+  })
+}
