@@ -47,3 +47,39 @@ test "leaders, stars and spaces after a word don't change whether it's a mark" (
   expect is_printed_mark("{each("Total", "SUB-TOTALS")}{ending}")
   expect not is_printed_mark("{each("Totally", "Pay", "")}{ending}")
 }
+
+// `resembles` is the optional column that a volunteer could mean by the name.
+table ExtraColumn | heading: Str  | resembles: Str {
+  page            | "page"        | "page"
+  capital_page    | "Page"        | "page"
+  page_number     | "page_number" | "page"
+  spaced_page     | " page"       | "page"
+  within_page     | "PDFPAGENO"   | "page"
+  subtotal        | "subtotal"    | "subtotal"
+  capital_mark    | "SubTotal"    | "subtotal"
+  is_subtotal     | "is_subtotal" | "subtotal"
+  font            | "font"        | ""
+  total           | "total"       | ""
+}
+
+type ExtraColumns = List<ExtraColumn> where it.size <= 4
+
+test "pages and marks are never lost for their column's name" (drawn: ExtraColumns) {
+  extras = Set.of(drawn).keys()
+  names = extras.map(extra => "{extra.heading},").join("")
+  input = "{names}x0,top,x1,bottom,text\n{"1,".repeat(extras.size)}0,0,1,1,Sum"
+  complaint: Text? = {
+    _ = read(input)
+    none
+  } catch e {
+    "{e}"
+  }
+
+  lost = [ExtraColumn.page, ExtraColumn.subtotal].filter_map(wanted => {
+    if extras.has(wanted) { return none }
+    found = try extras.first_where(extra => extra.resembles == wanted.heading)
+    "rename the column \"{found.heading}\" to \"{wanted.heading}\""
+  })
+
+  expect complaint == lost.first()
+}
