@@ -8,7 +8,6 @@
 - **Should the report list the figures that it couldn't read?** A misread `2,O00` or `4.000`, or a negative printed as `–400` or `-$  400`, is written as printed, but counts for nothing. In an item, that makes a right total look wrong. In a total, it goes unchecked with no warning. The alternative is a line in the report for each, and reading more of the negative forms.
 - **Is "total" inside a label a mark?** Here it is, so `Share of the total levy` is checked as a subtotal, and it and the total below it are reported as wrong. The input's own marks avoid that. The alternative is to take only a label's first or last word.
 - **May a subtotal merge two columns?** It does where that makes it add up and few figures are moved, since some budgets set their totals out to the right. So in a short table, a column's only figure can move next door, and the report doesn't say so. The alternative is never to merge columns that have headings of their own.
-- **Should a `page` column under another name be refused?** `Page` or `page_number` is ignored like any other column, so the pages are laid over each other with no warning. The alternative is to require `page`, or to refuse words that overlap.
 
 ## Rules that must always hold
 1. Every word lands in exactly one cell, with its text unchanged.
@@ -40,4 +39,5 @@
 - Subtotals help to choose the dividers. Beyond that, they only settle whether a line wraps, and whether a bare number one space after a label is part of it. The report names each row that they settled.
 - "Cells that line up" counts the cells in rows of figures that follow their column's usual edge on that page. It doesn't affect which table is kept.
 - In the report, a label's line breaks and other control characters are shown as �. The table keeps them.
+- If both `page` and `subtotal` are misnamed, the refusal names the column for `page`.
 - `--out` may not name the input, even where standard input is redirected from it.

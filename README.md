@@ -35,6 +35,8 @@ A UTF-8 CSV file, or `-` for standard input, with a row for each word in any ord
 | `page` | Its page's number. Leave the column out if there's one page. |
 | `subtotal` | Optional. `true` marks the word's row, so that each amount from there to the right is a subtotal. If no word is marked, the words "Total" and "Subtotal" are the marks. A total such as `2000` may be taken for a year, unless the figure itself is marked. |
 
+If there's no `page` column, and another column's name contains "page" in any case, as `Page` and `page_number` do, no table is written. The command names the first such column, says to call it `page`, and exits with 2. The same goes for `subtotal`. A name without that word, such as `sheet`, is still ignored, and the pages are then laid over each other.
+
 ## Running headers and footers
 One of a page's top two or bottom two lines is a running header or footer if:
 - the page before or after it in the input has a line among its two at the same end, with the same words in any order, but for one whole number;

@@ -47,6 +47,21 @@ data InputRow {
 
 InputRow is csv.Csv
 
+const optional_columns: [Str] = ["page", "subtotal"]
+
+pub data MisnamedColumn { found: Text, wanted: Text }
+
+MisnamedColumn is Shown {
+  fn text(self) -> Text { "rename the column \"{@found}\" to \"{@wanted}\"" }
+}
+
+// If such a column were ignored like any other, the pages or the marks would be lost unnoticed.
+fn refuse_misnamed(names: [Text], wanted: Str) {
+  if names.has(wanted) { return }
+  found = names.first_where(name => name.lower_ascii().contains(wanted)) else return
+  fail MisnamedColumn { found, wanted }
+}
+
 const printed_marks: List<Text> = [
   "total", "totals", "subtotal", "subtotals", "sub-total", "sub-totals",
 ]
@@ -71,7 +86,10 @@ pub fn read(input: Str) -> List<Word> {
     }
   }
 
-  rows = csv.decode<InputRow>(input, ',', csv.RecordOptions { allow_missing: ["page", "subtotal"] })
+  names = csv.named_reader(input, ',').names
+  for wanted in optional_columns { refuse_misnamed(names, wanted) }
+
+  rows = csv.decode<InputRow>(input, ',', csv.RecordOptions { allow_missing: optional_columns })
   has_own_marks = rows.any(row => row.subtotal == true)
   rows.map(row => {
     bounds = Bounds { left: row.x0, top: row.top, right: row.x1, bottom: row.bottom }
