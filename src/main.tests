@@ -369,3 +369,28 @@ test "a page column under another name is refused" with scenarios {
     expect read_file("table") is none
   })
 }
+
+test "a negative counts with an en dash, or with its signs printed apart" with scenarios {
+  with_tool(() => {
+    input = input_for("""
+      Item                    FY25        FY26        FY27
+      Police
+        Salaries           400,000     410,000     425,000
+        Expenses            50,000      52,000      54,500
+        Refunds               –400      -$ 400      ( 400)
+      Total Police         449,600     461,600     479,100
+      """)
+    result = run_command("-", input: input)
+    expect result.exit_code == 0
+    expect result.stdout == """
+      Item,FY25,FY26,FY27
+      Police,,,
+      Salaries,"400,000","410,000","425,000"
+      Expenses,"50,000","52,000","54,500"
+      Refunds,–400,-$ 400,( 400)
+      Total Police,"449,600","461,600","479,100"
+
+      """
+    expect result.stderr.ends_with("add up          3          3\n\nKept the new table.\n")
+  })
+}

@@ -92,3 +92,7 @@ test "a heading with fiscal years starts a section" {
 test "a comma in a note doesn't turn a budget's amounts into years" {
   expect verdicts("Pay|1000|Up by $5,000\nOil|2000\nTotal|3000\nGas|500\nTotal|2000") == "ok 500"
 }
+
+test "a negative total is checked, however its signs are printed" {
+  expect verdicts("Refund|-400|-400|-401\nTotal|–400|-$ 400|( 400)") == "ok ok -401"
+}
