@@ -61,6 +61,7 @@ table PrintedCell | text: Str {
   sign_apart      | " $   1,200 "
   sign_only       | " $         "
   minus_apart     | "-$   1,200 "
+  dash_apart      | "–$   1,200 "
   opening_apart   | " (   1,200)"
   both_apart      | " (     200 )"
   sign_inside     | "($   1,200)"

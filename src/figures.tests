@@ -34,6 +34,8 @@ table Form     | pattern: Str | sign: Int {
   minus        | "-$#"        | -1
   minus_inside | "$-#"        | -1
   long_minus   | "−$#"        | -1
+  en_dash      | "–$#"        | -1
+  dash_inside  | "$–#"        | -1
   minus_after  | "$#-"        | -1
   parentheses  | "($#)"       | -1
   sign_outside | "$(#)"       | -1
@@ -88,7 +90,7 @@ fn cents_of(word: Str) -> Int? {
   if kind_of(word) is :amount(cents) { cents } else { none }
 }
 
-const pieces: List<Text> = ["0", "25", "310", ",", ".", "-", "+", "(", ")", "$", "*", "%"]
+const pieces: List<Text> = ["0", "25", "310", ",", ".", "-", "–", "+", "(", ")", "$", "*", "%"]
 
 test "any few pieces of a figure are an amount just when a plain model says so" {
   var shorter: List<Text> = [""]

@@ -44,9 +44,9 @@ test "its number goes up in step with the page, even if the input skips pages" {
 }
 
 test "it has no amount that's printed as money" {
-  money = each("1,000", "5.25", "$5", "(€5)", "$ 5")
+  money = each("1,000", "5.25", "$5", "(€5)", "$ 5", "–5,000", "-$ 5", "$ ( 5 )")
   expect running_in("Pay {money} 7\n~\nPay {money} 8") == ""
-  other = each("2027", "4.5%", "Ashby,", "No.", "$ thousands")
+  other = each("2027", "4.5%", "Ashby,", "No.", "$ thousands", "- 5 -")
   expect running_in("{other} 7\n~\n{other} 8") == "{other} 7, {other} 8"
 }
 

@@ -1,3 +1,4 @@
+import ./comparison
 import ./old_module
 import ./pictures { rebuilt }
 import ./words { Bounds, Word }
@@ -117,4 +118,41 @@ test "however the notes' words line up, each note is one cell" (notes: Notes) {
   rows = rebuilt(notes.map(note => "Pay    1,000    2,000    {note.text}").join("\n"))
   expect rows.lines().map(row => Text(row.trim_suffix("|")))
     == notes.map(note => Text("Pay|1,000|2,000|{note.text}".trim_suffix("|")))
+}
+
+// The ways to print a negative with its signs apart. Its digits go at the #.
+table Negative  | pattern: Str {
+  minus_dollar  | "-$ # "
+  dash_dollar   | "–$  # "
+  opening       | "( #)"
+  both          | "( # )"
+  dollar_inside | "($ #)"
+  dollar_first  | "$ ( # )"
+  hyphen        | "- # "
+  en_dash       | "– # "
+  dollar_hyphen | "$ - # "
+}
+
+table Magnitude | text: Str | dollars: Int {
+  small         | "400"     | 400
+  large         | "1,400"   | 1400
+  like_a_year   | "2000"    | 2000
+}
+
+type Refunds = List<(Negative, Magnitude)> where 1 <= it.size <= 5
+
+test "negatives keep their signs and add up, however the signs are set" (
+  refunds: Refunds,
+  total: Negative,
+) {
+  sum = refunds.sum(((_, size)) => size.dollars)
+  cells = refunds.map(((form, size)) => form.pattern.replace("#", size.text))
+    + [total.pattern.replace("#", sum.with_commas())]
+  labels = List.filled(refunds.size, Text("Refund")) + [Text("Total")]
+  picture = List.filled_by(cells.size, at => "{labels[at].pad_end(10)}{cells[at].pad_start(14)}")
+
+  made = rebuild(old_module.old_table(pictures.words_in(picture.join("\n")))).new_table
+  expect made.texts().map(row => row[1..].join("|"))
+    == cells.map(cell => cell.words().list().join(" "))
+  expect comparison.satisfied(made) == 1
 }

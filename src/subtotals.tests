@@ -96,3 +96,41 @@ test "a comma in a note doesn't turn a budget's amounts into years" {
 test "a negative total is checked, however its signs are printed" {
   expect verdicts("Refund|-400|-400|-401\nTotal|–400|-$ 400|( 400)") == "ok ok -401"
 }
+
+table Sign   | text: Str {
+  dollar     | "$"
+  euro       | "€"
+  hyphen     | "-"
+  minus      | "−"
+  en_dash    | "–"
+  plus       | "+"
+  opening    | "("
+  closing    | ")"
+  percent    | "%"
+  minus_pair | "-$"
+  open_pair  | "($"
+}
+
+// Returns every way to put up to two signs before a figure, and up to one after it.
+fn with_signs(figure: Str) -> List<Text> {
+  one_or_none = [Text("")] + Sign.all.map(sign => Text(sign.text))
+  before = one_or_none.flat_map(first => one_or_none.map(second => "{first} {second}"))
+  before.flat_map(start => one_or_none.map(end => "{start} {figure} {end}"))
+}
+
+test "signs that are printed apart count as they would if they touched" {
+  for apart in with_signs(each("400", "1,400.50", "2000")) {
+    touching = apart.replace(" ", "")
+
+    // The cell is an item, a total, and the only sign of whether the budget prints commas.
+    for pattern in ["Pay|#\nTotal|7", "Pay|7,000\nTotal|#", "Pay|#\nGas|1\nOil|1999\nTotal|7"] {
+      expect (apart, verdicts(pattern.replace("#", apart)))
+        == (apart, verdicts(pattern.replace("#", touching)))
+    }
+  }
+}
+
+test "a dash alone is a blank" {
+  dash = each("-", "–", "$ -", "$ –", "( - )")
+  expect verdicts("Pay|1|1\nGas|{dash}|1\nTotal|1|{dash}") == "ok"
+}
