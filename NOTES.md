@@ -5,7 +5,7 @@
 - **What marks a subtotal?** SPEC.md doesn't say. Volunteers can mark words in the input. If they mark none, the printed words "Total" and "Subtotal" are the marks.
 - **Is a subtotal a row or a figure?** Here each amount in a marked row is one subtotal. Counting rows would let one misprint hide that the row's other columns are right.
 - **Is a bare 2000 an amount or a year?** In a budget without commas, a row of just such numbers above its page's first figures is taken for column headings. If it's really an item, its total is reported as wrong. If it's really a total, it goes unchecked with no warning, unless the input marks the figure. The same goes for a bare 2000 anywhere in a budget that prints only some of its thousands with commas. And with no commas at all, `210  Police  2026  2027` is taken for an item.
-- **Should the report list the figures that it couldn't read?** A misread `2,O00` or `4.000`, or a negative printed as `–400` or `-$  400`, is written as printed, but counts for nothing. In an item, that makes a right total look wrong. In a total, it goes unchecked with no warning. The alternative is a line in the report for each, and reading more of the negative forms.
+- **Should the report list the figures that it couldn't read?** A misread `2,O00` or `4.000` is written as printed, but counts for nothing. In an item, that makes a right total look wrong. In a total, it goes unchecked with no warning. The alternative is a line in the report for each.
 - **Is "total" inside a label a mark?** Here it is, so `Share of the total levy` is checked as a subtotal, and it and the total below it are reported as wrong. The input's own marks avoid that. The alternative is to take only a label's first or last word.
 - **May a subtotal merge two columns?** It does where that makes it add up and few figures are moved, since some budgets set their totals out to the right. So in a short table, a column's only figure can move next door, and the report doesn't say so. The alternative is never to merge columns that have headings of their own.
 
@@ -20,18 +20,18 @@
 
 ## Other rules
 - If as many subtotals add up in both tables, the new one is kept.
-- Amounts are written the American way, with at most two decimals: 1,200.50, $35, (400), -7 or 7-. One may have a single $, € or £ before it, and footnote stars after it. Percentages, dashes and numbers too long for 64 bits of cents are kept, but never added or checked.
+- Amounts are written the American way, with at most two decimals: 1,200.50, $35, (400), -7, –7 or 7-. One may have a single $, € or £ before it, and footnote stars that touch it. Percentages, dashes and numbers too long for 64 bits of cents are kept, but never added or checked.
 - A subtotal covers the rows above it, back to a heading or an earlier subtotal, and then stands for them in later totals. All of a row's subtotals cover the same rows. Of the possible starts, it takes the one at which most of them add up. Among those, a subtotal that follows an item prefers to leave earlier subtotals alone, and then it takes the nearest miss, and then the fewest rows.
 - A row whose only figure is a bare number before its label, as in `210  Police`, counts as a heading.
 - A subtotal with no rows above it doesn't add up, even if it's 0.
 - The printed marks are Total, Subtotal and Sub-total, in any case, plural or not, and with or without a colon, leader dots or footnote stars after them. A mark only applies to amounts in or after its own cell.
-- A running line's whole number is plain digits, and it's in step if it goes up by as much as the input's `page` does, even where pages are skipped. A `$` that's printed apart before a number makes it an amount with a currency sign, so its line isn't a running one.
+- A running line's whole number is plain digits, and it's in step if it goes up by as much as the input's `page` does, even where pages are skipped. A currency sign among the signs that are printed apart before a number makes it an amount with a currency sign, so its line isn't a running one.
 - A running line has no say in the columns or the usual spacing, doesn't start a section, and isn't counted in "Cells that line up". If it's between the lines of a wrapped row, it's written after that row.
 - A row with just one filled cell, such as a page number, isn't added. Nor is a row whose amounts are all years from 1900 to 2099, if the budget prints commas in its thousands or the row is above its page's first figures. Neither is checked as a subtotal, unless the input marks one of its figures.
 - Only the rows' figures show whether a budget prints commas, and not its titles or notes. If it does, an unmarked row of years may have an account number too, as in `210  Police  2026  2027`. A fiscal year such as 2026-27 is always part of a heading.
 - Each page is slid sideways to match the fullest one, by its figures and column headings. One of its labels has to line up with that page's too, or else its leftmost label has to end up within three letter heights of that page's.
 - A spanning heading goes in the first column that it reaches into. Titles, page numbers and each page's repeated headings stay as rows, since no word may be dropped.
-- A `$`, `-$` or `(` that's printed apart stays with the figure after it, in that figure's column. A `)` or `%` one space after a figure stays with it, and leader dots stay with the word before them. With any such sign but a plain `$`, the figure isn't added or checked.
+- A `$`, `-$` or `(` that's printed apart stays with the figure after it, in that figure's column. A `)` or `%` one space after a figure stays with it, and leader dots stay with the word before them. A dash one space before a figure is its minus, unless it's in a column that the search has other reasons for.
 - An amount in a note after a row's figures stays in the note, unless it's in a column that the search has other reasons for.
 - For the line below a total, the total's label is the text in its mark's column, or the row's first text if the input marks a figure. It starts where its first line does, after any account number. A row that only says "total" in a note after its figures isn't a total.
 - A line that starts with its mark and goes on, as `Total Police` does, isn't joined to the row above just because that row would then add up. The row has to look wrapped too, as it does if its line is full.

@@ -1,4 +1,5 @@
 // Measures how well a table's cells line up with their columns, as they were printed.
+import ./amounts
 import ./columns { Shape }
 import ./coverage
 import ./geometry { Extent }
@@ -42,8 +43,5 @@ fn as_phrase(words: [Word], cell: [Int]) -> Phrase? {
   printed = cell.filter(id => words[id].kind is not :leader)
   left = try printed.map(id => words[id].bounds.left).min_by(left => left)
   right = try printed.map(id => words[id].bounds.right).max_by(right => right)
-  Phrase {
-    extent: Extent { left, right },
-    is_figure: printed.all(id => words[id].kind is not :text),
-  }
+  Phrase { extent: Extent { left, right }, is_figure: not amounts.has_text(words, cell) }
 }

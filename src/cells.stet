@@ -107,7 +107,8 @@ fn Run.extend(edit self, tokens: [Token], is_note: Bool) {
     @cost += gap_cost
   }
 
-  if next.kind is :amount and not is_note { @cost += buried_cost }
+  is_minus = last.kind is :dash and not last.follows_space and next.follows_space
+  if next.kind is :amount and not (is_note or is_minus) { @cost += buried_cost }
   if last.kind is :amount and @end - @start == 1 { @cost += buried_cost }
   @extent = @extent.joined(next.extent)
   @end += 1
@@ -162,7 +163,7 @@ fn fits(line: Line, columns: Columns, run: Run, column: Int) -> Bool {
   match line.tokens[run.start].kind {
     :text => shape.fits_text(run.extent)
     :bare_number => shape.fits_exactly(run.extent)
-    :amount | :other_figure => shape.fits_figure(run.extent)
+    :amount | :dash | :other_figure => shape.fits_figure(run.extent)
   }
 }
 

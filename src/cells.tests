@@ -85,3 +85,8 @@ test "a heading that starts with % isn't joined to the year before it" {
       .lines()[0]
     == "Fund|2027|% Change"
 }
+
+test "a dash in one column is a blank, even one space from the next column's figure" {
+  expect first_row("Debt                  - 100,000") == "Debt|-|100,000"
+  expect first_row("Debt                  - 1,000,000") == "Debt|-|1,000,000"
+}

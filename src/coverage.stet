@@ -3,6 +3,7 @@
 // A budget doesn't say. So a subtotal takes all the open rows back to the start of some section,
 // and then stands for them in later totals. It can't skip a row, or start partway through a
 // section.
+import ./amounts { cents_in, could_be_year, has_text }
 import ./figures
 import ./tables { Cell, Row }
 import ./words { Word }
@@ -15,48 +16,21 @@ pub fn is_rising_below(parts: [Int], row: Int) -> Bool {
   (every at in 1..parts.size { parts[at - 1] < parts[at] }) and parts.all(part => part < row)
 }
 
-// The word that gives a cell its amount. Signs and leaders aside, it has to be alone there.
-pub spec fn lone_amount(words: [Word], cell: [Int]) -> Int? {
-  [only] =
-    cell.filter(id => words.get(id)?.kind is not some(:currency_sign | :leader)) else return none
-  if words.get(only)?.kind is some(:amount(_)) { only } else { none }
-}
-
-pub fn amount_word(words: [Word], cell: [Int]) -> Int? {
-  claim result == lone_amount(words, cell)
-
-  var found: Int? = none
-  for id in cell {
-    match words[id].kind {
-      :currency_sign | :leader => {}
-      :amount(_) if found is none => found = id
-      :amount(_) | :other_figure | :text => return none
-    }
-  }
-
-  found
-}
-
 // Returns a cell's amount in cents.
 pub fn amount_at(words: [Word], rows: [Row], row: Int, column: Int) -> Int? {
   claim if 0 <= row < rows.size and 0 <= column < rows[row].size {
-    match lone_amount(words, rows[row][column]) {
-      some(id) => words[id].kind is :amount(cents) and result == cents
-      none => result is none
-    }
+    result == cents_in(words, rows[row][column])
   } else {
     result is none
   }
 
-  cell = try (try rows.get(row)).get(column)
-  :amount(cents) = words[try amount_word(words, cell)].kind else return none
-  cents
+  cents_in(words, try (try rows.get(row)).get(column))
 }
 
 // True of a cell that holds an amount, and is in or after a cell with a mark.
 pub spec fn is_marked_amount(words: [Word], row: Row, column: Int) -> Bool {
   0 <= column < row.size
-    and lone_amount(words, row[column]) is not none
+    and cents_in(words, row[column]) is not none
     and any first in 0..=column { has_mark(words, row[first]) }
 }
 
@@ -80,8 +54,10 @@ pub spec fn needs_checking(words: [Word], row: Row, column: Int) -> Bool {
 // True if every amount in a row is a year that isn't itself marked.
 spec fn could_be_years(words: [Word], row: Row) -> Bool {
   every cell in row {
-    if lone_amount(words, cell) is some(id) {
-      figures.is_year(words[id].text) and not has_mark(words, cell)
+    if cents_in(words, cell) is not none {
+      not has_mark(words, cell) and every id in cell {
+        words.get(id) is some(word) and (word.kind is :leader or figures.is_year(word.text))
+      }
     }
   }
 }
@@ -185,16 +161,16 @@ pub fn find(words: [Word], rows: [Row], running_rows: Set<Int>) -> List<Coverage
       continue
     }
 
-    amounts = List.filled_by(width, column => amount_at(words, rows, row, column) else 0)
+    cents = List.filled_by(width, column => amount_at(words, rows, row, column) else 0)
     columns = marked_columns(words, rows[row])
     is_subtotal = not columns.is_empty()
     starts_section = starts_section or is_subtotal or is_numbered_heading(words, rows[row])
     if is_subtotal {
-      covered = open.split_off(first_covered(open, amounts, columns))
+      covered = open.split_off(first_covered(open, cents, columns))
       found.push(Coverage { row, columns, parts: covered.map(each => each.row) })
     }
 
-    open.push(OpenRow { row, amounts, is_subtotal, starts_section })
+    open.push(OpenRow { row, amounts: cents, is_subtotal, starts_section })
     starts_section = is_subtotal
   }
 
@@ -236,16 +212,16 @@ fn has_figures(words: [Word], row: Row, has_commas: Bool, is_above_figures: Bool
   if row.any(cell => is_marked_figure(words, cell)) { return true }
   if row.count(cell => not cell.is_empty()) < 2 { return false }
 
-  amounts = row.filter_map(cell => amount_word(words, cell))
-  if amounts.is_empty() {
+  if row.all(cell => cents_in(words, cell) is none) {
     filled = row.filter(cell => not cell.is_empty())
     return filled[1..].any(cell => {
-      cell.all(id => words[id].kind is not :text and not figures.is_fiscal_year(words[id].text))
+      not (has_text(words, cell) or cell.any(id => figures.is_fiscal_year(words[id].text)))
     })
   }
 
-  not (amounts.all(id => words[id].is_bare_year(has_commas, is_above_figures))
-    or is_numbered_years(words, row, has_commas))
+  are_years = (has_commas or is_above_figures)
+    and row.all(cell => cents_in(words, cell) is none or could_be_year(words, cell))
+  not (are_years or is_numbered_years(words, row, has_commas))
 }
 
 // True of "210  Police  2026  2027". In a budget without commas, that could as well be an item.
@@ -260,7 +236,7 @@ fn is_numbered_years(words: [Word], row: Row, has_commas: Bool) -> Bool {
 }
 
 fn is_marked_figure(words: [Word], cell: [Int]) -> Bool {
-  cell.any(id => words[id].is_mark) and amount_word(words, cell) is not none
+  cell.any(id => words[id].is_mark) and cents_in(words, cell) is not none
 }
 
 // True of "210  Police". It's still added, in case the number is a figure before its label.
@@ -275,9 +251,7 @@ fn after_account_number(words: [Word], row: Row) -> [Cell]? {
   if figures.is_bare_number(words[number].text) { row[first + 1..] } else { none }
 }
 
-fn is_wording(words: [Word], cell: [Int]) -> Bool {
-  cell.is_empty() or cell.any(id => words[id].kind is :text)
-}
+fn is_wording(words: [Word], cell: [Int]) -> Bool { cell.is_empty() or has_text(words, cell) }
 
 // Returns the columns that hold an amount, from the row's mark on. That leaves out an account
 // number before the label, and a row that only says "total" in a note after its figures.
@@ -287,7 +261,7 @@ fn marked_columns(words: [Word], row: Row) -> List<Int> {
   var columns = List<Int>()
   first = row.find_where(cell => cell.any(id => words[id].is_mark)) else return columns
   for column in first..row.size {
-    if amount_word(words, row[column]) is not none { columns.push(column) }
+    if cents_in(words, row[column]) is not none { columns.push(column) }
   }
 
   columns

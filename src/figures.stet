@@ -10,6 +10,10 @@ pub type Kind =
 
 pub fn Kind.is_figure(self) -> Bool { self is :amount(_) | :other_figure }
 
+pub fn Kind.cents(self) -> Int? {
+  if self is :amount(cents) { cents } else { none }
+}
+
 const currency_signs: List<Text> = ["$", "€", "£"]
 const placeholders: List<Text> = ["-", "--", "–", "—", "n/a", "N/A"]
 
@@ -26,23 +30,29 @@ pub fn kind_of(word: Str) -> Kind {
 
 pub fn is_leader(c: Char) -> Bool { c is '.' | '…' | '·' | '_' }
 
+// True of a word that's nothing but signs, such as -$ or ). A dash is a blank if it's alone.
+pub fn is_sign(word: Str) -> Bool {
+  text = word.trim()
+  not text.is_empty()
+    and text.chars.all(c => c is '$' | '€' | '£' | '-' | '−' | '–' | '+' | '(' | ')' | '%')
+}
+
 // True of a sign that may be printed apart before its figure, such as $, -$ or (.
 pub fn is_opening_sign(word: Str) -> Bool {
   text = word.trim()
-  currency = text.trim_prefix("-").trim_prefix("−").trim_prefix("(").trim_suffix("(")
+  currency = (without_minus(text) else text).trim_prefix("(").trim_suffix("(")
   text == "(" or currency_signs.has(currency)
 }
-
-// True of one that may be printed apart after it.
-pub fn is_closing_sign(word: Str) -> Bool { word.trim() == ")" or word.trim() == "%" }
 
 // True of 12 and 2027, which could as well be part of a label or a heading as an amount.
 pub fn is_bare_number(word: Str) -> Bool { word.trim().parse_digits(10) is not none }
 
 // True of an amount that has a thousands comma, decimals or a currency sign.
 pub fn is_printed_as_money(amount: Str) -> Bool {
-  amount.has(',') or amount.has('.') or currency_signs.any(sign => amount.contains(sign))
+  amount.has(',') or amount.has('.') or has_currency(amount)
 }
+
+pub fn has_currency(word: Str) -> Bool { currency_signs.any(sign => word.contains(sign)) }
 
 pub fn is_year(word: Str) -> Bool {
   claim result == (word.trim().parse_digits(10) is some(1900..=2099))
@@ -67,21 +77,23 @@ fn without_currency(text: Str) -> Str {
   text
 }
 
+fn without_minus(text: Str) -> Str? {
+  text.strip_prefix("-") else text.strip_prefix("−") else text.strip_prefix("–")
+}
+
 // Returns what's left of a negative amount without its minus sign or parentheses.
 fn without_negation(text: Str) -> Str? {
-  text.strip_prefix("(")?.strip_suffix(")")
-    else text.strip_prefix("-")
-    else text.strip_prefix("−")
-    else text.strip_suffix("-")
+  text.strip_prefix("(")?.strip_suffix(")") else without_minus(text) else text.strip_suffix("-")
 }
 
 // An amount may have footnote stars after it, and its currency sign on either side of its minus.
 fn parse_cents(text: Str) -> Int? {
   var signed = without_currency(text)
-  has_currency = signed.size < text.size
+  starts_with_currency = signed.size < text.size
   while signed.strip_suffix("*") is some(rest) { signed = rest }
   negated = without_negation(signed) else return parse_unsigned(signed.trim_prefix("+"))
-  magnitude = try parse_unsigned(if has_currency { negated } else { without_currency(negated) })
+  magnitude =
+    try parse_unsigned(if starts_with_currency { negated } else { without_currency(negated) })
   -magnitude
 }
 

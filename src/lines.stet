@@ -1,5 +1,6 @@
 // The printed lines that the search works on. The old module joins words into lines well enough, so
 // they're taken from its rows. Its cells are ignored.
+import ./amounts
 import ./figures
 import ./geometry { Extent, median }
 import ./tables { Table }
@@ -12,6 +13,7 @@ pub type TokenKind =
   | text
   | amount       // It's plainly money, as 1,200 is.
   | bare_number  // It could be an amount, or belong to a label or a heading, as 12 could.
+  | dash         // It could be a blank, or the minus of the figure after it.
   | other_figure
 
 // A word, with any signs that are printed apart from it and any leader dots after it. `lead` is how
@@ -101,7 +103,7 @@ fn row_spacing(lines: [Line]) -> F64 {
 fn token_kind(word: Word) -> TokenKind {
   match word.kind {
     :amount(_) => if figures.is_bare_number(word.text) { :bare_number } else { :amount }
-    :other_figure => :other_figure
+    :other_figure => if word.is_sign { :dash } else { :other_figure }
     :currency_sign | :leader | :text => :text
   }
 }
@@ -146,19 +148,16 @@ fn opens(sign: Word, next: Word) -> Bool {
     and (next.kind.is_figure() or (has_parenthesis and figures.is_opening_sign(next.text)))
 }
 
-// Only a currency sign leaves an amount as one that can be added.
 fn signed_kind(words: [Word], ids: [Int]) -> TokenKind {
-  match ids.map(id => words[id].kind) {
-    [:currency_sign, :amount(_)] => :amount
-    kinds => if kinds.any(kind => kind.is_figure()) { :other_figure } else { :text }
-  }
+  if amounts.cents_in(words, ids) is not none { return :amount }
+  if not ids.any(id => words[id].kind.is_figure()) { return :text }
+  if ids.all(id => words[id].is_sign) { :dash } else { :other_figure }
 }
 
 // The % in "2027 % Change" starts a heading of its own.
 fn closes(figure: Word, sign: Word) -> Bool {
   figure.kind.is_figure()
-    and figures.is_closing_sign(sign.text)
-    and not figures.is_year(figure.text)
+    and (sign.text.trim() == ")" or (sign.text.trim() == "%" and not figures.is_year(figure.text)))
 }
 
 // An account number before the label, a number within it and a lone page number aren't figures.
@@ -167,7 +166,7 @@ fn any_figure(tokens: [Token], is_year: fn(Token) -> Bool) -> Bool {
   tokens[label_start..].any(token => match token.kind {
     :text => false
     :amount => true
-    :other_figure => not token.follows_space and not is_year(token)
+    :dash | :other_figure => not token.follows_space and not is_year(token)
     :bare_number => not token.follows_space and tokens.size > 1 and not is_year(token)
   })
 }

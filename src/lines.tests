@@ -3,7 +3,7 @@ import ./pictures { document_in }
 test "a $ and leader dots go with their neighbors" {
   [line] = document_in("Fire pay .... $   100  $ -").lines else panic("there's one line")
   expect line.tokens.map(token => copy token.words) == [[0], [1, 2], [3, 4], [5, 6]]
-  expect line.tokens.map(token => token.kind) == [:text, :text, :amount, :other_figure]
+  expect line.tokens.map(token => token.kind) == [:text, :text, :amount, :dash]
   expect line.phrases().map(phrase => phrase.extent.right) == [48.0, 126.0, 156.0]
 }
 

@@ -2,6 +2,7 @@
 import printf
 import unicode
 import ./alignment
+import ./amounts
 import ./comparison { Comparison }
 import ./figures { format_cents }
 import ./subtotals { Subtotal }
@@ -10,7 +11,7 @@ import ./tables { Table }
 // Names a row by its number in the output, its page and its label.
 fn describe_row(kept: Table, row: Int) -> Text {
   filled = kept.rows[row].filter(cell => not cell.is_empty())
-  label = filled.first_where(cell => cell.any(id => kept.words[id].kind is :text)) else filled[0]
+  label = filled.first_where(cell => amounts.has_text(kept.words, cell)) else filled[0]
   shown = printf.replace_control_chars(tables.text_of(kept.words, label))
   "Row {row + 1} (page {kept.words[label[0]].page}, \"{shown}\")"
 }

@@ -52,13 +52,14 @@ spec fn surplus(line: [Word], other: [Word], text: Str) -> Int {
 spec fn holds_money(line: [Word]) -> Bool {
   any at, word in line {
     word.kind is :amount(_)
-      and (word.text.has(',')
-        or word.text.has('.')
-        or word.text.contains("$")
-        or word.text.contains("€")
-        or word.text.contains("£")
-        or (at > 0 and line[at - 1].kind is :currency_sign))
+      and (word.text.has(',') or word.text.has('.') or any start in 0..=at {
+        holds_currency(line[start].text) and every sign in start..at { line[sign].is_sign }
+      })
   }
+}
+
+spec fn holds_currency(text: Str) -> Bool {
+  text.contains("$") or text.contains("€") or text.contains("£")
 }
 
 // Returns the rows that are running lines. The table has a row for each line, in reading order.
@@ -191,7 +192,16 @@ fn has_money(line: [Word]) -> Bool {
 
   any at, word in line {
     word.kind is :amount(_)
-      and (figures.is_printed_as_money(word.text)
-        or (at > 0 and line[at - 1].kind is :currency_sign))
+      and (figures.is_printed_as_money(word.text) or ends_with_currency(line[..at]))
   }
+}
+
+// True if there's a currency sign among the signs that end these words.
+fn ends_with_currency(line: [Word]) -> Bool {
+  for word in reverse line {
+    if not word.is_sign { return false }
+    if figures.has_currency(word.text) { return true }
+  }
+
+  false
 }

@@ -1,6 +1,7 @@
 // A table of words. Its cells hold indexes and not text, so whatever arranges them can't alter a
 // word.
 import csv
+import ./amounts
 import ./geometry { median }
 import ./words { Word }
 
@@ -112,10 +113,16 @@ pub fn column_count(rows: [Row]) -> Size { rows.map(row => row.size).max() else 
 pub fn has_thousands_commas(words: [Word], rows: [Row]) -> Bool {
   rows.any(
     row => row.count(cell => not cell.is_empty()) > 1 and row.any(cell => {
-      cell.all(id => words[id].kind is not :text)
-        and cell.any(id => words[id].kind is :amount(_) and words[id].text.has(','))
+      cell.any(id => words[id].kind is :amount(_) and words[id].text.has(','))
+        and holds_only_figures(words, cell)
     })
   )
+}
+
+// The old module may leave several figures in one cell.
+fn holds_only_figures(words: [Word], cell: [Int]) -> Bool {
+  if amounts.lone_word(words, cell) is none { return not amounts.has_text(words, cell) }
+  amounts.cents_in(words, cell) is not none
 }
 
 pub fn text_of(words: [Word], cell: [Int]) -> Text { cell.map(id => words[id].text).join(" ") }

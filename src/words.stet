@@ -10,25 +10,22 @@ pub type Word {
   pub readonly page: Int,
   pub readonly bounds: Bounds,
   pub readonly kind: Kind,
+  pub readonly is_sign: Bool,  // whether it's only signs, such as -$
   pub readonly is_mark: Bool,  // whether it marks its row as one of subtotals
 }
   // A word counts for what its text says, and nothing else.
-  claim @kind == figures.kind_of(@text)
+  claim @kind == figures.kind_of(@text) and @is_sign == figures.is_sign(@text)
 
 pub fn Word.new(text: Str, page: Int, bounds: Bounds, is_mark: Bool = false) -> Word {
   claim result.text == text
 
-  Word { text, page, bounds, kind: figures.kind_of(text), is_mark }
+  Word { text, page, bounds, kind: figures.kind_of(text), is_sign: figures.is_sign(text), is_mark }
 }
 
 // A budget that prints commas would print the amount as 2,027. In one that doesn't, 2027 is only
 // taken for a year above the page's first figures.
-pub fn Word.is_bare_year(self, has_commas: Bool, is_above_figures: Bool) -> Bool {
-  (has_commas or is_above_figures) and figures.is_year(@text)
-}
-
 pub fn Word.is_heading_year(self, has_commas: Bool, is_above_figures: Bool) -> Bool {
-  @is_bare_year(has_commas, is_above_figures) or figures.is_fiscal_year(@text)
+  ((has_commas or is_above_figures) and figures.is_year(@text)) or figures.is_fiscal_year(@text)
 }
 
 // The range keeps out infinities and NaN, and keeps sums of positions finite.
