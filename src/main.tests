@@ -394,3 +394,59 @@ test "a negative counts with an en dash, or with its signs printed apart" with s
     expect result.stderr.ends_with("add up          3          3\n\nKept the new table.\n")
   })
 }
+
+test "a misread item is named, after the total that it spoils" with scenarios {
+  with_tool(() => {
+    input = input_for("""
+      Item                    FY26        FY27
+      Police
+        Salaries           410,000     425,000
+        Expenses             2,O00      54,500
+        Fuel                 8,000       9,000
+      Total Police         420,000     488,500
+      """)
+    result = run_command("-", input: input)
+    expect result.exit_code == 0
+    expect result.stdout == """
+      Item,FY26,FY27
+      Police,,
+      Salaries,"410,000","425,000"
+      Expenses,"2,O00","54,500"
+      Fuel,"8,000","9,000"
+      Total Police,"420,000","488,500"
+
+      """
+    expect result.stderr.lines()[7..] == [
+      "Kept the new table.",
+      `Row 6 (page 1, "Total Police"), column 2: printed 420,000, but rows 3 to 5 add up to 418,000.`,
+      `Row 4 (page 1, "Expenses"), column 2: can't read "2,O00" as an amount.`,
+    ]
+  })
+}
+
+test "a misread total is named, but a heading or a percentage isn't" with scenarios {
+  with_tool(() => {
+    input = input_for("""
+      Item                    FY26     2027 Budget     Change
+      Police
+        Salaries           410,000         425,000       3.7%
+        Expenses            52,000          54,500       4.8%
+      Total Police         462,OOO         479.500       3.8%
+      """)
+    result = run_command("-", input: input)
+    expect result.exit_code == 0
+    expect result.stdout == """
+      Item,FY26,2027 Budget,Change
+      Police,,,
+      Salaries,"410,000","425,000",3.7%
+      Expenses,"52,000","54,500",4.8%
+      Total Police,"462,OOO",479.500,3.8%
+
+      """
+    expect result.stderr.lines()[7..] == [
+      "Kept the new table.",
+      `Row 5 (page 1, "Total Police"), column 2: can't read "462,OOO" as an amount.`,
+      `Row 5 (page 1, "Total Police"), column 3: can't read "479.500" as an amount.`,
+    ]
+  })
+}
