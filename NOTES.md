@@ -5,7 +5,6 @@
 - **What marks a subtotal?** SPEC.md doesn't say. Volunteers can mark words in the input. If they mark none, the printed words "Total" and "Subtotal" are the marks.
 - **Is a subtotal a row or a figure?** Here each amount in a marked row is one subtotal. Counting rows would let one misprint hide that the row's other columns are right.
 - **Is a bare 2000 an amount or a year?** In a budget without commas, a row of just such numbers above its page's first figures is taken for column headings. If it's really an item, its total is reported as wrong. If it's really a total, it goes unchecked with no warning, unless the input marks the figure. The same goes for a bare 2000 anywhere in a budget that prints only some of its thousands with commas. And with no commas at all, `210  Police  2026  2027` is taken for an item.
-- **Should the report list the figures that it couldn't read?** A misread `2,O00` or `4.000` is written as printed, but counts for nothing. In an item, that makes a right total look wrong. In a total, it goes unchecked with no warning. The alternative is a line in the report for each.
 - **Is "total" inside a label a mark?** Here it is, so `Share of the total levy` is checked as a subtotal, and it and the total below it are reported as wrong. The input's own marks avoid that. The alternative is to take only a label's first or last word.
 - **May a subtotal merge two columns?** It does where that makes it add up and few figures are moved, since some budgets set their totals out to the right. So in a short table, a column's only figure can move next door, and the report doesn't say so. The alternative is never to merge columns that have headings of their own.
 
@@ -17,6 +16,8 @@
 5. The table that's written is the one that the comparison names.
 6. A running page number never changes whether a subtotal adds up. README.md says which lines are running headers and footers.
 7. A heading at the usual spacing, set no further right than the total above it, isn't joined to that total unless the wording runs on.
+8. Each unread cell gets one line in the report, and no other cell does. README.md says which cells are unread.
+9. An unread figure is never guessed at or altered. It's written as printed, and counts for nothing.
 
 ## Other rules
 - If as many subtotals add up in both tables, the new one is kept.
@@ -38,6 +39,7 @@
 - A row never wraps on to another page.
 - Subtotals help to choose the dividers. Beyond that, they only settle whether a line wraps, and whether a bare number one space after a label is part of it. The report names each row that they settled.
 - "Cells that line up" counts the cells in rows of figures that follow their column's usual edge on that page. It doesn't affect which table is kept.
-- In the report, a label's line breaks and other control characters are shown as �. The table keeps them.
+- For the rule on unread cells, any cell that reads as an amount shows that its column has amounts, even a year or a page number. The report quotes the whole cell, with its signs and leader dots.
+- In the report, a label's or a cell's line breaks and other control characters are shown as �. The table keeps them.
 - If both `page` and `subtotal` are misnamed, the refusal names the column for `page`.
 - `--out` may not name the input, even where standard input is redirected from it.

@@ -37,6 +37,23 @@ A UTF-8 CSV file, or `-` for standard input, with a row for each word in any ord
 
 If there's no `page` column, and another column's name contains "page" in any case, as `Page` and `page_number` do, no table is written. The command names the first such column, says to call it `page`, and exits with 2. The same goes for `subtotal`. A name without that word, such as `sheet`, is still ignored, and the pages are then laid over each other.
 
+## Figures that can't be read
+The report ends with a line for each unread cell of the written table, by row and then column:
+
+    Row 4 (page 1, "Expenses"), column 2: can't read "2,O00" as an amount.
+
+A cell is unread if all of these hold:
+- It isn't its row's first filled cell, or in a running line.
+- Some cell in its column is an amount.
+- Leaving aside leader dots and signs printed apart, it's one word, whose first letter or digit is a digit.
+- It isn't an amount or a fiscal year, and has no `%` or `/`.
+
+So `FY27`, `2027 Budget` and `4.5%` get no line. An unread cell is still written as printed and counts for nothing, and the exit code stays 0.
+
+The rule has limits:
+- It misses a figure whose first digit was misread as a letter, as in `l,200`, one that was split into two words, and one that ends up in a cell with other words, such as its label. It can't see one digit that was misread as another.
+- It names a code such as `01-210`, if that's in a column with amounts and isn't first in its row.
+
 ## Signs
 Signs that are printed apart within a cell count as they would if they touched the figure. So `-$  400` and `( 400)` are minus 400, as `–400` is with an en dash, and `$ 2000` is never a year. A dash alone is a blank. The signs are `$ € £ - − – + ( ) %`.
 
@@ -72,9 +89,10 @@ It's then weighed like any other wrapped line. Positions can't settle every such
 - **No word or figure is altered.** It's proved that each record of the input becomes one word with the same text and position, that the table that's written has those words, that a cell's text is its words' text with spaces between, and that the CSV text is those cells, quoted as they need. Parsing the input's CSV, and handing the output's text to the file, are only tested.
 - **The old table is written if more of its subtotals add up, and otherwise the new one is.** That's proved of the whole command. So is that the report's "Kept…" line names that table, and that, `--help` aside, a run only exits with 0 once it has written the table and sent the report to standard error. If that can't take the report, it's lost, and the run still exits with 0.
 - **The table only goes where `--out` says, or to standard output.** That's proved, and so is that the check against overwriting the input comes first. The check itself is only tested, and can't see through a pipe.
-- **Each marked amount is checked, just once, and nothing else is.** That's proved, with two exceptions: running lines, and a row whose amounts are all unmarked years from 1900 to 2099, as in `Total Tax  2027`. NOTES.md says when such a row is passed over, and that's only tested. It's proved that the input's marks replace the printed ones. Which printed words are marks is only tested. A figure that can't be read as an amount, such as `2,O00`, isn't checked or added, and no warning is given.
+- **Each marked amount is checked, just once, and nothing else is.** That's proved, with two exceptions: running lines, and a row whose amounts are all unmarked years from 1900 to 2099, as in `Total Tax  2027`. NOTES.md says when such a row is passed over, and that's only tested. It's proved that the input's marks replace the printed ones. Which printed words are marks is only tested. A figure that can't be read as an amount, such as `2,O00`, isn't checked or added.
 - **A subtotal only counts as adding up if it equals the sum of the rows that it covers,** to the cent. That's proved. So is that a row's subtotals all cover the same rows, that no row counts toward two totals, and that a total skips no row of figures but those that an earlier total stands for. That the rows are above it is checked on every run. Which rows have figures, where a total starts, and reading text as an amount are only tested, each against a plain model.
 - **Each subtotal in the written table that doesn't add up gets a line in the report,** and no other subtotal does. That's proved. The line's words and numbers are only tested.
+- **Each unread cell in the written table gets one line in the report, in order, and no other cell does.** That's proved, given which cells look like misread figures and which columns have amounts. Those two tests, and the line's words, are only tested. It's proved that a cell that's called unread has no amount to add.
 - **The running headers and footers are just the lines that the rule above names, and both tables leave out the same words.** That's proved, given the lines that the old module finds and which words are amounts. So is that nothing in their rows is added, or checked as a subtotal. That they share no row with other words is checked on every run. That the other rows are read as they would be without them is only tested.
 
 The search, with its rule for headings below totals, and the report's table of counts are only tested. The tests use made-up budgets of up to 500 pages, which take about two seconds. They have account codes, percentages, cents, notes, leader dots, `$` printed apart, nested totals, even spacing and footers: alone, in pairs and all together.

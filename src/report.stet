@@ -7,6 +7,7 @@ import ./comparison { Comparison }
 import ./figures { format_cents }
 import ./subtotals { Subtotal }
 import ./tables { Table }
+import ./unread
 
 // Names a row by its number in the output, its page and its label.
 fn describe_row(kept: Table, row: Int) -> Text {
@@ -40,6 +41,20 @@ fn mismatches(kept: Table) -> List<Text> {
   subtotals.check(kept.words, kept.rows, kept.running_rows)
     .filter(subtotal => not subtotal.adds_up())
     .map(subtotal => describe_mismatch(kept, subtotal))
+}
+
+fn describe_unread(kept: Table, place: unread.Place) -> Text {
+  cell = kept.rows[place.row][place.column]
+  shown = printf.replace_control_chars(tables.text_of(kept.words, cell))
+  "{describe_row(kept, place.row)}, column {place.column + 1}: can't read \"{shown}\" as an amount."
+}
+
+// Returns a line for each unread cell.
+fn unread_cells(kept: Table) -> List<Text> {
+  claim result.size == unread.find(kept).size
+  claim every at, place in unread.find(kept) { result[at] == describe_unread(kept, place) }
+
+  unread.find(kept).map(place => describe_unread(kept, place))
 }
 
 const measures: List<Text> = [
@@ -90,11 +105,12 @@ fn findings(compared: Comparison, settled_rows: [Int]) -> List<Text> {
         "Kept the new table."
       }
 
-  // They end with the mismatches of the table that's kept. Only settled rows come between.
+  // They end with the kept table's mismatches and unread cells. Only settled rows come between.
   claim if compared.winner() is :old_version {
-    result[1..] == mismatches(compared.old_table)
+    result[1..] == mismatches(compared.old_table) + unread_cells(compared.old_table)
   } else {
-    result[1 + settled_rows.size..] == mismatches(compared.new_table)
+    result[1 + settled_rows.size..]
+      == mismatches(compared.new_table) + unread_cells(compared.new_table)
   }
 
   var lines: List<Text> = [verdict(compared.winner())]
@@ -104,7 +120,7 @@ fn findings(compared: Comparison, settled_rows: [Int]) -> List<Text> {
     })
   }
 
-  lines + mismatches(compared.kept())
+  lines + mismatches(compared.kept()) + unread_cells(compared.kept())
 }
 
 // `settled_rows` are the new table's rows whose reading a subtotal decided.

@@ -77,3 +77,18 @@ test "each unread cell gets one line, in order, and no other cell does" (rows: P
   // No row is marked, so the verdict is the only other finding.
   expect findings(Comparison { old_table: made, new_table: made }, [])[1..] == expected
 }
+
+test "an unread figure can't add a line to the report" {
+  bounds = words.Bounds { left: 0.0, top: 0.0, right: 1.0, bottom: 1.0 }
+  all_words = ["Pay", "1", "Gas", "2\nKept\u{1b}"].map(text => Word(text, 1, bounds))
+  made = Table.checked(all_words, [[[0], [1]], [[2], [3]]]) else panic("each is there once")
+  expect unread_cells(made)
+    == [`Row 2 (page 1, "Gas"), column 2: can't read "2�Kept�" as an amount.`]
+}
+
+test "the unread cells are those of the table that's written" {
+  old_table = table_of("Pay|1\nGas|2,O00\nTotal|1")
+  new_table = table_of("Pay|1\nGas 2,O00\nTotal||1")
+  expect findings(Comparison { old_table, new_table }, [])[1..]
+    == [`Row 2 (page 1, "Gas"), column 2: can't read "2,O00" as an amount.`]
+}

@@ -32,6 +32,7 @@ def expect_report(budget, report, case):
     reported = [(int(row), int(column), amount(printed), amount(true)) for row, column, printed, true in lines]
     assert reported == budget.misprints, f"{case}: expected {budget.misprints}, but got {reported}"
     assert report.count(": printed ") == len(budget.misprints), f"{case}: {report}"
+    assert "can't read" not in report, f"{case}: {report}"
 
 
 def check(seed, departments, misprints, style=Style(), units_per_point=1):
