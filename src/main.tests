@@ -450,3 +450,59 @@ test "a misread total is named, but a heading or a percentage isn't" with scenar
     ]
   })
 }
+
+test "a department's heading isn't joined to its first item" with scenarios {
+  with_tool(() => {
+    input = input_for("""
+      Item                          FY26           FY27
+      Police Department
+        Salaries                 410,000        425,000
+        Expenses                  52,000         54,500
+        Total                    462,000        479,500
+
+      Fire Department
+        Salaries                 310,000        325,000
+        Expenses                  42,000         44,500
+        Total                    352,000        369,500
+      """)
+    result = run_command("-", input: input)
+    expect result.exit_code == 0
+    expect result.stdout == """
+      Item,FY26,FY27
+      Police Department,,
+      Salaries,"410,000","425,000"
+      Expenses,"52,000","54,500"
+      Total,"462,000","479,500"
+      Fire Department,,
+      Salaries,"310,000","325,000"
+      Expenses,"42,000","44,500"
+      Total,"352,000","369,500"
+
+      """
+    expect result.stderr.contains("Subtotals that add up          4          4")
+  })
+}
+
+test "a label with a hanging indent still wraps" with scenarios {
+  with_tool(() => {
+    input = input_for("""
+      Item                            FY26        FY27
+      Salaries                     410,000     425,000
+      Regional Dispatch Center
+        Assessment                  30,000      31,000
+      Expenses                      52,000      54,500
+      Total                        492,000     510,500
+      """)
+    result = run_command("-", input: input)
+    expect result.exit_code == 0
+    expect result.stdout == """
+      Item,FY26,FY27
+      Salaries,"410,000","425,000"
+      Regional Dispatch Center Assessment,"30,000","31,000"
+      Expenses,"52,000","54,500"
+      Total,"492,000","510,500"
+
+      """
+    expect result.stderr.contains("Subtotals that add up          2          2")
+  })
+}
