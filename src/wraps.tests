@@ -195,3 +195,93 @@ test "column headings with fiscal years wrap like any others" {
     "         2025-26   2026-27\nAccount   Actual    Budget\nPay        1,000     2,000"
   ) == "Account|2025-26 Actual|2026-27 Budget\nPay|1,000|2,000"
 }
+
+table Department | name: Str {
+  short          | "Fire"
+  two_words      | "Police Department"
+  full           | "Town Clerk Elections"
+  with_number    | "Engine Company 2"
+  marked         | "Total Compensation"
+}
+
+// What comes before a heading, in the section above. Any figures go at the #.
+table Above      | lines: Str {
+  nothing        | ""
+  total          | "Total#\n"
+  indented_total | "  Total#\n"
+  full_item      | "Moderator Stipend#\n"
+}
+
+data Indented { above: Above, department: Department, is_set_close: Bool }
+type IndentedSections = List<Indented> where 1 <= it.size <= 4
+type Indent = Int where 1 <= it <= 4
+type NarrowWidth = Int where 22 <= it <= 30
+
+test "a heading above indented items always has a row of its own" (
+  sections: IndentedSections,
+  indent: Indent,
+  width: NarrowWidth,
+  has_account_numbers: Bool,
+) {
+  var picture = List<Text>()
+  margin = if has_account_numbers { "5110  " } else { "" }
+  for section in sections {
+    for line in section.above.lines.lines() {
+      picture.push("{margin}{line.trim_suffix("#").pad_end(width)}2,000")
+    }
+
+    picture.push("{margin}{section.department.name}")
+    for item in ["Salaries", "Expenses", "Fuel"] {
+      ending = if section.is_set_close and item == "Salaries" { "^" } else { "" }
+      picture.push("{margin}{"{" ".repeat(indent)}{item}".pad_end(width)}1,000{ending}")
+    }
+  }
+
+  rows = rebuilt(picture.join("\n")).lines().map(row => Text(row.trim_prefix("5110|")))
+  expect rows.filter(row => row.ends_with("|"))
+    == sections.map(section => "{section.department.name}|")
+}
+
+const indented_items = "  Hose                     20\n  Axes                     30"
+
+test "a line above indented items still joins the first if the wording runs on" {
+  upper = each("Fire and", "Fire,", "Fire-", "Fire/")
+  expect rows_for("{upper}\n{indented_items}") == "{upper} Hose|20\nAxes|30"
+}
+
+test "or if the first item starts midway" {
+  lower = each("hose", "(Net)", "& Hose")
+  expect rows_for("Fire\n  {lower.pad_end(25)}20\n  Axes                     30")
+    == "Fire {lower}|20\nAxes|30"
+}
+
+test "a line above indented items may still end the row above it" {
+  expect rows_for("Snow Plowing, Salt and     10\nIce Removal Contracts\n{indented_items}")
+    == "Snow Plowing, Salt and Ice Removal Contracts|10\nHose|20\nAxes|30"
+}
+
+test "both indented items have to be on the heading's page, running lines aside" {
+  (first, second) = ("  Hose                     20", "  Axes                     30")
+  expect rows_for("Fire Rescue Department\n{first}\n~\n{second}")
+    == "Fire Rescue Department Hose|20\nAxes|30"
+  expect rows_for("Fire Rescue Department\n{first}\n7\n{second}\n~\n8")
+    == "Fire Rescue Department|\nHose|20\n7|\nAxes|30\n8|"
+}
+
+// Says whether a heading keeps its row once its two items are moved right. Letters are 10 high.
+fn is_kept_when_moved(first: F64, second: F64) -> Bool {
+  picture = "Fire Department\nHose              20\nAxes              30"
+  all_words = words_in(picture).map(word => {
+    dx = if word.text == "Hose" { first } else if word.text == "Axes" { second } else { 0.0 }
+    bounds = Bounds { ..word.bounds, left: word.bounds.left + dx, right: word.bounds.right + dx }
+    Word(word.text, word.page, bounds)
+  })
+
+  search.rebuild(old_module.old_table(all_words)).new_table.rows.size == 3
+}
+
+test "the items are within half a letter's height of each other, and over that from the heading" {
+  expect is_kept_when_moved(5.1, 5.1) and is_kept_when_moved(12.0, each(7.0, 17.0))
+  expect not is_kept_when_moved(5.0, 5.0) and not is_kept_when_moved(12.0, each(6.9, 17.1))
+  expect not is_kept_when_moved(8.0, 4.0) and not is_kept_when_moved(4.0, 8.0)
+}
