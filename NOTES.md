@@ -36,6 +36,7 @@
 - An amount in a note after a row's figures stays in the note, unless it's in a column that the search has other reasons for.
 - For the line below a total, the total's label is the text in its mark's column, or the row's first text if the input marks a figure. It starts where its first line does, after any account number. A row that only says "total" in a note after its figures isn't a total.
 - A line that starts with its mark and goes on, as `Total Police` does, isn't joined to the row above just because that row would then add up. The row has to look wrapped too, as it does if its line is full.
+- For the rule on headings above items, a line's label is its first text, after any account number. Both labels have to be further right than the heading's. Neither close spacing nor a subtotal overrules it.
 - A row never wraps on to another page.
 - Subtotals help to choose the dividers. Beyond that, they only settle whether a line wraps, and whether a bare number one space after a label is part of it. The report names each row that they settled.
 - "Cells that line up" counts the cells in rows of figures that follow their column's usual edge on that page. It doesn't affect which table is kept.

@@ -82,7 +82,14 @@ A line without figures, below a marked row that already has its figures, starts 
 It's then weighed like any other wrapped line. Positions can't settle every such line, and no warning is given:
 - A total's label that does wrap with none of these signs, as `Total Public Works` above `Department` might, is split into two rows.
 - A heading that's indented, centered or set close below a total may still be joined to it.
-- A heading that's long enough to look wrapped may still be joined to the row below it.
+
+## Headings above items
+A line without figures isn't joined to the row below if the next two lines on its page both have figures, and their labels start at the same place as each other, further right than its own. Both comparisons allow half a letter's height, and running lines are skipped. It may still be joined if the wording runs on, as for totals.
+
+The rule has limits, and no warning is given:
+- A heading that's long enough to look wrapped may still be joined to the row below if its items aren't indented, if there's only one before the page ends or a total that isn't indented, or if a wrapped label leaves one of the next two lines without figures.
+- A heading may still be joined to an item above it, if that item's line is full and it starts no further right.
+- A label that wraps with a hanging indent is split into two rows, if the next row is indented just as far.
 
 ## What's proved, and what isn't
 - **Every word is in exactly one cell.** This is checked on every run, for Python's table and for the search's. It's proved that the check is exact, and that no table can be made without passing it.
@@ -95,7 +102,7 @@ It's then weighed like any other wrapped line. Positions can't settle every such
 - **Each unread cell in the written table gets one line in the report, in order, and no other cell does.** That's proved, given which cells look like misread figures and which columns have amounts. Those two tests, and the line's words, are only tested. It's proved that a cell that's called unread has no amount to add.
 - **The running headers and footers are just the lines that the rule above names, and both tables leave out the same words.** That's proved, given the lines that the old module finds and which words are amounts. So is that nothing in their rows is added, or checked as a subtotal. That they share no row with other words is checked on every run. That the other rows are read as they would be without them is only tested.
 
-The search, with its rule for headings below totals, and the report's table of counts are only tested. The tests use made-up budgets of up to 500 pages, which take about two seconds. They have account codes, percentages, cents, notes, leader dots, `$` printed apart, nested totals, even spacing and footers: alone, in pairs and all together.
+The search, with its rules for headings, and the report's table of counts are only tested. The tests use made-up budgets of up to 500 pages, which take about two seconds. They have account codes, percentages, cents, notes, leader dots, `$` printed apart, nested totals, even spacing and footers: alone, in pairs and all together.
 
 The search is a heuristic, so it can be wrong where no subtotal shows it. Outside the tests, one made-up budget in 12,000 had a long heading joined to the row below. A page with blank columns and no column headings may be misplaced, if its margin differs by just a column's width. It hasn't been tried on a real town's budget.
 

@@ -18,7 +18,8 @@ pub type Role =
   | headings  // anything else, such as the names of the columns
 
 // `evidence` is above 0 if the line seems to continue the one above it, and none if it can't.
-pub data Clue { role: Role, evidence: Int? }
+// `is_first_item` is true just below a section's heading, and overrules the evidence.
+pub data Clue { role: Role, evidence: Int?, is_first_item: Bool }
 
 // A line and the cells that it's cut into.
 type CutLine { line: read Line, cells: [Cell], role: Role }
@@ -36,13 +37,44 @@ pub fn find_clues(document: Document, columns: Columns, readings: [Reading]) -> 
       weigh(document, columns, cut_lines[at - 1], cut_lines[at])
     }
 
-    Clue { role: cut_lines[at].role, evidence }
+    is_first_item = at > 0 and heads_items(document, cut_lines[at - 1..].first_items(3))
+    Clue { role: cut_lines[at].role, evidence, is_first_item }
   })
+}
+
+// True if the first line is a heading, above two items that are indented alike. The rest of a
+// wrapped label may be indented too, but the row after it isn't.
+fn heads_items(document: Document, three_lines: [CutLine]) -> Bool {
+  [heading, first, second] = three_lines else return false
+  if heading.role is :figures or first.role is not :figures or second.role is not :figures {
+    return false
+  }
+
+  if heading.line.page != second.line.page { return false }
+  own = heading.label()
+  [own_start, ..] = own else return false
+  [first_start, ..] = first.label() else return false
+  [second_start, ..] = second.label() else return false
+
+  half_letter = document.letter_height / 2.0
+  (first_left, second_left) = (first_start.extent.left, second_start.extent.left)
+  (first_left - second_left).abs() <= half_letter
+    and min(first_left, second_left) - own_start.extent.left > half_letter
+    and not ends_midway(document.words[own[own.size - 1].words[0]].text)
+    and not starts_midway(document.words[first_start.words[0]].text)
+}
+
+// A line's label is its first text, after any account number. A note after its figures isn't one.
+fn CutLine.label(self) -> [Token] {
+  start = @line.tokens.find_where(token => token.kind is :text) else return []
+  cell = @cells.first_where(each => start < each.end) else panic("each token is in a cell")
+  is_note = @role is :figures and @line.tokens[start..].all(token => token.kind is :text)
+  if is_note { [] } else { @line.tokens[start..cell.end] }
 }
 
 // Says for each line whether it continues the one above. Where the evidence would put two lines of
 // figures in one row, the weakest link between them breaks. So does a link from a total to a
-// heading.
+// heading, or from a heading to its first item.
 pub fn choose(document: Document, readings: [Reading], clues: [Clue]) -> List<Bool> {
   var joins = clues.map(clue => clue.evidence is some(evidence) and evidence > 0)
   var row_start = 0, last_figures: Int? = none  // in the row so far
@@ -69,6 +101,12 @@ pub fn choose(document: Document, readings: [Reading], clues: [Clue]) -> List<Bo
       weakest = clues[earlier + 1..at + 1].find_min_by(link => link.evidence else 0)
       row_start = earlier + 1 + (weakest else panic("the two lines differ"))
       joins[row_start] = false
+    }
+
+    // This link only breaks now, so that a heading that it drew from the row above stays apart.
+    if clue.is_first_item {
+      row_start = at
+      joins[at] = false
     }
 
     last_figures = at

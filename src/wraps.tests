@@ -217,7 +217,7 @@ type IndentedSections = List<Indented> where 1 <= it.size <= 4
 type Indent = Int where 1 <= it <= 4
 type NarrowWidth = Int where 22 <= it <= 30
 
-test "a heading above indented items always has a row of its own" (
+test "a heading above indented items is never joined to the first" (
   sections: IndentedSections,
   indent: Indent,
   width: NarrowWidth,
@@ -238,8 +238,14 @@ test "a heading above indented items always has a row of its own" (
   }
 
   rows = rebuilt(picture.join("\n")).lines().map(row => Text(row.trim_prefix("5110|")))
-  expect rows.filter(row => row.ends_with("|"))
-    == sections.map(section => "{section.department.name}|")
+  firsts = List.filled_by(rows.size, at => at).filter(at => rows[at] == "Salaries|1,000")
+  expect firsts.size == sections.size
+  for at, section in sections {
+    // A heading that's level with a full item above it looks just like the rest of that item.
+    (name, found) = (section.department.name, rows[firsts[at] - 1])
+    is_taken = section.above is :full_item and found == "Moderator Stipend {name}|2,000"
+    expect found == "{name}|" or is_taken
+  }
 }
 
 const indented_items = "  Hose                     20\n  Axes                     30"
@@ -253,6 +259,11 @@ test "or if the first item starts midway" {
   lower = each("hose", "(Net)", "& Hose")
   expect rows_for("Fire\n  {lower.pad_end(25)}20\n  Axes                     30")
     == "Fire {lower}|20\nAxes|30"
+}
+
+test "a heading that's parted from its first item doesn't go to the row above instead" {
+  expect rows_for("Town Moderator Stipend     10\nFire Rescue Department\n{indented_items}")
+    == "Town Moderator Stipend|10\nFire Rescue Department|\nHose|20\nAxes|30"
 }
 
 test "a line above indented items may still end the row above it" {
