@@ -506,3 +506,37 @@ test "a label with a hanging indent still wraps" with scenarios {
     expect result.stderr.contains("Subtotals that add up          2          2")
   })
 }
+
+test "an item of 2000 below the column headings is added" with scenarios {
+  with_tool(() => {
+    input = input_for("""
+      Item                 Budget
+      Moderator              2000
+      Salaries               4100
+      Expenses                520
+      Total                  6620
+      """)
+    result = run_command("-", input: input)
+    expect result.exit_code == 0
+    expect result.stdout == "Item,Budget\nModerator,2000\nSalaries,4100\nExpenses,520\nTotal,6620\n"
+    expect result.stderr.ends_with("add up          1          1\n\nKept the new table.\n")
+  })
+}
+
+test "a total of 2000 at the top of a page is checked, but a year there isn't added"
+    with scenarios {
+  with_tool(() => {
+    input = input_for("""
+      Fiscal Year            2027
+      Salaries               1500
+      Expenses                400
+      ~
+      Total                  2000
+      """)
+    result = run_command("-", input: input)
+    expect result.exit_code == 0
+    expect result.stdout == "Fiscal Year,2027\nSalaries,1500\nExpenses,400\nTotal,2000\n"
+    expect result.stderr.lines().last()
+      == `Row 4 (page 2, "Total"), column 2: printed 2,000, but rows 2 to 3 add up to 1,900.`
+  })
+}
