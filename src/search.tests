@@ -1,6 +1,7 @@
 import ./comparison
 import ./old_module
 import ./pictures { rebuilt }
+import ./subtotals
 import ./words { Bounds, Word }
 
 test "long labels, blank cells and a spanning heading" {
@@ -155,4 +156,57 @@ test "negatives keep their signs and add up, however the signs are set" (
   expect made.texts().map(row => row[1..].join("|"))
     == cells.map(cell => cell.words().list().join(" "))
   expect comparison.satisfied(made) == 1
+}
+
+// The ways to print a page's column headings, if it has any.
+table PageTop | lines: Str {
+  nothing     | ""
+  labeled     | "Item                     Actual   Budget\n"
+  unlabeled   | "                         Actual   Budget\n"
+  years       | "Item                       2026     2027\n"
+  one_year    | "Fiscal Year                         2027\n"
+  below_title | "Town of Ashby\nFiscal Year                2027     2027\n"
+}
+
+// The ways to print an item. Its figures go at the #.
+table Item      | lines: Str                | label: Str {
+  plain         | "Moderator#"              | "Moderator"
+  dotted        | "Moderator ............#" | "Moderator ............"
+  figures_last  | "Moderator and\nclerk#"   | "Moderator and clerk"
+  figures_first | "Moderator#\nand clerk"   | "Moderator and clerk"
+}
+
+type LikeAYear = Int where 1900 <= it <= 2099
+
+fn with_figures(pattern: Str, amount: Int) -> Text {
+  figure = "{amount}".pad_start(9)
+  pattern.lines()
+    .map(line => {
+      label = line.strip_suffix("#") else return Text(line)
+      "{label.pad_end(22)}{figure}{figure}"
+    })
+    .join("\n")
+}
+
+test "an amount that looks like a year is read as any other amount is" (
+  amount: LikeAYear,
+  first_top: PageTop,
+  second_top: PageTop,
+  item: Item,
+  is_misprinted: Bool,
+) {
+  // With nothing above it, an item can't be told from a heading, so another one comes first.
+  first_item = if first_top is :nothing { "{with_figures("Pay#", 0)}\n" } else { "" }
+  printed = if is_misprinted { 3999 - amount } else { amount }
+  picture = """
+    {first_top.lines}{first_item}{with_figures(item.lines, amount)}
+    ~
+    {second_top.lines}{with_figures("Total#", printed)}
+    """
+
+  made = rebuild(old_module.old_table(pictures.words_in(picture))).new_table
+  expect pictures.drawn(made).lines().has("{item.label}|{amount}|{amount}")
+  expect subtotals.check(made.words, made.rows, made.running_rows)
+      .map(subtotal => (subtotal.printed, subtotal.sum))
+    == List.filled(2, (100 * printed, i128(100 * amount)))
 }

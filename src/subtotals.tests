@@ -58,7 +58,27 @@ test "years over the columns and page numbers aren't added" {
 }
 
 test "nor are years below a line of column headings" {
-  expect verdicts("Account|Budget\nName|2027\nPay|1\nHose|2\nTotal|3") == "ok"
+  heading = each("Name|2026|2027", "|2027|2027", "|2027|2027|Change")
+  expect verdicts("Account|Actual|Budget\n{heading}\nPay|1|1\nHose|2|2\nTotal|3|3") == "ok ok"
+}
+
+test "without commas, a label and one such number are an item below a row of several cells" {
+  items = "Name|2027\nPay|1\nTotal|1"
+  expect verdicts("{each("Account|Budget", "Account|Budget\nPolice")}\n{items}") == "2,028"
+  expect verdicts("{each("Town of Ashby", "Account|Budget\n~")}\n{items}") == "ok"
+  expect verdicts("Account|Budget\n{items}\nFees|1,000") == "ok"
+}
+
+test "without commas, they're a total wherever they're marked, but not by a note" {
+  expect verdicts("Pay|5|5\n~\nTotal|2000|2000") == "5 5"
+  expect verdicts("Pay|5|5\n~\nTotal Tax|2026|2027") == ""
+  expect verdicts("Pay|5,000\n~\nTotal Tax|2027") == ""
+  expect verdicts("Year|2027|in total\nPay|5\nTotal|5") == "ok"
+}
+
+test "a running line doesn't turn the year below it into an amount" {
+  made = table_of("Ashby|7\nFiscal Year|2027\nPay|1\nTotal|1")
+  expect count_satisfied(made.words, made.rows, Set.of([0])) == 1
 }
 
 test "nor are years that head each department, in a budget that prints commas" {
