@@ -4,7 +4,6 @@
 - **The old Python module wasn't supplied.** legacy/gap_table.py is written from SPEC.md's one sentence about it. If the real one turns up, put it there and adapt the glue, src/old_module.py.
 - **What marks a subtotal?** SPEC.md doesn't say. Volunteers can mark words in the input. If they mark none, the printed words "Total" and "Subtotal" are the marks.
 - **Is a subtotal a row or a figure?** Here each amount in a marked row is one subtotal. Counting rows would let one misprint hide that the row's other columns are right.
-- **Is a bare 2000 an amount or a year?** In a budget without commas, a row of just such numbers above its page's first figures is taken for column headings. If it's really an item, its total is reported as wrong. If it's really a total, it goes unchecked with no warning, unless the input marks the figure. The same goes for a bare 2000 anywhere in a budget that prints only some of its thousands with commas. And with no commas at all, `210  Police  2026  2027` is taken for an item.
 - **Is "total" inside a label a mark?** Here it is, so `Share of the total levy` is checked as a subtotal, and it and the total below it are reported as wrong. The input's own marks avoid that. The alternative is to take only a label's first or last word.
 - **May a subtotal merge two columns?** It does where that makes it add up and few figures are moved, since some budgets set their totals out to the right. So in a short table, a column's only figure can move next door, and the report doesn't say so. The alternative is never to merge columns that have headings of their own.
 
@@ -28,7 +27,7 @@
 - The printed marks are Total, Subtotal and Sub-total, in any case, plural or not, and with or without a colon, leader dots or footnote stars after them. A mark only applies to amounts in or after its own cell.
 - A running line's whole number is plain digits, and it's in step if it goes up by as much as the input's `page` does, even where pages are skipped. A currency sign among the signs that are printed apart before a number makes it an amount with a currency sign, so its line isn't a running one.
 - A running line has no say in the columns or the usual spacing, doesn't start a section, and isn't counted in "Cells that line up". If it's between the lines of a wrapped row, it's written after that row.
-- A row with just one filled cell, such as a page number, isn't added. Nor is a row whose amounts are all years from 1900 to 2099, if the budget prints commas in its thousands or the row is above its page's first figures. Neither is checked as a subtotal, unless the input marks one of its figures.
+- A row with just one filled cell, such as a page number, isn't added. Nor is a row whose amounts are all years from 1900 to 2099, if the budget prints commas in its thousands or the row is above its page's first figures. Neither is checked as a subtotal, unless the input marks one of its figures. README.md says when such a row's years are amounts after all. For that rule, a label is text before the row's last amount, and a note that says "total" doesn't mark the row.
 - Only the rows' figures show whether a budget prints commas, and not its titles or notes. If it does, an unmarked row of years may have an account number too, as in `210  Police  2026  2027`. A fiscal year such as 2026-27 is always part of a heading.
 - Each page is slid sideways to match the fullest one, by its figures and column headings. One of its labels has to line up with that page's too, or else its leftmost label has to end up within three letter heights of that page's.
 - A spanning heading goes in the first column that it reaches into. Titles, page numbers and each page's repeated headings stay as rows, since no word may be dropped.

@@ -33,7 +33,7 @@ A UTF-8 CSV file, or `-` for standard input, with a row for each word in any ord
 | `x0`, `x1` | Its left and right edges, in any unit. |
 | `top`, `bottom` | Its top and bottom, measured down the page, as pdfplumber gives them. |
 | `page` | Its page's number. Leave the column out if there's one page. |
-| `subtotal` | Optional. `true` marks the word's row, so that each amount from there to the right is a subtotal. If no word is marked, the words "Total" and "Subtotal" are the marks. A total such as `2000` may be taken for a year, unless the figure itself is marked. |
+| `subtotal` | Optional. `true` marks the word's row, so that each amount from there to the right is a subtotal. If no word is marked, the words "Total" and "Subtotal" are the marks. A marked figure is never taken for a year. |
 
 If there's no `page` column, and another column's name contains "page" in any case, as `Page` and `page_number` do, no table is written. The command names the first such column, says to call it `page`, and exits with 2. The same goes for `subtotal`. A name without that word, such as `sheet`, is still ignored, and the pages are then laid over each other.
 
@@ -60,6 +60,16 @@ Signs that are printed apart within a cell count as they would if they touched t
 The rule has limits:
 - What isn't an amount when it touches isn't one when it's apart, as with `( 400`, `$ $ 400` and `400 $`.
 - A sign that ends up in another cell has no effect. That can happen to a dash that's far from its figure, since it looks like a blank.
+
+## Years and amounts
+A row whose amounts are all bare numbers from 1900 to 2099 is taken for column headings if the budget prints commas in its thousands, or if the row is above its page's first figures.
+
+But in a budget without commas, take a row that has a label, and whose amounts are all one and the same such number. They're amounts if the row is marked, or if an earlier row on its page, running lines aside, has two or more filled cells. So `Moderator  2000` below the column headings is added, `Total  2000` is checked, and `Fiscal Year  2027` at the top is a heading.
+
+The rule has limits, and no warning is given:
+- Above a page's first figures, `Clerk  1950  2000` and `Total  1950  2000` are still taken for headings. So is `Moderator  2000` if no row above it has two cells, and so is the last line of a total whose label wraps there.
+- `Fiscal Year  2027` is added if it's below a row with two cells, and the rows after it are then below the page's first figures. `Total Tax  2027` is checked.
+- With no commas at all, `210  Police  2026  2027` is taken for an item. In a budget that prints only some of its thousands with commas, a row with just a bare 2000 is a heading anywhere.
 
 ## Running headers and footers
 One of a page's top two or bottom two lines is a running header or footer if:
@@ -96,7 +106,7 @@ The rule has limits, and no warning is given:
 - **No word or figure is altered.** It's proved that each record of the input becomes one word with the same text and position, that the table that's written has those words, that a cell's text is its words' text with spaces between, and that the CSV text is those cells, quoted as they need. Parsing the input's CSV, and handing the output's text to the file, are only tested.
 - **The old table is written if more of its subtotals add up, and otherwise the new one is.** That's proved of the whole command. So is that the report's "Kept…" line names that table, and that, `--help` aside, a run only exits with 0 once it has written the table and sent the report to standard error. If that can't take the report, it's lost, and the run still exits with 0.
 - **The table only goes where `--out` says, or to standard output.** That's proved, and so is that the check against overwriting the input comes first. The check itself is only tested, and can't see through a pipe.
-- **Each marked amount is checked, just once, and nothing else is.** That's proved, with two exceptions: running lines, and a row whose amounts are all unmarked years from 1900 to 2099, as in `Total Tax  2027`. NOTES.md says when such a row is passed over, and that's only tested. It's proved that the input's marks replace the printed ones. Which printed words are marks is only tested. A figure that can't be read as an amount, such as `2,O00`, isn't checked or added.
+- **Each marked amount is checked, just once, and nothing else is.** That's proved, with two exceptions: running lines, and a row whose amounts are all unmarked years from 1900 to 2099, as in `Total Tax  2026  2027`. In a budget without commas, it's proved that even such a row is checked if it has a label and its amounts are all the same. Telling those rows and budgets from others is only tested, and so is when the rest are passed over. It's proved that the input's marks replace the printed ones. Which printed words are marks is only tested. A figure that can't be read as an amount, such as `2,O00`, isn't checked or added.
 - **A subtotal only counts as adding up if it equals the sum of the rows that it covers,** to the cent. That's proved. So is that a row's subtotals all cover the same rows, that no row counts toward two totals, and that a total skips no row of figures but those that an earlier total stands for. That the rows are above it is checked on every run. Which rows have figures, where a total starts, and reading text as an amount are only tested, each against a plain model.
 - **Each subtotal in the written table that doesn't add up gets a line in the report,** and no other subtotal does. That's proved. The line's words and numbers are only tested.
 - **Each unread cell in the written table gets one line in the report, in order, and no other cell does.** That's proved, given which cells look like misread figures and which columns have amounts. Those two tests, and the line's words, are only tested. It's proved that a cell that's called unread has no amount to add.

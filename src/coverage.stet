@@ -5,7 +5,7 @@
 // section.
 import ./amounts { cents_in, could_be_year, has_text }
 import ./figures
-import ./tables { Cell, Row }
+import ./tables { Cell, Row, has_thousands_commas }
 import ./words { Word }
 
 // A marked row, the columns in which it has subtotals, and the rows that it covers.
@@ -47,8 +47,11 @@ spec fn has_mark(words: [Word], cell: [Int]) -> Bool {
 }
 
 // The only marked amounts that may be passed over are those of a heading, as in "Total Tax  2027".
-pub spec fn needs_checking(words: [Word], row: Row, column: Int) -> Bool {
-  is_marked_amount(words, row, column) and not could_be_years(words, row)
+// In a budget without commas, that takes two different years, or no label.
+pub spec fn needs_checking(words: [Word], row: Row, column: Int, has_commas: Bool) -> Bool {
+  is_marked_amount(words, row, column)
+    and (not could_be_years(words, row)
+      or (not has_commas and has_label_and_one_number(words, row)))
 }
 
 // True if every amount in a row is a year that isn't itself marked.
@@ -99,7 +102,8 @@ pub fn find(words: [Word], rows: [Row], running_rows: Set<Int>) -> List<Coverage
 
   claim every at, row in rows {
     every column in 0..row.size {
-      if needs_checking(words, row, column) and not running_rows.has(at) {
+      if needs_checking(words, row, column, has_thousands_commas(words, rows))
+          and not running_rows.has(at) {
         any covered in result { covered.row == at }
       }
     }
@@ -186,27 +190,59 @@ pub fn rows_with_figures(words: [Word], rows: [Row], running_rows: Set<Int>) -> 
 
   claim every at, row in rows {
     if not (result[at] or running_rows.has(at)) {
-      every column in 0..row.size { not needs_checking(words, row, column) }
+      every column in 0..row.size {
+        not needs_checking(words, row, column, has_thousands_commas(words, rows))
+      }
     }
   }
 
-  has_commas = tables.has_thousands_commas(words, rows)
-  var found = List<Bool>(), last_page: Int? = none  // the page of the last row that had figures
+  has_commas = has_thousands_commas(words, rows)
+  var found = List<Bool>(), above = RowsAbove {}
   for at, row in rows {
-    page = row.first_where(cell => not cell.is_empty()).map(cell => words[cell[0]].page)
-    is_counted = not running_rows.has(at) and has_figures(words, row, has_commas, page != last_page)
-    if is_counted { last_page = page }
+    is_counted = not running_rows.has(at) and has_figures(words, row, has_commas, above)
+    if not running_rows.has(at) { above.add(words, row, is_counted) }
     found.push(is_counted)
   }
 
   found
 }
 
+// The pages of the last row that had figures, and of the last that had two or more filled cells.
+pub data RowsAbove { page_with_figures: Int? = none, page_with_cells: Int? = none }
+
+pub fn RowsAbove.add(edit self, words: [Word], row: Row, has_figures: Bool) {
+  if has_figures { @page_with_figures = page_of(words, row) }
+  if row.count(cell => not cell.is_empty()) >= 2 { @page_with_cells = page_of(words, row) }
+}
+
+fn page_of(words: [Word], row: Row) -> Int? {
+  row.first_where(cell => not cell.is_empty()).map(cell => words[cell[0]].page)
+}
+
+// Says whether a 2027 in this row would be a year. A budget that prints commas would print the
+// amount as 2,027. In one that doesn't, years only come above the page's first figures, and even
+// there "Moderator  2000" is an item if it's below the column headings.
+pub fn allows_years(words: [Word], row: Row, has_commas: Bool, above: RowsAbove) -> Bool {
+  if has_commas { return true }
+  page = page_of(words, row)
+  if page == above.page_with_figures { return false }
+  is_item_or_total = page == above.page_with_cells or not marked_columns(words, row).is_empty()
+  not (is_item_or_total and has_label_and_one_number(words, row))
+}
+
+// True if a row's amounts are all the same, and there's text before the last of them.
+pub fn has_label_and_one_number(words: [Word], row: Row) -> Bool {
+  last = row.find_last_where(cell => cents_in(words, cell) is not none) else return false
+  number = cents_in(words, row[last])
+  row[..last].any(cell => has_text(words, cell))
+    and row.all(cell => cents_in(words, cell) is none or cents_in(words, cell) == number)
+}
+
 // Headings, page numbers and the years that head columns have none, unless the input marks the
 // figure itself.
-fn has_figures(words: [Word], row: Row, has_commas: Bool, is_above_figures: Bool) -> Bool {
+fn has_figures(words: [Word], row: Row, has_commas: Bool, above: RowsAbove) -> Bool {
   claim every column in 0..row.size {
-    if needs_checking(words, row, column) { result }
+    if needs_checking(words, row, column, has_commas) { result }
   }
 
   if row.any(cell => is_marked_figure(words, cell)) { return true }
@@ -219,8 +255,8 @@ fn has_figures(words: [Word], row: Row, has_commas: Bool, is_above_figures: Bool
     })
   }
 
-  are_years = (has_commas or is_above_figures)
-    and row.all(cell => cents_in(words, cell) is none or could_be_year(words, cell))
+  are_years = row.all(cell => cents_in(words, cell) is none or could_be_year(words, cell))
+    and allows_years(words, row, has_commas, above)
   not (are_years or is_numbered_years(words, row, has_commas))
 }
 
@@ -229,9 +265,7 @@ fn is_numbered_years(words: [Word], row: Row, has_commas: Bool) -> Bool {
   rest = after_account_number(words, row) else return false
   years = rest.filter(cell => not is_wording(words, cell))
   not years.is_empty()
-    and years.all(
-      cell => cell.all(id => words[id].is_heading_year(has_commas, is_above_figures: false))
-    )
+    and years.all(cell => cell.all(id => words[id].is_heading_year(allows_bare: has_commas)))
     and not row.any(cell => cell.any(id => words[id].is_mark))
 }
 

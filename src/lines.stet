@@ -1,9 +1,10 @@
 // The printed lines that the search works on. The old module joins words into lines well enough, so
 // they're taken from its rows. Its cells are ignored.
 import ./amounts
+import ./coverage
 import ./figures
 import ./geometry { Extent, median }
-import ./tables { Table }
+import ./tables { Row, Table }
 import ./words { Word }
 
 // Gaps of up to this many letter heights are ordinary spaces. A fixed-width font's space is 0.6.
@@ -60,17 +61,16 @@ pub fn Document.new(old_table: Table) -> Document {
   height = old_table.letter_height()
   has_commas = tables.has_thousands_commas(words, old_table.rows)
   var lines = List<Line>(), running_lines = List<RunningLine>()
-  var last_page_with_figures: Int? = none
+  var above = coverage.RowsAbove {}
   for at, row in old_table.rows {
     ids = row.flat_map(cell => copy cell)
     page = words[ids.first() else continue].page
     middle = ids.sum(id => words[id].bounds.top + words[id].bounds.bottom) / F64(2 * ids.size)
     tokens = tokenize(words, ids, height)
 
-    is_above_figures = page != last_page_with_figures
-    has_figures = any_figure(tokens, token => {
-      words[token.words[0]].is_heading_year(has_commas, is_above_figures)
-    })
+    cells = cut_at_gaps(tokens)
+    allows_years = coverage.allows_years(words, cells, has_commas, above)
+    has_figures = any_figure(tokens, token => words[token.words[0]].is_heading_year(allows_years))
 
     line = Line { page, middle, tokens, has_figures }
     if old_table.running_rows.has(at) {
@@ -78,11 +78,23 @@ pub fn Document.new(old_table: Table) -> Document {
       continue
     }
 
-    if has_figures { last_page_with_figures = page }
+    above.add(words, cells, has_figures)
     lines.push(line)
   }
 
   Document { words, row_spacing: row_spacing(lines), lines, running_lines, letter_height: height }
+}
+
+// The columns aren't known yet, so these stand in for a line's cells. Unlike the old module's, they
+// end after leader dots.
+fn cut_at_gaps(tokens: [Token]) -> Row {
+  var cells = Row()
+  for token in tokens {
+    if not token.follows_space { cells.push([]) }
+    cells[cells.size - 1].extend(token.words)
+  }
+
+  cells
 }
 
 // Returns the usual distance between rows. Two lines of figures are sure to be two rows, so the

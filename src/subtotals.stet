@@ -43,7 +43,8 @@ pub fn check(words: [Word], rows: [Row], running_rows: Set<Int>) -> List<Subtota
   // Each marked amount is checked, just once, and nothing else is.
   claim every at, row in rows {
     every column in 0..row.size {
-      if coverage.needs_checking(words, row, column) and not running_rows.has(at) {
+      if coverage.needs_checking(words, row, column, tables.has_thousands_commas(words, rows))
+          and not running_rows.has(at) {
         is_checked(result, at, column)
       }
     }

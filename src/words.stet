@@ -22,10 +22,9 @@ pub fn Word.new(text: Str, page: Int, bounds: Bounds, is_mark: Bool = false) -> 
   Word { text, page, bounds, kind: figures.kind_of(text), is_sign: figures.is_sign(text), is_mark }
 }
 
-// A budget that prints commas would print the amount as 2,027. In one that doesn't, 2027 is only
-// taken for a year above the page's first figures.
-pub fn Word.is_heading_year(self, has_commas: Bool, is_above_figures: Bool) -> Bool {
-  ((has_commas or is_above_figures) and figures.is_year(@text)) or figures.is_fiscal_year(@text)
+// 2026-27 is always part of a heading, but a bare 2027 may be an amount.
+pub fn Word.is_heading_year(self, allows_bare: Bool) -> Bool {
+  (allows_bare and figures.is_year(@text)) or figures.is_fiscal_year(@text)
 }
 
 // The range keeps out infinities and NaN, and keeps sums of positions finite.
