@@ -1,11 +1,7 @@
 # Notes
 
 ## Open questions
-- **The old Python module wasn't supplied.** legacy/gap_table.py is written from SPEC.md's one sentence about it. If the real one turns up, put it there and adapt the glue, src/old_module.py.
-- **What marks a subtotal?** SPEC.md doesn't say. Volunteers can mark words in the input. If they mark none, the printed words "Total" and "Subtotal" are the marks.
-- **Is a subtotal a row or a figure?** Here each amount in a marked row is one subtotal. Counting rows would let one misprint hide that the row's other columns are right.
-- **Is "total" inside a label a mark?** Here it is, so `Share of the total levy` is checked as a subtotal, and it and the total below it are reported as wrong. The input's own marks avoid that. The alternative is to take only a label's first or last word.
-- **May a subtotal merge two columns?** It does where that makes it add up and few figures are moved, since some budgets set their totals out to the right. So in a short table, a column's only figure can move next door, and the report doesn't say so. The alternative is never to merge columns that have headings of their own.
+None.
 
 ## Rules that must always hold
 1. Every word lands in exactly one cell, with its text unchanged.
@@ -19,12 +15,15 @@
 9. An unread figure is never guessed at or altered. It's written as printed, and counts for nothing.
 
 ## Other rules
+- The old module is legacy/gap_table.py, a stand-in that's written from SPEC.md's one sentence about it.
+- Each amount in a marked row is one subtotal, so one misprint doesn't hide that the row's other columns are right.
+- A subtotal may merge two columns, even ones with their own headings, where that makes it add up and few figures are moved. The report doesn't say so.
 - If as many subtotals add up in both tables, the new one is kept.
 - Amounts are written the American way, with at most two decimals: 1,200.50, $35, (400), -7, –7 or 7-. One may have a single $, € or £ before it, and footnote stars that touch it. Percentages, dashes and numbers too long for 64 bits of cents are kept, but never added or checked.
 - A subtotal covers the rows above it, back to a heading or an earlier subtotal, and then stands for them in later totals. All of a row's subtotals cover the same rows. Of the possible starts, it takes the one at which most of them add up. Among those, a subtotal that follows an item prefers to leave earlier subtotals alone, and then it takes the nearest miss, and then the fewest rows.
 - A row whose only figure is a bare number before its label, as in `210  Police`, counts as a heading.
 - A subtotal with no rows above it doesn't add up, even if it's 0.
-- The printed marks are Total, Subtotal and Sub-total, in any case, plural or not, and with or without a colon, leader dots or footnote stars after them. A mark only applies to amounts in or after its own cell.
+- The printed marks are Total, Subtotal and Sub-total, in any case, plural or not, and with or without a colon, leader dots or footnote stars after them. A mark may be anywhere in a label, as in `Share of the total levy`, and only applies to amounts in or after its own cell.
 - A running line's whole number is plain digits, and it's in step if it goes up by as much as the input's `page` does, even where pages are skipped. A currency sign among the signs that are printed apart before a number makes it an amount with a currency sign, so its line isn't a running one.
 - A running line has no say in the columns or the usual spacing, doesn't start a section, and isn't counted in "Cells that line up". If it's between the lines of a wrapped row, it's written after that row.
 - A row with just one filled cell, such as a page number, isn't added. Nor is a row whose amounts are all years from 1900 to 2099, if the budget prints commas in its thousands or the row is above its page's first figures. Neither is checked as a subtotal, unless the input marks one of its figures. README.md says when such a row's years are amounts after all. For that rule, a label is text before the row's last amount, and a note that says "total" doesn't mark the row.
