@@ -59,7 +59,7 @@ Signs that are printed apart within a cell count as they would if they touched t
 
 The rule has limits:
 - What isn't an amount when it touches isn't one when it's apart, as with `( 400`, `$ $ 400` and `400 $`.
-- A sign that ends up in another cell has no effect. That can happen to a dash that's far from its figure, since it looks like a blank.
+- A sign that ends up in another cell has no effect. That can happen to a dash that's far from its figure, where it looks like a blank, or that's close to a long label.
 
 ## Years and amounts
 A row whose amounts are all bare numbers from 1900 to 2099 is taken for column headings if the budget prints commas in its thousands, or if the row is above its page's first figures.

@@ -32,17 +32,27 @@ pub fn run_together(words: [Word], cell: [Int]) -> Text {
 
 fn has_signs(words: [Word], cell: [Int]) -> Bool { cell.any(id => words[id].is_sign) }
 
+// A lone $ before digits changes nothing, and it's too common to read the figure again for.
+fn may_change_value(words: [Word], cell: [Int]) -> Bool {
+  match cell {
+    [_] => false
+    [sign, figure] if words[sign].kind is :currency_sign =>
+      words[figure].text.get(0) is not some('0'..='9')
+    else => has_signs(words, cell)
+  }
+}
+
 pub fn cents_in(words: [Word], cell: [Int]) -> Int? {
   // It's only ever what the cell's text says, so nothing is guessed at.
   claim if main_words(words, cell) is [only] {
-    text = if has_signs(words, cell) { run_together(words, cell) } else { words[only].text }
+    text = if may_change_value(words, cell) { run_together(words, cell) } else { words[only].text }
     result == figures.kind_of(text).cents()
   } else {
     result is none
   }
 
   figure = try lone_word(words, cell)
-  if cell.size == 1 or not has_signs(words, cell) { return words[figure].kind.cents() }
+  if not may_change_value(words, cell) { return words[figure].kind.cents() }
   figures.kind_of(run_together(words, cell)).cents()
 }
 

@@ -139,7 +139,7 @@ fn with_signs(figure: Str) -> List<Text> {
 }
 
 test "signs that are printed apart count as they would if they touched" {
-  for apart in with_signs(each("400", "1,400.50", "2000")) {
+  for apart in with_signs(each("400", "1,400.50", "2000", "400-", "$400", "(400)")) {
     touching = apart.replace(" ", "")
 
     // The cell is an item, a total, and the only sign of whether the budget prints commas.
