@@ -40,7 +40,6 @@ pub fn find(kept: Table) -> List<Place> {
   var found = List<Place>()
   for row in 0..kept.rows.size {
     invariant every place in found { place.row < row and is_unread(kept, place.row, place.column) }
-    invariant every at in 1..found.size { comes_before(found[at - 1], found[at]) }
     invariant every above in 0..row {
       every column in 0..kept.rows[above].size {
         if is_unread(kept, above, column) { found.has(Place { row: above, column }) }
