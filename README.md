@@ -109,11 +109,11 @@ The rule has limits, and no warning is given:
 - **Each marked amount is checked, just once, and nothing else is.** That's proved, with two exceptions: running lines, and a row whose amounts are all unmarked years from 1900 to 2099, as in `Total Tax  2026  2027`. In a budget without commas, it's proved that even such a row is checked if it has a label and its amounts are all the same. Telling those rows and budgets from others is only tested, and so is when the rest are passed over. It's proved that the input's marks replace the printed ones. Which printed words are marks is only tested. A figure that can't be read as an amount, such as `2,O00`, isn't checked or added.
 - **A subtotal only counts as adding up if it equals the sum of the rows that it covers,** to the cent. That's proved. So is that a row's subtotals all cover the same rows, that no row counts toward two totals, and that a total skips no row of figures but those that an earlier total stands for. That the rows are above it is checked on every run. Which rows have figures, where a total starts, and reading text as an amount are only tested, each against a plain model.
 - **Each subtotal in the written table that doesn't add up gets a line in the report,** and no other subtotal does. That's proved. The line's words and numbers are only tested.
-- **Each unread cell in the written table gets one line in the report, in order, and no other cell does.** That's proved, given which cells look like misread figures and which columns have amounts. Those two tests, and the line's words, are only tested. It's proved that a cell that's called unread has no amount to add.
+- **Each unread cell in the written table gets one line in the report, in order, and no other cell does.** That's proved, given which cells look like misread figures and which columns have amounts. Telling those apart, and the line's words, are only tested. It's proved that a cell that's called unread has no amount to add.
 - **The running headers and footers are just the lines that the rule above names, and both tables leave out the same words.** That's proved, given the lines that the old module finds and which words are amounts. So is that nothing in their rows is added, or checked as a subtotal. That they share no row with other words is checked on every run. That the other rows are read as they would be without them is only tested.
 
-The search, with its rules for headings, and the report's table of counts are only tested. The tests use made-up budgets of up to 500 pages, which take about two seconds. They have account codes, percentages, cents, notes, leader dots, `$` printed apart, nested totals, even spacing and footers: alone, in pairs and all together.
+The search with its rules for headings, the reading of signs that are printed apart, the refusal of a misnamed column and the report's table of counts are only tested. The tests use made-up budgets of up to 500 pages, which take about two seconds. They have account codes, percentages, cents, notes, leader dots, `$` printed apart, nested totals, even spacing and footers: alone, in pairs and all together.
 
-The search is a heuristic, so it can be wrong where no subtotal shows it. Outside the tests, one made-up budget in 12,000 had a long heading joined to the row below. A page with blank columns and no column headings may be misplaced, if its margin differs by just a column's width. It hasn't been tried on a real town's budget.
+The search is a heuristic, so it can be wrong where no subtotal shows it. Outside the tests, 3 of 2,400 more made-up budgets differed from their true tables, each where a minus that was printed apart went to a long label. A page with blank columns and no column headings may be misplaced, if its margin differs by just a column's width. It hasn't been tried on a real town's budget.
 
 Two kinds of input are slow. One total that covers 500 pages and doesn't add up takes about 15 seconds. A single line with hundreds of numbers takes 10 seconds or more, and that grows quickly.
