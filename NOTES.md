@@ -1,18 +1,25 @@
 # Notes
 
 ## Open questions
-None.
+1. Should totals with no label count when the two tables are compared? SPEC.md says "marked subtotals", and the ticket says that they're "like any other total, in both tables". They count now, so rule 4 includes them.
+2. Should a figure that's alone in its row be a total if it adds up, as in a budget with one column of amounts? It isn't one now, nor an item, since such a row has never been added and can't be told from a page number.
+3. Should a total whose figures are all unread cover the items above it? It has no subtotal, so it covers nothing now. Its items go to the next total that covers them, or have `no total`.
+4. Should a row of dashes, such as `Unused  -  -`, be able to name the list's columns? By the ticket's rule it does, if it's above the first item and has as many filled cells as the column headings.
 
 ## Rules that must always hold
 1. Every word lands in exactly one cell, with its text unchanged.
 2. No figure is altered to make a total work. A subtotal that doesn't add up is written as printed, and reported.
 3. A subtotal is said to add up only if it equals, to the cent, the figures above it that it covers.
-4. If the new table satisfies fewer of the marked subtotals, the old table is kept.
+4. If the new table satisfies fewer of the marked subtotals, the old table is kept. A total with no label counts as marked.
 5. The table that's written is the one that the comparison names.
 6. A running page number never changes whether a subtotal adds up. README.md says which lines are running headers and footers.
 7. A heading at the usual spacing, set no further right than the total above it, isn't joined to that total unless the wording runs on.
 8. Each unread cell gets one line in the report, and no other cell does. README.md says which cells are unread.
 9. An unread figure is never guessed at or altered. It's written as printed, and counts for nothing.
+10. If a total and every total under it add up in a column, the listed amounts under it sum to it there, to the cent.
+11. Each item is listed exactly once, and no total is.
+12. Each listed amount has the value that's printed.
+13. The table and the report are the same with or without `--items`.
 
 ## Other rules
 - The old module is legacy/gap_table.py, a stand-in that's written from SPEC.md's one sentence about it.
@@ -22,6 +29,7 @@ None.
 - Amounts are written the American way, with at most two decimals: 1,200.50, $35, (400), -7, –7 or 7-. One may have a single $, € or £ before it, and footnote stars that touch it. Percentages, dashes and numbers too long for 64 bits of cents are kept, but never added or checked.
 - A subtotal covers the rows above it, back to a heading or an earlier subtotal, and then stands for them in later totals. All of a row's subtotals cover the same rows. Of the possible starts, it takes the one at which most of them add up. Among those, a subtotal that follows an item prefers to leave earlier subtotals alone, and then it takes the nearest miss, and then the fewest rows.
 - A row whose only figure is a bare number before its label, as in `210  Police`, counts as a heading.
+- For the rule on totals with no label, "the input marks no word" means that its `subtotal` column marks none, whatever words are printed. A misread figure after the row's first filled cell isn't text. An account number is one of the row's amounts.
 - A subtotal with no rows above it doesn't add up, even if it's 0.
 - The printed marks are Total, Subtotal and Sub-total, in any case, plural or not, and with or without a colon, leader dots or footnote stars after them. A mark may be anywhere in a label, as in `Share of the total levy`, and only applies to amounts in or after its own cell.
 - A running line's whole number is plain digits, and it's in step if it goes up by as much as the input's `page` does, even where pages are skipped. A currency sign among the signs that are printed apart before a number makes it an amount with a currency sign, so its line isn't a running one.
@@ -41,4 +49,10 @@ None.
 - For the rule on unread cells, any cell that reads as an amount shows that its column has amounts, even a year or a page number. The report quotes the whole cell, with its signs and leader dots.
 - In the report, a label's or a cell's line breaks and other control characters are shown as �. The table keeps them.
 - If both `page` and `subtotal` are misnamed, the refusal names the column for `page`.
-- `--out` may not name the input, even where standard input is redirected from it.
+- `--out` and `--items` may not name the input, even where standard input is redirected from it. Nor may they lead to the same place through standard output.
+- The list is written last, so the table and the report are still written if saving it fails.
+- A marked row with no subtotal is still a total if it has an unread cell in or after its mark, or if it has no amount but an account number and its figures are blanks, as in `50  Total  -  -`.
+- Any other row with an account number and only dashes is an item. So is a row with an account number and a misread figure, which isn't a numbered heading.
+- A total's name comes from the text in its mark's column, or the row's first text if the input marks a figure. A numbered heading's name is its first text, without its number. `Grand Totals` and `Grand Total:` stay whole too.
+- A bare year before a label, as in `2010  Police`, makes a numbered heading if it's in the table's first column, even where it isn't added.
+- In the list, leader dots that touch a word of text are left out if there are two or more, or they're an ellipsis. So `Misc.` keeps its dot. An unread figure keeps any dots that touch it.
