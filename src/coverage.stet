@@ -1,4 +1,4 @@
-// Works out which rows each marked subtotal covers.
+// Works out which rows each subtotal covers.
 //
 // A budget doesn't say. So a subtotal takes all the open rows back to the start of some section,
 // and then stands for them in later totals. It can't skip a row, or start partway through a
@@ -6,9 +6,10 @@
 import ./amounts { cents_in, could_be_year, has_text }
 import ./figures
 import ./tables { Cell, Row, has_thousands_commas }
+import ./unread
 import ./words { Word }
 
-// A marked row, the columns in which it has subtotals, and the rows that it covers.
+// A total's row, the columns in which it has subtotals, and the rows that it covers.
 pub data Coverage { row: Int, columns: List<Int>, parts: List<Int> }
   where is_rising_below(parts, row)
 
@@ -65,6 +66,22 @@ spec fn could_be_years(words: [Word], row: Row) -> Bool {
   }
 }
 
+// True of a row that's a total if it adds up. An input that has its own marks has no such rows.
+pub spec fn may_be_unlabeled_total(words: [Word], row: Row) -> Bool {
+  words.all(word => not word.is_marked_by_input) and first_text(words, row) is none
+}
+
+// True of a row with no label whose amounts each equal the sum of the rows that it covers.
+pub spec fn is_unlabeled_total(words: [Word], rows: [Row], covered: Coverage) -> Bool {
+  may_be_unlabeled_total(words, rows[covered.row])
+    and covered.columns == columns_with_amounts(words, rows[covered.row])
+    and covered.parts.size > 0
+    and every column in covered.columns {
+      amount_at(words, rows, covered.row, column)
+        == covered.parts.sum(part => amount_at(words, rows, part, column) else 0)
+    }
+}
+
 spec fn are_apart(first: Coverage, second: Coverage) -> Bool {
   if first.row == second.row {
     first.parts == second.parts
@@ -95,9 +112,11 @@ pub fn find(words: [Word], rows: [Row], running_rows: Set<Int>) -> List<Coverage
     not running_rows.has(covered.row) and covered.parts.all(part => not running_rows.has(part))
   }
 
-  // Each marked amount is found, and found once.
+  // Each marked amount is found, and found once. Any other total has no label, and adds up.
   claim every covered in result {
-    0 <= covered.row < rows.size and are_marked_columns(words, rows[covered.row], covered.columns)
+    0 <= covered.row < rows.size
+      and (are_marked_columns(words, rows[covered.row], covered.columns)
+        or is_unlabeled_total(words, rows, covered))
   }
 
   claim every at, row in rows {
@@ -123,6 +142,7 @@ pub fn find(words: [Word], rows: [Row], running_rows: Set<Int>) -> List<Coverage
   var found = List<Coverage>(), open = List<OpenRow>(), starts_section = true
   width = tables.column_count(rows)
   counted = rows_with_figures(words, rows, running_rows)
+  has_own_marks = words.any(word => word.is_marked_by_input)
   for row, is_counted in counted {
     // No running row has been taken. Without this step and the next, the proof needs a long search.
     invariant open.all(each => not running_rows.has(each.row)) and every covered in found {
@@ -166,7 +186,12 @@ pub fn find(words: [Word], rows: [Row], running_rows: Set<Int>) -> List<Coverage
     }
 
     cents = List.filled_by(width, column => amount_at(words, rows, row, column) else 0)
-    columns = marked_columns(words, rows[row])
+    var columns = marked_columns(words, rows[row])
+    if columns.is_empty() and not has_own_marks and first_text(words, rows[row]) is none {
+      unlabeled = columns_with_amounts(words, rows[row])
+      if would_add_up(open, cents, unlabeled) { columns = unlabeled }
+    }
+
     is_subtotal = not columns.is_empty()
     starts_section = starts_section or is_subtotal or is_numbered_heading(words, rows[row])
     if is_subtotal {
@@ -299,6 +324,26 @@ fn marked_columns(words: [Word], row: Row) -> List<Int> {
   }
 
   columns
+}
+
+fn columns_with_amounts(words: [Word], row: Row) -> List<Int> {
+  List
+    .filled_by(row.size, column => column)
+    .filter(column => cents_in(words, row[column]) is not none)
+}
+
+// Returns the column of a row's first text. A misread figure isn't text, though it may have a
+// letter, unless it's first in its row, as 401k may be.
+pub fn first_text(words: [Word], row: Row) -> Int? {
+  first = try row.find_where(cell => not cell.is_empty())
+  if has_text(words, row[first]) { return first }
+  row.find_where(cell => has_text(words, cell) and not unread.is_misread(words, cell))
+}
+
+fn would_add_up(open: [OpenRow], printed: [Int], columns: [Int]) -> Bool {
+  parts = open[first_covered(open, printed, columns)..]
+  not parts.is_empty()
+    and columns.all(column => parts.sum(part => i128(part.amounts[column])) == printed[column])
 }
 
 // Returns where in `open` the subtotal starts: at the section that makes the most columns add up.

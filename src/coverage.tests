@@ -24,11 +24,16 @@ type Entry =
   | dashes
   | item(Amounts)
   | total(Amounts)
+  | unlabeled(Amounts)
 
 const amount_columns = 3
 
 fn Entry.amount(self, column: Int) -> Int? {
-  if self is :item(amounts) | :total(amounts) { amounts[column] } else { none }
+  if self is :item(amounts) | :total(amounts) | :unlabeled(amounts) {
+    amounts[column]
+  } else {
+    none
+  }
 }
 
 fn Entry.drawing(self) -> Text {
@@ -45,6 +50,7 @@ fn Entry.drawing(self) -> Text {
     :dashes => "51|Unused|-|-"
     :item(_) => "52|Pay|{amounts.join("|")}"
     :total(_) => "50|Total|{amounts.join("|")}"
+    :unlabeled(_) => "||{amounts.join("|")}|4.5%"
   }
 }
 
@@ -73,10 +79,10 @@ fn subtotals_over(entries: [Entry], row: Int, parts: [Int]) -> List<subtotals.Su
   })
 }
 
-fn modeled(entries: [Entry]) -> List<subtotals.Subtotal> {
-  var expected = List<subtotals.Subtotal>()
-  for row, entry in entries {
-    if entry is not :total(_) { continue }
+fn modeled(drawn: [Entry]) -> List<subtotals.Subtotal> {
+  var expected = List<subtotals.Subtotal>(), entries = copy drawn
+  for row, entry in drawn {
+    if entry is not :total(_) | :unlabeled(_) { continue }
     open = rows_up_to(row).filter(above => {
       entries[above] is :numbered_heading | :dashes | :item(_) | :total(_)
         and not expected.any(earlier => earlier.parts.has(above))
@@ -93,7 +99,13 @@ fn modeled(entries: [Entry]) -> List<subtotals.Subtotal> {
       (wrong.size, is_past_section, distance, parts.size)
     })
 
-    expected += subtotals_over(entries, row, best else [])
+    found = subtotals_over(entries, row, best else [])
+    if entry is :unlabeled(amounts) {
+      is_total = found.all(each => each.adds_up())
+      entries[row] = if is_total { :total(amounts) } else { :item(amounts) }
+    }
+
+    if entries[row] is :total(_) { expected += found }
   }
 
   expected
@@ -111,7 +123,7 @@ fn draw_years(edit rng: random.Rng) -> Entry {
 }
 
 fn draw_entry(edit rng: random.Rng) -> Entry {
-  match rng.below(14) {
+  match rng.below(18) {
     0 => :heading
     1 => :numbered_heading
     2 => draw_years(edit rng)
@@ -119,6 +131,7 @@ fn draw_entry(edit rng: random.Rng) -> Entry {
     4 => :running_line
     5 => :dashes
     6..=10 => :item(draw_amounts(edit rng))
+    11..=14 => :unlabeled(draw_amounts(edit rng))
     else => :total(draw_amounts(edit rng))
   }
 }
@@ -165,7 +178,8 @@ fn add_section(
     }
   }
 
-  entries.push(:total([parts.sum(part => entries[part].amount(0) else 0), none, none]))
+  sums: Amounts = [parts.sum(part => entries[part].amount(0) else 0), none, none]
+  entries.push(if rng.chance(0.3) { :unlabeled(sums) } else { :total(sums) })
   truth.push(parts)
   entries.size - 1
 }

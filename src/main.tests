@@ -540,3 +540,54 @@ test "a total of 2000 at the top of a page is checked, but a year there isn't ad
       == `Row 4 (page 2, "Total"), column 2: printed 2,000, but rows 2 to 3 add up to 1,900.`
   })
 }
+
+test "a total with no label isn't added twice" with scenarios {
+  with_tool(() => {
+    input = input_for("""
+      Item                        FY26        FY27
+      Police
+        Salaries               420,000     436,000
+        Expenses                54,000      55,000
+                               474,000     491,000
+      Fire
+        Salaries               215,000     221,000
+        Expenses                32,000      33,000
+                               247,000     254,000
+      Total Public Safety      721,000     745,000
+      """)
+    result = run_command("-", input: input)
+    expect result.exit_code == 0
+    expect result.stdout == """
+      Item,FY26,FY27
+      Police,,
+      Salaries,"420,000","436,000"
+      Expenses,"54,000","55,000"
+      ,"474,000","491,000"
+      Fire,,
+      Salaries,"215,000","221,000"
+      Expenses,"32,000","33,000"
+      ,"247,000","254,000"
+      Total Public Safety,"721,000","745,000"
+
+      """
+    expect result.stderr.contains("Subtotals that add up          1          6")
+  })
+}
+
+test "it's found in both tables, unless the input marks a word" with scenarios {
+  with_tool(() => {
+    (mark, count) = each(("", 2), ("false", 2), ("true", 0))
+    input = """
+      x0,top,x1,bottom,text,subtotal
+      0,0,24,10,Fire,{mark}
+      0,14,18,24,4.5%,
+      60,14,72,24,10,
+      120,14,132,24,20,
+      0,28,18,38,4.5%,
+      60,28,72,38,10,
+      120,28,132,38,20,
+      """
+    expect run_command("-", input: input).stderr
+      .contains("Subtotals that add up          {count}          {count}")
+  })
+}

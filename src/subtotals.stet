@@ -1,10 +1,10 @@
-// Checks the marked subtotals of a table against the figures above them. The old table and the new
+// Checks the subtotals of a table against the figures above them. The old table and the new
 // one are both judged here, by their cells and by which rows are running lines.
 import ./coverage { Coverage, amount_at }
 import ./tables { Row }
 import ./words { Word }
 
-// One amount in a marked row.
+// One amount in a total's row.
 pub data Subtotal {
   row: Int,
   column: Int,
@@ -31,7 +31,7 @@ spec fn comes_before(first: Subtotal, second: Subtotal) -> Bool {
   first.row < second.row or (first.row == second.row and first.column < second.column)
 }
 
-// Returns every marked subtotal, from the top down.
+// Returns every subtotal, from the top down.
 pub fn check(words: [Word], rows: [Row], running_rows: Set<Int>) -> List<Subtotal> {
   claim every subtotal in result { is_as_printed(words, rows, subtotal) }
 
@@ -40,7 +40,7 @@ pub fn check(words: [Word], rows: [Row], running_rows: Set<Int>) -> List<Subtota
     not running_rows.has(subtotal.row) and subtotal.parts.all(part => not running_rows.has(part))
   }
 
-  // Each marked amount is checked, just once, and nothing else is.
+  // Each marked amount is checked, just once. Anything else has no label, and adds up.
   claim every at, row in rows {
     every column in 0..row.size {
       if coverage.needs_checking(words, row, column, tables.has_thousands_commas(words, rows))
@@ -53,6 +53,7 @@ pub fn check(words: [Word], rows: [Row], running_rows: Set<Int>) -> List<Subtota
   claim every at in 1..result.size { comes_before(result[at - 1], result[at]) }
   claim every subtotal in result {
     coverage.is_marked_amount(words, rows[subtotal.row], subtotal.column)
+      or (coverage.may_be_unlabeled_total(words, rows[subtotal.row]) and subtotal.adds_up())
   }
 
   // A row's subtotals all cover the same rows, and no row counts toward two totals.

@@ -154,3 +154,20 @@ test "a dash alone is a blank" {
   dash = each("-", "–", "$ -", "$ –", "( - )")
   expect verdicts("Pay|1|1\nGas|{dash}|1\nTotal|1|{dash}") == "ok"
 }
+
+test "a row with no text is a total if each of its amounts adds up, and otherwise an item" {
+  items = "Pay|1|10\nGas|2|20"
+  expect verdicts("{items}\n|3|30\nTotal|3|30") == "ok ok ok ok"
+  expect verdicts("{items}\n|3|31\nTotal|6|61") == "ok ok"
+  expect verdicts("{items}\n|2|20\nTotal|5|50") == "ok ok"
+  expect verdicts("{items}\n{each("Oil|3|30", "401k|3|30", "|3|30|New", "51|3|30")}") == ""
+  expect verdicts("|0|0") == ""
+}
+
+test "its other figures have no say, even one that's misread" {
+  expect verdicts("Pay|1|10\nGas|2|20\n|$ 3|{each("-", "4.5%", "3O", "3.000")}") == "ok"
+}
+
+test "a figure that's alone in its row isn't a total" {
+  expect verdicts("Pay|1\nGas|2\n|3\nTotal|3") == "ok"
+}

@@ -76,7 +76,7 @@ fn find_in_row(kept: Table, row: Int, has_amount: [Bool]) -> List<Place> {
 }
 
 // True of 2,O00, but not of FY27, 2027 Budget or 4.5%.
-fn is_misread(words: [Word], cell: [Int]) -> Bool {
+pub fn is_misread(words: [Word], cell: [Int]) -> Bool {
   // A cell that's added is never said to be unread.
   claim if result { cents_in(words, cell) is none }
 

@@ -12,6 +12,7 @@ pub type Word {
   pub readonly kind: Kind,
   pub readonly is_sign: Bool,  // whether it's only signs, such as -$
   pub readonly is_mark: Bool,  // whether it marks its row as one of subtotals
+  pub readonly is_marked_by_input: Bool = false,
 }
   // A word counts for what its text says, and nothing else.
   claim @kind == figures.kind_of(@text) and @is_sign == figures.is_sign(@text)
@@ -90,7 +91,7 @@ pub fn read(input: Str) -> List<Word> {
   rows.map(row => {
     bounds = Bounds { left: row.x0, top: row.top, right: row.x1, bottom: row.bottom }
     is_mark = if has_own_marks { row.subtotal == true } else { is_printed_mark(row.text) }
-    Word(row.text, row.page, bounds, is_mark)
+    Word { ..Word(row.text, row.page, bounds, is_mark), is_marked_by_input: row.subtotal == true }
   })
 }
 
@@ -106,4 +107,5 @@ spec fn is_word_of(word: Word, row: InputRow, all_rows: [InputRow]) -> Bool {
       bottom: row.bottom,
     })
     and word.is_mark == is_marked
+    and word.is_marked_by_input == (row.subtotal == true)
 }
