@@ -106,6 +106,28 @@ spec fn skips_nothing(covered: Coverage, found: [Coverage], counted: [Bool]) -> 
 // blank.
 type OpenRow { row: Int, amounts: List<Int>, is_subtotal: Bool, starts_section: Bool }
 
+// The sum of the open rows in each column, and every value that it has had as a section started.
+// Without it, each row with no label would have to search all the rows above it.
+type OpenSums { by_column: List<i128>, at_starts: Set<(Int, i128)> = Set() }
+
+fn OpenSums.add(edit self, opened: OpenRow) {
+  for column, amount in opened.amounts {
+    if opened.starts_section { _ = @at_starts.add((column, @by_column[column])) }
+    @by_column[column] += amount
+  }
+}
+
+fn OpenSums.remove(edit self, covered: [OpenRow]) {
+  for part in covered {
+    for column, amount in part.amounts { @by_column[column] -= amount }
+  }
+}
+
+// False if there's a column in which no section's start would make the row add up.
+fn OpenSums.may_add_up(self, printed: [Int], columns: [Int]) -> Bool {
+  columns.all(column => @at_starts.has((column, @by_column[column] - printed[column])))
+}
+
 // A running row is passed over, so it doesn't even start a section.
 pub fn find(words: [Word], rows: [Row], running_rows: Set<Int>) -> List<Coverage> {
   claim every covered in result {
@@ -143,6 +165,7 @@ pub fn find(words: [Word], rows: [Row], running_rows: Set<Int>) -> List<Coverage
   width = tables.column_count(rows)
   counted = rows_with_figures(words, rows, running_rows)
   has_own_marks = words.any(word => word.is_marked_by_input)
+  var sums = OpenSums { by_column: List.filled(width, i128(0)) }
   for row, is_counted in counted {
     // No running row has been taken. Without this step and the next, the proof needs a long search.
     invariant open.all(each => not running_rows.has(each.row)) and every covered in found {
@@ -189,17 +212,22 @@ pub fn find(words: [Word], rows: [Row], running_rows: Set<Int>) -> List<Coverage
     var columns = marked_columns(words, rows[row])
     if columns.is_empty() and not has_own_marks and first_text(words, rows[row]) is none {
       unlabeled = columns_with_amounts(words, rows[row])
-      if would_add_up(open, cents, unlabeled) { columns = unlabeled }
+      if sums.may_add_up(cents, unlabeled) and would_add_up(open, cents, unlabeled) {
+        columns = unlabeled
+      }
     }
 
     is_subtotal = not columns.is_empty()
     starts_section = starts_section or is_subtotal or is_numbered_heading(words, rows[row])
     if is_subtotal {
       covered = open.split_off(first_covered(open, cents, columns))
+      sums.remove(covered)
       found.push(Coverage { row, columns, parts: covered.map(each => each.row) })
     }
 
-    open.push(OpenRow { row, amounts: cents, is_subtotal, starts_section })
+    opened = OpenRow { row, amounts: cents, is_subtotal, starts_section }
+    sums.add(opened)
+    open.push(opened)
     starts_section = is_subtotal
   }
 
@@ -341,6 +369,7 @@ pub fn first_text(words: [Word], row: Row) -> Int? {
 }
 
 fn would_add_up(open: [OpenRow], printed: [Int], columns: [Int]) -> Bool {
+  if columns.is_empty() { return false }
   parts = open[first_covered(open, printed, columns)..]
   not parts.is_empty()
     and columns.all(column => parts.sum(part => i128(part.amounts[column])) == printed[column])

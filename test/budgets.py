@@ -35,8 +35,8 @@ def expect_report(budget, report, case):
     assert "can't read" not in report, f"{case}: {report}"
 
 
-def check(seed, departments, misprints, style=Style(), units_per_point=1):
-    budget = Budget(seed, departments, misprints, style)
+def check(seed, departments, misprints, style=Style(), units_per_point=1, unlabeled=False):
+    budget = Budget(seed, departments, misprints, style, unlabeled)
     budget.rescale(units_per_point)
     budget.random.shuffle(budget.words)
     budget.save("words.csv")
@@ -60,6 +60,12 @@ for number, pair in enumerate(itertools.combinations_with_replacement(habits, 2)
     for seed in range(100 + 2 * number, 102 + 2 * number):
         check(seed, departments=2 + seed % 11, misprints=seed % 2, style=Style(**dict.fromkeys(pair, True)))
 check(200, departments=500, misprints=20, style=Style(**dict.fromkeys(habits, True)))
+
+# Totals with no label, in each habit alone, and then in all of them.
+for seed, habit in enumerate(habits * 2, 300):
+    check(seed, departments=2 + seed % 11, misprints=seed % 2, style=Style(**{habit: True}), unlabeled=True)
+check(320, departments=2500, misprints=100, unlabeled=True)
+check(321, departments=100, misprints=5, style=Style(**dict.fromkeys(habits, True)), unlabeled=True)
 
 # Positions may be in any unit: here a page's height, inches, and a scanner's dots.
 for seed, units_per_point in enumerate([1 / 792, 1 / 72, 600 / 72], 201):

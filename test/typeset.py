@@ -57,11 +57,11 @@ class Budget:
     """`words` is the program's input, and `rows` is the table that it should find.
 
     `subtotals` counts the amounts in the rows of totals. `misprints` has the row, the column, the printed amount and
-    the true one for each that's wrong.
+    the true one for each that's wrong. With `unlabeled`, a department's totals only have labels if they're misprinted.
     """
 
-    def __init__(self, seed, departments, misprints=0, style=Style()):
-        self.random, self.style = random.Random(seed), style
+    def __init__(self, seed, departments, misprints=0, style=Style(), unlabeled=False):
+        self.random, self.style, self.unlabeled = random.Random(seed), style, unlabeled
         self.words, self.rows, self.page, self.subtotals, self.misprints = [], [], 0, 0, []
         self.column_width = 66 + 16 * style.cents + 12 * style.signs_apart
         self.code_prefix = self.random.choice(["", "01-210-"]) if style.account_codes else ""
@@ -167,7 +167,7 @@ class Budget:
     def total(self, label, amounts, has_misprint=False, indent=0):
         """Returns the amounts as printed, since later totals carry a misprint forward."""
         printed = [*amounts[:3], amounts[3] + 100 * has_misprint]
-        self.row(label, self.figures(printed, has_signs=True), indent, has_leader=self.style.leader_dots)
+        self.row(label, self.figures(printed, has_signs=True), indent, has_leader=self.style.leader_dots and label != "")
         self.subtotals += 4
         if has_misprint:
             self.misprints.append((len(self.rows), 5 + self.style.account_codes, printed[3], amounts[3]))
@@ -179,13 +179,13 @@ class Budget:
 
     def group(self, name):
         self.row(name, [], indent=5)
-        return self.total(f"Subtotal {name}", self.items(), indent=5)
+        return self.total("" if self.unlabeled else f"Subtotal {name}", self.items(), indent=5)
 
     def department(self, has_misprint):
         name = self.random.choice(DEPARTMENTS)
         self.row(name, [], indent=0, code=self.code())
         amounts = added([self.group("Personnel"), self.group("Expenses")]) if self.style.nested_totals else self.items()
-        return self.total(f"Total {name}", amounts, has_misprint)
+        return self.total("" if self.unlabeled and not has_misprint else f"Total {name}", amounts, has_misprint)
 
     def rescale(self, factor):
         for word in self.words:
