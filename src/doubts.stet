@@ -22,7 +22,7 @@ type Change =
 type Proposal { mark: Int, change: Change, price: Int }
 
 // How many of a row's subtotals add up, and how many there are.
-type Tally { satisfied: Int = 0, found: Int = 0 }
+type Tally { satisfied: Int = 0, found: Int = 0, is_unlabeled_total: Bool = false }
 
 pub fn settle(document: Document, first_guess: Layout) -> Layout {
   var best = first_guess, changes = List<Change>(), tallies = tally_by_line(document, best)
@@ -61,8 +61,11 @@ fn tally_by_line(document: Document, judged: Layout) -> List<Tally> {
   rows = judged.rows(document)
   var by_row = List.filled(rows.size, Tally {})
   for subtotal in subtotals.check(document.words, rows, running_rows: Set()) {
-    by_row[subtotal.row].found += 1
-    if subtotal.adds_up() { by_row[subtotal.row].satisfied += 1 }
+    edit tally = by_row[subtotal.row]
+    tally.found += 1
+    if subtotal.adds_up() { tally.satisfied += 1 }
+    tally.is_unlabeled_total =
+      rows[subtotal.row].all(cell => cell.all(id => not document.words[id].is_mark))
   }
 
   judged.row_numbers().map(row => by_row[row])
@@ -72,11 +75,17 @@ fn tally_by_line(document: Document, judged: Layout) -> List<Tally> {
 fn plan_trials(document: Document, current: Layout, tallies: [Tally]) -> List<List<Proposal>> {
   var trials = List<List<Proposal>>(), start = 0
   for mark, line in document.lines {
+    if tallies[mark].is_unlabeled_total { start = mark + 1 }
     if not line.tokens.any(token => token.has_mark(document.words)) { continue }
 
     // A mark that has no subtotal may only be a word in a note, so it doesn't end the section.
     tally = tallies[mark]
-    var proposals = if tally.satisfied == 0 { wrappings(document, current, mark) } else { [] }
+    var proposals = if tally.satisfied == 0 {
+      wrappings(document, current, tallies, mark)
+    } else {
+      []
+    }
+
     if tally.satisfied < tally.found {
       proposals += rereadings(document, current, start, mark) + unwrappings(current, start, mark)
     }
@@ -106,7 +115,7 @@ fn rereadings(document: Document, current: Layout, start: Int, mark: Int) -> Lis
 }
 
 // A mark that has no figures on its own line may belong with the next ones below it, or above it.
-fn wrappings(document: Document, current: Layout, mark: Int) -> List<Proposal> {
+fn wrappings(document: Document, current: Layout, tallies: [Tally], mark: Int) -> List<Proposal> {
   clues = current.clues
   var proposals = List<Proposal>()
   if clues[mark].role is not :label { return proposals }
@@ -116,7 +125,8 @@ fn wrappings(document: Document, current: Layout, mark: Int) -> List<Proposal> {
     links.push((mark + 1, mark + offset))
   }
 
-  if clues[..mark].find_last_where(clue => clue.role is not :label) is some(above) {
+  if clues[..mark].find_last_where(clue => clue.role is not :label) is some(above)
+      and not tallies[above].is_unlabeled_total {
     links.push((above + 1, mark))
   }
 

@@ -107,3 +107,43 @@ test "a total's label may still start on a full line above its mark" {
     "Pay                 1\nGas                 2\nPublic Works Fund   3\nTotal Expenses"
   ) == "Pay|1\nGas|2\nPublic Works Fund Total Expenses|3"
 }
+
+test "a heading isn't joined to a total with no label, even as another line is settled" {
+  heading = each("Fire", "Total Compensation")
+  expect rebuilt("""
+    Pay                         1   1
+    Gas                         2   2
+                                3   3
+    {heading}
+
+    Hose                        4   4
+    Total                       4   4
+    Pay                       100   1
+    Police and ambulance crew  12   1
+    Ambulance and fire station 12   1
+    Total                     112   3
+    """)
+    == """
+      Pay|1|1
+      Gas|2|2
+      |3|3
+      {heading}||
+      Hose|4|4
+      Total|4|4
+      Pay|100|1
+      Police and ambulance crew|12|1
+      Ambulance and fire station 12||1
+      Total|112|3
+      """
+}
+
+test "a total with no label ends its section, so a later total doesn't reread the lines above it" {
+  expect rebuilt("""
+    Pay           100   1   5
+    Police station 12   1   5
+                  112   -
+    Total         212   2  10
+    """)
+      .lines()[1]
+    == "Police station|12|1|5"
+}
