@@ -327,18 +327,22 @@ fn is_marked_figure(words: [Word], cell: [Int]) -> Bool {
 }
 
 // True of "210  Police". It's still added, in case the number is a figure before its label.
-fn is_numbered_heading(words: [Word], row: Row) -> Bool {
+pub fn is_numbered_heading(words: [Word], row: Row) -> Bool {
   after_account_number(words, row) is some(rest) and rest.all(cell => is_wording(words, cell))
 }
 
 // Returns the other cells of a row that starts with a bare number.
-fn after_account_number(words: [Word], row: Row) -> [Cell]? {
+pub fn after_account_number(words: [Word], row: Row) -> [Cell]? {
   first = try row.find_where(cell => not cell.is_empty())
   [number] = row[first] else return none
   if figures.is_bare_number(words[number].text) { row[first + 1..] } else { none }
 }
 
-fn is_wording(words: [Word], cell: [Int]) -> Bool { cell.is_empty() or has_text(words, cell) }
+pub fn is_wording(words: [Word], cell: [Int]) -> Bool { cell.is_empty() or has_text(words, cell) }
+
+pub fn mark_column(words: [Word], row: Row) -> Int? {
+  row.find_where(cell => cell.any(id => words[id].is_mark))
+}
 
 // Returns the columns that hold an amount, from the row's mark on. That leaves out an account
 // number before the label, and a row that only says "total" in a note after its figures.
@@ -346,7 +350,7 @@ fn marked_columns(words: [Word], row: Row) -> List<Int> {
   claim are_marked_columns(words, row, result)
 
   var columns = List<Int>()
-  first = row.find_where(cell => cell.any(id => words[id].is_mark)) else return columns
+  first = mark_column(words, row) else return columns
   for column in first..row.size {
     if cents_in(words, row[column]) is not none { columns.push(column) }
   }

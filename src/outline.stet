@@ -1,0 +1,91 @@
+// Says what each row of a finished table is, and which total covers it.
+import ./amounts { cents_in, has_text }
+import ./coverage { amount_at }
+import ./subtotals { Subtotal }
+import ./tables { Row, Table }
+import ./unread
+import ./words { Word }
+
+pub type Role = item | total | heading | numbered_heading | running_line | other
+
+// What the subtotals say about a row.
+type Sums {
+  has_subtotal: Bool = false,
+  has_mismatch: Bool = false,
+  is_summed: Bool = false,  // whether a subtotal adds one of its amounts
+  covered_by: Int? = none,  // the row of the total that directly covers it
+}
+
+pub data Entry { role: Role, unread_columns: List<Int>, has_mismatch: Bool, covered_by: Int? }
+
+// Returns an entry for each row.
+pub fn of(kept: Table) -> List<Entry> {
+  checked = subtotals.check(kept.words, kept.rows, kept.running_rows)
+  sums = sums_by_row(kept, checked)
+  counted = coverage.rows_with_figures(kept.words, kept.rows, kept.running_rows)
+  unread_columns = unread_by_row(kept)
+  List.filled_by(kept.rows.size, row => Entry {
+    role: role_of(kept, row, counted[row], sums[row], unread_columns[row]),
+    unread_columns: unread_columns[row],
+    has_mismatch: sums[row].has_mismatch,
+    covered_by: sums[row].covered_by,
+  })
+}
+
+fn sums_by_row(kept: Table, checked: [Subtotal]) -> List<Sums> {
+  var sums = List.filled(kept.rows.size, Sums {})
+  for subtotal in checked {
+    sums[subtotal.row].has_subtotal = true
+    if not subtotal.adds_up() { sums[subtotal.row].has_mismatch = true }
+    for part in subtotal.parts {
+      sums[part].covered_by = subtotal.row
+      if amount_at(kept.words, kept.rows, part, subtotal.column) is not none {
+        sums[part].is_summed = true
+      }
+    }
+  }
+
+  sums
+}
+
+fn unread_by_row(kept: Table) -> List<List<Int>> {
+  var columns = List.filled(kept.rows.size, List<Int>())
+  for place in unread.find(kept) { columns[place.row].push(place.column) }
+  columns
+}
+
+fn role_of(kept: Table, at: Int, is_counted: Bool, sums: Sums, unread_columns: [Int]) -> Role {
+  words = kept.words
+  row = kept.rows[at]
+  if kept.running_rows.has(at) { return :running_line }
+  if sums.has_subtotal or is_unchecked_total(words, row, is_counted, unread_columns) {
+    return :total
+  }
+
+  if sums.is_summed or not unread_columns.is_empty() { return :item }
+
+  // "2010  Police" isn't added, as it looks like a year. But a year that heads a column isn't
+  // first.
+  filled_count = row.count(cell => not cell.is_empty())
+  if filled_count > 1
+      and coverage.is_numbered_heading(words, row)
+      and (is_counted or not row[0].is_empty()) {
+    return :numbered_heading
+  }
+
+  if is_counted and has_amount(words, row) { return :item }
+  if filled_count == 1 and row.any(cell => has_text(words, cell)) { :heading } else { :other }
+}
+
+// True of "Total  4OO" and "50  Total  -  -", which have no subtotal to check.
+fn is_unchecked_total(words: [Word], row: Row, is_counted: Bool, unread_columns: [Int]) -> Bool {
+  mark = coverage.mark_column(words, row) else return false
+  if unread_columns.any(column => column >= mark) { return true }
+  is_counted
+    and not has_amount(words, coverage.after_account_number(words, row) else row)
+    and not row[mark..].all(cell => coverage.is_wording(words, cell))
+}
+
+fn has_amount(words: [Word], cells: [tables.Cell]) -> Bool {
+  cells.any(cell => cents_in(words, cell) is not none)
+}

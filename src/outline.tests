@@ -1,0 +1,49 @@
+import ./pictures { table_of }
+
+// The budget prints commas, and both of the columns after the label have amounts.
+fn role_in_budget(line: Str) -> Role {
+  of(table_of("51|Pay|1,000|1,000\n{line}\n52|Gas|1,000|1,000"))[1].role
+}
+
+test "an item is a row with an amount that's added, or with an unread cell" {
+  expect role_in_budget(each("|Oil|5|", "||5|6", "53|Oil|-|-", "|Oil|5|in total")) == :item
+  expect role_in_budget(each("|Oil|2,O00|", "53|Oil|2,O00|", "|Oil|2,O00|in total")) == :item
+  expect role_in_budget(each("|Unused|-|-", "|Rate|4.5%|", "|||7", "|Account|2026|2027")) == :other
+}
+
+test "a total isn't one, even if it's unread or blank" {
+  figures = each("5|5", "5|4OO", "4OO|4OO", "4OO|4.000", "-|-")
+  expect role_in_budget("{each("", "50")}|Total Police|{figures}") == :total
+  expect role_in_budget(each("||1,000|1,000", "||1,000|1,OOO")) == :total
+}
+
+test "a heading has one cell of text, or a number and a label" {
+  expect role_in_budget(each("|Police", "|Total Compensation", "210 Police")) == :heading
+  expect role_in_budget(each("210|Police", "2010|Police", "210|Total Pay")) == :numbered_heading
+  expect role_in_budget(each("01-210|Police", "210|Police|2026|2027", "||2027|Change")) == :other
+}
+
+fn roles(drawing: Str) -> List<Role> { of(table_of(drawing)).map(entry => entry.role) }
+
+test "a numbered heading is an item if a total adds its number" {
+  expect roles("210|Police|\n|Pay|1\n|Total|1") == [:numbered_heading, :item, :total]
+  expect roles("|210|Police\nPay|1\nTotal|211") == [:item, :item, :total]
+}
+
+test "a running line is nothing else" {
+  made = table_of("Pay|1\nTotal|7").with_running_words(Set.of([2, 3])) else panic("it's a row")
+  expect of(made).map(entry => entry.role) == [:item, :running_line]
+}
+
+fn covering_rows(drawing: Str) -> List<Int?> {
+  of(table_of(drawing)).map(entry => entry.covered_by)
+}
+
+test "each row has the total that directly covers it" {
+  expect covering_rows("Police\nPay|1\nTotal|1\nReserve|2\nTotal|3\nFees|4")
+    == [none, 2, 4, 4, none, none]
+}
+
+test "a total whose figures are all unread covers nothing" {
+  expect covering_rows("Pay|100\nTotal|1OO") == [none, none]
+}
