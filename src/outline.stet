@@ -24,12 +24,40 @@ pub fn of(kept: Table) -> List<Entry> {
   sums = sums_by_row(kept, checked)
   counted = coverage.rows_with_figures(kept.words, kept.rows, kept.running_rows)
   unread_columns = unread_by_row(kept)
-  List.filled_by(kept.rows.size, row => Entry {
+  var entries = List.filled_by(kept.rows.size, row => Entry {
     role: role_of(kept, row, counted[row], sums[row], unread_columns[row]),
     unread_columns: unread_columns[row],
     has_mismatch: sums[row].has_mismatch,
     covered_by: sums[row].covered_by,
   })
+
+  cover_misread_items(edit entries, kept, checked, counted)
+  entries
+}
+
+// The sums pass over an item whose only figures are misread, but it still belongs to its total.
+fn cover_misread_items(
+  edit entries: List<Entry>,
+  kept: Table,
+  checked: [Subtotal],
+  counted: [Bool],
+) {
+  is_passed_over = List.filled_by(kept.rows.size, row => {
+    entries[row].role is :item and not counted[row] and not has_amount(kept.words, kept.rows[row])
+  })
+
+  for subtotal in checked {
+    var start = subtotal.parts.first() else subtotal.row
+    while start > 0 and (is_passed_over[start - 1] or kept.running_rows.has(start - 1)) {
+      start -= 1
+    }
+
+    for row in start..subtotal.row {
+      if is_passed_over[row] and entries[row].covered_by is none {
+        entries[row].covered_by = subtotal.row
+      }
+    }
+  }
 }
 
 fn sums_by_row(kept: Table, checked: [Subtotal]) -> List<Sums> {

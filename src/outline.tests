@@ -47,3 +47,16 @@ test "each row has the total that directly covers it" {
 test "a total whose figures are all unread covers nothing" {
   expect covering_rows("Pay|100\nTotal|1OO") == [none, none]
 }
+
+test "an item whose only figure is misread belongs to the total whose items it's among" {
+  (first, second, third) = each(("1OO", "1", "1"), ("1", "1OO", "1"), ("1", "1", "1OO"))
+  expect covering_rows(
+    "Fees|5O\nPolice\nPay|{first}\nGas|{second}\nOil|{third}\nTotal|102\nTotal|102"
+  ) == [none, none, 5, 5, 5, 6, none]
+  expect covering_rows("Pay|1OO\nTotal|100") == [1, none]
+}
+
+test "but not if it has a year too, which the total doesn't add" {
+  expect covering_rows("Pay|1,000|1\nClerk|2000|2,O00\nGas|1|1\nTotal|1,001|2")
+    == [3, none, 3, none]
+}
