@@ -30,6 +30,15 @@ pub fn kind_of(word: Str) -> Kind {
 
 pub fn is_leader(c: Char) -> Bool { c is '.' | '…' | '·' | '_' }
 
+const dashes: List<Text> = ["-", "--", "−", "–", "—"]
+
+// True of a dash alone, with or without a currency sign.
+pub fn is_dash(text: Str) -> Bool {
+  dashes.any(dash => {
+    without_currency(text) == dash or currency_signs.any(sign => text == "{dash}{sign}")
+  })
+}
+
 // True of a word that's nothing but signs, such as -$ or ). A dash is a blank if it's alone.
 pub fn is_sign(word: Str) -> Bool {
   text = word.trim()
