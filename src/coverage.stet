@@ -268,7 +268,7 @@ pub fn RowsAbove.add(edit self, words: [Word], row: Row, has_figures: Bool) {
   if row.count(cell => not cell.is_empty()) >= 2 { @page_with_cells = page_of(words, row) }
 }
 
-fn page_of(words: [Word], row: Row) -> Int? {
+pub fn page_of(words: [Word], row: Row) -> Int? {
   row.first_where(cell => not cell.is_empty()).map(cell => words[cell[0]].page)
 }
 

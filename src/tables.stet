@@ -143,9 +143,14 @@ pub fn Table.texts(self) -> List<List<Text>> {
 pub fn Table.to_csv(self) -> Text {
   claim result == csv_lines(@texts())
 
+  csv_text(@texts())
+}
+
+pub fn csv_text(texts: [List<Text>]) -> Text {
+  claim result == csv_lines(texts)
+
   // The writer for people would put a ' before some words, which changes their text.
   var writer = csv.Writer.for_programs(',', line_ending: :lf)
-  texts = @texts()
   for at, row in texts {
     invariant writer.pending_text() == csv_lines(texts[..at])
 

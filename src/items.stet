@@ -1,0 +1,67 @@
+// Lists a table's items, with a line for each that a spreadsheet can sum and pivot.
+import ./cleaning
+import ./coverage
+import ./outline { Entry }
+import ./tables { Table }
+
+table Check | text: Str {
+  unread    | "unread"
+  no_total  | "no total"
+  mismatch  | "mismatch"
+  ok        | "ok"
+}
+
+fn check_of(entries: [Entry], item: Entry) -> Check {
+  if not item.unread_columns.is_empty() { return :unread }
+  total = entries[item.covered_by else return :no_total]
+  if not total.unread_columns.is_empty() { return :unread }
+  if total.has_mismatch { :mismatch } else { :ok }
+}
+
+// Returns the row that names the columns, if there's one above `end`.
+fn header_row(kept: Table, entries: [Entry], end: Int) -> Int? {
+  var best: Int? = none, most_filled = 2
+  for row in 0..end {
+    if entries[row].role is :total | :numbered_heading | :running_line { continue }
+    filled = kept.rows[row].count(cell => not cell.is_empty())
+    if filled < most_filled { continue }
+    best = row
+    most_filled = filled
+  }
+
+  best
+}
+
+fn header(kept: Table, entries: [Entry], width: Size) -> List<Text> {
+  first_item = entries.find_where(entry => entry.role is :item) else entries.size
+  cells = if header_row(kept, entries, first_item) is some(row) { kept.rows[row][..] } else { [] }
+  column_names = List.filled_by(width, column => {
+    name = cleaning.without_leaders(kept.words, cells.get(column) else [])
+    if name.is_blank() { "column {column + 1}" } else { name }
+  })
+
+  own_names: List<Text> = ["row", "page", "check"]
+  own_names + column_names
+}
+
+fn line(kept: Table, entries: [Entry], row: Int, width: Size) -> List<Text> {
+  item = entries[row]
+  page = coverage.page_of(kept.words, kept.rows[row]) else panic("an item has a word")
+  cells = List.filled_by(width, column => {
+    cell = kept.rows[row].get(column) else []
+    cleaning.listed_text(kept.words, cell, is_unread: item.unread_columns.has(column))
+  })
+
+  own_cells: List<Text> = ["{row + 1}", "{page}", check_of(entries, item).text]
+  own_cells + cells
+}
+
+// Returns the header, and then a line for each item.
+fn lines(kept: Table) -> List<List<Text>> {
+  entries = outline.of(kept)
+  width = tables.column_count(kept.rows)
+  item_rows = List.filled_by(entries.size, row => row).filter(row => entries[row].role is :item)
+  [header(kept, entries, width)] + item_rows.map(row => line(kept, entries, row, width))
+}
+
+pub fn to_csv(kept: Table) -> Text { tables.csv_text(lines(kept)) }
