@@ -2,6 +2,7 @@
 import ./cleaning
 import ./coverage
 import ./outline { Entry }
+import ./sections
 import ./tables { Table }
 
 table Check | text: Str {
@@ -32,7 +33,7 @@ fn header_row(kept: Table, entries: [Entry], end: Int) -> Int? {
   best
 }
 
-fn header(kept: Table, entries: [Entry], width: Size) -> List<Text> {
+fn header(kept: Table, entries: [Entry], depth: Size, width: Size) -> List<Text> {
   first_item = entries.find_where(entry => entry.role is :item) else entries.size
   cells = if header_row(kept, entries, first_item) is some(row) { kept.rows[row][..] } else { [] }
   column_names = List.filled_by(width, column => {
@@ -41,10 +42,10 @@ fn header(kept: Table, entries: [Entry], width: Size) -> List<Text> {
   })
 
   own_names: List<Text> = ["row", "page", "check"]
-  own_names + column_names
+  own_names + List.filled_by(depth, at => "section {at + 1}") + column_names
 }
 
-fn line(kept: Table, entries: [Entry], row: Int, width: Size) -> List<Text> {
+fn line(kept: Table, entries: [Entry], row: Int, section_names: [Text], width: Size) -> List<Text> {
   item = entries[row]
   page = coverage.page_of(kept.words, kept.rows[row]) else panic("an item has a word")
   cells = List.filled_by(width, column => {
@@ -53,7 +54,7 @@ fn line(kept: Table, entries: [Entry], row: Int, width: Size) -> List<Text> {
   })
 
   own_cells: List<Text> = ["{row + 1}", "{page}", check_of(entries, item).text]
-  own_cells + cells
+  own_cells + section_names + cells
 }
 
 // Returns the header, and then a line for each item.
@@ -61,7 +62,15 @@ fn lines(kept: Table) -> List<List<Text>> {
   entries = outline.of(kept)
   width = tables.column_count(kept.rows)
   item_rows = List.filled_by(entries.size, row => row).filter(row => entries[row].role is :item)
-  [header(kept, entries, width)] + item_rows.map(row => line(kept, entries, row, width))
+  names = sections.name_totals(kept, entries)
+  depth = item_rows.map(row => sections.totals_over(entries, row).size).max() else 0
+  item_lines = item_rows.map(row => {
+    var section_names = sections.totals_over(entries, row).map(total => names[total])
+    section_names.grow_to(depth, "")
+    line(kept, entries, row, section_names, width)
+  })
+
+  [header(kept, entries, depth, width)] + item_lines
 }
 
 pub fn to_csv(kept: Table) -> Text { tables.csv_text(lines(kept)) }

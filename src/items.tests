@@ -26,6 +26,17 @@ test "only the total that directly covers it has a say" {
   expect checks("Pay|1|1\nTotal|1|5\nGas|1|1\nTotal|2|6") == "mismatch, ok"
 }
 
+test "there are as many sections as the deepest item needs" {
+  expect to_csv(table_of("Total|0\nTotal|0\nFire\nPay|1\nTotal|1\nGas|2\nTotal All|3\nFees|4"))
+    == """
+      row,page,check,section 1,section 2,column 1,column 2
+      4,1,ok,All,Fire,Pay,1
+      6,1,ok,All,,Gas,2
+      8,1,no total,,,Fees,4
+
+      """
+}
+
 fn column_names(drawing: Str) -> Text { lines(table_of(drawing))[0][3..].join("|") }
 
 test "the columns are named by the fullest row above the first item, and the last on a tie" {

@@ -63,7 +63,7 @@ const printed_marks: List<Text> = [
   "total", "totals", "subtotal", "subtotals", "sub-total", "sub-totals",
 ]
 
-fn is_printed_mark(text: Str) -> Bool {
+pub fn is_printed_mark(text: Str) -> Bool {
   var stem = text.trim()
   while stem.chars.last() is some(c) and (c is ':' | '*' or c.is_space() or figures.is_leader(c)) {
     stem = stem[..stem.size - c.utf8_size()]
