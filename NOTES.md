@@ -50,7 +50,7 @@
 - In the report, a label's or a cell's line breaks and other control characters are shown as �. The table keeps them.
 - If both `page` and `subtotal` are misnamed, the refusal names the column for `page`.
 - `--out` and `--items` may not name the input, even where standard input is redirected from it. Nor may they lead to the same place through standard output.
-- The list is written last, so the table and the report are still written if saving it fails.
+- The list is written last, so the table and the report are still written if saving it fails. A name that can't even be looked up, such as a loop of links, exits with 3 before anything is written.
 - A marked row with no subtotal is still a total if it has an unread cell in or after its mark, or if it has no amount but an account number and its figures are blanks, as in `50  Total  -  -`.
 - Any other row with an account number and only dashes is an item. So is a row with an account number and a misread figure, which isn't a numbered heading.
 - An item with no amount but a misread one belongs to the innermost total whose rows it's among, or just above. The report's range of rows may leave it out.

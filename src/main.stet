@@ -1,12 +1,14 @@
-// budget-table WORDS [--out TABLE]
+// budget-table WORDS [--out TABLE] [--items FILE]
 //
 // Reads the words of a budget, and writes them as a table. Compares it with the old module's table
-// on standard error.
+// on standard error. It can also write a list of the table's items.
 import cli
+import file_details
 import glue
 import io
 import system
 import ./comparison { Comparison }
+import ./items
 import ./old_module
 import ./report
 import ./search
@@ -42,16 +44,25 @@ claim before report.describe(compared, settled_rows) {
 
 claim before io.print_error(text) { write_table returned _ and report.describe returned text }
 
-claim never uses io.save_or_print except [write_table]
-claim never uses files except [files.read, write_table]
+// The list is of the table that was written, and comes last, so it can't change the table or the
+// report.
+claim before write_items(listed, _) {
+  io.print_error called and any write_table(kept, _) returned _ { identical(listed, kept) }
+}
+
+claim never uses io.save_or_print except [write_table, write_items]
+claim never uses files except [files.read, write_table, write_items]
 
 // Rebuilds a budget's table from its words and their positions.
 data Options {
-  input: cli.FileOrDash,  // a CSV file with the columns page, x0, top, x1, bottom and text
-  out: cli.File?,         // write the table to this file, and not to standard output
+  input: cli.FileOrDash,   // a CSV file with the columns page, x0, top, x1, bottom and text
+  out: cli.File?,          // write the table to this file, and not to standard output
+  items: cli.FileOrDash?,  // also write a list of the table's items to this file
 }
 
-Options is cli.Cli { input as "WORDS", out as "-o --out TABLE" }
+Options is cli.Cli {
+  input as "WORDS", out as "-o --out TABLE", items as "--items FILE"
+}
 
 type Failure { exit_code: u8, message: Text } where exit_code > 0
 
@@ -90,6 +101,46 @@ fn refuse_to_overwrite(options: Options) {
   }
 }
 
+// Standard output may be redirected to a file, so it's compared like one.
+fn or_stdout(out: Path?) -> Path { out else "/dev/stdout" }
+
+// Neither file has to exist yet, and either name may be a link to where it will be.
+fn is_same_output(first: Path, second: Path) -> Bool {
+  if io.stat(first) is not none or io.stat(second) is not none {
+    return io.is_same_file(first, second)
+  }
+
+  (one, other) = (file_details.resolve_link(first), file_details.resolve_link(second))
+  io.is_within(one, other) and io.is_within(other, one)
+}
+
+fn refuse_clashing_items(options: Options) {
+  list = options.items else return
+  if list.path() is none and options.out is none {
+    fail Failure {
+      exit_code: 2,
+      message: "--items - needs --out, or the table would be printed too",
+    }
+  }
+
+  file = or_stdout(list.path())
+  is_table = is_same_output(file, or_stdout(options.out?.path())) catch e {
+    fail Failure { exit_code: 3, message: "can't write the table and the items: {e}" }
+  }
+
+  is_input = is_read_from(options.input, file) catch e {
+    fail Failure { exit_code: 2, message: "{e}" }
+  }
+
+  if is_input {
+    fail Failure { exit_code: 2, message: "--items would overwrite the words" }
+  }
+
+  if is_table {
+    fail Failure { exit_code: 2, message: "--items would overwrite the table" }
+  }
+}
+
 fn run_old_module(all_words: [Word]) -> Table {
   old_module.old_table(all_words) catch e {
     message: Text = match e {
@@ -110,25 +161,43 @@ fn write_table(kept: Table, out: Path?) {
   }
 }
 
+fn write_items(kept: Table, out: Path?) {
+  claim if succeeds { io.save_or_print(out) returned _ }
+  claim before items.to_csv(listed) { identical(listed, kept) }
+
+  io.save_or_print(out, add => add(items.to_csv(kept))) catch e {
+    fail Failure { exit_code: 3, message: "can't write the items: {e}" }
+  }
+}
+
 fn run(options: Options) {
   claim if succeeds { write_table returned _ and io.print_error called }
-  claim never uses Stdout except [write_table]
+  claim if succeeds and options.items is not none { write_items returned _ }
+  claim never uses Stdout except [write_table, write_items]
 
   // The table only goes where the options say, once it's known that the words aren't there.
   claim before write_table(_, out) {
     identical(out, options.out?.path()) and refuse_to_overwrite(options) returned _
   }
 
+  // So does the list. If --items is refused, nothing is written.
+  claim before write_items(_, out) { options.items is some(list) and identical(out, list.path()) }
+  claim before write_table(_, _) { refuse_clashing_items(options) returned _ }
+
   refuse_to_overwrite(options)
+  refuse_clashing_items(options)
   old_table = run_old_module(read_words(options.input))
   search.Found { new_table, settled_rows } = search.rebuild(old_table)
   compared = Comparison { old_table, new_table }
   write_table(compared.kept(), options.out?.path())
   io.print_error(report.describe(compared, settled_rows))
+  if options.items is some(list) { write_items(compared.kept(), list.path()) }
 }
 
 fn main() -> u8 {
-  claim search.rebuild.calls.size <= 1 and write_table.calls.size <= 1
+  claim search.rebuild.calls.size <= 1
+    and write_table.calls.size <= 1
+    and write_items.calls.size <= 1
   claim if cli.read<Options> returned _ { (result == 0) == (run returned _) }
 
   options = cli.read<Options>("budget-table") catch e { return cli.report(e) }

@@ -591,3 +591,198 @@ test "it's found in both tables, unless the input marks a word" with scenarios {
       .contains("Subtotals that add up          {count}          {count}")
   })
 }
+
+// Runs the command for a list of items, and expects the same table and report as without one.
+fn run_for_items(picture: Str) -> CommandResult {
+  plain = run_command("-", input: input_for(picture))
+  result = run_command("- --out table --items -", input: input_for(picture))
+  expect result.exit_code == 0 and result.stderr == plain.stderr
+  expect read_file("table") == plain.stdout
+  result
+}
+
+test "the items are listed with their sections, across pages" with scenarios {
+  with_tool(() => {
+    result = run_for_items("""
+                                          FY2026      FY2027
+      Account  Description                Budget    Proposed    Change
+               PUBLIC SAFETY
+                 Police
+      5110         Salaries            $ 420,000   $ 436,000      3.8%
+      5130         Overtime               35,000      36,000      2.9%
+
+      Town of Ashby                                             Page 1
+      ~
+                                          FY2026      FY2027
+      Account  Description                Budget    Proposed    Change
+      5290         Grant offset          (4,000)     (5,000)
+                 Total Police            451,000     467,000      3.5%
+                 Fire
+      5110         Salaries              215,000     221,000      2.8%
+      5200         Expenses                    -      33,000
+                 Fire Total              215,000     245,000     18.1%
+               Total Public Safety       666,000     721,000      8.3%
+      0900     Reserve Fund               20,000      20,000      0.0%
+               GRAND TOTAL               686,000     741,000      8.0%
+
+      Town of Ashby                                             Page 2
+      """)
+    expect result.stdout == """
+      row,page,check,section 1,section 2,section 3,Account,Description,FY2026 Budget,FY2027 Proposed,Change
+      4,1,ok,GRAND TOTAL,Public Safety,Police,5110,Salaries,420000,436000,3.8%
+      5,1,ok,GRAND TOTAL,Public Safety,Police,5130,Overtime,35000,36000,2.9%
+      8,2,ok,GRAND TOTAL,Public Safety,Police,5290,Grant offset,-4000,-5000,
+      11,2,mismatch,GRAND TOTAL,Public Safety,Fire,5110,Salaries,215000,221000,2.8%
+      12,2,mismatch,GRAND TOTAL,Public Safety,Fire,5200,Expenses,,33000,
+      15,2,ok,GRAND TOTAL,,,0900,Reserve Fund,20000,20000,0.0%
+
+      """
+    expect result.stderr.contains(
+      `Row 13 (page 2, "Fire Total"), column 4: printed 245,000, but rows 11 to 12 add up to 254,000.`
+    )
+  })
+}
+
+test "totals that only say Total are named by their headings, or their rows" with scenarios {
+  with_tool(() => {
+    result = run_for_items("""
+      Item                        FY26        FY27
+      Culture
+        Library
+          Salaries              60,000      61,000
+          Books                  9,000       9,500
+        Subtotal                69,000      70,500
+        Parks
+          Salaries              80,000      82,000
+          Mowing                15,000      16,000
+        Subtotal                95,000      98,000
+      Total                    164,000     168,500
+          Interest               7,000       6,000
+          Principal             30,000      30,000
+      Total                     37,000      36,000
+      Reserve Fund              20,000      25,000
+      """)
+    expect result.stdout == """
+      row,page,check,section 1,section 2,Item,FY26,FY27
+      4,1,ok,Culture,Library,Salaries,60000,61000
+      5,1,ok,Culture,Library,Books,9000,9500
+      8,1,ok,Culture,Parks,Salaries,80000,82000
+      9,1,ok,Culture,Parks,Mowing,15000,16000
+      12,1,ok,row 14,,Interest,7000,6000
+      13,1,ok,row 14,,Principal,30000,30000
+      15,1,no total,,,Reserve Fund,20000,25000
+
+      """
+    expect result.stderr.contains("Kept the new table.")
+  })
+}
+
+test "a row with no label is listed only if it isn't a total" with scenarios {
+  with_tool(() => {
+    result = run_for_items("""
+      Item                        FY26        FY27
+      Police
+        Salaries               420,000     436,000
+        Expenses                54,000      55,000
+                               474,000     491,000
+      Fire
+        Salaries               215,000     221,000
+        Expenses                32,000      33,000
+                                 1,000       1,500
+      Total Fire               248,000     255,500
+      Total Public Safety      722,000     746,500
+      """)
+    expect result.stdout == """
+      row,page,check,section 1,section 2,Item,FY26,FY27
+      3,1,ok,Public Safety,Police,Salaries,420000,436000
+      4,1,ok,Public Safety,Police,Expenses,54000,55000
+      7,1,ok,Public Safety,Fire,Salaries,215000,221000
+      8,1,ok,Public Safety,Fire,Expenses,32000,33000
+      9,1,ok,Public Safety,Fire,,1000,1500
+
+      """
+    expect result.stderr.contains("Kept the new table.")
+  })
+}
+
+test "the list's amounts are plain numbers, and an unread one stays as printed" with scenarios {
+  with_tool(() => {
+    result = run_for_items("""
+      Clerk
+        Postage ............    $ 1,200.50      $ 1,300.00
+        Printing, binding ..        800.25*            n/a
+        Refunds ............        100.00-         –50.00
+        Total Clerk ........      1,900.75        1,250.00
+      Elections
+        Poll workers .......      2,O00.00        2,500.00
+        Ballots ............        600.00          700.00
+        Total Elections ....      2,600.00        3,200.00
+      """)
+    expect result.stdout == """
+      row,page,check,section 1,column 1,column 2,column 3
+      2,1,ok,Clerk,Postage,1200.50,1300.00
+      3,1,ok,Clerk,"Printing, binding",800.25,n/a
+      4,1,ok,Clerk,Refunds,-100.00,-50.00
+      7,1,unread,Elections,Poll workers,"2,O00.00",2500.00
+      8,1,mismatch,Elections,Ballots,600.00,700.00
+
+      """
+    expect result.stderr.contains(`can't read "2,O00.00" as an amount.`)
+  })
+}
+
+test "the list is of the old table, if that's the one that's kept" with scenarios {
+  with_tool(() => {
+    result = run_for_items("""
+      Pay     10   20
+      Gas     10   20
+      Hose    10   20
+      Total        30   60
+      """)
+    expect result.stdout == """
+      row,page,check,section 1,column 1,column 2,column 3
+      1,1,ok,row 4,Pay,10,20
+      2,1,ok,row 4,Gas,10,20
+      3,1,ok,row 4,Hose,10,20
+
+      """
+    expect result.stderr.contains("Kept the old table")
+  })
+}
+
+test "--items saves the list, wherever the table goes" with scenarios {
+  with_tool(() => {
+    options = each("", " --out table")
+    input = input_for("Pay     1")
+    expect run_command("-{options} --items list", input: input)
+      == run_command("-{options}", input: input)
+    expect read_file("list") == "row,page,check,column 1,column 2\n1,1,no total,Pay,1\n"
+  })
+}
+
+test "--items is refused if it would share a place with the words or the table" with scenarios {
+  with_tool(() => {
+    expect run_command("in --items -")
+      == refusal("--items - needs --out, or the table would be printed too")
+    expect run_command("in --out table --items ./in")
+      == refusal("--items would overwrite the words")
+    expect run_command("in --out table --items {each("table", "./table")}")
+      == refusal("--items would overwrite the table")
+    expect read_file("table") is none and read_file("in") == "{header}1,0,0,24,10,Fire\n"
+  })
+}
+
+test "if the list can't be saved, the table and the report are still written" with scenarios {
+  with_tool(() => {
+    plain = run_command("in")
+    expect run_command("in --items nowhere/list") == CommandResult {
+      exit_code: 3,
+      stdout: plain.stdout,
+      stderr: "{plain.stderr}budget-table: can't write the items: \"nowhere/list\": no such file or folder\n",
+    }
+  })
+}
+
+test "whatever fails, the saved list is whole or not there" with scenarios {
+  with_tool(() => check_all_or_nothing("in --items list"))
+}

@@ -46,3 +46,37 @@ for input in words.csv soft.csv hard.csv /dev/stdin -; do
   "$PROGRAM" "$input" --out table.csv < words.csv 2> err
   test "$(cat table.csv)" = Fire
 done
+
+# Nor does the list overwrite the words or the table, even a table that isn't there yet.
+refused() {
+  code=0
+  "$PROGRAM" "$@" 2> err || code=$?
+  test "$code" = 2
+  grep -q -e --items err
+  cmp words.csv original.csv
+  test ! -s new.csv
+}
+
+ln -s new.csv dangling.csv
+ln -s . here
+for name in words.csv "$PWD/words.csv" soft.csv hard.csv; do
+  refused words.csv --out new.csv --items "$name"
+  refused - --out new.csv --items "$name" < words.csv
+done
+for name in "$PWD/new.csv" here/new.csv dangling.csv; do
+  refused words.csv --out new.csv --items "$name"
+  refused words.csv --out "$name" --items new.csv
+done
+test ! -e new.csv
+
+ln table.csv same.csv
+refused words.csv --out table.csv --items same.csv
+refused words.csv --out new.csv --items - >> words.csv
+refused words.csv --items new.csv > new.csv
+refused words.csv --items /dev/stdout > new.csv
+refused words.csv --out /dev/stdout --items - > new.csv
+refused words.csv --out new.csv --items - > new.csv
+
+"$PROGRAM" words.csv --items list.csv > new.csv 2> err
+test "$(cat new.csv)" = Fire
+test "$("$PROGRAM" words.csv --out new.csv --items - 2> err)" = "$(cat list.csv)"
