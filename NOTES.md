@@ -55,5 +55,5 @@
 - Any other row with an account number and only dashes is an item. So is a row with an account number and a misread figure, which isn't a numbered heading.
 - An item with no amount but a misread one belongs to the innermost total whose rows it's among, or just above. The report's range of rows may leave it out.
 - A total's name comes from the text in its mark's column, or the row's first text if the input marks a figure. A numbered heading's name is its first text, without its number. `Grand Totals` and `Grand Total:` stay whole too.
-- A bare year before a label, as in `2010  Police`, makes a numbered heading if it's in the table's first column, even where it isn't added.
+- For the list, a numbered heading's number may also look like a year, or have hyphens or points, as in `2010  Police` and `01-210  Police`, if it's in the table's first column.
 - In the list, leader dots that touch a word are left out if there are two or more, or they're an ellipsis. So `Misc.` keeps its dot. An unread figure keeps any dots that touch it.

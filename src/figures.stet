@@ -56,6 +56,14 @@ pub fn is_opening_sign(word: Str) -> Bool {
 // True of 12 and 2027, which could as well be part of a label or a heading as an amount.
 pub fn is_bare_number(word: Str) -> Bool { word.trim().parse_digits(10) is not none }
 
+// True of 210, 01-210 and 01.210.51, but not of 2026-27.
+pub fn is_account_number(word: Str) -> Bool {
+  text = word.trim()
+  text.get(0) is some('0'..='9')
+    and text.chars.all(c => c is '0'..='9' | '-' | '.')
+    and not is_fiscal_year(text)
+}
+
 // True of an amount that has a thousands comma, decimals or a currency sign.
 pub fn is_printed_as_money(amount: Str) -> Bool {
   amount.has(',') or amount.has('.') or has_currency(amount)

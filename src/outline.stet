@@ -1,6 +1,7 @@
 // Says what each row of a finished table is, and which total covers it.
 import ./amounts { cents_in, has_text }
 import ./coverage { amount_at }
+import ./figures
 import ./subtotals { Subtotal }
 import ./tables { Row, Table }
 import ./unread
@@ -92,17 +93,20 @@ fn role_of(kept: Table, at: Int, is_counted: Bool, sums: Sums, unread_columns: [
 
   if sums.is_summed or not unread_columns.is_empty() { return :item }
 
-  // "2010  Police" isn't added, as it looks like a year. But a year that heads a column isn't
-  // first.
-  filled_count = row.count(cell => not cell.is_empty())
-  if filled_count > 1
-      and coverage.is_numbered_heading(words, row)
-      and (is_counted or not row[0].is_empty()) {
-    return :numbered_heading
-  }
-
+  if is_numbered_heading(words, row, is_counted) { return :numbered_heading }
   if is_counted and has_amount(words, row) { return :item }
+  filled_count = row.count(cell => not cell.is_empty())
   if filled_count == 1 and row.any(cell => has_text(words, cell)) { :heading } else { :other }
+}
+
+// "2010  Police" and "01-210  Police" have no figures to add. They count if the number is in the
+// first column, where a year that heads a column wouldn't be.
+fn is_numbered_heading(words: [Word], row: Row, is_counted: Bool) -> Bool {
+  if is_counted { return coverage.is_numbered_heading(words, row) }
+  some([number]) = row.first() else return false
+  figures.is_account_number(words[number].text)
+    and row[1..].any(cell => has_text(words, cell))
+    and row[1..].all(cell => coverage.is_wording(words, cell))
 }
 
 // True of "Total  4OO" and "50  Total  -  -", which have no subtotal to check.

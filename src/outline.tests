@@ -19,8 +19,9 @@ test "a total isn't one, even if it's unread or blank" {
 
 test "a heading has one cell of text, or a number and a label" {
   expect role_in_budget(each("|Police", "|Total Compensation", "210 Police")) == :heading
-  expect role_in_budget(each("210|Police", "2010|Police", "210|Total Pay")) == :numbered_heading
-  expect role_in_budget(each("01-210|Police", "210|Police|2026|2027", "||2027|Change")) == :other
+  expect role_in_budget(each("210|Police", "2010|Police", "01-210|Police", "210|Total Pay"))
+    == :numbered_heading
+  expect role_in_budget(each("2026-27|Police", "210|Police|2026|2027", "||2027|Change")) == :other
 }
 
 fn roles(drawing: Str) -> List<Role> { of(table_of(drawing)).map(entry => entry.role) }
