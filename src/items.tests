@@ -1,4 +1,7 @@
+import random
+import ./figures
 import ./pictures { table_of }
+import ./subtotals { Subtotal }
 
 fn checks(drawing: Str) -> Text {
   lines(table_of(drawing))[1..].map(line => line[2]).join(", ")
@@ -59,4 +62,78 @@ test "nor by a running line" {
 test "with no items, any row may name the columns" {
   expect to_csv(table_of("Ashby\nTotal|5\nName|Office")) == "row,page,check,Name,Office\n"
   expect to_csv(table_of("")) == "row,page,check\n"
+}
+
+// The rows of a drawn budget. Each amount goes at a #, and the row's number at the @.
+table RowKind      | pattern: Str        | is_item: Bool | is_total: Bool {
+  item             | "51|Pay|#|#"        | true          | false
+  noted            | "|Pay|#|#|in total" | true          | false
+  half_misread     | "51|Pay|#|2,O00"    | true          | false
+  misread          | "|Pay|2,O00|"       | true          | false
+  year_and_misread | "|Pay|2000|2,O00"   | true          | false
+  total            | "|Total T@|#|#"     | false         | true
+  numbered_total   | "50|T@ Total|#|#"   | false         | true
+  half_total       | "|Total T@|#|4OO"   | false         | true
+  unread_total     | "50|Total|4OO|4OO"  | false         | false
+  heading          | "|Police"           | false         | false
+  numbered_heading | "210|Police"        | false         | false
+  years            | "|Police|2026|2027" | false         | false
+  page_number      | "|||7"              | false         | false
+}
+
+// Most totals are the sum of the last few rows that no total stands for, so that many add up.
+fn draw_budget(edit rng: random.Rng, kinds: [RowKind]) -> Text {
+  var drawing = "", open = List<Int>()
+  for row, kind in kinds {
+    var cents = rng.between(-200_000, 900_000)
+    if kind.is_total and rng.chance(0.9) { cents = open.split_off(rng.below(open.size + 1)).sum() }
+    if kind.pattern.has('#') { open.push(cents) }
+    digits = figures.format_cents(cents.abs())
+    printed = if cents < 0 { "$ ({digits})" } else { "$ {digits}" }
+    drawing.add("{kind.pattern.replace("#", printed).replace("@", "{row}")}\n")
+  }
+
+  "{drawing}|Fees|1,000|1,000"
+}
+
+fn adds_up_throughout(checked: [Subtotal], row: Int, column: Int) -> Bool {
+  own = checked.first_where(each => each.row == row and each.column == column) else return false
+  own.adds_up() and own.parts.all(part => {
+    checked.all(each => each.row != part) or adds_up_throughout(checked, part, column)
+  })
+}
+
+// What isn't a plain number is passed over, as a spreadsheet would.
+fn listed_cents(text: Str) -> Int {
+  (whole, fraction) = text.cut('.')
+  "{whole}{fraction else "00"}".to_int() else 0
+}
+
+test "each item is listed once, and those under totals that add up sum to them" (seed: u64) {
+  var rng = random.new(seed)
+  kinds = List.filled_by(30, _ => {
+    if rng.chance(0.5) {
+      RowKind.all[rng.below(RowKind.all.size)]
+    } else if rng.chance(0.5) {
+      :item
+    } else {
+      :total
+    }
+  })
+
+  made = table_of(draw_budget(edit rng, kinds))
+  all_lines = lines(made)
+  listed = all_lines[1..]
+  expect listed.map(line => copy line[0])
+    == List
+      .filled_by(31, row => row)
+      .filter(row => row == 30 or kinds[row].is_item)
+      .map(row => "{row + 1}")
+
+  first_cell = all_lines[0].size - tables.column_count(made.rows)
+  checked = subtotals.check(made.words, made.rows, made.running_rows)
+  for subtotal in checked.filter(each => adds_up_throughout(checked, each.row, each.column)) {
+    under = listed.filter(line => line[3..first_cell].has("T{subtotal.row}"))
+    expect under.sum(line => listed_cents(line[first_cell + subtotal.column])) == subtotal.printed
+  }
 }

@@ -1,5 +1,5 @@
 #!/usr/bin/env python3
-"""Runs the built program on made-up budgets, from one page to hundreds, and expects their true tables."""
+"""Runs the built program on made-up budgets, from one page to hundreds, and expects their true tables and items."""
 import csv
 import dataclasses
 import itertools
@@ -35,16 +35,39 @@ def expect_report(budget, report, case):
     assert "can't read" not in report, f"{case}: {report}"
 
 
+def expect_items(budget, listing, case):
+    style = budget.style
+    header, *lines = csv.reader(listing.splitlines())
+    sections = [f"section {number}" for number in range(1, 3 + style.nested_totals)]
+    assert header == ["row", "page", "check", *sections, *budget.rows[1]], f"{case}: {header}"
+    if style.footers and budget.page == 1:  # A single page's footer isn't a running line, so it's taken for an item.
+        footer = [str(len(budget.rows)), "1", "no total", *[""] * len(sections), *budget.rows[-1]]
+        assert lines.pop() == footer, f"{case}: expected {footer} last"
+    assert len(lines) == len(budget.items), f"{case}: expected {len(budget.items)} items, but got {len(lines)}"
+
+    def plain(amount):
+        return "" if amount is None else str(Decimal(amount).scaleb(-2 * style.cents))
+
+    for line, item in zip(lines, budget.items):
+        cells, label = list(budget.rows[item.row - 1]), int(style.account_codes)
+        cells[label:label + 5] = [item.label, *map(plain, item.amounts)]
+        expected = [str(item.row), str(item.page), "mismatch" if item.is_mismatch else "ok", *item.sections, *cells]
+        assert line == expected, f"{case}: expected {expected}, but got {line}"
+
+
 def check(seed, departments, misprints, style=Style(), units_per_point=1, unlabeled=False):
     budget = Budget(seed, departments, misprints, style, unlabeled)
     budget.rescale(units_per_point)
     budget.random.shuffle(budget.words)
     budget.save("words.csv")
-    result = subprocess.run([os.environ["PROGRAM"], "words.csv"], capture_output=True, text=True, check=True)
+    result = subprocess.run([os.environ["PROGRAM"], "words.csv", "--items", "items.csv"],
+                            capture_output=True, text=True, check=True)
 
     case = f"seed {seed}, {style}"
     expect_table(budget, result.stdout, case)
     expect_report(budget, result.stderr, case)
+    with open("items.csv") as listing:
+        expect_items(budget, listing.read(), case)
 
 
 for seed in range(40):

@@ -53,8 +53,18 @@ class Style:
     footers: bool = False
 
 
+@dataclass
+class Item:
+    row: int
+    page: int
+    label: str
+    amounts: list
+    sections: tuple = ()
+    is_mismatch: bool = False
+
+
 class Budget:
-    """`words` is the program's input, and `rows` is the table that it should find.
+    """`words` is the program's input, and `rows` is the table that it should find, with its `items`.
 
     `subtotals` counts the amounts in the rows of totals. `misprints` has the row, the column, the printed amount and
     the true one for each that's wrong. With `unlabeled`, a department's totals only have labels if they're misprinted.
@@ -63,6 +73,7 @@ class Budget:
     def __init__(self, seed, departments, misprints=0, style=Style(), unlabeled=False):
         self.random, self.style, self.unlabeled = random.Random(seed), style, unlabeled
         self.words, self.rows, self.page, self.subtotals, self.misprints = [], [], 0, 0, []
+        self.items = []
         self.column_width = 66 + 16 * style.cents + 12 * style.signs_apart
         self.code_prefix = self.random.choice(["", "01-210-"]) if style.account_codes else ""
         self.leader = self.random.choice([".", ". "]) if style.leader_dots else ""
@@ -70,6 +81,7 @@ class Budget:
         misprinted = self.random.sample(range(departments), misprints)
         totals = [self.department(has_misprint=number in misprinted) for number in range(departments)]
         self.total("Total General Fund", added(totals))
+        self.cover(self.items, "General Fund")
         self.end_page()
 
     def money(self, amount):
@@ -162,7 +174,13 @@ class Budget:
         has_note = self.style.notes and self.random.random() < 0.4
         self.row(label, self.figures(amounts, has_signs=is_first), code=self.code(),
                  note=self.random.choice(NOTES) if has_note else "", has_leader=self.style.leader_dots)
+        self.items.append(Item(len(self.rows), self.page, label, amounts))
         return amounts
+
+    def cover(self, items, name, has_misprint=False):
+        for item in items:
+            item.is_mismatch |= has_misprint and not item.sections
+            item.sections = (name, *item.sections)
 
     def total(self, label, amounts, has_misprint=False, indent=0):
         """Returns the amounts as printed, since later totals carry a misprint forward."""
@@ -173,18 +191,24 @@ class Budget:
             self.misprints.append((len(self.rows), 5 + self.style.account_codes, printed[3], amounts[3]))
         return printed
 
-    def items(self):
+    def some_items(self):
         labels = self.random.sample(LABELS, self.random.randint(2, 8))
         return added([self.item(label, is_first=label == labels[0]) for label in labels])
 
     def group(self, name):
         self.row(name, [], indent=5)
-        return self.total("" if self.unlabeled else f"Subtotal {name}", self.items(), indent=5)
+        first = len(self.items)
+        amounts = self.some_items()
+        self.cover(self.items[first:], name)
+        return self.total("" if self.unlabeled else f"Subtotal {name}", amounts, indent=5)
 
     def department(self, has_misprint):
         name = self.random.choice(DEPARTMENTS)
         self.row(name, [], indent=0, code=self.code())
-        amounts = added([self.group("Personnel"), self.group("Expenses")]) if self.style.nested_totals else self.items()
+        first = len(self.items)
+        is_nested = self.style.nested_totals
+        amounts = added([self.group("Personnel"), self.group("Expenses")]) if is_nested else self.some_items()
+        self.cover(self.items[first:], name, has_misprint)
         return self.total("" if self.unlabeled and not has_misprint else f"Total {name}", amounts, has_misprint)
 
     def rescale(self, factor):
