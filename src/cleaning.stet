@@ -6,6 +6,11 @@ import ./words { Word }
 
 // Returns a cell as the list of items has it.
 pub fn listed_text(words: [Word], cell: [Int], is_unread: Bool) -> Text {
+  // An unread figure is never guessed at.
+  claim if is_unread {
+    result == cell.filter(id => words[id].kind is not :leader).map(id => words[id].text).join(" ")
+  }
+
   // Dots that touch an unread figure stay, since one of them may be its decimal point.
   if is_unread {
     return tables.text_of(words, cell.filter(id => words[id].kind is not :leader))

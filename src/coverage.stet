@@ -71,15 +71,25 @@ pub spec fn may_be_unlabeled_total(words: [Word], row: Row) -> Bool {
   words.all(word => not word.is_marked_by_input) and first_text(words, row) is none
 }
 
-// True of a row with no label whose amounts each equal the sum of the rows that it covers.
 pub spec fn is_unlabeled_total(words: [Word], rows: [Row], covered: Coverage) -> Bool {
   may_be_unlabeled_total(words, rows[covered.row])
-    and covered.columns == columns_with_amounts(words, rows[covered.row])
-    and covered.parts.size > 0
-    and every column in covered.columns {
-      amount_at(words, rows, covered.row, column)
-        == covered.parts.sum(part => amount_at(words, rows, part, column) else 0)
-    }
+    and are_amount_columns(words, rows[covered.row], covered.columns)
+    and are_sums(words, rows, covered.row, covered.columns, covered.parts)
+}
+
+spec fn are_amount_columns(words: [Word], row: Row, columns: [Int]) -> Bool {
+  (every column in columns { 0 <= column < row.size })
+    and (every column in 0..row.size {
+      columns.has(column) == (cents_in(words, row[column]) is not none)
+    })
+    and every at in 1..columns.size { columns[at - 1] < columns[at] }
+}
+
+spec fn are_sums(words: [Word], rows: [Row], row: Int, columns: [Int], parts: [Int]) -> Bool {
+  parts.size > 0 and every column in columns {
+    amount_at(words, rows, row, column) is some(printed)
+      and printed == parts.sum(part => amount_at(words, rows, part, column) else 0)
+  }
 }
 
 spec fn are_apart(first: Coverage, second: Coverage) -> Bool {
@@ -123,9 +133,11 @@ fn OpenSums.remove(edit self, covered: [OpenRow]) {
   }
 }
 
-// False if there's a column in which no section's start would make the row add up.
+// False if the row has no amounts, or if there's a column in which no section's start would make
+// the row add up.
 fn OpenSums.may_add_up(self, printed: [Int], columns: [Int]) -> Bool {
-  columns.all(column => @at_starts.has((column, @by_column[column] - printed[column])))
+  not columns.is_empty()
+    and columns.all(column => @at_starts.has((column, @by_column[column] - printed[column])))
 }
 
 // A running row is passed over, so it doesn't even start a section.
@@ -145,7 +157,7 @@ pub fn find(words: [Word], rows: [Row], running_rows: Set<Int>) -> List<Coverage
     every column in 0..row.size {
       if needs_checking(words, row, column, has_thousands_commas(words, rows))
           and not running_rows.has(at) {
-        any covered in result { covered.row == at }
+        any covered in result { covered.row == at and covered.columns.has(column) }
       }
     }
   }
@@ -176,9 +188,15 @@ pub fn find(words: [Word], rows: [Row], running_rows: Set<Int>) -> List<Coverage
     invariant every above in 0..row {
       every column in 0..rows[above].size {
         if counted[above] and is_marked_amount(words, rows[above], column) {
-          any covered in found { covered.row == above }
+          any covered in found { covered.row == above and covered.columns.has(column) }
         }
       }
+    }
+
+    invariant every covered in found {
+      0 <= covered.row < rows.size
+        and (are_marked_columns(words, rows[covered.row], covered.columns)
+          or is_unlabeled_total(words, rows, covered))
     }
 
     // A row of figures is open until a total covers it, and is never both.
@@ -212,8 +230,9 @@ pub fn find(words: [Word], rows: [Row], running_rows: Set<Int>) -> List<Coverage
     var columns = marked_columns(words, rows[row])
     if columns.is_empty() and not has_own_marks and first_text(words, rows[row]) is none {
       unlabeled = columns_with_amounts(words, rows[row])
-      if sums.may_add_up(cents, unlabeled) and would_add_up(open, cents, unlabeled) {
-        columns = unlabeled
+      if sums.may_add_up(cents, unlabeled) {
+        parts = open[first_covered(open, cents, unlabeled)..].map(each => each.row)
+        if adds_up(words, rows, row, unlabeled, parts) { columns = unlabeled }
       }
     }
 
@@ -359,6 +378,8 @@ fn marked_columns(words: [Word], row: Row) -> List<Int> {
 }
 
 fn columns_with_amounts(words: [Word], row: Row) -> List<Int> {
+  claim are_amount_columns(words, row, result)
+
   List
     .filled_by(row.size, column => column)
     .filter(column => cents_in(words, row[column]) is not none)
@@ -372,11 +393,13 @@ pub fn first_text(words: [Word], row: Row) -> Int? {
   row.find_where(cell => has_text(words, cell) and not unread.is_misread(words, cell))
 }
 
-fn would_add_up(open: [OpenRow], printed: [Int], columns: [Int]) -> Bool {
-  if columns.is_empty() { return false }
-  parts = open[first_covered(open, printed, columns)..]
-  not parts.is_empty()
-    and columns.all(column => parts.sum(part => i128(part.amounts[column])) == printed[column])
+fn adds_up(words: [Word], rows: [Row], row: Int, columns: [Int], parts: [Int]) -> Bool {
+  claim result == are_sums(words, rows, row, columns, parts)
+
+  not parts.is_empty() and columns.all(column => {
+    printed = amount_at(words, rows, row, column) else return false
+    parts.sum(part => i128(amount_at(words, rows, part, column) else 0)) == printed
+  })
 }
 
 // Returns where in `open` the subtotal starts: at the section that makes the most columns add up.

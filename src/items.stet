@@ -13,6 +13,13 @@ table Check | text: Str {
 }
 
 fn check_of(entries: [Entry], item: Entry) -> Check {
+  // An item is only ok if a total vouches for it.
+  claim (result is :ok)
+    == (item.unread_columns.is_empty()
+      and item.covered_by is some(row)
+      and entries[row].unread_columns.is_empty()
+      and not entries[row].has_mismatch)
+
   if not item.unread_columns.is_empty() { return :unread }
   total = entries[item.covered_by else return :no_total]
   if not total.unread_columns.is_empty() { return :unread }
@@ -57,14 +64,29 @@ fn line(kept: Table, entries: [Entry], row: Int, section_names: [Text], width: S
   own_cells + section_names + cells
 }
 
+fn item_rows(entries: [Entry]) -> List<Int> {
+  // Each item is there just once, in order, and no other row is.
+  claim every row in result { 0 <= row < entries.size and entries[row].role is :item }
+  claim every row, entry in entries {
+    if entry.role is :item { result.has(row) }
+  }
+
+  claim every at in 1..result.size { result[at - 1] < result[at] }
+
+  List.filled_by(entries.size, row => row).filter(row => entries[row].role is :item)
+}
+
 // Returns the header, and then a line for each item.
 fn lines(kept: Table) -> List<List<Text>> {
+  claim result.size == 1 + item_rows(outline.of(kept)).size
+  claim every at, row in item_rows(outline.of(kept)) { result[at + 1][0] == "{row + 1}" }
+
   entries = outline.of(kept)
   width = tables.column_count(kept.rows)
-  item_rows = List.filled_by(entries.size, row => row).filter(row => entries[row].role is :item)
+  rows = item_rows(entries)
   names = sections.name_totals(kept, entries)
-  depth = item_rows.map(row => sections.totals_over(entries, row).size).max() else 0
-  item_lines = item_rows.map(row => {
+  depth = rows.map(row => sections.totals_over(entries, row).size).max() else 0
+  item_lines = rows.map(row => {
     var section_names = sections.totals_over(entries, row).map(total => names[total])
     section_names.grow_to(depth, "")
     line(kept, entries, row, section_names, width)

@@ -21,6 +21,29 @@ pub data Entry { role: Role, unread_columns: List<Int>, has_mismatch: Bool, cove
 
 // Returns an entry for each row.
 pub fn of(kept: Table) -> List<Entry> {
+  claim result.size == kept.rows.size
+
+  // Each row with a subtotal is a total. Each amount that it adds is in an item or another total,
+  // which it directly covers, so no money is left out of the list.
+  claim every subtotal in subtotals.check(kept.words, kept.rows, kept.running_rows) {
+    result[subtotal.row].role is :total and every part in subtotal.parts {
+      result[part].covered_by == subtotal.row
+        and (amount_at(kept.words, kept.rows, part, subtotal.column) is none
+          or result[part].role is :item | :total)
+    }
+  }
+
+  // Nor is any unread figure.
+  claim every place in unread.find(kept) { result[place.row].role is :item | :total }
+
+  // No mismatch is hidden, or made up.
+  claim every row, entry in result {
+    entry.has_mismatch
+      == any subtotal in subtotals.check(kept.words, kept.rows, kept.running_rows) {
+        subtotal.row == row and not subtotal.adds_up()
+      }
+  }
+
   checked = subtotals.check(kept.words, kept.rows, kept.running_rows)
   sums = sums_by_row(kept, checked)
   counted = coverage.rows_with_figures(kept.words, kept.rows, kept.running_rows)
@@ -43,6 +66,13 @@ fn cover_misread_items(
   checked: [Subtotal],
   counted: [Bool],
 ) {
+  claim entries.size == (old entries).size
+  claim every row, before in old entries {
+    entries[row] == before
+      or (before.covered_by is none
+        and entries[row] == Entry { ..before, covered_by: entries[row].covered_by })
+  }
+
   is_passed_over = List.filled_by(kept.rows.size, row => {
     entries[row].role is :item and not counted[row] and not has_amount(kept.words, kept.rows[row])
   })
@@ -61,29 +91,75 @@ fn cover_misread_items(
   }
 }
 
-fn sums_by_row(kept: Table, checked: [Subtotal]) -> List<Sums> {
-  var sums = List.filled(kept.rows.size, Sums {})
-  for subtotal in checked {
-    sums[subtotal.row].has_subtotal = true
-    if not subtotal.adds_up() { sums[subtotal.row].has_mismatch = true }
-    for part in subtotal.parts {
-      sums[part].covered_by = subtotal.row
-      if amount_at(kept.words, kept.rows, part, subtotal.column) is not none {
-        sums[part].is_summed = true
-      }
+spec fn is_recorded(kept: Table, sums: [Sums], subtotal: Subtotal) -> Bool {
+  0 <= subtotal.row < sums.size
+    and sums[subtotal.row].has_subtotal
+    and every part in subtotal.parts {
+      0 <= part < sums.size
+        and sums[part].covered_by == subtotal.row
+        and (sums[part].is_summed
+          or amount_at(kept.words, kept.rows, part, subtotal.column) is none)
     }
+}
+
+fn sums_by_row(kept: Table, checked: [Subtotal]) -> List<Sums> {
+  proved require every first in checked {
+    every second in checked {
+      first.row == second.row or every part in first.parts { not second.parts.has(part) }
+    }
+  }
+
+  claim result.size == kept.rows.size
+  claim every subtotal in checked { is_recorded(kept, result, subtotal) }
+  claim every row, sums in result {
+    sums.has_mismatch == any subtotal in checked { subtotal.row == row and not subtotal.adds_up() }
+  }
+
+  var sums = List.filled(kept.rows.size, Sums {})
+  for done, subtotal in checked {
+    invariant every earlier in checked[..done] { is_recorded(kept, sums, earlier) }
+
+    record(edit sums, kept, subtotal)
   }
 
   sums
 }
 
+fn record(edit sums: List<Sums>, kept: Table, subtotal: Subtotal) {
+  claim sums.size == (old sums).size and is_recorded(kept, sums, subtotal)
+  claim every row, before in old sums {
+    sums[row].has_subtotal == (before.has_subtotal or row == subtotal.row)
+      and sums[row].has_mismatch
+        == (before.has_mismatch or (row == subtotal.row and not subtotal.adds_up()))
+      and (sums[row].is_summed or not before.is_summed)
+      and (sums[row].covered_by == before.covered_by or subtotal.parts.has(row))
+  }
+
+  sums[subtotal.row].has_subtotal = true
+  if not subtotal.adds_up() { sums[subtotal.row].has_mismatch = true }
+  for part in subtotal.parts {
+    sums[part].covered_by = subtotal.row
+    if amount_at(kept.words, kept.rows, part, subtotal.column) is not none {
+      sums[part].is_summed = true
+    }
+  }
+}
+
 fn unread_by_row(kept: Table) -> List<List<Int>> {
+  claim result.size == kept.rows.size
+  claim every place in unread.find(kept) { result[place.row].has(place.column) }
+
   var columns = List.filled(kept.rows.size, List<Int>())
   for place in unread.find(kept) { columns[place.row].push(place.column) }
   columns
 }
 
 fn role_of(kept: Table, at: Int, is_counted: Bool, sums: Sums, unread_columns: [Int]) -> Role {
+  claim if not kept.running_rows.has(at) {
+    (not sums.has_subtotal or result is :total)
+      and (result is :item | :total or (not sums.is_summed and unread_columns.is_empty()))
+  }
+
   words = kept.words
   row = kept.rows[at]
   if kept.running_rows.has(at) { return :running_line }
