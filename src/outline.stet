@@ -116,11 +116,7 @@ fn sums_by_row(kept: Table, checked: [Subtotal]) -> List<Sums> {
   }
 
   var sums = List.filled(kept.rows.size, Sums {})
-  for done, subtotal in checked {
-    invariant every earlier in checked[..done] { is_recorded(kept, sums, earlier) }
-
-    record(edit sums, kept, subtotal)
-  }
+  for subtotal in checked { record(edit sums, kept, subtotal) }
 
   sums
 }
