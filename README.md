@@ -20,9 +20,47 @@ That file has the words of [a made-up page](examples/millbrook.txt) with one mis
     Kept the new table.
     Row 13 (page 1, "Total Highway"), column 4: printed 152,000, but rows 10 to 12 add up to 125,000.
 
-It exits with 0 if it wrote a table, even one whose subtotals don't add up. It exits with 1 if the Python module failed, 2 for bad input or options, and 3 if the table couldn't be written.
+It exits with 0 if it wrote a table, even one whose subtotals don't add up. It exits with 1 if the Python module failed, 2 for bad input or options, and 3 if the table or the list of items couldn't be written.
 
 Words are never escaped, so a spreadsheet may run one that starts with `=`. If you don't trust the budget, import the columns as text.
+
+## The list of items
+`--items FILE` also writes a CSV list of the written table's items, to sum and pivot. The table and the report are the same with or without it.
+
+    tmp/main examples/millbrook.csv --out tmp/table.csv --items -
+
+That prints:
+
+    row,page,check,section 1,section 2,Account,2026 Actual,Requested,Approved
+    5,1,ok,Operating Budget,Police,Salaries,412300,431000,428500
+    6,1,ok,Operating Budget,Police,Cruiser replacement,,58000,54000
+    7,1,ok,Operating Budget,Police,Training and certification,12450,14000,
+    10,1,mismatch,Operating Budget,Highway,Snow and ice removal on town roads,96200,110000,105000
+    11,1,mismatch,Operating Budget,Highway,Paving under warrant article 12,,40000,40000
+    12,1,mismatch,Operating Budget,Highway,State reimbursement,-18000,-20000,-20000
+
+`-` means standard output. It's refused without `--out`, and so is a FILE that's the input or the table's file, under any name. Nothing is then written, and the command exits with 2.
+
+An item is a row with an unread cell or an amount that's added. A total isn't one, even if it's unread. Nor is a numbered heading such as `210  Police`, unless a total adds its number. Each item has a line, in the table's order:
+
+| Column | Holds |
+|-|-|
+| `row`, `page` | Its place, as the report gives it. |
+| `check` | The first of these that applies: `unread` if the item, or the total that directly covers it, has an unread cell; `no total` if none covers it; `mismatch` if one of that total's subtotals doesn't add up; or else `ok`. |
+| `section 1`, `section 2`… | The names of the totals that cover it, directly or through other totals, outermost first. There are as many as the deepest item needs, and the rest of a line's are empty. |
+| The table's columns | Its cells, without leader dots. An amount keeps only its digits and decimal point, with `-` in front if it's below zero. A dash alone, with or without a currency sign, is left empty. Everything else stays as printed. |
+
+The table's columns are named by the row above the first item that has the most filled cells, and the last on a tie. That row needs two or more, and can't be a total, a numbered heading or a running line. A column that gets no name is `column N`. With no items, every row is looked at, and just the header is written.
+
+A total's name is its label, less leader dots and a printed mark at either end, so `Total Police` and `Police Total` give `Police`. `Grand Total`, in any case, stays whole. If no name is left, it comes from the headings between the total's first item and the item or total before that. A heading is a numbered heading, or a row with one filled cell that has text, but never a running line. Of all the totals that start at that item, the innermost goes with the last heading, the next with the one before, and so on. If there's none for it, its name is `row N`, by its own row.
+
+The rules have limits, and no warning is given:
+- `check` only looks at the nearest total, and at the columns in which it has an amount. So an item may be `ok` under a grand total that's wrong, or in a column that its total leaves blank.
+- A total whose figures are all unread or blank covers nothing. Its items go to the next total that covers them, or have `no total`.
+- Whatever is taken for an added amount is listed, such as the page number in a footer that isn't a running line. A row that's taken for a heading isn't, such as `Clerk  l,200`. Nor is an item whose label says "total", since it's taken for one.
+- A spreadsheet may read an unread figure such as `479.500` as a number, and may drop the 0 of an account number such as `0900`.
+- A heading that spans several columns, or is on a row of its own above the others, isn't part of their names. A row of dashes above the first item may name the columns. Two columns may get the same name.
+- A title, a note or a ruled line counts as a heading if it has a row to itself. Two totals with the same name look like one section.
 
 ## The input
 A UTF-8 CSV file, or `-` for standard input, with a row for each word in any order. Other columns are ignored. Give it one table at a time: the pages may have different margins, but need the same columns.
@@ -36,6 +74,14 @@ A UTF-8 CSV file, or `-` for standard input, with a row for each word in any ord
 | `subtotal` | Optional. `true` marks the word's row, so that each amount from there to the right is a subtotal. If no word is marked, the words "Total" and "Subtotal" are the marks. A marked figure is never taken for a year. |
 
 If there's no `page` column, and another column's name contains "page" in any case, as `Page` and `page_number` do, no table is written. The command names the first such column, says to call it `page`, and exits with 2. The same goes for `subtotal`. A name without that word, such as `sheet`, is still ignored, and the pages are then laid over each other.
+
+## Totals with no label
+If the input's `subtotal` column marks no word, a row of figures with no text is a total if each of its amounts would add up as a subtotal. It's then treated like any other total, in both tables, with or without `--items`. Otherwise it's an item.
+
+The rule has limits, and no warning is given:
+- Such a total is taken for an item if it's misprinted, if one of its items is misread, or if its row has a note or an account number. Its amounts are then added twice, which a later total may show.
+- An item with no label is taken for a total if it happens to equal the rows above it.
+- A figure that's alone in its row is neither a total nor an item, as it may be a page number. So these totals aren't found in a budget with just one column of figures, though they aren't added twice either.
 
 ## Figures that can't be read
 The report ends with a line for each unread cell of the written table, by row and then column:
@@ -105,14 +151,17 @@ The rule has limits, and no warning is given:
 - **Every word is in exactly one cell.** This is checked on every run, for Python's table and for the search's. It's proved that the check is exact, and that no table can be made without passing it.
 - **No word or figure is altered.** It's proved that each record of the input becomes one word with the same text and position, that the table that's written has those words, that a cell's text is its words' text with spaces between, and that the CSV text is those cells, quoted as they need. Parsing the input's CSV, and handing the output's text to the file, are only tested.
 - **The old table is written if more of its subtotals add up, and otherwise the new one is.** That's proved of the whole command. So is that the report's "Kept…" line names that table, and that, `--help` aside, a run only exits with 0 once it has written the table and sent the report to standard error. If that can't take the report, it's lost, and the run still exits with 0.
-- **The table only goes where `--out` says, or to standard output.** That's proved, and so is that the check against overwriting the input comes first. The check itself is only tested, and can't see through a pipe.
-- **Each marked amount is checked, just once, and nothing else is.** That's proved, with two exceptions: running lines, and a row whose amounts are all unmarked years from 1900 to 2099, as in `Total Tax  2026  2027`. In a budget without commas, it's proved that even such a row is checked if it has a label and its amounts are all the same. Telling those rows and budgets from others is only tested, and so is when the rest are passed over. It's proved that the input's marks replace the printed ones. Which printed words are marks is only tested. A figure that can't be read as an amount, such as `2,O00`, isn't checked or added.
+- **The table only goes where `--out` says, or to standard output, and the list only where `--items` says.** That's proved, and so is that the checks against overwriting the input or the table come first. The checks themselves are only tested, and can't see through a pipe.
+- **Each marked amount is checked, just once, and nothing else is but the totals with no label.** That's proved, with two exceptions: running lines, and a row whose amounts are all unmarked years from 1900 to 2099, as in `Total Tax  2026  2027`. In a budget without commas, it's proved that even such a row is checked if it has a label and its amounts are all the same. Telling those rows and budgets from others is only tested, and so is when the rest are passed over. It's proved that the input's marks replace the printed ones. Which printed words are marks is only tested. A figure that can't be read as an amount, such as `2,O00`, isn't checked or added.
+- **A row with no mark is only taken for a total if it has no text, all its amounts add up and the input marks no word.** That's proved. What counts as text, and that every such row is found, are only tested.
 - **A subtotal only counts as adding up if it equals the sum of the rows that it covers,** to the cent. That's proved. So is that a row's subtotals all cover the same rows, that no row counts toward two totals, and that a total skips no row of figures but those that an earlier total stands for. That the rows are above it is checked on every run. Which rows have figures, where a total starts, and reading text as an amount are only tested, each against a plain model.
 - **Each subtotal in the written table that doesn't add up gets a line in the report,** and no other subtotal does. That's proved. The line's words and numbers are only tested.
 - **Each unread cell in the written table gets one line in the report, in order, and no other cell does.** That's proved, given which cells look like misread figures and which columns have amounts. Telling those apart, and the line's words, are only tested. It's proved that a cell that's called unread has no amount to add.
 - **The running headers and footers are just the lines that the rule above names, and both tables leave out the same words.** That's proved, given the lines that the old module finds and which words are amounts. So is that nothing in their rows is added, or checked as a subtotal. That they share no row with other words is checked on every run. That the other rows are read as they would be without them is only tested.
+- **The list has one line for each item, in order, and none for a row with a subtotal.** That's proved, given which rows are items. So is that every amount that a subtotal adds, and every unread cell, is in an item or a total, and that the list is made from the table that was written, after the report. The rest of the rule for items, and writing the lines out, are only tested.
+- **If a total and every total under it add up in a column, the listed amounts under it sum to it.** That's only tested, on drawn budgets. So are each listed amount's value, the `check` column and the names of the sections and columns. It's proved that a cell that's cleaned as unread keeps its words but for leader dots.
 
-The search with its rules for headings, the reading of signs that are printed apart, the refusal of a misnamed column and the report's table of counts are only tested. The tests use made-up budgets of up to 500 pages, which take about two seconds. They have account codes, percentages, cents, notes, leader dots, `$` printed apart, nested totals, even spacing and footers: alone, in pairs and all together.
+The search with its rules for headings, the reading of signs that are printed apart, the refusal of a misnamed column and the report's table of counts are only tested. The tests use made-up budgets of up to 500 pages, which take about two seconds. They have account codes, percentages, cents, notes, leader dots, `$` printed apart, nested totals, even spacing and footers: alone, in pairs and all together. Some have totals with no label.
 
 The search is a heuristic, so it can be wrong where no subtotal shows it. Outside the tests, 3 of 2,400 more made-up budgets differed from their true tables, each where a minus that was printed apart went to a long label. A page with blank columns and no column headings may be misplaced, if its margin differs by just a column's width. It hasn't been tried on a real town's budget.
 

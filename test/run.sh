@@ -22,6 +22,17 @@ Total Operating Budget,"$ 502,950","$ 633,000","$ 634,500"
 END
 grep -qF 'column 4: printed 152,000, but rows 10 to 12 add up to 125,000.' err
 
+"$PROGRAM" "$(dirname "$0")/../examples/millbrook.csv" --out table.csv --items - > items.csv 2> err
+diff - items.csv <<'END'
+row,page,check,section 1,section 2,Account,2026 Actual,Requested,Approved
+5,1,ok,Operating Budget,Police,Salaries,412300,431000,428500
+6,1,ok,Operating Budget,Police,Cruiser replacement,,58000,54000
+7,1,ok,Operating Budget,Police,Training and certification,12450,14000,
+10,1,mismatch,Operating Budget,Highway,Snow and ice removal on town roads,96200,110000,105000
+11,1,mismatch,Operating Budget,Highway,Paving under warrant article 12,,40000,40000
+12,1,mismatch,Operating Budget,Highway,State reimbursement,-18000,-20000,-20000
+END
+
 printf 'page,x0,top,x1,bottom,text\n1,0,0,24,10,Fire\n' > words.csv
 test "$("$PROGRAM" - < words.csv)" = Fire
 
