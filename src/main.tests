@@ -705,6 +705,132 @@ test "a row with no label is listed only if it isn't a total" with scenarios {
   })
 }
 
+test "the first department's name doesn't go to the whole town's total" with scenarios {
+  with_tool(() => {
+    result = run_for_items("""
+                Operating Budget
+      Item                   FY2026     FY2027
+      Moderator
+        Salary                  500        500
+      Selectmen
+        Salaries              6,000      6,000
+        Expenses              2,500      2,700
+        Total                 8,500      8,700
+      Clerk
+        Salary               41,000     42,000
+        Elections             3,000      9,000
+        Total                44,000     51,000
+      Total                  53,000     60,200
+      """)
+    expect result.stdout == """
+      row,page,check,section 1,section 2,Item,FY2026,FY2027
+      4,1,ok,Operating Budget,,Salary,500,500
+      6,1,ok,Operating Budget,Selectmen,Salaries,6000,6000
+      7,1,ok,Operating Budget,Selectmen,Expenses,2500,2700
+      10,1,ok,Operating Budget,Clerk,Salary,41000,42000
+      11,1,ok,Operating Budget,Clerk,Elections,3000,9000
+
+      """
+    expect result.stderr.contains("Kept the new table.")
+  })
+}
+
+test "one total under two departments is named by its row" with scenarios {
+  with_tool(() => {
+    result = run_for_items("""
+      Item                   FY2026     FY2027
+      Police
+        Salaries             60,000     61,000
+        Expenses              2,500      2,700
+      Fire
+        Salaries             41,000     42,000
+        Hoses                 3,000      9,000
+      Total                 106,500    114,700
+      """)
+    expect result.stdout == """
+      row,page,check,section 1,Item,FY2026,FY2027
+      3,1,ok,row 8,Salaries,60000,61000
+      4,1,ok,row 8,Expenses,2500,2700
+      6,1,ok,row 8,Salaries,41000,42000
+      7,1,ok,row 8,Hoses,3000,9000
+
+      """
+    expect result.stderr.contains("Kept the new table.")
+  })
+}
+
+test "a department keeps its name over its own subheadings" with scenarios {
+  with_tool(() => {
+    result = run_for_items("""
+      Item and its description          FY2026     FY2027
+      Police
+      Personnel
+        Salaries                        60,000     61,000
+        Overtime                         4,000      4,500
+      Subtotal                          64,000     65,500
+      Expenses
+        Fuel                             2,500      2,700
+        Radios                           1,100      1,200
+      Subtotal                           3,600      3,900
+      Total                             67,600     69,400
+      Fire
+      Personnel
+        Salaries                        41,000     42,000
+        Stipends                         5,000      5,200
+      Expenses
+        Hoses                            3,000      9,000
+        Ladders                            700        800
+      Total                             49,700     57,000
+      """)
+    expect result.stdout == """
+      row,page,check,section 1,section 2,Item and its description,FY2026,FY2027
+      4,1,ok,Police,Personnel,Salaries,60000,61000
+      5,1,ok,Police,Personnel,Overtime,4000,4500
+      8,1,ok,Police,Expenses,Fuel,2500,2700
+      9,1,ok,Police,Expenses,Radios,1100,1200
+      14,1,ok,Fire,,Salaries,41000,42000
+      15,1,ok,Fire,,Stipends,5000,5200
+      17,1,ok,Fire,,Hoses,3000,9000
+      18,1,ok,Fire,,Ladders,700,800
+
+      """
+    expect result.stderr.contains("Kept the new table.")
+  })
+}
+
+test "and over an indented note, or a page break" with scenarios {
+  with_tool(() => {
+    result = run_for_items("""
+      Item and its description          FY2026     FY2027
+      Highway
+        Salaries                        60,000     61,000
+        Overtime                         4,000      4,500
+        Winter
+          Salt                          12,000     13,000
+          Sand                           2,500      2,700
+      Page 1
+      ~
+      Item and its description          FY2026     FY2027
+      Highway (continued)
+        Paving                          41,000     42,000
+        Signs                            3,000      9,000
+      Total                            122,500    132,200
+      Page 2
+      """)
+    expect result.stdout == """
+      row,page,check,section 1,Item and its description,FY2026,FY2027
+      3,1,ok,Highway,Salaries,60000,61000
+      4,1,ok,Highway,Overtime,4000,4500
+      6,1,ok,Highway,Salt,12000,13000
+      7,1,ok,Highway,Sand,2500,2700
+      11,2,ok,Highway,Paving,41000,42000
+      12,2,ok,Highway,Signs,3000,9000
+
+      """
+    expect result.stderr.contains("Kept the new table.")
+  })
+}
+
 test "the list's amounts are plain numbers, and an unread one stays as printed" with scenarios {
   with_tool(() => {
     result = run_for_items("""
