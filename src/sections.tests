@@ -1,3 +1,4 @@
+import random
 import ./pictures { table_of }
 import ./words { Bounds }
 
@@ -57,4 +58,102 @@ test "a running line isn't a heading" {
   made = table_of("Police\nPage 7\nPay|1\nTotal|1").with_running_words(Set.of([1, 2]))
     else panic("it's a row")
   expect name_totals(made, outline.of(made)).values() == ["Police"]
+}
+
+// A drawn budget's rows, and for each item, the headings that it's really under.
+type Town { rows: List<Text> = [], true_headings: List<List<Text>> = [] }
+
+// Adds a heading with two items, or with groups of its own, and maybe a bare total. Returns the
+// sum. Each item is a different power of two, so no sum is a coincidence.
+fn Town.add_group(edit self, edit rng: random.Rng, around: [Text], indent: Size) -> Int {
+  headings = (copy around) + [Text("H{@rows.size}")]
+  @rows.push("{" ".repeat(indent * around.size)}H{@rows.size}")
+  var sum = 0
+  for _ in 0..rng.between(1, 3) {
+    if headings.size < 3 {
+      sum += @add_group(edit rng, headings, indent)
+    } else {
+      amount = 1 << @true_headings.size
+      @rows.push("Pay|${amount}")
+      @true_headings.push(headings)
+      sum += amount
+    }
+  }
+
+  if rng.chance(0.5) { @rows.push("Total|${sum}") }
+  sum
+}
+
+test "whichever groups have totals, no item is in a group that it isn't under" (seed: u64) {
+  var rng = random.new(seed), town = Town {}
+  _ = town.add_group(edit rng, [], indent: each(0, 2))
+  for at, listed in sections_in(town.rows.join("\n")) {
+    expect listed.split('/').all(name => name.is_empty() or town.true_headings[at].has(name))
+  }
+}
+
+// A row of a budget in no particular order. A heading's name starts `indent` letters in.
+data Drawn { pattern: Text, page: Int, indent: Size = 0 }
+
+const heading_patterns: List<Text> = ["H@", "210|H@", "7|H@"]
+
+const other_patterns: List<Text> = [
+  "Pay|1", "Pay|2", "Pay|3", "Total|3", "Total|6", "Total T@|3", "Item|Cost",
+]
+
+fn Drawn.text(self, row: Int) -> Text {
+  text = @pattern.replace("@", "{row}")
+  if heading_patterns.has(@pattern) { text.pad_start(4 + @indent + "H{row}".size) } else { text }
+}
+
+// The ticket's rule, word for word.
+fn modeled_names(rows: [Drawn], entries: [Entry]) -> Map<Int, Text> {
+  all_rows = List.filled_by(rows.size, row => row)
+  above = all_rows.map(item => {
+    start = entries[..item].find_last_where(entry => entry.role is :item | :total) else -1
+    all_rows[start + 1..item].filter(row => heading_patterns.has(rows[row].pattern)).reversed()
+  })
+
+  var names = Map<Int, Text>(), used = List.filled(rows.size, 0)
+  for total in all_rows {
+    items =
+      all_rows.filter(row => entries[row].role is :item and totals_over(entries, row).has(total))
+    first = items.first() else continue
+    names[total] = "row {total + 1}"
+    while above[first].get(used[first]) is some(heading) {
+      used[first] += 1
+      is_passed_over = items[1..].any(item => any at, rival in above[item] {
+        rows[heading].page == rows[rival].page
+          and rows[rival].page == rows[item].page
+          and at + 1 >= used[first]
+          and rows[rival].indent <= rows[heading].indent
+      })
+
+      if is_passed_over { continue }
+      names[total] = "H{heading}"
+      break
+    }
+
+    if rows[total].pattern.has('@') { names[total] = "T{total}" }
+  }
+
+  names
+}
+
+test "each total has the name that a plain model gives it" (seed: u64) {
+  var rng = random.new(seed), rows = List<Drawn>(), drawing = "", page = 1
+  for row in 0..60 {
+    if rng.chance(0.1) {
+      page += 1
+      drawing.add("~\n")
+    }
+
+    patterns = if rng.chance(0.55) { heading_patterns[..] } else { other_patterns[..] }
+    rows.push(Drawn { pattern: patterns[rng.below(patterns.size)], page, indent: rng.below(3) })
+    drawing.add("{rows[row].text(row)}\n")
+  }
+
+  made = table_of(drawing)
+  entries = outline.of(made)
+  expect name_totals(made, entries) == modeled_names(rows, entries)
 }
