@@ -20,6 +20,7 @@
 11. Each item is listed exactly once, and no total is.
 12. Each listed amount has the value that's printed.
 13. The table and the report are the same with or without `--items`.
+14. A total never takes its name from a heading that has a rival. README.md says what a rival is.
 
 ## Other rules
 - The old module is legacy/gap_table.py, a stand-in that's written from SPEC.md's one sentence about it.
@@ -55,5 +56,6 @@
 - Any other row with an account number and only dashes is an item. So is a row with an account number and a misread figure, which isn't a numbered heading.
 - An item with no amount but a misread one belongs to the innermost total whose rows it's among, or just above. The report's range of rows may leave it out.
 - A total's name comes from the text in its mark's column, or the row's first text if the input marks a figure. A numbered heading's name is its first text, without its number. `Grand Totals` and `Grand Total:` stay whole too.
+- For the rule on rivals, a heading starts at its first word of text. So `210 Police` starts at `Police` even if it's all one cell, where the number stays in its name.
 - For the list, a numbered heading's number may also look like a year, or have hyphens or points, as in `2010  Police` and `01-210  Police`, if it's in the table's first column.
 - In the list, leader dots that touch a word are left out if there are two or more, or they're an ellipsis. So `Misc.` keeps its dot. An unread figure keeps any dots that touch it.

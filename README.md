@@ -54,6 +54,13 @@ The table's columns are named by the row above the first item that has the most 
 
 A total's name is its label, less leader dots and a printed mark at either end, so `Total Police` and `Police Total` give `Police`. `Grand Total`, in any case, stays whole. If no name is left, it comes from the headings between the total's first item and the item or total before that. A heading is a numbered heading, or a row with one filled cell that has text, but never a running line. Of all the totals that start at that item, the innermost goes with the last heading, the next with the one before, and so on. If there's none for it, its name is `row N`, by its own row.
 
+But a total passes over a heading that has a rival, whether or not it needs a name. It then tries the heading before, and the totals around it go on from there. Count the headings above an item upward, as far as the item or total before it. A heading's rival is another that:
+- is above a later item under that total, with both headings and that item on one page;
+- has the same count or a higher one; and
+- starts no further right, allowing half a letter's height. A heading starts where its name does, after any number.
+
+So one `Total` under Police and Fire isn't called `Police`, but a department keeps its name over its own subheadings, an indented note or a page break.
+
 The rules have limits, and no warning is given:
 - `check` only looks at the nearest total, and at the columns in which it has an amount. So an item may be `ok` under a grand total that's wrong, or in a column that its total leaves blank.
 - A total whose figures are all unread or blank covers nothing. Its items go to the next total that covers them, or have `no total`.
@@ -61,6 +68,8 @@ The rules have limits, and no warning is given:
 - A spreadsheet may read an unread figure such as `479.500` as a number, and may drop the 0 of an account number such as `0900`.
 - A heading that spans several columns, or is on a row of its own above the others, isn't part of their names. A row of dashes above the first item may name the columns. Two columns may get the same name.
 - A title, a note or a ruled line counts as a heading if it has a row to itself. Two totals with the same name look like one section.
+- A total may still take the first of its departments' names if the others are on later pages or are set further right, as shorter names are if they're centered. So it may if only the first has a subheading. A title above the first department may name it too.
+- A department loses its name to a note or a subheading that's above a later item and isn't indented, unless its first item has a subheading too.
 
 ## The input
 A UTF-8 CSV file, or `-` for standard input, with a row for each word in any order. Other columns are ignored. Give it one table at a time: the pages may have different margins, but need the same columns.

@@ -7,32 +7,91 @@ import ./tables { Row, Table }
 import ./unread
 import ./words { Word, is_printed_mark }
 
+// A heading above an item. `count` is 1 for the last of them, and `left` is where its name starts.
+type Heading { name: Text, item: Int, count: Int, page: Int, left: F64 }
+
+// `above` has each item's headings, from the last upward. Other rows have none.
+type Headings { kept: read Table, entries: [Entry], above: List<List<Heading>>, half_letter: F64 }
+
 // Returns the name of each total that has an item under it, by the total's row.
 pub fn name_totals(kept: Table, entries: [Entry]) -> Map<Int, Text> {
-  var names = Map<Int, Text>(), headings = List<Int>()  // those since the last item or total
-  for row, entry in entries {
-    if entry.role is :heading | :numbered_heading { headings.push(row) }
-
-    // The totals that have no name yet start at this item. Each uses up a heading, needed or not.
-    var next = if entry.role is :item { entry.covered_by } else { none }
-    while next is some(total) and not names.has(total) {
-      heading = headings.pop().map(above => heading_name(kept.words, kept.rows[above])) else ""
-      own = own_name(kept.words, kept.rows[total])
-      names[total] = if not own.is_blank() {
-        own
-      } else if not heading.is_blank() {
-        heading
-      } else {
-        "row {total + 1}"
-      }
-
-      next = entries[total].covered_by
+  var names = Map<Int, Text>()
+  for total, heading in Headings(kept, entries).by_total() {
+    own = own_name(kept.words, kept.rows[total])
+    names[total] = if not own.is_blank() {
+      own
+    } else if heading is some(found) and not found.name.is_blank() {
+      found.name
+    } else {
+      "row {total + 1}"
     }
-
-    if entry.role is :item | :total { headings.clear() }
   }
 
   names
+}
+
+fn Headings.new(kept: Table, entries: [Entry]) -> Headings {
+  var above = List.filled(entries.size, List<Heading>())
+  var rows = List<Int>()  // those of the headings since the last item or total
+  for row, entry in entries {
+    if entry.role is :heading | :numbered_heading { rows.push(row) }
+    if entry.role is :item {
+      above[row] = List.filled_by(rows.size, at => {
+        Heading(kept, rows[rows.size - 1 - at], item: row, count: at + 1)
+      })
+    }
+
+    if entry.role is :item | :total { rows.clear() }
+  }
+
+  Headings { kept, entries, above, half_letter: kept.letter_height() / 2.0 }
+}
+
+fn Heading.new(kept: Table, row: Int, item: Int, count: Int) -> Heading {
+  words = kept.words
+  label = kept.rows[row].first_where(cell => has_text(words, cell)) else panic("a heading has text")
+
+  // A number may share the name's cell.
+  start = words[label.first_where(id => words[id].kind is :text) else panic("the label has text")]
+  name = cleaning.without_leaders(words, label)
+  Heading { name, item, count, page: start.page, left: start.bounds.left }
+}
+
+// Returns the heading, if any, that goes with each total that has an item under it.
+fn Headings.by_total(self) -> Map<Int, Heading?> {
+  claim every total, found in result {
+    if found is some(heading) { not @has_rival(heading, total) }
+  }
+
+  var matched = Map<Int, Heading?>()
+  for row, entry in @entries {
+    if entry.role is not :item { continue }
+
+    // The totals that aren't matched yet start at this item. Each uses up a heading, needed or not.
+    var next = entry.covered_by, unused = @above[row][..]
+    while next is some(total) and not matched.has(total) {
+      while unused.first() is some(heading) and @has_rival(heading, total) { unused = unused[1..] }
+      matched[total] = unused.first()
+      if not unused.is_empty() { unused = unused[1..] }
+      next = @entries[total].covered_by
+    }
+  }
+
+  matched
+}
+
+// A rival shows that the heading is over just a part of the total. One on another page doesn't,
+// since a page may repeat its department's heading, and have another margin.
+fn Headings.has_rival(self, heading: Heading, total: Int) -> Bool {
+  any item in heading.item + 1..total {
+    @above[item].any(rival => {
+      rival.page == heading.page
+        and rival.count >= heading.count
+        and rival.left - heading.left <= @half_letter
+    })
+      and coverage.page_of(@kept.words, @kept.rows[item]) == heading.page
+      and totals_over(@entries, item).has(total)
+  }
 }
 
 // Returns the rows of the totals that cover a row, directly or through others, outermost first.
@@ -44,11 +103,6 @@ pub fn totals_over(entries: [Entry], row: Int) -> List<Int> {
   }
 
   totals.reversed()
-}
-
-fn heading_name(words: [Word], row: Row) -> Text {
-  label = row.first_where(cell => has_text(words, cell)) else panic("a heading has text")
-  cleaning.without_leaders(words, label)
 }
 
 // It's empty if a total has no label, or one that only says "Total".

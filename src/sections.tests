@@ -60,6 +60,33 @@ test "a running line isn't a heading" {
   expect name_totals(made, outline.of(made)).values() == ["Police"]
 }
 
+test "a heading that has a rival is passed over, whether or not the total needs a name" {
+  items = "Police\nPay|1\nFire\nPay|2"
+  expect sections_in("Safety\n{items}\nTotal|3") == ["Safety", "Safety"]
+  expect sections_in("Ashby\nSafety\n{items}\nTotal Pay|3\nTotal|3") == ["Ashby/Pay", "Ashby/Pay"]
+}
+
+test "a heading starts after any number, even one in its own cell" {
+  expect sections_in("9 Police\nPay|1\n  Fire\nPay|2\nTotal|3") == ["row 5", "row 5"]
+  expect sections_in("Police\nPay|1\n9 Cars\nPay|2\nTotal|3") == ["Police", "Police"]
+}
+
+test "a rival may start half a letter's height further right, but no more" {
+  (left, name) = each((-20.0, "row 5"), (5.0, "row 5"), (5.1, "Police"))
+  drawn = table_of("Police\nPay|1\nFire\nPay|2\nTotal|3")
+  moved = drawn.words.map(word => {
+    if word.text != "Fire" { return word }
+    Word(word.text, word.page, Bounds { ..word.bounds, left })
+  })
+
+  made = Table.checked(moved, drawn.rows) else panic("each word is there once")
+  expect name_totals(made, outline.of(made)).values() == [name]
+}
+
+test "a heading above an item that the total doesn't cover is no rival" {
+  expect sections_in("Police\nPay|1,000|1\nFire\nPay|2000|2,O00\nTotal|1,000|1") == ["Police", ""]
+}
+
 // A drawn budget's rows, and for each item, the headings that it's really under.
 type Town { rows: List<Text> = [], true_headings: List<List<Text>> = [] }
 
