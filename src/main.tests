@@ -831,6 +831,55 @@ test "and over an indented note, or a page break" with scenarios {
   })
 }
 
+test "ruled lines and rows of dashes don't name columns or sections" with scenarios {
+  with_tool(() => {
+    result = run_for_items("""
+      Item                   FY2026     FY2027        %
+      -----------------     -------    -------    -----
+      Selectmen
+      -------------------------------------------------
+        Stipends                  -          -        -
+        Salaries              6,000      6,000     0.0%
+        Expenses              2,500      2,700     8.0%
+      Total                   8,500      8,700     2.4%
+      """)
+    expect result.stdout == """
+      row,page,check,section 1,Item,FY2026,FY2027,%
+      6,1,ok,Selectmen,Salaries,6000,6000,0.0%
+      7,1,ok,Selectmen,Expenses,2500,2700,8.0%
+
+      """
+    expect result.stderr.contains("Kept the new table.")
+  })
+}
+
+test "nor does a ruled line that the table has in a heading's or a total's cell" with scenarios {
+  with_tool(() => {
+    result = run_for_items("""
+      Item                   FY2026     FY2027
+      SELECTMEN
+      ---------^
+
+        Salaries              6,000      6,000
+        Expenses              2,500      2,700
+      Total                   8,500      8,700
+      Clerk
+        Salary               41,000     42,000
+        Elections             3,000      9,000
+      ------------------
+      TOTAL                  44,000     51,000
+      """)
+    expect result.stdout == """
+      row,page,check,section 1,Item,FY2026,FY2027
+      3,1,ok,SELECTMEN,Salaries,6000,6000
+      4,1,ok,SELECTMEN,Expenses,2500,2700
+      7,1,ok,Clerk,Salary,41000,42000
+      8,1,ok,Clerk,Elections,3000,9000
+
+      """
+  })
+}
+
 test "the list's amounts are plain numbers, and an unread one stays as printed" with scenarios {
   with_tool(() => {
     result = run_for_items("""
