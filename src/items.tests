@@ -137,3 +137,40 @@ test "each item is listed once, and those under totals that add up sum to them" 
     expect under.sum(line => listed_cents(line[first_cell + subtotal.column])) == subtotal.printed
   }
 }
+
+// The ways to draw a ruled line, or a row that's blank. Its stroke goes at the #.
+const ruled_rows: List<Text> = ["#", "|#", "|#|#", "#|#|#", "#|#|#|#", "# # #", "Stipends|#|#|#"]
+const strokes: List<Text> = ["-", "--", "-------", "=====", "____", "***", "———", "───", "+--+"]
+
+// Returns the list without its rows' numbers.
+fn unnumbered(rows: [Text]) -> List<Text> {
+  lines(table_of(rows.join("\n"))).map(line => line[1..].join("|"))
+}
+
+test "wherever ruled lines are drawn, the list is as it would be without them" (seed: u64) {
+  var rng = random.new(seed)
+  plain = """
+    Item|FY26|FY27|%
+    Safety
+    Police
+    Pay|1|1|
+    Gas|2|2|
+    Total|3|3|
+    Fire
+    Pay|4|4|
+    |4|4|
+    Total|7|7|
+    """.lines()
+    .map(row => Text(row))
+
+  var ruled = copy plain
+  for _ in 0..rng.between(1, 8) {
+    stroke = strokes[rng.below(strokes.size)]
+    ruled.insert(
+      rng.below(ruled.size + 1),
+      ruled_rows[rng.below(ruled_rows.size)].replace("#", stroke),
+    )
+  }
+
+  expect unnumbered(ruled) == unnumbered(plain)
+}

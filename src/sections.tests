@@ -184,3 +184,28 @@ test "each total has the name that a plain model gives it" (seed: u64) {
   entries = outline.of(made)
   expect name_totals(made, entries) == modeled_names(rows, entries)
 }
+
+// Where a ruled line may be beside a label, and be in its cell.
+type Ruling = plain | above | below
+
+// Returns a label's words, and those of a ruled line that the search took for more of it.
+fn ruled_cell(label: Str, ruling: Ruling, stroke: Str) -> Text {
+  match ruling {
+    :plain => label
+    :above => "{stroke}\n{label}"
+    :below => "{label}\n{stroke}"
+  }
+}
+
+test "a ruled line that's wrapped into a label is no part of its name" (
+  at_heading: Ruling,
+  at_total: Ruling,
+) {
+  stroke = each("-----", "= = =", "-", "***")
+  (label, name) = each(("Total", "Parks & Pools"), ("Total Parks & Rec", "Parks & Rec"))
+  cells = [ruled_cell("Parks & Pools", at_heading, stroke), ruled_cell(label, at_total, stroke)]
+  rows = table_of("{cells[0].replace("\n", " ")}\nPay|1\n{cells[1].replace("\n", " ")}|1").rows
+  made = Table.checked(pictures.words_in("{cells[0]}\nPay 1\n{cells[1]} 1"), rows)
+    else panic("each word is there once")
+  expect name_totals(made, outline.of(made)).values() == [name]
+}
