@@ -4,7 +4,7 @@
 1. Should totals with no label count when the two tables are compared? SPEC.md says "marked subtotals", and the ticket says that they're "like any other total, in both tables". They count now, so rule 4 includes them.
 2. Should a figure that's alone in its row be a total if it adds up, as in a budget with one column of amounts? It isn't one now, nor an item, since such a row has never been added and can't be told from a page number.
 3. Should a total whose figures are all unread cover the items above it? It has no subtotal, so it covers nothing now. Its items go to the next total that covers them, or have `no total`.
-4. Should a row of dashes, such as `Unused  -  -`, be able to name the list's columns? By the ticket's rule it does, if it's above the first item and has as many filled cells as the column headings.
+4. Should a ruled line be left out of a column's name, where the table has joined it to the heading, as in `FY2026 ------`? It stays, since that row's cells are to name the columns as before. It's left out of a section's name.
 
 ## Rules that must always hold
 1. Every word lands in exactly one cell, with its text unchanged.
@@ -20,7 +20,7 @@
 11. Each item is listed exactly once, and no total is.
 12. Each listed amount has the value that's printed.
 13. The table and the report are the same with or without `--items`.
-14. A total never takes its name from a heading that has a rival. README.md says what a rival is.
+14. A total never takes its name from a heading that has a rival, or from a ruled line. README.md says what a rival is.
 
 ## Other rules
 - The old module is legacy/gap_table.py, a stand-in that's written from SPEC.md's one sentence about it.
@@ -56,6 +56,7 @@
 - Any other row with an account number and only dashes is an item. So is a row with an account number and a misread figure, which isn't a numbered heading.
 - An item with no amount but a misread one belongs to the innermost total whose rows it's among, or just above. The report's range of rows may leave it out.
 - A total's name comes from the text in its mark's column, or the row's first text if the input marks a figure. A numbered heading's name is its first text, without its number. `Grand Totals` and `Grand Total:` stay whole too.
+- For the rule on names, a ruled line is a printed line of a label that has no letter or digit, in any script. A heading whose name has none, such as `210  -----`, still goes with a total, which is then `row N`.
 - For the rule on rivals, a heading starts at its first word of text. So `210 Police` starts at `Police` even if it's all one cell, where the number stays in its name.
 - For the list, a numbered heading's number may also look like a year, or have hyphens or points, as in `2010  Police` and `01-210  Police`, if it's in the table's first column.
 - In the list, leader dots that touch a word are left out if there are two or more, or they're an ellipsis. So `Misc.` keeps its dot. An unread figure keeps any dots that touch it.

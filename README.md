@@ -50,9 +50,9 @@ An item is a row with an unread cell or an amount that's added. A total isn't on
 | `section 1`, `section 2`… | The names of the totals that cover it, directly or through other totals, outermost first. There are as many as the deepest item needs, and the rest of a line's are empty. |
 | The table's columns | Its cells, without leader dots. An amount keeps only its digits and decimal point, with `-` in front if it's below zero. A dash alone, with or without a currency sign, is left empty. Everything else stays as printed. |
 
-The table's columns are named by the row above the first item that has the most filled cells, and the last on a tie. That row needs two or more, and can't be a total, a numbered heading or a running line. A column that gets no name is `column N`. With no items, every row is looked at, and just the header is written.
+The table's columns are named by the row above the first item that has the most cells with a letter or a digit, and the last on a tie. That row needs two or more of those, and can't be a total, a numbered heading or a running line. All its cells are then names, even `%`. A column that gets no name is `column N`. With no items, every row is looked at, and just the header is written.
 
-A total's name is its label, less leader dots and a printed mark at either end, so `Total Police` and `Police Total` give `Police`. `Grand Total`, in any case, stays whole. If no name is left, it comes from the headings between the total's first item and the item or total before that. A heading is a numbered heading, or a row with one filled cell that has text, but never a running line. Of all the totals that start at that item, the innermost goes with the last heading, the next with the one before, and so on. If there's none for it, its name is `row N`, by its own row.
+A total's name is its label, less leader dots and a printed mark at either end, so `Total Police` and `Police Total` give `Police`. `Grand Total`, in any case, stays whole. If no name is left, it comes from the headings between the total's first item and the item or total before that. A heading is a numbered heading, or a row with one filled cell that has text, but never a running line or a row with no letter or digit. Of all the totals that start at that item, the innermost goes with the last heading, the next with the one before, and so on. If there's none for it, its name is `row N`, by its own row.
 
 But a total passes over a heading that has a rival, whether or not it needs a name. It then tries the heading before, and the totals around it go on from there. Count the headings above an item upward, as far as the item or total before it. A heading's rival is another that:
 - is above a later item under that total, with both headings and that item on one page;
@@ -61,13 +61,15 @@ But a total passes over a heading that has a rival, whether or not it needs a na
 
 So one `Total` under Police and Fire isn't called `Police`, but a department keeps its name over its own subheadings, an indented note or a page break.
 
+A ruled line that the table has joined to a heading or a total is no part of its name, and a name needs a letter or a digit.
+
 The rules have limits, and no warning is given:
 - `check` only looks at the nearest total, and at the columns in which it has an amount. So an item may be `ok` under a grand total that's wrong, or in a column that its total leaves blank.
 - A total whose figures are all unread or blank covers nothing. Its items go to the next total that covers them, or have `no total`.
 - Whatever is taken for an added amount is listed, such as the page number in a footer that isn't a running line. A row that's taken for a heading isn't, such as `Clerk  l,200`. Nor is an item whose label says "total", since it's taken for one.
 - A spreadsheet may read an unread figure such as `479.500` as a number, and may drop the 0 of an account number such as `0900`.
-- A heading that spans several columns, or is on a row of its own above the others, isn't part of their names. A row of dashes above the first item may name the columns. Two columns may get the same name.
-- A title, a note or a ruled line counts as a heading if it has a row to itself. Two totals with the same name look like one section.
+- A heading that spans several columns, or is on a row of its own above the others, isn't part of their names. A ruled line is, as in `FY2026 ------`, if the table has joined it to the headings. A row such as `Stipends  n/a  n/a` above the first item may name the columns. Two columns may get the same name.
+- A title or a note counts as a heading if it has a row to itself, and so does a ruled line that's drawn or misread with a letter, such as `xxxxx`. Two totals with the same name look like one section.
 - A total may still take the first of its departments' names if the others are on later pages or are set further right, as shorter names are if they're centered. So it may if only the first has a subheading. A title above the first department may name it too.
 - A department loses its name to a note or a subheading that's above a later item and isn't indented, unless its first item has a subheading too.
 

@@ -66,3 +66,7 @@ pub fn has_text(words: [Word], cell: [Int]) -> Bool {
   cell.any(id => words[id].kind is :text)
     and not (has_signs(words, cell) and figures.kind_of(run_together(words, cell)).is_figure())
 }
+
+pub fn has_letter_or_digit(words: [Word], cell: [Int]) -> Bool {
+  cell.any(id => figures.has_letter_or_digit(words[id].text))
+}

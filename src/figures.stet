@@ -30,6 +30,11 @@ pub fn kind_of(word: Str) -> Kind {
 
 pub fn is_leader(c: Char) -> Bool { c is '.' | '…' | '·' | '_' }
 
+// False of a ruled line, a dash and a %.
+pub fn has_letter_or_digit(text: Str) -> Bool {
+  text.chars.any(c => unicode.is_letter(c) or unicode.is_digit(c))
+}
+
 const dashes: List<Text> = ["-", "--", "−", "–", "—"]
 
 // True of a dash alone, with or without a currency sign.

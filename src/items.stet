@@ -1,4 +1,5 @@
 // Lists a table's items, with a line for each that a spreadsheet can sum and pivot.
+import ./amounts { has_letter_or_digit }
 import ./cleaning
 import ./coverage
 import ./outline { Entry }
@@ -28,13 +29,13 @@ fn check_of(entries: [Entry], item: Entry) -> Check {
 
 // Returns the row that names the columns, if there's one above `end`.
 fn header_row(kept: Table, entries: [Entry], end: Int) -> Int? {
-  var best: Int? = none, most_filled = 2
+  var best: Int? = none, most_named = 2
   for row in 0..end {
     if entries[row].role is :total | :numbered_heading | :running_line { continue }
-    filled = kept.rows[row].count(cell => not cell.is_empty())
-    if filled < most_filled { continue }
+    named = kept.rows[row].count(cell => has_letter_or_digit(kept.words, cell))
+    if named < most_named { continue }
     best = row
-    most_filled = filled
+    most_named = named
   }
 
   best

@@ -1,5 +1,5 @@
 // Says what each row of a finished table is, and which total covers it.
-import ./amounts { cents_in, has_text }
+import ./amounts { cents_in, has_letter_or_digit, has_text }
 import ./coverage { amount_at }
 import ./figures
 import ./subtotals { Subtotal }
@@ -168,7 +168,8 @@ fn role_of(kept: Table, at: Int, is_counted: Bool, sums: Sums, unread_columns: [
   if is_numbered_heading(words, row, is_counted) { return :numbered_heading }
   if is_counted and has_amount(words, row) { return :item }
   filled_count = row.count(cell => not cell.is_empty())
-  if filled_count == 1 and row.any(cell => has_text(words, cell)) { :heading } else { :other }
+  has_name = row.any(cell => has_text(words, cell) and has_letter_or_digit(words, cell))
+  if filled_count == 1 and has_name { :heading } else { :other }
 }
 
 // "2010  Police" and "01-210  Police" have no figures to add. They count if the number is in the

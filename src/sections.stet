@@ -2,6 +2,7 @@
 import ./amounts { has_text }
 import ./cleaning
 import ./coverage
+import ./figures { has_letter_or_digit }
 import ./outline { Entry }
 import ./tables { Row, Table }
 import ./unread
@@ -15,12 +16,16 @@ type Headings { kept: read Table, entries: [Entry], above: List<List<Heading>>, 
 
 // Returns the name of each total that has an item under it, by the total's row.
 pub fn name_totals(kept: Table, entries: [Entry]) -> Map<Int, Text> {
+  // No name is blank, or just a ruled line.
+  claim every total, name in result { has_letter_or_digit(name) or name == "row {total + 1}" }
+
+  headings = Headings(kept, entries)
   var names = Map<Int, Text>()
-  for total, heading in Headings(kept, entries).by_total() {
-    own = own_name(kept.words, kept.rows[total])
-    names[total] = if not own.is_blank() {
+  for total, heading in headings.by_total() {
+    own = own_name(kept.words, kept.rows[total], headings.half_letter)
+    names[total] = if has_letter_or_digit(own) {
       own
-    } else if heading is some(found) and not found.name.is_blank() {
+    } else if heading is some(found) and has_letter_or_digit(found.name) {
       found.name
     } else {
       "row {total + 1}"
@@ -31,28 +36,30 @@ pub fn name_totals(kept: Table, entries: [Entry]) -> Map<Int, Text> {
 }
 
 fn Headings.new(kept: Table, entries: [Entry]) -> Headings {
+  half_letter = kept.letter_height() / 2.0
   var above = List.filled(entries.size, List<Heading>())
   var rows = List<Int>()  // those of the headings since the last item or total
   for row, entry in entries {
     if entry.role is :heading | :numbered_heading { rows.push(row) }
     if entry.role is :item {
       above[row] = List.filled_by(rows.size, at => {
-        Heading(kept, rows[rows.size - 1 - at], item: row, count: at + 1)
+        cells = kept.rows[rows[rows.size - 1 - at]]
+        Heading(kept.words, cells, half_letter, item: row, count: at + 1)
       })
     }
 
     if entry.role is :item | :total { rows.clear() }
   }
 
-  Headings { kept, entries, above, half_letter: kept.letter_height() / 2.0 }
+  Headings { kept, entries, above, half_letter }
 }
 
-fn Heading.new(kept: Table, row: Int, item: Int, count: Int) -> Heading {
-  words = kept.words
-  label = kept.rows[row].first_where(cell => has_text(words, cell)) else panic("a heading has text")
+fn Heading.new(words: [Word], row: Row, half_letter: F64, item: Int, count: Int) -> Heading {
+  cell = row.first_where(each => has_text(words, each)) else panic("a heading has text")
+  label = without_ruled_lines(words, cell, half_letter)
 
   // A number may share the name's cell.
-  start = words[label.first_where(id => words[id].kind is :text) else panic("the label has text")]
+  start = words[label.first_where(id => words[id].kind is :text) else cell[0]]
   name = cleaning.without_leaders(words, label)
   Heading { name, item, count, page: start.page, left: start.bounds.left }
 }
@@ -105,10 +112,20 @@ pub fn totals_over(entries: [Entry], row: Int) -> List<Int> {
   totals.reversed()
 }
 
+// The search may take a ruled line for more of a wrapped label. This keeps just the printed lines
+// that have a letter or a digit.
+fn without_ruled_lines(words: [Word], cell: [Int], half_letter: F64) -> List<Int> {
+  worded = cell.filter(id => has_letter_or_digit(words[id].text))
+  cell.filter(id => {
+    middle = words[id].bounds.middle()
+    worded.any(other => (words[other].bounds.middle() - middle).abs() <= half_letter)
+  })
+}
+
 // It's empty if a total has no label, or one that only says "Total".
-fn own_name(words: [Word], row: Row) -> Text {
+fn own_name(words: [Word], row: Row, half_letter: F64) -> Text {
   column = label_column(words, row) else return ""
-  label = cleaning.without_leaders(words, row[column])
+  label = cleaning.without_leaders(words, without_ruled_lines(words, row[column], half_letter))
   var name = label.words().list()
   if is_grand_total(name) { return name.join(" ") }
   if name.last() is some(last) and is_printed_mark(last) { _ = name.pop() }

@@ -36,7 +36,7 @@ test "if the input marks a figure, the label is the row's first text" {
   bounds = Bounds { left: 0.0, top: 0.0, right: 1.0, bottom: 1.0 }
   row = ["50", "Police", each("100", "1OO"), "Note"]
   marked = List.filled_by(4, at => Word(row[at], 1, bounds, is_mark: at == 2))
-  expect own_name(marked, [[0], [1], [2], [3]]) == "Police"
+  expect own_name(marked, [[0], [1], [2], [3]], half_letter: 0.5) == "Police"
 }
 
 test "the innermost total goes with the last heading, whether or not it needs one" {
@@ -58,6 +58,11 @@ test "a running line isn't a heading" {
   made = table_of("Police\nPage 7\nPay|1\nTotal|1").with_running_words(Set.of([1, 2]))
     else panic("it's a row")
   expect name_totals(made, outline.of(made)).values() == ["Police"]
+}
+
+test "dashes on the line of a mark or a number aren't a name either" {
+  expect sections_in("Police\nPay|1\nTotal -------|1") == ["Police"]
+  expect sections_in("210|-------\n|Pay|1\n|Total|1") == ["row 3"]
 }
 
 test "a heading that has a rival is passed over, whether or not the total needs a name" {

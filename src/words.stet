@@ -5,6 +5,8 @@ import ./figures { Kind }
 // A rectangle on a page, in any unit. `top` and `bottom` are measured down the page.
 pub data Bounds { left: F64, top: F64, right: F64, bottom: F64 }
 
+pub fn Bounds.middle(self) -> F64 { (@top + @bottom) / 2.0 }
+
 pub type Word {
   pub readonly text: Text,
   pub readonly page: Int,
