@@ -880,6 +880,69 @@ test "nor does a ruled line that the table has in a heading's or a total's cell"
   })
 }
 
+test "totals with no label are found in a budget with one column" with scenarios {
+  with_tool(() => {
+    result = run_for_items("""
+      Item               Appropriation
+      Selectmen
+        Salaries                 6,000
+        Expenses                 2,500
+                                 8,500
+      Clerk
+        Salary                  41,000
+        Elections                3,000
+                                44,000
+      Total                     52,500
+                                     1
+      ~
+      Item               Appropriation
+      Water
+        Wages                   30,000
+        Pumps                    7,250
+                                37,250
+                                     2
+      """)
+    expect result.stdout == """
+      row,page,check,section 1,section 2,Item,Appropriation
+      3,1,ok,row 10,Selectmen,Salaries,6000
+      4,1,ok,row 10,Selectmen,Expenses,2500
+      7,1,ok,row 10,Clerk,Salary,41000
+      8,1,ok,row 10,Clerk,Elections,3000
+      14,2,ok,Water,,Wages,30000
+      15,2,ok,Water,,Pumps,7250
+
+      """
+    expect result.stderr.contains("Kept the new table.")
+  })
+}
+
+test "and in a department that only has figures for one year" with scenarios {
+  with_tool(() => {
+    result = run_for_items("""
+      Item                   FY2026     FY2027
+      Capital
+        Truck                           40,000
+        Plow                             5,000
+                                        45,000
+      Clerk
+        Salary               41,000     42,000
+        Elections             3,000      9,000
+                             44,000     51,000
+      Grand Total            44,000     96,000
+                                            17
+      """)
+    expect result.stdout == """
+      row,page,check,section 1,section 2,Item,FY2026,FY2027
+      3,1,ok,Grand Total,Capital,Truck,,40000
+      4,1,ok,Grand Total,Capital,Plow,,5000
+      7,1,ok,Grand Total,Clerk,Salary,41000,42000
+      8,1,ok,Grand Total,Clerk,Elections,3000,9000
+
+      """
+    expect result.stderr.contains("Kept the new table.")
+  })
+}
+
 test "the list's amounts are plain numbers, and an unread one stays as printed" with scenarios {
   with_tool(() => {
     result = run_for_items("""
