@@ -25,11 +25,17 @@ type Entry =
   | item(Amounts)
   | total(Amounts)
   | unlabeled(Amounts)
+  | alone(Amounts)          // one figure, with nothing else in its row
+  | running_alone(Amounts)  // the same, in a running line
 
 const amount_columns = 3
 
 fn Entry.amount(self, column: Int) -> Int? {
-  if self is :item(amounts) | :total(amounts) | :unlabeled(amounts) {
+  if self is :item(amounts)
+      | :total(amounts)
+      | :unlabeled(amounts)
+      | :alone(amounts)
+      | :running_alone(amounts) {
     amounts[column]
   } else {
     none
@@ -51,20 +57,23 @@ fn Entry.drawing(self) -> Text {
     :item(_) => "52|Pay|{amounts.join("|")}"
     :total(_) => "50|Total|{amounts.join("|")}"
     :unlabeled(_) => "||{amounts.join("|")}|4.5%"
+    :alone(_) | :running_alone(_) => "||{amounts.join("|")}"
   }
 }
+
+fn Entry.is_running(self) -> Bool { self is :running_line | :running_alone(_) }
 
 // Returns what the program checks. The last row makes it a budget that prints commas.
 fn checked(entries: [Entry]) -> List<subtotals.Subtotal> {
   made = table_of("{entries.map(entry => "{entry.drawing()}\n").join("")}Fees|$1,000")
-  running_rows = rows_up_to(entries.size).filter(row => entries[row] is :running_line)
+  running_rows = rows_up_to(entries.size).filter(row => entries[row].is_running())
   subtotals.check(made.words, made.rows, Set.of(running_rows))
 }
 
 fn rows_up_to(end: Size) -> List<Int> { List.filled_by(end, row => row) }
 
 fn may_start_at(entries: [Entry], row: Int) -> Bool {
-  above = entries[..row].last_where(entry => entry is not :running_line) else return true
+  above = entries[..row].last_where(entry => not entry.is_running()) else return true
   entries[row] is :total(_) | :numbered_heading
     or above is :heading | :years(_) | :page_number | :total(_)
 }
@@ -82,7 +91,7 @@ fn subtotals_over(entries: [Entry], row: Int, parts: [Int]) -> List<subtotals.Su
 fn modeled(drawn: [Entry]) -> List<subtotals.Subtotal> {
   var expected = List<subtotals.Subtotal>(), entries = copy drawn
   for row, entry in drawn {
-    if entry is not :total(_) | :unlabeled(_) { continue }
+    if entry is not :total(_) | :unlabeled(_) | :alone(_) { continue }
     open = rows_up_to(row).filter(above => {
       entries[above] is :numbered_heading | :dashes | :item(_) | :total(_)
         and not expected.any(earlier => earlier.parts.has(above))
@@ -100,9 +109,9 @@ fn modeled(drawn: [Entry]) -> List<subtotals.Subtotal> {
     })
 
     found = subtotals_over(entries, row, best else [])
-    if entry is :unlabeled(amounts) {
-      is_total = found.all(each => each.adds_up())
-      entries[row] = if is_total { :total(amounts) } else { :item(amounts) }
+    if entry is :unlabeled(amounts) | :alone(amounts) {
+      otherwise: Entry = if entry is :alone(_) { :page_number } else { :item(amounts) }
+      entries[row] = if found.all(each => each.adds_up()) { :total(amounts) } else { otherwise }
     }
 
     if entries[row] is :total(_) { expected += found }
@@ -118,12 +127,18 @@ fn draw_amounts(edit rng: random.Rng) -> Amounts {
   })
 }
 
+fn draw_one_amount(edit rng: random.Rng) -> Amounts {
+  var amounts: Amounts = List.filled(amount_columns, none)
+  amounts[rng.below(amount_columns)] = rng.between(-1, 4)
+  amounts
+}
+
 fn draw_years(edit rng: random.Rng) -> Entry {
   :years(YearHeading.all[rng.below(YearHeading.all.size)])
 }
 
 fn draw_entry(edit rng: random.Rng) -> Entry {
-  match rng.below(18) {
+  match rng.below(22) {
     0 => :heading
     1 => :numbered_heading
     2 => draw_years(edit rng)
@@ -132,6 +147,8 @@ fn draw_entry(edit rng: random.Rng) -> Entry {
     5 => :dashes
     6..=10 => :item(draw_amounts(edit rng))
     11..=14 => :unlabeled(draw_amounts(edit rng))
+    15..=17 => :alone(draw_one_amount(edit rng))
+    18 => :running_alone(draw_one_amount(edit rng))
     else => :total(draw_amounts(edit rng))
   }
 }
@@ -179,7 +196,8 @@ fn add_section(
   }
 
   sums: Amounts = [parts.sum(part => entries[part].amount(0) else 0), none, none]
-  entries.push(if rng.chance(0.3) { :unlabeled(sums) } else { :total(sums) })
+  forms: List<Entry> = [:total(sums), :total(sums), :unlabeled(sums), :alone(sums)]
+  entries.push(forms[rng.below(forms.size)])
   truth.push(parts)
   entries.size - 1
 }

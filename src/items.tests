@@ -74,6 +74,7 @@ table RowKind      | pattern: Str        | is_item: Bool | is_total: Bool {
   total            | "|Total T@|#|#"     | false         | true
   numbered_total   | "50|T@ Total|#|#"   | false         | true
   half_total       | "|Total T@|#|4OO"   | false         | true
+  alone            | "||#"               | false         | true
   unread_total     | "50|Total|4OO|4OO"  | false         | false
   heading          | "|Police"           | false         | false
   numbered_heading | "210|Police"        | false         | false
