@@ -1,10 +1,7 @@
 # Notes
 
 ## Open questions
-1. Should totals with no label count when the two tables are compared? SPEC.md says "marked subtotals", and the ticket says that they're "like any other total, in both tables". They count now, so rule 4 includes them.
-2. Should a figure that's alone in its row be a total if it adds up, as in a budget with one column of amounts? It isn't one now, nor an item, since such a row has never been added and can't be told from a page number.
-3. Should a total whose figures are all unread cover the items above it? It has no subtotal, so it covers nothing now. Its items go to the next total that covers them, or have `no total`.
-4. Should a ruled line be left out of a column's name, where the table has joined it to the heading, as in `FY2026 ------`? It stays, since that row's cells are to name the columns as before. It's left out of a section's name.
+1. Should a ruled line be left out of a column's name, where the table has joined it to the heading, as in `FY2026 ------`? It stays, since that row's cells are to name the columns as before. It's left out of a section's name.
 
 ## Rules that must always hold
 1. Every word lands in exactly one cell, with its text unchanged.
@@ -21,6 +18,7 @@
 12. Each listed amount has the value that's printed.
 13. The table and the report are the same with or without `--items`.
 14. A total never takes its name from a heading that has a rival, or from a ruled line. README.md says what a rival is.
+15. A figure that's alone in its row is never listed, and a running page number is never a total.
 
 ## Other rules
 - The old module is legacy/gap_table.py, a stand-in that's written from SPEC.md's one sentence about it.
@@ -35,7 +33,8 @@
 - The printed marks are Total, Subtotal and Sub-total, in any case, plural or not, and with or without a colon, leader dots or footnote stars after them. A mark may be anywhere in a label, as in `Share of the total levy`, and only applies to amounts in or after its own cell.
 - A running line's whole number is plain digits, and it's in step if it goes up by as much as the input's `page` does, even where pages are skipped. A currency sign among the signs that are printed apart before a number makes it an amount with a currency sign, so its line isn't a running one.
 - A running line has no say in the columns or the usual spacing, doesn't start a section, and isn't counted in "Cells that line up". If it's between the lines of a wrapped row, it's written after that row.
-- A row with just one filled cell, such as a page number, isn't added. Nor is a row whose amounts are all years from 1900 to 2099, if the budget prints commas in its thousands or the row is above its page's first figures. Neither is checked as a subtotal, unless the input marks one of its figures. README.md says when such a row's years are amounts after all. For that rule, a label is text before the row's last amount, and a note that says "total" doesn't mark the row.
+- A figure is alone if it's in its row's only filled cell. One such as `2027` is a year in a budget that prints commas, and in any other it may be a total, even at the top of a page. Total or not, it isn't counted in "Cells that line up", or as its page's first figures.
+- A row whose amounts are all years from 1900 to 2099 isn't added, if the budget prints commas in its thousands or the row is above its page's first figures. Nor is it checked as a subtotal, unless the input marks one of its figures. README.md says when such a row's years are amounts after all. For that rule, a label is text before the row's last amount, and a note that says "total" doesn't mark the row.
 - Only the rows' figures show whether a budget prints commas, and not its titles or notes. If it does, an unmarked row of years may have an account number too, as in `210  Police  2026  2027`. A fiscal year such as 2026-27 is always part of a heading.
 - Each page is slid sideways to match the fullest one, by its figures and column headings. One of its labels has to line up with that page's too, or else its leftmost label has to end up within three letter heights of that page's.
 - A spanning heading goes in the first column that it reaches into. Titles, page numbers and each page's repeated headings stay as rows, since no word may be dropped.

@@ -89,10 +89,14 @@ If there's no `page` column, and another column's name contains "page" in any ca
 ## Totals with no label
 If the input's `subtotal` column marks no word, a row of figures with no text is a total if each of its amounts would add up as a subtotal. It's then treated like any other total, in both tables, with or without `--items`. Otherwise it's an item.
 
+A figure that's alone in its row is such a total too if it would add up as one, unless it's in a running line. So these totals are found in a budget with one column of amounts. Otherwise that figure is neither added nor listed, as it may be a page number.
+
 The rule has limits, and no warning is given:
 - Such a total is taken for an item if it's misprinted, if one of its items is misread, or if its row has a note or an account number. Its amounts are then added twice, which a later total may show.
 - An item with no label is taken for a total if it happens to equal the rows above it.
-- A figure that's alone in its row is neither a total nor an item, as it may be a page number. So these totals aren't found in a budget with just one column of figures, though they aren't added twice either.
+- A total that's alone in its row is passed over if it's misprinted, or if one of its items is misread. Its items then go to the next total that covers them, or have `no total`. If it's misread with a letter, as in `8,5OO`, it's taken for a heading.
+- A page number that isn't in a running line is taken for a total if it happens to equal the rows above it. A bare number from 1900 to 2099 isn't, in a budget that prints commas.
+- Like any total, a lone figure stands for its items in every column. If they have amounts where it's blank, a later total is reported as not adding up there.
 
 ## Figures that can't be read
 The report ends with a line for each unread cell of the written table, by row and then column:

@@ -177,6 +177,7 @@ pub fn find(words: [Word], rows: [Row], running_rows: Set<Int>) -> List<Coverage
   width = tables.column_count(rows)
   counted = rows_with_figures(words, rows, running_rows)
   has_own_marks = words.any(word => word.is_marked_by_input)
+  has_commas = has_thousands_commas(words, rows)
   var sums = OpenSums { by_column: List.filled(width, i128(0)) }
   for row, is_counted in counted {
     // No running row has been taken. Without this step and the next, the proof needs a long search.
@@ -221,14 +222,13 @@ pub fn find(words: [Word], rows: [Row], running_rows: Set<Int>) -> List<Coverage
     }
 
     if running_rows.has(row) { continue }
-    if not is_counted {
-      starts_section = true
-      continue
-    }
 
     cents = List.filled_by(width, column => amount_at(words, rows, row, column) else 0)
-    var columns = marked_columns(words, rows[row])
-    if columns.is_empty() and not has_own_marks and first_text(words, rows[row]) is none {
+    var columns = if is_counted { marked_columns(words, rows[row]) } else { [] }
+    if columns.is_empty()
+        and not has_own_marks
+        and (is_counted or is_lone_amount(words, rows[row], has_commas))
+        and first_text(words, rows[row]) is none {
       unlabeled = columns_with_amounts(words, rows[row])
       if sums.may_add_up(cents, unlabeled) {
         parts = open[first_covered(open, cents, unlabeled)..].map(each => each.row)
@@ -236,7 +236,13 @@ pub fn find(words: [Word], rows: [Row], running_rows: Set<Int>) -> List<Coverage
       }
     }
 
+    // A lone amount that isn't a total may be a page number, so it's never added.
     is_subtotal = not columns.is_empty()
+    if not (is_counted or is_subtotal) {
+      starts_section = true
+      continue
+    }
+
     starts_section = starts_section or is_subtotal or is_numbered_heading(words, rows[row])
     if is_subtotal {
       covered = open.split_off(first_covered(open, cents, columns))
@@ -253,7 +259,15 @@ pub fn find(words: [Word], rows: [Row], running_rows: Set<Int>) -> List<Coverage
   found
 }
 
-// Says for each row whether it has figures to add.
+// A budget that prints commas would print 2027 as 2,027 if it were an amount.
+fn is_lone_amount(words: [Word], row: Row, has_commas: Bool) -> Bool {
+  row.count(cell => not cell.is_empty()) == 1 and row.any(cell => {
+    cents_in(words, cell) is not none and not (has_commas and could_be_year(words, cell))
+  })
+}
+
+// Says for each row whether it has figures to add. A lone amount isn't counted here, since only
+// `find` can tell whether it's a total.
 pub fn rows_with_figures(words: [Word], rows: [Row], running_rows: Set<Int>) -> List<Bool> {
   claim result.size == rows.size
   claim every at in 0..rows.size {

@@ -131,10 +131,17 @@ test "each item is listed once, and those under totals that add up sum to them" 
       .filter(row => row == 30 or kinds[row].is_item)
       .map(row => "{row + 1}")
 
+  entries = outline.of(made)
   first_cell = all_lines[0].size - tables.column_count(made.rows)
   checked = subtotals.check(made.words, made.rows, made.running_rows)
   for subtotal in checked.filter(each => adds_up_throughout(checked, each.row, each.column)) {
-    under = listed.filter(line => line[3..first_cell].has("T{subtotal.row}"))
+    // A figure that's alone has no name of its own to look for.
+    under = listed.filter(line => {
+      if kinds[subtotal.row] is not :alone { return line[3..first_cell].has("T{subtotal.row}") }
+      row = line[0].to_int() else panic("it's a row's number")
+      sections.totals_over(entries, row - 1).has(subtotal.row)
+    })
+
     expect under.sum(line => listed_cents(line[first_cell + subtotal.column])) == subtotal.printed
   }
 }

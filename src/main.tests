@@ -943,6 +943,31 @@ test "and in a department that only has figures for one year" with scenarios {
   })
 }
 
+test "a running page number isn't a total, even if it adds up" with scenarios {
+  with_tool(() => {
+    result = run_for_items("""
+      Clerk
+        Stamps       3
+        Pens         4
+                     7
+      ~
+      Fire
+        Hose        20
+        Rope        10
+                    30
+                     8
+      """)
+    expect result.stdout == """
+      row,page,check,section 1,column 1,column 2
+      2,1,no total,,Stamps,3
+      3,1,no total,,Pens,4
+      6,2,ok,Fire,Hose,20
+      7,2,ok,Fire,Rope,10
+
+      """
+  })
+}
+
 test "the list's amounts are plain numbers, and an unread one stays as printed" with scenarios {
   with_tool(() => {
     result = run_for_items("""

@@ -168,6 +168,14 @@ test "its other figures have no say, even one that's misread" {
   expect verdicts("Pay|1|10\nGas|2|20\n|$ 3|{each("-", "4.5%", "3O", "3.000")}") == "ok"
 }
 
-test "a figure that's alone in its row isn't a total" {
-  expect verdicts("Pay|1\nGas|2\n|3\nTotal|3") == "ok"
+test "a figure that's alone in its row is a total if it adds up, and otherwise isn't added" {
+  expect verdicts("Pay|1\nGas|2\n|{each("3", "$ 3", "3.00*")}\nTotal|3") == "ok ok"
+  expect verdicts("Pay|1\nGas|2\n{each("|2", "|4", "3", "||3", "|3O")}\nTotal|3") == "ok"
+}
+
+test "it's no total in a running line, nor if it's a year in a budget that prints commas" {
+  made = table_of("Pay|1\nGas|2\n|3")
+  expect check(made.words, made.rows, Set.of([2])).is_empty()
+  expect verdicts("Pay|1,500\nGas|527\n|2027") == ""
+  expect verdicts("Pay|1500\nGas|527\n{each("", "~\n")}|2027") == "ok"
 }
