@@ -968,6 +968,45 @@ test "a running page number isn't a total, even if it adds up" with scenarios {
   })
 }
 
+test "a name loses the word that joins it to its mark, and is never just Department"
+    with scenarios {
+  with_tool(() => {
+    result = run_for_items("""
+      Item                           FY2026     FY2027
+      Selectmen
+        Salaries                      6,000      6,000
+        Expenses                      2,500      2,700
+      Total for Selectmen             8,500      8,700
+      Town Clerk
+        Salary                       41,000     42,000
+        Elections                     3,000      9,000
+      Total - Clerk                  44,000     51,000
+      Fire
+        Wages                        30,000     31,000
+        Hoses                           700        800
+      Department Total               30,700     31,800
+      Police
+        Wages                        60,000     61,000
+        Fuel                          2,100      2,200
+      TOTAL DEPT.                    62,100     63,200
+      General Fund - Total          145,300    154,700
+      """)
+    expect result.stdout == """
+      row,page,check,section 1,section 2,Item,FY2026,FY2027
+      3,1,ok,General Fund,Selectmen,Salaries,6000,6000
+      4,1,ok,General Fund,Selectmen,Expenses,2500,2700
+      7,1,ok,General Fund,Clerk,Salary,41000,42000
+      8,1,ok,General Fund,Clerk,Elections,3000,9000
+      11,1,ok,General Fund,Fire,Wages,30000,31000
+      12,1,ok,General Fund,Fire,Hoses,700,800
+      15,1,ok,General Fund,Police,Wages,60000,61000
+      16,1,ok,General Fund,Police,Fuel,2100,2200
+
+      """
+    expect result.stderr.contains("Kept the new table.")
+  })
+}
+
 test "the list's amounts are plain numbers, and an unread one stays as printed" with scenarios {
   with_tool(() => {
     result = run_for_items("""
