@@ -22,6 +22,39 @@ test "a total's name is its label, less leader dots and a printed mark at either
   expect name_for("|Total Grand Lodge") == "Grand Lodge"
 }
 
+// The ways to word a total. Its mark goes at the #, and what it's the total of at the @.
+const wordings: List<Text> = [
+  "# @", "@ #", "# for @", "# of @", "# - @", "# – @", "@ - #", "@ — #", "@ -- #", "# - @ - #",
+]
+
+test "however a total is worded, it's named for its department" {
+  kinds: List<Text> = ["Department", "Dept", "Division", "Fund", "Program", "Section"]
+  names: List<Text> = [
+    "Clerk",
+    "General Fund",
+    "Department of Health",
+    "Fund for Roads",
+    "Fire - Rescue",
+  ]
+  mark = each("Total", "Subtotal:")
+  for wording in wordings {
+    for subject in names + kinds + kinds.map(kind => "{kind}.") + [Text("")] {
+      plain = wording.replace("#", mark).replace("@", subject)
+      name = if names.has(subject) { subject } else { "Police" }
+      expect sections_in("Police\nPay|1\n{plain} ....|1") == [name]
+      expect sections_in("Police\nPay|1\n{plain}|1".upper_ascii()) == [name.upper_ascii()]
+    }
+  }
+}
+
+test "just one word goes with a mark, and only a dash if it comes first" {
+  expect name_for("|Total for the Clerk") == "the Clerk"
+  expect name_for("|Total - for Clerk") == "for Clerk"
+  expect name_for("|Amount voted for Total") == "Amount voted for"
+  expect name_for("|Total Forestry") == "Forestry"
+  expect name_for("|Of which total pay -") == "Of which total pay -"
+}
+
 test "Grand Total stays whole" {
   label = each("Grand Total", "GRAND TOTAL", "grand totals:")
   expect name_for("|{label} ....") == label
