@@ -54,7 +54,7 @@
 - A marked row with no subtotal is still a total if it has an unread cell in or after its mark, or if it has no amount but an account number and its figures are blanks, as in `50  Total  -  -`.
 - Any other row with an account number and only dashes is an item. So is a row with an account number and a misread figure, which isn't a numbered heading.
 - An item with no amount but a misread one belongs to the innermost total whose rows it's among, or just above. The report's range of rows may leave it out.
-- A total's name comes from the text in its mark's column, or the row's first text if the input marks a figure. A numbered heading's name is its first text, without its number. `Grand Totals` and `Grand Total:` stay whole too.
+- A total's name comes from the text in its mark's column, or the row's first text if the input marks a figure. A numbered heading's name is its first text, without its number. `Grand Totals` and `Grand Total:` stay whole too. A label that's just `Department` or the like leaves no name, even if it has no printed mark because the input marks the row.
 - For the rule on names, a ruled line is a printed line of a label that has no letter or digit, in any script. A heading whose name has none, such as `210  -----`, still goes with a total, which is then `row N`.
 - For the rule on rivals, a heading starts at its first word of text. So `210 Police` starts at `Police` even if it's all one cell, where the number stays in its name.
 - For the list, a numbered heading's number may also look like a year, or have hyphens or points, as in `2010  Police` and `01-210  Police`, if it's in the table's first column.

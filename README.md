@@ -52,7 +52,9 @@ An item is a row with an unread cell or an amount that's added. A total isn't on
 
 The table's columns are named by the row above the first item that has the most cells with a letter or a digit, and the last on a tie. That row needs two or more of those, and can't be a total, a numbered heading or a running line. All its cells are then names, even `%`. A column that gets no name is `column N`. With no items, every row is looked at, and just the header is written.
 
-A total's name is its label, less leader dots and a printed mark at either end, so `Total Police` and `Police Total` give `Police`. `Grand Total`, in any case, stays whole. If no name is left, it comes from the headings between the total's first item and the item or total before that. A heading is a numbered heading, or a row with one filled cell that has text, but never a running line or a row with no letter or digit. Of all the totals that start at that item, the innermost goes with the last heading, the next with the one before, and so on. If there's none for it, its name is `row N`, by its own row.
+A total's name is its label, less leader dots and a printed mark at either end, so `Total Police` and `Police Total` give `Police`. `Grand Total`, in any case, stays whole. One more word beside the mark is left out with it, if that's a dash alone, or a `for` or `of` that follows the mark. So `Total for Police` and `Police - Total` give `Police` too. If all that's then left is `Department`, `Dept`, `Division`, `Fund`, `Program` or `Section`, with or without a final dot, no name is left. These words may be in any case.
+
+If no name is left, it comes from the headings between the total's first item and the item or total before that. A heading is a numbered heading, or a row with one filled cell that has text, but never a running line or a row with no letter or digit. Of all the totals that start at that item, the innermost goes with the last heading, the next with the one before, and so on. If there's none for it, its name is `row N`, by its own row.
 
 But a total passes over a heading that has a rival, whether or not it needs a name. It then tries the heading before, and the totals around it go on from there. Count the headings above an item upward, as far as the item or total before it. A heading's rival is another that:
 - is above a later item under that total, with both headings and that item on one page;
@@ -70,6 +72,7 @@ The rules have limits, and no warning is given:
 - A spreadsheet may read an unread figure such as `479.500` as a number, and may drop the 0 of an account number such as `0900`.
 - A heading that spans several columns, or is on a row of its own above the others, isn't part of their names. A ruled line is, as in `FY2026 ------`, if the table has joined it to the headings. A row such as `Stipends  n/a  n/a` above the first item may name the columns. Two columns may get the same name.
 - A title or a note counts as a heading if it has a row to itself, and so does a ruled line that's drawn or misread with a letter, such as `xxxxx`. Two totals with the same name look like one section.
+- Other wordings stay in a name, so `Total for the Clerk` gives `the Clerk`, and every `Total Expenses` gives `Expenses`.
 - A total may still take the first of its departments' names if the others are on later pages or are set further right, as shorter names are if they're centered. So it may if only the first has a subheading. A title above the first department may name it too.
 - A department loses its name to a note or a subheading that's above a later item and isn't indented, unless its first item has a subheading too.
 

@@ -2,7 +2,7 @@
 import ./amounts { has_text }
 import ./cleaning
 import ./coverage
-import ./figures { has_letter_or_digit }
+import ./figures { has_letter_or_digit, is_dash }
 import ./outline { Entry }
 import ./tables { Row, Table }
 import ./unread
@@ -122,16 +122,30 @@ fn without_ruled_lines(words: [Word], cell: [Int], half_letter: F64) -> List<Int
   })
 }
 
-// It's empty if a total has no label, or one that only says "Total".
+// Each of these could be said of any section.
+const generic_names: List<Text> = ["department", "dept", "division", "fund", "program", "section"]
+
+// It's empty if a total has no label, or one that only says "Total" or "Department Total".
 fn own_name(words: [Word], row: Row, half_letter: F64) -> Text {
   column = label_column(words, row) else return ""
   label = cleaning.without_leaders(words, without_ruled_lines(words, row[column], half_letter))
   var name = label.words().list()
   if is_grand_total(name) { return name.join(" ") }
-  if name.last() is some(last) and is_printed_mark(last) { _ = name.pop() }
-  if name.first() is some(first) and is_printed_mark(first) { _ = name.remove(0) }
-  name.join(" ")
+  if name.last() is some(last) and is_printed_mark(last) {
+    _ = name.pop()
+    if name.last() is some(before) and is_dash(before) { _ = name.pop() }
+  }
+
+  if name.first() is some(first) and is_printed_mark(first) {
+    _ = name.remove(0)
+    if name.first() is some(after) and links_to_mark(after) { _ = name.remove(0) }
+  }
+
+  left = name.join(" ")
+  if generic_names.has(left.trim_suffix(".").lower_ascii()) { "" } else { left }
 }
+
+fn links_to_mark(next: Str) -> Bool { is_dash(next) or next.lower_ascii() is "for" | "of" }
 
 // The label is in the mark's column. If the input marks a figure, it's the row's first text.
 fn label_column(words: [Word], row: Row) -> Int? {
