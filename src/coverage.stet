@@ -104,9 +104,16 @@ spec fn is_covered(row: Int, found: [Coverage], last_total: Int) -> Bool {
   any covered in found { covered.row <= last_total and covered.parts.has(row) }
 }
 
+// True of a row of figures, and of a total that's alone in its row.
+spec fn is_to_add(row: Int, found: [Coverage], counted: [Bool]) -> Bool {
+  0 <= row < counted.size and (counted[row] or any covered in found { covered.row == row })
+}
+
 spec fn skips_nothing(covered: Coverage, found: [Coverage], counted: [Bool]) -> Bool {
-  every row, is_counted in counted {
-    if is_counted and covered.parts.size > 0 and covered.parts[0] <= row < covered.row {
+  every row in 0..counted.size {
+    if is_to_add(row, found, counted)
+        and covered.parts.size > 0
+        and covered.parts[0] <= row < covered.row {
       is_covered(row, found, covered.row)
     }
   }
@@ -144,6 +151,15 @@ fn OpenSums.may_add_up(self, printed: [Int], columns: [Int]) -> Bool {
 pub fn find(words: [Word], rows: [Row], running_rows: Set<Int>) -> List<Coverage> {
   claim every covered in result {
     not running_rows.has(covered.row) and covered.parts.all(part => not running_rows.has(part))
+  }
+
+  // A figure that's alone in its row is only covered if it's a total itself.
+  claim every covered in result {
+    covered.columns.size > 0 and every part in covered.parts {
+      if is_alone(rows[part]) {
+        any own in result { own.row == part }
+      }
+    }
   }
 
   // Each marked amount is found, and found once. Any other total has no label, and adds up.
@@ -202,9 +218,14 @@ pub fn find(words: [Word], rows: [Row], running_rows: Set<Int>) -> List<Coverage
 
     // A row of figures is open until a total covers it, and is never both.
     invariant every above in 0..row {
-      if counted[above] {
+      if is_to_add(above, found, counted) {
         open.any(each => each.row == above) or is_covered(above, found, row)
       }
+    }
+
+    invariant every each in open { is_to_add(each.row, found, counted) }
+    invariant every covered in found {
+      every part in covered.parts { is_to_add(part, found, counted) }
     }
 
     invariant every at, each in open {
@@ -259,9 +280,11 @@ pub fn find(words: [Word], rows: [Row], running_rows: Set<Int>) -> List<Coverage
   found
 }
 
+pub fn is_alone(row: Row) -> Bool { row.count(cell => not cell.is_empty()) == 1 }
+
 // A budget that prints commas would print 2027 as 2,027 if it were an amount.
 fn is_lone_amount(words: [Word], row: Row, has_commas: Bool) -> Bool {
-  row.count(cell => not cell.is_empty()) == 1 and row.any(cell => {
+  is_alone(row) and row.any(cell => {
     cents_in(words, cell) is not none and not (has_commas and could_be_year(words, cell))
   })
 }
@@ -279,6 +302,13 @@ pub fn rows_with_figures(words: [Word], rows: [Row], running_rows: Set<Int>) -> 
       every column in 0..row.size {
         not needs_checking(words, row, column, has_thousands_commas(words, rows))
       }
+    }
+  }
+
+  // A row with one filled cell only counts if the input marks its figure.
+  claim every at, row in rows {
+    if result[at] and is_alone(row) {
+      any column in 0..row.size { is_marked_amount(words, row, column) }
     }
   }
 

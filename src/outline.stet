@@ -36,6 +36,11 @@ pub fn of(kept: Table) -> List<Entry> {
   // Nor is any unread figure.
   claim every place in unread.find(kept) { result[place.row].role is :item | :total }
 
+  // A figure that's alone in its row is never listed.
+  claim every row, entry in result {
+    if coverage.is_alone(kept.rows[row]) { entry.role is not :item }
+  }
+
   // No mismatch is hidden, or made up.
   claim every row, entry in result {
     entry.has_mismatch
@@ -115,6 +120,12 @@ fn sums_by_row(kept: Table, checked: [Subtotal]) -> List<Sums> {
     sums.has_mismatch == any subtotal in checked { subtotal.row == row and not subtotal.adds_up() }
   }
 
+  claim every row, sums in result {
+    if sums.is_summed {
+      any subtotal in checked { subtotal.parts.has(row) }
+    }
+  }
+
   var sums = List.filled(kept.rows.size, Sums {})
   for subtotal in checked { record(edit sums, kept, subtotal) }
 
@@ -128,7 +139,8 @@ fn record(edit sums: List<Sums>, kept: Table, subtotal: Subtotal) {
       and sums[row].has_mismatch
         == (before.has_mismatch or (row == subtotal.row and not subtotal.adds_up()))
       and (sums[row].is_summed or not before.is_summed)
-      and (sums[row].covered_by == before.covered_by or subtotal.parts.has(row))
+      and (subtotal.parts.has(row)
+        or (sums[row].covered_by == before.covered_by and sums[row].is_summed == before.is_summed))
   }
 
   sums[subtotal.row].has_subtotal = true
@@ -145,6 +157,10 @@ fn unread_by_row(kept: Table) -> List<List<Int>> {
   claim result.size == kept.rows.size
   claim every place in unread.find(kept) { result[place.row].has(place.column) }
 
+  claim every row, cells in kept.rows {
+    if coverage.is_alone(cells) { result[row].is_empty() }
+  }
+
   var columns = List.filled(kept.rows.size, List<Int>())
   for place in unread.find(kept) { columns[place.row].push(place.column) }
   columns
@@ -154,6 +170,10 @@ fn role_of(kept: Table, at: Int, is_counted: Bool, sums: Sums, unread_columns: [
   claim if not kept.running_rows.has(at) {
     (not sums.has_subtotal or result is :total)
       and (result is :item | :total or (not sums.is_summed and unread_columns.is_empty()))
+  }
+
+  claim if result is :item {
+    not sums.has_subtotal and (sums.is_summed or is_counted or not unread_columns.is_empty())
   }
 
   words = kept.words
@@ -167,9 +187,8 @@ fn role_of(kept: Table, at: Int, is_counted: Bool, sums: Sums, unread_columns: [
 
   if is_numbered_heading(words, row, is_counted) { return :numbered_heading }
   if is_counted and has_amount(words, row) { return :item }
-  filled_count = row.count(cell => not cell.is_empty())
   has_name = row.any(cell => has_text(words, cell) and has_letter_or_digit(words, cell))
-  if filled_count == 1 and has_name { :heading } else { :other }
+  if coverage.is_alone(row) and has_name { :heading } else { :other }
 }
 
 // "2010  Police" and "01-210  Police" have no figures to add. They count if the number is in the

@@ -74,6 +74,13 @@ pub fn check(words: [Word], rows: [Row], running_rows: Set<Int>) -> List<Subtota
     }
   }
 
+  // A figure that's alone in its row is only added if it's a total itself.
+  claim every subtotal in result {
+    every part in subtotal.parts {
+      if coverage.is_alone(rows[part]) { has_subtotal(result, part) }
+    }
+  }
+
   found = coverage.find(words, rows, running_rows)
   var subtotals = List<Subtotal>()
   for done, covered in found {
@@ -92,7 +99,19 @@ pub fn check(words: [Word], rows: [Row], running_rows: Set<Int>) -> List<Subtota
     subtotals += check_row(words, rows, covered)
   }
 
+  prove every covered in found { is_checked(subtotals, covered.row, covered.columns[0]) }
+  prove every covered in found { has_subtotal(subtotals, covered.row) }
+  prove every covered in found {
+    every part in covered.parts {
+      if coverage.is_alone(rows[part]) { has_subtotal(subtotals, part) }
+    }
+  }
+
   subtotals
+}
+
+spec fn has_subtotal(subtotals: [Subtotal], row: Int) -> Bool {
+  any subtotal in subtotals { subtotal.row == row }
 }
 
 spec fn is_checked(subtotals: [Subtotal], row: Int, column: Int) -> Bool {
