@@ -73,7 +73,7 @@ The rules have limits, and no warning is given:
 - A heading that spans several columns, or is on a row of its own above the others, isn't part of their names. A ruled line is, as in `FY2026 ------`, if the table has joined it to the headings. A row such as `Stipends  n/a  n/a` above the first item may name the columns. Two columns may get the same name.
 - A title or a note counts as a heading if it has a row to itself, and so does a ruled line that's drawn or misread with a letter, such as `xxxxx`. Two totals with the same name look like one section.
 - Other wordings stay in a name, so `Total for the Clerk` gives `the Clerk`, and every `Total Expenses` gives `Expenses`.
-- A total may still take the first of its departments' names if the others are on later pages or are set further right, as shorter names are if they're centered. So it may if only the first has a subheading. A title above the first department may name it too.
+- A total may still take the first of its departments' names if the others are on later pages or are set further right, as shorter names are if they're centered. So it may if only the first has a subheading. A total that passes over its departments may be named by a title or a note above them.
 - A department loses its name to a note or a subheading that's above a later item and isn't indented, unless its first item has a subheading too.
 
 ## The input
@@ -181,7 +181,7 @@ The rule has limits, and no warning is given:
 - **A total never goes with a heading that has a rival, and a section's name has a letter or a digit or is `row N`.** That's proved, given the code's test for a rival. That test, the choice among the other headings, and leaving ruled lines and other words out of a name are only tested, on drawn budgets.
 - **If a total and every total under it add up in a column, the listed amounts under it sum to it.** That's only tested, on drawn budgets. So are each listed amount's value, the `check` column and the names of the sections and columns. It's proved that a cell that's cleaned as unread keeps its words but for leader dots.
 
-The search with its rules for headings, the reading of signs that are printed apart, the refusal of a misnamed column and the report's table of counts are only tested. The tests use made-up budgets of up to 500 pages, which take about two seconds. They have account codes, percentages, cents, notes, leader dots, `$` printed apart, nested totals, even spacing and footers: alone, in pairs and all together. Some have totals with no label.
+The search with its rules for headings, the reading of signs that are printed apart, the refusal of a misnamed column and the report's table of counts are only tested. The tests use made-up budgets of up to 500 pages, which take about two seconds. They have account codes, percentages, cents, notes, leader dots, `$` printed apart, nested totals, even spacing and footers: alone, in pairs and all together. Some have totals with no label, which may be alone in their rows.
 
 The search is a heuristic, so it can be wrong where no subtotal shows it. Outside the tests, 3 of 2,400 more made-up budgets differed from their true tables, each where a minus that was printed apart went to a long label. A page with blank columns and no column headings may be misplaced, if its margin differs by just a column's width. It hasn't been tried on a real town's budget.
 

@@ -55,8 +55,8 @@ def expect_items(budget, listing, case):
         assert line == expected, f"{case}: expected {expected}, but got {line}"
 
 
-def check(seed, departments, misprints, style=Style(), units_per_point=1, unlabeled=False):
-    budget = Budget(seed, departments, misprints, style, unlabeled)
+def check(seed, departments, misprints, style=Style(), units_per_point=1, unlabeled=False, new_departments=False):
+    budget = Budget(seed, departments, misprints, style, unlabeled, new_departments)
     budget.rescale(units_per_point)
     budget.random.shuffle(budget.words)
     budget.save("words.csv")
@@ -89,6 +89,12 @@ for seed, habit in enumerate(habits * 2, 300):
     check(seed, departments=2 + seed % 11, misprints=seed % 2, style=Style(**{habit: True}), unlabeled=True)
 check(320, departments=2500, misprints=100, unlabeled=True)
 check(321, departments=100, misprints=5, style=Style(**dict.fromkeys(habits, True)), unlabeled=True)
+
+# The same, where some totals are alone in their rows.
+for seed, habit in enumerate(habits * 2, 400):
+    check(seed, departments=4 + seed % 11, misprints=seed % 2, style=Style(**{habit: True}), unlabeled=True,
+          new_departments=True)
+check(420, departments=2500, misprints=100, style=Style(footers=True), unlabeled=True, new_departments=True)
 
 # Positions may be in any unit: here a page's height, inches, and a scanner's dots.
 for seed, units_per_point in enumerate([1 / 792, 1 / 72, 600 / 72], 201):

@@ -68,18 +68,20 @@ class Budget:
 
     `subtotals` counts the amounts in the rows of totals. `misprints` has the row, the column, the printed amount and
     the true one for each that's wrong. With `unlabeled`, a department's totals only have labels if they're misprinted.
+    With `new_departments`, about half of the departments only have figures in the last column.
     """
 
-    def __init__(self, seed, departments, misprints=0, style=Style(), unlabeled=False):
+    def __init__(self, seed, departments, misprints=0, style=Style(), unlabeled=False, new_departments=False):
         self.random, self.style, self.unlabeled = random.Random(seed), style, unlabeled
         self.words, self.rows, self.page, self.subtotals, self.misprints = [], [], 0, 0, []
-        self.items = []
+        self.items, self.new_departments = [], new_departments
         self.column_width = 66 + 16 * style.cents + 12 * style.signs_apart
         self.code_prefix = self.random.choice(["", "01-210-"]) if style.account_codes else ""
         self.leader = self.random.choice([".", ". "]) if style.leader_dots else ""
         self.start_page()
         misprinted = self.random.sample(range(departments), misprints)
         totals = [self.department(has_misprint=number in misprinted) for number in range(departments)]
+        self.is_new = False
         self.total("Total General Fund", added(totals))
         self.cover(self.items, "General Fund")
         self.end_page()
@@ -168,7 +170,10 @@ class Budget:
 
     def item(self, label, is_first):
         amounts = [self.amount() for _ in range(3)] + [self.random.randrange(100, 90_000)]
-        self.random.shuffle(amounts)
+        if self.is_new:
+            amounts[:3] = [None] * 3
+        else:
+            self.random.shuffle(amounts)
         if self.style.cents:
             amounts = [amount and amount * 100 + self.random.randrange(100) for amount in amounts]
         has_note = self.style.notes and self.random.random() < 0.4
@@ -184,9 +189,9 @@ class Budget:
 
     def total(self, label, amounts, has_misprint=False, indent=0):
         """Returns the amounts as printed, since later totals carry a misprint forward."""
-        printed = [*amounts[:3], amounts[3] + 100 * has_misprint]
+        printed = [*([None] * 3 if self.is_new else amounts[:3]), amounts[3] + 100 * has_misprint]
         self.row(label, self.figures(printed, has_signs=True), indent, has_leader=self.style.leader_dots and label != "")
-        self.subtotals += 4
+        self.subtotals += 1 if self.is_new else 4
         if has_misprint:
             self.misprints.append((len(self.rows), 5 + self.style.account_codes, printed[3], amounts[3]))
         return printed
@@ -204,6 +209,7 @@ class Budget:
 
     def department(self, has_misprint):
         name = self.random.choice(DEPARTMENTS)
+        self.is_new = self.new_departments and self.random.random() < 0.5
         self.row(name, [], indent=0, code=self.code())
         first = len(self.items)
         is_nested = self.style.nested_totals
