@@ -2,6 +2,8 @@
 
 ## Open questions
 1. Should a ruled line be left out of a column's name, where the table has joined it to the heading, as in `FY2026 ------`? It stays, since that row's cells are to name the columns as before. It's left out of a section's name.
+2. Should a lone figure be a total if its items also have amounts in other columns? It is, since it adds up. Like a labeled total with a blank, it then stands for nothing in those columns, so a grand total that includes them is reported as a mismatch.
+3. Should a lone `2027` that adds up be a total in a budget that prints commas? It's taken for a year there, as it is in any other row.
 
 ## Rules that must always hold
 1. Every word lands in exactly one cell, with its text unchanged.
@@ -33,7 +35,7 @@
 - The printed marks are Total, Subtotal and Sub-total, in any case, plural or not, and with or without a colon, leader dots or footnote stars after them. A mark may be anywhere in a label, as in `Share of the total levy`, and only applies to amounts in or after its own cell.
 - A running line's whole number is plain digits, and it's in step if it goes up by as much as the input's `page` does, even where pages are skipped. A currency sign among the signs that are printed apart before a number makes it an amount with a currency sign, so its line isn't a running one.
 - A running line has no say in the columns or the usual spacing, doesn't start a section, and isn't counted in "Cells that line up". If it's between the lines of a wrapped row, it's written after that row.
-- A figure is alone if it's in its row's only filled cell. One such as `2027` is a year in a budget that prints commas, and in any other it may be a total, even at the top of a page. Total or not, it isn't counted in "Cells that line up", or as its page's first figures.
+- A figure is alone if it's in its row's only filled cell. In a budget without commas, one such as `2027` may be a total even at the top of a page. Total or not, it isn't counted in "Cells that line up", or as its page's first figures.
 - A row whose amounts are all years from 1900 to 2099 isn't added, if the budget prints commas in its thousands or the row is above its page's first figures. Nor is it checked as a subtotal, unless the input marks one of its figures. README.md says when such a row's years are amounts after all. For that rule, a label is text before the row's last amount, and a note that says "total" doesn't mark the row.
 - Only the rows' figures show whether a budget prints commas, and not its titles or notes. If it does, an unmarked row of years may have an account number too, as in `210  Police  2026  2027`. A fiscal year such as 2026-27 is always part of a heading.
 - Each page is slid sideways to match the fullest one, by its figures and column headings. One of its labels has to line up with that page's too, or else its leftmost label has to end up within three letter heights of that page's.
