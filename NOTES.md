@@ -1,12 +1,11 @@
 # Notes
 
 ## Open questions
-1. Should a ruled line be left out of a column's name, where the table has joined it to the heading, as in `FY2026 ------`? It stays, since that row's cells are to name the columns as before. It's left out of a section's name.
-2. Should a lone figure be a total if its items also have amounts in other columns? It is, since it adds up. Like a labeled total with a blank, it then stands for nothing in those columns, so a grand total that includes them is reported as a mismatch.
-3. Should a lone `2027` that adds up be a total in a budget that prints commas? It's taken for a year there, as it is in any other row.
+1. Should the pages that `--pages` leaves out help to tell a picked page's running header or footer? They do, or a page that's picked alone would have its page number added, against rules 6 and 15. That's their only say, so the result can differ there from a file that's cut by hand.
+2. Should a total with no label be reported if `--pages` leaves some of its items out? It isn't. Such a row is only known for a total because it adds up, and words on other pages aren't added. So it's taken for an item, as a misprinted one is.
 
 ## Rules that must always hold
-1. Every word lands in exactly one cell, with its text unchanged.
+1. Every word on a picked page lands in exactly one cell, with its text unchanged, and no other word is written. Without `--pages`, every page is picked.
 2. No figure is altered to make a total work. A subtotal that doesn't add up is written as printed, and reported.
 3. A subtotal is said to add up only if it equals, to the cent, the figures above it that it covers.
 4. If the new table satisfies fewer of the marked subtotals, the old table is kept. A total with no label counts as marked.
@@ -21,6 +20,7 @@
 13. The table and the report are the same with or without `--items`.
 14. A total never takes its name from a heading that has a rival, or from a ruled line. README.md says what a rival is.
 15. A figure that's alone in its row is never listed, and a running page number is never a total.
+16. Picking every page gives the same table, report and list as leaving `--pages` out.
 
 ## Other rules
 - The old module is legacy/gap_table.py, a stand-in that's written from SPEC.md's one sentence about it.
@@ -30,14 +30,14 @@
 - Amounts are written the American way, with at most two decimals: 1,200.50, $35, (400), -7, –7 or 7-. One may have a single $, € or £ before it, and footnote stars that touch it. Percentages, dashes and numbers too long for 64 bits of cents are kept, but never added or checked.
 - A subtotal covers the rows above it, back to a heading or an earlier subtotal, and then stands for them in later totals. All of a row's subtotals cover the same rows. Of the possible starts, it takes the one at which most of them add up. Among those, a subtotal that follows an item prefers to leave earlier subtotals alone, and then it takes the nearest miss, and then the fewest rows.
 - A row whose only figure is a bare number before its label, as in `210  Police`, counts as a heading.
-- For the rule on totals with no label, "the input marks no word" means that its `subtotal` column marks none, whatever words are printed. A misread figure after the row's first filled cell isn't text. An account number is one of the row's amounts.
+- For the rule on totals with no label, "the input marks no word" means that its `subtotal` column marks none on a picked page, whatever words are printed. A misread figure after the row's first filled cell isn't text. An account number is one of the row's amounts.
 - A subtotal with no rows above it doesn't add up, even if it's 0.
 - The printed marks are Total, Subtotal and Sub-total, in any case, plural or not, and with or without a colon, leader dots or footnote stars after them. A mark may be anywhere in a label, as in `Share of the total levy`, and only applies to amounts in or after its own cell.
 - A running line's whole number is plain digits, and it's in step if it goes up by as much as the input's `page` does, even where pages are skipped. A currency sign among the signs that are printed apart before a number makes it an amount with a currency sign, so its line isn't a running one.
 - A running line has no say in the columns or the usual spacing, doesn't start a section, and isn't counted in "Cells that line up". If it's between the lines of a wrapped row, it's written after that row.
 - A figure is alone if it's in its row's only filled cell. In a budget without commas, one such as `2027` may be a total even at the top of a page. Total or not, it isn't counted in "Cells that line up", or as its page's first figures.
 - A row whose amounts are all years from 1900 to 2099 isn't added, if the budget prints commas in its thousands or the row is above its page's first figures. Nor is it checked as a subtotal, unless the input marks one of its figures. README.md says when such a row's years are amounts after all. For that rule, a label is text before the row's last amount, and a note that says "total" doesn't mark the row.
-- Only the rows' figures show whether a budget prints commas, and not its titles or notes. If it does, an unmarked row of years may have an account number too, as in `210  Police  2026  2027`. A fiscal year such as 2026-27 is always part of a heading.
+- Only the picked rows' figures show whether a budget prints commas, and not its titles or notes. If it does, an unmarked row of years may have an account number too, as in `210  Police  2026  2027`. A fiscal year such as 2026-27 is always part of a heading.
 - Each page is slid sideways to match the fullest one, by its figures and column headings. One of its labels has to line up with that page's too, or else its leftmost label has to end up within three letter heights of that page's.
 - A spanning heading goes in the first column that it reaches into. Titles, page numbers and each page's repeated headings stay as rows, since no word may be dropped.
 - A `$`, `-$` or `(` that's printed apart stays with the figure after it, in that figure's column. A `)` or `%` one space after a figure stays with it, and leader dots stay with the word before them. A dash one space before a figure is its minus, unless it's in a column that the search has other reasons for.
@@ -50,6 +50,8 @@
 - "Cells that line up" counts the cells in rows of figures that follow their column's usual edge on that page. It doesn't affect which table is kept.
 - For the rule on unread cells, any cell that reads as an amount shows that its column has amounts, even a year or a page number. The report quotes the whole cell, with its signs and leader dots.
 - In the report, a label's or a cell's line breaks and other control characters are shown as �. The table keeps them.
+- A number in `--pages` may be 0, start with zeros or have any number of digits. It has no sign, so a page below 0 can't be listed. If the option is given twice, the last one counts, as with the others.
+- With `--pages`, an input that has no words at all is refused too. Without it, that gives an empty table.
 - If both `page` and `subtotal` are misnamed, the refusal names the column for `page`.
 - `--out` and `--items` may not name the input, even where standard input is redirected from it. Nor may they lead to the same place through standard output.
 - The list is written last, so the table and the report are still written if saving it fails. A name that can't even be looked up, such as a loop of links, exits with 3 before anything is written.
