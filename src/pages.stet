@@ -1,0 +1,39 @@
+// The pages that --pages picks.
+import big
+import system
+
+// It includes both ends.
+type Range { first: Int, last: Int }
+
+pub type Pick { ranges: List<Range> }
+
+pub const every_page = Pick { ranges: [Range { first: Int.min_value(), last: Int.max_value() }] }
+
+pub fn Pick.has(self, page: Int) -> Bool { @ranges.any(range => range.first <= page <= range.last) }
+
+pub table Problem | message: Str {
+  malformed       | "has to be page numbers and ranges with commas between them, as in 3-5,8"
+  backward        | "has a range that runs backward"
+}
+
+// Reads a list such as "3-5,8".
+pub fn parse(list: Str) -> Pick {
+  var ranges = List<Range>()
+  for part in list.split(',') {
+    if parse_range(part) is some(range) { ranges.push(range) }
+  }
+
+  Pick { ranges }
+}
+
+// A range may go past the highest number that a page can have. Returns none if it starts there.
+fn parse_range(part: Str) -> Range? {
+  (first, rest) = part.cut('-')
+  last = rest else first
+  if parse_number(first).compare(parse_number(last)) > 0 { fail Problem.backward }
+  Range { first: try first.parse_digits(10), last: last.parse_digits(10) else Int.max_value() }
+}
+
+fn parse_number(digits: Str) -> big.Nat {
+  big.Nat.parse_decimal(digits, max_digits: system.no_limit) else fail Problem.malformed
+}
