@@ -24,6 +24,23 @@ It exits with 0 if it wrote a table, even one whose subtotals don't add up. It e
 
 Words are never escaped, so a spreadsheet may run one that starts with `=`. If you don't trust the budget, import the columns as text.
 
+## Picking pages
+`--pages LIST` uses just some of the input's pages, such as the budget's in a whole town report, or one department's.
+
+    tmp/main report.csv --pages 3-5,8
+
+LIST is page numbers and ranges, with commas between them and no spaces. The numbers are plain digits, and are those of the input's `page` column. A range includes both ends, and may be of any length. Order and repeats make no difference, and a listed page that has no words is skipped.
+
+The table, the report and the list of items then cover just those pages, in their usual order:
+- Words on other pages aren't written, added or counted, and have no say in the columns.
+- Rows are numbered from 1 in the written table. Pages keep their own numbers.
+- A total only covers picked rows. If some of its items were left out, it's reported as not adding up.
+- The `subtotal` column's marks only count if a marked word is on a picked page.
+
+Nothing is written, and the command exits with 2, if LIST has any other form, if a range runs backward or if there are no words on those pages. A bad record is refused on any page, picked or not.
+
+A total with no label is only known by adding up. So if some of its items were left out, it's taken for an item, or passed over if it's alone in its row, and no warning is given.
+
 ## The list of items
 `--items FILE` also writes a CSV list of the written table's items, to sum and pivot. The table and the report are the same with or without it.
 
@@ -77,7 +94,7 @@ The rules have limits, and no warning is given:
 - A department loses its name to a note or a subheading that's above a later item and isn't indented, unless its first item has a subheading too.
 
 ## The input
-A UTF-8 CSV file, or `-` for standard input, with a row for each word in any order. Other columns are ignored. Give it one table at a time: the pages may have different margins, but need the same columns.
+A UTF-8 CSV file, or `-` for standard input, with a row for each word in any order. Other columns are ignored. Give it one table at a time, or pick that table's pages: the pages may have different margins, but need the same columns.
 
 | Column | Holds |
 |-|-|
@@ -85,12 +102,12 @@ A UTF-8 CSV file, or `-` for standard input, with a row for each word in any ord
 | `x0`, `x1` | Its left and right edges, in any unit. |
 | `top`, `bottom` | Its top and bottom, measured down the page, as pdfplumber gives them. |
 | `page` | Its page's number. Leave the column out if there's one page. |
-| `subtotal` | Optional. `true` marks the word's row, so that each amount from there to the right is a subtotal. If no word is marked, the words "Total" and "Subtotal" are the marks. A marked figure is never taken for a year. |
+| `subtotal` | Optional. `true` marks the word's row, so that each amount from there to the right is a subtotal. If no word on a picked page is marked, the words "Total" and "Subtotal" are the marks. A marked figure is never taken for a year. |
 
 If there's no `page` column, and another column's name contains "page" in any case, as `Page` and `page_number` do, no table is written. The command names the first such column, says to call it `page`, and exits with 2. The same goes for `subtotal`. A name without that word, such as `sheet`, is still ignored, and the pages are then laid over each other.
 
 ## Totals with no label
-If the input's `subtotal` column marks no word, a row of figures with no text is a total if each of its amounts would add up as a subtotal. It's then treated like any other total, in both tables, with or without `--items`. Otherwise it's an item.
+If the input's `subtotal` column marks no word on a picked page, a row of figures with no text is a total if each of its amounts would add up as a subtotal. It's then treated like any other total, in both tables, with or without `--items`. Otherwise it's an item.
 
 A figure that's alone in its row is such a total too if it would add up as one, unless it's in a running line. So these totals are found in a budget with one column of amounts. Otherwise that figure is neither added nor listed, as it may be a page number.
 

@@ -1,4 +1,4 @@
-// budget-table WORDS [--out TABLE] [--items FILE]
+// budget-table WORDS [--pages LIST] [--out TABLE] [--items FILE]
 //
 // Reads the words of a budget, and writes them as a table. Compares it with the old module's table
 // on standard error. It can also write a list of the table's items.
@@ -10,15 +10,18 @@ import system
 import ./comparison { Comparison }
 import ./items
 import ./old_module
+import ./pages { Pick }
 import ./report
 import ./search
 import ./tables { Table }
 import ./words { Word }
 
-// What's written holds the words that were read, and satisfies at least as many subtotals as the
-// old table.
+// What's written holds the words that were read from the picked pages and no others, and satisfies
+// at least as many subtotals as the old table.
 claim before write_table(kept, _) {
-  (any read_words(_) returned all_words { identical(kept.words, all_words) })
+  (any read_words(_, pick) returned all_words {
+    identical(kept.words, all_words.filter(word => pick.has(word.page)))
+  })
     and any run_old_module(_) returned old_table {
       comparison.satisfied(kept) >= comparison.satisfied(old_table)
     }
@@ -56,20 +59,30 @@ claim never uses files except [files.read, write_table, write_items]
 // Rebuilds a budget's table from its words and their positions.
 data Options {
   input: cli.FileOrDash,   // a CSV file with the columns page, x0, top, x1, bottom and text
+  pages: Text?,            // use only these pages, as in 3-5,8
   out: cli.File?,          // write the table to this file, and not to standard output
   items: cli.FileOrDash?,  // also write a list of the table's items to this file
 }
 
 Options is cli.Cli {
-  input as "WORDS", out as "-o --out TABLE", items as "--items FILE"
+  input as "WORDS", pages as "--pages LIST", out as "-o --out TABLE", items as "--items FILE"
 }
 
 type Failure { exit_code: u8, message: Text } where exit_code > 0
 
-fn read_words(file: cli.FileOrDash) -> List<Word> {
+fn read_pick(option: Text?) -> Pick {
+  list = option else return pages.every_page
+  pages.parse(list) catch e {
+    fail Failure { exit_code: 2, message: "--pages {e.message}" }
+  }
+}
+
+fn read_words(file: cli.FileOrDash, pick: Pick) -> List<Word> {
   claim if succeeds {
     any io.Reader.read_all returned contents {
-      any words.read(source) returned found { source == contents and identical(result, found) }
+      any words.read(source, used) returned found {
+        source == contents and identical(used, pick) and identical(result, found)
+      }
     }
   }
 
@@ -78,7 +91,7 @@ fn read_words(file: cli.FileOrDash) -> List<Word> {
   }
 
   text = bytes.utf8() else fail Failure { exit_code: 2, message: "the words aren't in UTF-8" }
-  words.read(text) catch e {
+  words.read(text, pick) catch e {
     fail Failure { exit_code: 2, message: "can't read the words: {e}" }
   }
 }
@@ -184,9 +197,15 @@ fn run(options: Options) {
   claim before write_items(_, out) { options.items is some(list) and identical(out, list.path()) }
   claim before write_table(_, _) { refuse_clashing_items(options) returned _ }
 
+  pick = read_pick(options.pages)
   refuse_to_overwrite(options)
   refuse_clashing_items(options)
-  old_table = run_old_module(read_words(options.input))
+  picked = read_words(options.input, pick).filter(word => pick.has(word.page))
+  if picked.is_empty() and options.pages is not none {
+    fail Failure { exit_code: 2, message: "there are no words on those pages" }
+  }
+
+  old_table = run_old_module(picked)
   search.Found { new_table, settled_rows } = search.rebuild(old_table)
   compared = Comparison { old_table, new_table }
   write_table(compared.kept(), options.out?.path())

@@ -1,6 +1,7 @@
 // The words of a budget and where they were printed.
 import csv
 import ./figures { Kind }
+import ./pages { Pick }
 
 // A rectangle on a page, in any unit. `top` and `bottom` are measured down the page.
 pub data Bounds { left: F64, top: F64, right: F64, bottom: F64 }
@@ -74,14 +75,14 @@ pub fn is_printed_mark(text: Str) -> Bool {
   printed_marks.has(stem.lower_ascii())
 }
 
-// Reads a CSV file that has a row for each word, in any order. If it marks no word in the column
-// "subtotal", the words that say "Total" are the marks.
-pub fn read(input: Str) -> List<Word> {
+// Reads a CSV file that has a row for each word, in any order. If its column "subtotal" marks no
+// word on a picked page, the words that say "Total" are the marks. Every page's words are returned.
+pub fn read(input: Str, pick: Pick = pages.every_page) -> List<Word> {
   claim if succeeds {
     any csv.decode<InputRow>(source) returned decoded {
       source == input
         and result.size == decoded.size
-        and every at, row in decoded { is_word_of(result[at], row, decoded) }
+        and every at, row in decoded { is_word_of(result[at], row, decoded, pick) }
     }
   }
 
@@ -89,7 +90,7 @@ pub fn read(input: Str) -> List<Word> {
   for wanted in optional_columns { refuse_misnamed(names, wanted) }
 
   rows = csv.decode<InputRow>(input, ',', csv.RecordOptions { allow_missing: optional_columns })
-  has_own_marks = rows.any(row => row.subtotal == true)
+  has_own_marks = rows.any(row => row.subtotal == true and pick.has(row.page))
   rows.map(row => {
     bounds = Bounds { left: row.x0, top: row.top, right: row.x1, bottom: row.bottom }
     is_mark = if has_own_marks { row.subtotal == true } else { is_printed_mark(row.text) }
@@ -97,9 +98,10 @@ pub fn read(input: Str) -> List<Word> {
   })
 }
 
-spec fn is_word_of(word: Word, row: InputRow, all_rows: [InputRow]) -> Bool {
+spec fn is_word_of(word: Word, row: InputRow, all_rows: [InputRow], pick: Pick) -> Bool {
   is_marked = row.subtotal == true
-    or (all_rows.all(other => other.subtotal != true) and is_printed_mark(row.text))
+    or (all_rows.all(other => other.subtotal != true or not pick.has(other.page))
+      and is_printed_mark(row.text))
   word.text == row.text
     and word.page == row.page
     and identical(word.bounds, Bounds {
