@@ -39,6 +39,8 @@ The table, the report and the list of items then cover just those pages, in thei
 
 Nothing is written, and the command exits with 2, if LIST has any other form, if a range runs backward or if there are no words on those pages. A bad record is refused on any page, picked or not.
 
+The other pages have just one say: they still show which of a picked page's lines are [running headers and footers](#running-headers-and-footers). So a page that's picked alone doesn't have its page number added, as it might if you cut the file by hand.
+
 A total with no label is only known by adding up. So if some of its items were left out, it's taken for an item, or passed over if it's alone in its row, and no warning is given.
 
 ## The list of items
@@ -154,14 +156,14 @@ The rule has limits, and no warning is given:
 
 ## Running headers and footers
 One of a page's top two or bottom two lines is a running header or footer if:
-- the page before or after it in the input has a line among its two at the same end, with the same words in any order, but for one whole number;
+- the page before or after it, in the input or among the picked pages, has a line among its two at the same end, with the same words in any order, but for one whole number;
 - that number goes up in step with the page; and
 - none of its words is an amount with a thousands comma, decimals or a currency sign.
 
 Such a line stays as a row with all its words. Nothing in it is added, or checked as a subtotal, in either table, and the rows around it are read as they would be without it. For that, the old module is run a second time on the other lines alone.
 
 The rule has limits:
-- It misses the footer of a single page, one that's three lines from the edge, and one whose other words change from page to page, as a department's name might. Its page number may then be added.
+- It misses the footer of an input that has a single page, one that's three lines from the edge, and one whose other words change from page to page, as a department's name might. Its page number may then be added.
 - It takes real rows for running lines if they happen to fit, as `Postage  1` and `Postage  2` do at the feet of two pages in a row. They're then not added, and a total that fits isn't checked.
 
 ## Headings below totals

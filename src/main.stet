@@ -22,7 +22,7 @@ claim before write_table(kept, _) {
   (any read_words(_, pick) returned all_words {
     identical(kept.words, all_words.filter(word => pick.has(word.page)))
   })
-    and any run_old_module(_) returned old_table {
+    and any run_old_module(_, _) returned old_table {
       comparison.satisfied(kept) >= comparison.satisfied(old_table)
     }
 }
@@ -154,8 +154,8 @@ fn refuse_clashing_items(options: Options) {
   }
 }
 
-fn run_old_module(all_words: [Word]) -> Table {
-  old_module.old_table(all_words) catch e {
+fn run_old_module(picked: [Word], left_out: [Word]) -> Table {
+  old_module.old_table(picked, left_out) catch e {
     message: Text = match e {
       old_module.MisplacedWords(_) => "the old module didn't put each word in exactly one cell"
       glue.LibraryError(error) => "the old module failed: {error.message}"
@@ -200,12 +200,13 @@ fn run(options: Options) {
   pick = read_pick(options.pages)
   refuse_to_overwrite(options)
   refuse_clashing_items(options)
-  picked = read_words(options.input, pick).filter(word => pick.has(word.page))
+  all_words = read_words(options.input, pick)
+  picked = all_words.filter(word => pick.has(word.page))
   if picked.is_empty() and options.pages is not none {
     fail Failure { exit_code: 2, message: "there are no words on those pages" }
   }
 
-  old_table = run_old_module(picked)
+  old_table = run_old_module(picked, left_out: all_words.filter(word => not pick.has(word.page)))
   search.Found { new_table, settled_rows } = search.rebuild(old_table)
   compared = Comparison { old_table, new_table }
   write_table(compared.kept(), options.out?.path())

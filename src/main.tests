@@ -1334,3 +1334,41 @@ test "picking every page is like leaving the option out" (drawn: Report) with sc
     expect all_output(" --pages 4-9,1-3", input) == all_output("", input)
   })
 }
+
+const numbered_report = """
+  Town of Ashby                      41
+  Account             Actual     Budget
+    Salaries         400,000    410,000
+  Total Police       400,000    410,000
+  ~
+  Town of Ashby                      42
+    Salaries         300,000    310,000
+    Hose              40,000     42,000
+  Total Fire         340,000    352,042
+  """
+
+test "a page that's picked alone doesn't have its running page number added or listed"
+    with scenarios {
+  with_tool(() => {
+    result = run_command("- --pages 2 --out table --items -", input: input_for(numbered_report))
+    expect result.stderr.lines().last()
+      == `Row 4 (page 2, "Total Fire"), column 3: printed 352,042, but rows 2 to 3 add up to 352,000.`
+    expect result.stdout.lines()[1..]
+      == ["2,2,mismatch,Fire,Salaries,300000,310000", "3,2,mismatch,Fire,Hose,40000,42000"]
+    expect read_file("table") == """
+      Town of Ashby,,42
+      Salaries,"300,000","310,000"
+      Hose,"40,000","42,000"
+      Total Fire,"340,000","352,042"
+
+      """
+  })
+}
+
+test "nor is that number taken for a total" with scenarios {
+  with_tool(() => {
+    input = input_for("Pay     3\nGas     4\n        7\n~\nPay     1\n        8")
+    expect run_command("- --pages 1 --out table --items -", input: input).stdout.lines()[1..]
+      == ["1,1,no total,Pay,3", "2,1,no total,Gas,4"]
+  })
+}

@@ -15,20 +15,23 @@ pub port OldModule {
 pub data MisplacedWords {}
 
 // Returns the table that the old module finds. Nothing is known of Python's answer until it's
-// checked.
-pub fn old_table(words: [Word]) -> Table {
+// checked. `left_out` has the words of the pages that aren't picked. They only help to find the
+// running lines, since a page's number would otherwise be added if that page were picked alone.
+pub fn old_table(words: [Word], left_out: [Word] = []) -> Table {
   claim if succeeds { identical(result.words, words) }
 
   // Its running words are those of the running lines in the module's first answer.
   claim if succeeds {
-    any running.find(lines) returned found {
+    any running.find(lines, _) returned found {
       identical(lines.words, words) and are_words_of(result.running_words, lines.rows, found)
     }
   }
 
-  first_answer = Table.checked(words, extract(words, List.filled_by(words.size, id => id)))
-    else fail MisplacedWords {}
-  running_rows = running.find(first_answer)
+  first_answer = table_of_lines(words)
+
+  // Each of the other pages is read by itself, as it may be set in another size.
+  other_pages = left_out.group_by(word => word.page).map((_, page) => table_of_lines(page))
+  running_rows = running.find(first_answer, other_pages)
   if running_rows.is_empty() { return first_answer }
 
   // The module measures gaps by the words' usual height, so it's asked again without these lines.
@@ -41,6 +44,11 @@ pub fn old_table(words: [Word]) -> Table {
 
   made = Table.checked(words, rows) else fail MisplacedWords {}
   made.with_running_words(running_ids) else panic("the running lines have rows of their own")
+}
+
+fn table_of_lines(words: [Word]) -> Table {
+  rows = extract(words, List.filled_by(words.size, id => id))
+  Table.checked(words, rows) else fail MisplacedWords {}
 }
 
 spec fn are_words_of(ids: Set<Int>, rows: [Row], chosen: Set<Int>) -> Bool {

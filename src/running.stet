@@ -6,8 +6,8 @@ import ./words { Word }
 // A running line is one of this many at the top or the bottom of its page.
 const depth = 2
 
-// A printed line, and the row that it's in.
-type PageLine { row: Int, page: Int, words: List<Word> }
+// A printed line, and the row that it's in. It has none if its page isn't picked.
+type PageLine { row: Int?, page: Int, words: List<Word> }
 
 // This is README.md's rule, for the lines of each page in the input.
 spec fn is_running(row: Int, pages: [List<PageLine>]) -> Bool {
@@ -63,12 +63,29 @@ spec fn holds_currency(text: Str) -> Bool {
 }
 
 // Returns the rows that are running lines. The table has a row for each line, in reading order.
-pub fn find(old_table: Table) -> Set<Int> {
+// `left_out` has such a table for each page that isn't picked. A page's neighbors in the input may
+// show that a line is running, and so may its neighbors among the picked pages.
+pub fn find(old_table: Table, left_out: [Table]) -> Set<Int> {
   claim every row: Int {
-    result.has(row) == is_running(row, lines_of(old_table).chunks_by(line => line.page))
+    result.has(row)
+      == (is_running(row, lines_of(old_table).chunks_by(line => line.page))
+        or is_running(row, input_lines(old_table, left_out).chunks_by(line => line.page)))
   }
 
-  lines = lines_of(old_table)
+  find_among(lines_of(old_table)).union(find_among(input_lines(old_table, left_out)))
+}
+
+// Returns the lines of every page in the input, in reading order.
+fn input_lines(old_table: Table, left_out: [Table]) -> List<PageLine> {
+  others = left_out.flat_map(page => lines_of(page)).map(line => PageLine { ..line, row: none })
+  (lines_of(old_table) + others).sorted_by(line => line.page)
+}
+
+fn find_among(lines: [PageLine]) -> Set<Int> {
+  claim every row: Int {
+    result.has(row) == is_running(row, lines.chunks_by(line => line.page))
+  }
+
   var found = Set<Int>()
   pages = lines.chunks_by(line => line.page)
   for at in 1..pages.size {
@@ -85,9 +102,13 @@ pub fn find(old_table: Table) -> Set<Int> {
 // Returns each row that has words.
 fn lines_of(old_table: Table) -> List<PageLine> {
   claim result.map(line => line.row)
-    == range_list(0, old_table.rows.size).filter(row => row_words(old_table, row).size > 0)
+    == range_list(0, old_table.rows.size)
+      .filter(row => row_words(old_table, row).size > 0)
+      .map(row => some(row))
   claim every line in result {
-    identical(line.words, row_words(old_table, line.row)) and line.page == line.words[0].page
+    line.row is some(row)
+      and identical(line.words, row_words(old_table, row))
+      and line.page == line.words[0].page
   }
 
   var lines = List<PageLine>()
@@ -127,7 +148,9 @@ fn alike_rows(earlier_end: [PageLine], later_end: [PageLine]) -> Set<Int> {
             or any done in 0..at { is_alike_row(row, earlier_end[done], later_end) })
       }
 
-      if is_pair(earlier, later) { found.extend([earlier.row, later.row]) }
+      if not is_pair(earlier, later) { continue }
+      if earlier.row is some(row) { found.add(row) }
+      if later.row is some(row) { found.add(row) }
     }
   }
 

@@ -7,8 +7,9 @@ import ./subtotals
 // Returns the text of a picture's running lines.
 fn running_in(picture: Str) -> Text { running_among(words_in(picture)) }
 
-fn running_among(all_words: [Word]) -> Text {
-  made = old_module.old_table(all_words)
+fn running_among(all_words: [Word]) -> Text { running_text(old_module.old_table(all_words)) }
+
+fn running_text(made: Table) -> Text {
   rows = drawn_rows(made)
   made.running_rows.keys().sorted().map(row => words_of(rows[row])).join(", ")
 }
@@ -162,8 +163,7 @@ fn sums(made: Table) -> List<(Int, i128, Bool)> {
     .map(each => (each.printed, each.sum, each.adds_up()))
 }
 
-fn expect_read_alike(book: Book, numbered: Table, plain: Table) {
-  running_lines = List.filled_by(book.pages.size, page => words_of(book.running_line(page)))
+fn expect_read_alike(running_lines: [Text], numbered: Table, plain: Table) {
   rows = drawn_rows(numbered)
   expect rows.map(words_of).filter(row => running_lines.has(row)) == running_lines
   expect rows.filter(row => not running_lines.has(words_of(row))) == drawn_rows(plain)
@@ -176,6 +176,49 @@ test "page numbers get their own rows, and change nothing else in either table" 
   numbered =
     old_module.old_table(resized(book.picture(is_numbered: true), picture, book.size.height))
   plain = old_module.old_table(words_in(picture))
-  expect_read_alike(book, numbered, plain)
-  expect_read_alike(book, search.rebuild(numbered).new_table, search.rebuild(plain).new_table)
+  running_lines = List.filled_by(book.pages.size, page => words_of(book.running_line(page)))
+  expect_read_alike(running_lines, numbered, plain)
+  expect_read_alike(
+    running_lines,
+    search.rebuild(numbered).new_table,
+    search.rebuild(plain).new_table,
+  )
+}
+
+fn old_table_for(all_words: [Word], picked: [Int]) -> Table {
+  left_out = all_words.filter(word => not picked.has(word.page))
+  old_module.old_table(all_words.filter(word => picked.has(word.page)), left_out)
+}
+
+test "a line is running if a neighbor in the input shows it, or one among the picked pages" {
+  all_words = words_in("Ashby 7\n~\nAshby 8\n~\nMap\n~\nAshby 10")
+  expect running_text(old_table_for(all_words, picked: [1])) == "Ashby 7"
+  expect running_text(old_table_for(all_words, picked: [2, 3])) == "Ashby 8"
+  expect running_text(old_table_for(all_words, picked: [2, 4])) == "Ashby 8, Ashby 10"
+  expect running_text(old_table_for(all_words, picked: [4])) == ""
+}
+
+test "large type on a page that's left out doesn't join the lines of any other" {
+  cover = List.filled_by(20, at => {
+    left = 60.0 * F64(at)
+    Word("Ashby", 0, words.Bounds { left, top: 0.0, right: left + 50.0, bottom: 40.0 })
+  })
+
+  made = old_table_for(cover + words_in("Ashby 7\nPay  1\n~\nAshby 8\nGas  2"), picked: [2])
+  expect drawn_rows(made) == ["Ashby 8", "Gas|2"] and running_text(made) == "Ashby 8"
+}
+
+test "page numbers change nothing else, whichever pages are picked" (book: Book, chosen: List<u8>) {
+  picked = chosen.map(number => 1 + number % book.pages.size)
+  picture = book.picture(is_numbered: false)
+  numbered =
+    old_table_for(resized(book.picture(is_numbered: true), picture, book.size.height), picked)
+  plain = old_module.old_table(words_in(picture).filter(word => picked.has(word.page)))
+  running_lines = Set.of(picked).keys().sorted().map(page => words_of(book.running_line(page - 1)))
+  expect_read_alike(running_lines, numbered, plain)
+  expect_read_alike(
+    running_lines,
+    search.rebuild(numbered).new_table,
+    search.rebuild(plain).new_table,
+  )
 }
