@@ -185,16 +185,17 @@ The rule has limits, and no warning is given:
 - A label that wraps with a hanging indent is split into two rows, if the next row is indented just as far.
 
 ## What's proved, and what isn't
-- **Every word is in exactly one cell.** This is checked on every run, for Python's table and for the search's. It's proved that the check is exact, and that no table can be made without passing it.
-- **No word or figure is altered.** It's proved that each record of the input becomes one word with the same text and position, that the table that's written has those words, that a cell's text is its words' text with spaces between, and that the CSV text is those cells, quoted as they need. Parsing the input's CSV, and handing the output's text to the file, are only tested.
+- **Every word on a picked page is in exactly one cell.** This is checked on every run, for Python's table and for the search's. It's proved that the check is exact, and that no table can be made without passing it.
+- **No word or figure is altered.** It's proved that each record of the input becomes one word with the same text and position, that the table that's written has those of them that are on picked pages and no others, that a cell's text is its words' text with spaces between, and that the CSV text is those cells, quoted as they need. Parsing the input's CSV, and handing the output's text to the file, are only tested.
+- **The picked pages are just those that `--pages` lists, or all of them without it.** That's proved. So is that LIST can be read just if it has the right form and no range runs backward, and that nothing is written if it's refused or picks no word. The messages and their exit code are only tested. So is that picking every page gives the same table, report and list as leaving the option out, and that, running lines aside, picking some gives the same as cutting the file by hand.
 - **The old table is written if more of its subtotals add up, and otherwise the new one is.** That's proved of the whole command. So is that the report's "Kept…" line names that table, and that, `--help` aside, a run only exits with 0 once it has written the table and sent the report to standard error. If that can't take the report, it's lost, and the run still exits with 0.
 - **The table only goes where `--out` says, or to standard output, and the list only where `--items` says.** That's proved, and so is that the checks against overwriting the input or the table come first. The checks themselves are only tested, and can't see through a pipe.
-- **Each marked amount is checked, just once, and nothing else is but the totals with no label.** That's proved, with two exceptions: running lines, and a row whose amounts are all unmarked years from 1900 to 2099, as in `Total Tax  2026  2027`. In a budget without commas, it's proved that even such a row is checked if it has a label and its amounts are all the same. Telling those rows and budgets from others is only tested, and so is when the rest are passed over. It's proved that the input's marks replace the printed ones. Which printed words are marks is only tested. A figure that can't be read as an amount, such as `2,O00`, isn't checked or added.
-- **A row with no mark is only taken for a total if it has no text, all its amounts add up and the input marks no word.** That's proved. What counts as text, and that every such row is found, are only tested.
+- **Each marked amount is checked, just once, and nothing else is but the totals with no label.** That's proved, with two exceptions: running lines, and a row whose amounts are all unmarked years from 1900 to 2099, as in `Total Tax  2026  2027`. In a budget without commas, it's proved that even such a row is checked if it has a label and its amounts are all the same. Telling those rows and budgets from others is only tested, and so is when the rest are passed over. It's proved that the input's marks replace the printed ones just if a marked word is on a picked page. Which printed words are marks is only tested. A figure that can't be read as an amount, such as `2,O00`, isn't checked or added.
+- **A row with no mark is only taken for a total if it has no text, all its amounts add up and the input marks no word on a picked page.** That's proved. What counts as text, and that every such row is found, are only tested.
 - **A subtotal only counts as adding up if it equals the sum of the rows that it covers,** to the cent. That's proved. So is that a row's subtotals all cover the same rows, that no row counts toward two totals, and that a total skips no row of figures, nor a total that's alone in its row, but those that an earlier total stands for. That the rows are above it is checked on every run. Which rows have figures, where a total starts, and reading text as an amount are only tested, each against a plain model.
 - **Each subtotal in the written table that doesn't add up gets a line in the report,** and no other subtotal does. That's proved. The line's words and numbers are only tested.
 - **Each unread cell in the written table gets one line in the report, in order, and no other cell does.** That's proved, given which cells look like misread figures and which columns have amounts. Telling those apart, and the line's words, are only tested. It's proved that a cell that's called unread has no amount to add.
-- **The running headers and footers are just the lines that the rule above names, and both tables leave out the same words.** That's proved, given the lines that the old module finds and which words are amounts. So is that nothing in their rows is added, or checked as a subtotal. That they share no row with other words is checked on every run. That the other rows are read as they would be without them is only tested.
+- **The running headers and footers are just the lines that the rule above names, and both tables leave out the same words.** That's proved, given the lines that the old module finds and which words are amounts. So is that nothing in their rows is added, or checked as a subtotal. That they share no row with other words is checked on every run. That the other rows are read as they would be without them is only tested, and so is putting the lines of the pages that aren't picked in order among the rest.
 - **The list has one line for each item, in order, and none for a row with a subtotal.** That's proved, given which rows are items. So is that every amount that a subtotal adds, and every unread cell, is in an item or a total, and that the list is made from the table that was written, after the report. The rest of the rule for items, and writing the lines out, are only tested.
 - **A figure that's alone in its row is never listed, and is only added if it's a total.** That's proved. That it's found whenever it adds up is only tested, against a plain model.
 - **A total never goes with a heading that has a rival, and a section's name has a letter or a digit or is `row N`.** That's proved, given the code's test for a rival. That test, the choice among the other headings, and leaving ruled lines and other words out of a name are only tested, on drawn budgets.

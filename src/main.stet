@@ -71,6 +71,14 @@ Options is cli.Cli {
 type Failure { exit_code: u8, message: Text } where exit_code > 0
 
 fn read_pick(option: Text?) -> Pick {
+  claim if option is some(list) {
+    if succeeds {
+      any pages.parse(parsed) returned pick { parsed == list and identical(result, pick) }
+    }
+  } else {
+    succeeds and every page in Int.min_value()..=Int.max_value() { result.has(page) }
+  }
+
   list = option else return pages.every_page
   pages.parse(list) catch e {
     fail Failure { exit_code: 2, message: "--pages {e.message}" }
@@ -196,6 +204,10 @@ fn run(options: Options) {
   // So does the list. If --items is refused, nothing is written.
   claim before write_items(_, out) { options.items is some(list) and identical(out, list.path()) }
   claim before write_table(_, _) { refuse_clashing_items(options) returned _ }
+
+  // The pages are those that --pages lists. If it's refused or picks no word, nothing is written.
+  claim before read_words(_, used) { read_pick(options.pages) returned used }
+  claim before write_table(kept, _) { options.pages is none or kept.words.size > 0 }
 
   pick = read_pick(options.pages)
   refuse_to_overwrite(options)

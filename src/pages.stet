@@ -16,8 +16,35 @@ pub table Problem | message: Str {
   backward        | "has a range that runs backward"
 }
 
+spec fn is_number(text: [u8]) -> Bool {
+  text.size > 0 and every c in text { '0' <= c <= '9' }
+}
+
+// A lone number is both ends of its range.
+spec fn ends_of(part: [u8]) -> ([u8], [u8]) {
+  (first, rest) = part.cut('-')
+  (first, rest else first)
+}
+
+spec fn is_range(part: [u8]) -> Bool {
+  (first, last) = ends_of(part)
+  is_number(first) and is_number(last) and value_of_digits(first, 10) <= value_of_digits(last, 10)
+}
+
+spec fn includes(part: [u8], page: Int) -> Bool {
+  (first, last) = ends_of(part)
+  value_of_digits(first, 10) <= page <= value_of_digits(last, 10)
+}
+
 // Reads a list such as "3-5,8".
 pub fn parse(list: Str) -> Pick {
+  claim succeeds == every part in list.split(',').remaining() { is_range(part) }
+  claim if succeeds {
+    every page in Int.min_value()..=Int.max_value() {
+      result.has(page) == any part in list.split(',').remaining() { includes(part, page) }
+    }
+  }
+
   var ranges = List<Range>()
   for part in list.split(',') {
     if parse_range(part) is some(range) { ranges.push(range) }
@@ -28,6 +55,13 @@ pub fn parse(list: Str) -> Pick {
 
 // A range may go past the highest number that a page can have. Returns none if it starts there.
 fn parse_range(part: Str) -> Range? {
+  claim succeeds == is_range(part)
+  claim if succeeds {
+    every page in Int.min_value()..=Int.max_value() {
+      includes(part, page) == (result is some(range) and range.first <= page <= range.last)
+    }
+  }
+
   (first, rest) = part.cut('-')
   last = rest else first
   if parse_number(first).compare(parse_number(last)) > 0 { fail Problem.backward }

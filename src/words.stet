@@ -99,9 +99,8 @@ pub fn read(input: Str, pick: Pick = pages.every_page) -> List<Word> {
 }
 
 spec fn is_word_of(word: Word, row: InputRow, all_rows: [InputRow], pick: Pick) -> Bool {
-  is_marked = row.subtotal == true
-    or (all_rows.all(other => other.subtotal != true or not pick.has(other.page))
-      and is_printed_mark(row.text))
+  has_own_marks = any other in all_rows { other.subtotal == true and pick.has(other.page) }
+  is_marked = if has_own_marks { row.subtotal == true } else { is_printed_mark(row.text) }
   word.text == row.text
     and word.page == row.page
     and identical(word.bounds, Bounds {
