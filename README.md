@@ -205,4 +205,4 @@ The search with its rules for headings, the reading of signs that are printed ap
 
 The search is a heuristic, so it can be wrong where no subtotal shows it. Outside the tests, 3 of 2,400 more made-up budgets differed from their true tables, each where a minus that was printed apart went to a long label. A page with blank columns and no column headings may be misplaced, if its margin differs by just a column's width. It hasn't been tried on a real town's budget.
 
-Two kinds of input are slow. One total that covers 500 pages and doesn't add up takes about 15 seconds. A single line with hundreds of numbers takes 10 seconds or more, and that grows quickly.
+Three kinds of input are slow. One total that covers 500 pages and doesn't add up takes about 15 seconds. A single line with hundreds of numbers takes 10 seconds or more, and that grows quickly. A `--pages` list with 60,000 parts takes about 30 seconds on 2,000 pages, though a range costs the same at any length.
