@@ -185,24 +185,64 @@ The rule has limits, and no warning is given:
 - A label that wraps with a hanging indent is split into two rows, if the next row is indented just as far.
 
 ## What's proved, and what isn't
-- **Every word on a picked page is in exactly one cell.** This is checked on every run, for Python's table and for the search's. It's proved that the check is exact, and that no table can be made without passing it.
-- **No word or figure is altered.** It's proved that each record of the input becomes one word with the same text and position, that the table that's written has those of them that are on picked pages and no others, that a cell's text is its words' text with spaces between, and that the CSV text is those cells, quoted as they need. Parsing the input's CSV, and handing the output's text to the file, are only tested.
-- **The picked pages are just those that `--pages` lists, or all of them without it.** That's proved. So is that LIST can be read just if it has the right form and no range runs backward, and that nothing is written if it's refused or picks no word. The messages and their exit code are only tested. So is that picking every page gives the same table, report and list as leaving the option out, and that, running lines aside, picking some gives the same as cutting the file by hand.
-- **The old table is written if more of its subtotals add up, and otherwise the new one is.** That's proved of the whole command. So is that the report's "Kept…" line names that table, and that, `--help` aside, a run only exits with 0 once it has written the table and sent the report to standard error. If that can't take the report, it's lost, and the run still exits with 0.
-- **The table only goes where `--out` says, or to standard output, and the list only where `--items` says.** That's proved, and so is that the checks against overwriting the input or the table come first. The checks themselves are only tested, and can't see through a pipe.
-- **Each marked amount is checked, just once, and nothing else is but the totals with no label.** That's proved, with two exceptions: running lines, and a row whose amounts are all unmarked years from 1900 to 2099, as in `Total Tax  2026  2027`. In a budget without commas, it's proved that even such a row is checked if it has a label and its amounts are all the same. Telling those rows and budgets from others is only tested, and so is when the rest are passed over. It's proved that the input's marks replace the printed ones just if a marked word is on a picked page. Which printed words are marks is only tested. A figure that can't be read as an amount, such as `2,O00`, isn't checked or added.
-- **A row with no mark is only taken for a total if it has no text, all its amounts add up and the input marks no word on a picked page.** That's proved. What counts as text, and that every such row is found, are only tested.
-- **A subtotal only counts as adding up if it equals the sum of the rows that it covers,** to the cent. That's proved. So is that a row's subtotals all cover the same rows, that no row counts toward two totals, and that a total skips no row of figures, nor a total that's alone in its row, but those that an earlier total stands for. That the rows are above it is checked on every run. Which rows have figures, where a total starts, and reading text as an amount are only tested, each against a plain model.
-- **Each subtotal in the written table that doesn't add up gets a line in the report,** and no other subtotal does. That's proved. The line's words and numbers are only tested.
-- **Each unread cell in the written table gets one line in the report, in order, and no other cell does.** That's proved, given which cells look like misread figures and which columns have amounts. Telling those apart, and the line's words, are only tested. It's proved that a cell that's called unread has no amount to add.
-- **The running headers and footers are just the lines that the rule above names, and both tables leave out the same words.** That's proved, given the lines that the old module finds and which words are amounts. So is that nothing in their rows is added, or checked as a subtotal. That they share no row with other words is checked on every run. That the other rows are read as they would be without them is only tested, and so is putting the lines of the pages that aren't picked in order among the rest.
-- **The list has one line for each item, in order, and none for a row with a subtotal.** That's proved, given which rows are items. So is that every amount that a subtotal adds, and every unread cell, is in an item or a total, and that the list is made from the table that was written, after the report. The rest of the rule for items, and writing the lines out, are only tested.
-- **A figure that's alone in its row is never listed, and is only added if it's a total.** That's proved. That it's found whenever it adds up is only tested, against a plain model.
-- **A total never goes with a heading that has a rival, and a section's name has a letter or a digit or is `row N`.** That's proved, given the code's test for a rival. That test, the choice among the other headings, and leaving ruled lines and other words out of a name are only tested, on drawn budgets.
-- **If a total and every total under it add up in a column, the listed amounts under it sum to it.** That's only tested, on drawn budgets. So are each listed amount's value, the `check` column and the names of the sections and columns. It's proved that a cell that's cleaned as unread keeps its words but for leader dots.
+The proofs are about the table as it's laid out. None says that a word is in the right row or column, or that a total covers the rows that the town meant. So a figure may be under the wrong year while every subtotal adds up. That's likeliest if the old table is kept, since it has no blank cells and moves the figures after a blank to the left.
 
+The proofs also take on trust which cells are amounts, which is only tested. A figure that's misread, as `2,O00` is, or that shares its cell with another word, as in `43,900 est.`, is neither added nor checked. The report doesn't mention the second kind, even in a total.
+
+### The table
+- **Every word on a picked page is in exactly one cell.** This is checked on every run, for both tables.
+  - Proved: the check is exact, and no table can be made without passing it.
+- **No word or figure is altered.**
+  - Proved: each record of the input becomes one word, with the same text and position. The written table has the picked pages' words and no others. A cell's text is its words with spaces between, quoted as CSV needs.
+  - Only tested: parsing the input's CSV, and handing the output's text to the file.
+- **The picked pages are just those that `--pages` lists, or all of them without it.**
+  - Proved: that rule. LIST can be read if, and only if, it has the right form and no range runs backward. Nothing is written if it's refused or picks no word.
+  - Only tested: the messages and their exit code. Picking every page is the same as leaving the option out. Picking some is the same as cutting the file by hand, running lines aside.
+- **The old table is written if more of its subtotals add up, and otherwise the new one is.**
+  - Proved: that rule, and that the report's "Kept…" line names the written table. Apart from `--help`, a run only exits with 0 once it has written the table and sent the report to standard error. If standard error can't take the report, it's lost, and the run still exits with 0.
+- **The table goes where `--out` says, or else to standard output, and the list goes where `--items` says.**
+  - Proved: that rule, and that the checks against overwriting the input or the table come first.
+  - Only tested: those checks themselves. They can't see through a pipe.
+
+### Totals and the report
+- **Each marked amount is checked, just once. Nothing else is, but for totals with no label.** A marked amount is one in or after the cell that has its row's mark. Running lines aren't checked. A row whose amounts are all unmarked years, as in `Total Tax  2026  2027`, may be passed over too.
+  - Proved: that rule. In a budget without commas, even a row of years is checked if it has a label and its amounts are all the same. The input's marks replace the printed ones if, and only if, one is on a picked page.
+  - Only tested: which printed words are marks, whether a budget prints commas, and which rows of years are checked.
+- **A row with no mark is only taken for a total if it has no text, all its amounts add up and the input marks no word on a picked page.**
+  - Proved: that rule.
+  - Only tested: what counts as text, and that every such row is found.
+- **A subtotal only counts as adding up if it equals the rows that it covers, to the cent.**
+  - Proved: that rule. A row's subtotals all cover the same rows, and no row counts toward two totals. From where it starts, a total skips no row of figures and no other total, unless an earlier total covers it.
+  - Checked on every run: the rows are above the total.
+  - Only tested: which rows have figures, and where a total starts.
+- **Each subtotal in the written table that doesn't add up gets a line in the report, and no other does.**
+  - Proved: that rule.
+  - Only tested: the line's words and numbers.
+- **Each unread cell in the written table gets one line in the report, in order, and no other cell does.**
+  - Proved: that rule, and that an unread cell has no amount to add.
+  - Only tested: which cells look like misread figures, which columns have amounts, and the line's words.
+- **Nothing in a running header or footer is added, or checked as a subtotal.**
+  - Proved: that rule, and that both tables leave out the same words. Among the lines that the old module finds, the running ones are just those that [the rule](#running-headers-and-footers) names.
+  - Checked on every run: they share no row with other words.
+  - Only tested: that the pages which aren't picked help to find them, and that the other rows are read as they would be without them.
+
+### The list
+- **The list has one line for each item, in order, and none for a row with a subtotal.**
+  - Proved: that rule. Every amount that a subtotal adds, and every unread cell, is in an item or a total. The list is made from the written table, after the report.
+  - Only tested: the rest of the rule for which rows are items, and writing the lines out. A total that isn't recognized as one is listed as an item.
+- **A figure that's alone in its row is never listed, and is only added if it's a total.**
+  - Proved: that rule.
+  - Only tested: that it's taken for a total whenever it adds up.
+- **A total never takes its name from a heading that has a rival, or from a ruled line.**
+  - Proved: the heading that's chosen for a total passes the code's test for rivals. Each total's name has a letter or a digit, or is `row N`.
+  - Only tested: the test for rivals, the choice among the other headings, and making the name from the label or that heading.
+- **If a total and every total under it add up in a column, the listed amounts under it sum to it.**
+  - Only tested: that rule, each listed amount's value, the `check` column, and the names of the sections and columns.
+  - Proved: the step that cleans an unread cell for the list keeps all its words but leader dots.
+
+### Tests and known limits
 The search with its rules for headings, the reading of signs that are printed apart, the refusal of a misnamed column and the report's table of counts are only tested. The tests use made-up budgets of up to 500 pages, which take about two seconds. They have account codes, percentages, cents, notes, leader dots, `$` printed apart, nested totals, even spacing and footers: alone, in pairs and all together. Some have totals with no label, which may be alone in their rows.
 
-The search is a heuristic, so it can be wrong where no subtotal shows it. Outside the tests, 3 of 2,400 more made-up budgets differed from their true tables, each where a minus that was printed apart went to a long label. A page with blank columns and no column headings may be misplaced, if its margin differs by just a column's width. It hasn't been tried on a real town's budget.
+The search is a heuristic, so it can be wrong where no subtotal shows it. Outside the tests, 3 of 2,400 more made-up budgets differed from their true tables, each where a minus that was printed apart went to a long label. A page with blank columns and no column headings may be misplaced, if its margin differs by just a column's width. It hasn't been tried on a real town's budget. [REVIEWS.md](REVIEWS.md) has budgets that it's known to get wrong.
 
-Three kinds of input are slow. One total that covers 500 pages and doesn't add up takes about 15 seconds. A single line with hundreds of numbers takes 10 seconds or more, and that grows quickly. A `--pages` list with 60,000 parts takes about 30 seconds on 2,000 pages, though a range costs the same at any length.
+Three kinds of input are slow. One total that covers 500 pages and doesn't add up takes about 15 seconds, or minutes if many of its labels wrap. A single line with hundreds of numbers takes 10 seconds or more, and that grows quickly. A `--pages` list with 60,000 parts takes about 30 seconds on 2,000 pages, though a range costs the same at any length.
