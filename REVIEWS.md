@@ -104,3 +104,109 @@ Each of these follows a rule or a limit in README.md or NOTES.md, and each was s
 6. **Should a heading be joined to items that aren't indented?** In a narrow label column, `Police` above `Salaries` gives `Police Salaries`, and the section loses its name. `Overtime` with no figures, below `Salaries`, gives `Salaries Overtime`.
 7. **Should footers that alternate be running lines?** With `4  Town of Ashby` on one page and `Annual Report  5` on the next, the 5 is listed as an amount.
 8. **Should the pages that aren't picked show that a budget prints commas?** A page whose amounts are all under 1,000 is right in the whole budget. Picked alone, its second department's heading, `Constable  2026  2027`, is added and listed, and a right total is reported as wrong.
+
+## 2027-01-09, of efd1a9a
+This one looks where the review above didn't. The code hasn't changed, so that review's bugs are still open. Tried on the built program:
+- About 110 hand-set budgets, with other ways to word and align column headings, footnote marks, numbers in labels, figures left of the labels, sums carried forward, deductions and pages that differ.
+- 240 typeset budgets, tilted by up to a degree as a scan may be, and 40 tables with headings set left or centered.
+- About 30 forms of input, such as a byte order mark, other spellings of `true`, other units, empty and doubled words, and the largest amounts and page numbers. Nothing panicked, and each bad file was refused.
+- Misread figures over 180 pages, and a budget picked from among 1,000 pages of prose. Nothing took over 5 s.
+
+The pictures are made into inputs as above, and `~~` starts a new page. Every run exited with 0.
+
+### Bugs, worst first
+**1. Years that are centered or set left over their columns put money under the wrong year, with no warning.**
+
+    Account            2025            2026            2027
+    Police
+      Salaries              4,000           4,500           4,100
+      Fuel                    200             300             250
+    Total Police            4,200           4,800           4,350
+
+- Right: the columns are `2025`, `2026` and `2027`. Headings such as `FY25`, set left in the same way, do get their own columns.
+- Got: they're `2025 2026`, `2027` and `column 4`. So 2026's 4,500 is under **2027** in the table and the list, and is `ok`. In a proportional font, years that are set left did this at every column width tried, from 6 to 11 letter heights, and centered ones from 9.
+- Headings that are one space apart lose their years too: `2025 Actual 2026 Budget 2027 Budget` gives `2025 Actual`, `2026 Budget 2027` and `Budget`.
+
+**2. A page that's tilted by under a degree loses a year's money from the list, with no warning.** Add 0.012 × `x0` to each word's `top` and `bottom`, which is 0.7°.
+
+    Account                                                   FY2026          FY2027
+    Police
+      Salaries                                                40,000          41,000
+      Overtime                                                 6,000           7,000
+      Fuel                                                     2,000           2,500
+    Total Police                                              48,000          50,500
+    Fire
+      Salaries                                                30,000          31,000
+      Hose                                                     1,000           1,200
+    Total Fire                                                31,000          32,200
+
+- Right: the same table as without the tilt, or else a warning. README.md expects misread figures, which come from scans, and doesn't say that a page has to be straight.
+- Got: each FY2027 figure has a row to itself, and **none is listed or checked**. Every item is `ok`, and the report says that 2 of 2 subtotals add up.
+- With -0.012, figures go to the label above. Overtime's 6,000 is listed as `Salaries`, and Salaries' 40,000 as `Police`, all `ok`. The report only names the two totals, as "read this way because a subtotal then adds up".
+- With 0.008, `Total Police` is joined to `Fire`, and Police's items are in `Police Fire`.
+- Of 30 typeset budgets, 23 differed from their true tables with no warning at 0.5°, and all 30 did at 1°. Untilted, none did.
+
+**3. A page is slid by a column though its figures already line up, which puts them under the wrong year, with no warning.**
+
+             Account           FY2025   FY2026   FY2027
+    5110     Salaries          39,000   40,000   41,000
+    5120     Fuel               1,000    2,000    2,500
+             Total Police      40,000   42,000   43,500
+    ~~
+    Paving                     10,000   12,000
+    Truck                      20,000   22,000
+    Total Capital              30,000   34,000
+
+- Right: Paving has 10,000 in FY2025 and 12,000 in FY2026, where they're printed. README.md only warns of a page whose margin differs, and these have the same one.
+- Got: 10,000 in **FY2026** and 12,000 in **FY2027**, and `ok`. It's right once page 2 has a row with all three figures.
+
+**4. A footnote mark or a count in parentheses is listed as money, with no warning.**
+
+    Account            FY2026     FY2027
+    Police
+      Salaries (1)     40,000     41,000
+      Fuel (2)          2,000      2,500
+    Total Police       42,000     43,500
+
+    (1)  Includes overtime.
+    (2)  Prices rose.
+
+- Right: three columns and two items. The notes aren't items.
+- Got: two more items, `-1,Includes overtime.` and `-2,Prices rose.`. The real items' labels are in a new `column 2`, and their `Account` is blank.
+- A mark after a figure, as in `2,500 (1)`, is listed as -1 in a column of its own.
+- With just the items `Selectmen (3)` and `Assessors (3)`, each 3 is cut from its label and listed as -3. Amounts that end labels, as in `School bond $2,500,000` and `Equipment under $5,000`, are cut off and listed in the same way.
+
+**5. A heading whose number is in two columns is listed as an item.** This is like bug 4 of the review above, but with other input.
+
+    Fund  Dept  Account        FY2026     FY2027
+    100   210   Police
+    100   210     Salaries     40,000     41,000
+    100   210     Fuel          2,000      2,500
+    100   210   Total          42,000     43,500
+
+- Right: two items, in `Police`, since that row has no money.
+- Got: a third item, `100,210,Police,,`, which is `ok`, and the section is called `row 5`. The same happens with `01 210  Police`.
+
+**6. A label that wraps before a number loses its name.**
+
+    Account                     FY2026      FY2027
+    Highway
+      Salaries                  40,000      41,000
+      Road repairs under Chapter
+      90                         5,000       5,000
+    Total Highway               45,000      46,000
+
+- Right: one row, `Road repairs under Chapter 90`. Its first line is full, and SPEC.md asks for wrapped rows to be found.
+- Got: two rows, and the 5,000 is listed as an item called `90`, with no warning.
+
+### For the owner to decide
+Each of these follows a rule or a limit in README.md or NOTES.md, and each was seen to give a wrong answer.
+1. **Should `Carried forward` and `Brought forward` be totals?** Both are listed as items, so a department of 43,000 that crosses a page lists 127,000. Its total adds up, the report says nothing, and its first page's items have `no total`. `Total, Fire`, `Total-Police` and `**Total Parks` are listed as items too.
+2. **Should figures to the left of the labels be checked?** With last year's column first, `49,000  Total Police  43,500` over 40,000 and 2,000 isn't reported, and the items are `ok`. `900  Grant`, with no figure this year, is taken for a heading and isn't listed, though `1,900  Grant` is.
+3. **Should the report warn of pages whose columns are in other places?** If page 2 repeats the headings but its label column is narrower by a column's width, its FY2027 is listed under FY2026, as `ok`.
+4. **Should a total cover items above a page break or a subheading that come to 0?** Salaries of 40,000 and a reimbursement of (40,000) at the foot of a page have `no total` and no section, though `Total Police` on the next page is right. So do items that are all 0.
+5. **Should a misprinted total take in the subtotal above it?** With `Subtotal  30,000`, `Less grants  (1,000)` and `Total Fire  29,500`, the report says "row 5 has -1,000", where the sum is 29,000. The subtotal's items are `ok`, and aren't under the grand total.
+6. **Should an account code count as a label?** If items have only codes, as `01-210-5120`, one that equals the item above it is taken for a total. It isn't listed, and the department's right total is reported as wrong.
+7. **Should a total check a column of percentages that have no `%`, or of codes?** `Total Police … 3.6` under `% Chg` is reported as not adding up to 27.50, so all its items are `mismatch`. A `Code` column after the labels does the same.
+8. **Should a line above the column headings be an item?** A header `01/09/2027  Town of Ashby  10:47` is listed as `unread`, and the list's columns lose their names. Headings such as `25-26` do the same.
+9. **Should a word that's only a space count?** One that touches `40,000` stops it from being an amount, and it isn't called unread.
