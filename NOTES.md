@@ -39,6 +39,7 @@
 - A row whose amounts are all years from 1900 to 2099 isn't added, if the budget prints commas in its thousands or the row is above its page's first figures. Nor is it checked as a subtotal, unless the input marks one of its figures. README.md says when such a row's years are amounts after all. For that rule, a label is text before the row's last amount, and a note that says "total" doesn't mark the row.
 - Only the picked rows' figures show whether a budget prints commas, and not its titles or notes. If it does, an unmarked row of years may have an account number too, as in `210  Police  2026  2027`. A fiscal year such as 2026-27 is always part of a heading.
 - Each page is slid sideways to match the fullest one, by its figures and column headings. One of its labels has to line up with that page's too, or else its leftmost label has to end up within three letter heights of that page's.
+- A heading that isn't over any figures goes with those after it. It goes with those before it if no column's figures are plainly set right, and more columns then get headings. A line of headings isn't split at the columns' ends if wide gaps give each column its own, and the split would cut every one of them.
 - A spanning heading goes in the first column that it reaches into. Titles, page numbers and each page's repeated headings stay as rows, since no word may be dropped.
 - A `$`, `-$` or `(` that's printed apart stays with the figure after it, in that figure's column. A `)` or `%` one space after a figure stays with it, and leader dots stay with the word before them. A dash one space before a figure is its minus, unless it's in a column that the search has other reasons for.
 - An amount in a note after a row's figures stays in the note, unless it's in a column that the search has other reasons for.

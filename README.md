@@ -144,6 +144,18 @@ The rule has limits:
 - What isn't an amount when it touches isn't one when it's apart, as with `( 400`, `$ $ 400` and `400 $`.
 - A sign that ends up in another cell has no effect. That can happen to a dash that's far from its figure, where it looks like a blank, or that's close to a long label.
 
+## Column headings
+A heading that's set left, centered or right over its column belongs to it, even if it's a bare year.
+
+If there are several columns of figures, and for each a word of one heading line ends where it does, within half a letter's height, the line splits after those words. So `2026 Budget 2027 Budget` is two headings, though they're just one space apart.
+
+The rules have limits, and no warning is given:
+- Headings that are one space apart may be split wrongly unless they're set right, or if a column of figures has no heading. One over a blank column may be joined to the next.
+- A line that runs on from the labels with no wide gap is taken for a title or a note. It's only split if it's above its page's first figures, no other line there names every column, and it ends within the table.
+- A heading with nothing beside, above or below it could be a title, so it may end up over the labels.
+- A short heading that spans two columns may go to the second, if no fuller line of headings is next to it.
+- Figures that come before the labels, as account numbers do, aren't a column of figures for these rules.
+
 ## Years and amounts
 A row whose amounts are all bare numbers from 1900 to 2099 is taken for column headings if the budget prints commas in its thousands, or if the row is above its page's first figures.
 
@@ -241,7 +253,7 @@ The proofs also take on trust which cells are amounts, which is only tested. A f
   - Proved: the step that cleans an unread cell for the list keeps all its words but leader dots.
 
 ### Tests and known limits
-The search with its rules for headings, the reading of signs that are printed apart, the refusal of a misnamed column and the report's table of counts are only tested. The tests use made-up budgets of up to 500 pages, which take about two seconds. They have account codes, percentages, cents, notes, leader dots, `$` printed apart, nested totals, even spacing and footers: alone, in pairs and all together. Some have totals with no label, which may be alone in their rows.
+The search with its rules for headings and columns, the reading of signs that are printed apart, the refusal of a misnamed column and the report's table of counts are only tested. The tests use made-up budgets of up to 500 pages, which take about two seconds. They have account codes, percentages, cents, notes, leader dots, `$` printed apart, nested totals, even spacing and footers: alone, in pairs and all together. Some have totals with no label, which may be alone in their rows.
 
 The search is a heuristic, so it can be wrong where no subtotal shows it. Outside the tests, 3 of 2,400 more made-up budgets differed from their true tables, each where a minus that was printed apart went to a long label. A page with blank columns and no column headings may be misplaced, if its margin differs by just a column's width. It hasn't been tried on a real town's budget. [REVIEWS.md](REVIEWS.md) has budgets that it's known to get wrong.
 

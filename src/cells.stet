@@ -82,11 +82,12 @@ fn read_leaning(line: Line, columns: Columns, leaning: Int) -> Reading {
   Reading { cells: cells.reversed(), cost: cost - leaned }
 }
 
-// Returns the column that each token's middle is in. Where words overlap, it still never goes back.
+// Returns the column that each token is pinned to, or that its middle is in. Where words overlap,
+// it still never goes back.
 fn home_columns(tokens: [Token], columns: Columns) -> List<Int> {
   var home = 0
   tokens.map(token => {
-    home = max(home, columns.at(token.middle()))
+    home = max(home, columns.at(token.pinned_at else token.middle()))
     home
   })
 }
@@ -158,6 +159,7 @@ fn add_steps(edit steps: List<Step>, line: Line, columns: Columns, run: Run, hom
 }
 
 fn fits(line: Line, columns: Columns, run: Run, column: Int) -> Bool {
+  if line.tokens[run.start].pinned_at is not none { return true }
   shape = columns.shapes[column] else return false
   if run.end - run.start > 1 { return shape.fits_text(run.extent) }
   match line.tokens[run.start].kind {

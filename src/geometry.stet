@@ -10,6 +10,8 @@ pub fn Extent.joined(self, other: Extent) -> Extent {
   Extent { left: min(@left, other.left), right: max(@right, other.right) }
 }
 
+pub fn Extent.overlaps(self, other: Extent) -> Bool { @left < other.right and other.left < @right }
+
 pub fn median(take values: List<F64>) -> F64? {
   values.sort_by(value => value)
   values.get(values.size / 2)

@@ -86,3 +86,44 @@ test "and wherever its figures are set" (printed: Printed) {
   roomy = Printed { ..printed, gap: max(printed.gap, 2) }
   roomy.check(each(Setting.all), figures_setting: each(Setting.left, Setting.centered))
 }
+
+// Returns the rows that some lines make above a table, whose figures end at letters 26 and 38.
+fn rows_above(lines: Str) -> Text {
+  items = "Salaries             4,000       5,000\nFuel                   400         500"
+  rows = rebuilt("{lines}\n{items}").lines()
+  rows[..rows.size - 2].join("\n")
+}
+
+test "headings one space apart need no gap after the labels' own, and may hang over the labels" {
+  expect rows_above("Account Name   2026 Actual 2027 Budget")
+    == "Account Name|2026 Actual|2027 Budget"
+  expect rows_above("Account Number 2026 Actual 2027 Budget")
+    == "Account Number|2026 Actual|2027 Budget"
+  expect rows_above("Item  Prior Year as Spent  2027 Budget")
+    == "Item|Prior Year as Spent|2027 Budget"
+}
+
+test "they aren't split unless a word ends with each column" {
+  expect rows_above("Account        Year Ending June 30th") == "Account|Year Ending June 30th|"
+}
+
+test "a title or a note stays whole, even if its words end with the columns" {
+  (sentence, headings) =
+    ("Figures are those voted at the meeting", "Account             FY2026      FY2027")
+  expect rows_above("{sentence}\n\n{headings}") == "{sentence}||\nAccount|FY2026|FY2027"
+  expect rows_above("{headings}\n\n{sentence}\n") == "Account|FY2026|FY2027\n{sentence}||"
+}
+
+test "a short heading over two columns doesn't go to the second" {
+  expect rows_above("{" ".repeat(27)}2027\nAccount              Asked       Voted")
+    == "|2027|\nAccount|Asked|Voted"
+}
+
+test "a year over a blank column keeps it" {
+  expect rebuilt("""
+    Account    2025         2026         2027
+    Salaries        4,000                     5,000
+    Fuel              400                       500
+    """)
+    == "Account|2025|2026|2027\nSalaries|4,000||5,000\nFuel|400||500"
+}

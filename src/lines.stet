@@ -18,13 +18,15 @@ pub type TokenKind =
   | other_figure
 
 // A word, with any signs that are printed apart from it and any leader dots after it. `lead` is how
-// far its signs reach to its left.
+// far its signs reach to its left. A word of a column's heading is `pinned_at` a position in that
+// column.
 pub data Token {
   words: List<Int>,
   extent: Extent,
   kind: TokenKind,
   follows_space: Bool,
   lead: F64 = 0.0,
+  pinned_at: F64? = none,
 }
 
 // This leaves out the signs before a figure, since a blank cell's $ may be columns away.
@@ -42,6 +44,13 @@ pub data Line {
 // True of a line of column headings, which has a wide gap and no figures.
 pub fn Line.is_headings(self) -> Bool {
   not @has_figures and @tokens[1..].any(token => not token.follows_space)
+}
+
+// Makes the tokens `start..end` the whole heading of the column at a position.
+pub fn Line.pin(edit self, start: Int, end: Int, position: F64) {
+  for edit token in @tokens[start..end] { token.pinned_at = position }
+  @tokens[start].follows_space = false
+  if end < @tokens.size { @tokens[end].follows_space = false }
 }
 
 // A running header or footer, and how many of the other lines come before it.

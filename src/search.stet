@@ -2,6 +2,7 @@
 import ./cells
 import ./doubts
 import ./gutters
+import ./headings
 import ./layout { Layout }
 import ./lines { Document }
 import ./margins
@@ -95,7 +96,8 @@ pub fn rebuild(old_table: Table) -> Found {
   var document = Document(old_table)
   margins.even_out(edit document)
 
-  first_guess = choose_dividers(document)
+  var first_guess = choose_dividers(document)
+  if headings.pin(edit document, first_guess) { first_guess = choose_dividers(document) }
   settled = doubts.settle(document, first_guess)
   rows = with_running_lines(document, settled)
   checked =

@@ -217,8 +217,9 @@ fn weigh(document: Document, columns: Columns, upper: CutLine, lower: CutLine) -
 // Column headings wrap straight down. Two lines that both have a label are two rows.
 fn weigh_headings(stacked: [(Cell, Cell)], is_tight: Bool) -> Int? {
   is_wrapped = not stacked.is_empty() and stacked.all(((above, below)) => {
-    overlaps = above.extent.left < below.extent.right and below.extent.left < above.extent.right
-    overlaps and not (above.is_figure and below.is_figure) and (above.column > 0 or is_tight)
+    above.extent.overlaps(below.extent)
+      and not (above.is_figure and below.is_figure)
+      and (above.column > 0 or is_tight)
   })
 
   if is_wrapped { 1 } else { none }
