@@ -2,7 +2,7 @@
 import csv
 import server/scenarios { CommandResult, check_all_or_nothing, read_file, run_command, write_file }
 import ./old_module { OldModule }
-import ./pictures { input_for }
+import ./pictures { Skew, input_for, tilted_input }
 
 const header = "page,x0,top,x1,bottom,text\n"
 
@@ -1409,6 +1409,82 @@ test "headings that are one space apart are split where the columns end" with sc
       Salaries,"4,000","4,500","4,100"
       Fuel,200,300,250
       Total Police,"4,200","4,800","4,350"
+
+      """
+  })
+}
+
+const wide_page = """
+  Account                                                   FY2026          FY2027
+  Police
+    Salaries                                                40,000          41,000
+    Overtime                                                 6,000           7,000
+    Fuel                                                     2,000           2,500
+  Total Police                                              48,000          50,500
+  Fire
+    Salaries                                                30,000          31,000
+    Hose                                                     1,000           1,200
+  Total Fire                                                31,000          32,200
+  """
+
+test "a tilted page keeps each year's figures with their labels" with scenarios {
+  with_tool(() => {
+    input = tilted_input(wide_page, [each(0.7, -0.7)], Skew.sheared)
+    result = run_command("- --out table --items -", input: input)
+    expect result.stderr.ends_with("Kept the new table.\n")
+    expect result.stdout == """
+      row,page,check,section 1,Account,FY2026,FY2027
+      3,1,ok,Police,Salaries,40000,41000
+      4,1,ok,Police,Overtime,6000,7000
+      5,1,ok,Police,Fuel,2000,2500
+      8,1,ok,Fire,Salaries,30000,31000
+      9,1,ok,Fire,Hose,1000,1200
+
+      """
+  })
+}
+
+test "each page has its own tilt" with scenarios {
+  with_tool(() => {
+    picture = """
+      {wide_page}
+      ~
+      Account                                                   FY2026          FY2027
+      Highway
+        Salaries                                                25,000          26,000
+        Paving                                                                  60,000
+        Road Salt                                                9,000           9,500
+      Total Highway                                             34,000          95,500
+      Library
+        Salaries                                                20,000          21,000
+        Books                                                    4,000           4,400
+      Total Library                                             24,000          25,400
+      Grand Total                                              137,000         203,600
+      """
+    result = run_command("-", input: tilted_input(picture, [-0.9, 0.45], Skew.turned))
+    expect result.stderr.ends_with("Kept the new table.\n")
+    expect result.stdout == """
+      Account,FY2026,FY2027
+      Police,,
+      Salaries,"40,000","41,000"
+      Overtime,"6,000","7,000"
+      Fuel,"2,000","2,500"
+      Total Police,"48,000","50,500"
+      Fire,,
+      Salaries,"30,000","31,000"
+      Hose,"1,000","1,200"
+      Total Fire,"31,000","32,200"
+      Account,FY2026,FY2027
+      Highway,,
+      Salaries,"25,000","26,000"
+      Paving,,"60,000"
+      Road Salt,"9,000","9,500"
+      Total Highway,"34,000","95,500"
+      Library,,
+      Salaries,"20,000","21,000"
+      Books,"4,000","4,400"
+      Total Library,"24,000","25,400"
+      Grand Total,"137,000","203,600"
 
       """
   })

@@ -34,6 +34,29 @@ pub fn input_for(picture: Str) -> Text {
   writer.take_text()
 }
 
+// A scanner turns a page. Some programs then set each column upright, and leave its lines sloping.
+pub type Skew = turned | sheared
+
+// Returns the input for a picture whose pages are each tilted by their own `degrees`, clockwise.
+pub fn tilted_input(picture: Str, degrees: [F64], skew: Skew) -> Text {
+  var writer = csv.Writer.for_programs(',')
+  writer.write_row(["page", "x0", "top", "x1", "bottom", "text"])
+  for word in words_in(picture) {
+    words.Bounds { left, top, right, bottom } = word.bounds
+    angle = degrees[word.page - 1].to_radians()
+    (across, down) = ((left + right) / 2.0 - 306.0, (top + bottom) / 2.0 - 396.0)
+    (dx, dy) = match skew {
+      :turned => (across * (angle.cos() - 1.0) - down * angle.sin(), across * angle.sin() + down * (angle.cos() - 1.0))
+      :sheared => (0.0, left * angle.sin())
+    }
+
+    edges = [left + dx, top + dy, right + dx, bottom + dy].map(edge => edge.to_fixed(2))
+    writer.write_row([Text("{word.page}")] + edges + [word.text])
+  }
+
+  writer.take_text()
+}
+
 pub fn words_in(picture: Str) -> List<words.Word> { words.read(input_for(picture)) }
 
 // Returns a line for each row, with a | between cells.
