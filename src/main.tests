@@ -1489,3 +1489,58 @@ test "each page has its own tilt" with scenarios {
       """
   })
 }
+
+// The ways to print an item. Its figures go at the #.
+table PrintedItem | lines: Str {
+  short           | "  Fuel#"
+  two_words       | "  Road Salt#"
+  figures_first   | "  Snow and ice#\n  removal^"
+  figures_last    | "  Dues, fees and\n  Subscriptions#"
+  no_figures      | "  Grants"
+}
+
+type Hundredths = Int where -100 <= it <= 100  // of a degree
+type Items = List<PrintedItem> where it.size <= 12
+data ScannedPage { items: Items, tilt: Hundredths, has_title: Bool }
+type ScannedPages = List<ScannedPage> where 1 <= it.size <= 3
+type LabelWidth = Int where 18 <= it <= 110
+type YearCount = Int where 1 <= it <= 3
+
+data Scan { pages: ScannedPages, label_width: LabelWidth, years: YearCount, skew: Skew }
+
+fn Scan.line(self, label: Str, cell: fn(Int) -> Text) -> Text {
+  label.pad_end(@label_width) + List.filled_by(@years, year => cell(year).pad_start(12)).join("")
+}
+
+fn Scan.picture(self, page: ScannedPage) -> Text {
+  var lines: List<Text> = if page.has_title { ["Town of Ashby"] } else { [] }
+  lines.push(@line("Account", year => "FY{2025 + year}"))
+  lines.push("Public Works")
+  var sum = 0
+  for at, item in [PrintedItem.short] + page.items {
+    amount = 700 * (at + 1)
+    for line in item.lines.lines() {
+      if line.strip_suffix("#") is some(label) {
+        lines.push(@line(label, year => (amount * (year + 1)).with_commas()))
+        sum += amount
+      } else {
+        lines.push(line)
+      }
+    }
+  }
+
+  lines.push(@line("Total Public Works", year => (sum * (year + 1)).with_commas()))
+  lines.join("\n")
+}
+
+test "pages that are tilted by up to a degree give the same table and list as straight ones" (
+  scan: Scan,
+) with scenarios {
+  with_tool(() => {
+    picture = scan.pages.map(page => scan.picture(page)).join("\n~\n")
+    degrees = scan.pages.map(page => F64(page.tilt) / 100.0)
+    (straight, straight_table) = all_output("", input_for(picture))
+    (tilted, tilted_table) = all_output("", tilted_input(picture, degrees, scan.skew))
+    expect tilted_table == straight_table and tilted.stdout == straight.stdout
+  })
+}
