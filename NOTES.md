@@ -38,6 +38,7 @@
 - A figure is alone if it's in its row's only filled cell. In a budget without commas, one such as `2027` may be a total even at the top of a page. Total or not, it isn't counted in "Cells that line up", or as its page's first figures.
 - A row whose amounts are all years from 1900 to 2099 isn't added, if the budget prints commas in its thousands or the row is above its page's first figures. Nor is it checked as a subtotal, unless the input marks one of its figures. README.md says when such a row's years are amounts after all. For that rule, a label is text before the row's last amount, and a note that says "total" doesn't mark the row.
 - Only the picked rows' figures show whether a budget prints commas, and not its titles or notes. If it does, an unmarked row of years may have an account number too, as in `210  Police  2026  2027`. A fiscal year such as 2026-27 is always part of a heading.
+- A page is straightened before anything else is read from it, even if it isn't picked. A tilt of over 1 in 50 isn't looked for.
 - Each page is slid sideways to match the fullest one, by its figures and column headings. One of its labels has to line up with that page's too, or else its leftmost label has to end up within three letter heights of that page's.
 - A heading that isn't over any figures goes with those after it. It goes with those before it if no column's figures are plainly set right, and more columns then get headings. A line of headings isn't split at the columns' ends if wide gaps give each column its own, and the split would cut every one of them.
 - A spanning heading goes in the first column that it reaches into. Titles, page numbers and each page's repeated headings stay as rows, since no word may be dropped.
@@ -48,7 +49,7 @@
 - For the rule on headings above items, a line's label is its first text, after any account number. Both labels have to be further right than the heading's. Neither close spacing nor a subtotal overrules it.
 - A row never wraps on to another page.
 - Subtotals help to choose the dividers. Beyond that, they only settle whether a line wraps, and whether a bare number one space after a label is part of it. The report names each row that they settled.
-- "Cells that line up" counts the cells in rows of figures that follow their column's usual edge on that page. It doesn't affect which table is kept.
+- "Cells that line up" counts the cells in rows of figures that follow their column's usual edge on that page, once it's straightened. It doesn't affect which table is kept.
 - For the rule on unread cells, any cell that reads as an amount shows that its column has amounts, even a year or a page number. The report quotes the whole cell, with its signs and leader dots.
 - In the report, a label's or a cell's line breaks and other control characters are shown as �. The table keeps them.
 - A number in `--pages` may be 0, start with zeros or have any number of digits. It has no sign, so a page below 0 can't be listed. If the option is given twice, the last one counts, as with the others.

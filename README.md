@@ -108,6 +108,15 @@ A UTF-8 CSV file, or `-` for standard input, with a row for each word in any ord
 
 If there's no `page` column, and another column's name contains "page" in any case, as `Page` and `page_number` do, no table is written. The command names the first such column, says to call it `page`, and exits with 2. The same goes for `subtotal`. A name without that word, such as `sheet`, is still ignored, and the pages are then laid over each other.
 
+## Tilted pages
+A page that's tilted evenly by up to one degree, either way, gives the same table and list as it does straight. Each page has its own tilt, which is found from its words, and both tables use the straightened positions. Its columns may slant with its lines, as a scan's do, or be upright.
+
+The rule has limits, and no warning is given:
+- A page with too few words to show its tilt is read as it stands. It takes at least three words that follow another on their lines, and more if the positions are rough.
+- A page that's tilted further, or that's curved, may have figures missing from the list or under another label.
+- Figures may go to the row above or below if they're some 40 letter heights or more from the labels and little else shows the tilt, as when there's one column and every label is one word.
+- Straightening isn't exact, so what's only just decided by a position may go the other way.
+
 ## Totals with no label
 If the input's `subtotal` column marks no word on a picked page, a row of figures with no text is a total if each of its amounts would add up as a subtotal. It's then treated like any other total, in both tables, with or without `--items`. Otherwise it's an item.
 
@@ -205,7 +214,7 @@ The proofs also take on trust which cells are amounts, which is only tested. A f
 - **Every word on a picked page is in exactly one cell.** This is checked on every run, for both tables.
   - Proved: the check is exact, and no table can be made without passing it.
 - **No word or figure is altered.**
-  - Proved: each record of the input becomes one word, with the same text and position. The written table has the picked pages' words and no others. A cell's text is its words with spaces between, quoted as CSV needs.
+  - Proved: each record of the input becomes one word, with the same text and position, and straightening changes nothing but positions. The written table has the picked pages' words and no others. A cell's text is its words with spaces between, quoted as CSV needs.
   - Only tested: parsing the input's CSV, and handing the output's text to the file.
 - **The picked pages are just those that `--pages` lists, or all of them without it.**
   - Proved: that rule. LIST can be read if, and only if, it has the right form and no range runs backward. Nothing is written if it's refused or picks no word.
@@ -253,7 +262,7 @@ The proofs also take on trust which cells are amounts, which is only tested. A f
   - Proved: the step that cleans an unread cell for the list keeps all its words but leader dots.
 
 ### Tests and known limits
-The search with its rules for headings and columns, the reading of signs that are printed apart, the refusal of a misnamed column and the report's table of counts are only tested. The tests use made-up budgets of up to 500 pages, which take about two seconds. They have account codes, percentages, cents, notes, leader dots, `$` printed apart, nested totals, even spacing and footers: alone, in pairs and all together. Some have totals with no label, which may be alone in their rows.
+The search with its rules for headings and columns, finding a page's tilt, the reading of signs that are printed apart, the refusal of a misnamed column and the report's table of counts are only tested. The tests use made-up budgets of up to 500 pages, which take about two seconds. They have account codes, percentages, cents, notes, leader dots, `$` printed apart, nested totals, even spacing and footers: alone, in pairs and all together. Some have totals with no label, which may be alone in their rows, and some are tilted.
 
 The search is a heuristic, so it can be wrong where no subtotal shows it. Outside the tests, 3 of 2,400 more made-up budgets differed from their true tables, each where a minus that was printed apart went to a long label. A page with blank columns and no column headings may be misplaced, if its margin differs by just a column's width. It hasn't been tried on a real town's budget. [REVIEWS.md](REVIEWS.md) has budgets that it's known to get wrong.
 

@@ -1,4 +1,5 @@
-// Measures how well a table's cells line up with their columns, as they were printed.
+// Measures how well a table's cells line up with their columns, as they lie on the straightened
+// page.
 import ./amounts
 import ./columns { Shape }
 import ./coverage

@@ -14,13 +14,17 @@ import ./pages { Pick }
 import ./report
 import ./search
 import ./tables { Table }
+import ./tilt
 import ./words { Word }
 
-// What's written holds the words that were read from the picked pages and no others, and satisfies
-// at least as many subtotals as the old table.
+// What's written holds the words that were read from the picked pages, straightened, and no
+// others. It satisfies at least as many subtotals as the old table.
 claim before write_table(kept, _) {
   (any read_words(_, pick) returned all_words {
-    identical(kept.words, all_words.filter(word => pick.has(word.page)))
+    any tilt.straighten(source) returned straight {
+      identical(source, all_words)
+        and identical(kept.words, straight.filter(word => pick.has(word.page)))
+    }
   })
     and any run_old_module(_, _) returned old_table {
       comparison.satisfied(kept) >= comparison.satisfied(old_table)
@@ -212,7 +216,7 @@ fn run(options: Options) {
   pick = read_pick(options.pages)
   refuse_to_overwrite(options)
   refuse_clashing_items(options)
-  all_words = read_words(options.input, pick)
+  all_words = tilt.straighten(read_words(options.input, pick))
   picked = all_words.filter(word => pick.has(word.page))
   if picked.is_empty() and options.pages is not none {
     fail Failure { exit_code: 2, message: "there are no words on those pages" }

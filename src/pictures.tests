@@ -46,7 +46,10 @@ pub fn tilted_input(picture: Str, degrees: [F64], skew: Skew) -> Text {
     angle = degrees[word.page - 1].to_radians()
     (across, down) = ((left + right) / 2.0 - 306.0, (top + bottom) / 2.0 - 396.0)
     (dx, dy) = match skew {
-      :turned => (across * (angle.cos() - 1.0) - down * angle.sin(), across * angle.sin() + down * (angle.cos() - 1.0))
+      :turned => (
+        across * (angle.cos() - 1.0) - down * angle.sin(),
+        across * angle.sin() + down * (angle.cos() - 1.0),
+      )
       :sheared => (0.0, left * angle.sin())
     }
 

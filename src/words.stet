@@ -8,6 +8,8 @@ pub data Bounds { left: F64, top: F64, right: F64, bottom: F64 }
 
 pub fn Bounds.middle(self) -> F64 { (@top + @bottom) / 2.0 }
 
+pub fn Bounds.center(self) -> F64 { (@left + @right) / 2.0 }
+
 pub type Word {
   pub readonly text: Text,
   pub readonly page: Int,
@@ -24,6 +26,17 @@ pub fn Word.new(text: Str, page: Int, bounds: Bounds, is_mark: Bool = false) -> 
   claim result.text == text
 
   Word { text, page, bounds, kind: figures.kind_of(text), is_sign: figures.is_sign(text), is_mark }
+}
+
+pub fn Word.moved(self, right: F64, down: F64) -> Word {
+  bounds = Bounds {
+    left: @bounds.left + right,
+    top: @bounds.top + down,
+    right: @bounds.right + right,
+    bottom: @bounds.bottom + down,
+  }
+
+  Word { ..self, bounds }
 }
 
 // 2026-27 is always part of a heading, but a bare 2027 may be an amount.

@@ -55,8 +55,11 @@ def expect_items(budget, listing, case):
         assert line == expected, f"{case}: expected {expected}, but got {line}"
 
 
-def check(seed, departments, misprints, style=Style(), units_per_point=1, unlabeled=False, new_departments=False):
+def check(seed, departments, misprints, style=Style(), units_per_point=1, unlabeled=False, new_departments=False,
+          tilted=False):
     budget = Budget(seed, departments, misprints, style, unlabeled, new_departments)
+    if tilted:
+        budget.tilt()
     budget.rescale(units_per_point)
     budget.random.shuffle(budget.words)
     budget.save("words.csv")
@@ -95,6 +98,11 @@ for seed, habit in enumerate(habits * 2, 400):
     check(seed, departments=4 + seed % 11, misprints=seed % 2, style=Style(**{habit: True}), unlabeled=True,
           new_departments=True)
 check(420, departments=2500, misprints=100, style=Style(footers=True), unlabeled=True, new_departments=True)
+
+# Tilted scans, in each habit alone, and then in all of them.
+for seed, habit in enumerate(habits * 2, 500):
+    check(seed, departments=2 + seed % 11, misprints=seed % 2, style=Style(**{habit: True}), tilted=True)
+check(520, departments=500, misprints=20, style=Style(**dict.fromkeys(habits, True)), units_per_point=600 / 72, tilted=True)
 
 # Positions may be in any unit: here a page's height, inches, and a scanner's dots.
 for seed, units_per_point in enumerate([1 / 792, 1 / 72, 600 / 72], 201):

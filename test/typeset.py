@@ -1,5 +1,6 @@
 """Makes up a town budget and typesets it in a proportional font, so that its true table is known."""
 import csv
+import math
 import random
 from dataclasses import dataclass
 from itertools import zip_longest
@@ -216,6 +217,15 @@ class Budget:
         amounts = added([self.group("Personnel"), self.group("Expenses")]) if is_nested else self.some_items()
         self.cover(self.items[first:], name, has_misprint)
         return self.total("" if self.unlabeled and not has_misprint else f"Total {name}", amounts, has_misprint)
+
+    def tilt(self):
+        """Turns each page by its own angle of up to a degree. A word's box grows to hold it, as a scanner's does."""
+        angles = {page: math.radians(self.random.uniform(-1, 1)) for page in range(1, self.page + 1)}
+        for word in self.words:
+            cos, sin = math.cos(angles[word[0]]), math.sin(angles[word[0]])
+            corners = [(float(x), float(y)) for x in (word[1], word[3]) for y in (word[2], word[4])]
+            xs, ys = [x * cos - y * sin for x, y in corners], [x * sin + y * cos for x, y in corners]
+            word[1:5] = min(xs), min(ys), max(xs), max(ys)
 
     def rescale(self, factor):
         for word in self.words:
