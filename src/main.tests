@@ -1544,3 +1544,35 @@ test "pages that are tilted by up to a degree give the same table and list as st
     expect tilted_table == straight_table and tilted.stdout == straight.stdout
   })
 }
+
+test "a sum that's carried over a page isn't listed, but a balance that's brought forward is"
+    with scenarios {
+  with_tool(() => {
+    result = run_for_items("""
+      Account                        FY2026     FY2027
+      Police
+        Salaries                     40,000     41,000
+        Fuel                          2,000      2,500
+      Carried forward                42,000     43,500
+      ~
+      Account                        FY2026     FY2027
+      Brought forward                42,000     43,500
+        Radios                        1,000      1,200
+      Total Police                   43,000     44,700
+      Cemetery
+        Balance brought forward       5,000      5,400
+        Interest                        400        450
+      Total Cemetery                  5,400      5,850
+      """)
+    expect result.stderr.ends_with("4          4\n\nKept the new table.\n")
+    expect result.stdout == """
+      row,page,check,section 1,Account,FY2026,FY2027
+      3,1,ok,Police,Salaries,40000,41000
+      4,1,ok,Police,Fuel,2000,2500
+      8,2,ok,Police,Radios,1000,1200
+      11,2,ok,Cemetery,Balance brought forward,5000,5400
+      12,2,ok,Cemetery,Interest,400,450
+
+      """
+  })
+}
