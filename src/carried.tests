@@ -1,0 +1,89 @@
+import random
+import ./items
+import ./pictures { table_of }
+import ./subtotals
+
+// Returns the list without its rows' and pages' numbers, and each subtotal with its sum.
+fn outcome(drawing: Str) -> (List<Text>, List<(Int, i128)>) {
+  made = table_of(drawing)
+  listed = items.to_csv(made).lines().map(line => line.split(',').list()[2..].join(","))
+  checked = subtotals.check(made.words, made.rows, made.running_rows)
+  (listed, checked.map(subtotal => (subtotal.printed, subtotal.sum)))
+}
+
+// The ways to word a row of a pair. Its verb goes at the #.
+const wordings: List<Text> = [
+  "|# forward", "|Balance # FORWARD", "|# Forward:", "|# forward.....", "|# forward : . . .",
+  "99|# forward",
+]
+
+// What may come between the two rows, with the page break.
+const page_breaks: List<Text> = [
+  "~",
+  "|||7\n~",
+  "~\n|Account|2026|2027",
+  "~\n|Police (continued)",
+  "~\n210|Police",
+  "||_____|_____\n~",
+  "~\n~",
+]
+
+fn draw_pair(edit rng: random.Rng) -> Text {
+  figures =
+    "{(1000 * rng.between(-1, 9)).with_commas()}|{["", "-", "2,000", "2,O00"][rng.below(4)]}"
+  first = wordings[rng.below(wordings.size)].replace("#", "Carried")
+  second = wordings[rng.below(wordings.size)].replace("#", "brought")
+  "{first}|{figures}\n{page_breaks[rng.below(page_breaks.size)]}\n{second}|{figures}"
+}
+
+// The amounts are small, so that a total often equals just some of its items.
+fn draw_rows(edit rng: random.Rng) -> List<Text> {
+  var rows: List<Text> = ["|Account|FY26|FY27"], sum = 0
+  for row in 0..12 {
+    amount = 1000 * rng.between(-1, 3)
+    if row == 0 or rng.chance(0.7) {
+      rows.push("|Pay {row}|{amount.with_commas()}|1,000")
+      sum += amount
+    } else {
+      printed = if rng.chance(0.7) { sum } else { amount }
+      rows.push("|Total T{row}|{printed.with_commas()}")
+      sum = 0
+    }
+  }
+
+  rows
+}
+
+test "wherever sums are carried over, the list and the subtotals are as they'd be on one page" (
+  seed: u64,
+) {
+  var rng = random.new(seed)
+  plain = draw_rows(edit rng)
+  var broken = copy plain
+  for _ in 0..rng.between(1, 4) {
+    broken.insert(rng.between(2, broken.size), draw_pair(edit rng))
+  }
+
+  expect outcome(broken.join("\n")) == outcome(plain.join("\n"))
+}
+
+test "any other such rows are read as they would be with other words" {
+  drawing = each(
+    "Carried forward|1,000\nBrought forward|1,000",
+    "Carried forward|1,000\n~\nBrought forward|1,001",
+    "Carried forward|1,000|5\n~\nBrought forward|1,000",
+    "Carried forward|1,000\n~\nBrought forward||1,000",
+    "Carried forward|1,000\n~\nGas|5\nBrought forward|1,000",
+    "Carried forward|1,000\nGas|-\n~\nBrought forward|1,000",
+    "Brought forward|1,000\n~\nCarried forward|1,000",
+    "Carried forward|1,000\n~\nCarried forward|1,000",
+    "Miscarried forward|1,000\n~\nBrought forward|1,000",
+    "Carried forward to 2027|1,000\n~\nBrought forward|1,000",
+    "Gas|1,000|carried forward\n~\nOil|1,000|brought forward",
+    "Total carried forward|1,000\n~\nBrought forward|1,000",
+    "Carried forward|1,000\n~\nTotal brought forward|1,000",
+  )
+  budget = "Pay|1,000\n{drawing}\nHose|1\nTotal All|1,001"
+  (listed, sums) = outcome(budget.replace("forward", "onward"))
+  expect outcome(budget) == (listed.map(line => line.replace("onward", "forward")), sums)
+}
