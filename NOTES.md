@@ -21,6 +21,7 @@
 14. A total never takes its name from a heading that has a rival, or from a ruled line. README.md says what a rival is.
 15. A figure that's alone in its row is never listed, and a running page number is never a total.
 16. Picking every page gives the same table, report and list as leaving `--pages` out.
+17. Neither row of a pair that carries a sum over a page is ever added or listed. README.md says which rows are pairs.
 
 ## Other rules
 - The old module is legacy/gap_table.py, a stand-in that's written from SPEC.md's one sentence about it.
@@ -31,6 +32,7 @@
 - A subtotal covers the rows above it, back to a heading or an earlier subtotal, and then stands for them in later totals. All of a row's subtotals cover the same rows. Of the possible starts, it takes the one at which most of them add up. Among those, a subtotal that follows an item prefers to leave earlier subtotals alone, and then it takes the nearest miss, and then the fewest rows.
 - A row whose only figure is a bare number before its label, as in `210  Police`, counts as a heading.
 - For the rule on totals with no label, "the input marks no word" means that its `subtotal` column marks none on a picked page, whatever words are printed. A misread figure after the row's first filled cell isn't text. An account number is one of the row's amounts.
+- A pair's account numbers may differ, and a dash is the same as a blank. A numbered heading or a lone figure may come between its rows, and nothing between them starts a section or is a total. An unread cell in a pair is still reported. The line below either row is never part of its label.
 - A subtotal with no rows above it doesn't add up, even if it's 0.
 - The printed marks are Total, Subtotal and Sub-total, in any case, plural or not, and with or without a colon, leader dots or footnote stars after them. A mark may be anywhere in a label, as in `Share of the total levy`, and only applies to amounts in or after its own cell.
 - A running line's whole number is plain digits, and it's in step if it goes up by as much as the input's `page` does, even where pages are skipped. A currency sign among the signs that are printed apart before a number makes it an amount with a currency sign, so its line isn't a running one.

@@ -60,7 +60,7 @@ That prints:
 
 `-` means standard output. It's refused without `--out`, and so is a FILE that's the input or the table's file, under any name. Nothing is then written, and the command exits with 2.
 
-An item is a row with an unread cell or an amount that's added. A total isn't one, even if it's unread. Nor is a numbered heading such as `210  Police`, unless a total adds its number. Each item has a line, in the table's order:
+An item is a row with an unread cell or an amount that's added. A total isn't one, even if it's unread, and nor is [a sum that's carried over a page](#sums-carried-over-a-page). Nor is a numbered heading such as `210  Police`, unless a total adds its number. Each item has a line, in the table's order:
 
 | Column | Holds |
 |-|-|
@@ -69,7 +69,7 @@ An item is a row with an unread cell or an amount that's added. A total isn't on
 | `section 1`, `section 2`… | The names of the totals that cover it, directly or through other totals, outermost first. There are as many as the deepest item needs, and the rest of a line's are empty. |
 | The table's columns | Its cells, without leader dots. An amount keeps only its digits and decimal point, with `-` in front if it's below zero. A dash alone, with or without a currency sign, is left empty. Everything else stays as printed. |
 
-The table's columns are named by the row above the first item that has the most cells with a letter or a digit, and the last on a tie. That row needs two or more of those, and can't be a total, a numbered heading or a running line. All its cells are then names, even `%`. A column that gets no name is `column N`. With no items, every row is looked at, and just the header is written.
+The table's columns are named by the row above the first item that has the most cells with a letter or a digit, and the last on a tie. That row needs two or more of those, and can't be a total, a numbered heading, a running line or a carried sum. All its cells are then names, even `%`. A column that gets no name is `column N`. With no items, every row is looked at, and just the header is written.
 
 A total's name is its label, less leader dots and a printed mark at either end, so `Total Police` and `Police Total` give `Police`. `Grand Total`, in any case, stays whole. One more word beside the mark is left out with it, if that's a dash alone, or a `for` or `of` that follows the mark. So `Total for Police` and `Police - Total` give `Police` too. If all that's then left is `Department`, `Dept`, `Division`, `Fund`, `Program` or `Section`, with or without a final dot, no name is left. These words may be in any case.
 
@@ -128,6 +128,19 @@ The rule has limits, and no warning is given:
 - A total that's alone in its row is passed over if it's misprinted, or if one of its items is misread. Its items then go to the next total that covers them, or have `no total`. If it's misread with a letter, as in `8,5OO`, it's taken for a heading.
 - A page number that isn't in a running line is taken for a total if it happens to equal the rows above it. A bare number from 1900 to 2099 isn't, in a budget that prints commas.
 - Like any total, a lone figure stands for its items in every column. If they have amounts where it's blank, a later total is reported as not adding up there.
+
+## Sums carried over a page
+Two rows are a pair if:
+- the first's label ends with `carried forward` and the second's with `brought forward`, in any case, leader dots and a colon aside;
+- the second is the next row of figures, running lines aside, and is on a later page; and
+- they have the same amounts, in the same columns, and neither is marked as a total.
+
+A pair stays in the table, but isn't added, checked or listed, and names nothing. Totals cover the rows on both sides, in both tables, as if the page hadn't ended. Any other such row is read like any row, so `Balance brought forward` may be an item, and `Total carried forward` is a total.
+
+The rule has limits, and no warning is given:
+- Both rows are listed as items if one's amount is misprinted or misread, if they're worded another way, as in `Carried forward to page 9`, or if a footer that isn't a running line has a figure between them. A row is also listed if `--pages` leaves the other out.
+- The old table misses a pair whose label wraps, since it has a row for each line.
+- A real balance that's carried forward at the foot of a page, and brought forward at the top of the next, is taken for a pair.
 
 ## Figures that can't be read
 The report ends with a line for each unread cell of the written table, by row and then column:
@@ -233,7 +246,7 @@ The proofs also take on trust which cells are amounts, which is only tested. A f
   - Proved: that rule.
   - Only tested: what counts as text, and that every such row is found.
 - **A subtotal only counts as adding up if it equals the rows that it covers, to the cent.**
-  - Proved: that rule. A row's subtotals all cover the same rows, and no row counts toward two totals. From where it starts, a total skips no row of figures and no other total, unless an earlier total covers it.
+  - Proved: that rule. A row's subtotals all cover the same rows, and no row counts toward two totals. From where it starts, a total skips no row of figures and no other total, unless an earlier total covers it. It does skip a pair that carries a sum over a page, and any numbered heading or lone figure between the two.
   - Checked on every run: the rows are above the total.
   - Only tested: which rows have figures, and where a total starts.
 - **Each subtotal in the written table that doesn't add up gets a line in the report, and no other does.**
@@ -246,10 +259,13 @@ The proofs also take on trust which cells are amounts, which is only tested. A f
   - Proved: that rule, and that both tables leave out the same words. Among the lines that the old module finds, the running ones are just those that [the rule](#running-headers-and-footers) names.
   - Checked on every run: they share no row with other words.
   - Only tested: that the pages which aren't picked help to find them, and that the other rows are read as they would be without them.
+- **Neither row of a pair that carries a sum over a page is added, checked or listed.**
+  - Proved: that rule, for the pairs that are found. Their rows pass the code's test for `carried forward` or `brought forward`, and have no marked amount.
+  - Only tested: that test, the rest of [the rule](#sums-carried-over-a-page) for which rows are pairs, and that every pair is found.
 
 ### The list
 - **The list has one line for each item, in order, and none for a row with a subtotal.**
-  - Proved: that rule. Every amount that a subtotal adds, and every unread cell, is in an item or a total. The list is made from the written table, after the report.
+  - Proved: that rule. Every amount that a subtotal adds is in an item or a total. So is every unread cell, unless it's in a carried sum. The list is made from the written table, after the report.
   - Only tested: the rest of the rule for which rows are items, and writing the lines out. A total that isn't recognized as one is listed as an item.
 - **A figure that's alone in its row is never listed, and is only added if it's a total.**
   - Proved: that rule.

@@ -1,6 +1,6 @@
 import random
 import ./items
-import ./pictures { table_of }
+import ./pictures { rebuilt, table_of }
 import ./subtotals
 
 // Returns the list without its rows' and pages' numbers, and each subtotal with its sum.
@@ -79,6 +79,8 @@ test "any other such rows are read as they would be with other words" {
     "Carried forward|1,000\n~\nCarried forward|1,000",
     "Miscarried forward|1,000\n~\nBrought forward|1,000",
     "Carried forward to 2027|1,000\n~\nBrought forward|1,000",
+    "Carried forward 2026|1,000\n~\nBrought forward 2026|1,000",
+    "Carried forward ... 2,000|1,000\n~\nBrought forward ... 3,000|1,000",
     "Gas|1,000|carried forward\n~\nOil|1,000|brought forward",
     "Total carried forward|1,000\n~\nBrought forward|1,000",
     "Carried forward|1,000\n~\nTotal brought forward|1,000",
@@ -86,4 +88,48 @@ test "any other such rows are read as they would be with other words" {
   budget = "Pay|1,000\n{drawing}\nHose|1\nTotal All|1,001"
   (listed, sums) = outcome(budget.replace("forward", "onward"))
   expect outcome(budget) == (listed.map(line => line.replace("onward", "forward")), sums)
+}
+
+test "a pair's amounts may look like years, in a budget without commas" {
+  expect outcome(
+    "Pay|5|5\nGas|1945|1995\nCarried forward|1950|2000\n~\nBrought forward|1950|2000\nOil|1|1\nTotal Fire|1951|2001"
+  ) == outcome("Pay|5|5\nGas|1945|1995\nOil|1|1\nTotal Fire|1951|2001")
+}
+
+test "running lines may come between a pair" {
+  made = table_of("Carried forward|1\nAshby|7\n~\nAshby|8\nBrought forward|1")
+  expect coverage.survey(made.words, made.rows, Set.of([1, 2])).places
+    == [:in_pair, :between, :between, :in_pair]
+}
+
+test "a pair doesn't name the columns or a section, or part a heading from its items" {
+  (listed, _) = outcome("Fire\nCarried forward|0\n~\nBrought forward|0\nPay|1\nTotal|1")
+  expect listed == ["check,section 1,column 1,column 2", "ok,Fire,Pay,1"]
+}
+
+test "an item whose only figure is misread belongs to the total on the next page" {
+  (listed, _) =
+    outcome("Gas|1O\nCarried forward|10\n~\nItem|Cost\nBrought forward|10\nPay|1\nTotal Fire|11")
+  expect listed[1..] == ["unread,Fire,Gas,1O", "mismatch,Fire,Pay,1"]
+}
+
+test "neither row takes the line below it into its label" {
+  (gap, below) = (each(" ", "   "), each("Expenditures", "(continued)"))
+  rows = rebuilt("""
+    Pay            {gap}1,000
+    Carried forward{gap}1,000
+    {below}
+    ~
+    Brought forward{gap}1,000
+    {below}
+
+    Gas            {gap}2,000
+    """)
+  expect rows
+    == "Pay|1,000\nCarried forward|1,000\n{below}|\nBrought forward|1,000\n{below}|\nGas|2,000"
+}
+
+test "the old table has the pair too, even if a figure is in its label's cell" {
+  (listed, _) = outcome("Carried forward ... 2,000|1,000\n~\nBrought forward ... $ 2,000|1,000")
+  expect listed[1..].is_empty()
 }

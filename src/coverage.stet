@@ -4,6 +4,7 @@
 // and then stands for them in later totals. It can't skip a row, or start partway through a
 // section.
 import ./amounts { cents_in, could_be_year, has_text }
+import ./carried
 import ./figures
 import ./tables { Cell, Row, has_thousands_commas }
 import ./unread
@@ -147,10 +148,41 @@ fn OpenSums.may_add_up(self, printed: [Int], columns: [Int]) -> Bool {
     and columns.all(column => @at_starts.has((column, @by_column[column] - printed[column])))
 }
 
-// A running row is passed over, so it doesn't even start a section.
+// Each row's place among the pairs that carry a sum over a page, and whether it has figures to add.
+pub data Survey { places: List<carried.Place>, counted: List<Bool> }
+
+pub fn survey(words: [Word], rows: [Row], running_rows: Set<Int>) -> Survey {
+  claim result.places.size == rows.size and result.counted.size == rows.size
+  claim every at, has_figures in rows_with_figures(words, rows, running_rows) {
+    result.counted[at] == (has_figures and result.places[at] is :outside)
+  }
+
+  claim every at, row in rows {
+    if not (result.counted[at] or running_rows.has(at)) {
+      every column in 0..row.size {
+        not needs_checking(words, row, column, has_thousands_commas(words, rows))
+      }
+    }
+  }
+
+  with_figures = rows_with_figures(words, rows, running_rows)
+  places = carried.find(words, rows, running_rows, with_figures)
+  Survey {
+    counted: List.filled_by(rows.size, at => with_figures[at] and places[at] is :outside),
+    places,
+  }
+}
+
+// A running row is passed over, so it doesn't even start a section. So is a pair that carries a sum
+// over a page, with the rows between.
 pub fn find(words: [Word], rows: [Row], running_rows: Set<Int>) -> List<Coverage> {
   claim every covered in result {
     not running_rows.has(covered.row) and covered.parts.all(part => not running_rows.has(part))
+  }
+
+  claim every covered in result {
+    places = survey(words, rows, running_rows).places
+    places[covered.row] is :outside and covered.parts.all(part => places[part] is :outside)
   }
 
   // A figure that's alone in its row is only covered if it's a total itself.
@@ -182,7 +214,7 @@ pub fn find(words: [Word], rows: [Row], running_rows: Set<Int>) -> List<Coverage
 
   // No row is covered twice, and no total skips a row that's still to be covered.
   claim every covered in result {
-    skips_nothing(covered, result, rows_with_figures(words, rows, running_rows))
+    skips_nothing(covered, result, survey(words, rows, running_rows).counted)
   }
 
   claim every first in result {
@@ -191,7 +223,7 @@ pub fn find(words: [Word], rows: [Row], running_rows: Set<Int>) -> List<Coverage
 
   var found = List<Coverage>(), open = List<OpenRow>(), starts_section = true
   width = tables.column_count(rows)
-  counted = rows_with_figures(words, rows, running_rows)
+  Survey { places, counted } = survey(words, rows, running_rows)
   has_own_marks = words.any(word => word.is_marked_by_input)
   has_commas = has_thousands_commas(words, rows)
   var sums = OpenSums { by_column: List.filled(width, i128(0)) }
@@ -199,6 +231,11 @@ pub fn find(words: [Word], rows: [Row], running_rows: Set<Int>) -> List<Coverage
     // No running row has been taken. Without this step and the next, the proof needs a long search.
     invariant open.all(each => not running_rows.has(each.row)) and every covered in found {
       not running_rows.has(covered.row) and covered.parts.all(part => not running_rows.has(part))
+    }
+
+    // Nor has any row of a pair, or between one.
+    invariant open.all(each => places[each.row] is :outside) and every covered in found {
+      places[covered.row] is :outside and covered.parts.all(part => places[part] is :outside)
     }
 
     // Every marked row so far has been found.
@@ -242,7 +279,7 @@ pub fn find(words: [Word], rows: [Row], running_rows: Set<Int>) -> List<Coverage
       every second in found { are_apart(first, second) }
     }
 
-    if running_rows.has(row) { continue }
+    if running_rows.has(row) or places[row] is not :outside { continue }
 
     cents = List.filled_by(width, column => amount_at(words, rows, row, column) else 0)
     var columns = if is_counted { marked_columns(words, rows[row]) } else { [] }
@@ -409,7 +446,7 @@ pub fn mark_column(words: [Word], row: Row) -> Int? {
 
 // Returns the columns that hold an amount, from the row's mark on. That leaves out an account
 // number before the label, and a row that only says "total" in a note after its figures.
-fn marked_columns(words: [Word], row: Row) -> List<Int> {
+pub fn marked_columns(words: [Word], row: Row) -> List<Int> {
   claim are_marked_columns(words, row, result)
 
   var columns = List<Int>()

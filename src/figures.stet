@@ -30,6 +30,17 @@ pub fn kind_of(word: Str) -> Kind {
 
 pub fn is_leader(c: Char) -> Bool { c is '.' | '…' | '·' | '_' }
 
+// Returns a label without the leader dots, the spaces and any of these signs that end it.
+pub fn without_ending(label: Str, signs: Str) -> Str {
+  var stem = label
+  while stem.chars.last() is some(c)
+      and (signs.chars.any(sign => sign == c) or c.is_space() or is_leader(c)) {
+    stem = stem[..stem.size - c.utf8_size()]
+  }
+
+  stem
+}
+
 // False of a ruled line, a dash and a %.
 pub fn has_letter_or_digit(text: Str) -> Bool {
   text.chars.any(c => unicode.is_letter(c) or unicode.is_digit(c))

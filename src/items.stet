@@ -31,7 +31,7 @@ fn check_of(entries: [Entry], item: Entry) -> Check {
 fn header_row(kept: Table, entries: [Entry], end: Int) -> Int? {
   var best: Int? = none, most_named = 2
   for row in 0..end {
-    if entries[row].role is :total | :numbered_heading | :running_line { continue }
+    if entries[row].role is :total | :numbered_heading | :running_line | :carried_sum { continue }
     named = kept.rows[row].count(cell => has_letter_or_digit(kept.words, cell))
     if named < most_named { continue }
     best = row

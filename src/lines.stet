@@ -1,6 +1,7 @@
 // The printed lines that the search works on. The old module joins words into lines well enough, so
 // they're taken from its rows. Its cells are ignored.
 import ./amounts
+import ./carried
 import ./coverage
 import ./figures
 import ./geometry { Extent, median }
@@ -34,11 +35,15 @@ pub fn Token.middle(self) -> F64 { @extent.middle() + @lead / 2.0 }
 
 pub fn Token.has_mark(self, words: [Word]) -> Bool { @words.any(id => words[id].is_mark) }
 
+// What the sums show a line to be, where that keeps it from wrapping as others do.
+pub type LineKind = plain | carried_sum
+
 pub data Line {
   page: Int,
   middle: F64,
   tokens: List<Token>,
   has_figures: Bool,  // false for headings, and for lines that are only a label or part of one
+  kind: LineKind = :plain,
 }
 
 // True of a line of column headings, which has a wide gap and no figures.
@@ -89,6 +94,16 @@ pub fn Document.new(old_table: Table) -> Document {
 
     above.add(words, cells, has_figures)
     lines.push(line)
+  }
+
+  places = carried.find(
+    words,
+    lines.map(line => cut_at_gaps(line.tokens)),
+    Set(),
+    lines.map(line => line.has_figures),
+  )
+  for at, place in places {
+    if place is :in_pair { lines[at].kind = :carried_sum }
   }
 
   Document { words, row_spacing: row_spacing(lines), lines, running_lines, letter_height: height }

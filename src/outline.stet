@@ -1,5 +1,6 @@
 // Says what each row of a finished table is, and which total covers it.
 import ./amounts { cents_in, has_letter_or_digit, has_text }
+import ./carried
 import ./coverage { amount_at }
 import ./figures
 import ./subtotals { Subtotal }
@@ -7,7 +8,7 @@ import ./tables { Row, Table }
 import ./unread
 import ./words { Word }
 
-pub type Role = item | total | heading | numbered_heading | running_line | other
+pub type Role = item | total | heading | numbered_heading | running_line | carried_sum | other
 
 // What the subtotals say about a row.
 type Sums {
@@ -33,8 +34,13 @@ pub fn of(kept: Table) -> List<Entry> {
     }
   }
 
-  // Nor is any unread figure.
-  claim every place in unread.find(kept) { result[place.row].role is :item | :total }
+  // Nor is any unread figure, unless it's in a sum that's carried over a page.
+  claim every place in unread.find(kept) { result[place.row].role is :item | :total | :carried_sum }
+
+  // Such a sum is never an item, a total or a heading.
+  claim every row, place in coverage.survey(kept.words, kept.rows, kept.running_rows).places {
+    (result[row].role is :carried_sum) == (place is :in_pair)
+  }
 
   // A figure that's alone in its row is never listed.
   claim every row, entry in result {
@@ -51,16 +57,20 @@ pub fn of(kept: Table) -> List<Entry> {
 
   checked = subtotals.check(kept.words, kept.rows, kept.running_rows)
   sums = sums_by_row(kept, checked)
-  counted = coverage.rows_with_figures(kept.words, kept.rows, kept.running_rows)
+  coverage.Survey { places, counted } = coverage.survey(kept.words, kept.rows, kept.running_rows)
   unread_columns = unread_by_row(kept)
   var entries = List.filled_by(kept.rows.size, row => Entry {
-    role: role_of(kept, row, counted[row], sums[row], unread_columns[row]),
+    role: if places[row] is :in_pair {
+      :carried_sum
+    } else {
+      role_of(kept, row, counted[row], sums[row], unread_columns[row])
+    },
     unread_columns: unread_columns[row],
     has_mismatch: sums[row].has_mismatch,
     covered_by: sums[row].covered_by,
   })
 
-  cover_misread_items(edit entries, kept, checked, counted)
+  cover_misread_items(edit entries, kept, checked, counted, places)
   entries
 }
 
@@ -70,6 +80,7 @@ fn cover_misread_items(
   kept: Table,
   checked: [Subtotal],
   counted: [Bool],
+  places: [carried.Place],
 ) {
   claim entries.size == (old entries).size
   claim every row, before in old entries {
@@ -84,7 +95,10 @@ fn cover_misread_items(
 
   for subtotal in checked {
     var start = subtotal.parts.first() else subtotal.row
-    while start > 0 and (is_passed_over[start - 1] or kept.running_rows.has(start - 1)) {
+    while start > 0
+        and (is_passed_over[start - 1]
+          or kept.running_rows.has(start - 1)
+          or places[start - 1] is not :outside) {
       start -= 1
     }
 

@@ -80,12 +80,7 @@ const printed_marks: List<Text> = [
 ]
 
 pub fn is_printed_mark(text: Str) -> Bool {
-  var stem = text.trim()
-  while stem.chars.last() is some(c) and (c is ':' | '*' or c.is_space() or figures.is_leader(c)) {
-    stem = stem[..stem.size - c.utf8_size()]
-  }
-
-  printed_marks.has(stem.lower_ascii())
+  printed_marks.has(figures.without_ending(text.trim(), ":*").lower_ascii())
 }
 
 // Reads a CSV file that has a row for each word, in any order. If its column "subtotal" marks no
