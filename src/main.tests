@@ -1576,3 +1576,44 @@ test "a sum that's carried over a page isn't listed, but a balance that's brough
       """
   })
 }
+
+test "a total with no label doesn't take the line above it for one" with scenarios {
+  with_tool(() => {
+    result = run_for_items("""
+      Account                          FY2026     FY2027
+      Highway
+        Salaries                       30,000     31,000
+        Snow and Ice Removal on Town    1,000      1,500
+        Roads
+                                       31,000     32,500
+      Library
+        Salaries                       20,000     21,000
+        Books                           4,000      4,400
+        Grants
+                                       24,000     25,400
+      Total General Fund
+                                       55,000     57,900
+      """)
+    expect result.stderr.contains("Kept the new table.")
+    expect read_file("table") == """
+      Account,FY2026,FY2027
+      Highway,,
+      Salaries,"30,000","31,000"
+      Snow and Ice Removal on Town Roads,"1,000","1,500"
+      ,"31,000","32,500"
+      Library,,
+      Salaries,"20,000","21,000"
+      Books,"4,000","4,400"
+      Grants,,
+      ,"24,000","25,400"
+      Total General Fund,"55,000","57,900"
+
+      """
+    expect result.stdout.lines()[1..] == [
+      "3,1,ok,General Fund,Highway,Salaries,30000,31000",
+      "4,1,ok,General Fund,Highway,Snow and Ice Removal on Town Roads,1000,1500",
+      "7,1,ok,General Fund,Library,Salaries,20000,21000",
+      "8,1,ok,General Fund,Library,Books,4000,4400",
+    ]
+  })
+}
