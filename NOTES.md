@@ -33,6 +33,7 @@
 - A row whose only figure is a bare number before its label, as in `210  Police`, counts as a heading.
 - For the rule on totals with no label, "the input marks no word" means that its `subtotal` column marks none on a picked page, whatever words are printed. A misread figure after the row's first filled cell isn't text. An account number is one of the row's amounts.
 - A pair's account numbers may differ, and a dash is the same as a blank. A numbered heading or a lone figure may come between its rows, and nothing between them starts a section or is a total. An unread cell in a pair is still reported. The line below either row is never part of its label.
+- A line that's a total with no label isn't joined to the line below it either, unless that's set close and has a mark. Its own label is any text above it with a mark and no other figures, even a few lines up.
 - A subtotal with no rows above it doesn't add up, even if it's 0.
 - The printed marks are Total, Subtotal and Sub-total, in any case, plural or not, and with or without a colon, leader dots or footnote stars after them. A mark may be anywhere in a label, as in `Share of the total levy`, and only applies to amounts in or after its own cell.
 - A running line's whole number is plain digits, and it's in step if it goes up by as much as the input's `page` does, even where pages are skipped. A currency sign among the signs that are printed apart before a number makes it an amount with a currency sign, so its line isn't a running one.

@@ -120,11 +120,14 @@ The rule has limits, and no warning is given:
 ## Totals with no label
 If the input's `subtotal` column marks no word on a picked page, a row of figures with no text is a total if each of its amounts would add up as a subtotal. It's then treated like any other total, in both tables, with or without `--items`. Otherwise it's an item.
 
+This goes for each printed line. A line of figures with no text that would add up as such a total is one, and the line above it is read as it would be above a labeled total: as the rest of the item before, or as a row of its own. The report names the total if that parted it from another line. But a total's own label, printed above its figures, still joins them.
+
 A figure that's alone in its row is such a total too if it would add up as one, unless it's in a running line. So these totals are found in a budget with one column of amounts. Otherwise that figure is neither added nor listed, as it may be a page number.
 
 The rule has limits, and no warning is given:
 - Such a total is taken for an item if it's misprinted, if one of its items is misread, or if its row has a note or an account number. Its amounts are then added twice, which a later total may show.
-- An item with no label is taken for a total if it happens to equal the rows above it.
+- An item with no label is taken for a total if it happens to equal the rows above it. So is one whose figures are on a line below its label.
+- A misprinted total still takes the line above it for its label. A total's own label only joins it if it has a mark, so `Net Cost` is left as a row of its own.
 - A total that's alone in its row is passed over if it's misprinted, or if one of its items is misread. Its items then go to the next total that covers them, or have `no total`. If it's misread with a letter, as in `8,5OO`, it's taken for a heading.
 - A page number that isn't in a running line is taken for a total if it happens to equal the rows above it. A bare number from 1900 to 2099 isn't, in a budget that prints commas.
 - Like any total, a lone figure stands for its items in every column. If they have amounts where it's blank, a later total is reported as not adding up there.

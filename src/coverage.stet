@@ -122,20 +122,22 @@ spec fn skips_nothing(covered: Coverage, found: [Coverage], counted: [Bool]) -> 
 
 // A row that no subtotal has covered yet. It has an amount for every column, which is 0 for a
 // blank.
-type OpenRow { row: Int, amounts: List<Int>, is_subtotal: Bool, starts_section: Bool }
+pub data OpenRow { row: Int, amounts: List<Int>, is_subtotal: Bool, starts_section: Bool }
 
 // The sum of the open rows in each column, and every value that it has had as a section started.
 // Without it, each row with no label would have to search all the rows above it.
-type OpenSums { by_column: List<i128>, at_starts: Set<(Int, i128)> = Set() }
+pub type OpenSums { by_column: List<i128>, at_starts: Set<(Int, i128)> = Set() }
 
-fn OpenSums.add(edit self, opened: OpenRow) {
+pub fn OpenSums.new(width: Size) -> OpenSums { OpenSums { by_column: List.filled(width, i128(0)) } }
+
+pub fn OpenSums.add(edit self, opened: OpenRow) {
   for column, amount in opened.amounts {
     if opened.starts_section { _ = @at_starts.add((column, @by_column[column])) }
     @by_column[column] += amount
   }
 }
 
-fn OpenSums.remove(edit self, covered: [OpenRow]) {
+pub fn OpenSums.remove(edit self, covered: [OpenRow]) {
   for part in covered {
     for column, amount in part.amounts { @by_column[column] -= amount }
   }
@@ -143,7 +145,7 @@ fn OpenSums.remove(edit self, covered: [OpenRow]) {
 
 // False if the row has no amounts, or if there's a column in which no section's start would make
 // the row add up.
-fn OpenSums.may_add_up(self, printed: [Int], columns: [Int]) -> Bool {
+pub fn OpenSums.may_add_up(self, printed: [Int], columns: [Int]) -> Bool {
   not columns.is_empty()
     and columns.all(column => @at_starts.has((column, @by_column[column] - printed[column])))
 }
@@ -226,7 +228,7 @@ pub fn find(words: [Word], rows: [Row], running_rows: Set<Int>) -> List<Coverage
   Survey { places, counted } = survey(words, rows, running_rows)
   has_own_marks = words.any(word => word.is_marked_by_input)
   has_commas = has_thousands_commas(words, rows)
-  var sums = OpenSums { by_column: List.filled(width, i128(0)) }
+  var sums = OpenSums(width)
   for row, is_counted in counted {
     // No running row has been taken. Without this step and the next, the proof needs a long search.
     invariant open.all(each => not running_rows.has(each.row)) and every covered in found {
@@ -320,7 +322,7 @@ pub fn find(words: [Word], rows: [Row], running_rows: Set<Int>) -> List<Coverage
 pub fn is_alone(row: Row) -> Bool { row.count(cell => not cell.is_empty()) == 1 }
 
 // A budget that prints commas would print 2027 as 2,027 if it were an amount.
-fn is_lone_amount(words: [Word], row: Row, has_commas: Bool) -> Bool {
+pub fn is_lone_amount(words: [Word], row: Row, has_commas: Bool) -> Bool {
   is_alone(row) and row.any(cell => {
     cents_in(words, cell) is not none and not (has_commas and could_be_year(words, cell))
   })
@@ -458,7 +460,7 @@ pub fn marked_columns(words: [Word], row: Row) -> List<Int> {
   columns
 }
 
-fn columns_with_amounts(words: [Word], row: Row) -> List<Int> {
+pub fn columns_with_amounts(words: [Word], row: Row) -> List<Int> {
   claim are_amount_columns(words, row, result)
 
   List
@@ -485,7 +487,7 @@ fn adds_up(words: [Word], rows: [Row], row: Int, columns: [Int], parts: [Int]) -
 
 // Returns where in `open` the subtotal starts: at the section that makes the most columns add up.
 // Failing that, it's the nearest miss, so that a misprint is reported against the likeliest rows.
-fn first_covered(open: [OpenRow], printed: [Int], columns: [Int]) -> Size {
+pub fn first_covered(open: [OpenRow], printed: [Int], columns: [Int]) -> Size {
   follows_item = open.last() is some(last) and not last.is_subtotal
   var shortfalls = columns.map(column => i128(printed[column]))
   var best = open.size, best_misfit: (Int, Bool, i128)? = none, takes_subtotal = false

@@ -191,12 +191,14 @@ fn changed(document: Document, first_guess: Layout, changes: [Change]) -> Layout
   }
 }
 
-// Returns the rows of `settled` that have a line which `first_guess` reads or joins differently.
-pub fn changed_rows(first_guess: Layout, settled: Layout) -> List<Int> {
+// Returns the rows of `settled` that have a line which `first_guess` reads or joins differently,
+// or that hindsight.stet has marked.
+pub fn changed_rows(document: Document, first_guess: Layout, settled: Layout) -> List<Int> {
   var rows = List<Int>()
   for line, row in settled.row_numbers() {
     is_reread = settled.readings[line].cells != first_guess.readings[line].cells
-    if is_reread or settled.joins[line] != first_guess.joins[line] { rows.push(row) }
+    is_marked = document.lines[line].kind is :unlabeled_total
+    if is_marked or is_reread or settled.joins[line] != first_guess.joins[line] { rows.push(row) }
   }
 
   rows.dedup()

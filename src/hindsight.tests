@@ -1,4 +1,7 @@
+import ./old_module
 import ./pictures { rebuilt }
+import ./search
+import ./words
 
 // The ways to print an item. Its figures go at the #.
 table Item      | lines: Str {
@@ -52,4 +55,59 @@ test "whatever is above totals, the table is the same whether or not they have l
 ) {
   expect rebuilt(budget.picture(total_label: ""))
     == rebuilt(budget.picture("Total")).replace("Total", "")
+}
+
+// Returns the rows that some lines make below two items, which add up to 3,000.
+fn rows_below(lines: Str) -> Text {
+  rebuilt("Pay                       1,000\nGas                       2,000\n{lines}")
+    .lines()[2..]
+    .join("\n")
+}
+
+const their_sum = "                          3,000"
+
+test "figures that don't add up still take the line above for their label" {
+  expect rows_below("Radios\n                          3,001") == "Radios|3,001"
+}
+
+test "a total's own label still joins them, even if it wraps" {
+  label = each("Total Fire", "Fire Total", "Total Fire and\nRescue", "Total\nFire Department")
+  expect rows_below("{label}\n{their_sum}") == "{label.replace("\n", " ")}|3,000"
+}
+
+test "a total with no label doesn't take the line below it either" {
+  expect rows_below("Grants\n{their_sum}\n{each("Library^", "Total Wages")}")
+    .starts_with("Grants|\n|3,000\n")
+}
+
+test "there's no such total if the input marks a word" {
+  picture = "Pay       1,000\nGas       2,000\nGrants\n          3,000\nAll       6,000"
+  input = pictures.input_for(picture).lines().map(line => {
+    if line.ends_with(",text") { "{line},subtotal" } else { "{line},{line.ends_with(",All")}" }
+  })
+
+  made = search.rebuild(old_module.old_table(words.read(input.join("\n")))).new_table
+  expect pictures.drawn(made) == "Pay|1,000\nGas|2,000\nGrants|3,000\nAll|6,000"
+}
+
+test "the labels don't lose their column to part such a total from the line above" {
+  expect rebuilt("""
+    Fuel                          100   200
+    Snow and Ice Removal on Town  200   400
+    Roads
+                                  300   600
+    Reserve
+                                  300   600
+    """)
+    == "Fuel|100|200\nSnow and Ice Removal on Town Roads|200|400\n|300|600\nReserve||\n|300|600"
+}
+
+test "a note that says total isn't its label" {
+  expect rebuilt("""
+    Pay                 1,000   New contract
+    Gas                 2,000   Prices rose
+    Grants                      None in total
+                        3,000
+    """)
+    .ends_with("Grants||None in total\n|3,000|")
 }

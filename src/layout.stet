@@ -47,7 +47,15 @@ pub fn Layout.satisfied(self, document: Document) -> Size {
 }
 
 pub fn Layout.cost(self, document: Document) -> Int {
-  @readings.sum(reading => reading.cost)
-    + column_cost * @columns.dividers.size
-    - subtotal_reward * @satisfied(document)
+  cost_of(@columns, @readings) - subtotal_reward * @satisfied(document)
+}
+
+// This is what a layout with these dividers would cost if no subtotal added up.
+pub fn cost_of_cells(document: Document, dividers: [F64]) -> Int {
+  columns = Columns(document, dividers)
+  cost_of(columns, document.lines.map(line => cells.read_line(line, columns)))
+}
+
+fn cost_of(columns: Columns, readings: [Reading]) -> Int {
+  readings.sum(reading => reading.cost) + column_cost * columns.dividers.size
 }

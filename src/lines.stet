@@ -36,7 +36,7 @@ pub fn Token.middle(self) -> F64 { @extent.middle() + @lead / 2.0 }
 pub fn Token.has_mark(self, words: [Word]) -> Bool { @words.any(id => words[id].is_mark) }
 
 // What the sums show a line to be, where that keeps it from wrapping as others do.
-pub type LineKind = plain | carried_sum
+pub type LineKind = plain | carried_sum | unlabeled_total
 
 pub data Line {
   page: Int,

@@ -1594,7 +1594,11 @@ test "a total with no label doesn't take the line above it for one" with scenari
       Total General Fund
                                        55,000     57,900
       """)
-    expect result.stderr.contains("Kept the new table.")
+    expect result.stderr.lines()[7..] == [
+      "Kept the new table.",
+      `Row 5 (page 1, "31,000"): read this way because a subtotal then adds up.`,
+      `Row 10 (page 1, "24,000"): read this way because a subtotal then adds up.`,
+    ]
     expect read_file("table") == """
       Account,FY2026,FY2027
       Highway,,

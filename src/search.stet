@@ -3,21 +3,20 @@ import ./cells
 import ./doubts
 import ./gutters
 import ./headings
+import ./hindsight
 import ./layout { Layout }
 import ./lines { Document }
 import ./margins
 import ./tables { Row, Table }
 
 // Starts with a divider in every gutter, and changes them until no change lowers the cost.
-fn choose_dividers(document: Document) -> Layout {
+fn choose_dividers(document: Document, cost_of: fn([F64]) -> Int) -> Layout {
   candidates = gutters.find(document.lines)
   var dividers = copy candidates
   loop {
-    best = toggle_dividers(document, candidates, Layout(document, dividers))
-    cost = best.cost(document)
-    dividers = double_changes(candidates, best.columns.dividers)
-        .first_where(tried => Layout(document, tried).cost(document) < cost)
-      else return best
+    (best, cost) = toggle_dividers(candidates, dividers, cost_of)
+    dividers = double_changes(candidates, best).first_where(tried => cost_of(tried) < cost)
+      else return Layout(document, best)
   }
 }
 
@@ -40,15 +39,18 @@ fn double_changes(candidates: [F64], dividers: [F64]) -> List<List<F64>> {
   changes
 }
 
-// Tries taking each divider out or putting it back.
-fn toggle_dividers(document: Document, candidates: [F64], take start: Layout) -> Layout {
+// Tries taking each divider out or putting it back. Returns the best dividers, and their cost.
+fn toggle_dividers(
+  candidates: [F64],
+  take start: List<F64>,
+  cost_of: fn([F64]) -> Int,
+) -> (List<F64>, Int) {
   var best = start
-  var best_cost = best.cost(document), tries_left = candidates.size, next = 0
+  var best_cost = cost_of(best), tries_left = candidates.size, next = 0
   while tries_left > 0 {
     changed = candidates[next]
-    dividers = candidates.filter(each => best.columns.dividers.has(each) != (each == changed))
-    tried = Layout(document, dividers)
-    cost = tried.cost(document)
+    tried = candidates.filter(each => best.has(each) != (each == changed))
+    cost = cost_of(tried)
     if cost < best_cost {
       best = tried
       best_cost = cost
@@ -59,7 +61,27 @@ fn toggle_dividers(document: Document, candidates: [F64], take start: Layout) ->
     next = (next + 1) % candidates.size
   }
 
-  best
+  (best, best_cost)
+}
+
+// Returns the layout before and after its doubts are settled. It starts again whenever the sums
+// show what a line is. No line is marked twice, so that ends.
+fn lay_out(edit document: Document) -> (Layout, Layout) {
+  // Until such lines are marked, a wrong divider could earn a subtotal just by hiding one. So
+  // they're first looked for in the columns that positions alone suggest.
+  if hindsight.may_mark(document) {
+    unscored = choose_dividers(document, dividers => layout.cost_of_cells(document, dividers))
+    _ = hindsight.mark_lines(edit document, unscored)
+  }
+
+  var has_pinned = false
+  loop {
+    first_guess = choose_dividers(document, dividers => Layout(document, dividers).cost(document))
+    if hindsight.mark_lines(edit document, first_guess) { continue }
+    if not replace(edit has_pinned, true) and headings.pin(edit document, first_guess) { continue }
+    settled = doubts.settle(document, first_guess)
+    if not hindsight.mark_lines(edit document, settled) { return (first_guess, settled) }
+  }
 }
 
 // Returns the rows of a layout with the running lines put back among them.
@@ -96,9 +118,7 @@ pub fn rebuild(old_table: Table) -> Found {
   var document = Document(old_table)
   margins.even_out(edit document)
 
-  var first_guess = choose_dividers(document)
-  if headings.pin(edit document, first_guess) { first_guess = choose_dividers(document) }
-  settled = doubts.settle(document, first_guess)
+  (first_guess, settled) = lay_out(edit document)
   rows = with_running_lines(document, settled)
   checked =
     Table.checked(old_table.words, rows) else panic("the search puts each word in exactly one cell")
@@ -109,6 +129,6 @@ pub fn rebuild(old_table: Table) -> Found {
   places = List.filled_by(rows.size, row => row).filter(row => not new_table.running_rows.has(row))
   Found {
     new_table,
-    settled_rows: doubts.changed_rows(first_guess, settled).map(row => places[row]),
+    settled_rows: doubts.changed_rows(document, first_guess, settled).map(row => places[row]),
   }
 }

@@ -188,6 +188,7 @@ fn weigh(document: Document, columns: Columns, upper: CutLine, lower: CutLine) -
 
   // The line below a carried sum would hide how its label ends.
   if upper.line.kind is :carried_sum { return none }
+  if upper.line.kind is :unlabeled_total or lower.line.kind is :unlabeled_total { return none }
   if upper.cells.any(cell => cell.spans) or lower.cells.any(cell => cell.spans) { return none }
 
   is_tight = is_set_tight(document, upper.line, lower.line)
