@@ -111,3 +111,64 @@ test "a note that says total isn't its label" {
     """)
     .ends_with("Grants||None in total\n|3,000|")
 }
+
+// A line that ends in an amount, one space after its text. The amount ends at the letter `end`.
+type End = Int where 32 <= it <= 64
+data Sentence { end: End, above_item: ItemNumber }
+type ItemNumber = Int where 0 <= it <= 3
+type Sentences = List<Sentence> where it.size <= 3
+data Noted { notes: Sentences, has_long_item: Bool, has_total_label: Bool }
+type NotedDepartments = List<Noted> where 1 <= it.size <= 3
+
+fn ending_in(amount: Str, end: Int) -> Text {
+  "  {"Includes grants".pad_end(end - amount.size - 3, 's')} {amount}"
+}
+
+// Returns the lines of a budget with two columns of figures, each with its true row. Each amount is
+// a different power of two, so no sum is a coincidence.
+fn noted_budget(departments: [Noted]) -> List<(Text, Text)> {
+  var lines = List<(Text, Text)>(), amount = 1000
+  for department in departments {
+    lines.push(("POLICE:", "POLICE:||"))
+    var first = 0, second = 0
+    for item in 0..=3 {
+      for note in department.notes.filter(each => each.above_item == item) {
+        line = ending_in("${amount.with_commas()}", note.end)
+        lines.push((line, "{line.trim()}||"))
+        amount *= 2
+      }
+
+      printed = amount.with_commas()
+      if item == 1 and department.has_long_item {
+        label = "Dispatch".pad_end(51 - printed.size, 'h')
+        lines.push(("  {label} {printed}", "{label}||{printed}"))
+        second += amount
+      } else if item < 3 {
+        lines.push(
+          ("{"  Fuel".pad_end(26)}{printed.pad_start(14).repeat(2)}", "Fuel|{printed}|{printed}")
+        )
+        first += amount
+        second += amount
+      }
+
+      amount *= 2
+    }
+
+    label = if department.has_total_label { "Total" } else { "" }
+    lines.push(
+      (
+        "{label.pad_end(26)}{first.with_commas().pad_start(14)}{second.with_commas().pad_start(14)}",
+        "{label}|{first.with_commas()}|{second.with_commas()}",
+      )
+    )
+  }
+
+  lines
+}
+
+test "wherever notes end, they keep their amounts, and items keep theirs in their columns" (
+  departments: NotedDepartments,
+) {
+  lines = noted_budget(departments)
+  expect rebuilt(lines.map(line => line.0).join("\n")) == lines.map(line => line.1).join("\n")
+}
