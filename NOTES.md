@@ -51,7 +51,8 @@
 - A line that starts with its mark and goes on, as `Total Police` does, isn't joined to the row above just because that row would then add up. The row has to look wrapped too, as it does if its line is full.
 - For the rule on headings above items, a line's label is its first text, after any account number. Both labels have to be further right than the heading's. Neither close spacing nor a subtotal overrules it.
 - A row never wraps on to another page.
-- Subtotals help to choose the dividers. Beyond that, they only settle whether a line wraps, and whether a bare number one space after a label is part of it. The report names each row that they settled.
+- A total that adds up as it is leaves no note's amount out of its columns. If several choices of notes would make it add up, it takes the nearest start, and then the lines that look most like notes: those whose amounts have a currency sign, follow a joining word or don't line up.
+- Subtotals help to choose the dividers. Beyond that, they only settle whether a line wraps, whether a bare number one space after a label is part of it, and whether an amount ends a note. The report names each row that they settled.
 - "Cells that line up" counts the cells in rows of figures that follow their column's usual edge on that page, once it's straightened. It doesn't affect which table is kept.
 - For the rule on unread cells, any cell that reads as an amount shows that its column has amounts, even a year or a page number. The report quotes the whole cell, with its signs and leader dots.
 - In the report, a label's or a cell's line breaks and other control characters are shown as �. The table keeps them.

@@ -132,6 +132,17 @@ The rule has limits, and no warning is given:
 - A page number that isn't in a running line is taken for a total if it happens to equal the rows above it. A bare number from 1900 to 2099 isn't, in a budget that prints commas.
 - Like any total, a lone figure stands for its items in every column. If they have amounts where it's blank, a later total is reported as not adding up there.
 
+## Notes that end in an amount
+Take a line of text that ends in one nonzero amount that would be added, all one space apart, such as `Includes grants of up to $3,000`. If its total can add up in every column without it, the amount stays in the text's cell, and isn't added or listed. The line is a row of its own, unless the wording runs on, [as for totals](#headings-below-totals). The report says that a subtotal settled it.
+
+A total may leave out several such amounts, and needn't have a label. Where it's blank, it adds up if nothing else is in that column.
+
+The rule has limits:
+- The amount is still added and listed if no total covers it, or if its total is wrong for another reason too. So it is if the line has a wide gap or leader dots. A note that says "total" is taken for one.
+- A real item that's set this way is taken for a note if its total is misprinted by just that amount, or leaves that column blank. Only the report's line shows it.
+- If a note and such an item have the same amount, the wrong one may be left out. If one column of a total has more than 12 such lines, not every mix of them is tried.
+- A note that has a row to itself counts as a heading, so it may name a section.
+
 ## Sums carried over a page
 Two rows are a pair if:
 - the first's label ends with `carried forward` and the second's with `brought forward`, in any case, leader dots and a colon aside;
@@ -281,7 +292,7 @@ The proofs also take on trust which cells are amounts, which is only tested. A f
   - Proved: the step that cleans an unread cell for the list keeps all its words but leader dots.
 
 ### Tests and known limits
-The search with its rules for headings and columns, finding a page's tilt, the reading of signs that are printed apart, the refusal of a misnamed column and the report's table of counts are only tested. The tests use made-up budgets of up to 500 pages, which take about two seconds. They have account codes, percentages, cents, notes, leader dots, `$` printed apart, nested totals, even spacing and footers: alone, in pairs and all together. Some have totals with no label, which may be alone in their rows, and some are tilted.
+The search with its rules for headings and columns, finding a page's tilt, telling notes and totals with no label from the lines around them, the reading of signs that are printed apart, the refusal of a misnamed column and the report's table of counts are only tested. The tests use made-up budgets of up to 500 pages, which take about two seconds. They have account codes, percentages, cents, notes, leader dots, `$` printed apart, nested totals, even spacing and footers: alone, in pairs and all together. Some have totals with no label, which may be alone in their rows, some have notes that end in an amount, and some are tilted.
 
 The search is a heuristic, so it can be wrong where no subtotal shows it. Outside the tests, 3 of 2,400 more made-up budgets differed from their true tables, each where a minus that was printed apart went to a long label. A page with blank columns and no column headings may be misplaced, if its margin differs by just a column's width. It hasn't been tried on a real town's budget. [REVIEWS.md](REVIEWS.md) has budgets that it's known to get wrong.
 

@@ -146,7 +146,7 @@ fn add_steps(edit steps: List<Step>, line: Line, columns: Columns, run: Run, hom
     if previous is none and run.start > 0 { continue }
 
     is_aligned = column == home and fits_home
-    crosses = first != columns.at(run.extent.right)
+    crosses = line.tokens[run.start].pinned_at is none and first != columns.at(run.extent.right)
     var cost = run.cost + cut_cost(line, columns, run, column, is_aligned)
     if (crosses and not is_figure) or leaves_sign { cost += span_cost }
     if column != best { cost += displaced_cost }

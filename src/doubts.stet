@@ -197,7 +197,7 @@ pub fn changed_rows(document: Document, first_guess: Layout, settled: Layout) ->
   var rows = List<Int>()
   for line, row in settled.row_numbers() {
     is_reread = settled.readings[line].cells != first_guess.readings[line].cells
-    is_marked = document.lines[line].kind is :unlabeled_total
+    is_marked = document.lines[line].kind is :unlabeled_total | :note
     if is_marked or is_reread or settled.joins[line] != first_guess.joins[line] { rows.push(row) }
   }
 

@@ -79,8 +79,8 @@ fn Grid.new(document: Document, current: Layout) -> Grid {
 
 fn find_pins(lines: [Line], grid: Grid) -> List<Pin> {
   var pins = List<Pin>(), start = 0
-  for block in lines.chunks_by(line => (line.page, line.has_figures)) {
-    if not block[0].has_figures {
+  for block in lines.chunks_by(line => (line.page, may_have_headings(line))) {
+    if may_have_headings(block[0]) {
       is_at_top = lines.get(start - 1)?.page != block[0].page
       pins += grid.block_pins(block, is_at_top)
         .map(found => Pin { ..found, line: start + found.line })
@@ -91,6 +91,8 @@ fn find_pins(lines: [Line], grid: Grid) -> List<Pin> {
 
   pins
 }
+
+fn may_have_headings(line: Line) -> Bool { not line.has_figures and line.kind is :plain }
 
 fn count_named(names: Names) -> Size { names.count(name => name is not none) }
 

@@ -1,10 +1,12 @@
-// Adds up a layout's rows from the top, to find the lines that only the sums can tell apart.
+// Adds up a layout's rows from the top, to find the lines that only the sums can tell apart:
+// totals with no label that were joined to other text, and notes that end in an amount.
 //
 // Each finding changes what later totals cover, so they're all made in one pass, which follows
 // `coverage.find`. It only marks lines, and the table that they lead to is checked like any other.
 import ./coverage { OpenRow, OpenSums, amount_at }
 import ./layout { Layout }
-import ./lines { Document, LineKind }
+import ./lines { Document }
+import ./notes { Finding, Suspect, Total }
 import ./tables { Row }
 
 // A line of figures with no text, which the layout has joined to some. `cells` are just its own.
@@ -12,75 +14,112 @@ type BareLine { line: Int, cells: Row }
 
 // This is a quick guess, from before the columns are known.
 pub fn may_mark(document: Document) -> Bool {
-  any at in 1..document.lines.size {
-    line = document.lines[at]
-    (line.has_figures or line.tokens.size == 1)
-      and line.tokens.all(token => token.kind is not :text)
+  any at, line in document.lines {
+    is_below_text = at > 0
       and not document.lines[at - 1].has_figures
+      and (line.has_figures or line.tokens.size == 1)
+      and line.tokens.all(token => token.kind is not :text)
+    is_below_text or (line.has_figures and document.ends_in_amount(line))
   }
 }
+
+// The lines that are totals with no label, and those that are notes.
+type Findings { totals: List<Int> = [], notes: List<Int> = [] }
 
 // Returns true if any line was marked, so that the layout is out of date.
 pub fn mark_lines(edit document: Document, current: Layout) -> Bool {
   found = find(document, current)
-  for (line, kind) in found { document.lines[line].kind = kind }
-  not found.is_empty()
+  for line in found.totals { document.lines[line].kind = :unlabeled_total }
+  for line in found.notes { document.lines[line].read_as_note() }
+  not (found.totals.is_empty() and found.notes.is_empty())
 }
 
-fn find(document: Document, current: Layout) -> List<(Int, LineKind)> {
-  var found = List<(Int, LineKind)>()
-  bare_lines = find_bare_lines(document, current)
-  if bare_lines.is_empty() { return found }
-
+fn find(document: Document, current: Layout) -> Findings {
   words = document.words
   rows = current.rows(document)
+  bare_lines = find_bare_lines(document, current)
+  suspects = notes.find_suspects(document, current, rows)
+  var found = Findings {}
+  if bare_lines.is_empty() and suspects.is_empty() { return found }
+
   width = tables.column_count(rows)
   coverage.Survey { places, counted } = coverage.survey(words, rows, running_rows: Set())
   has_own_marks = words.any(word => word.is_marked_by_input)
   has_commas = tables.has_thousands_commas(words, rows)
-  var open = List<OpenRow>(), sums = OpenSums(width), starts_section = true
+  var ledger = Ledger { sums: OpenSums(width) }, starts_section = true
   for row, is_counted in counted {
     if places[row] is not :outside { continue }
 
     cents = List.filled_by(width, column => amount_at(words, rows, row, column) else 0)
-    var columns = if is_counted { coverage.marked_columns(words, rows[row]) } else { [] }
+    marked = if is_counted { coverage.marked_columns(words, rows[row]) } else { [] }
     bare = bare_lines.get(row)
     own: read Row = if bare is some(joined) { joined.cells } else { rows[row] }
-    if columns.is_empty()
-        and not has_own_marks
-        and (is_counted or coverage.is_lone_amount(words, rows[row], has_commas))
-        and coverage.first_text(words, own) is none {
-      unlabeled = coverage.columns_with_amounts(words, own)
-      if sums.may_add_up(cents, unlabeled) and adds_up(open, cents, unlabeled) {
-        columns = unlabeled
-        if bare is some(joined) { found.push((joined.line, :unlabeled_total)) }
-      }
+    may_be_unlabeled = not has_own_marks
+      and (is_counted or coverage.is_lone_amount(words, rows[row], has_commas))
+      and coverage.first_text(words, own) is none
+
+    var covered: Finding? = none
+    if not marked.is_empty() {
+      covered = ledger.fit(Total(words, own, cents, marked))
+        else Finding { start: coverage.first_covered(ledger.open, cents, marked), lines: [] }
+    } else if may_be_unlabeled {
+      covered = ledger.fit(Total(words, own, cents, coverage.columns_with_amounts(words, own)))
+      if covered is not none and bare is some(joined) { found.totals.push(joined.line) }
     }
 
-    is_subtotal = not columns.is_empty()
+    is_subtotal = covered is not none
     if not (is_counted or is_subtotal) {
       starts_section = true
       continue
     }
 
-    starts_section = starts_section or is_subtotal or coverage.is_numbered_heading(words, rows[row])
-    if is_subtotal {
-      sums.remove(open.split_off(coverage.first_covered(open, cents, columns)))
+    if covered is some(finding) {
+      found.notes.extend(finding.lines)
+      ledger.close(finding.start)
+    } else if suspects.get(row) is some(suspect) {
+      ledger.suspects[row] = suspect
     }
 
+    starts_section = starts_section or is_subtotal or coverage.is_numbered_heading(words, rows[row])
     opened = OpenRow { row, amounts: cents, is_subtotal, starts_section }
-    sums.add(opened)
-    open.push(opened)
+    ledger.sums.add(opened)
+    ledger.open.push(opened)
     starts_section = is_subtotal
   }
 
   found
 }
 
-fn adds_up(open: [OpenRow], printed: [Int], columns: [Int]) -> Bool {
-  parts = open[coverage.first_covered(open, printed, columns)..]
-  not parts.is_empty()
-    and columns.all(column => parts.sum(part => i128(part.amounts[column])) == printed[column])
+// The rows that no total has covered yet, and those of them that may be notes.
+type Ledger { open: List<OpenRow> = [], sums: OpenSums, suspects: Map<Int, Suspect> = Map() }
+
+// Returns none if the total can't add up in every column.
+fn Ledger.fit(self, total: Total) -> Finding? {
+  if total.columns.is_empty() { return none }
+  start = @start_if_right(total)
+  if @suspects.is_empty() { return Finding { start: try start, lines: [] } }
+
+  // This saves a search for most rows that have no label and aren't totals.
+  fixed =
+    total.columns.filter(column => not @suspects.any((_, suspect) => suspect.column == column))
+  if not (fixed.is_empty() or @sums.may_add_up(total.amounts, fixed)) { return none }
+  notes.leave_out(@open, @suspects, total, start)
+}
+
+fn Ledger.start_if_right(self, total: Total) -> Size? {
+  if not @sums.may_add_up(total.amounts, total.columns) { return none }
+  start = coverage.first_covered(@open, total.amounts, total.columns)
+  adds_up = start < @open.size and total.columns.all(column => {
+    @open[start..].sum(part => i128(part.amounts[column])) == total.amounts[column]
+  })
+
+  if adds_up { start } else { none }
+}
+
+fn Ledger.close(edit self, start: Size) {
+  covered = @open.split_off(start)
+  @sums.remove(covered)
+  for part in covered { _ = @suspects.swap_remove(part.row) }
 }
 
 // Returns the bare lines by their rows.

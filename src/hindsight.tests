@@ -172,3 +172,87 @@ test "wherever notes end, they keep their amounts, and items keep theirs in thei
   lines = noted_budget(departments)
   expect rebuilt(lines.map(line => line.0).join("\n")) == lines.map(line => line.1).join("\n")
 }
+
+// Returns the rows that some lines make between two items, which add up to 3,000 and 30,000.
+fn rows_between(lines: Str, total: Str = "3,000     30,000") -> Text {
+  rows = rebuilt("""
+    Pay                       1,000     10,000
+    {lines}
+    Gas                       2,000     20,000
+    Total                     {total}
+    """)
+    .lines()
+  rows[1..rows.size - 2].join("\n")
+}
+
+test "a note's amount may be bare, negative or have its sign apart" {
+  note = each(
+    "Includes state grants of up 300",
+    "Includes a state cut of (1,300)",
+    "Includes state grants of $ 1,300",
+  )
+  expect rows_between(note) == "{note}||"
+}
+
+const grants_note = "Includes state grants of $1,300"
+const as_item = "Includes state grants of|$1,300|"
+
+test "it's added if the total needs it, or is wrong without it in any column" {
+  expect rows_between(
+    grants_note,
+    total: each("4,300     30,000", "3,001     30,000", "3,000     30,001"),
+  ) == as_item
+}
+
+test "a total's blank only settles it if nothing else is in that column" {
+  expect rows_between(grants_note, total: "          30,000") == as_item
+  blank = each(" ", "-")
+  expect rebuilt("""
+    Pay                       1,000     10,000
+    Total                     1,000     10,000
+    Books                                7,000
+    {grants_note}
+    Total                         {blank}      7,000
+    """)
+      .lines()[3]
+    == "{grants_note}||"
+}
+
+test "a line with a gap, leader dots, a 0 or two amounts is an item, whatever the total" {
+  (line, row) = each(
+    ("Includes state grants     1,300", "Includes state grants|1,300|"),
+    ("Includes state grants.... 1,300", "Includes state grants....|1,300|"),
+    ("Includes state grants $   1,300", "Includes state grants|$ 1,300|"),
+    ("Includes state grants of say $0", "Includes state grants of say|$0|"),
+    ("Includes state grants of $1,300 $1,400,000", "Includes state grants of|$1,300|$1,400,000"),
+  )
+  expect rows_between(line) == row
+}
+
+test "a misprinted subtotal isn't hidden as a note" {
+  expect rows_between("Total Salaries and Wages $1,300") == "Total Salaries and Wages|$1,300|"
+}
+
+test "a note is a row of its own, unless the wording runs on" {
+  expect rows_between("Winter Highway Plowing\n{grants_note}\nPending^")
+    == "Winter Highway Plowing||\n{grants_note}||\nPending||"
+  expect rows_between("Paid by the town, and\n{grants_note}\nfor radios")
+    == "Paid by the town, and {grants_note} for radios||"
+}
+
+test "of a note and an item with the same amount, the one that reads like a note is left out" {
+  (item, item_row) = ("Regional Dispatch Charges 1,300", "Regional Dispatch Charges|1,300|")
+  total = "4,300     30,000"
+  expect rows_between("{grants_note}\n{item}", total) == "{grants_note}||\n{item_row}"
+  expect rows_between("{item}\n{grants_note}", total) == "{item_row}\n{grants_note}||"
+}
+
+test "a total may have more notes than could be tried in every choice" {
+  many =
+    List.filled_by(40, at => "Includes state grants of ${(1000 + at * at * 5 + at).with_commas()}")
+  expect rows_between(many.join("\n")) == many.map(each => "{each}||").join("\n")
+}
+
+test "a note and the line above a total with no label are settled together" {
+  expect rows_below("{grants_note}\nGrants\n{their_sum}") == "{grants_note}|\nGrants|\n|3,000"
+}

@@ -19,8 +19,8 @@ pub type TokenKind =
   | other_figure
 
 // A word, with any signs that are printed apart from it and any leader dots after it. `lead` is how
-// far its signs reach to its left. A word of a column's heading is `pinned_at` a position in that
-// column.
+// far its signs reach to its left. A word of a column's heading or of a note is `pinned_at` a
+// position in that column.
 pub data Token {
   words: List<Int>,
   extent: Extent,
@@ -36,7 +36,7 @@ pub fn Token.middle(self) -> F64 { @extent.middle() + @lead / 2.0 }
 pub fn Token.has_mark(self, words: [Word]) -> Bool { @words.any(id => words[id].is_mark) }
 
 // What the sums show a line to be, where that keeps it from wrapping as others do.
-pub type LineKind = plain | carried_sum | unlabeled_total
+pub type LineKind = plain | carried_sum | unlabeled_total | note
 
 pub data Line {
   page: Int,
@@ -56,6 +56,19 @@ pub fn Line.pin(edit self, start: Int, end: Int, position: F64) {
   for edit token in @tokens[start..end] { token.pinned_at = position }
   @tokens[start].follows_space = false
   if end < @tokens.size { @tokens[end].follows_space = false }
+}
+
+// Makes a line that ends in an amount plain text, which stays in the column where it starts.
+pub fn Line.read_as_note(edit self) {
+  start = @tokens.find_where(token => token.kind is :text) else panic("a note has text")
+  position = @tokens[start].middle()
+  for edit token in @tokens[start..] {
+    token.kind = :text
+    token.pinned_at = position
+  }
+
+  @has_figures = false
+  @kind = :note
 }
 
 // A running header or footer, and how many of the other lines come before it.
@@ -107,6 +120,20 @@ pub fn Document.new(old_table: Table) -> Document {
   }
 
   Document { words, row_spacing: row_spacing(lines), lines, running_lines, letter_height: height }
+}
+
+// True of a line of text that ends in one amount, all one space apart. Leader dots are a gap, even
+// if they touch the text, and so is a wide space after a $.
+pub fn Document.ends_in_amount(self, line: Line) -> Bool {
+  [.., before, last] = line.tokens else return false
+  if before.kind is not :text or last.kind is not :amount | :bare_number { return false }
+  ending = @words[before.words[before.words.size - 1]].text
+  line.tokens[1..].all(token => token.follows_space)
+    and not (ending.ends_with("..") or ending.ends_with("…"))
+    and every at in 1..last.words.size {
+      @words[last.words[at]].bounds.left - @words[last.words[at - 1]].bounds.right
+        <= widest_space * @letter_height
+    }
 }
 
 // The columns aren't known yet, so these stand in for a line's cells. Unlike the old module's, they

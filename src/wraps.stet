@@ -156,7 +156,7 @@ fn is_set_tight(document: Document, upper: Line, lower: Line) -> Bool {
   lower.middle - upper.middle < tight_spacing * document.row_spacing
 }
 
-fn ends_midway(ending: Str) -> Bool {
+pub fn ends_midway(ending: Str) -> Bool {
   joining_words.has(ending.lower_ascii()) or ending.chars.last() is some(',' | '-' | '/')
 }
 
@@ -201,6 +201,14 @@ fn weigh(document: Document, columns: Columns, upper: CutLine, lower: CutLine) -
     (:headings, _) | (_, :headings) | (:figures, :figures) => none
     else => {
       if stacked.any(((above, below)) => above.is_figure or below.is_figure) { return none }
+
+      if upper.line.kind is :note or lower.line.kind is :note {
+        (above, below) = try stacked.first()
+        if not (ends_midway(last_word(document, upper.line, above))
+            or starts_midway(first_word(document, lower.line, below))) {
+          return none
+        }
+      }
 
       // Figures that are set between a label's lines have no text above or below them.
       (above, below) = stacked.first()

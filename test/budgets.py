@@ -56,8 +56,8 @@ def expect_items(budget, listing, case):
 
 
 def check(seed, departments, misprints, style=Style(), units_per_point=1, unlabeled=False, new_departments=False,
-          tilted=False):
-    budget = Budget(seed, departments, misprints, style, unlabeled, new_departments)
+          sentences=False, tilted=False):
+    budget = Budget(seed, departments, misprints, style, unlabeled, new_departments, sentences)
     if tilted:
         budget.tilt()
     budget.rescale(units_per_point)
@@ -98,6 +98,11 @@ for seed, habit in enumerate(habits * 2, 400):
     check(seed, departments=4 + seed % 11, misprints=seed % 2, style=Style(**{habit: True}), unlabeled=True,
           new_departments=True)
 check(420, departments=2500, misprints=100, style=Style(footers=True), unlabeled=True, new_departments=True)
+
+# Notes that end in an amount, in each habit alone, and then over 500 pages.
+for seed, habit in enumerate(habits * 2, 600):
+    check(seed, departments=2 + seed % 11, misprints=0, style=Style(**{habit: True}), unlabeled=seed % 2, sentences=True)
+check(620, departments=2500, misprints=0, style=Style(footers=True), sentences=True)
 
 # Tilted scans, in each habit alone, and then in all of them.
 for seed, habit in enumerate(habits * 2, 500):

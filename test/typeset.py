@@ -69,13 +69,15 @@ class Budget:
 
     `subtotals` counts the amounts in the rows of totals. `misprints` has the row, the column, the printed amount and
     the true one for each that's wrong. With `unlabeled`, a department's totals only have labels if they're misprinted.
-    With `new_departments`, about half of the departments only have figures in the last column.
+    With `new_departments`, about half of the departments only have figures in the last column. With
+    `sentences`, some items are followed by a line that ends in an amount, and only a right total shows that it's a note.
     """
 
-    def __init__(self, seed, departments, misprints=0, style=Style(), unlabeled=False, new_departments=False):
+    def __init__(self, seed, departments, misprints=0, style=Style(), unlabeled=False, new_departments=False,
+                 sentences=False):
         self.random, self.style, self.unlabeled = random.Random(seed), style, unlabeled
         self.words, self.rows, self.page, self.subtotals, self.misprints = [], [], 0, 0, []
-        self.items, self.new_departments = [], new_departments
+        self.items, self.new_departments, self.sentences = [], new_departments, sentences
         self.column_width = 66 + 16 * style.cents + 12 * style.signs_apart
         self.code_prefix = self.random.choice(["", "01-210-"]) if style.account_codes else ""
         self.leader = self.random.choice([".", ". "]) if style.leader_dots else ""
@@ -181,7 +183,18 @@ class Budget:
         self.row(label, self.figures(amounts, has_signs=is_first), code=self.code(),
                  note=self.random.choice(NOTES) if has_note else "", has_leader=self.style.leader_dots)
         self.items.append(Item(len(self.rows), self.page, label, amounts))
+        if self.sentences and self.random.random() < 0.15:
+            self.sentence()
         return amounts
+
+    def sentence(self):
+        text, end = "Includes", self.random.uniform(LABEL_WIDTH, self.right_edge(4))
+        while width(text) < end - 80:
+            text += " " + self.random.choice("money that the town meeting voted with state aid".split())
+        text += f" ${100 * self.random.randrange(1, 900):,}"
+        self.put(text, 20)  # A note that isn't indented may take a heading's name.
+        self.top += 15
+        self.add_row(text, [])
 
     def cover(self, items, name, has_misprint=False):
         for item in items:
