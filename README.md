@@ -187,9 +187,9 @@ If there are several columns of figures, and for each a word of one heading line
 
 The rules have limits, and no warning is given:
 - Headings that are one space apart may be split wrongly unless they're set right, or if a column of figures has no heading. One over a blank column may be joined to the next.
-- A line that runs on from the labels with no wide gap is taken for a title or a note. It's only split if it's above its page's first figures, no other line there names every column, and it ends within the table.
+- A line that runs on from the labels with no wide gap is taken for a title or a note. It's only split if it's above its page's first figures, no other line there names every column, and it ends within the table. A line that reads as a sentence, with most of its words in small letters, isn't split.
 - A heading with nothing beside, above or below it could be a title, so it may end up over the labels.
-- A short heading that spans two columns may go to the second, if no fuller line of headings is next to it.
+- A heading that spans columns is split if its words happen to end where each of them does. A short one may go to the second of its columns, if no fuller line of headings is next to it.
 - Figures that come before the labels, as account numbers do, aren't a column of figures for these rules.
 
 ## Years and amounts

@@ -2,10 +2,12 @@
 //
 // Dividers can't place a heading by themselves. One that's set left of its figures has a gutter on
 // either side, and headings that are one space apart have none.
+import unicode
 import ./columns { Columns }
 import ./geometry { Edge, Extent }
 import ./layout { Layout }
 import ./lines { Document, Line }
+import ./words { Word }
 
 // Where a column's figures are. It `is_ragged` if they're set right, and differ in width.
 type FigureColumn { extent: Extent, is_ragged: Bool }
@@ -20,7 +22,13 @@ type Names = List<Heading?>
 type Pin { line: Int, heading: Heading, position: F64 }
 
 // `width` is the least distance from the end of one column of figures to the end of the next.
-type Grid { columns: read Columns, figures: List<FigureColumn>, width: F64, half_letter: F64 }
+type Grid {
+  words: [Word],
+  columns: read Columns,
+  figures: List<FigureColumn>,
+  width: F64,
+  half_letter: F64,
+}
 
 // Returns true if the layout has misread any of the headings.
 pub fn pin(edit document: Document, current: Layout) -> Bool {
@@ -74,7 +82,7 @@ fn Grid.new(document: Document, current: Layout) -> Grid {
     width = min(width, figures[at].extent.right - figures[at - 1].extent.right)
   }
 
-  Grid { columns: current.columns, figures, width, half_letter }
+  Grid { words: document.words, columns: current.columns, figures, width, half_letter }
 }
 
 fn find_pins(lines: [Line], grid: Grid) -> List<Pin> {
@@ -108,6 +116,9 @@ fn Grid.block_pins(self, block: [Line], is_at_top: Bool) -> List<Pin> {
   most = count_named(fullest)
   var pins = List<Pin>()
   if most < 2 and not (is_at_top and most == 1 and @figures.size == 1) { return pins }
+
+  // Headings that each span two columns would seem to name every other one.
+  if every column, name in fullest { (name is none) == (column % 2 == 0) } { return pins }
 
   for line, own in names {
     is_fullest = count_named(own) == most
@@ -175,7 +186,7 @@ fn Grid.names_in(self, line: Line, may_run_on: Bool) -> Names {
 // Returns a line's headings, if it has a word that ends where each of several columns does. A line
 // that runs on from the labels without a gap is usually a title or a note.
 fn Grid.split_at_ends(self, line: Line, may_run_on: Bool) -> Names? {
-  if @figures.size < 2 { return none }
+  if @figures.size < 2 or @is_sentence(line) { return none }
   tokens = line.tokens
   var names = Names(), done = 0
   for figure in @figures {
@@ -196,6 +207,14 @@ fn Grid.split_at_ends(self, line: Line, may_run_on: Bool) -> Names? {
   }
 
   names
+}
+
+// True if most of a line's words start with a small letter, and it has over one for each column.
+fn Grid.is_sentence(self, line: Line) -> Bool {
+  small = line.tokens.count(
+    token => @words[token.words[0]].text.chars.first() is some(c) and unicode.is_lower(c)
+  )
+  2 * small > line.tokens.size and small > @figures.size
 }
 
 fn Grid.ends_with_table(self, line: Line) -> Bool {

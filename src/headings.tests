@@ -119,6 +119,16 @@ test "a short heading over two columns doesn't go to the second" {
     == "|2027|\nAccount|Asked|Voted"
 }
 
+test "nor do several, even with no other headings below them" {
+  expect rebuilt("""
+                       2026                2027
+    Salaries     4,000      5,000    6,000      7,000
+    Fuel           400        500      600        700
+    """)
+      .lines()[0]
+    == "|2026||2027|"
+}
+
 test "a year over a blank column keeps it" {
   expect rebuilt("""
     Account    2025         2026         2027
@@ -126,4 +136,9 @@ test "a year over a blank column keeps it" {
     Fuel              400                       500
     """)
     == "Account|2025|2026|2027\nSalaries|4,000||5,000\nFuel|400||500"
+}
+
+test "a sentence that's set over the figures isn't split, or given a column of its own" {
+  expect rows_above("Grants             see the note on the next page")
+    == "Grants|see the note on the next page|"
 }
