@@ -43,13 +43,19 @@ fn find(document: Document, current: Layout) -> Findings {
   if bare_lines.is_empty() and suspects.is_empty() { return found }
 
   width = tables.column_count(rows)
-  coverage.Survey { places, counted } = coverage.survey(words, rows, running_rows: Set())
   has_own_marks = words.any(word => word.is_marked_by_input)
-  has_commas = tables.has_thousands_commas(words, rows)
-  var ledger = Ledger { sums: OpenSums(width) }, starts_section = true
-  for row, is_counted in counted {
-    if places[row] is not :outside { continue }
 
+  // If only a note has a comma, an item of 2000 mustn't be taken for a year.
+  sure_rows =
+    List.filled_by(rows.size, row => if suspects.has(row) { Row() } else { copy rows[row] })
+  has_commas = tables.has_thousands_commas(words, sure_rows)
+  coverage.Survey { places, counted } = coverage.survey(words, rows, running_rows: Set())
+  surely_counted = coverage.rows_with_figures(words, sure_rows, running_rows: Set())
+  var ledger = Ledger { sums: OpenSums(width) }, starts_section = true
+  for row, place in places {
+    if place is not :outside { continue }
+
+    is_counted = counted[row] or surely_counted[row]
     cents = List.filled_by(width, column => amount_at(words, rows, row, column) else 0)
     marked = if is_counted { coverage.marked_columns(words, rows[row]) } else { [] }
     bare = bare_lines.get(row)

@@ -256,3 +256,13 @@ test "a total may have more notes than could be tried in every choice" {
 test "a note and the line above a total with no label are settled together" {
   expect rows_below("{grants_note}\nGrants\n{their_sum}") == "{grants_note}|\nGrants|\n|3,000"
 }
+
+test "a note's comma doesn't turn an item into a year, in a budget that prints none" {
+  expect rebuilt("""
+    Pay                        4000
+    {grants_note}
+    Gas                        2000
+    Total                      6000
+    """)
+    == "Pay|4000\n{grants_note}|\nGas|2000\nTotal|6000"
+}
