@@ -155,6 +155,8 @@ pub data Survey { places: List<carried.Place>, counted: List<Bool> }
 
 pub fn survey(words: [Word], rows: [Row], running_rows: Set<Int>) -> Survey {
   claim result.places.size == rows.size and result.counted.size == rows.size
+  claim result.places
+    == carried.find(words, rows, running_rows, rows_with_figures(words, rows, running_rows))
   claim every at, has_figures in rows_with_figures(words, rows, running_rows) {
     result.counted[at] == (has_figures and result.places[at] is :outside)
   }
