@@ -1,8 +1,9 @@
 # Notes
 
 ## Open questions
-1. Should the pages that `--pages` leaves out help to tell a picked page's running header or footer? They do, or a page that's picked alone would have its page number added, against rules 6 and 15. That's their only say, so the result can differ there from a file that's cut by hand.
-2. Should a total with no label be reported if `--pages` leaves some of its items out? It isn't. Such a row is only known for a total because it adds up, and words on other pages aren't added. So it's taken for an item, as a misprinted one is.
+1. Should a spanning heading be split if its words happen to end with its columns? It is, by the rule for headings that are one space apart. So `Fiscal Year 2027`, over two narrow columns, can become `Fiscal` and `Year 2027`.
+2. Should an item be taken for a total if its figures are on the line below its label, and happen to equal the rows above? It is, by the rule for totals with no label, even if a later total then doesn't add up. The report names the row.
+3. Should a total be able to leave out several notes' amounts at once, or one in a column that it leaves blank? It can. The rule only speaks of one line, and of adding up "in every column".
 
 ## Rules that must always hold
 1. Every word on a picked page lands in exactly one cell, with its text unchanged, and no other word is written. Without `--pages`, every page is picked.

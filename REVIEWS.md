@@ -1,4 +1,5 @@
 # Reviews
+Bugs 1 and 2 of each review have since been fixed, and so have the sums that are carried forward in the second review's first question. The rest are still open, but for the first review's question 4, which stays as built.
 
 ## 2027-01-09, of f92584c
 Tried on the built program:
