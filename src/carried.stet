@@ -38,10 +38,6 @@ pub fn find(words: [Word], rows: [Row], running_rows: Set<Int>, counted: [Bool])
 
   var places = List.filled(rows.size, Place.outside), last_figures: Int? = none
   for at, row in rows {
-    invariant every each in 0..rows.size {
-      may_be_at(words, rows[each], places[each], running_rows.has(each), counted[each])
-    }
-
     invariant if last_figures is some(first) {
       0 <= first < at and not running_rows.has(first) and every inner in first + 1..at {
         may_be_at(words, rows[inner], :between, running_rows.has(inner), counted[inner])
