@@ -138,7 +138,7 @@ Take a line of text that ends in one nonzero amount that would be added, all one
 A total may leave out several such amounts, and needn't have a label. Where it's blank, it adds up if nothing else is in that column.
 
 The rule has limits:
-- The amount is still added and listed if no total covers it, or if its total is wrong for another reason too. So it is if the line has a wide gap or leader dots. A note that says "total" is taken for one.
+- The amount is still added and listed if no total covers it, as when it's above a heading that the total adds up from, or if its total is wrong for another reason too. So it is if the line has a wide gap or leader dots. A note that says "total" is taken for one.
 - A real item that's set this way is taken for a note if its total is misprinted by just that amount, or leaves that column blank. Only the report's line shows it.
 - If a note and such an item have the same amount, the wrong one may be left out. If one column of a total has more than 12 such lines, not every mix of them is tried.
 - A note that has a row to itself counts as a heading, so it may name a section.

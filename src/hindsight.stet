@@ -51,6 +51,7 @@ fn find(document: Document, current: Layout) -> Findings {
   has_commas = tables.has_thousands_commas(words, sure_rows)
   coverage.Survey { places, counted } = coverage.survey(words, rows, running_rows: Set())
   surely_counted = coverage.rows_with_figures(words, sure_rows, running_rows: Set())
+  note_rows = notes.rows_ending_in_money(document, current)
   var ledger = Ledger { sums: OpenSums(width) }, starts_section = true
   for row, place in places {
     if place is not :outside { continue }
@@ -75,7 +76,8 @@ fn find(document: Document, current: Layout) -> Findings {
 
     is_subtotal = covered is not none
     if not (is_counted or is_subtotal) {
-      starts_section = true
+      // Otherwise one note would hide any that are just above it from their total.
+      if not note_rows.has(row) { starts_section = true }
       continue
     }
 

@@ -266,3 +266,11 @@ test "a note's comma doesn't turn an item into a year, in a budget that prints n
     """)
     == "Pay|4000\n{grants_note}|\nGas|2000\nTotal|6000"
 }
+
+test "a note at the top of a section isn't hidden from its total by the note below it" {
+  sentences: Sentences = [Sentence { end: 32, above_item: 0 }, Sentence { end: 36, above_item: 0 }]
+  lines = noted_budget([
+    Noted { notes: sentences, has_long_item: false, has_total_label: each(false, true) },
+  ])
+  expect rebuilt(lines.map(line => line.0).join("\n")) == lines.map(line => line.1).join("\n")
+}

@@ -44,6 +44,17 @@ pub fn find_suspects(document: Document, current: Layout, rows: [Row]) -> Map<In
   found
 }
 
+// Returns the rows of the known notes, and of other lines of text that end in plain money.
+pub fn rows_ending_in_money(document: Document, current: Layout) -> Set<Int> {
+  var rows = Set<Int>()
+  for at, row in current.row_numbers() {
+    line = document.lines[at]
+    if line.kind is :note or (line.has_figures and document.ends_in_amount(line)) { rows.add(row) }
+  }
+
+  rows
+}
+
 // Some suspects' lines, and their odds together.
 type Choice { lines: List<Int> = [], odds: Int = 0 }
 
@@ -82,7 +93,7 @@ pub data Total { amounts: List<Int>, columns: List<Int>, blank_columns: List<Int
 pub fn Total.new(words: [Word], row: Row, amounts: [Int], columns: [Int]) -> Total {
   blank_columns = List
     .filled_by(amounts.size, column => column)
-    .filter(column => { not has_letter_or_digit(words, row.get(column) else []) })
+    .filter(column => not has_letter_or_digit(words, row.get(column) else []))
 
   Total { amounts, columns, blank_columns }
 }
