@@ -1,13 +1,12 @@
 import random
 import ./items
-import ./pictures { rebuilt, table_of }
-import ./subtotals
+import ./pictures { rebuilt, subtotals_in, table_of }
 
 // Returns the list without its rows' and pages' numbers, and each subtotal with its sum.
 fn outcome(drawing: Str) -> (List<Text>, List<(Int, i128)>) {
   made = table_of(drawing)
   listed = items.to_csv(made).lines().map(line => line.split(',').list()[2..].join(","))
-  checked = subtotals.check(made.words, made.rows, made.running_rows)
+  checked = subtotals_in(made)
   (listed, checked.map(subtotal => (subtotal.printed, subtotal.sum)))
 }
 

@@ -1,6 +1,6 @@
 // Compares the rows that each subtotal covers with a plain model of the rule in NOTES.md.
 import random
-import ./pictures { table_of }
+import ./pictures { subtotals_in, table_of }
 import ./subtotals
 
 // A row's amounts in thousands, with none for a blank. They're small, so that sums often tie.
@@ -161,18 +161,13 @@ test "each subtotal covers the rows that a plain model says" (seed: u64) {
   }
 }
 
-fn checked_in(drawing: Str) -> List<subtotals.Subtotal> {
-  made = table_of(drawing)
-  subtotals.check(made.words, made.rows, running_rows: Set())
-}
-
 test "no amount in a title or a note changes a subtotal, with commas or without" (seed: u64) {
   var rng = random.new(seed)
   comma = each(",", "")
   lines = List.filled_by(12, _ => draw_entry(edit rng).drawing().replace(",", comma))
   noted = lines.map(line => if line.starts_with("52|") { "{line}|Up by $5,000" } else { "{line}" })
-  expect checked_in("Levy of $1,200,000\n{noted.join("\n")}\n$5,000")
-    == checked_in("Levy\n{lines.join("\n")}")
+  expect subtotals_in(table_of("Levy of $1,200,000\n{noted.join("\n")}\n$5,000"))
+    == subtotals_in(table_of("Levy\n{lines.join("\n")}"))
 }
 
 // Adds a section, which may hold others, and returns the row of its total. `truth` gets the rows

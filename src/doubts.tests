@@ -1,8 +1,8 @@
-import ./pictures { rebuilt }
+import ./pictures { rebuilt, rebuilt_between, with_figures }
 
 fn row_above_total(line: Str, total: Int) -> Text {
-  rebuilt("Pay           100   1\nGas           100   1\n{line}   1\nTotal         {total}   3")
-    .lines()[2]
+  items = "Pay           100   1\nGas           100   1"
+  rebuilt_between(items, "{line}   1", "Total         {total}   3")
 }
 
 test "a number that lines up is a figure, unless the subtotal only adds up without it" {
@@ -93,12 +93,8 @@ test "a short item keeps its row, whatever it happens to add up to" (
   printed: Hundreds,
 ) {
   above = items.map(amount => "{"Pay".pad_end(30)}{amount}00")
-  below = each(TotalBelow.all).lines.lines().map(line => {
-    label = line.strip_suffix("#") else return Text(line)
-    "{label.pad_end(30)}{printed}00"
-  })
-
-  expect rebuilt((above + below).join("\n"))
+  below = with_figures(each(TotalBelow.all).lines, 30, "{printed}00")
+  expect rebuilt((above + [below]).join("\n"))
     .starts_with(items.map(amount => "Pay|{amount}00\n").join(""))
 }
 

@@ -1,4 +1,4 @@
-import ./pictures { rebuilt }
+import ./pictures { rebuilt, rebuilt_between }
 
 type Setting = left | centered | right
 
@@ -90,8 +90,7 @@ test "and wherever its figures are set" (printed: Printed) {
 // Returns the rows that some lines make above a table, whose figures end at letters 26 and 38.
 fn rows_above(lines: Str) -> Text {
   items = "Salaries             4,000       5,000\nFuel                   400         500"
-  rows = rebuilt("{lines}\n{items}").lines()
-  rows[..rows.size - 2].join("\n")
+  rebuilt_between("", lines, items)
 }
 
 test "headings one space apart need no gap after the labels' own, and may hang over the labels" {

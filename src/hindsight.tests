@@ -1,6 +1,4 @@
-import ./old_module
-import ./pictures { rebuilt }
-import ./search
+import ./pictures { drawn, marked_input, new_table_for, rebuilt, rebuilt_between, with_figures }
 import ./words
 
 // The ways to print an item. Its figures go at the #.
@@ -20,9 +18,9 @@ type Departments = List<Department> where 1 <= it.size <= 4
 type YearCount = Int where 1 <= it <= 3
 data Budget { departments: Departments, years: YearCount }
 
-fn Budget.line(self, label: Str, amount: Int) -> Text {
+fn Budget.lines(self, pattern: Str, amount: Int) -> Text {
   figures = List.filled_by(@years, year => (amount * (year + 1)).with_commas().pad_start(14))
-  "{label.pad_end(26)}{figures.join("")[max(label.size - 26, 0)..]}"
+  with_figures(pattern, 26, figures.join(""))
 }
 
 // Each item is a different power of two, so no sum is a coincidence.
@@ -32,22 +30,18 @@ fn Budget.picture(self, total_label: Str) -> Text {
     if department.has_heading { lines.push("POLICE:") }
     var sum = 0
     for item in [Item.plain] + department.items {
-      for line in item.lines.lines() {
-        if line.strip_suffix("#") is some(label) {
-          lines.push(@line(label, amount))
-          sum += amount
-          amount *= 2
-        } else {
-          lines.push(line)
-        }
+      lines.push(@lines(item.lines, amount))
+      if item.lines.has('#') {
+        sum += amount
+        amount *= 2
       }
     }
 
-    lines.push(@line(total_label, sum))
+    lines.push(@lines("{total_label}#", sum))
     grand_total += sum
   }
 
-  (lines + [Text("  Reserve"), @line(total_label, grand_total)]).join("\n")
+  (lines + [Text("  Reserve"), @lines("{total_label}#", grand_total)]).join("\n")
 }
 
 test "whatever is above totals, the table is the same whether or not they have labels" (
@@ -59,9 +53,7 @@ test "whatever is above totals, the table is the same whether or not they have l
 
 // Returns the rows that some lines make below two items, which add up to 3,000.
 fn rows_below(lines: Str) -> Text {
-  rebuilt("Pay                       1,000\nGas                       2,000\n{lines}")
-    .lines()[2..]
-    .join("\n")
+  rebuilt_between("Pay                       1,000\nGas                       2,000", lines)
 }
 
 const their_sum = "                          3,000"
@@ -82,12 +74,8 @@ test "a total with no label doesn't take the line below it either" {
 
 test "there's no such total if the input marks a word" {
   picture = "Pay       1,000\nGas       2,000\nGrants\n          3,000\nAll       6,000"
-  input = pictures.input_for(picture).lines().map(line => {
-    if line.ends_with(",text") { "{line},subtotal" } else { "{line},{line.ends_with(",All")}" }
-  })
-
-  made = search.rebuild(old_module.old_table(words.read(input.join("\n")))).new_table
-  expect pictures.drawn(made) == "Pay|1,000\nGas|2,000\nGrants|3,000\nAll|6,000"
+  input = marked_input(picture, word => word.text == "All", unmarked: "false")
+  expect drawn(new_table_for(words.read(input))) == "Pay|1,000\nGas|2,000\nGrants|3,000\nAll|6,000"
 }
 
 test "the labels don't lose their column to part such a total from the line above" {
@@ -175,14 +163,11 @@ test "wherever notes end, they keep their amounts, and items keep theirs in thei
 
 // Returns the rows that some lines make between two items, which add up to 3,000 and 30,000.
 fn rows_between(lines: Str, total: Str = "3,000     30,000") -> Text {
-  rows = rebuilt("""
-    Pay                       1,000     10,000
-    {lines}
-    Gas                       2,000     20,000
-    Total                     {total}
-    """)
-    .lines()
-  rows[1..rows.size - 2].join("\n")
+  rebuilt_between(
+    "Pay                       1,000     10,000",
+    lines,
+    "Gas                       2,000     20,000\nTotal                     {total}",
+  )
 }
 
 test "a note's amount may be bare, negative or have its sign apart" {

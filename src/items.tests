@@ -1,6 +1,6 @@
 import random
 import ./figures
-import ./pictures { table_of }
+import ./pictures { subtotals_in, table_of, table_with_running }
 import ./subtotals { Subtotal }
 
 fn checks(drawing: Str) -> Text {
@@ -54,8 +54,7 @@ test "but not by one cell, a total or a numbered heading" {
 }
 
 test "nor by a running line" {
-  made = table_of("Item|Cost\nAshby|7\nPay|1").with_running_words(Set.of([2, 3]))
-    else panic("it's a row")
+  made = table_with_running("Item|Cost\nAshby|7\nPay|1", [2, 3])
   expect to_csv(made) == "row,page,check,Item,Cost\n3,1,no total,Pay,1\n"
 }
 
@@ -133,7 +132,7 @@ test "each item is listed once, and those under totals that add up sum to them" 
 
   entries = outline.of(made)
   first_cell = all_lines[0].size - tables.column_count(made.rows)
-  checked = subtotals.check(made.words, made.rows, made.running_rows)
+  checked = subtotals_in(made)
   for subtotal in checked.filter(each => adds_up_throughout(checked, each.row, each.column)) {
     // A figure that's alone has no name of its own to look for.
     under = listed.filter(line => {

@@ -2,7 +2,7 @@
 import csv
 import server/scenarios { CommandResult, check_all_or_nothing, read_file, run_command, write_file }
 import ./old_module { OldModule }
-import ./pictures { Skew, input_for, tilted_input }
+import ./pictures { Skew, input_for, marked_input, tilted_input, with_figures }
 
 const header = "page,x0,top,x1,bottom,text\n"
 
@@ -1199,20 +1199,13 @@ test "rows are numbered from 1, pages keep their numbers, and an empty one is sk
   })
 }
 
-// Returns the input for a picture, with a column "subtotal" that marks each Total on some pages.
-fn marked_input(picture: Str, marked_pages: [Int]) -> Text {
-  lines = input_for(picture).lines().map(line => Text(line))
-  records = lines[1..].map(line => {
-    is_marked = line.ends_with(",Total") and marked_pages.any(page => line.starts_with("{page},"))
-    "{line},{if is_marked { "true" } else { "" }}\n"
-  })
-
-  "{lines[0]},subtotal\n{records.join("")}"
+fn with_marked_totals(picture: Str, marked_pages: [Int]) -> Text {
+  marked_input(picture, word => word.text == "Total" and marked_pages.has(word.page))
 }
 
 test "the input's marks only replace the printed ones if one is on a picked page" with scenarios {
   with_tool(() => {
-    input = marked_input(town_report, marked_pages: [5])
+    input = with_marked_totals(town_report, marked_pages: [5])
     result = run_command("- --pages 2 --out table --items -", input: input)
     expect result.exit_code == 0
     expect result.stdout == """
@@ -1302,7 +1295,7 @@ fn input_of(drawn: Report, is_kept: fn(ReportPage) -> Bool) -> Text {
     if is_kept(page) { page.lines.map(line => line.text).join("\n") } else { "" }
   })
 
-  marked_input(pictures.join("\n~\n"), numbers_where(drawn, page => page.is_marked))
+  with_marked_totals(pictures.join("\n~\n"), numbers_where(drawn, page => page.is_marked))
 }
 
 // Returns the result, which has the list and the report, and then the table.
@@ -1508,28 +1501,23 @@ type YearCount = Int where 1 <= it <= 3
 
 data Scan { pages: ScannedPages, label_width: LabelWidth, years: YearCount, skew: Skew }
 
-fn Scan.line(self, label: Str, cell: fn(Int) -> Text) -> Text {
-  label.pad_end(@label_width) + List.filled_by(@years, year => cell(year).pad_start(12)).join("")
+fn Scan.lines(self, pattern: Str, cell: fn(Int) -> Text) -> Text {
+  cells = List.filled_by(@years, year => cell(year).pad_start(12))
+  with_figures(pattern, @label_width, cells.join(""))
 }
 
 fn Scan.picture(self, page: ScannedPage) -> Text {
   var lines: List<Text> = if page.has_title { ["Town of Ashby"] } else { [] }
-  lines.push(@line("Account", year => "FY{2025 + year}"))
+  lines.push(@lines("Account#", year => "FY{2025 + year}"))
   lines.push("Public Works")
   var sum = 0
   for at, item in [PrintedItem.short] + page.items {
     amount = 700 * (at + 1)
-    for line in item.lines.lines() {
-      if line.strip_suffix("#") is some(label) {
-        lines.push(@line(label, year => (amount * (year + 1)).with_commas()))
-        sum += amount
-      } else {
-        lines.push(line)
-      }
-    }
+    lines.push(@lines(item.lines, year => (amount * (year + 1)).with_commas()))
+    if item.lines.has('#') { sum += amount }
   }
 
-  lines.push(@line("Total Public Works", year => (sum * (year + 1)).with_commas()))
+  lines.push(@lines("Total Public Works#", year => (sum * (year + 1)).with_commas()))
   lines.join("\n")
 }
 

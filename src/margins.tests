@@ -1,9 +1,7 @@
-import ./pictures { rebuilt }
+import ./pictures { rebuilt, rebuilt_between }
 
 fn last_rows(second_page: Str) -> Text {
-  rebuilt("Pay       10    20\nGas       10    20\nOil       10    20\n~\n{second_page}")
-    .lines()[3..]
-    .join("\n")
+  rebuilt_between("Pay       10    20\nGas       10    20\nOil       10    20\n~", second_page)
 }
 
 test "a page with a wider margin has the same columns" {

@@ -1,4 +1,4 @@
-import ./pictures { table_of }
+import ./pictures { table_of, table_with_running }
 
 // The budget prints commas, and both of the columns after the label have amounts.
 fn role_in_budget(line: Str) -> Role {
@@ -32,7 +32,7 @@ test "a numbered heading is an item if a total adds its number" {
 }
 
 test "a running line is nothing else" {
-  made = table_of("Pay|1\nTotal|7").with_running_words(Set.of([2, 3])) else panic("it's a row")
+  made = table_with_running("Pay|1\nTotal|7", [2, 3])
   expect of(made).map(entry => entry.role) == [:item, :running_line]
 }
 

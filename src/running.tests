@@ -1,8 +1,7 @@
 import ./alignment
 import ./old_module
-import ./pictures { words_in }
+import ./pictures { old_table_in, subtotals_in, words_in }
 import ./search
-import ./subtotals
 
 // Returns the text of a picture's running lines.
 fn running_in(picture: Str) -> Text { running_among(words_in(picture)) }
@@ -159,8 +158,7 @@ fn drawn_rows(made: Table) -> List<Text> {
 fn words_of(row: Str) -> Text { row.replace("|", " ").words().list().join(" ") }
 
 fn sums(made: Table) -> List<(Int, i128, Bool)> {
-  subtotals.check(made.words, made.rows, made.running_rows)
-    .map(each => (each.printed, each.sum, each.adds_up()))
+  subtotals_in(made).map(each => (each.printed, each.sum, each.adds_up()))
 }
 
 fn expect_read_alike(running_lines: [Text], numbered: Table, plain: Table) {
@@ -171,18 +169,23 @@ fn expect_read_alike(running_lines: [Text], numbered: Table, plain: Table) {
   expect alignment.measure(numbered) == alignment.measure(plain)
 }
 
-test "page numbers get their own rows, and change nothing else in either table" (book: Book) {
-  picture = book.picture(is_numbered: false)
-  numbered =
-    old_module.old_table(resized(book.picture(is_numbered: true), picture, book.size.height))
-  plain = old_module.old_table(words_in(picture))
-  running_lines = List.filled_by(book.pages.size, page => words_of(book.running_line(page)))
+// Compares two old tables, and then the new ones that are made from them.
+fn expect_both_read_alike(running_lines: [Text], numbered: Table, plain: Table) {
   expect_read_alike(running_lines, numbered, plain)
   expect_read_alike(
     running_lines,
     search.rebuild(numbered).new_table,
     search.rebuild(plain).new_table,
   )
+}
+
+test "page numbers get their own rows, and change nothing else in either table" (book: Book) {
+  picture = book.picture(is_numbered: false)
+  numbered =
+    old_module.old_table(resized(book.picture(is_numbered: true), picture, book.size.height))
+  plain = old_table_in(picture)
+  running_lines = List.filled_by(book.pages.size, page => words_of(book.running_line(page)))
+  expect_both_read_alike(running_lines, numbered, plain)
 }
 
 fn old_table_for(all_words: [Word], picked: [Int]) -> Table {
@@ -215,10 +218,5 @@ test "page numbers change nothing else, whichever pages are picked" (book: Book,
     old_table_for(resized(book.picture(is_numbered: true), picture, book.size.height), picked)
   plain = old_module.old_table(words_in(picture).filter(word => picked.has(word.page)))
   running_lines = Set.of(picked).keys().sorted().map(page => words_of(book.running_line(page - 1)))
-  expect_read_alike(running_lines, numbered, plain)
-  expect_read_alike(
-    running_lines,
-    search.rebuild(numbered).new_table,
-    search.rebuild(plain).new_table,
-  )
+  expect_both_read_alike(running_lines, numbered, plain)
 }

@@ -1,7 +1,5 @@
 import ./comparison
-import ./old_module
-import ./pictures { rebuilt }
-import ./subtotals
+import ./pictures { drawn, new_table_for, rebuilt, subtotals_in, with_figures, words_in }
 import ./words { Bounds, Word }
 
 test "long labels, blank cells and a spanning heading" {
@@ -95,8 +93,7 @@ test "however words are scattered or piled up, each is written once" (scattered:
     Word(each.sample.text, if each.page { 1 } else { 2 }, bounds, is_mark: each.sample is :mark)
   })
 
-  written =
-    rebuild(old_module.old_table(all_words)).new_table.texts().flat_map(row => copy row).join(" ")
+  written = new_table_for(all_words).texts().flat_map(row => copy row).join(" ")
   for sample in Sample.all.filter(sample => sample is not :blank) {
     expect written.words().list().count(word => word == sample.text)
       == scattered.count(each => each.sample == sample)
@@ -152,7 +149,7 @@ test "negatives keep their signs and add up, however the signs are set" (
   labels = List.filled(refunds.size, Text("Refund")) + [Text("Total")]
   picture = List.filled_by(cells.size, at => "{labels[at].pad_end(10)}{cells[at].pad_start(14)}")
 
-  made = rebuild(old_module.old_table(pictures.words_in(picture.join("\n")))).new_table
+  made = new_table_for(words_in(picture.join("\n")))
   expect made.texts().map(row => row[1..].join("|"))
     == cells.map(cell => cell.words().list().join(" "))
   expect comparison.satisfied(made) == 1
@@ -178,14 +175,8 @@ table Item      | lines: Str                | label: Str {
 
 type LikeAYear = Int where 1900 <= it <= 2099
 
-fn with_figures(pattern: Str, amount: Int) -> Text {
-  figure = "{amount}".pad_start(9)
-  pattern.lines()
-    .map(line => {
-      label = line.strip_suffix("#") else return Text(line)
-      "{label.pad_end(22)}{figure}{figure}"
-    })
-    .join("\n")
+fn in_both_columns(pattern: Str, amount: Int) -> Text {
+  with_figures(pattern, 22, "{amount}".pad_start(9).repeat(2))
 }
 
 test "an amount that looks like a year is read as any other amount is" (
@@ -196,17 +187,16 @@ test "an amount that looks like a year is read as any other amount is" (
   is_misprinted: Bool,
 ) {
   // With nothing above it, an item can't be told from a heading, so another one comes first.
-  first_item = if first_top is :nothing { "{with_figures("Pay#", 0)}\n" } else { "" }
+  first_item = if first_top is :nothing { "{in_both_columns("Pay#", 0)}\n" } else { "" }
   printed = if is_misprinted { 3999 - amount } else { amount }
   picture = """
-    {first_top.lines}{first_item}{with_figures(item.lines, amount)}
+    {first_top.lines}{first_item}{in_both_columns(item.lines, amount)}
     ~
-    {second_top.lines}{with_figures("Total#", printed)}
+    {second_top.lines}{in_both_columns("Total#", printed)}
     """
 
-  made = rebuild(old_module.old_table(pictures.words_in(picture))).new_table
-  expect pictures.drawn(made).lines().has("{item.label}|{amount}|{amount}")
-  expect subtotals.check(made.words, made.rows, made.running_rows)
-      .map(subtotal => (subtotal.printed, subtotal.sum))
+  made = new_table_for(words_in(picture))
+  expect drawn(made).lines().has("{item.label}|{amount}|{amount}")
+  expect subtotals_in(made).map(subtotal => (subtotal.printed, subtotal.sum))
     == List.filled(2, (100 * printed, i128(100 * amount)))
 }

@@ -1,5 +1,5 @@
 import random
-import ./pictures { table_of }
+import ./pictures { moved, table_of, table_with_running }
 import ./words { Bounds }
 
 // Returns each item's sections, with a / between them.
@@ -88,8 +88,7 @@ test "the headings above an earlier item or total aren't used" {
 }
 
 test "a running line isn't a heading" {
-  made = table_of("Police\nPage 7\nPay|1\nTotal|1").with_running_words(Set.of([1, 2]))
-    else panic("it's a row")
+  made = table_with_running("Police\nPage 7\nPay|1\nTotal|1", [1, 2])
   expect name_totals(made, outline.of(made)).values() == ["Police"]
 }
 
@@ -110,14 +109,10 @@ test "a heading starts after any number, even one in its own cell" {
 }
 
 test "a rival may start half a letter's height further right, but no more" {
-  (left, name) = each((-20.0, "row 5"), (5.0, "row 5"), (5.1, "Police"))
+  (right, name) = each((-20.0, "row 5"), (5.0, "row 5"), (5.1, "Police"))
   drawn = table_of("Police\nPay|1\nFire\nPay|2\nTotal|3")
-  moved = drawn.words.map(word => {
-    if word.text != "Fire" { return word }
-    Word(word.text, word.page, Bounds { ..word.bounds, left })
-  })
-
-  made = Table.checked(moved, drawn.rows) else panic("each word is there once")
+  made = Table.checked(moved(drawn.words, "Fire", right), drawn.rows)
+    else panic("each word is there once")
   expect name_totals(made, outline.of(made)).values() == [name]
 }
 

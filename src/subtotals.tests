@@ -1,10 +1,9 @@
 import ./figures
-import ./pictures { table_of }
+import ./pictures { subtotals_in, table_of }
 
 // Returns each subtotal of a table as "ok", or else as what its rows add up to.
 fn verdicts(drawing: Str) -> Text {
-  made = table_of(drawing)
-  check(made.words, made.rows, made.running_rows)
+  subtotals_in(table_of(drawing))
     .map(subtotal => if subtotal.adds_up() { "ok" } else { figures.format_cents(subtotal.sum) })
     .join(" ")
 }

@@ -1,14 +1,13 @@
-import ./old_module
-import ./pictures { drawn, rebuilt, words_in }
-import ./search
-import ./words { Bounds, Word }
+import ./pictures { drawn, moved, new_table_for, rebuilt, rebuilt_between, with_figures, words_in }
+import ./words { Word }
 
-// Rebuilds some lines below three plain rows, and returns just their rows.
-fn rows_for(lines: Str) -> Text {
-  plain =
-    "Pay                        10\nGas                        10\nOil                        10"
-  rebuilt("{plain}\n{lines}").lines()[3..].join("\n")
-}
+const plain_rows = """
+  Pay                        10
+  Gas                        10
+  Oil                        10
+  """
+
+fn rows_for(lines: Str) -> Text { rebuilt_between(plain_rows, lines) }
 
 test "a wrapped label joins its figures, whether they're on its first line or its last" {
   expect rows_for("Snow and\nIce                        20") == "Snow and Ice|20"
@@ -75,20 +74,7 @@ test "a total goes on if the next line is set closer or further right" {
 // Says whether "Department" joins the total above it once it's moved. Rows are 14 apart.
 fn joins_when_moved(right: F64, up: F64) -> Bool {
   picture = "Pay                        10\nTotal Public Works         10\nDepartment"
-  all_words = words_in(picture).map(word => {
-    (dx, dy) = if word.text == "Department" { (right, up) } else { (0.0, 0.0) }
-    was = word.bounds
-    bounds = Bounds {
-      left: was.left + dx,
-      top: was.top - dy,
-      right: was.right + dx,
-      bottom: was.bottom - dy,
-    }
-
-    Word(word.text, word.page, bounds, word.is_mark)
-  })
-
-  search.rebuild(old_module.old_table(all_words)).new_table.rows.size == 2
+  new_table_for(moved(words_in(picture), "Department", right, down: -up)).rows.size == 2
 }
 
 test "closer is under nine tenths of the distance, and further right is over half a letter's height" {
@@ -133,11 +119,10 @@ test "a row that isn't a total still wraps when its line is full" {
 test "a total that the input marks doesn't take the next heading, whichever word is marked" {
   all_words = words_in("Pay            10\nGas            20\nAll Revenue    30\nExpenditures")
   marked = each("All", "Revenue", "30")
-  old_table = old_module.old_table(
+  made = new_table_for(
     all_words.map(word => Word(word.text, word.page, word.bounds, is_mark: word.text == marked))
   )
-  expect drawn(search.rebuild(old_table).new_table)
-    == "Pay|10\nGas|20\nAll Revenue|30\nExpenditures|"
+  expect drawn(made) == "Pay|10\nGas|20\nAll Revenue|30\nExpenditures|"
 }
 
 // The ways to print a total. Its figures go at the #, and `label` is how it should be read.
@@ -168,9 +153,15 @@ type LabelWidth = Int where 25 <= it <= 40
 data Budget { sections: Sections, width: LabelWidth, has_account_numbers: Bool }
 
 fn Budget.line(self, pattern: Str, figures: Str = "") -> Text {
-  label = pattern.strip_suffix("#")
-    else return if @has_account_numbers { "      {pattern}" } else { "{pattern}" }
-  "{if @has_account_numbers { "5110  " } else { "" }}{label.pad_end(@width)}{figures}"
+  margin = if not @has_account_numbers {
+    ""
+  } else if pattern.has('#') {
+    "5110  "
+  } else {
+    "      "
+  }
+
+  "{margin}{with_figures(pattern, @width, figures)}"
 }
 
 test "a heading that's set like any row is never part of the total above it" (budget: Budget) {
@@ -227,7 +218,7 @@ test "a heading above indented items is never joined to the first" (
   margin = if has_account_numbers { "5110  " } else { "" }
   for section in sections {
     for line in section.above.lines.lines() {
-      picture.push("{margin}{line.trim_suffix("#").pad_end(width)}2,000")
+      picture.push("{margin}{with_figures(line, width, "2,000")}")
     }
 
     picture.push("{margin}{section.department.name}")
@@ -282,13 +273,7 @@ test "both indented items have to be on the heading's page, running lines aside"
 // Says whether a heading keeps its row once its two items are moved right. Letters are 10 high.
 fn is_kept_when_moved(first: F64, second: F64) -> Bool {
   picture = "Fire Department\nHose              20\nAxes              30"
-  all_words = words_in(picture).map(word => {
-    dx = if word.text == "Hose" { first } else if word.text == "Axes" { second } else { 0.0 }
-    bounds = Bounds { ..word.bounds, left: word.bounds.left + dx, right: word.bounds.right + dx }
-    Word(word.text, word.page, bounds)
-  })
-
-  search.rebuild(old_module.old_table(all_words)).new_table.rows.size == 3
+  new_table_for(moved(moved(words_in(picture), "Hose", first), "Axes", second)).rows.size == 3
 }
 
 test "the items are within half a letter's height of each other, and over that from the heading" {
