@@ -1,0 +1,59 @@
+// Notes that end in an amount.
+import server/scenarios
+import ../main { run_for_items, run_for_table, with_tool }
+
+test "an amount that ends a note isn't added, so the blank cells stay in place" with scenarios {
+  with_tool(() => {
+    result = run_for_table("""
+      Account                   FY2026     FY2027
+      Police
+        Salaries                40,000     41,000
+        Includes grants of up to $3,000
+        Fuel                     2,000      2,500
+      Total Police              42,000     43,500
+      Library
+        Books                               7,000
+      Total Library                         7,000
+      """)
+    expect result.stderr.contains("Kept the new table.")
+    expect result.stdout == """
+      Account,FY2026,FY2027
+      Police,,
+      Salaries,"40,000","41,000"
+      "Includes grants of up to $3,000",,
+      Fuel,"2,000","2,500"
+      Total Police,"42,000","43,500"
+      Library,,
+      Books,,"7,000"
+      Total Library,,"7,000"
+
+      """
+  })
+}
+
+test "a note's amount isn't listed, but an item that's set the same way is" with scenarios {
+  with_tool(() => {
+    result = run_for_items("""
+      Account                       FY2026     FY2027
+      Police
+        Salaries                    40,000     41,000
+          The town meeting voted to put in $3,000
+        Radios                                  1,200
+        Fuel                         2,000      2,500
+        Regional Dispatch Center Annual Charge 30,000
+      Total Police                  42,000     74,700
+      """)
+    expect result.stderr.lines()[7..] == [
+      "Kept the new table.",
+      `Row 4 (page 1, "The town meeting voted to put in $3,000"): read this way because a subtotal then adds up.`,
+    ]
+    expect result.stdout == """
+      row,page,check,section 1,Account,FY2026,FY2027
+      3,1,ok,Police,Salaries,40000,41000
+      5,1,ok,Police,Radios,,1200
+      6,1,ok,Police,Fuel,2000,2500
+      7,1,ok,Police,Regional Dispatch Center Annual Charge,,30000
+
+      """
+  })
+}
