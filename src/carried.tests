@@ -66,7 +66,7 @@ test "wherever sums are carried over, the list and the subtotals are as they'd b
   expect outcome(broken.join("\n")) == outcome(plain.join("\n"))
 }
 
-test "any other such rows are read as they would be with other words" {
+test "rows that say forward but aren't a pair are read as they would be with other words" {
   drawing = each(
     "Carried forward|1,000\nBrought forward|1,000",
     "Carried forward|1,000\n~\nBrought forward|1,001",
@@ -112,7 +112,7 @@ test "an item whose only figure is misread belongs to the total on the next page
   expect listed[1..] == ["unread,Fire,Gas,1O", "mismatch,Fire,Pay,1"]
 }
 
-test "neither row takes the line below it into its label" {
+test "neither row of a pair takes the line below it into its label" {
   (gap, below) = (each(" ", "   "), each("Expenditures", "(continued)"))
   rows = rebuilt("""
     Pay            {gap}1,000

@@ -22,7 +22,7 @@ test "leader dots are left out, even if they touch a word" {
   expect listed("Misc. ....") == "Misc."
 }
 
-test "everything else stays as printed" {
+test "a cell that isn't an amount, a dash or leader dots stays as printed" {
   cell = each("", "n/a", "3.8%", "(4.5 %)", "01-210", "( - )", "$", "Up by $5,000.", "A..Z")
   expect listed(cell) == cell
 }

@@ -15,7 +15,7 @@ test "a figure that isn't plainly an amount is never guessed at" {
   expect kind_of("$-$5") == :other_figure
 }
 
-test "the other kinds of word" {
+test "a word that isn't an amount is another figure, a sign, leader dots or text" {
   expect kind_of(each("Police", "FY27", "1,2O0", "&", "")) == :text
   expect kind_of("$") == :currency_sign
   expect kind_of(each(".", ".....")) == :leader
@@ -102,7 +102,10 @@ test "any few pieces of a figure are an amount just when a plain model says so" 
 
 type Cents = Int where 0 <= it <= 1_000_000_000_000
 
-test "so is an amount that's misread by one character" (cents: Cents, form: Form) {
+test "an amount with one misread character is read as a plain model reads it" (
+  cents: Cents,
+  form: Form,
+) {
   printed = form.pattern.replace("#", "{(cents / 100).with_commas()}.{(cents % 100).zero_pad(2)}")
   letters = printed.char_list().map(c => "{c}")
   for at in 0..letters.size {

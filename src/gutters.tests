@@ -10,4 +10,4 @@ test "a long label doesn't hide a gutter" {
   expect gutters_in("Pay     10    20\nHose    10    20\nLong labels   20") == [36.0, 75.0]
 }
 
-test "there are none without two columns" { expect gutters_in(each("", "Pay")).is_empty() }
+test "there are no gutters without two columns" { expect gutters_in(each("", "Pay")).is_empty() }

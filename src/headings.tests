@@ -82,7 +82,9 @@ test "a heading belongs to its column, wherever it's set over it" (printed: Prin
   (if setting is :right { printed } else { roomy }).check(setting, figures_setting: :right)
 }
 
-test "and wherever its figures are set" (printed: Printed) {
+test "a heading belongs to its column, even if its figures are set left or centered" (
+  printed: Printed,
+) {
   roomy = Printed { ..printed, gap: max(printed.gap, 2) }
   roomy.check(each(Setting.all), figures_setting: each(Setting.left, Setting.centered))
 }
@@ -102,7 +104,7 @@ test "headings one space apart need no gap after the labels' own, and may hang o
     == "Item|Prior Year as Spent|2027 Budget"
 }
 
-test "they aren't split unless a word ends with each column" {
+test "headings one space apart aren't split unless a word ends with each column" {
   expect rows_above("Account        Year Ending June 30th") == "Account|Year Ending June 30th|"
 }
 
@@ -118,7 +120,7 @@ test "a short heading over two columns doesn't go to the second" {
     == "|2027|\nAccount|Asked|Voted"
 }
 
-test "nor do several, even with no other headings below them" {
+test "short headings that each span two columns go to the first, even with no others below them" {
   expect rebuilt("""
                        2026                2027
     Salaries     4,000      5,000    6,000      7,000

@@ -62,23 +62,23 @@ test "figures that don't add up still take the line above for their label" {
   expect rows_below("Radios\n                          3,001") == "Radios|3,001"
 }
 
-test "a total's own label still joins them, even if it wraps" {
+test "a total's own label still joins the figures below it, even if it wraps" {
   label = each("Total Fire", "Fire Total", "Total Fire and\nRescue", "Total\nFire Department")
   expect rows_below("{label}\n{their_sum}") == "{label.replace("\n", " ")}|3,000"
 }
 
-test "a total with no label doesn't take the line below it either" {
+test "a total with no label doesn't take the line below it" {
   expect rows_below("Grants\n{their_sum}\n{each("Library^", "Total Wages")}")
     .starts_with("Grants|\n|3,000\n")
 }
 
-test "there's no such total if the input marks a word" {
+test "figures with no label take the line above, even if they add up, once the input marks a word" {
   picture = "Pay       1,000\nGas       2,000\nGrants\n          3,000\nAll       6,000"
   input = marked_input(picture, word => word.text == "All", unmarked: "false")
   expect drawn(new_table_for(words.read(input))) == "Pay|1,000\nGas|2,000\nGrants|3,000\nAll|6,000"
 }
 
-test "the labels don't lose their column to part such a total from the line above" {
+test "the labels don't lose their column to part a total with no label from the line above" {
   expect rebuilt("""
     Fuel                          100   200
     Snow and Ice Removal on Town  200   400
@@ -90,7 +90,7 @@ test "the labels don't lose their column to part such a total from the line abov
     == "Fuel|100|200\nSnow and Ice Removal on Town Roads|200|400\n|300|600\nReserve||\n|300|600"
 }
 
-test "a note that says total isn't its label" {
+test "a note that says total isn't the label of the figures below it" {
   expect rebuilt("""
     Pay                 1,000   New contract
     Gas                 2,000   Prices rose
@@ -182,14 +182,14 @@ test "a note's amount may be bare, negative or have its sign apart" {
 const grants_note = "Includes state grants of $1,300"
 const as_item = "Includes state grants of|$1,300|"
 
-test "it's added if the total needs it, or is wrong without it in any column" {
+test "a line's last amount is added if the total needs it, or is wrong without it in any column" {
   expect rows_between(
     grants_note,
     total: each("4,300     30,000", "3,001     30,000", "3,000     30,001"),
   ) == as_item
 }
 
-test "a total's blank only settles it if nothing else is in that column" {
+test "a total's blank only settles a note if nothing else is in that column" {
   expect rows_between(grants_note, total: "          30,000") == as_item
   blank = each(" ", "-")
   expect rebuilt("""

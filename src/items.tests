@@ -23,7 +23,7 @@ test "an item's check is the first that applies" {
   expect checks("Pay|1|1\nGas|1|1\nTotal|2|2") == "ok, ok"
 }
 
-test "only the total that directly covers it has a say" {
+test "only the total that directly covers an item has a say in its check" {
   expect checks("Pay|1|1\nTotal|1|1\nGas|1|1\nTotal|2|3") == "ok, mismatch"
   expect checks("Pay|1|1\nTotal|1|1\nGas|1|1\nTotal|2|2O") == "ok, unread"
   expect checks("Pay|1|1\nTotal|1|5\nGas|1|1\nTotal|2|6") == "mismatch, ok"
@@ -48,12 +48,12 @@ test "the columns are named by the fullest row above the first item, and the las
   expect column_names("Fund|General\n|Actual|Budget\n{item}") == "column 1|Actual|Budget"
 }
 
-test "but not by one cell, a total or a numbered heading" {
+test "the columns aren't named by one cell, a total or a numbered heading" {
   above = each("Ashby", "Total|5|5", "Total|5O|5O", "210|Police|General")
   expect column_names("{above}\n|1,000|2,000") == "column 1|column 2|column 3"
 }
 
-test "nor by a running line" {
+test "the columns aren't named by a running line" {
   made = table_with_running("Item|Cost\nAshby|7\nPay|1", [2, 3])
   expect to_csv(made) == "row,page,check,Item,Cost\n3,1,no total,Pay,1\n"
 }

@@ -17,7 +17,7 @@ test "an answer from Python that misplaces a word is refused" {
   expect old_table(words_in("Fire  30")) fails MisplacedWords {}
 }
 
-test "so is its second answer, for the words outside the running lines" {
+test "Python's second answer, for the words outside the running lines, is checked too" {
   OldModule.extract_table.answer_next([[[0]], [[1]], [[2]]])
   OldModule.extract_table.answer_next([[[0], [each(0, 1)]]])
   expect old_table(words_in("Fire\n7\n~\n8")) fails MisplacedWords {}

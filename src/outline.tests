@@ -11,7 +11,7 @@ test "an item is a row with an amount that's added, or with an unread cell" {
   expect role_in_budget(each("|Unused|-|-", "|Rate|4.5%|", "|||7", "|Account|2026|2027")) == :other
 }
 
-test "a total isn't one, even if it's unread or blank" {
+test "a total isn't an item, even if it's unread or blank" {
   figures = each("5|5", "5|4OO", "4OO|4OO", "4OO|4.000", "-|-")
   expect role_in_budget("{each("", "50")}|Total Police|{figures}") == :total
   expect role_in_budget(each("||1,000|1,000", "||1,000|1,OOO")) == :total
@@ -57,7 +57,7 @@ test "an item whose only figure is misread belongs to the total whose items it's
   expect covering_rows("Pay|1OO\nTotal|100") == [1, none]
 }
 
-test "but not if it has a year too, which the total doesn't add" {
+test "an item with a misread figure and a year doesn't belong to the total around it" {
   expect covering_rows("Pay|1,000|1\nClerk|2000|2,O00\nGas|1|1\nTotal|1,001|2")
     == [3, none, 3, none]
 }

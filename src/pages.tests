@@ -28,7 +28,7 @@ test "a range that runs backward is refused, however large its numbers are" {
   expect parse("{each("", "1,")}{range}") fails :backward
 }
 
-test "so is any other form" {
+test "a list that isn't just numbers and ranges is refused" {
   part = each(
     each("", "-", "3-", "-3", "1-2-3", "1--2", "3–5", "3..5", "3;5"),
     each(" 3", "3 ", "3\n", "3 - 5"),

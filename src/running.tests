@@ -22,7 +22,7 @@ test "a running line is among the two at the same end of neighboring pages" {
   expect running_in("Ashby 7") == ""
 }
 
-test "it has the same words in any order, but for one whole number" {
+test "a running line has the same words in any order, but for one whole number" {
   expect running_in("Town of Ashby 9\n~\n10 Ashby Town of") == "Town of Ashby 9, 10 Ashby Town of"
   expect running_in("Page 8 of 9\n~\nPage 9 of 9") == "Page 8 of 9, Page 9 of 9"
   expect running_in("Ashby 7\n~\n{each("Ashby 7", "Derby 8", "Ashby Ashby 8", "Ashby 8 8", "8")}")
@@ -37,13 +37,13 @@ fn numbered_words(first_page: Int, second_page: Int, second_number: Int) -> List
   [Word("7", first_page, bounds), Word("{second_number}", second_page, bounds)]
 }
 
-test "its number goes up in step with the page, even if the input skips pages" {
+test "a running line's number goes up in step with the page, even if the input skips pages" {
   expect running_among(numbered_words(3, 5, 9)) == "7, 9"
   expect running_among(numbered_words(3, 5, each(5, 8, 10))) == ""
   expect running_among(numbered_words(Int.min_value(), Int.max_value(), 6)) == ""
 }
 
-test "it has no amount that's printed as money" {
+test "a running line has no amount that's printed as money" {
   money = each("1,000", "5.25", "$5", "(€5)", "$ 5", "–5,000", "-$ 5", "$ ( 5 )")
   expect running_in("Pay {money} 7\n~\nPay {money} 8") == ""
   other = each("2027", "4.5%", "Ashby,", "No.", "$ thousands", "- 5 -")

@@ -166,7 +166,7 @@ fn Drawn.text(self, row: Int) -> Text {
   if heading_patterns.has(@pattern) { text.pad_start(4 + @indent + "H{row}".size) } else { text }
 }
 
-// The ticket's rule, word for word.
+// This is README.md's rule for which heading names a total, written out plainly.
 fn modeled_names(rows: [Drawn], entries: [Entry]) -> Map<Int, Text> {
   all_rows = List.filled_by(rows.size, row => row)
   above = all_rows.map(item => {

@@ -56,19 +56,19 @@ test "years over the columns and page numbers aren't added" {
   expect verdicts("Account|2027\nPay|1\n|7\n~\nAccount|2027\nHose|2\nCars|2000\nTotal|2003") == "ok"
 }
 
-test "nor are years below a line of column headings" {
+test "years below a line of column headings aren't added" {
   heading = each("Name|2026|2027", "|2027|2027", "|2027|2027|Change")
   expect verdicts("Account|Actual|Budget\n{heading}\nPay|1|1\nHose|2|2\nTotal|3|3") == "ok ok"
 }
 
-test "without commas, a label and one such number are an item below a row of several cells" {
+test "without commas, a label and one number like a year are an item below a row of several cells" {
   items = "Name|2027\nPay|1\nTotal|1"
   expect verdicts("{each("Account|Budget", "Account|Budget\nPolice")}\n{items}") == "2,028"
   expect verdicts("{each("Town of Ashby", "Account|Budget\n~")}\n{items}") == "ok"
   expect verdicts("Account|Budget\n{items}\nFees|1,000") == "ok"
 }
 
-test "without commas, they're a total wherever they're marked, but not by a note" {
+test "without commas, a label and one number like a year are a total if marked, but not by a note" {
   expect verdicts("Pay|5|5\n~\nTotal|2000|2000") == "5 5"
   expect verdicts("Pay|5|5\n~\nTotal Tax|2026|2027") == ""
   expect verdicts("Pay|5,000\n~\nTotal Tax|2027") == ""
@@ -80,7 +80,7 @@ test "a running line doesn't turn the year below it into an amount" {
   expect count_satisfied(made.words, made.rows, Set.of([0])) == 1
 }
 
-test "nor are years that head each department, in a budget that prints commas" {
+test "years that head each department aren't added, in a budget that prints commas" {
   expect verdicts("Pay|1,000\nTotal|1,000\nFIRE|2027\nHose|2\nTotal|2\nTotal|1,002") == "ok ok ok"
 }
 
@@ -163,7 +163,7 @@ test "a row with no text is a total if each of its amounts adds up, and otherwis
   expect verdicts("|0|0") == ""
 }
 
-test "its other figures have no say, even one that's misread" {
+test "only its amounts decide whether a row with no text is a total, even beside a misread figure" {
   expect verdicts("Pay|1|10\nGas|2|20\n|$ 3|{each("-", "4.5%", "3O", "3.000")}") == "ok"
 }
 
@@ -172,7 +172,7 @@ test "a figure that's alone in its row is a total if it adds up, and otherwise i
   expect verdicts("Pay|1\nGas|2\n{each("|2", "|4", "3", "||3", "|3O")}\nTotal|3") == "ok"
 }
 
-test "it's no total in a running line, nor if it's a year in a budget that prints commas" {
+test "a lone figure is no total in a running line, nor if it's a year in a budget with commas" {
   made = table_of("Pay|1\nGas|2\n|3")
   expect check(made.words, made.rows, Set.of([2])).is_empty()
   expect verdicts("Pay|1,500\nGas|527\n|2027") == ""

@@ -13,7 +13,9 @@ test "a page with too few words to show its tilt is left alone" {
 
 type Gap = Int where 2 <= it <= 150
 
-test "so is a straight one, even if a tilt would bring its figures to other rows" (gap: Gap) {
+test "a straight page is left alone, even if a tilt would bring its figures to other rows" (
+  gap: Gap,
+) {
   space = " ".repeat(gap)
   row = each("Pay{space}200", "Road salt{space}200", "Snow and\n        {space}200^\nice removal^")
   expect is_left_alone(words_in("Town of Ashby\n{"{row}\n".repeat(8)}"))

@@ -77,7 +77,7 @@ fn joins_when_moved(right: F64, up: F64) -> Bool {
   new_table_for(moved(words_in(picture), "Department", right, down: -up)).rows.size == 2
 }
 
-test "closer is under nine tenths of the distance, and further right is over half a letter's height" {
+test "a line joins a total at under nine tenths of the distance, or over half a letter to the right" {
   expect joins_when_moved(right: 0.0, up: 1.5) and joins_when_moved(right: 5.1, up: 0.0)
   expect not joins_when_moved(right: 4.9, up: 1.3)
 }
@@ -246,7 +246,7 @@ test "a line above indented items still joins the first if the wording runs on" 
   expect rows_for("{upper}\n{indented_items}") == "{upper} Hose|20\nAxes|30"
 }
 
-test "or if the first item starts midway" {
+test "a line above indented items still joins the first if that starts midway" {
   lower = each("hose", "(Net)", "& Hose")
   expect rows_for("Fire\n  {lower.pad_end(25)}20\n  Axes                     30")
     == "Fire {lower}|20\nAxes|30"
@@ -276,7 +276,7 @@ fn is_kept_when_moved(first: F64, second: F64) -> Bool {
   new_table_for(moved(moved(words_in(picture), "Hose", first), "Axes", second)).rows.size == 3
 }
 
-test "the items are within half a letter's height of each other, and over that from the heading" {
+test "indented items are within half a letter of each other, and over that from their heading" {
   expect is_kept_when_moved(5.1, 5.1) and is_kept_when_moved(12.0, each(7.0, 17.0))
   expect not is_kept_when_moved(5.0, 5.0) and not is_kept_when_moved(12.0, each(6.9, 17.1))
   expect not is_kept_when_moved(8.0, 4.0) and not is_kept_when_moved(4.0, 8.0)
