@@ -15,7 +15,7 @@ test "a figure that isn't plainly an amount is never guessed at" {
   expect kind_of("$-$5") == :other_figure
 }
 
-test "a word that isn't an amount is another figure, a sign, leader dots or text" {
+test "a word that isn't a figure is text, a currency sign or leader dots" {
   expect kind_of(each("Police", "FY27", "1,2O0", "&", "")) == :text
   expect kind_of("$") == :currency_sign
   expect kind_of(each(".", ".....")) == :leader

@@ -48,6 +48,8 @@ test "input that can't be read is refused" with scenarios {
     expect run_command("-", input: [0xff]) == refusal("the words aren't in UTF-8")
     expect run_command("-", input: "{header}1,9,0,1,10,Fire\n")
       == refusal("can't read the words: x0 must be at most x1, and top at most bottom, on line 2")
+    expect run_command("-", input: "{header}1,0,0,48,10,Salaries\n1,120,0,84,10,400\n")
+      == refusal("can't read the words: x0 must be at most x1, and top at most bottom, on line 3")
   })
 }
 

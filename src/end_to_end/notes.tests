@@ -57,3 +57,42 @@ test "a note's amount isn't listed, but an item that's set the same way is" with
       """
   })
 }
+
+test "a total with no label leaves out a note, and covers the items before a carried sum"
+    with scenarios {
+  with_tool(() => {
+    result = run_for_items("""
+      Account                     FY2026     FY2027
+      Highway
+        Salaries                  30,000     31,000
+        Paving                    12,000     14,000
+      Carried forward             42,000     45,000
+      ~
+      Account                     FY2026     FY2027
+      Brought forward             42,000     45,000
+        Salt                       3,000      4,000
+        Includes state aid of up to $900
+        Sand                       1,000      1,500
+        Grants
+                                  46,000     50,500
+      Library
+        Books                      7,000      7,500
+        Heat                       2,500      2,600
+      Total Library                9,500     10,100
+      Grand Total                 55,500     60,600
+      """)
+    expect result.stderr.contains(
+      `Row 9 (page 2, "Includes state aid of up to $900"): read this way because a subtotal then adds up.`
+    )
+    expect result.stdout == """
+      row,page,check,section 1,section 2,Account,FY2026,FY2027
+      3,1,ok,Grand Total,Highway,Salaries,30000,31000
+      4,1,ok,Grand Total,Highway,Paving,12000,14000
+      8,2,ok,Grand Total,Highway,Salt,3000,4000
+      10,2,ok,Grand Total,Highway,Sand,1000,1500
+      14,2,ok,Grand Total,Library,Books,7000,7500
+      15,2,ok,Grand Total,Library,Heat,2500,2600
+
+      """
+  })
+}

@@ -1,6 +1,6 @@
 // Which table is kept, and what the report says about it.
 import server/scenarios { CommandResult, run_command }
-import ../main { with_tool }
+import ../main { run_for_table, with_tool }
 import ../pictures { input_for }
 
 test "the new table is written, and compared with the old" with scenarios {
@@ -60,5 +60,23 @@ test "a row that a subtotal settled is reported" with scenarios {
     expect result.stdout == "Pay,10,1\nFire station 12,,1\nGas,10,1\nTotal,20,3\n"
     expect result.stderr.lines().last()
       == `Row 2 (page 1, "Fire station 12"): read this way because a subtotal then adds up.`
+  })
+}
+
+test "of two labels that end in the same number, only the one that was settled is reported"
+    with scenarios {
+  with_tool(() => {
+    result = run_for_table("""
+      Item         FY26   FY27
+      Wages         100    110
+      Fire station   12     15
+      Police Unit No 12     20
+      Fuel           50     60
+      Total         162    205
+      """)
+    expect result.stdout
+      == "Item,FY26,FY27\nWages,100,110\nFire station,12,15\nPolice Unit No 12,,20\nFuel,50,60\nTotal,162,205\n"
+    expect result.stderr.lines()[8..]
+      == [`Row 4 (page 1, "Police Unit No 12"): read this way because a subtotal then adds up.`]
   })
 }

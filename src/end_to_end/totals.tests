@@ -1,6 +1,7 @@
 // Totals that the input marks, and totals with no label.
 import server/scenarios { read_file, run_command }
-import ../main { run_for_items, run_for_table, with_tool }
+import ../main { all_output, run_for_items, run_for_table, with_tool }
+import ../pictures { marked_input }
 
 test "a marked figure is checked, even if it has no label or could be a year" with scenarios {
   with_tool(() => {
@@ -15,6 +16,29 @@ test "a marked figure is checked, even if it has no label or could be a year" wi
       """
     expect run_command("-", input: input).stderr
       .ends_with("column 2: printed 2,000, but rows 1 to 2 add up to 2,100.\n")
+  })
+}
+
+test "once the input marks a word, an item may say total and a total needn't" with scenarios {
+  with_tool(() => {
+    picture = """
+      Account                     FY2026     FY2027
+      Revenue
+        Property taxes            90,000     95,000
+        Share of the total levy    4,000      4,500
+      All Revenue                 94,000     99,000
+      """
+    (result, _) = all_output("", marked_input(picture, word => word.text == "All"))
+    expect result.exit_code == 0
+    expect result.stderr.contains(
+      `Row 5 (page 1, "All Revenue"), column 3: printed 99,000, but rows 3 to 4 add up to 99,500.`
+    )
+    expect result.stdout == """
+      row,page,check,section 1,Account,FY2026,FY2027
+      3,1,mismatch,All Revenue,Property taxes,90000,95000
+      4,1,mismatch,All Revenue,Share of the total levy,4000,4500
+
+      """
   })
 }
 
