@@ -2,7 +2,7 @@
 // page.
 import ./amounts
 import ./columns { Shape }
-import ./coverage
+import ./figure_rows
 import ./geometry { Extent }
 import ./lines { Phrase }
 import ./tables { Table }
@@ -15,7 +15,9 @@ pub data Alignment { aligned: Int, cells: Int }
 pub fn measure(measured: Table) -> Alignment {
   words = measured.words
   var by_column = Map<(Int, Int), List<Phrase>>()
-  for row, has_figures in coverage.rows_with_figures(words, measured.rows, measured.running_rows) {
+  for row, has_figures in figure_rows.rows_with_figures(
+    words, measured.rows, measured.running_rows,
+  ) {
     if not has_figures { continue }
     for column, cell in measured.rows[row] {
       phrase = as_phrase(words, cell) else continue

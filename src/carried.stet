@@ -1,8 +1,8 @@
 // Finds the pairs of rows that carry a sum over a page: "Carried forward" and "Brought forward".
 // They only repeat the money above them, so the sums go on as if they and the break weren't there.
 import ./amounts { cents_in }
-import ./coverage
 import ./figures
+import ./row_parts
 import ./tables { Row }
 import ./words { Word }
 
@@ -18,7 +18,7 @@ pub spec fn may_be_at(
   is_running: Bool,
   is_counted: Bool,
 ) -> Bool {
-  is_unmarked = every column in 0..row.size { not coverage.is_marked_amount(words, row, column) }
+  is_unmarked = every column in 0..row.size { not row_parts.is_marked_amount(words, row, column) }
   match place {
     :outside => true
     :between => is_running or not is_counted or (is_unmarked and not is_figures(words, row))
@@ -64,12 +64,12 @@ pub fn find(words: [Word], rows: [Row], running_rows: Set<Int>, counted: [Bool])
 fn is_figures(words: [Word], row: Row) -> Bool {
   has_marked_amount(words, row)
     or (row.any(cell => cell.any(id => words[id].kind.is_figure()))
-      and not coverage.is_numbered_heading(words, row))
+      and not row_parts.is_numbered_heading(words, row))
 }
 
 fn is_pair(words: [Word], first: Row, second: Row) -> Bool {
-  earlier = coverage.page_of(words, first) else return false
-  later = coverage.page_of(words, second) else return false
+  earlier = row_parts.page_of(words, first) else return false
+  later = row_parts.page_of(words, second) else return false
   earlier < later
     and is_forwarded(words, first, "carried")
     and is_forwarded(words, second, "brought")
@@ -79,16 +79,16 @@ fn is_pair(words: [Word], first: Row, second: Row) -> Bool {
 
 fn has_marked_amount(words: [Word], row: Row) -> Bool {
   claim every column in 0..row.size {
-    if coverage.is_marked_amount(words, row, column) { result }
+    if row_parts.is_marked_amount(words, row, column) { result }
   }
 
-  not coverage.marked_columns(words, row).is_empty()
+  not row_parts.marked_columns(words, row).is_empty()
 }
 
 // True if a row's label ends with the verb and "forward". A note after its figures isn't a label.
 fn is_forwarded(words: [Word], printed: Row, verb: Str) -> Bool {
   row = with_label_apart(words, printed)
-  first_text = coverage.first_text(words, row) else return false
+  first_text = row_parts.first_text(words, row) else return false
   last_amount = row.find_last_where(cell => cents_in(words, cell) is not none) else 0
   row[..max(first_text, last_amount) + 1].any(cell => {
     label = tables.text_of(words, cell).lower_ascii()
@@ -99,7 +99,7 @@ fn is_forwarded(words: [Word], printed: Row, verb: Str) -> Bool {
 // Returns each amount with its column. Each row of a pair may have its own account number.
 fn amounts_of(words: [Word], printed: Row) -> List<(Int, Int)> {
   row = with_label_apart(words, printed)
-  start = row.size - (coverage.after_account_number(words, row) else row).size
+  start = row.size - (row_parts.after_account_number(words, row) else row).size
   List
     .filled_by(row.size - start, at => start + at)
     .filter_map(column => (column, try cents_in(words, row[column])))
@@ -107,7 +107,7 @@ fn amounts_of(words: [Word], printed: Row) -> List<(Int, Int)> {
 
 // The old module leaves a figure in the cell of a label, or of leader dots, that runs up to it.
 fn with_label_apart(words: [Word], take row: Row) -> Row {
-  column = coverage.first_text(words, row) else return row
+  column = row_parts.first_text(words, row) else return row
   last = row[column].find_last_where(id => words[id].kind is :text and not words[id].is_sign)
     else return row
   rest = row[column][last + 1..]

@@ -1,4 +1,5 @@
 import random
+import ./coverage
 import ./items
 import ./pictures { rebuilt, subtotals_in, table_of }
 

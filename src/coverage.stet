@@ -3,11 +3,10 @@
 // A budget doesn't say. So a subtotal takes all the open rows back to the start of some section,
 // and then stands for them in later totals. It can't skip a row, or start partway through a
 // section.
-import ./amounts { cents_in, could_be_year, has_text }
 import ./carried
-import ./figures
-import ./tables { Cell, Row, has_thousands_commas }
-import ./unread
+import ./figure_rows
+import ./row_parts
+import ./tables { Row, has_thousands_commas }
 import ./words { Word }
 
 // A total's row, the columns in which it has subtotals, and the rows that it covers.
@@ -18,78 +17,21 @@ pub fn is_rising_below(parts: [Int], row: Int) -> Bool {
   (every at in 1..parts.size { parts[at - 1] < parts[at] }) and parts.all(part => part < row)
 }
 
-// Returns a cell's amount in cents.
-pub fn amount_at(words: [Word], rows: [Row], row: Int, column: Int) -> Int? {
-  claim if 0 <= row < rows.size and 0 <= column < rows[row].size {
-    result == cents_in(words, rows[row][column])
-  } else {
-    result is none
-  }
-
-  cents_in(words, try (try rows.get(row)).get(column))
-}
-
-// True of a cell that holds an amount, and is in or after a cell with a mark.
-pub spec fn is_marked_amount(words: [Word], row: Row, column: Int) -> Bool {
-  0 <= column < row.size
-    and cents_in(words, row[column]) is not none
-    and any first in 0..=column { has_mark(words, row[first]) }
-}
-
-pub spec fn are_marked_columns(words: [Word], row: Row, columns: [Int]) -> Bool {
-  (every column in columns { is_marked_amount(words, row, column) })
-    and (every column in 0..row.size {
-      if is_marked_amount(words, row, column) { columns.has(column) }
-    })
-    and every at in 1..columns.size { columns[at - 1] < columns[at] }
-}
-
-spec fn has_mark(words: [Word], cell: [Int]) -> Bool {
-  any id in cell { 0 <= id < words.size and words[id].is_mark }
-}
-
-// The only marked amounts that may be passed over are those of a heading, as in "Total Tax  2027".
-// In a budget without commas, that takes two different years, or no label.
-pub spec fn needs_checking(words: [Word], row: Row, column: Int, has_commas: Bool) -> Bool {
-  is_marked_amount(words, row, column)
-    and (not could_be_years(words, row)
-      or (not has_commas and has_label_and_one_number(words, row)))
-}
-
-// True if every amount in a row is a year that isn't itself marked.
-spec fn could_be_years(words: [Word], row: Row) -> Bool {
-  every cell in row {
-    if cents_in(words, cell) is not none {
-      not has_mark(words, cell) and every id in cell {
-        words.get(id) is some(word) and (word.kind is :leader or figures.is_year(word.text))
-      }
-    }
-  }
-}
-
 // True of a row that's a total if it adds up. An input that has its own marks has no such rows.
 pub spec fn may_be_unlabeled_total(words: [Word], row: Row) -> Bool {
-  words.all(word => not word.is_marked_by_input) and first_text(words, row) is none
+  words.all(word => not word.is_marked_by_input) and row_parts.first_text(words, row) is none
 }
 
 pub spec fn is_unlabeled_total(words: [Word], rows: [Row], covered: Coverage) -> Bool {
   may_be_unlabeled_total(words, rows[covered.row])
-    and are_amount_columns(words, rows[covered.row], covered.columns)
+    and row_parts.are_amount_columns(words, rows[covered.row], covered.columns)
     and are_sums(words, rows, covered.row, covered.columns, covered.parts)
-}
-
-spec fn are_amount_columns(words: [Word], row: Row, columns: [Int]) -> Bool {
-  (every column in columns { 0 <= column < row.size })
-    and (every column in 0..row.size {
-      columns.has(column) == (cents_in(words, row[column]) is not none)
-    })
-    and every at in 1..columns.size { columns[at - 1] < columns[at] }
 }
 
 spec fn are_sums(words: [Word], rows: [Row], row: Int, columns: [Int], parts: [Int]) -> Bool {
   parts.size > 0 and every column in columns {
-    amount_at(words, rows, row, column) is some(printed)
-      and printed == parts.sum(part => amount_at(words, rows, part, column) else 0)
+    row_parts.amount_at(words, rows, row, column) is some(printed)
+      and printed == parts.sum(part => row_parts.amount_at(words, rows, part, column) else 0)
   }
 }
 
@@ -155,21 +97,25 @@ pub data Survey { places: List<carried.Place>, counted: List<Bool> }
 
 pub fn survey(words: [Word], rows: [Row], running_rows: Set<Int>) -> Survey {
   claim result.places.size == rows.size and result.counted.size == rows.size
-  claim result.places
-    == carried.find(words, rows, running_rows, rows_with_figures(words, rows, running_rows))
-  claim every at, has_figures in rows_with_figures(words, rows, running_rows) {
+  claim result.places == carried.find(
+    words,
+    rows,
+    running_rows,
+    figure_rows.rows_with_figures(words, rows, running_rows),
+  )
+  claim every at, has_figures in figure_rows.rows_with_figures(words, rows, running_rows) {
     result.counted[at] == (has_figures and result.places[at] is :outside)
   }
 
   claim every at, row in rows {
     if not (result.counted[at] or running_rows.has(at)) {
       every column in 0..row.size {
-        not needs_checking(words, row, column, has_thousands_commas(words, rows))
+        not figure_rows.needs_checking(words, row, column, has_thousands_commas(words, rows))
       }
     }
   }
 
-  with_figures = rows_with_figures(words, rows, running_rows)
+  with_figures = figure_rows.rows_with_figures(words, rows, running_rows)
   places = carried.find(words, rows, running_rows, with_figures)
   Survey {
     counted: List.filled_by(rows.size, at => with_figures[at] and places[at] is :outside),
@@ -192,7 +138,7 @@ pub fn find(words: [Word], rows: [Row], running_rows: Set<Int>) -> List<Coverage
   // A figure that's alone in its row is only covered if it's a total itself.
   claim every covered in result {
     covered.columns.size > 0 and every part in covered.parts {
-      if is_alone(rows[part]) {
+      if row_parts.is_alone(rows[part]) {
         any own in result { own.row == part }
       }
     }
@@ -201,13 +147,13 @@ pub fn find(words: [Word], rows: [Row], running_rows: Set<Int>) -> List<Coverage
   // Each marked amount is found, and found once. Any other total has no label, and adds up.
   claim every covered in result {
     0 <= covered.row < rows.size
-      and (are_marked_columns(words, rows[covered.row], covered.columns)
+      and (row_parts.are_marked_columns(words, rows[covered.row], covered.columns)
         or is_unlabeled_total(words, rows, covered))
   }
 
   claim every at, row in rows {
     every column in 0..row.size {
-      if needs_checking(words, row, column, has_thousands_commas(words, rows))
+      if figure_rows.needs_checking(words, row, column, has_thousands_commas(words, rows))
           and not running_rows.has(at) {
         any covered in result { covered.row == at and covered.columns.has(column) }
       }
@@ -245,7 +191,7 @@ pub fn find(words: [Word], rows: [Row], running_rows: Set<Int>) -> List<Coverage
     // Every marked row so far has been found.
     invariant every above in 0..row {
       every column in 0..rows[above].size {
-        if counted[above] and is_marked_amount(words, rows[above], column) {
+        if counted[above] and row_parts.is_marked_amount(words, rows[above], column) {
           any covered in found { covered.row == above and covered.columns.has(column) }
         }
       }
@@ -253,7 +199,7 @@ pub fn find(words: [Word], rows: [Row], running_rows: Set<Int>) -> List<Coverage
 
     invariant every covered in found {
       0 <= covered.row < rows.size
-        and (are_marked_columns(words, rows[covered.row], covered.columns)
+        and (row_parts.are_marked_columns(words, rows[covered.row], covered.columns)
           or is_unlabeled_total(words, rows, covered))
     }
 
@@ -285,13 +231,13 @@ pub fn find(words: [Word], rows: [Row], running_rows: Set<Int>) -> List<Coverage
 
     if running_rows.has(row) or places[row] is not :outside { continue }
 
-    cents = List.filled_by(width, column => amount_at(words, rows, row, column) else 0)
-    var columns = if is_counted { marked_columns(words, rows[row]) } else { [] }
+    cents = List.filled_by(width, column => row_parts.amount_at(words, rows, row, column) else 0)
+    var columns = if is_counted { row_parts.marked_columns(words, rows[row]) } else { [] }
     if columns.is_empty()
         and not has_own_marks
-        and (is_counted or is_lone_amount(words, rows[row], has_commas))
-        and first_text(words, rows[row]) is none {
-      unlabeled = columns_with_amounts(words, rows[row])
+        and (is_counted or figure_rows.is_lone_amount(words, rows[row], has_commas))
+        and row_parts.first_text(words, rows[row]) is none {
+      unlabeled = row_parts.columns_with_amounts(words, rows[row])
       if sums.may_add_up(cents, unlabeled) {
         parts = open[first_covered(open, cents, unlabeled)..].map(each => each.row)
         if adds_up(words, rows, row, unlabeled, parts) { columns = unlabeled }
@@ -305,7 +251,8 @@ pub fn find(words: [Word], rows: [Row], running_rows: Set<Int>) -> List<Coverage
       continue
     }
 
-    starts_section = starts_section or is_subtotal or is_numbered_heading(words, rows[row])
+    starts_section =
+      starts_section or is_subtotal or row_parts.is_numbered_heading(words, rows[row])
     if is_subtotal {
       covered = open.split_off(first_covered(open, cents, columns))
       sums.remove(covered)
@@ -321,169 +268,12 @@ pub fn find(words: [Word], rows: [Row], running_rows: Set<Int>) -> List<Coverage
   found
 }
 
-pub fn is_alone(row: Row) -> Bool { row.count(cell => not cell.is_empty()) == 1 }
-
-// A budget that prints commas would print 2027 as 2,027 if it were an amount.
-pub fn is_lone_amount(words: [Word], row: Row, has_commas: Bool) -> Bool {
-  is_alone(row) and row.any(cell => {
-    cents_in(words, cell) is not none and not (has_commas and could_be_year(words, cell))
-  })
-}
-
-// Says for each row whether it has figures to add. A lone amount isn't counted here, since only
-// `find` can tell whether it's a total.
-pub fn rows_with_figures(words: [Word], rows: [Row], running_rows: Set<Int>) -> List<Bool> {
-  claim result.size == rows.size
-  claim every at in 0..rows.size {
-    if running_rows.has(at) { not result[at] }
-  }
-
-  claim every at, row in rows {
-    if not (result[at] or running_rows.has(at)) {
-      every column in 0..row.size {
-        not needs_checking(words, row, column, has_thousands_commas(words, rows))
-      }
-    }
-  }
-
-  // A row with one filled cell only counts if the input marks its figure.
-  claim every at, row in rows {
-    if result[at] and is_alone(row) {
-      any column in 0..row.size { is_marked_amount(words, row, column) }
-    }
-  }
-
-  has_commas = has_thousands_commas(words, rows)
-  var found = List<Bool>(), above = RowsAbove {}
-  for at, row in rows {
-    is_counted = not running_rows.has(at) and has_figures(words, row, has_commas, above)
-    if not running_rows.has(at) { above.add(words, row, is_counted) }
-    found.push(is_counted)
-  }
-
-  found
-}
-
-// The pages of the last row that had figures, and of the last that had two or more filled cells.
-pub data RowsAbove { page_with_figures: Int? = none, page_with_cells: Int? = none }
-
-pub fn RowsAbove.add(edit self, words: [Word], row: Row, has_figures: Bool) {
-  if has_figures { @page_with_figures = page_of(words, row) }
-  if row.count(cell => not cell.is_empty()) >= 2 { @page_with_cells = page_of(words, row) }
-}
-
-pub fn page_of(words: [Word], row: Row) -> Int? {
-  row.first_where(cell => not cell.is_empty()).map(cell => words[cell[0]].page)
-}
-
-// Says whether a 2027 in this row would be a year. A budget that prints commas would print the
-// amount as 2,027. In one that doesn't, years only come above the page's first figures, and even
-// there "Moderator  2000" is an item if it's below the column headings.
-pub fn allows_years(words: [Word], row: Row, has_commas: Bool, above: RowsAbove) -> Bool {
-  if has_commas { return true }
-  page = page_of(words, row)
-  if page == above.page_with_figures { return false }
-  is_item_or_total = page == above.page_with_cells or not marked_columns(words, row).is_empty()
-  not (is_item_or_total and has_label_and_one_number(words, row))
-}
-
-// True if a row's amounts are all the same, and there's text before the last of them.
-pub fn has_label_and_one_number(words: [Word], row: Row) -> Bool {
-  last = row.find_last_where(cell => cents_in(words, cell) is not none) else return false
-  number = cents_in(words, row[last])
-  row[..last].any(cell => has_text(words, cell))
-    and row.all(cell => cents_in(words, cell) is none or cents_in(words, cell) == number)
-}
-
-// Headings, page numbers and the years that head columns have none, unless the input marks the
-// figure itself.
-fn has_figures(words: [Word], row: Row, has_commas: Bool, above: RowsAbove) -> Bool {
-  claim every column in 0..row.size {
-    if needs_checking(words, row, column, has_commas) { result }
-  }
-
-  if row.any(cell => is_marked_figure(words, cell)) { return true }
-  if row.count(cell => not cell.is_empty()) < 2 { return false }
-
-  if row.all(cell => cents_in(words, cell) is none) {
-    filled = row.filter(cell => not cell.is_empty())
-    return filled[1..].any(cell => {
-      not (has_text(words, cell) or cell.any(id => figures.is_fiscal_year(words[id].text)))
-    })
-  }
-
-  are_years = row.all(cell => cents_in(words, cell) is none or could_be_year(words, cell))
-    and allows_years(words, row, has_commas, above)
-  not (are_years or is_numbered_years(words, row, has_commas))
-}
-
-// True of "210  Police  2026  2027". In a budget without commas, that could as well be an item.
-fn is_numbered_years(words: [Word], row: Row, has_commas: Bool) -> Bool {
-  rest = after_account_number(words, row) else return false
-  years = rest.filter(cell => not is_wording(words, cell))
-  not years.is_empty()
-    and years.all(cell => cell.all(id => words[id].is_heading_year(allows_bare: has_commas)))
-    and not row.any(cell => cell.any(id => words[id].is_mark))
-}
-
-fn is_marked_figure(words: [Word], cell: [Int]) -> Bool {
-  cell.any(id => words[id].is_mark) and cents_in(words, cell) is not none
-}
-
-// True of "210  Police". It's still added, in case the number is a figure before its label.
-pub fn is_numbered_heading(words: [Word], row: Row) -> Bool {
-  after_account_number(words, row) is some(rest) and rest.all(cell => is_wording(words, cell))
-}
-
-// Returns the other cells of a row that starts with a bare number.
-pub fn after_account_number(words: [Word], row: Row) -> [Cell]? {
-  first = try row.find_where(cell => not cell.is_empty())
-  [number] = row[first] else return none
-  if figures.is_bare_number(words[number].text) { row[first + 1..] } else { none }
-}
-
-pub fn is_wording(words: [Word], cell: [Int]) -> Bool { cell.is_empty() or has_text(words, cell) }
-
-pub fn mark_column(words: [Word], row: Row) -> Int? {
-  row.find_where(cell => cell.any(id => words[id].is_mark))
-}
-
-// Returns the columns that hold an amount, from the row's mark on. That leaves out an account
-// number before the label, and a row that only says "total" in a note after its figures.
-pub fn marked_columns(words: [Word], row: Row) -> List<Int> {
-  claim are_marked_columns(words, row, result)
-
-  var columns = List<Int>()
-  first = mark_column(words, row) else return columns
-  for column in first..row.size {
-    if cents_in(words, row[column]) is not none { columns.push(column) }
-  }
-
-  columns
-}
-
-pub fn columns_with_amounts(words: [Word], row: Row) -> List<Int> {
-  claim are_amount_columns(words, row, result)
-
-  List
-    .filled_by(row.size, column => column)
-    .filter(column => cents_in(words, row[column]) is not none)
-}
-
-// Returns the column of a row's first text. A misread figure isn't text, though it may have a
-// letter, unless it's first in its row, as 401k may be.
-pub fn first_text(words: [Word], row: Row) -> Int? {
-  first = try row.find_where(cell => not cell.is_empty())
-  if has_text(words, row[first]) { return first }
-  row.find_where(cell => has_text(words, cell) and not unread.is_misread(words, cell))
-}
-
 fn adds_up(words: [Word], rows: [Row], row: Int, columns: [Int], parts: [Int]) -> Bool {
   claim result == are_sums(words, rows, row, columns, parts)
 
   not parts.is_empty() and columns.all(column => {
-    printed = amount_at(words, rows, row, column) else return false
-    parts.sum(part => i128(amount_at(words, rows, part, column) else 0)) == printed
+    printed = row_parts.amount_at(words, rows, row, column) else return false
+    parts.sum(part => i128(row_parts.amount_at(words, rows, part, column) else 0)) == printed
   })
 }
 

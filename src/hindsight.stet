@@ -3,10 +3,12 @@
 //
 // Each finding changes what later totals cover, so they're all made in one pass, which follows
 // `coverage.find`. It only marks lines, and the table that they lead to is checked like any other.
-import ./coverage { OpenRow, OpenSums, amount_at }
+import ./coverage { OpenRow, OpenSums }
+import ./figure_rows
 import ./layout { Layout }
 import ./lines { Document }
 import ./notes { Finding, Suspect, Total }
+import ./row_parts
 import ./tables { Row }
 
 // A line of figures with no text, which the layout has joined to some. `cells` are just its own.
@@ -50,27 +52,27 @@ fn find(document: Document, current: Layout) -> Findings {
     List.filled_by(rows.size, row => if suspects.has(row) { Row() } else { copy rows[row] })
   has_commas = tables.has_thousands_commas(words, sure_rows)
   coverage.Survey { places, counted } = coverage.survey(words, rows, running_rows: Set())
-  surely_counted = coverage.rows_with_figures(words, sure_rows, running_rows: Set())
+  surely_counted = figure_rows.rows_with_figures(words, sure_rows, running_rows: Set())
   note_rows = notes.rows_ending_in_money(document, current)
   var ledger = Ledger { sums: OpenSums(width) }, starts_section = true
   for row, place in places {
     if place is not :outside { continue }
 
     is_counted = counted[row] or surely_counted[row]
-    cents = List.filled_by(width, column => amount_at(words, rows, row, column) else 0)
-    marked = if is_counted { coverage.marked_columns(words, rows[row]) } else { [] }
+    cents = List.filled_by(width, column => row_parts.amount_at(words, rows, row, column) else 0)
+    marked = if is_counted { row_parts.marked_columns(words, rows[row]) } else { [] }
     bare = bare_lines.get(row)
     own: read Row = if bare is some(joined) { joined.cells } else { rows[row] }
     may_be_unlabeled = not has_own_marks
-      and (is_counted or coverage.is_lone_amount(words, rows[row], has_commas))
-      and coverage.first_text(words, own) is none
+      and (is_counted or figure_rows.is_lone_amount(words, rows[row], has_commas))
+      and row_parts.first_text(words, own) is none
 
     var covered: Finding? = none
     if not marked.is_empty() {
       covered = ledger.fit(Total(words, own, cents, marked))
         else Finding { start: coverage.first_covered(ledger.open, cents, marked), lines: [] }
     } else if may_be_unlabeled {
-      covered = ledger.fit(Total(words, own, cents, coverage.columns_with_amounts(words, own)))
+      covered = ledger.fit(Total(words, own, cents, row_parts.columns_with_amounts(words, own)))
       if covered is not none and bare is some(joined) { found.totals.push(joined.line) }
     }
 
@@ -88,7 +90,8 @@ fn find(document: Document, current: Layout) -> Findings {
       ledger.suspects[row] = suspect
     }
 
-    starts_section = starts_section or is_subtotal or coverage.is_numbered_heading(words, rows[row])
+    starts_section =
+      starts_section or is_subtotal or row_parts.is_numbered_heading(words, rows[row])
     opened = OpenRow { row, amounts: cents, is_subtotal, starts_section }
     ledger.sums.add(opened)
     ledger.open.push(opened)
@@ -139,7 +142,7 @@ fn find_bare_lines(document: Document, current: Layout) -> Map<Int, BareLine> {
 
     var cells = Row()
     current.readings[line].add_to(document.lines[line], edit cells)
-    if coverage.first_text(document.words, cells) is none
+    if row_parts.first_text(document.words, cells) is none
         and not follows_own_label(document, current, line) {
       found[row] = BareLine { line, cells }
     }

@@ -1,8 +1,8 @@
 // Lists a table's items, with a line for each that a spreadsheet can sum and pivot.
 import ./amounts { has_letter_or_digit }
 import ./cleaning
-import ./coverage
 import ./outline { Entry }
+import ./row_parts
 import ./sections
 import ./tables { Table }
 
@@ -55,7 +55,7 @@ fn header(kept: Table, entries: [Entry], depth: Size, width: Size) -> List<Text>
 
 fn line(kept: Table, entries: [Entry], row: Int, section_names: [Text], width: Size) -> List<Text> {
   item = entries[row]
-  page = coverage.page_of(kept.words, kept.rows[row]) else panic("an item has a word")
+  page = row_parts.page_of(kept.words, kept.rows[row]) else panic("an item has a word")
   cells = List.filled_by(width, column => {
     cell = kept.rows[row].get(column) else []
     cleaning.listed_text(kept.words, cell, is_unread: item.unread_columns.has(column))

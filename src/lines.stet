@@ -2,7 +2,7 @@
 // they're taken from its rows. Its cells are ignored.
 import ./amounts
 import ./carried
-import ./coverage
+import ./figure_rows
 import ./figures
 import ./geometry { Extent, median }
 import ./tables { Row, Table }
@@ -88,7 +88,7 @@ pub fn Document.new(old_table: Table) -> Document {
   height = old_table.letter_height()
   has_commas = tables.has_thousands_commas(words, old_table.rows)
   var lines = List<Line>(), running_lines = List<RunningLine>()
-  var above = coverage.RowsAbove {}
+  var above = figure_rows.RowsAbove {}
   for at, row in old_table.rows {
     ids = row.flat_map(cell => copy cell)
     page = words[ids.first() else continue].page
@@ -96,7 +96,7 @@ pub fn Document.new(old_table: Table) -> Document {
     tokens = tokenize(words, ids, height)
 
     cells = cut_at_gaps(tokens)
-    allows_years = coverage.allows_years(words, cells, has_commas, above)
+    allows_years = figure_rows.allows_years(words, cells, has_commas, above)
     has_figures = any_figure(tokens, token => words[token.words[0]].is_heading_year(allows_years))
 
     line = Line { page, middle, tokens, has_figures }

@@ -5,6 +5,7 @@ import ./coverage { OpenRow }
 import ./figures
 import ./layout { Layout }
 import ./lines { Document }
+import ./row_parts
 import ./tables { Row }
 import ./words { Word }
 import ./wraps
@@ -27,7 +28,7 @@ pub fn find_suspects(document: Document, current: Layout, rows: [Row]) -> Map<In
     // The first cell may be an account number.
     [cell] = current.readings[at].cells[1..].filter(each => each.is_figure) else continue
     if cell.end < line.tokens.size { continue }
-    if coverage.amount_at(words, rows, row, cell.column) is none | some(0) { continue }
+    if row_parts.amount_at(words, rows, row, cell.column) is none | some(0) { continue }
 
     signs = [
       wraps.ends_midway(words[before.words[0]].text),

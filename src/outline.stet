@@ -1,8 +1,9 @@
 // Says what each row of a finished table is, and which total covers it.
 import ./amounts { cents_in, has_letter_or_digit, has_text }
 import ./carried
-import ./coverage { amount_at }
+import ./coverage
 import ./figures
+import ./row_parts
 import ./subtotals { Subtotal }
 import ./tables { Row, Table }
 import ./unread
@@ -29,7 +30,7 @@ pub fn of(kept: Table) -> List<Entry> {
   claim every subtotal in subtotals.check(kept.words, kept.rows, kept.running_rows) {
     result[subtotal.row].role is :total and every part in subtotal.parts {
       result[part].covered_by == subtotal.row
-        and (amount_at(kept.words, kept.rows, part, subtotal.column) is none
+        and (row_parts.amount_at(kept.words, kept.rows, part, subtotal.column) is none
           or result[part].role is :item | :total)
     }
   }
@@ -44,7 +45,7 @@ pub fn of(kept: Table) -> List<Entry> {
 
   // A figure that's alone in its row is never listed.
   claim every row, entry in result {
-    if coverage.is_alone(kept.rows[row]) { entry.role is not :item }
+    if row_parts.is_alone(kept.rows[row]) { entry.role is not :item }
   }
 
   // No mismatch is hidden, or made up.
@@ -117,7 +118,7 @@ spec fn is_recorded(kept: Table, sums: [Sums], subtotal: Subtotal) -> Bool {
       0 <= part < sums.size
         and sums[part].covered_by == subtotal.row
         and (sums[part].is_summed
-          or amount_at(kept.words, kept.rows, part, subtotal.column) is none)
+          or row_parts.amount_at(kept.words, kept.rows, part, subtotal.column) is none)
     }
 }
 
@@ -161,7 +162,7 @@ fn record(edit sums: List<Sums>, kept: Table, subtotal: Subtotal) {
   if not subtotal.adds_up() { sums[subtotal.row].has_mismatch = true }
   for part in subtotal.parts {
     sums[part].covered_by = subtotal.row
-    if amount_at(kept.words, kept.rows, part, subtotal.column) is not none {
+    if row_parts.amount_at(kept.words, kept.rows, part, subtotal.column) is not none {
       sums[part].is_summed = true
     }
   }
@@ -172,7 +173,7 @@ fn unread_by_row(kept: Table) -> List<List<Int>> {
   claim every place in unread.find(kept) { result[place.row].has(place.column) }
 
   claim every row, cells in kept.rows {
-    if coverage.is_alone(cells) { result[row].is_empty() }
+    if row_parts.is_alone(cells) { result[row].is_empty() }
   }
 
   var columns = List.filled(kept.rows.size, List<Int>())
@@ -202,26 +203,26 @@ fn role_of(kept: Table, at: Int, is_counted: Bool, sums: Sums, unread_columns: [
   if is_numbered_heading(words, row, is_counted) { return :numbered_heading }
   if is_counted and has_amount(words, row) { return :item }
   has_name = row.any(cell => has_text(words, cell) and has_letter_or_digit(words, cell))
-  if coverage.is_alone(row) and has_name { :heading } else { :other }
+  if row_parts.is_alone(row) and has_name { :heading } else { :other }
 }
 
 // "2010  Police" and "01-210  Police" have no figures to add. They count if the number is in the
 // first column, where a year that heads a column wouldn't be.
 fn is_numbered_heading(words: [Word], row: Row, is_counted: Bool) -> Bool {
-  if is_counted { return coverage.is_numbered_heading(words, row) }
+  if is_counted { return row_parts.is_numbered_heading(words, row) }
   some([number]) = row.first() else return false
   figures.is_account_number(words[number].text)
     and row[1..].any(cell => has_text(words, cell))
-    and row[1..].all(cell => coverage.is_wording(words, cell))
+    and row[1..].all(cell => row_parts.is_wording(words, cell))
 }
 
 // True of "Total  4OO" and "50  Total  -  -", which have no subtotal to check.
 fn is_unchecked_total(words: [Word], row: Row, is_counted: Bool, unread_columns: [Int]) -> Bool {
-  mark = coverage.mark_column(words, row) else return false
+  mark = row_parts.mark_column(words, row) else return false
   if unread_columns.any(column => column >= mark) { return true }
   is_counted
-    and not has_amount(words, coverage.after_account_number(words, row) else row)
-    and not row[mark..].all(cell => coverage.is_wording(words, cell))
+    and not has_amount(words, row_parts.after_account_number(words, row) else row)
+    and not row[mark..].all(cell => row_parts.is_wording(words, cell))
 }
 
 fn has_amount(words: [Word], cells: [tables.Cell]) -> Bool {

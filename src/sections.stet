@@ -1,9 +1,9 @@
 // Names the totals that cover each item.
 import ./amounts { has_text }
 import ./cleaning
-import ./coverage
 import ./figures { has_letter_or_digit, is_dash }
 import ./outline { Entry }
+import ./row_parts
 import ./tables { Row, Table }
 import ./unread
 import ./words { Word, is_printed_mark }
@@ -96,7 +96,7 @@ fn Headings.has_rival(self, heading: Heading, total: Int) -> Bool {
         and rival.count >= heading.count
         and rival.left - heading.left <= @half_letter
     })
-      and coverage.page_of(@kept.words, @kept.rows[item]) == heading.page
+      and row_parts.page_of(@kept.words, @kept.rows[item]) == heading.page
       and totals_over(@entries, item).has(total)
   }
 }
@@ -149,9 +149,9 @@ fn links_to_mark(next: Str) -> Bool { is_dash(next) or next.lower_ascii() is "fo
 
 // The label is in the mark's column. If the input marks a figure, it's the row's first text.
 fn label_column(words: [Word], row: Row) -> Int? {
-  mark = try coverage.mark_column(words, row)
+  mark = try row_parts.mark_column(words, row)
   is_figure = not has_text(words, row[mark]) or unread.is_misread(words, row[mark])
-  if is_figure { coverage.first_text(words, row) } else { mark }
+  if is_figure { row_parts.first_text(words, row) } else { mark }
 }
 
 fn is_grand_total(label: [Str]) -> Bool {

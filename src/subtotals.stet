@@ -1,6 +1,8 @@
 // Checks the subtotals of a table against the figures above them. The old table and the new
 // one are both judged here, by their cells and by which rows are running lines.
-import ./coverage { Coverage, amount_at }
+import ./coverage { Coverage }
+import ./figure_rows
+import ./row_parts
 import ./tables { Row }
 import ./words { Word }
 
@@ -21,9 +23,9 @@ pub fn Subtotal.adds_up(self) -> Bool {
 
 // Both sides of the comparison are what the table's cells say, and no row is counted twice.
 spec fn is_as_printed(words: [Word], rows: [Row], subtotal: Subtotal) -> Bool {
-  amount_at(words, rows, subtotal.row, subtotal.column) == subtotal.printed
+  row_parts.amount_at(words, rows, subtotal.row, subtotal.column) == subtotal.printed
     and subtotal.sum
-      == subtotal.parts.sum(part => amount_at(words, rows, part, subtotal.column) else 0)
+      == subtotal.parts.sum(part => row_parts.amount_at(words, rows, part, subtotal.column) else 0)
     and coverage.is_rising_below(subtotal.parts, subtotal.row)
 }
 
@@ -50,7 +52,7 @@ pub fn check(words: [Word], rows: [Row], running_rows: Set<Int>) -> List<Subtota
   // Each marked amount is checked, just once. Anything else has no label, and adds up.
   claim every at, row in rows {
     every column in 0..row.size {
-      if coverage.needs_checking(words, row, column, tables.has_thousands_commas(words, rows))
+      if figure_rows.needs_checking(words, row, column, tables.has_thousands_commas(words, rows))
           and not running_rows.has(at) {
         is_checked(result, at, column)
       }
@@ -59,7 +61,7 @@ pub fn check(words: [Word], rows: [Row], running_rows: Set<Int>) -> List<Subtota
 
   claim every at in 1..result.size { comes_before(result[at - 1], result[at]) }
   claim every subtotal in result {
-    coverage.is_marked_amount(words, rows[subtotal.row], subtotal.column)
+    row_parts.is_marked_amount(words, rows[subtotal.row], subtotal.column)
       or (coverage.may_be_unlabeled_total(words, rows[subtotal.row]) and subtotal.adds_up())
   }
 
@@ -84,7 +86,7 @@ pub fn check(words: [Word], rows: [Row], running_rows: Set<Int>) -> List<Subtota
   // A figure that's alone in its row is only added if it's a total itself.
   claim every subtotal in result {
     every part in subtotal.parts {
-      if coverage.is_alone(rows[part]) { has_subtotal(result, part) }
+      if row_parts.is_alone(rows[part]) { has_subtotal(result, part) }
     }
   }
 
@@ -110,7 +112,7 @@ pub fn check(words: [Word], rows: [Row], running_rows: Set<Int>) -> List<Subtota
   prove every covered in found { has_subtotal(subtotals, covered.row) }
   prove every covered in found {
     every part in covered.parts {
-      if coverage.is_alone(rows[part]) { has_subtotal(subtotals, part) }
+      if row_parts.is_alone(rows[part]) { has_subtotal(subtotals, part) }
     }
   }
 
@@ -139,7 +141,8 @@ fn check_row(words: [Word], rows: [Row], covered: Coverage) -> List<Subtotal> {
   covered.columns.map(column => Subtotal {
     row: covered.row,
     column,
-    printed: amount_at(words, rows, covered.row, column) else panic("the column has an amount"),
+    printed: row_parts.amount_at(words, rows, covered.row, column)
+      else panic("the column has an amount"),
     parts: covered.parts,
     sum: add_column(words, rows, covered.parts, column),
   })
@@ -147,10 +150,13 @@ fn check_row(words: [Word], rows: [Row], covered: Coverage) -> List<Subtotal> {
 
 // A cell that holds no amount adds nothing.
 fn add_column(words: [Word], rows: [Row], parts: [Int], column: Int) -> i128 {
-  claim result == parts.sum(part => amount_at(words, rows, part, column) else 0)
+  claim result == parts.sum(part => row_parts.amount_at(words, rows, part, column) else 0)
 
   var sum: i128 = 0
-  for part in parts { sum += (amount_at(words, rows, part, column) else 0) }
+  for part in parts {
+    sum += (row_parts.amount_at(words, rows, part, column) else 0)
+  }
+
   sum
 }
 
