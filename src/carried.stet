@@ -6,20 +6,20 @@ import ./row_parts
 import ./tables { Row }
 import ./words { Word }
 
-// The rows `between` a pair are footers, headings and the like.
-pub type Place = outside | in_pair | between
+// Where a row is among the pairs. The rows `between` a pair are footers, headings and the like.
+pub type Pairing = outside | in_pair | between
 
 // No total is passed over. Nor is any other row of figures, unless it says that it's carried or
 // brought forward.
 pub spec fn may_be_at(
   words: [Word],
   row: Row,
-  place: Place,
+  pairing: Pairing,
   is_running: Bool,
   is_counted: Bool,
 ) -> Bool {
   is_unmarked = every column in 0..row.size { not row_parts.is_marked_amount(words, row, column) }
-  match place {
+  match pairing {
     :outside => true
     :between => is_running or not is_counted or (is_unmarked and not is_figures(words, row))
     :in_pair => is_unmarked
@@ -28,15 +28,15 @@ pub spec fn may_be_at(
   }
 }
 
-// Returns each row's place. `counted` says which rows have figures.
-pub fn find(words: [Word], rows: [Row], running_rows: Set<Int>, counted: [Bool]) -> List<Place> {
+// Returns each row's pairing. `counted` says which rows have figures.
+pub fn find(words: [Word], rows: [Row], running_rows: Set<Int>, counted: [Bool]) -> List<Pairing> {
   require counted.size == rows.size
   claim result.size == rows.size
   claim every at, row in rows {
     may_be_at(words, row, result[at], running_rows.has(at), counted[at])
   }
 
-  var places = List.filled(rows.size, Place.outside), last_figures: Int? = none
+  var pairings = List.filled(rows.size, Pairing.outside), last_figures: Int? = none
   for at, row in rows {
     invariant if last_figures is some(first) {
       0 <= first < at and not running_rows.has(first) and every inner in first + 1..at {
@@ -48,16 +48,16 @@ pub fn find(words: [Word], rows: [Row], running_rows: Set<Int>, counted: [Bool])
 
     // The second row needn't be counted. At the top of a page, 1950 and 2000 look like years.
     if last_figures is some(first) and is_pair(words, rows[first], row) {
-      for inner in first + 1..at { places[inner] = :between }
-      places[first] = :in_pair
-      places[at] = :in_pair
+      for inner in first + 1..at { pairings[inner] = :between }
+      pairings[first] = :in_pair
+      pairings[at] = :in_pair
       last_figures = none
     } else if counted[at] and is_figures(words, row) {
       last_figures = at
     }
   }
 
-  places
+  pairings
 }
 
 // A numbered heading and a line that's ruled with underscores are counted, but have no figures.

@@ -98,7 +98,7 @@ test "a pair's amounts may look like years, in a budget without commas" {
 
 test "running lines may come between a pair" {
   made = table_of("Carried forward|1\nAshby|7\n~\nAshby|8\nBrought forward|1")
-  expect coverage.survey(made.words, made.rows, Set.of([1, 2])).places
+  expect coverage.survey(made.words, made.rows, Set.of([1, 2])).pairings
     == [:in_pair, :between, :between, :in_pair]
 }
 

@@ -92,19 +92,20 @@ pub fn OpenSums.may_add_up(self, printed: [Int], columns: [Int]) -> Bool {
     and columns.all(column => @at_starts.has((column, @by_column[column] - printed[column])))
 }
 
-// Each row's place among the pairs that carry a sum over a page, and whether it has figures to add.
-pub data Survey { places: List<carried.Place>, counted: List<Bool> }
+// Where each row is among the pairs that carry a sum over a page, and whether it has figures to
+// add.
+pub data Survey { pairings: List<carried.Pairing>, counted: List<Bool> }
 
 pub fn survey(words: [Word], rows: [Row], running_rows: Set<Int>) -> Survey {
-  claim result.places.size == rows.size and result.counted.size == rows.size
-  claim result.places == carried.find(
+  claim result.pairings.size == rows.size and result.counted.size == rows.size
+  claim result.pairings == carried.find(
     words,
     rows,
     running_rows,
     figure_rows.rows_with_figures(words, rows, running_rows),
   )
   claim every at, has_figures in figure_rows.rows_with_figures(words, rows, running_rows) {
-    result.counted[at] == (has_figures and result.places[at] is :outside)
+    result.counted[at] == (has_figures and result.pairings[at] is :outside)
   }
 
   claim every at, row in rows {
@@ -116,10 +117,10 @@ pub fn survey(words: [Word], rows: [Row], running_rows: Set<Int>) -> Survey {
   }
 
   with_figures = figure_rows.rows_with_figures(words, rows, running_rows)
-  places = carried.find(words, rows, running_rows, with_figures)
+  pairings = carried.find(words, rows, running_rows, with_figures)
   Survey {
-    counted: List.filled_by(rows.size, at => with_figures[at] and places[at] is :outside),
-    places,
+    counted: List.filled_by(rows.size, at => with_figures[at] and pairings[at] is :outside),
+    pairings,
   }
 }
 
@@ -131,8 +132,8 @@ pub fn find(words: [Word], rows: [Row], running_rows: Set<Int>) -> List<Coverage
   }
 
   claim every covered in result {
-    places = survey(words, rows, running_rows).places
-    places[covered.row] is :outside and covered.parts.all(part => places[part] is :outside)
+    pairings = survey(words, rows, running_rows).pairings
+    pairings[covered.row] is :outside and covered.parts.all(part => pairings[part] is :outside)
   }
 
   // A figure that's alone in its row is only covered if it's a total itself.
@@ -173,7 +174,7 @@ pub fn find(words: [Word], rows: [Row], running_rows: Set<Int>) -> List<Coverage
 
   var found = List<Coverage>(), open = List<OpenRow>(), starts_section = true
   width = tables.column_count(rows)
-  Survey { places, counted } = survey(words, rows, running_rows)
+  Survey { pairings, counted } = survey(words, rows, running_rows)
   has_own_marks = words.any(word => word.is_marked_by_input)
   has_commas = has_thousands_commas(words, rows)
   var sums = OpenSums(width)
@@ -184,8 +185,8 @@ pub fn find(words: [Word], rows: [Row], running_rows: Set<Int>) -> List<Coverage
     }
 
     // Nor has any row of a pair, or between one.
-    invariant open.all(each => places[each.row] is :outside) and every covered in found {
-      places[covered.row] is :outside and covered.parts.all(part => places[part] is :outside)
+    invariant open.all(each => pairings[each.row] is :outside) and every covered in found {
+      pairings[covered.row] is :outside and covered.parts.all(part => pairings[part] is :outside)
     }
 
     // Every marked row so far has been found.
@@ -229,7 +230,7 @@ pub fn find(words: [Word], rows: [Row], running_rows: Set<Int>) -> List<Coverage
       every second in found { are_apart(first, second) }
     }
 
-    if running_rows.has(row) or places[row] is not :outside { continue }
+    if running_rows.has(row) or pairings[row] is not :outside { continue }
 
     cents = List.filled_by(width, column => row_parts.amount_at(words, rows, row, column) else 0)
     var columns = if is_counted { row_parts.marked_columns(words, rows[row]) } else { [] }

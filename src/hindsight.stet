@@ -51,12 +51,12 @@ fn find(document: Document, current: Layout) -> Findings {
   sure_rows =
     List.filled_by(rows.size, row => if suspects.has(row) { Row() } else { copy rows[row] })
   has_commas = tables.has_thousands_commas(words, sure_rows)
-  coverage.Survey { places, counted } = coverage.survey(words, rows, running_rows: Set())
+  coverage.Survey { pairings, counted } = coverage.survey(words, rows, running_rows: Set())
   surely_counted = figure_rows.rows_with_figures(words, sure_rows, running_rows: Set())
   note_rows = notes.rows_ending_in_money(document, current)
   var ledger = Ledger { sums: OpenSums(width) }, starts_section = true
-  for row, place in places {
-    if place is not :outside { continue }
+  for row, pairing in pairings {
+    if pairing is not :outside { continue }
 
     is_counted = counted[row] or surely_counted[row]
     cents = List.filled_by(width, column => row_parts.amount_at(words, rows, row, column) else 0)

@@ -109,14 +109,14 @@ pub fn Document.new(old_table: Table) -> Document {
     lines.push(line)
   }
 
-  places = carried.find(
+  pairings = carried.find(
     words,
     lines.map(line => cut_at_gaps(line.tokens)),
     Set(),
     lines.map(line => line.has_figures),
   )
-  for at, place in places {
-    if place is :in_pair { lines[at].kind = :carried_sum }
+  for at, pairing in pairings {
+    if pairing is :in_pair { lines[at].kind = :carried_sum }
   }
 
   Document { words, row_spacing: row_spacing(lines), lines, running_lines, letter_height: height }

@@ -2,16 +2,16 @@
 import gap_table
 
 
-def extract_table(places):
+def extract_table(boxes):
     words = [
         {
             "index": index,
-            "page": place.page,
-            "x0": place.bounds.left,
-            "top": place.bounds.top,
-            "x1": place.bounds.right,
-            "bottom": place.bounds.bottom,
+            "page": box.page,
+            "x0": box.bounds.left,
+            "top": box.bounds.top,
+            "x1": box.bounds.right,
+            "bottom": box.bounds.bottom,
         }
-        for index, place in enumerate(places)
+        for index, box in enumerate(boxes)
     ]
     return [[[word["index"] for word in cell] for cell in row] for row in gap_table.extract_table(words)]

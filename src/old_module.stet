@@ -5,11 +5,11 @@ import ./tables { Row, Table }
 import ./words { Bounds, Word }
 
 // Python is told where each word is, but not what it says, so it can't change any text.
-pub data Place { page: Int, bounds: Bounds }
+pub data WordBox { page: Int, bounds: Bounds }
 
 pub port OldModule {
-  // Returns a row for each line, in reading order. Its cells hold indexes into `places`.
-  extract_table(places: [Place]) readonly -> List<List<List<Int>>> fails glue.LibraryError
+  // Returns a row for each line, in reading order. Its cells hold indexes into `boxes`.
+  extract_table(boxes: [WordBox]) readonly -> List<List<List<Int>>> fails glue.LibraryError
 }
 
 pub data MisplacedWords {}
@@ -71,8 +71,8 @@ fn words_of(rows: [Row], chosen: Set<Int>) -> Set<Int> {
 
 // Returns the rows that the module makes of just the words that `ids` names.
 fn extract(words: [Word], ids: [Int]) -> List<Row> {
-  places = ids.map(id => Place { page: words[id].page, bounds: words[id].bounds })
-  var rows = OldModule.extract_table(places)
+  boxes = ids.map(id => WordBox { page: words[id].page, bounds: words[id].bounds })
+  var rows = OldModule.extract_table(boxes)
   for edit row in rows {
     for edit cell in row {
       for edit id in cell { id = ids.get(id) else fail MisplacedWords {} }

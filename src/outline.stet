@@ -36,11 +36,11 @@ pub fn of(kept: Table) -> List<Entry> {
   }
 
   // Nor is any unread figure, unless it's in a sum that's carried over a page.
-  claim every place in unread.find(kept) { result[place.row].role is :item | :total | :carried_sum }
+  claim every cell in unread.find(kept) { result[cell.row].role is :item | :total | :carried_sum }
 
   // Such a sum is never an item, a total or a heading.
-  claim every row, place in coverage.survey(kept.words, kept.rows, kept.running_rows).places {
-    (result[row].role is :carried_sum) == (place is :in_pair)
+  claim every row, pairing in coverage.survey(kept.words, kept.rows, kept.running_rows).pairings {
+    (result[row].role is :carried_sum) == (pairing is :in_pair)
   }
 
   // A figure that's alone in its row is never listed.
@@ -58,10 +58,10 @@ pub fn of(kept: Table) -> List<Entry> {
 
   checked = subtotals.check(kept.words, kept.rows, kept.running_rows)
   sums = sums_by_row(kept, checked)
-  coverage.Survey { places, counted } = coverage.survey(kept.words, kept.rows, kept.running_rows)
+  coverage.Survey { pairings, counted } = coverage.survey(kept.words, kept.rows, kept.running_rows)
   unread_columns = unread_by_row(kept)
   var entries = List.filled_by(kept.rows.size, row => Entry {
-    role: if places[row] is :in_pair {
+    role: if pairings[row] is :in_pair {
       :carried_sum
     } else {
       role_of(kept, row, counted[row], sums[row], unread_columns[row])
@@ -71,7 +71,7 @@ pub fn of(kept: Table) -> List<Entry> {
     covered_by: sums[row].covered_by,
   })
 
-  cover_misread_items(edit entries, kept, checked, counted, places)
+  cover_misread_items(edit entries, kept, checked, counted, pairings)
   entries
 }
 
@@ -81,7 +81,7 @@ fn cover_misread_items(
   kept: Table,
   checked: [Subtotal],
   counted: [Bool],
-  places: [carried.Place],
+  pairings: [carried.Pairing],
 ) {
   claim entries.size == (old entries).size
   claim every row, before in old entries {
@@ -99,7 +99,7 @@ fn cover_misread_items(
     while start > 0
         and (is_passed_over[start - 1]
           or kept.running_rows.has(start - 1)
-          or places[start - 1] is not :outside) {
+          or pairings[start - 1] is not :outside) {
       start -= 1
     }
 
@@ -170,14 +170,14 @@ fn record(edit sums: List<Sums>, kept: Table, subtotal: Subtotal) {
 
 fn unread_by_row(kept: Table) -> List<List<Int>> {
   claim result.size == kept.rows.size
-  claim every place in unread.find(kept) { result[place.row].has(place.column) }
+  claim every cell in unread.find(kept) { result[cell.row].has(cell.column) }
 
   claim every row, cells in kept.rows {
     if row_parts.is_alone(cells) { result[row].is_empty() }
   }
 
   var columns = List.filled(kept.rows.size, List<Int>())
-  for place in unread.find(kept) { columns[place.row].push(place.column) }
+  for cell in unread.find(kept) { columns[cell.row].push(cell.column) }
   columns
 }
 

@@ -43,18 +43,18 @@ fn mismatches(kept: Table) -> List<Text> {
     .map(subtotal => describe_mismatch(kept, subtotal))
 }
 
-fn describe_unread(kept: Table, place: unread.Place) -> Text {
-  cell = kept.rows[place.row][place.column]
-  shown = printf.replace_control_chars(tables.text_of(kept.words, cell))
-  "{describe_row(kept, place.row)}, column {place.column + 1}: can't read \"{shown}\" as an amount."
+fn describe_unread(kept: Table, cell: unread.UnreadCell) -> Text {
+  printed = tables.text_of(kept.words, kept.rows[cell.row][cell.column])
+  shown = printf.replace_control_chars(printed)
+  "{describe_row(kept, cell.row)}, column {cell.column + 1}: can't read \"{shown}\" as an amount."
 }
 
 // Returns a line for each unread cell.
 fn unread_cells(kept: Table) -> List<Text> {
   claim result.size == unread.find(kept).size
-  claim every at, place in unread.find(kept) { result[at] == describe_unread(kept, place) }
+  claim every at, cell in unread.find(kept) { result[at] == describe_unread(kept, cell) }
 
-  unread.find(kept).map(place => describe_unread(kept, place))
+  unread.find(kept).map(cell => describe_unread(kept, cell))
 }
 
 const measures: List<Text> = [

@@ -44,9 +44,9 @@ pub fn check(words: [Word], rows: [Row], running_rows: Set<Int>) -> List<Subtota
 
   // Nor is either row of a pair that carries a sum over a page.
   claim every subtotal in result {
-    places = coverage.survey(words, rows, running_rows).places
-    places[subtotal.row] is not :in_pair
-      and subtotal.parts.all(part => places[part] is not :in_pair)
+    pairings = coverage.survey(words, rows, running_rows).pairings
+    pairings[subtotal.row] is not :in_pair
+      and subtotal.parts.all(part => pairings[part] is not :in_pair)
   }
 
   // Each marked amount is checked, just once. Anything else has no label, and adds up.

@@ -5,7 +5,7 @@ import ./figures
 import ./tables { Table }
 import ./words { Word }
 
-pub data Place { row: Int, column: Int }
+pub data UnreadCell { row: Int, column: Int }
 
 // This is README.md's rule.
 pub spec fn is_unread(kept: Table, row: Int, column: Int) -> Bool {
@@ -21,28 +21,28 @@ fn has_amount_in(kept: Table, column: Int) -> Bool {
   kept.rows.any(row => row.get(column) is some(cell) and cents_in(kept.words, cell) is not none)
 }
 
-pub spec fn comes_before(first: Place, second: Place) -> Bool {
+pub spec fn comes_before(first: UnreadCell, second: UnreadCell) -> Bool {
   first.row < second.row or (first.row == second.row and first.column < second.column)
 }
 
-pub fn find(kept: Table) -> List<Place> {
+pub fn find(kept: Table) -> List<UnreadCell> {
   // Each unread cell is found, just once, and no other cell is.
-  claim every place in result { is_unread(kept, place.row, place.column) }
+  claim every cell in result { is_unread(kept, cell.row, cell.column) }
   claim every row, cells in kept.rows {
     every column in 0..cells.size {
-      if is_unread(kept, row, column) { result.has(Place { row, column }) }
+      if is_unread(kept, row, column) { result.has(UnreadCell { row, column }) }
     }
   }
 
   claim every at in 1..result.size { comes_before(result[at - 1], result[at]) }
 
   has_amount = List.filled_by(tables.column_count(kept.rows), column => has_amount_in(kept, column))
-  var found = List<Place>()
+  var found = List<UnreadCell>()
   for row in 0..kept.rows.size {
-    invariant every place in found { place.row < row and is_unread(kept, place.row, place.column) }
+    invariant every cell in found { cell.row < row and is_unread(kept, cell.row, cell.column) }
     invariant every above in 0..row {
       every column in 0..kept.rows[above].size {
-        if is_unread(kept, above, column) { found.has(Place { row: above, column }) }
+        if is_unread(kept, above, column) { found.has(UnreadCell { row: above, column }) }
       }
     }
 
@@ -52,23 +52,23 @@ pub fn find(kept: Table) -> List<Place> {
   found
 }
 
-fn find_in_row(kept: Table, row: Int, has_amount: [Bool]) -> List<Place> {
+fn find_in_row(kept: Table, row: Int, has_amount: [Bool]) -> List<UnreadCell> {
   proved require 0 <= row < kept.rows.size and kept.rows[row].size <= has_amount.size
   proved require every column, is_used in has_amount { is_used == has_amount_in(kept, column) }
-  claim every place in result { place.row == row and is_unread(kept, row, place.column) }
+  claim every cell in result { cell.row == row and is_unread(kept, row, cell.column) }
   claim every column in 0..kept.rows[row].size {
-    if is_unread(kept, row, column) { result.has(Place { row, column }) }
+    if is_unread(kept, row, column) { result.has(UnreadCell { row, column }) }
   }
 
   claim every at in 1..result.size { result[at - 1].column < result[at].column }
 
-  var found = List<Place>()
+  var found = List<UnreadCell>()
   if kept.running_rows.has(row) { return found }
   cells = kept.rows[row]
   first = cells.find_where(cell => not cell.is_empty()) else return found
   for column in first + 1..cells.size {
     if has_amount[column] and is_misread(kept.words, cells[column]) {
-      found.push(Place { row, column })
+      found.push(UnreadCell { row, column })
     }
   }
 
