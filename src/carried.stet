@@ -16,43 +16,49 @@ pub spec fn may_be_at(
   row: Row,
   pairing: Pairing,
   is_running: Bool,
-  is_counted: Bool,
+  has_figures: Bool,
 ) -> Bool {
   is_unmarked = every column in 0..row.size { not row_parts.is_marked_amount(words, row, column) }
   match pairing {
     :outside => true
-    :between => is_running or not is_counted or (is_unmarked and not is_figures(words, row))
+    :between => is_running or not has_figures or (is_unmarked and may_come_between(words, row))
     :in_pair => is_unmarked
       and not is_running
       and (is_forwarded(words, row, "carried") or is_forwarded(words, row, "brought"))
   }
 }
 
-// Returns each row's pairing. `counted` says which rows have figures.
-pub fn find(words: [Word], rows: [Row], running_rows: Set<Int>, counted: [Bool]) -> List<Pairing> {
-  require counted.size == rows.size
+// Returns each row's pairing. `with_figures` says which rows have figures, as a pair's rows do.
+pub fn find(
+  words: [Word],
+  rows: [Row],
+  running_rows: Set<Int>,
+  with_figures: [Bool],
+) -> List<Pairing> {
+  require with_figures.size == rows.size
   claim result.size == rows.size
   claim every at, row in rows {
-    may_be_at(words, row, result[at], running_rows.has(at), counted[at])
+    may_be_at(words, row, result[at], running_rows.has(at), with_figures[at])
   }
 
   var pairings = List.filled(rows.size, Pairing.outside), last_figures: Int? = none
   for at, row in rows {
     invariant if last_figures is some(first) {
       0 <= first < at and not running_rows.has(first) and every inner in first + 1..at {
-        may_be_at(words, rows[inner], :between, running_rows.has(inner), counted[inner])
+        may_be_at(words, rows[inner], :between, running_rows.has(inner), with_figures[inner])
       }
     }
 
     if running_rows.has(at) { continue }
 
-    // The second row needn't be counted. At the top of a page, 1950 and 2000 look like years.
+    // The second row needn't seem to have figures. At the top of a page, 1950 and 2000 look like
+    // years.
     if last_figures is some(first) and is_pair(words, rows[first], row) {
       for inner in first + 1..at { pairings[inner] = :between }
       pairings[first] = :in_pair
       pairings[at] = :in_pair
       last_figures = none
-    } else if counted[at] and is_figures(words, row) {
+    } else if with_figures[at] and not may_come_between(words, row) {
       last_figures = at
     }
   }
@@ -60,11 +66,11 @@ pub fn find(words: [Word], rows: [Row], running_rows: Set<Int>, counted: [Bool])
   pairings
 }
 
-// A numbered heading and a line that's ruled with underscores are counted, but have no figures.
-fn is_figures(words: [Word], row: Row) -> Bool {
-  has_marked_amount(words, row)
-    or (row.any(cell => cell.any(id => words[id].kind.is_figure()))
-      and not row_parts.is_numbered_heading(words, row))
+// Of the rows with figures, only a numbered heading or a line that's ruled with underscores may.
+fn may_come_between(words: [Word], row: Row) -> Bool {
+  not has_marked_amount(words, row)
+    and (not row.any(cell => cell.any(id => words[id].kind.is_figure()))
+      or row_parts.is_numbered_heading(words, row))
 }
 
 fn is_pair(words: [Word], first: Row, second: Row) -> Bool {

@@ -1,7 +1,7 @@
 import random
-import ./coverage
 import ./items
 import ./pictures { rebuilt, subtotals_in, table_of }
+import ./survey
 
 // Returns the list without its rows' and pages' numbers, and each subtotal with its sum.
 fn outcome(drawing: Str) -> (List<Text>, List<(Int, i128)>) {
@@ -98,7 +98,7 @@ test "a pair's amounts may look like years, in a budget without commas" {
 
 test "running lines may come between a pair" {
   made = table_of("Carried forward|1\nAshby|7\n~\nAshby|8\nBrought forward|1")
-  expect coverage.survey(made.words, made.rows, Set.of([1, 2])).pairings
+  expect survey.of(made.words, made.rows, Set.of([1, 2])).pairings
     == [:in_pair, :between, :between, :in_pair]
 }
 

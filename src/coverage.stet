@@ -3,9 +3,9 @@
 // A budget doesn't say. So a subtotal takes all the open rows back to the start of some section,
 // and then stands for them in later totals. It can't skip a row, or start partway through a
 // section.
-import ./carried
 import ./figure_rows
 import ./row_parts
+import ./survey
 import ./tables { Row, has_thousands_commas }
 import ./words { Word }
 
@@ -48,13 +48,13 @@ spec fn is_covered(row: Int, found: [Coverage], last_total: Int) -> Bool {
 }
 
 // True of a row of figures, and of a total that's alone in its row.
-spec fn is_to_add(row: Int, found: [Coverage], counted: [Bool]) -> Bool {
-  0 <= row < counted.size and (counted[row] or any covered in found { covered.row == row })
+spec fn is_to_add(row: Int, found: [Coverage], addable: [Bool]) -> Bool {
+  0 <= row < addable.size and (addable[row] or any covered in found { covered.row == row })
 }
 
-spec fn skips_nothing(covered: Coverage, found: [Coverage], counted: [Bool]) -> Bool {
-  every row in 0..counted.size {
-    if is_to_add(row, found, counted)
+spec fn skips_nothing(covered: Coverage, found: [Coverage], addable: [Bool]) -> Bool {
+  every row in 0..addable.size {
+    if is_to_add(row, found, addable)
         and covered.parts.size > 0
         and covered.parts[0] <= row < covered.row {
       is_covered(row, found, covered.row)
@@ -92,38 +92,6 @@ pub fn OpenSums.may_add_up(self, printed: [Int], columns: [Int]) -> Bool {
     and columns.all(column => @at_starts.has((column, @by_column[column] - printed[column])))
 }
 
-// Where each row is among the pairs that carry a sum over a page, and whether it has figures to
-// add.
-pub data Survey { pairings: List<carried.Pairing>, counted: List<Bool> }
-
-pub fn survey(words: [Word], rows: [Row], running_rows: Set<Int>) -> Survey {
-  claim result.pairings.size == rows.size and result.counted.size == rows.size
-  claim result.pairings == carried.find(
-    words,
-    rows,
-    running_rows,
-    figure_rows.rows_with_figures(words, rows, running_rows),
-  )
-  claim every at, has_figures in figure_rows.rows_with_figures(words, rows, running_rows) {
-    result.counted[at] == (has_figures and result.pairings[at] is :outside)
-  }
-
-  claim every at, row in rows {
-    if not (result.counted[at] or running_rows.has(at)) {
-      every column in 0..row.size {
-        not figure_rows.needs_checking(words, row, column, has_thousands_commas(words, rows))
-      }
-    }
-  }
-
-  with_figures = figure_rows.rows_with_figures(words, rows, running_rows)
-  pairings = carried.find(words, rows, running_rows, with_figures)
-  Survey {
-    counted: List.filled_by(rows.size, at => with_figures[at] and pairings[at] is :outside),
-    pairings,
-  }
-}
-
 // A running row is passed over, so it doesn't even start a section. So is a pair that carries a sum
 // over a page, with the rows between.
 pub fn find(words: [Word], rows: [Row], running_rows: Set<Int>) -> List<Coverage> {
@@ -132,7 +100,7 @@ pub fn find(words: [Word], rows: [Row], running_rows: Set<Int>) -> List<Coverage
   }
 
   claim every covered in result {
-    pairings = survey(words, rows, running_rows).pairings
+    pairings = survey.of(words, rows, running_rows).pairings
     pairings[covered.row] is :outside and covered.parts.all(part => pairings[part] is :outside)
   }
 
@@ -165,7 +133,7 @@ pub fn find(words: [Word], rows: [Row], running_rows: Set<Int>) -> List<Coverage
 
   // No row is covered twice, and no total skips a row that's still to be covered.
   claim every covered in result {
-    skips_nothing(covered, result, survey(words, rows, running_rows).counted)
+    skips_nothing(covered, result, survey.of(words, rows, running_rows).addable)
   }
 
   claim every first in result {
@@ -174,11 +142,11 @@ pub fn find(words: [Word], rows: [Row], running_rows: Set<Int>) -> List<Coverage
 
   var found = List<Coverage>(), open = List<OpenRow>(), starts_section = true
   width = tables.column_count(rows)
-  Survey { pairings, counted } = survey(words, rows, running_rows)
+  survey.Survey { pairings, addable } = survey.of(words, rows, running_rows)
   has_own_marks = words.any(word => word.is_marked_by_input)
   has_commas = has_thousands_commas(words, rows)
   var sums = OpenSums(width)
-  for row, is_counted in counted {
+  for row, is_addable in addable {
     // No running row has been taken. Without this step and the next, the proof needs a long search.
     invariant open.all(each => not running_rows.has(each.row)) and every covered in found {
       not running_rows.has(covered.row) and covered.parts.all(part => not running_rows.has(part))
@@ -192,7 +160,7 @@ pub fn find(words: [Word], rows: [Row], running_rows: Set<Int>) -> List<Coverage
     // Every marked row so far has been found.
     invariant every above in 0..row {
       every column in 0..rows[above].size {
-        if counted[above] and row_parts.is_marked_amount(words, rows[above], column) {
+        if addable[above] and row_parts.is_marked_amount(words, rows[above], column) {
           any covered in found { covered.row == above and covered.columns.has(column) }
         }
       }
@@ -206,14 +174,14 @@ pub fn find(words: [Word], rows: [Row], running_rows: Set<Int>) -> List<Coverage
 
     // A row of figures is open until a total covers it, and is never both.
     invariant every above in 0..row {
-      if is_to_add(above, found, counted) {
+      if is_to_add(above, found, addable) {
         open.any(each => each.row == above) or is_covered(above, found, row)
       }
     }
 
-    invariant every each in open { is_to_add(each.row, found, counted) }
+    invariant every each in open { is_to_add(each.row, found, addable) }
     invariant every covered in found {
-      every part in covered.parts { is_to_add(part, found, counted) }
+      every part in covered.parts { is_to_add(part, found, addable) }
     }
 
     invariant every at, each in open {
@@ -233,10 +201,10 @@ pub fn find(words: [Word], rows: [Row], running_rows: Set<Int>) -> List<Coverage
     if running_rows.has(row) or pairings[row] is not :outside { continue }
 
     cents = List.filled_by(width, column => row_parts.amount_at(words, rows, row, column) else 0)
-    var columns = if is_counted { row_parts.marked_columns(words, rows[row]) } else { [] }
+    var columns = if is_addable { row_parts.marked_columns(words, rows[row]) } else { [] }
     if columns.is_empty()
         and not has_own_marks
-        and (is_counted or figure_rows.is_lone_amount(words, rows[row], has_commas))
+        and (is_addable or figure_rows.is_lone_amount(words, rows[row], has_commas))
         and row_parts.first_text(words, rows[row]) is none {
       unlabeled = row_parts.columns_with_amounts(words, rows[row])
       if sums.may_add_up(cents, unlabeled) {
@@ -247,7 +215,7 @@ pub fn find(words: [Word], rows: [Row], running_rows: Set<Int>) -> List<Coverage
 
     // A lone amount that isn't a total may be a page number, so it's never added.
     is_subtotal = not columns.is_empty()
-    if not (is_counted or is_subtotal) {
+    if not (is_addable or is_subtotal) {
       starts_section = true
       continue
     }

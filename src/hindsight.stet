@@ -9,6 +9,7 @@ import ./layout { Layout }
 import ./lines { Document }
 import ./notes { Finding, Suspect, Total }
 import ./row_parts
+import ./survey
 import ./tables { Row }
 
 // A line of figures with no text, which the layout has joined to some. `cells` are just its own.
@@ -51,20 +52,20 @@ fn find(document: Document, current: Layout) -> Findings {
   sure_rows =
     List.filled_by(rows.size, row => if suspects.has(row) { Row() } else { copy rows[row] })
   has_commas = tables.has_thousands_commas(words, sure_rows)
-  coverage.Survey { pairings, counted } = coverage.survey(words, rows, running_rows: Set())
+  survey.Survey { pairings, addable } = survey.of(words, rows, running_rows: Set())
   surely_counted = figure_rows.rows_with_figures(words, sure_rows, running_rows: Set())
   note_rows = notes.rows_ending_in_money(document, current)
   var ledger = Ledger { sums: OpenSums(width) }, starts_section = true
   for row, pairing in pairings {
     if pairing is not :outside { continue }
 
-    is_counted = counted[row] or surely_counted[row]
+    is_addable = addable[row] or surely_counted[row]
     cents = List.filled_by(width, column => row_parts.amount_at(words, rows, row, column) else 0)
-    marked = if is_counted { row_parts.marked_columns(words, rows[row]) } else { [] }
+    marked = if is_addable { row_parts.marked_columns(words, rows[row]) } else { [] }
     bare = bare_lines.get(row)
     own: read Row = if bare is some(joined) { joined.cells } else { rows[row] }
     may_be_unlabeled = not has_own_marks
-      and (is_counted or figure_rows.is_lone_amount(words, rows[row], has_commas))
+      and (is_addable or figure_rows.is_lone_amount(words, rows[row], has_commas))
       and row_parts.first_text(words, own) is none
 
     var covered: Finding? = none
@@ -77,7 +78,7 @@ fn find(document: Document, current: Layout) -> Findings {
     }
 
     is_subtotal = covered is not none
-    if not (is_counted or is_subtotal) {
+    if not (is_addable or is_subtotal) {
       // Otherwise one note would hide any that are just above it from their total.
       if not note_rows.has(row) { starts_section = true }
       continue

@@ -1,10 +1,10 @@
 // Says what each row of a finished table is, and which total covers it.
 import ./amounts { cents_in, has_letter_or_digit, has_text }
 import ./carried
-import ./coverage
 import ./figures
 import ./row_parts
 import ./subtotals { Subtotal }
+import ./survey
 import ./tables { Row, Table }
 import ./unread
 import ./words { Word }
@@ -39,7 +39,7 @@ pub fn of(kept: Table) -> List<Entry> {
   claim every cell in unread.find(kept) { result[cell.row].role is :item | :total | :carried_sum }
 
   // Such a sum is never an item, a total or a heading.
-  claim every row, pairing in coverage.survey(kept.words, kept.rows, kept.running_rows).pairings {
+  claim every row, pairing in survey.of(kept.words, kept.rows, kept.running_rows).pairings {
     (result[row].role is :carried_sum) == (pairing is :in_pair)
   }
 
@@ -58,20 +58,20 @@ pub fn of(kept: Table) -> List<Entry> {
 
   checked = subtotals.check(kept.words, kept.rows, kept.running_rows)
   sums = sums_by_row(kept, checked)
-  coverage.Survey { pairings, counted } = coverage.survey(kept.words, kept.rows, kept.running_rows)
+  survey.Survey { pairings, addable } = survey.of(kept.words, kept.rows, kept.running_rows)
   unread_columns = unread_by_row(kept)
   var entries = List.filled_by(kept.rows.size, row => Entry {
     role: if pairings[row] is :in_pair {
       :carried_sum
     } else {
-      role_of(kept, row, counted[row], sums[row], unread_columns[row])
+      role_of(kept, row, addable[row], sums[row], unread_columns[row])
     },
     unread_columns: unread_columns[row],
     has_mismatch: sums[row].has_mismatch,
     covered_by: sums[row].covered_by,
   })
 
-  cover_misread_items(edit entries, kept, checked, counted, pairings)
+  cover_misread_items(edit entries, kept, checked, addable, pairings)
   entries
 }
 
@@ -80,7 +80,7 @@ fn cover_misread_items(
   edit entries: List<Entry>,
   kept: Table,
   checked: [Subtotal],
-  counted: [Bool],
+  addable: [Bool],
   pairings: [carried.Pairing],
 ) {
   claim entries.size == (old entries).size
@@ -91,7 +91,7 @@ fn cover_misread_items(
   }
 
   is_passed_over = List.filled_by(kept.rows.size, row => {
-    entries[row].role is :item and not counted[row] and not has_amount(kept.words, kept.rows[row])
+    entries[row].role is :item and not addable[row] and not has_amount(kept.words, kept.rows[row])
   })
 
   for subtotal in checked {
@@ -181,35 +181,40 @@ fn unread_by_row(kept: Table) -> List<List<Int>> {
   columns
 }
 
-fn role_of(kept: Table, at: Int, is_counted: Bool, sums: Sums, unread_columns: [Int]) -> Role {
+fn role_of(kept: Table, at: Int, is_addable: Bool, sums: Sums, unread_columns: [Int]) -> Role {
   claim if not kept.running_rows.has(at) {
     (not sums.has_subtotal or result is :total)
       and (result is :item | :total or (not sums.is_summed and unread_columns.is_empty()))
   }
 
   claim if result is :item {
-    not sums.has_subtotal and (sums.is_summed or is_counted or not unread_columns.is_empty())
+    not sums.has_subtotal and (sums.is_summed or is_addable or not unread_columns.is_empty())
   }
 
   words = kept.words
   row = kept.rows[at]
   if kept.running_rows.has(at) { return :running_line }
-  if sums.has_subtotal or is_unchecked_total(words, row, is_counted, unread_columns) {
+  if sums.has_subtotal or is_unchecked_total(words, row, is_addable, unread_columns) {
     return :total
   }
 
   if sums.is_summed or not unread_columns.is_empty() { return :item }
 
-  if is_numbered_heading(words, row, is_counted) { return :numbered_heading }
-  if is_counted and has_amount(words, row) { return :item }
+  is_numbered = if is_addable {
+    row_parts.is_numbered_heading(words, row)
+  } else {
+    is_coded_heading(words, row)
+  }
+
+  if is_numbered { return :numbered_heading }
+  if is_addable and has_amount(words, row) { return :item }
   has_name = row.any(cell => has_text(words, cell) and has_letter_or_digit(words, cell))
   if row_parts.is_alone(row) and has_name { :heading } else { :other }
 }
 
-// "2010  Police" and "01-210  Police" have no figures to add. They count if the number is in the
-// first column, where a year that heads a column wouldn't be.
-fn is_numbered_heading(words: [Word], row: Row, is_counted: Bool) -> Bool {
-  if is_counted { return row_parts.is_numbered_heading(words, row) }
+// True of "2010  Police" and "01-210  Police", whose numbers aren't amounts to add. The number has
+// to be in the first column, where a year that heads a column wouldn't be.
+fn is_coded_heading(words: [Word], row: Row) -> Bool {
   some([number]) = row.first() else return false
   figures.is_account_number(words[number].text)
     and row[1..].any(cell => has_text(words, cell))
@@ -217,10 +222,10 @@ fn is_numbered_heading(words: [Word], row: Row, is_counted: Bool) -> Bool {
 }
 
 // True of "Total  4OO" and "50  Total  -  -", which have no subtotal to check.
-fn is_unchecked_total(words: [Word], row: Row, is_counted: Bool, unread_columns: [Int]) -> Bool {
+fn is_unchecked_total(words: [Word], row: Row, is_addable: Bool, unread_columns: [Int]) -> Bool {
   mark = row_parts.mark_column(words, row) else return false
   if unread_columns.any(column => column >= mark) { return true }
-  is_counted
+  is_addable
     and not has_amount(words, row_parts.after_account_number(words, row) else row)
     and not row[mark..].all(cell => row_parts.is_wording(words, cell))
 }

@@ -3,6 +3,7 @@
 import ./coverage { Coverage }
 import ./figure_rows
 import ./row_parts
+import ./survey
 import ./tables { Row }
 import ./words { Word }
 
@@ -44,7 +45,7 @@ pub fn check(words: [Word], rows: [Row], running_rows: Set<Int>) -> List<Subtota
 
   // Nor is either row of a pair that carries a sum over a page.
   claim every subtotal in result {
-    pairings = coverage.survey(words, rows, running_rows).pairings
+    pairings = survey.of(words, rows, running_rows).pairings
     pairings[subtotal.row] is not :in_pair
       and subtotal.parts.all(part => pairings[part] is not :in_pair)
   }
