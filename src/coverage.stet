@@ -1,9 +1,7 @@
-// Works out which rows each subtotal covers.
-//
-// A budget doesn't say. So a subtotal takes all the open rows back to the start of some section,
-// and then stands for them in later totals. It can't skip a row, or start partway through a
-// section.
+// Works out which rows each subtotal covers, by the rules in ledger.stet, and proves that no row is
+// skipped or covered twice.
 import ./figure_rows
+import ./ledger { Ledger, are_as_printed, are_sums }
 import ./row_parts
 import ./survey
 import ./tables { Row, has_thousands_commas }
@@ -26,13 +24,6 @@ pub spec fn is_unlabeled_total(words: [Word], rows: [Row], covered: Coverage) ->
   may_be_unlabeled_total(words, rows[covered.row])
     and row_parts.are_amount_columns(words, rows[covered.row], covered.columns)
     and are_sums(words, rows, covered.row, covered.columns, covered.parts)
-}
-
-spec fn are_sums(words: [Word], rows: [Row], row: Int, columns: [Int], parts: [Int]) -> Bool {
-  parts.size > 0 and every column in columns {
-    row_parts.amount_at(words, rows, row, column) is some(printed)
-      and printed == parts.sum(part => row_parts.amount_at(words, rows, part, column) else 0)
-  }
 }
 
 spec fn are_apart(first: Coverage, second: Coverage) -> Bool {
@@ -62,38 +53,7 @@ spec fn skips_nothing(covered: Coverage, found: [Coverage], addable: [Bool]) -> 
   }
 }
 
-// A row that no subtotal has covered yet. It has an amount for every column, which is 0 for a
-// blank.
-pub data OpenRow { row: Int, amounts: List<Int>, is_subtotal: Bool, starts_section: Bool }
-
-// The sum of the open rows in each column, and every value that it has had as a section started.
-// Without it, each row with no label would have to search all the rows above it.
-pub type OpenSums { by_column: List<i128>, at_starts: Set<(Int, i128)> = Set() }
-
-pub fn OpenSums.new(width: Size) -> OpenSums { OpenSums { by_column: List.filled(width, i128(0)) } }
-
-pub fn OpenSums.add(edit self, opened: OpenRow) {
-  for column, amount in opened.amounts {
-    if opened.starts_section { _ = @at_starts.add((column, @by_column[column])) }
-    @by_column[column] += amount
-  }
-}
-
-pub fn OpenSums.remove(edit self, covered: [OpenRow]) {
-  for part in covered {
-    for column, amount in part.amounts { @by_column[column] -= amount }
-  }
-}
-
-// False if the row has no amounts, or if there's a column in which no section's start would make
-// the row add up.
-pub fn OpenSums.may_add_up(self, printed: [Int], columns: [Int]) -> Bool {
-  not columns.is_empty()
-    and columns.all(column => @at_starts.has((column, @by_column[column] - printed[column])))
-}
-
-// A running row is passed over, so it doesn't even start a section. So is a pair that carries a sum
-// over a page, with the rows between.
+// Returns the totals, from the top down.
 pub fn find(words: [Word], rows: [Row], running_rows: Set<Int>) -> List<Coverage> {
   claim every covered in result {
     not running_rows.has(covered.row) and covered.parts.all(part => not running_rows.has(part))
@@ -140,22 +100,20 @@ pub fn find(words: [Word], rows: [Row], running_rows: Set<Int>) -> List<Coverage
     every second in result { are_apart(first, second) }
   }
 
-  var found = List<Coverage>(), open = List<OpenRow>(), starts_section = true
-  width = tables.column_count(rows)
-  survey.Survey { pairings, addable } = survey.of(words, rows, running_rows)
-  has_own_marks = words.any(word => word.is_marked_by_input)
-  has_commas = has_thousands_commas(words, rows)
-  var sums = OpenSums(width)
+  survey.Survey { pairings, addable, passed_over } = survey.of(words, rows, running_rows)
+  var found = List<Coverage>(), ledger = Ledger(words, rows, has_thousands_commas(words, rows))
   for row, is_addable in addable {
     // No running row has been taken. Without this step and the next, the proof needs a long search.
-    invariant open.all(each => not running_rows.has(each.row)) and every covered in found {
+    invariant ledger.open.all(each => not running_rows.has(each.row)) and every covered in found {
       not running_rows.has(covered.row) and covered.parts.all(part => not running_rows.has(part))
     }
 
     // Nor has any row of a pair, or between one.
-    invariant open.all(each => pairings[each.row] is :outside) and every covered in found {
+    invariant ledger.open.all(each => pairings[each.row] is :outside) and every covered in found {
       pairings[covered.row] is :outside and covered.parts.all(part => pairings[part] is :outside)
     }
+
+    invariant every each in ledger.open { are_as_printed(words, rows, each.row, each.amounts) }
 
     // Every marked row so far has been found.
     invariant every above in 0..row {
@@ -175,22 +133,23 @@ pub fn find(words: [Word], rows: [Row], running_rows: Set<Int>) -> List<Coverage
     // A row of figures is open until a total covers it, and is never both.
     invariant every above in 0..row {
       if is_to_add(above, found, addable) {
-        open.any(each => each.row == above) or is_covered(above, found, row)
+        ledger.open.any(each => each.row == above) or is_covered(above, found, row)
       }
     }
 
-    invariant every each in open { is_to_add(each.row, found, addable) }
+    invariant every each in ledger.open { is_to_add(each.row, found, addable) }
     invariant every covered in found {
       every part in covered.parts { is_to_add(part, found, addable) }
     }
 
-    invariant every at, each in open {
-      each.row < row and every later in at + 1..open.size { each.row < open[later].row }
+    invariant every at, each in ledger.open {
+      each.row < row
+        and every later in at + 1..ledger.open.size { each.row < ledger.open[later].row }
     }
 
     invariant every earlier in found {
       earlier.row < row and every part in earlier.parts {
-        part < row and every each in open { each.row != part }
+        part < row and every each in ledger.open { each.row != part }
       }
     }
 
@@ -198,77 +157,12 @@ pub fn find(words: [Word], rows: [Row], running_rows: Set<Int>) -> List<Coverage
       every second in found { are_apart(first, second) }
     }
 
-    if running_rows.has(row) or pairings[row] is not :outside { continue }
-
-    cents = List.filled_by(width, column => row_parts.amount_at(words, rows, row, column) else 0)
-    var columns = if is_addable { row_parts.marked_columns(words, rows[row]) } else { [] }
-    if columns.is_empty()
-        and not has_own_marks
-        and (is_addable or figure_rows.is_lone_amount(words, rows[row], has_commas))
-        and row_parts.first_text(words, rows[row]) is none {
-      unlabeled = row_parts.columns_with_amounts(words, rows[row])
-      if sums.may_add_up(cents, unlabeled) {
-        parts = open[first_covered(open, cents, unlabeled)..].map(each => each.row)
-        if adds_up(words, rows, row, unlabeled, parts) { columns = unlabeled }
-      }
-    }
-
-    // A lone amount that isn't a total may be a page number, so it's never added.
-    is_subtotal = not columns.is_empty()
-    if not (is_addable or is_subtotal) {
-      starts_section = true
-      continue
-    }
-
-    starts_section =
-      starts_section or is_subtotal or row_parts.is_numbered_heading(words, rows[row])
-    if is_subtotal {
-      covered = open.split_off(first_covered(open, cents, columns))
-      sums.remove(covered)
-      found.push(Coverage { row, columns, parts: covered.map(each => each.row) })
-    }
-
-    opened = OpenRow { row, amounts: cents, is_subtotal, starts_section }
-    sums.add(opened)
-    open.push(opened)
-    starts_section = is_subtotal
+    if passed_over[row] { continue }
+    next = ledger.read(row, is_addable, rows[row])
+    start = ledger.exact_start(next)
+    columns = next.columns
+    if ledger.enter(next, start) is some(parts) { found.push(Coverage { row, columns, parts }) }
   }
 
   found
-}
-
-fn adds_up(words: [Word], rows: [Row], row: Int, columns: [Int], parts: [Int]) -> Bool {
-  claim result == are_sums(words, rows, row, columns, parts)
-
-  not parts.is_empty() and columns.all(column => {
-    printed = row_parts.amount_at(words, rows, row, column) else return false
-    parts.sum(part => i128(row_parts.amount_at(words, rows, part, column) else 0)) == printed
-  })
-}
-
-// Returns where in `open` the subtotal starts: at the section that makes the most columns add up.
-// Failing that, it's the nearest miss, so that a misprint is reported against the likeliest rows.
-pub fn first_covered(open: [OpenRow], printed: [Int], columns: [Int]) -> Size {
-  follows_item = open.last() is some(last) and not last.is_subtotal
-  var shortfalls = columns.map(column => i128(printed[column]))
-  var best = open.size, best_misfit: (Int, Bool, i128)? = none, takes_subtotal = false
-
-  for at, candidate in reverse open {
-    for index, column in columns { shortfalls[index] -= candidate.amounts[column] }
-
-    takes_subtotal = takes_subtotal or candidate.is_subtotal
-    if not candidate.starts_section { continue }
-
-    // A section's own total that's wrong mustn't take earlier subtotals away from the grand total.
-    wrong_count: Int = shortfalls.count(shortfall => shortfall != 0)
-    misfit =
-      (wrong_count, follows_item and takes_subtotal, shortfalls.sum(each => max(each, -each)))
-    if wrong_count == 0 { return at }
-    if best_misfit is some(least) and least <= misfit { continue }
-
-    best = at
-    best_misfit = misfit
-  }
-
-  best
 }

@@ -1,16 +1,17 @@
 // Adds up a layout's rows from the top, to find the lines that only the sums can tell apart:
 // totals with no label that were joined to other text, and notes that end in an amount.
 //
-// Each finding changes what later totals cover, so they're all made in one pass, which follows
-// `coverage.find`. It only marks lines, and the table that they lead to is checked like any other.
-import ./coverage { OpenRow, OpenSums }
+// Each finding changes what later totals cover, so they're all made in one pass. It only marks
+// lines, and the table that they lead to is checked like any other.
 import ./figure_rows
 import ./layout { Layout }
+import ./ledger { Ledger }
 import ./lines { Document }
-import ./notes { Finding, Suspect, Total }
+import ./notes { Suspect }
 import ./row_parts
-import ./survey
+import ./survey { Survey }
 import ./tables { Row }
+import ./words { Word }
 
 // A line of figures with no text, which the layout has joined to some. `cells` are just its own.
 type BareLine { line: Int, cells: Row }
@@ -37,6 +38,7 @@ pub fn mark_lines(edit document: Document, current: Layout) -> Bool {
   not (found.totals.is_empty() and found.notes.is_empty())
 }
 
+// This walk has the same rules as `coverage.find`, but for the four numbered below.
 fn find(document: Document, current: Layout) -> Findings {
   words = document.words
   rows = current.rows(document)
@@ -45,93 +47,50 @@ fn find(document: Document, current: Layout) -> Findings {
   var found = Findings {}
   if bare_lines.is_empty() and suspects.is_empty() { return found }
 
-  width = tables.column_count(rows)
-  has_own_marks = words.any(word => word.is_marked_by_input)
-
-  // If only a note has a comma, an item of 2000 mustn't be taken for a year.
+  // 1. A line that may be a note doesn't show that the budget prints commas.
   sure_rows =
     List.filled_by(rows.size, row => if suspects.has(row) { Row() } else { copy rows[row] })
-  has_commas = tables.has_thousands_commas(words, sure_rows)
-  survey.Survey { pairings, addable } = survey.of(words, rows, running_rows: Set())
-  surely_counted = figure_rows.rows_with_figures(words, sure_rows, running_rows: Set())
+  Survey { addable, passed_over, .. } = survey_despite_notes(words, rows, sure_rows)
+  var ledger = Ledger(words, rows, tables.has_thousands_commas(words, sure_rows))
+  var open_suspects = Map<Int, Suspect>()
   note_rows = notes.rows_ending_in_money(document, current)
-  var ledger = Ledger { sums: OpenSums(width) }, starts_section = true
-  for row, pairing in pairings {
-    if pairing is not :outside { continue }
+  for row, is_addable in addable {
+    if passed_over[row] { continue }
 
-    is_addable = addable[row] or surely_counted[row]
-    cents = List.filled_by(width, column => row_parts.amount_at(words, rows, row, column) else 0)
-    marked = if is_addable { row_parts.marked_columns(words, rows[row]) } else { [] }
+    // 2. A bare line may be a total, whatever text it was joined to.
     bare = bare_lines.get(row)
-    own: read Row = if bare is some(joined) { joined.cells } else { rows[row] }
-    may_be_unlabeled = not has_own_marks
-      and (is_addable or figure_rows.is_lone_amount(words, rows[row], has_commas))
-      and row_parts.first_text(words, own) is none
+    cells: read Row = if bare is some(joined) { joined.cells } else { rows[row] }
+    next = ledger.read(row, is_addable, cells)
 
-    var covered: Finding? = none
-    if not marked.is_empty() {
-      covered = ledger.fit(Total(words, own, cents, marked))
-        else Finding { start: coverage.first_covered(ledger.open, cents, marked), lines: [] }
-    } else if may_be_unlabeled {
-      covered = ledger.fit(Total(words, own, cents, row_parts.columns_with_amounts(words, own)))
-      if covered is not none and bare is some(joined) { found.totals.push(joined.line) }
+    // 3. A total may leave out notes' amounts to add up.
+    fit = notes.fit_total(ledger, open_suspects, next, cells)
+    if fit is some(total) {
+      found.notes.extend(total.notes)
+      if not next.is_marked and bare is some(joined) { found.totals.push(joined.line) }
     }
 
-    is_subtotal = covered is not none
-    if not (is_addable or is_subtotal) {
-      // Otherwise one note would hide any that are just above it from their total.
-      if not note_rows.has(row) { starts_section = true }
-      continue
-    }
+    // 4. A note doesn't start a section, or it would hide any just above it from their total.
+    if fit is none and not is_addable and note_rows.has(row) { continue }
 
-    if covered is some(finding) {
-      found.notes.extend(finding.lines)
-      ledger.close(finding.start)
-    } else if suspects.get(row) is some(suspect) {
-      ledger.suspects[row] = suspect
+    if ledger.enter(next, fit?.start) is some(covered) {
+      for part in covered { _ = open_suspects.swap_remove(part) }
+    } else if is_addable and suspects.get(row) is some(suspect) {
+      open_suspects[row] = suspect
     }
-
-    starts_section =
-      starts_section or is_subtotal or row_parts.is_numbered_heading(words, rows[row])
-    opened = OpenRow { row, amounts: cents, is_subtotal, starts_section }
-    ledger.sums.add(opened)
-    ledger.open.push(opened)
-    starts_section = is_subtotal
   }
 
   found
 }
 
-// The rows that no total has covered yet, and those of them that may be notes.
-type Ledger { open: List<OpenRow> = [], sums: OpenSums, suspects: Map<Int, Suspect> = Map() }
+// If only a note has a comma, an item of 2000 mustn't be taken for a year. So a row is also addable
+// if it has figures among `sure_rows`, where the lines that may be notes are left blank.
+fn survey_despite_notes(words: [Word], rows: [Row], sure_rows: [Row]) -> Survey {
+  var found = survey.of(words, rows, running_rows: Set())
+  for row, has_figures in figure_rows.rows_with_figures(words, sure_rows, running_rows: Set()) {
+    if has_figures and not found.passed_over[row] { found.addable[row] = true }
+  }
 
-// Returns none if the total can't add up in every column.
-fn Ledger.fit(self, total: Total) -> Finding? {
-  if total.columns.is_empty() { return none }
-  start = @start_if_right(total)
-  if @suspects.is_empty() { return Finding { start: try start, lines: [] } }
-
-  // This saves a search for most rows that have no label and aren't totals.
-  fixed =
-    total.columns.filter(column => not @suspects.any((_, suspect) => suspect.column == column))
-  if not (fixed.is_empty() or @sums.may_add_up(total.amounts, fixed)) { return none }
-  notes.leave_out(@open, @suspects, total, start)
-}
-
-fn Ledger.start_if_right(self, total: Total) -> Size? {
-  if not @sums.may_add_up(total.amounts, total.columns) { return none }
-  start = coverage.first_covered(@open, total.amounts, total.columns)
-  adds_up = start < @open.size and total.columns.all(column => {
-    @open[start..].sum(part => i128(part.amounts[column])) == total.amounts[column]
-  })
-
-  if adds_up { start } else { none }
-}
-
-fn Ledger.close(edit self, start: Size) {
-  covered = @open.split_off(start)
-  @sums.remove(covered)
-  for part in covered { _ = @suspects.swap_remove(part.row) }
+  found
 }
 
 // Returns the bare lines by their rows.

@@ -1,13 +1,12 @@
 // Tells a note that ends in an amount from an item whose label runs up to its figure. They look
 // alike, so it's left to the total: a note is one that it adds up without.
 import ./amounts { has_letter_or_digit }
-import ./coverage { OpenRow }
 import ./figures
 import ./layout { Layout }
+import ./ledger { Ledger, NextRow, OpenRow }
 import ./lines { Document }
 import ./row_parts
 import ./tables { Row }
-import ./words { Word }
 import ./wraps
 
 // Choices of several lines double with each line, so no more are made once a column has this many.
@@ -88,28 +87,35 @@ fn Choices.lines_for(self, excess: i128) -> List<Int>? {
   if excess == @sum_of_all { copy @all.lines } else { none }
 }
 
-// A row that may be a total. It has an amount for every column, which is 0 for a blank.
-pub data Total { amounts: List<Int>, columns: List<Int>, blank_columns: List<Int> }
-
-pub fn Total.new(words: [Word], row: Row, amounts: [Int], columns: [Int]) -> Total {
-  blank_columns = List
-    .filled_by(amounts.size, column => column)
-    .filter(column => not has_letter_or_digit(words, row.get(column) else []))
-
-  Total { amounts, columns, blank_columns }
-}
-
 // Where in the open rows a total starts, and the lines among them that are notes.
-pub data Finding { start: Size, lines: List<Int> }
+pub data Fit { start: Size, notes: List<Int> }
+
+// Returns none if the row can't add up as a total in every column, even without some of the open
+// suspects. `cells` show which of its columns are blank.
+pub fn fit_total(ledger: Ledger, suspects: Map<Int, Suspect>, total: NextRow, cells: Row) -> Fit? {
+  if total.columns.is_empty() { return none }
+  start = ledger.exact_start(total)
+  if suspects.is_empty() { return Fit { start: try start, notes: [] } }
+
+  // This saves a search for most rows that have no label and aren't totals.
+  fixed = total.columns.filter(column => not suspects.any((_, suspect) => suspect.column == column))
+  if not ledger.may_add_up(total, fixed) { return none }
+
+  blank_columns = List
+    .filled_by(total.amounts.size, column => column)
+    .filter(column => not has_letter_or_digit(ledger.words, cells.get(column) else []))
+  leave_out(ledger.open, suspects, total, blank_columns, start)
+}
 
 // Returns the nearest start from which the total can add up in every column, with the notes that it
 // then has to leave out. If it adds up as it is, `known_start` says from where.
-pub fn leave_out(
+fn leave_out(
   open: [OpenRow],
   suspects: Map<Int, Suspect>,
-  total: Total,
+  total: NextRow,
+  blank_columns: [Int],
   known_start: Size?,
-) -> Finding? {
+) -> Fit? {
   var excesses = total.amounts.map(cents => -i128(cents))
   var choices = List.filled(excesses.size, Choices {})
   for at, part in reverse open {
@@ -123,9 +129,9 @@ pub fn leave_out(
     if needed.size < total.columns.size { continue }
 
     // A blank says that there's nothing to add, but only if that's so once the notes are left out.
-    unneeded = total.blank_columns.filter_map(column => choices[column].lines_for(excesses[column]))
+    unneeded = blank_columns.filter_map(column => choices[column].lines_for(excesses[column]))
     lines = (needed + unneeded).flat_map(each => copy each)
-    if lines.size < open.size - at { return Finding { start: at, lines } }
+    if lines.size < open.size - at { return Fit { start: at, notes: lines } }
   }
 
   none

@@ -58,7 +58,7 @@ pub fn of(kept: Table) -> List<Entry> {
 
   checked = subtotals.check(kept.words, kept.rows, kept.running_rows)
   sums = sums_by_row(kept, checked)
-  survey.Survey { pairings, addable } = survey.of(kept.words, kept.rows, kept.running_rows)
+  survey.Survey { pairings, addable, .. } = survey.of(kept.words, kept.rows, kept.running_rows)
   unread_columns = unread_by_row(kept)
   var entries = List.filled_by(kept.rows.size, row => Entry {
     role: if pairings[row] is :in_pair {
