@@ -18,8 +18,9 @@ type Change =
   | wrap(first: Int, last: Int)  // Each of these lines continues the one above it.
   | unwrap(line: Int)
 
-// `price` is how much less likely the change is than what it replaces.
-type Proposal { mark: Int, change: Change, price: Int }
+// A change that may help the subtotals on `total_line`, which has a mark. `price` is how much less
+// likely it is than what it replaces.
+type Proposal { total_line: Int, change: Change, price: Int }
 
 // How many of a row's subtotals add up, and how many there are.
 type Tally { satisfied: Int = 0, found: Int = 0, is_unlabeled_total: Bool = false }
@@ -37,7 +38,7 @@ pub fn settle(document: Document, first_guess: Layout) -> Layout {
         changed(document, first_guess, (copy changes) + trial.map(each => copy each.change)),
       )
       paying = trial.filter(each => {
-        subtotal_reward * (tried[each.mark].satisfied - tallies[each.mark].satisfied)
+        subtotal_reward * (tried[each.total_line].satisfied - tallies[each.total_line].satisfied)
           > max(each.price, 0)
       })
 
@@ -74,23 +75,24 @@ fn tally_by_line(document: Document, judged: Layout) -> List<Tally> {
 // The first trial has the cheapest proposal of each section that doesn't add up, and so on.
 fn plan_trials(document: Document, current: Layout, tallies: [Tally]) -> List<List<Proposal>> {
   var trials = List<List<Proposal>>(), start = 0
-  for mark, line in document.lines {
-    if tallies[mark].is_unlabeled_total { start = mark + 1 }
+  for total_line, line in document.lines {
+    if tallies[total_line].is_unlabeled_total { start = total_line + 1 }
     if not line.tokens.any(token => token.has_mark(document.words)) { continue }
 
     // A mark that has no subtotal may only be a word in a note, so it doesn't end the section.
-    tally = tallies[mark]
+    tally = tallies[total_line]
     var proposals = if tally.satisfied == 0 {
-      wrappings(document, current, tallies, mark)
+      wrappings(document, current, tallies, total_line)
     } else {
       []
     }
 
     if tally.satisfied < tally.found {
-      proposals += rereadings(document, current, start, mark) + unwrappings(current, start, mark)
+      proposals += rereadings(document, current, start, total_line)
+        + unwrappings(current, start, total_line)
     }
 
-    if tally.found > 0 { start = mark + 1 }
+    if tally.found > 0 { start = total_line + 1 }
     trials.grow_to(proposals.size, [])
     for at, proposal in proposals.sorted_by(each => each.price) { trials[at].push(proposal) }
   }
@@ -98,13 +100,13 @@ fn plan_trials(document: Document, current: Layout, tallies: [Tally]) -> List<Li
   trials
 }
 
-fn rereadings(document: Document, current: Layout, start: Int, mark: Int) -> List<Proposal> {
+fn rereadings(document: Document, current: Layout, start: Int, total_line: Int) -> List<Proposal> {
   var proposals = List<Proposal>()
-  for line in start..=mark {
+  for line in start..=total_line {
     chosen = current.readings[line]
     for reading in cells.other_readings(document.lines[line], current.columns, chosen) {
       proposals.push(Proposal {
-        mark,
+        total_line,
         price: reading.cost - chosen.cost,
         change: :reread(line, reading),
       })
@@ -115,19 +117,24 @@ fn rereadings(document: Document, current: Layout, start: Int, mark: Int) -> Lis
 }
 
 // A mark that has no figures on its own line may belong with the next ones below it, or above it.
-fn wrappings(document: Document, current: Layout, tallies: [Tally], mark: Int) -> List<Proposal> {
+fn wrappings(
+  document: Document,
+  current: Layout,
+  tallies: [Tally],
+  total_line: Int,
+) -> List<Proposal> {
   clues = current.clues
   var proposals = List<Proposal>()
-  if clues[mark].role is not :label { return proposals }
+  if clues[total_line].role is not :label { return proposals }
 
   var links = List<(Int, Int)>()
-  if clues[mark..].find_where(clue => clue.role is not :label) is some(offset) {
-    links.push((mark + 1, mark + offset))
+  if clues[total_line..].find_where(clue => clue.role is not :label) is some(offset) {
+    links.push((total_line + 1, total_line + offset))
   }
 
-  if clues[..mark].find_last_where(clue => clue.role is not :label) is some(above)
+  if clues[..total_line].find_last_where(clue => clue.role is not :label) is some(above)
       and not tallies[above].is_unlabeled_total {
-    links.push((above + 1, mark))
+    links.push((above + 1, total_line))
   }
 
   for (first, last) in links {
@@ -136,29 +143,32 @@ fn wrappings(document: Document, current: Layout, tallies: [Tally], mark: Int) -
     price = evidence.sum(each => max(-each, 0))
 
     // An item may happen to equal those above it, so that isn't enough to give it a total's label.
-    if last == mark and price > weak_evidence and starts_total(document, mark) { continue }
-    proposals.push(Proposal { mark, change: :wrap(first, last), price })
+    if last == total_line and price > weak_evidence and starts_total(document, total_line) {
+      continue
+    }
+
+    proposals.push(Proposal { total_line, change: :wrap(first, last), price })
   }
 
   proposals
 }
 
 // True of a line that starts with its mark and goes on, with more words or with figures below it.
-fn starts_total(document: Document, mark: Int) -> Bool {
-  tokens = document.lines[mark].tokens
-  has_figures_below = document.lines.get(mark + 1) is some(below)
+fn starts_total(document: Document, total_line: Int) -> Bool {
+  tokens = document.lines[total_line].tokens
+  has_figures_below = document.lines.get(total_line + 1) is some(below)
     and below.tokens.all(token => token.kind is not :text)
   tokens[0].has_mark(document.words) and (tokens.size > 1 or has_figures_below)
 }
 
 // A heading that was joined to the row below it no longer starts a section.
-fn unwrappings(current: Layout, start: Int, mark: Int) -> List<Proposal> {
+fn unwrappings(current: Layout, start: Int, total_line: Int) -> List<Proposal> {
   var proposals = List<Proposal>()
-  for line in start..=mark {
+  for line in start..=total_line {
     if current.joins[line]
         and current.clues[line].evidence is some(price)
         and price <= weak_evidence {
-      proposals.push(Proposal { mark, change: :unwrap(line), price })
+      proposals.push(Proposal { total_line, change: :unwrap(line), price })
     }
   }
 
@@ -192,13 +202,15 @@ fn changed(document: Document, first_guess: Layout, changes: [Change]) -> Layout
 }
 
 // Returns the rows of `settled` that have a line which `first_guess` reads or joins differently,
-// or that hindsight.stet has marked.
+// or whose kind hindsight.stet has found.
 pub fn changed_rows(document: Document, first_guess: Layout, settled: Layout) -> List<Int> {
   var rows = List<Int>()
   for line, row in settled.row_numbers() {
     is_reread = settled.readings[line].cells != first_guess.readings[line].cells
-    is_marked = document.lines[line].kind is :unlabeled_total | :note
-    if is_marked or is_reread or settled.joins[line] != first_guess.joins[line] { rows.push(row) }
+    is_found_by_sums = document.lines[line].kind is :unlabeled_total | :note
+    if is_found_by_sums or is_reread or settled.joins[line] != first_guess.joins[line] {
+      rows.push(row)
+    }
   }
 
   rows.dedup()

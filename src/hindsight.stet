@@ -1,8 +1,8 @@
 // Adds up a layout's rows from the top, to find the lines that only the sums can tell apart:
 // totals with no label that were joined to other text, and notes that end in an amount.
 //
-// Each finding changes what later totals cover, so they're all made in one pass. It only marks
-// lines, and the table that they lead to is checked like any other.
+// Each finding changes what later totals cover, so they're all made in one pass. It only sets the
+// lines' kinds, and the table that they lead to is checked like any other.
 import ./figure_rows
 import ./layout { Layout }
 import ./ledger { Ledger }
@@ -16,8 +16,8 @@ import ./words { Word }
 // A line of figures with no text, which the layout has joined to some. `cells` are just its own.
 type BareLine { line: Int, cells: Row }
 
-// This is a quick guess, from before the columns are known.
-pub fn may_mark(document: Document) -> Bool {
+// False if no line looks like either kind. It's a quick guess, from before the columns are known.
+pub fn may_find_kinds(document: Document) -> Bool {
   any at, line in document.lines {
     is_below_text = at > 0
       and not document.lines[at - 1].has_figures
@@ -30,8 +30,8 @@ pub fn may_mark(document: Document) -> Bool {
 // The lines that are totals with no label, and those that are notes.
 type Findings { totals: List<Int> = [], notes: List<Int> = [] }
 
-// Returns true if any line was marked, so that the layout is out of date.
-pub fn mark_lines(edit document: Document, current: Layout) -> Bool {
+// Returns true if any line's kind changed, so that the layout is out of date.
+pub fn update_kinds(edit document: Document, current: Layout) -> Bool {
   found = find(document, current)
   for line in found.totals { document.lines[line].kind = :unlabeled_total }
   for line in found.notes { document.lines[line].read_as_note() }

@@ -64,23 +64,47 @@ fn toggle_dividers(
   (best, best_cost)
 }
 
-// Returns the layout before and after its doubts are settled. It starts again whenever the sums
-// show what a line is. No line is marked twice, so that ends.
+// Returns the layout before and after its doubts are settled.
+//
+// The sums of any new layout may show that a line is a note or a total with no label, so each step
+// asks hindsight.stet. If a line's kind changes, the dividers have to be chosen again. It never
+// changes back, so that ends.
 fn lay_out(edit document: Document) -> (Layout, Layout) {
-  // Until such lines are marked, a wrong divider could earn a subtotal just by hiding one. So
-  // they're first looked for in the columns that positions alone suggest.
-  if hindsight.may_mark(document) {
-    unscored = choose_dividers(document, dividers => layout.cost_of_cells(document, dividers))
-    _ = hindsight.mark_lines(edit document, unscored)
-  }
+  // This comes before subtotals have a say, or a wrong divider could earn one just by hiding a note
+  // or a total with no label.
+  find_kinds_by_position(edit document)
+  var first_guess = guess_layout(edit document)
 
-  var has_pinned = false
+  // Headings are pinned to the figures, so they have to wait for the columns, and for the notes'
+  // amounts to be out of them. A pin stays, so once is enough.
+  if headings.pin(edit document, first_guess) { first_guess = guess_layout(edit document) }
+
+  // Doubts come last, since choosing the dividers again loses whatever was settled.
+  settle_doubts(edit document, first_guess)
+}
+
+// Looks for the lines' kinds in the columns that positions alone suggest.
+fn find_kinds_by_position(edit document: Document) {
+  if not hindsight.may_find_kinds(document) { return }
+  unscored = choose_dividers(document, dividers => layout.cost_of_cells(document, dividers))
+  _ = hindsight.update_kinds(edit document, unscored)
+}
+
+// Returns the cheapest layout, once its sums show nothing new about any line.
+fn guess_layout(edit document: Document) -> Layout {
   loop {
-    first_guess = choose_dividers(document, dividers => Layout(document, dividers).cost(document))
-    if hindsight.mark_lines(edit document, first_guess) { continue }
-    if not replace(edit has_pinned, true) and headings.pin(edit document, first_guess) { continue }
-    settled = doubts.settle(document, first_guess)
-    if not hindsight.mark_lines(edit document, settled) { return (first_guess, settled) }
+    guess = choose_dividers(document, dividers => Layout(document, dividers).cost(document))
+    if not hindsight.update_kinds(edit document, guess) { return guess }
+  }
+}
+
+// Returns the last guess and its settled layout, once that shows nothing new about any line either.
+fn settle_doubts(edit document: Document, take first_guess: Layout) -> (Layout, Layout) {
+  var guess = first_guess
+  loop {
+    settled = doubts.settle(document, guess)
+    if not hindsight.update_kinds(edit document, settled) { return (guess, settled) }
+    guess = guess_layout(edit document)
   }
 }
 

@@ -86,8 +86,8 @@ pub fn choose(document: Document, readings: [Reading], clues: [Clue]) -> List<Bo
         CutLine { line: document.lines[line], cells: readings[line].cells, role: clues[line].role }
       })
 
-      if total_mark(document, row) is some(mark) {
-        joins[at] = may_continue_total(document, row, mark, document.lines[at])
+      if cell_with_mark(document, row) is some(mark_cell) {
+        joins[at] = may_continue_total(document, row, mark_cell, document.lines[at])
       }
     }
 
@@ -116,36 +116,36 @@ pub fn choose(document: Document, readings: [Reading], clues: [Clue]) -> List<Bo
 }
 
 // Returns the cell that marks a row of figures as a total. A note after the figures doesn't.
-fn total_mark(document: Document, row: [CutLine]) -> Cell? {
-  marks = row.filter_map(cut => {
+fn cell_with_mark(document: Document, row: [CutLine]) -> Cell? {
+  marked_cells = row.filter_map(cut => {
     cut.cells.first_where(cell => {
       cut.line.tokens[cell.start..cell.end].any(token => token.has_mark(document.words))
     })
   })
 
-  mark = try marks.min_by(cell => cell.column)
+  mark_cell = try marked_cells.min_by(cell => cell.column)
   figures_line = try row.first_where(cut => cut.role is :figures)
   last_figure = figures_line.cells.last_where(cell => cell.is_figure)
-  if last_figure is some(figure) and figure.column < mark.column { none } else { mark }
+  if last_figure is some(figure) and figure.column < mark_cell.column { none } else { mark_cell }
 }
 
 // What comes below a total is usually the next heading, so a full line isn't enough to join them.
-fn may_continue_total(document: Document, total: [CutLine], mark: Cell, lower: Line) -> Bool {
+fn may_continue_total(document: Document, total: [CutLine], mark_cell: Cell, lower: Line) -> Bool {
   opening = lower.tokens[0]
   if is_set_tight(document, total[total.size - 1].line, lower) { return true }
   if starts_midway(document.words[opening.words[0]].text) { return true }
 
   // The label starts after any account number that shares its cell.
-  label = total_label(total, mark)
+  label = total_label(total, mark_cell)
   start = label.first_where(token => token.kind is :text) else return false
   opening.extent.left - start.extent.left > document.letter_height / 2.0
     or ends_midway(document.words[label[label.size - 1].words[0]].text)
 }
 
 // The label is in the mark's column. If the input marks a figure, it's the row's first text.
-fn total_label(total: [CutLine], mark: Cell) -> List<Token> {
+fn total_label(total: [CutLine], mark_cell: Cell) -> List<Token> {
   first_text = total.flat_map(cut => copy cut.cells).first_where(cell => not cell.is_figure)
-  column = if mark.is_figure { first_text?.column } else { mark.column }
+  column = if mark_cell.is_figure { first_text?.column } else { mark_cell.column }
   total.flat_map(cut => {
     cell = cut.cells.first_where(each => each.column == column) else return List<Token>()
     copy cut.line.tokens[cell.start..cell.end]
