@@ -1,12 +1,9 @@
 // The columns that a set of dividers makes, and how each one's contents usually lie.
-import ./geometry { Extent, Guide, median, usual_guide }
+import ./geometry { Extent, Guide, indent, median, slack, usual_guide }
 import ./lines { Document, Phrase }
 
-// These are in letter heights. An edge may be off by `slack`, a figure's parenthesis or footnote
-// star may hang out by `overhang`, and labels may be indented by `indent` either way.
-const slack = 0.3
+// The letter heights that a figure's parenthesis or footnote star may hang out by.
 const overhang = 0.7
-const indent = 3.0
 
 // The letter heights that are usually left clear before a column.
 const padding = 2.0

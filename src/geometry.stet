@@ -1,5 +1,22 @@
 // Measurements across a page.
 
+// These are in letter heights. A column's edge may be off by `slack`, and its labels may be
+// indented by `indent` either way.
+pub const slack = 0.3
+pub const indent = 3.0
+
+// How far apart two positions may be, and still be the same for the rules on headings and wrapped
+// rows. It's half a letter's height.
+pub data Leeway { distance: F64 }
+
+pub fn Leeway.new(letter_height: F64) -> Leeway { Leeway { distance: letter_height / 2.0 } }
+
+pub fn Leeway.is_same(self, position: F64, other: F64) -> Bool {
+  (position - other).abs() <= @distance
+}
+
+pub fn Leeway.is_right_of(self, position: F64, other: F64) -> Bool { position - other > @distance }
+
 pub data Extent { left: F64, right: F64 }
 
 pub fn Extent.middle(self) -> F64 { (@left + @right) / 2.0 }

@@ -4,22 +4,19 @@
 // either side, and headings that are one space apart have none.
 import unicode
 import ./columns { Columns }
-import ./geometry { Edge, Extent }
+import ./geometry { Edge, Extent, Leeway }
 import ./layout { Layout }
-import ./lines { Document, Line }
+import ./lines { Document, Line, Stretch, cut_at_gaps }
 import ./words { Word }
 
 // Where a column's figures are. It `is_ragged` if they're set right, and differ in width.
 type FigureColumn { extent: Extent, is_ragged: Bool }
 
-// The tokens `start..end` of a line.
-type Heading { start: Int, end: Int, extent: Extent }
-
 // A line's heading for each column of figures.
-type Names = List<Heading?>
+type Names = List<Stretch?>
 
 // `position` is somewhere in the column that the heading belongs to.
-type Pin { line: Int, heading: Heading, position: F64 }
+type Pin { line: Int, heading: Stretch, position: F64 }
 
 // `width` is the least distance from the end of one column of figures to the end of the next.
 type Grid {
@@ -27,7 +24,7 @@ type Grid {
   columns: read Columns,
   figures: List<FigureColumn>,
   width: F64,
-  half_letter: F64,
+  leeway: Leeway,
 }
 
 // Returns true if the layout has misread any of the headings.
@@ -62,7 +59,7 @@ fn Grid.new(document: Document, current: Layout) -> Grid {
   }
 
   // Any figures before the labels are likely to be account numbers.
-  half_letter = document.letter_height / 2.0
+  leeway = document.leeway()
   labels = shapes.find_where(shape => shape?.holds_text == true) else 0
   var figures = List<FigureColumn>()
   for column in labels + 1..shapes.size {
@@ -72,7 +69,7 @@ fn Grid.new(document: Document, current: Layout) -> Grid {
       is_set_right = shape.guide.edge is :right
       if is_set_right { extent.right = shape.guide.at }
       is_ragged =
-        is_set_right and extents[column].any(each => each.left - extent.left > half_letter)
+        is_set_right and extents[column].any(each => leeway.is_right_of(each.left, extent.left))
       figures.push(FigureColumn { extent, is_ragged })
     }
   }
@@ -82,7 +79,7 @@ fn Grid.new(document: Document, current: Layout) -> Grid {
     width = min(width, figures[at].extent.right - figures[at - 1].extent.right)
   }
 
-  Grid { words: document.words, columns: current.columns, figures, width, half_letter }
+  Grid { words: document.words, columns: current.columns, figures, width, leeway }
 }
 
 fn find_pins(lines: [Line], grid: Grid) -> List<Pin> {
@@ -136,7 +133,7 @@ fn Grid.block_pins(self, block: [Line], is_at_top: Bool) -> List<Pin> {
 
     // A year over a blank column is a heading too, and not a stray figure.
     if not is_fullest { continue }
-    for heading in cut_at_gaps(block[line])[1..] {
+    for heading in cut_at_gaps(block[line].tokens)[1..] {
       is_year =
         block[line].tokens[heading.start..heading.end] is [only] and only.kind is :bare_number
       if is_year and not own.any(name => name?.start == heading.start) {
@@ -146,21 +143,6 @@ fn Grid.block_pins(self, block: [Line], is_at_top: Bool) -> List<Pin> {
   }
 
   pins
-}
-
-fn Heading.new(line: Line, start: Int, end: Int) -> Heading {
-  Heading { start, end, extent: line.tokens[start].extent.joined(line.tokens[end - 1].extent) }
-}
-
-fn cut_at_gaps(line: Line) -> List<Heading> {
-  var headings = List<Heading>(), start = 0
-  for end in 1..=line.tokens.size {
-    if line.tokens.get(end)?.follows_space == true { continue }
-    headings.push(Heading(line, start, end))
-    start = end
-  }
-
-  headings
 }
 
 // True of text that starts where the labels or the notes do.
@@ -192,7 +174,7 @@ fn Grid.split_at_ends(self, line: Line, may_run_on: Bool) -> Names? {
   for figure in @figures {
     right = figure.extent.right
     last = done + try tokens[done..].find_min_by(token => (token.extent.right - right).abs())
-    if (tokens[last].extent.right - right).abs() > @half_letter { return none }
+    if not @leeway.is_same(tokens[last].extent.right, right) { return none }
 
     var start = last
     while start > done and tokens[start].follows_space { start -= 1 }
@@ -202,7 +184,7 @@ fn Grid.split_at_ends(self, line: Line, may_run_on: Bool) -> Names? {
       while start < last and tokens[start].middle() < right - @width { start += 1 }
     }
 
-    names.push(Heading(line, start, last + 1))
+    names.push(Stretch(tokens, start, last + 1))
     done = last + 1
   }
 
@@ -220,13 +202,13 @@ fn Grid.is_sentence(self, line: Line) -> Bool {
 fn Grid.ends_with_table(self, line: Line) -> Bool {
   last = line.tokens[line.tokens.size - 1].extent
   @columns.holds_text(@columns.at(last.middle()))
-    or last.right <= @figures[@figures.size - 1].extent.right + @half_letter
+    or last.right <= @figures[@figures.size - 1].extent.right + @leeway.distance
 }
 
 // A heading that isn't over any figures goes with those after it, since figures are usually set
 // right. It only goes with those before it if they may not be, and that names more columns.
 fn Grid.by_position(self, line: Line) -> Names {
-  headings = cut_at_gaps(line).filter(heading => not @starts_text(heading.extent))
+  headings = cut_at_gaps(line.tokens).filter(heading => not @starts_text(heading.extent))
   before = List.filled_by(
     @figures.size,
     column => @over(headings, column) else @just_before(line, headings, column),
@@ -240,17 +222,17 @@ fn Grid.by_position(self, line: Line) -> Names {
 }
 
 // Returns the only heading that's over a column's figures, unless it's over another's too.
-fn Grid.over(self, headings: [Heading], column: Int) -> Heading? {
+fn Grid.over(self, headings: [Stretch], column: Int) -> Stretch? {
   [only] =
     headings.filter(heading => heading.extent.overlaps(@figures[column].extent)) else return none
   if @is_over_other(only, column) { none } else { only }
 }
 
-fn Grid.is_over_other(self, heading: Heading, column: Int) -> Bool {
+fn Grid.is_over_other(self, heading: Stretch, column: Int) -> Bool {
   any other, figure in @figures { other != column and figure.extent.overlaps(heading.extent) }
 }
 
-fn Grid.just_before(self, line: Line, headings: [Heading], column: Int) -> Heading? {
+fn Grid.just_before(self, line: Line, headings: [Stretch], column: Int) -> Stretch? {
   own = @figures[column].extent
   heading = try headings.last_where(each => each.extent.left < own.right)
   if heading.extent.overlaps(own) { return none }
@@ -265,7 +247,7 @@ fn Grid.just_before(self, line: Line, headings: [Heading], column: Int) -> Headi
   if is_like_next or follows_text { heading } else { none }
 }
 
-fn Grid.just_after(self, headings: [Heading], column: Int) -> Heading? {
+fn Grid.just_after(self, headings: [Stretch], column: Int) -> Stretch? {
   own = @figures[column].extent
   heading = try headings.first_where(each => each.extent.right > own.left)
   is_past_next = @figures.get(column + 1) is some(next) and heading.extent.right > next.extent.left
@@ -273,10 +255,10 @@ fn Grid.just_after(self, headings: [Heading], column: Int) -> Heading? {
 }
 
 // Returns the heading of a line that's set like a column's name, just above or below it.
-fn Grid.stacked(self, line: Line, names: Names, column: Int) -> Heading? {
+fn Grid.stacked(self, line: Line, names: Names, column: Int) -> Stretch? {
   name = try names[column]
-  cut_at_gaps(line).first_where(heading => {
-    Edge.all.any(edge => (heading.extent.at(edge) - name.extent.at(edge)).abs() <= @half_letter)
+  cut_at_gaps(line.tokens).first_where(heading => {
+    Edge.all.any(edge => @leeway.is_same(heading.extent.at(edge), name.extent.at(edge)))
       and names.count(other => other is some(each) and each.extent.overlaps(heading.extent)) == 1
       and not (@is_over_other(heading, column) or @starts_text(heading.extent))
   })

@@ -4,7 +4,7 @@ import ./amounts
 import ./carried
 import ./figure_rows
 import ./figures
-import ./geometry { Extent, median }
+import ./geometry { Extent, Leeway, median }
 import ./tables { Row, Table }
 import ./words { Word }
 
@@ -88,14 +88,14 @@ pub fn Document.new(old_table: Table) -> Document {
   height = old_table.letter_height()
   has_commas = tables.has_thousands_commas(words, old_table.rows)
   var lines = List<Line>(), running_lines = List<RunningLine>()
-  var above = figure_rows.RowsAbove {}
+  var rough_rows = List<Row>(), above = figure_rows.RowsAbove {}
   for at, row in old_table.rows {
     ids = row.flat_map(cell => copy cell)
     page = words[ids.first() else continue].page
     middle = ids.sum(id => words[id].bounds.top + words[id].bounds.bottom) / F64(2 * ids.size)
     tokens = tokenize(words, ids, height)
 
-    cells = cut_at_gaps(tokens)
+    cells = rough_cells(tokens)
     allows_years = figure_rows.allows_years(words, cells, has_commas, above)
     has_figures = any_figure(tokens, token => words[token.words[0]].is_heading_year(allows_years))
 
@@ -107,20 +107,18 @@ pub fn Document.new(old_table: Table) -> Document {
 
     above.add(words, cells, has_figures)
     lines.push(line)
+    rough_rows.push(cells)
   }
 
-  pairings = carried.find(
-    words,
-    lines.map(line => cut_at_gaps(line.tokens)),
-    Set(),
-    lines.map(line => line.has_figures),
-  )
+  pairings = carried.find(words, rough_rows, Set(), lines.map(line => line.has_figures))
   for at, pairing in pairings {
     if pairing is :in_pair { lines[at].kind = :carried_sum }
   }
 
   Document { words, row_spacing: row_spacing(lines), lines, running_lines, letter_height: height }
 }
+
+pub fn Document.leeway(self) -> Leeway { Leeway(@letter_height) }
 
 // True of a line of text that ends in one amount, all one space apart. Leader dots are a gap, even
 // if they touch the text, and so is a wide space after a $.
@@ -136,16 +134,33 @@ pub fn Document.ends_in_amount(self, line: Line) -> Bool {
     }
 }
 
-// The columns aren't known yet, so these stand in for a line's cells. Unlike the old module's, they
-// end after leader dots.
-fn cut_at_gaps(tokens: [Token]) -> Row {
-  var cells = Row()
-  for token in tokens {
-    if not token.follows_space { cells.push([]) }
-    cells[cells.size - 1].extend(token.words)
+// The tokens `start..end` of a line.
+pub data Stretch { start: Int, end: Int, extent: Extent }
+
+pub fn Stretch.new(tokens: [Token], start: Int, end: Int) -> Stretch {
+  Stretch { start, end, extent: tokens[start].extent.joined(tokens[end - 1].extent) }
+}
+
+// Returns the stretches between a line's wide gaps.
+pub fn cut_at_gaps(tokens: [Token]) -> List<Stretch> {
+  var stretches = List<Stretch>(), start = 0
+  for end in 1..=tokens.size {
+    if tokens.get(end)?.follows_space == true { continue }
+    stretches.push(Stretch(tokens, start, end))
+    start = end
   }
 
-  cells
+  stretches
+}
+
+// The columns aren't known yet, so these stand in for a line's cells. Unlike the old module's, they
+// end after leader dots.
+fn rough_cells(tokens: [Token]) -> Row {
+  cut_at_gaps(tokens).map(stretch => {
+    var cell = tables.Cell()
+    for token in tokens[stretch.start..stretch.end] { cell.extend(token.words) }
+    cell
+  })
 }
 
 // Returns the usual distance between rows. Two lines of figures are sure to be two rows, so the

@@ -1,12 +1,7 @@
 // Slides each page sideways to match the others, since a bound book's margins alternate and a
 // scanner's wander. One set of dividers then serves every page.
+import ./geometry { indent, slack }
 import ./lines { Document, Line }
-
-// Edges that are within this many letter heights of each other are the same edge.
-const slack = 0.3
-
-// A page's leftmost label may be indented by this many letter heights more or less than another's.
-const indent = 3.0
 
 // A position that `count` of a page's labels start at, or that as many of its figures and column
 // headings end at.

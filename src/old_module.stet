@@ -85,5 +85,5 @@ fn extract(words: [Word], ids: [Int]) -> List<Row> {
 // Returns a row's page, and how far down it the row is.
 fn position(words: [Word], row: Row) -> (Int, F64) {
   word = words[row.flat_map(cell => copy cell)[0]]
-  (word.page, (word.bounds.top + word.bounds.bottom) / 2.0)
+  (word.page, word.bounds.middle())
 }

@@ -2,6 +2,7 @@
 import ./amounts { has_text }
 import ./cleaning
 import ./figures { has_letter_or_digit, is_dash }
+import ./geometry { Leeway }
 import ./outline { Entry }
 import ./row_parts
 import ./tables { Row, Table }
@@ -12,7 +13,7 @@ import ./words { Word, is_printed_mark }
 type Heading { name: Text, item: Int, count: Int, page: Int, left: F64 }
 
 // `above` has each item's headings, from the last upward. Other rows have none.
-type Headings { kept: read Table, entries: [Entry], above: List<List<Heading>>, half_letter: F64 }
+type Headings { kept: read Table, entries: [Entry], above: List<List<Heading>>, leeway: Leeway }
 
 // Returns the name of each total that has an item under it, by the total's row.
 pub fn name_totals(kept: Table, entries: [Entry]) -> Map<Int, Text> {
@@ -22,7 +23,7 @@ pub fn name_totals(kept: Table, entries: [Entry]) -> Map<Int, Text> {
   headings = Headings(kept, entries)
   var names = Map<Int, Text>()
   for total, heading in headings.by_total() {
-    own = own_name(kept.words, kept.rows[total], headings.half_letter)
+    own = own_name(kept.words, kept.rows[total], headings.leeway)
     names[total] = if has_letter_or_digit(own) {
       own
     } else if heading is some(found) and has_letter_or_digit(found.name) {
@@ -36,7 +37,7 @@ pub fn name_totals(kept: Table, entries: [Entry]) -> Map<Int, Text> {
 }
 
 fn Headings.new(kept: Table, entries: [Entry]) -> Headings {
-  half_letter = kept.letter_height() / 2.0
+  leeway = Leeway(kept.letter_height())
   var above = List.filled(entries.size, List<Heading>())
   var rows = List<Int>()  // those of the headings since the last item or total
   for row, entry in entries {
@@ -44,19 +45,19 @@ fn Headings.new(kept: Table, entries: [Entry]) -> Headings {
     if entry.role is :item {
       above[row] = List.filled_by(rows.size, at => {
         cells = kept.rows[rows[rows.size - 1 - at]]
-        Heading(kept.words, cells, half_letter, item: row, count: at + 1)
+        Heading(kept.words, cells, leeway, item: row, count: at + 1)
       })
     }
 
     if entry.role is :item | :total { rows.clear() }
   }
 
-  Headings { kept, entries, above, half_letter }
+  Headings { kept, entries, above, leeway }
 }
 
-fn Heading.new(words: [Word], row: Row, half_letter: F64, item: Int, count: Int) -> Heading {
+fn Heading.new(words: [Word], row: Row, leeway: Leeway, item: Int, count: Int) -> Heading {
   cell = row.first_where(each => has_text(words, each)) else panic("a heading has text")
-  label = without_ruled_lines(words, cell, half_letter)
+  label = without_ruled_lines(words, cell, leeway)
 
   // A number may share the name's cell.
   start = words[label.first_where(id => words[id].kind is :text) else cell[0]]
@@ -94,7 +95,7 @@ fn Headings.has_rival(self, heading: Heading, total: Int) -> Bool {
     @above[item].any(rival => {
       rival.page == heading.page
         and rival.count >= heading.count
-        and rival.left - heading.left <= @half_letter
+        and not @leeway.is_right_of(rival.left, heading.left)
     })
       and row_parts.page_of(@kept.words, @kept.rows[item]) == heading.page
       and totals_over(@entries, item).has(total)
@@ -114,11 +115,11 @@ pub fn totals_over(entries: [Entry], row: Int) -> List<Int> {
 
 // The search may take a ruled line for more of a wrapped label. This keeps just the printed lines
 // that have a letter or a digit.
-fn without_ruled_lines(words: [Word], cell: [Int], half_letter: F64) -> List<Int> {
+fn without_ruled_lines(words: [Word], cell: [Int], leeway: Leeway) -> List<Int> {
   worded = cell.filter(id => has_letter_or_digit(words[id].text))
   cell.filter(id => {
     middle = words[id].bounds.middle()
-    worded.any(other => (words[other].bounds.middle() - middle).abs() <= half_letter)
+    worded.any(other => leeway.is_same(words[other].bounds.middle(), middle))
   })
 }
 
@@ -126,9 +127,9 @@ fn without_ruled_lines(words: [Word], cell: [Int], half_letter: F64) -> List<Int
 const generic_names: List<Text> = ["department", "dept", "division", "fund", "program", "section"]
 
 // It's empty if a total has no label, or one that only says "Total" or "Department Total".
-fn own_name(words: [Word], row: Row, half_letter: F64) -> Text {
+fn own_name(words: [Word], row: Row, leeway: Leeway) -> Text {
   column = label_column(words, row) else return ""
-  label = cleaning.without_leaders(words, without_ruled_lines(words, row[column], half_letter))
+  label = cleaning.without_leaders(words, without_ruled_lines(words, row[column], leeway))
   var name = label.words().list()
   if is_grand_total(name) { return name.join(" ") }
   if name.last() is some(last) and is_printed_mark(last) {

@@ -69,7 +69,7 @@ test "if the input marks a figure, the label is the row's first text" {
   bounds = Bounds { left: 0.0, top: 0.0, right: 1.0, bottom: 1.0 }
   row = ["50", "Police", each("100", "1OO"), "Note"]
   marked = List.filled_by(4, at => Word(row[at], 1, bounds, is_mark: at == 2))
-  expect own_name(marked, [[0], [1], [2], [3]], half_letter: 0.5) == "Police"
+  expect own_name(marked, [[0], [1], [2], [3]], Leeway(letter_height: 1.0)) == "Police"
 }
 
 test "the innermost total goes with the last heading, whether or not it needs one" {

@@ -56,10 +56,10 @@ fn heads_items(document: Document, three_lines: [CutLine]) -> Bool {
   [first_start, ..] = first.label() else return false
   [second_start, ..] = second.label() else return false
 
-  half_letter = document.letter_height / 2.0
+  leeway = document.leeway()
   (first_left, second_left) = (first_start.extent.left, second_start.extent.left)
-  (first_left - second_left).abs() <= half_letter
-    and min(first_left, second_left) - own_start.extent.left > half_letter
+  leeway.is_same(first_left, second_left)
+    and leeway.is_right_of(min(first_left, second_left), own_start.extent.left)
     and not ends_midway(document.words[own[own.size - 1].words[0]].text)
     and not starts_midway(document.words[first_start.words[0]].text)
 }
@@ -138,7 +138,7 @@ fn may_continue_total(document: Document, total: [CutLine], mark_cell: Cell, low
   // The label starts after any account number that shares its cell.
   label = total_label(total, mark_cell)
   start = label.first_where(token => token.kind is :text) else return false
-  opening.extent.left - start.extent.left > document.letter_height / 2.0
+  document.leeway().is_right_of(opening.extent.left, start.extent.left)
     or ends_midway(document.words[label[label.size - 1].words[0]].text)
 }
 
@@ -265,18 +265,20 @@ fn weigh_wording(document: Document, upper: Line, above: Cell, lower: Line, belo
 }
 
 fn weigh_shape(document: Document, columns: Columns, above: Cell, lower: Line, below: Cell) -> Int {
-  half_letter = document.letter_height / 2.0
+  leeway = document.leeway()
 
   // A line wraps because its next word wouldn't fit.
-  needed = above.extent.right + half_letter + lower.tokens[below.start].extent.width()
+  needed = above.extent.right + leeway.distance + lower.tokens[below.start].extent.width()
   is_full = columns.wrap_limit(above.column) is some(limit) and needed > limit
   var evidence = if is_full { 1 } else { -2 }
 
   // The rest of a label may hang further in than labels usually start, but never further out.
-  indent = below.extent.left - above.extent.left
+  (first_left, rest_left) = (above.extent.left, below.extent.left)
   if columns.shapes[above.column]?.guide is some(guide) and guide.edge is :left {
-    if indent < -half_letter { evidence -= 6 }
-    if indent > half_letter and below.extent.left > guide.at + half_letter { evidence += 2 }
+    if leeway.is_right_of(first_left, rest_left) { evidence -= 6 }
+    if leeway.is_right_of(rest_left, first_left) and rest_left > guide.at + leeway.distance {
+      evidence += 2
+    }
   }
 
   evidence
