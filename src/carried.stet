@@ -91,7 +91,7 @@ fn has_marked_amount(words: [Word], row: Row) -> Bool {
   not row_parts.marked_columns(words, row).is_empty()
 }
 
-// True if a row's label ends with the verb and "forward". A note after its figures isn't a label.
+// True if a row's label ends with the verb and "forward". A remark after its figures isn't a label.
 fn is_forwarded(words: [Word], printed: Row, verb: Str) -> Bool {
   row = with_label_apart(words, printed)
   first_text = row_parts.first_text(words, row) else return false

@@ -7,9 +7,9 @@ import ./geometry { Extent }
 import ./lines { Line, Token, is_doubtful }
 import ./tables
 
-// What each oddity costs. These are on the same scale as the costs in search.stet.
+// What each oddity costs. These are on the same scale as the costs in layout.stet.
 const gap_cost = 10       // a wide gap inside a cell, or two amounts side by side
-const buried_cost = 6     // an amount that shares its cell, unless it's in a note's own column
+const buried_cost = 6     // an amount that shares its cell, unless it's in a remark's own column
 const stray_cost = 4      // a cell that doesn't line up with its column
 const span_cost = 3       // text that crosses a divider, or a figure with its $ across one
 const split_cost = 2      // a cut between two words of text, at an ordinary space
@@ -45,7 +45,7 @@ pub fn other_readings(line: Line, columns: Columns, chosen: Reading) -> List<Rea
 fn read_leaning(line: Line, columns: Columns, leaning: Int) -> Reading {
   tokens = line.tokens
   homes = home_columns(tokens, columns)
-  note_start = line.note_start()
+  remark_start = line.remark_start()
   var steps = List<Step>(), runs: List<Run> = [Run.starting(tokens, 0, 0)]
 
   for end in 1..=tokens.size {
@@ -62,7 +62,7 @@ fn read_leaning(line: Line, columns: Columns, leaning: Int) -> Reading {
     // every line has a reading.
     if changes_column and not tokens[end].follows_space { runs.clear() }
     for edit run in runs {
-      run.extend(tokens, is_note: run.start == note_start and homes[end] == homes[run.start])
+      run.extend(tokens, is_remark: run.start == remark_start and homes[end] == homes[run.start])
     }
 
     if cheapest_before(steps, end, homes[end]) is not none {
@@ -100,7 +100,7 @@ fn Run.starting(tokens: [Token], start: Int, cost: Int) -> Run {
   Run { start, end: start + 1, extent: tokens[start].extent, cost }
 }
 
-fn Run.extend(edit self, tokens: [Token], is_note: Bool) {
+fn Run.extend(edit self, tokens: [Token], is_remark: Bool) {
   last = tokens[@end - 1]
   next = tokens[@end]
   if not next.follows_space
@@ -109,7 +109,7 @@ fn Run.extend(edit self, tokens: [Token], is_note: Bool) {
   }
 
   is_minus = last.kind is :dash and not last.follows_space and next.follows_space
-  if next.kind is :amount and not (is_note or is_minus) { @cost += buried_cost }
+  if next.kind is :amount and not (is_remark or is_minus) { @cost += buried_cost }
   if last.kind is :amount and @end - @start == 1 { @cost += buried_cost }
   @extent = @extent.joined(next.extent)
   @end += 1

@@ -161,12 +161,13 @@ test "each subtotal covers the rows that a plain model says" (seed: u64) {
   }
 }
 
-test "no amount in a title or a note changes a subtotal, with commas or without" (seed: u64) {
+test "no amount in a title or a remark changes a subtotal, with commas or without" (seed: u64) {
   var rng = random.new(seed)
   comma = each(",", "")
   lines = List.filled_by(12, _ => draw_entry(edit rng).drawing().replace(",", comma))
-  noted = lines.map(line => if line.starts_with("52|") { "{line}|Up by $5,000" } else { "{line}" })
-  expect subtotals_in(table_of("Levy of $1,200,000\n{noted.join("\n")}\n$5,000"))
+  remarked =
+    lines.map(line => if line.starts_with("52|") { "{line}|Up by $5,000" } else { "{line}" })
+  expect subtotals_in(table_of("Levy of $1,200,000\n{remarked.join("\n")}\n$5,000"))
     == subtotals_in(table_of("Levy\n{lines.join("\n")}"))
 }
 

@@ -79,7 +79,7 @@ fn plan_trials(document: Document, current: Layout, tallies: [Tally]) -> List<Li
     if tallies[total_line].is_unlabeled_total { start = total_line + 1 }
     if not line.tokens.any(token => token.has_mark(document.words)) { continue }
 
-    // A mark that has no subtotal may only be a word in a note, so it doesn't end the section.
+    // A mark that has no subtotal may only be a word in a remark, so it doesn't end the section.
     tally = tallies[total_line]
     var proposals = if tally.satisfied == 0 {
       wrappings(document, current, tallies, total_line)

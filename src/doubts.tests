@@ -53,7 +53,7 @@ test "a long heading is parted from the row below if the subtotal starts there" 
   expect rebuilt("{lines}\nTotal                   3").lines()[1] == "Fire And Ambulance|"
 }
 
-test "a note that says total doesn't cut its section short" {
+test "a remark that says total doesn't cut its section short" {
   expect rebuilt("""
     Pay           100   1
     Police station 12   1   in total

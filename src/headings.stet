@@ -145,7 +145,7 @@ fn Grid.block_pins(self, block: [Line], is_at_top: Bool) -> List<Pin> {
   pins
 }
 
-// True of text that starts where the labels or the notes do.
+// True of text that starts where the labels or the remarks do.
 fn Grid.starts_text(self, extent: Extent) -> Bool {
   @columns.shapes[@columns.at(extent.left)] is some(shape)
     and shape.holds_text

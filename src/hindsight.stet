@@ -117,7 +117,7 @@ fn follows_own_label(document: Document, current: Layout, line: Int) -> Bool {
   var start = (current.clues[..line].find_last_where(clue => clue.role is not :label) else -1) + 1
   while start < line and current.joins[start] { start += 1 }
 
-  // The word may be in a note after the figures' columns.
+  // The word may be in a remark after the figures' columns.
   figures_column = current.readings[line].cells[0].column
   any above in start..line {
     current.readings[above].cells.any(cell => {

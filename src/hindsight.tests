@@ -90,7 +90,7 @@ test "the labels don't lose their column to part a total with no label from the 
     == "Fuel|100|200\nSnow and Ice Removal on Town Roads|200|400\n|300|600\nReserve||\n|300|600"
 }
 
-test "a note that says total isn't the label of the figures below it" {
+test "a remark that says total isn't the label of the figures below it" {
   expect rebuilt("""
     Pay                 1,000   New contract
     Gas                 2,000   Prices rose

@@ -66,7 +66,7 @@ test "with no items, any row may name the columns" {
 // The rows of a drawn budget. Each amount goes at a #, and the row's number at the @.
 table RowKind      | pattern: Str        | is_item: Bool | is_total: Bool {
   item             | "51|Pay|#|#"        | true          | false
-  noted            | "|Pay|#|#|in total" | true          | false
+  remarked         | "|Pay|#|#|in total" | true          | false
   half_misread     | "51|Pay|#|2,O00"    | true          | false
   misread          | "|Pay|2,O00|"       | true          | false
   year_and_misread | "|Pay|2000|2,O00"   | true          | false

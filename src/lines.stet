@@ -35,7 +35,8 @@ pub fn Token.middle(self) -> F64 { @extent.middle() + @lead / 2.0 }
 
 pub fn Token.has_mark(self, words: [Word]) -> Bool { @words.any(id => words[id].is_mark) }
 
-// What the sums show a line to be, where that keeps it from wrapping as others do.
+// What the sums show a line to be, where that keeps it from wrapping as others do. A note is a
+// whole line of text, and text after a row's figures is a remark.
 pub type LineKind = plain | carried_sum | unlabeled_total | note
 
 pub data Line {
@@ -254,9 +255,9 @@ pub fn is_doubtful(tokens: [Token], at: Int) -> Bool {
   tokens[at].kind is :bare_number and tokens[at].follows_space and tokens[at - 1].kind is :text
 }
 
-// Returns the first token of the note that ends a line. That's text which a wide gap sets apart
+// Returns the first token of the remark that ends a line. That's text which a wide gap sets apart
 // from the label's figures, and it may have figures of its own.
-pub fn Line.note_start(self) -> Int? {
+pub fn Line.remark_start(self) -> Int? {
   start = try @tokens.find_last_where(token => not token.follows_space)
   label_start = try @tokens[..start].find_where(token => token.kind is :text)
   follows_figure = @tokens[label_start..start].any(token => token.kind is not :text)

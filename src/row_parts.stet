@@ -85,7 +85,7 @@ pub fn mark_column(words: [Word], row: Row) -> Int? {
 }
 
 // Returns the columns that hold an amount, from the row's mark on. That leaves out an account
-// number before the label, and a row that only says "total" in a note after its figures.
+// number before the label, and a row that only says "total" in a remark after its figures.
 pub fn marked_columns(words: [Word], row: Row) -> List<Int> {
   claim are_marked_columns(words, row, result)
 

@@ -39,12 +39,12 @@ test "gutters that only happen to run through labels aren't dividers" {
     == "Pay|1\nGas|2\nTotal|3"
 }
 
-test "account numbers and notes have their own columns" {
+test "account numbers and remarks have their own columns" {
   expect rebuilt("5110  Pay    100  Up by $5,000\n5120  Hose    20\n      Total  120")
     == "5110|Pay|100|Up by $5,000\n5120|Hose|20|\n|Total|120|"
 }
 
-test "amounts in notes aren't a column, even if they happen to line up" {
+test "amounts in remarks aren't a column, even if they happen to line up" {
   expect rebuilt("Pay    100  Up by $5,000\nHose    20  Up by $2,000\nGas     30  New contract")
     == "Pay|100|Up by $5,000\nHose|20|Up by $2,000\nGas|30|New contract"
 }
@@ -100,22 +100,22 @@ test "however words are scattered or piled up, each is written once" (scattered:
   }
 }
 
-table Note | text: Str {
-  blank    | ""
-  short    | "New contract"
-  amount   | "Up by $5,000"
-  article  | "See Article 12"
-  line     | "Moved from line 5240"
-  percent  | "Includes 2.5% raise"
-  long     | "Two vehicles in total"
+table Remark | text: Str {
+  blank      | ""
+  short      | "New contract"
+  amount     | "Up by $5,000"
+  article    | "See Article 12"
+  line       | "Moved from line 5240"
+  percent    | "Includes 2.5% raise"
+  long       | "Two vehicles in total"
 }
 
-type Notes = List<Note> where 1 <= it.size <= 14
+type Remarks = List<Remark> where 1 <= it.size <= 14
 
-test "however the notes' words line up, each note is one cell" (notes: Notes) {
-  rows = rebuilt(notes.map(note => "Pay    1,000    2,000    {note.text}").join("\n"))
+test "however the remarks' words line up, each remark is one cell" (remarks: Remarks) {
+  rows = rebuilt(remarks.map(remark => "Pay    1,000    2,000    {remark.text}").join("\n"))
   expect rows.lines().map(row => Text(row.trim_suffix("|")))
-    == notes.map(note => Text("Pay|1,000|2,000|{note.text}".trim_suffix("|")))
+    == remarks.map(remark => Text("Pay|1,000|2,000|{remark.text}".trim_suffix("|")))
 }
 
 // The ways to print a negative with its signs apart. Its digits go at the #.

@@ -68,7 +68,7 @@ test "without commas, a label and one number like a year are an item below a row
   expect verdicts("Account|Budget\n{items}\nFees|1,000") == "ok"
 }
 
-test "without commas, a label and one number like a year are a total if marked, but not by a note" {
+test "without commas, a label and one number like a year are a total if marked, but not by a remark" {
   expect verdicts("Pay|5|5\n~\nTotal|2000|2000") == "5 5"
   expect verdicts("Pay|5|5\n~\nTotal Tax|2026|2027") == ""
   expect verdicts("Pay|5,000\n~\nTotal Tax|2027") == ""
@@ -86,7 +86,7 @@ test "years that head each department aren't added, in a budget that prints comm
 
 test "a total of nothing doesn't add up" { expect verdicts("Total|0") == "0" }
 
-test "an account number isn't a subtotal, and a note isn't a mark" {
+test "an account number isn't a subtotal, and a remark isn't a mark" {
   expect verdicts("51|Pay|1|a total of two\n52|Hose|2\n50|Total|3") == "ok"
 }
 
@@ -108,7 +108,7 @@ test "a heading with fiscal years starts a section" {
     == "ok ok"
 }
 
-test "a comma in a note doesn't turn a budget's amounts into years" {
+test "a comma in a remark doesn't turn a budget's amounts into years" {
   expect verdicts("Pay|1000|Up by $5,000\nOil|2000\nTotal|3000\nGas|500\nTotal|2000") == "ok 500"
 }
 

@@ -109,7 +109,7 @@ pub fn Table.letter_height(self) -> F64 {
 
 pub fn column_count(rows: [Row]) -> Size { rows.map(row => row.size).max() else 0 }
 
-// Only a row's figures count, since a title or a note may print its amounts in another way.
+// Only a row's figures count, since a title, a note or a remark may print amounts in another way.
 pub fn has_thousands_commas(words: [Word], rows: [Row]) -> Bool {
   rows.any(
     row => row.count(cell => not cell.is_empty()) > 1 and row.any(cell => {

@@ -64,12 +64,12 @@ fn heads_items(document: Document, three_lines: [CutLine]) -> Bool {
     and not starts_midway(document.words[first_start.words[0]].text)
 }
 
-// A line's label is its first text, after any account number. A note after its figures isn't one.
+// A line's label is its first text, after any account number. A remark after its figures isn't one.
 fn CutLine.label(self) -> [Token] {
   start = @line.tokens.find_where(token => token.kind is :text) else return []
   cell = @cells.first_where(each => start < each.end) else panic("each token is in a cell")
-  is_note = @role is :figures and @line.tokens[start..].all(token => token.kind is :text)
-  if is_note { [] } else { @line.tokens[start..cell.end] }
+  is_remark = @role is :figures and @line.tokens[start..].all(token => token.kind is :text)
+  if is_remark { [] } else { @line.tokens[start..cell.end] }
 }
 
 // Says for each line whether it continues the one above. Where the evidence would put two lines of
@@ -115,7 +115,7 @@ pub fn choose(document: Document, readings: [Reading], clues: [Clue]) -> List<Bo
   joins
 }
 
-// Returns the cell that marks a row of figures as a total. A note after the figures doesn't.
+// Returns the cell that marks a row of figures as a total. A remark after the figures doesn't.
 fn cell_with_mark(document: Document, row: [CutLine]) -> Cell? {
   marked_cells = row.filter_map(cut => {
     cut.cells.first_where(cell => {

@@ -111,8 +111,8 @@ test "a total of dashes doesn't take the next heading" {
 }
 
 test "a row that isn't a total still wraps when its line is full" {
-  note = each("", "   in total")
-  expect rows_for("Winter Road Works          30{note}\nDepartment")
+  remark = each("", "   in total")
+  expect rows_for("Winter Road Works          30{remark}\nDepartment")
     .starts_with("Winter Road Works Department|30")
 }
 
