@@ -55,18 +55,13 @@ def expect_items(budget, listing, case):
         assert line == expected, f"{case}: expected {expected}, but got {line}"
 
 
-def check(seed, departments, misprints, style=Style(), units_per_point=1, unlabeled=False, new_departments=False,
-          sentences=False, tilted=False):
-    budget = Budget(seed, departments, misprints, style, unlabeled, new_departments, sentences)
-    if tilted:
-        budget.tilt()
-    budget.rescale(units_per_point)
+def check(budget):
     budget.random.shuffle(budget.words)
     budget.save("words.csv")
     result = subprocess.run([os.environ["PROGRAM"], "words.csv", "--items", "items.csv"],
                             capture_output=True, text=True, check=True)
 
-    case = f"seed {seed}, {style}"
+    case = f"seed {budget.seed}, {budget.style}"
     expect_table(budget, result.stdout, case)
     expect_report(budget, result.stderr, case)
     with open("items.csv") as listing:
@@ -74,52 +69,53 @@ def check(seed, departments, misprints, style=Style(), units_per_point=1, unlabe
 
 
 for seed in range(40):
-    check(seed, departments=1 + seed % 20, misprints=seed % 2)
-check(40, departments=2500, misprints=100)
+    check(Budget(seed, departments=1 + seed % 20, misprints=seed % 2))
+check(Budget(40, departments=2500, misprints=100))
 for seed in range(41, 61):
-    check(seed, departments=seed - 30, misprints=seed % 2, style=Style(footers=True))
-check(61, departments=2500, misprints=100, style=Style(footers=True))
+    check(Budget(seed, departments=seed - 30, misprints=seed % 2, style=Style(footers=True)))
+check(Budget(61, departments=2500, misprints=100, style=Style(footers=True)))
 
 # Each habit of a house style alone, each pair of them, and then all at once.
 habits = [field.name for field in dataclasses.fields(Style)]
+single_habits = [Style(**{habit: True}) for habit in habits]
+all_habits = Style(**dict.fromkeys(habits, True))
 for number, pair in enumerate(itertools.combinations_with_replacement(habits, 2)):
     for seed in range(100 + 2 * number, 102 + 2 * number):
-        check(seed, departments=2 + seed % 11, misprints=seed % 2, style=Style(**dict.fromkeys(pair, True)))
-check(200, departments=500, misprints=20, style=Style(**dict.fromkeys(habits, True)))
+        check(Budget(seed, departments=2 + seed % 11, misprints=seed % 2, style=Style(**dict.fromkeys(pair, True))))
+check(Budget(200, departments=500, misprints=20, style=all_habits))
 
 # Totals with no label, in each habit alone, and then in all of them.
-for seed, habit in enumerate(habits * 2, 300):
-    check(seed, departments=2 + seed % 11, misprints=seed % 2, style=Style(**{habit: True}), unlabeled=True)
-check(320, departments=2500, misprints=100, unlabeled=True)
-check(321, departments=100, misprints=5, style=Style(**dict.fromkeys(habits, True)), unlabeled=True)
+for seed, style in enumerate(single_habits * 2, 300):
+    check(Budget(seed, departments=2 + seed % 11, misprints=seed % 2, style=style, unlabeled=True))
+check(Budget(320, departments=2500, misprints=100, unlabeled=True))
+check(Budget(321, departments=100, misprints=5, style=all_habits, unlabeled=True))
 
 # The same, where some totals are alone in their rows.
-for seed, habit in enumerate(habits * 2, 400):
-    check(seed, departments=4 + seed % 11, misprints=seed % 2, style=Style(**{habit: True}), unlabeled=True,
-          new_departments=True)
-check(420, departments=2500, misprints=100, style=Style(footers=True), unlabeled=True, new_departments=True)
+for seed, style in enumerate(single_habits * 2, 400):
+    check(Budget(seed, departments=4 + seed % 11, misprints=seed % 2, style=style, unlabeled=True, new_departments=True))
+check(Budget(420, departments=2500, misprints=100, style=Style(footers=True), unlabeled=True, new_departments=True))
 
 # Notes that end in an amount, in each habit alone, and then over 500 pages.
-for seed, habit in enumerate(habits * 2, 600):
-    check(seed, departments=2 + seed % 11, misprints=0, style=Style(**{habit: True}), unlabeled=seed % 2, sentences=True)
-check(620, departments=2500, misprints=0, style=Style(footers=True), sentences=True)
+for seed, style in enumerate(single_habits * 2, 600):
+    check(Budget(seed, departments=2 + seed % 11, style=style, unlabeled=seed % 2, notes=True))
+check(Budget(620, departments=2500, style=Style(footers=True), notes=True))
 
 # Tilted scans, in each habit alone, and then in all of them.
-for seed, habit in enumerate(habits * 2, 500):
-    check(seed, departments=2 + seed % 11, misprints=seed % 2, style=Style(**{habit: True}), tilted=True)
-check(520, departments=500, misprints=20, style=Style(**dict.fromkeys(habits, True)), units_per_point=600 / 72, tilted=True)
+for seed, style in enumerate(single_habits * 2, 500):
+    check(Budget(seed, departments=2 + seed % 11, misprints=seed % 2, style=style).tilt())
+check(Budget(520, departments=500, misprints=20, style=all_habits).tilt().rescale(600 / 72))
 
 # Positions may be in any unit: here a page's height, inches, and a scanner's dots.
 for seed, units_per_point in enumerate([1 / 792, 1 / 72, 600 / 72], 201):
-    check(seed, departments=12, misprints=1, style=Style(**dict.fromkeys(habits, True)), units_per_point=units_per_point)
+    check(Budget(seed, departments=12, misprints=1, style=all_habits).rescale(units_per_point))
 
 # These are short, so a divider between a $ and its figure would suit them nearly as well as the true one.
 signs_apart = Style(cents=True, leader_dots=True, signs_apart=True)
-check(1263, departments=1, misprints=1, style=signs_apart)
-check(2463, departments=1, misprints=1,
-      style=dataclasses.replace(signs_apart, account_codes=True, percentages=True, footers=True))
+check(Budget(1263, departments=1, misprints=1, style=signs_apart))
+check(Budget(2463, departments=1, misprints=1,
+             style=dataclasses.replace(signs_apart, account_codes=True, percentages=True, footers=True)))
 
-# In these, two stray dividers in the notes each make the other worth keeping.
-check(4051, departments=7, misprints=1, style=Style(percentages=True, cents=True, notes=True, even_spacing=True))
-check(4855, departments=2, misprints=1,
-      style=Style(notes=True, leader_dots=True, signs_apart=True, nested_totals=True, even_spacing=True))
+# In these, two stray dividers in the remarks each make the other worth keeping.
+check(Budget(4051, departments=7, misprints=1, style=Style(percentages=True, cents=True, remarks=True, even_spacing=True)))
+check(Budget(4855, departments=2, misprints=1,
+             style=Style(remarks=True, leader_dots=True, signs_apart=True, nested_totals=True, even_spacing=True)))

@@ -29,12 +29,7 @@ assert run("budget.csv", "--pages", "1-" + "9" * 30) == alone
 
 # Prose in larger type follows the budget, whose pages are listed one by one, from the last.
 last_page = budget.page
-for budget.page in range(last_page + 1, 2 * last_page):
-    for budget.top in range(60, 700, 20):
-        budget.put("The board met often this year and spent 1,200 in total on the annual report of the town", 0)
-for word in budget.words:
-    if word[0] > last_page:
-        word[4] = float(word[4]) + 8
+budget.add_prose(pages=last_page - 1)
 budget.random.shuffle(budget.words)
 budget.save("report.csv")
 assert run("report.csv", "--pages", ",".join(str(page) for page in range(last_page, 0, -1))) == alone

@@ -7,7 +7,7 @@ from itertools import zip_longest
 
 SIZE = 10
 LABEL_WIDTH = 170
-NOTE_WIDTH = 130
+REMARK_WIDTH = 130
 DEPARTMENTS = ["Police", "Fire", "Public Works", "Library", "Town Clerk", "Parks and Recreation", "Council on Aging"]
 LABELS = [
     "Salaries", "Overtime", "Fuel", "Supplies", "Training", "Part-time wages", "Engine 2 lease",
@@ -15,8 +15,8 @@ LABELS = [
     "Contracted services for snow and ice removal on town roads",
     "Replacement of radios, pagers and other communications equipment",
 ]
-NOTES = ["New contract", "Up by $5,000", "See Article 12", "Two vehicles in total", "Moved from line 5240",
-         "Includes 2.5% raise", "Paid from free cash and the stabilization fund"]
+REMARKS = ["New contract", "Up by $5,000", "See Article 12", "Two vehicles in total", "Moved from line 5240",
+           "Includes 2.5% raise", "Paid from free cash and the stabilization fund"]
 # Helvetica's widths, in thousandths of its size. Digits and most small letters are 556.
 WIDTHS = {"ijl": 222, " ,.:ftI": 278, "r-()": 333, "cksvxyz": 500, "FLT": 611, "ABEKPSVY": 667, "wCDHNRU": 722,
           "GO": 778, "mM": 833, "%": 889, "W": 944}
@@ -46,7 +46,7 @@ class Style:
     account_codes: bool = False
     percentages: bool = False
     cents: bool = False
-    notes: bool = False
+    remarks: bool = False  # Some items have text after their figures.
     leader_dots: bool = False
     signs_apart: bool = False  # A total and a section's first row have a $ at the left of each column.
     nested_totals: bool = False
@@ -70,14 +70,14 @@ class Budget:
     `subtotals` counts the amounts in the rows of totals. `misprints` has the row, the column, the printed amount and
     the true one for each that's wrong. With `unlabeled`, a department's totals only have labels if they're misprinted.
     With `new_departments`, about half of the departments only have figures in the last column. With
-    `sentences`, some items are followed by a line that ends in an amount, and only a right total shows that it's a note.
+    `notes`, some items are followed by a line that ends in an amount, and only a right total shows that it's a note.
     """
 
-    def __init__(self, seed, departments, misprints=0, style=Style(), unlabeled=False, new_departments=False,
-                 sentences=False):
-        self.random, self.style, self.unlabeled = random.Random(seed), style, unlabeled
-        self.words, self.rows, self.page, self.subtotals, self.misprints = [], [], 0, 0, []
-        self.items, self.new_departments, self.sentences = [], new_departments, sentences
+    def __init__(self, seed, *, departments, misprints=0, style=Style(), unlabeled=False, new_departments=False,
+                 notes=False):
+        self.seed, self.random, self.style = seed, random.Random(seed), style
+        self.unlabeled, self.new_departments, self.notes = unlabeled, new_departments, notes
+        self.words, self.rows, self.items, self.page, self.subtotals, self.misprints = [], [], [], 0, 0, []
         self.column_width = 66 + 16 * style.cents + 12 * style.signs_apart
         self.code_prefix = self.random.choice(["", "01-210-"]) if style.account_codes else ""
         self.leader = self.random.choice([".", ". "]) if style.leader_dots else ""
@@ -95,10 +95,10 @@ class Budget:
         digits = f"{abs(amount) // 100:,}.{abs(amount) % 100:02}" if self.style.cents else f"{abs(amount):,}"
         return f"({digits})" if amount < 0 else digits
 
-    def put(self, text, left):
+    def put(self, text, left, height=SIZE):
         for word in text.split():
             x0, top = (at + self.random.uniform(-0.3, 0.3) for at in (self.margin + left, self.top))
-            self.words.append([self.page, *(f"{at:.1f}" for at in (x0, top, x0 + width(word), top + SIZE)), word])
+            self.words.append([self.page, *(f"{at:.1f}" for at in (x0, top, x0 + width(word), top + height)), word])
             left += width(f"{word} ")
 
     def right_edge(self, column):
@@ -111,9 +111,9 @@ class Budget:
             figure = text.removeprefix("$ ")
             self.put(figure, self.right_edge(column) - width(figure.removesuffix(")")))
 
-    def add_row(self, label, cells, code="", note=""):
+    def add_row(self, label, cells, code="", remark=""):
         cells = cells + [""] * (4 + self.style.percentages - len(cells))
-        self.rows.append([code] * self.style.account_codes + [label, *cells] + [note] * self.style.notes)
+        self.rows.append([code] * self.style.account_codes + [label, *cells] + [remark] * self.style.remarks)
 
     def start_page(self):
         self.page += 1
@@ -123,7 +123,7 @@ class Budget:
         self.add_row("", ["Fiscal Year 2026", "", "Fiscal Year 2027"])
         self.top += 15
         headings = ["Budget", "Actual", "Requested", "Approved"] + ["Change"] * self.style.percentages
-        self.row("Account", headings, indent=0, code="Code", note="Notes")
+        self.row("Account", headings, indent=0, code="Code", remark="Notes")
 
     def end_page(self):
         if self.style.footers:
@@ -132,7 +132,7 @@ class Budget:
             self.put_figures(cells)
             self.add_row("Town of Ashby", cells)
 
-    def row(self, label, cells, indent=10, code="", note="", has_leader=False):
+    def row(self, label, cells, indent=10, code="", remark="", has_leader=False):
         if self.top > 700:
             self.end_page()
             self.start_page()
@@ -145,15 +145,15 @@ class Budget:
         if self.style.account_codes:
             self.put(code, -width(f"{self.code_prefix}0000") - 16)
 
-        note_lines = [""] * line_with_figures + wrap(note, NOTE_WIDTH) if self.style.notes else []
-        for number, (line, note_line) in enumerate(zip_longest(lines, note_lines, fillvalue="")):
+        remark_lines = [""] * line_with_figures + wrap(remark, REMARK_WIDTH) if self.style.remarks else []
+        for number, (line, remark_line) in enumerate(zip_longest(lines, remark_lines, fillvalue="")):
             self.put(line, indent)
             if number == line_with_figures:
                 self.put_figures(cells)
-            self.put(note_line, self.right_edge(4 + self.style.percentages) + 18)
+            self.put(remark_line, self.right_edge(4 + self.style.percentages) + 18)
             self.top += 15 if self.style.even_spacing else 12
         self.top += 0 if self.style.even_spacing else 3
-        self.add_row(" ".join(lines), cells, code, note)
+        self.add_row(" ".join(lines), cells, code, remark)
 
     def figures(self, amounts, has_signs):
         cells = [self.money(amount) for amount in amounts]
@@ -179,15 +179,15 @@ class Budget:
             self.random.shuffle(amounts)
         if self.style.cents:
             amounts = [amount and amount * 100 + self.random.randrange(100) for amount in amounts]
-        has_note = self.style.notes and self.random.random() < 0.4
+        has_remark = self.style.remarks and self.random.random() < 0.4
         self.row(label, self.figures(amounts, has_signs=is_first), code=self.code(),
-                 note=self.random.choice(NOTES) if has_note else "", has_leader=self.style.leader_dots)
+                 remark=self.random.choice(REMARKS) if has_remark else "", has_leader=self.style.leader_dots)
         self.items.append(Item(len(self.rows), self.page, label, amounts))
-        if self.sentences and self.random.random() < 0.15:
-            self.sentence()
+        if self.notes and self.random.random() < 0.15:
+            self.note()
         return amounts
 
-    def sentence(self):
+    def note(self):
         text, end = "Includes", self.random.uniform(LABEL_WIDTH, self.right_edge(4))
         while width(text) < end - 80:
             text += " " + self.random.choice("money that the town meeting voted with state aid".split())
@@ -231,6 +231,15 @@ class Budget:
         self.cover(self.items[first:], name, has_misprint)
         return self.total("" if self.unlabeled and not has_misprint else f"Total {name}", amounts, has_misprint)
 
+    def add_prose(self, pages):
+        """Adds pages of a town report after the budget. They're in larger type, and aren't in `rows`."""
+        text = "The board met often this year and spent 1,200 in total on the annual report of the town"
+        for _ in range(pages):
+            self.page, self.top = self.page + 1, 60
+            while self.top < 700:
+                self.put(text, 0, height=SIZE + 8)
+                self.top += 20
+
     def tilt(self):
         """Turns each page by its own angle of up to a degree. A word's box grows to hold it, as a scanner's does."""
         angles = {page: math.radians(self.random.uniform(-1, 1)) for page in range(1, self.page + 1)}
@@ -239,10 +248,12 @@ class Budget:
             corners = [(float(x), float(y)) for x in (word[1], word[3]) for y in (word[2], word[4])]
             xs, ys = [x * cos - y * sin for x, y in corners], [x * sin + y * cos for x, y in corners]
             word[1:5] = min(xs), min(ys), max(xs), max(ys)
+        return self
 
     def rescale(self, factor):
         for word in self.words:
             word[1:5] = [float(position) * factor for position in word[1:5]]
+        return self
 
     def save(self, path):
         with open(path, "w", newline="") as file:
