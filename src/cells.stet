@@ -190,8 +190,8 @@ fn cut_cost(line: Line, columns: Columns, run: Run, column: Int, is_aligned: Boo
 
 // Adds a line's words to a row, after any that are already in its cells.
 pub fn Reading.add_to(self, line: Line, edit row: tables.Row) {
+  if @cells.last() is some(last) { row.grow_to(last.column + 1, []) }
   for cell in @cells {
-    row.grow_to(cell.column + 1, [])
     for token in line.tokens[cell.start..cell.end] { row[cell.column].extend(token.words) }
   }
 }

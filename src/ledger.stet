@@ -1,5 +1,6 @@
 // The rules for adding up a table from the top: which rows may be totals, where a section starts,
 // and which rows a total covers. Whoever walks down the rows calls `read` and then `enter` on each.
+// The search does that for every layout that it tries, so those steps are inline.
 //
 // A budget doesn't say what a total covers. So it takes all the open rows back to the start of some
 // section, and then stands for them in later totals. It can't skip a row, or start partway through
@@ -51,7 +52,7 @@ pub fn Ledger.new(words: [Word], rows: [Row], has_commas: Bool) -> Ledger {
 
 // A row with no mark may be a total if there's no text in `cells`, which are the row's own, or just
 // those of its line of figures.
-pub fn Ledger.read(self, row: Int, is_addable: Bool, cells: Row) -> NextRow {
+pub inline fn Ledger.read(self, row: Int, is_addable: Bool, cells: Row) -> NextRow {
   require 0 <= row < @rows.size
   claim result.row == row and result.is_addable == is_addable
   claim are_as_printed(@words, @rows, row, result.amounts)
@@ -84,7 +85,7 @@ pub fn Ledger.read(self, row: Int, is_addable: Bool, cells: Row) -> NextRow {
 }
 
 // Returns where in `open` the row starts, if it adds up as a total in each of its columns.
-pub fn Ledger.exact_start(self, next: NextRow) -> Size? {
+pub inline fn Ledger.exact_start(self, next: NextRow) -> Size? {
   claim if result is some(start) { start < @open.size and next.columns.size > 0 }
 
   // If the amounts were read from the table, it's the table's cells that add up.
@@ -120,7 +121,7 @@ pub spec fn replaces(open: [OpenRow], before: [OpenRow], start: Int, next: NextR
 
 // Returns the rows that it covers, if it's a total. `exact_start` is where it adds up from, if it
 // does.
-pub fn Ledger.enter(edit self, take next: NextRow, exact_start: Size?) -> List<Int>? {
+pub inline fn Ledger.enter(edit self, take next: NextRow, exact_start: Size?) -> List<Int>? {
   claim (result is not none) == (next.is_marked or exact_start is not none)
 
   // The row takes the place of the open rows that it covers, if it's added at all.

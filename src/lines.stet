@@ -89,7 +89,7 @@ pub fn Document.new(old_table: Table) -> Document {
   height = old_table.letter_height()
   has_commas = tables.has_thousands_commas(words, old_table.rows)
   var lines = List<Line>(), running_lines = List<RunningLine>()
-  var rough_rows = List<Row>(), above = figure_rows.RowsAbove {}
+  var above = figure_rows.RowsAbove {}
   for at, row in old_table.rows {
     ids = row.flat_map(cell => copy cell)
     page = words[ids.first() else continue].page
@@ -108,9 +108,9 @@ pub fn Document.new(old_table: Table) -> Document {
 
     above.add(words, cells, has_figures)
     lines.push(line)
-    rough_rows.push(cells)
   }
 
+  rough_rows = lines.map(line => rough_cells(line.tokens))
   pairings = carried.find(words, rough_rows, Set(), lines.map(line => line.has_figures))
   for at, pairing in pairings {
     if pairing is :in_pair { lines[at].kind = :carried_sum }
