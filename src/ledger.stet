@@ -86,23 +86,26 @@ pub inline fn Ledger.read(self, row: Int, is_addable: Bool, cells: Row) -> NextR
 
 // Returns where in `open` the row starts, if it adds up as a total in each of its columns.
 pub inline fn Ledger.exact_start(self, next: NextRow) -> Size? {
-  claim if result is some(start) { start < @open.size and next.columns.size > 0 }
-
-  // If the amounts were read from the table, it's the table's cells that add up.
-  claim if result is some(start)
-      and are_as_printed(@words, @rows, next.row, next.amounts)
-      and (every part in @open { are_as_printed(@words, @rows, part.row, part.amounts) })
-      and every column in next.columns { amount_at(@words, @rows, next.row, column) is not none } {
-    are_sums(@words, @rows, next.row, next.columns, @open[start..].map(part => part.row))
+  claim if result is some(start) {
+    start < @open.size and next.columns.size > 0 and @adds_up(next, @open[start..])
   }
 
   if next.columns.is_empty() or not @may_add_up(next, next.columns) { return none }
   start = first_covered(@open, next.amounts, next.columns)
-  adds_up = start < @open.size and next.columns.all(column => {
-    @open[start..].sum(part => i128(part.amounts[column])) == next.amounts[column]
-  })
+  if @adds_up(next, @open[start..]) { start } else { none }
+}
 
-  if adds_up { start } else { none }
+fn Ledger.adds_up(self, next: NextRow, parts: [OpenRow]) -> Bool {
+  // If the amounts were read from the table, this says just whether the table's cells add up.
+  claim if are_as_printed(@words, @rows, next.row, next.amounts)
+      and (every part in parts { are_as_printed(@words, @rows, part.row, part.amounts) })
+      and every column in next.columns { amount_at(@words, @rows, next.row, column) is not none } {
+    result == are_sums(@words, @rows, next.row, next.columns, parts.map(part => part.row))
+  }
+
+  not parts.is_empty() and next.columns.all(column => {
+    parts.sum(part => i128(part.amounts[column])) == next.amounts[column]
+  })
 }
 
 // This is a quick test. It's false if no section's start would make one of the columns add up.
