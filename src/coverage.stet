@@ -56,6 +56,10 @@ spec fn skips_nothing(covered: Coverage, found: [Coverage], addable: [Bool]) -> 
 // Returns the totals, from the top down.
 pub fn find(words: [Word], rows: [Row], running_rows: Set<Int>) -> List<Coverage> {
   claim every covered in result {
+    every part in covered.parts { 0 <= part < rows.size }
+  }
+
+  claim every covered in result {
     not running_rows.has(covered.row) and covered.parts.all(part => not running_rows.has(part))
   }
 

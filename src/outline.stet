@@ -60,6 +60,16 @@ pub fn of(kept: Table) -> List<Entry> {
   sums = sums_by_row(kept, checked)
   survey.Survey { pairings, addable, .. } = survey.of(kept.words, kept.rows, kept.running_rows)
   unread_columns = unread_by_row(kept)
+
+  // Only a total is added if it's alone. Without these steps, the proof needs a long search.
+  prove every row, cells in kept.rows {
+    if row_parts.is_alone(cells) and addable[row] { sums[row].has_subtotal }
+  }
+
+  prove every row, cells in kept.rows {
+    if row_parts.is_alone(cells) and sums[row].is_summed { sums[row].has_subtotal }
+  }
+
   var entries = List.filled_by(kept.rows.size, row => Entry {
     role: if pairings[row] is :in_pair {
       :carried_sum
