@@ -24,7 +24,7 @@ README.md defines the terms that are used here.
 - A number in `--pages` may be 0, start with zeros or have any number of digits. It has no sign, so a page below 0 can't be listed. If the option is given twice, the last one counts, as with the others.
 - An input that has no words gives an empty table, unless `--pages` is given.
 - If both `page` and `subtotal` are misnamed, the refusal names the column for `page`.
-- `--out` and `--items` may not name the input, even where standard input is redirected from it. Nor may they lead to the same place through standard output.
+- The checks on `--out` and `--items` follow redirection. So neither may name the file that standard input comes from, and the table and the list may not lead to the same place through standard output.
 - The list is written last, so the table and the report are still written if saving it fails. A name that can't even be looked up, such as a loop of links, exits with 3 before anything is written.
 
 ### Pages and running lines
@@ -38,28 +38,24 @@ README.md defines the terms that are used here.
 - A heading that isn't over any figures goes with those after it. It goes with those before it if no column's figures are plainly set right, and more columns then get headings. A line of headings isn't split at the columns' ends if wide gaps give each column its own, and the split would cut every one of them.
 - A spanning heading goes in the first column that it reaches into. Titles, page numbers and each page's repeated headings stay as rows, since no word may be dropped.
 - A `$`, `-$` or `(` that's printed apart stays with the figure after it, in that figure's column. A `)` or `%` one space after a figure stays with it, and leader dots stay with the word before them. A dash one space before a figure is its minus, unless it's in a column that the search has other reasons for.
-- An amount in a remark, which is text after a row's figures, stays in the remark, unless it's in a column that the search has other reasons for.
-- Subtotals help to choose the dividers. Beyond that, they only settle whether a line wraps, whether a bare number one space after a label is part of it, and whether an amount ends a note. The report names each row that they settled.
-- A subtotal may merge two columns, even ones with their own headings, where that makes it add up and few figures are moved. The report doesn't say so.
+- An amount in a remark stays in the remark, unless it's in a column that the search has other reasons for.
+- Subtotals help to choose the dividers. Beyond that, they only settle whether a line wraps, whether a bare number one space after a label is part of it, and whether an amount ends a note.
 
 ### Wrapped rows
 - A row never wraps on to another page.
-- For the line below a total, the total's label is the text in its mark's column, or the row's first text if the input marks a figure. It starts where its first line does, after any account number. A row that only says "total" in a remark after its figures isn't a total.
+- For the line below a total, the total's label is the text in its mark's column, or the row's first text if the input marks a figure. It starts where its first line does, after any account number.
 - A line that starts with its mark and goes on, as `Total Police` does, isn't joined to the row above just because that row would then add up. The row has to look wrapped too, as it does if its line is full.
-- For the rule on headings above items, a line's label is its first text, after any account number. Both labels have to be further right than the heading's. Neither close spacing nor a subtotal overrules it.
+- For the rule on a line above two indented items, a line's label is its first text, after any account number. Neither close spacing nor a subtotal overrules that rule.
 - A line that's a total with no label isn't joined to the line below it either, unless that's set close and has a mark. Its own label is any text above it with a mark and no other figures, even a few lines up.
 
 ### Amounts and years
-- Amounts are written the American way, with at most two decimals: 1,200.50, $35, (400), -7, –7 or 7-. One may have a single $, € or £ before it, and footnote stars that touch it. Percentages, dashes and numbers too long for 64 bits of cents are kept, but never added or checked.
 - A row of years that's taken for column headings isn't added, or checked as a subtotal. For the rule on years, a label is text before the row's last amount, and a remark that says "total" doesn't mark the row.
-- Only the picked rows' figures show whether a budget prints commas, and not its titles, notes or remarks. If it does, an unmarked row of years may have an account number too, as in `210  Police  2026  2027`. A fiscal year such as 2026-27 is always part of a heading.
+- Titles, notes and remarks don't show that a budget prints commas. If its figures do, an unmarked row of years may have an account number too, as in `210  Police  2026  2027`. A fiscal year such as 2026-27 is always part of a heading.
 - A figure is alone if it's in its row's only filled cell. In a budget without commas, one such as `2027` may be a total even at the top of a page. Total or not, it isn't counted in "Cells that line up", or as its page's first figures.
 - For the rule on unread cells, any cell that reads as an amount shows that its column has amounts, even a year or a page number. The report quotes the whole cell, with its signs and leader dots.
 
 ### Totals
-- The printed marks are Total, Subtotal and Sub-total, in any case, plural or not, and with or without a colon, leader dots or footnote stars after them. A mark may be anywhere in a label, as in `Share of the total levy`, and only applies to amounts in or after its own cell.
-- Each amount in a marked row is one subtotal, so one misprint doesn't hide that the row's other columns are right.
-- A subtotal covers the rows above it, back to a heading or an earlier subtotal, and then stands for them in later totals. All of a row's subtotals cover the same rows. Of the possible starts, it takes the one at which most of them add up. Among those, a subtotal that follows an item prefers to leave earlier subtotals alone, and then it takes the nearest miss, and then the fewest rows.
+- Of its possible starts, a total takes the one at which most of its subtotals add up. Among those, a total that follows an item prefers to leave earlier totals alone, and then it takes the nearest miss, and then the fewest rows.
 - A subtotal with no rows above it doesn't add up, even if it's 0.
 - A row whose only figure is a bare number before its label, as in `210  Police`, counts as a heading.
 - For the rule on totals with no label, a misread figure after the row's first filled cell isn't text, and an account number is one of the row's amounts.
@@ -74,7 +70,7 @@ README.md defines the terms that are used here.
 - A marked row with no subtotal is still a total if it has an unread cell in or after its mark, or if it has no amount but an account number and its figures are blanks, as in `50  Total  -  -`.
 - Any other row with an account number and only dashes is an item. So is a row with an account number and a misread figure, which isn't a numbered heading.
 - An item with no amount but a misread one belongs to the innermost total whose rows it's among, or just above. The report's range of rows may leave it out.
-- For the list, a numbered heading's number may also look like a year, or have hyphens or points, as in `2010  Police` and `01-210  Police`, if it's in the table's first column.
+- For the list, a numbered heading's number may also look like a year, or have hyphens or points, as in `2010  Police` and `01-210  Police`, if it's in the table's first column and isn't an amount that would be added.
 - In the list, leader dots that touch a word are left out if there are two or more, or they're an ellipsis. So `Misc.` keeps its dot. An unread figure keeps any dots that touch it.
 - A total's name comes from the text in its mark's column, or the row's first text if the input marks a figure. A numbered heading's name is its first text, without its number. `Grand Totals` and `Grand Total:` stay whole too. A label that's just `Department` or the like leaves no name, even if it has no printed mark because the input marks the row.
 - For the rule on names, a ruled line is a printed line of a label that has no letter or digit, in any script. A heading whose name has none, such as `210  -----`, still goes with a total, which is then `row N`.

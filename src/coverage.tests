@@ -1,4 +1,5 @@
-// Compares the rows that each subtotal covers with a plain model of the rule in NOTES.md.
+// Compares the rows that each subtotal covers with a plain model of the rules in README.md and
+// NOTES.md.
 import random
 import ./pictures { subtotals_in, table_of }
 import ./subtotals
