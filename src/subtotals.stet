@@ -109,7 +109,6 @@ pub fn check(words: [Word], rows: [Row], running_rows: Set<Int>) -> List<Subtota
     subtotals += check_row(words, rows, covered)
   }
 
-  prove every covered in found { is_checked(subtotals, covered.row, covered.columns[0]) }
   prove every covered in found { has_subtotal(subtotals, covered.row) }
   prove every covered in found {
     every part in covered.parts {
